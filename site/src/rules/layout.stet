@@ -1,0 +1,44 @@
+// Where things are. The garden is 160 units wide and 100 high, with y running down. Each mother has
+// a stone ledge on the wall, with room on it for a row of pots.
+import shading { Vec2, vec2 }
+
+pub const width: F32 = 160
+pub const height: F32 = 100
+
+// The wall runs from under the roof tiles down to the soil.
+pub const eaves: F32 = 7
+pub const ground: F32 = 82
+
+pub const mother_count = 6
+pub const pots_per_ledge = 6
+pub const pot_count = mother_count * pots_per_ledge
+
+pub const pot_radius: F32 = 3.3
+pub const pot_spacing: F32 = 7.1
+
+pub type MotherId = Int where 0 <= it < mother_count
+pub type PotId = Int where 0 <= it < pot_count
+
+const ledges: [Vec2; mother_count] = [
+  vec2(52, 27),
+  vec2(116, 30),
+  vec2(38, 46),
+  vec2(103, 49),
+  vec2(57, 65),
+  vec2(122, 67),
+]
+
+// The middle of the top of a mother's ledge.
+pub fn ledge_of(mother: MotherId) -> Vec2 { ledges[mother] }
+
+pub fn owner_of(pot: PotId) -> MotherId { pot / pots_per_ledge }
+
+pub fn first_pot_of(mother: MotherId) -> PotId { mother * pots_per_ledge }
+
+// The middle of a pot's belly.
+pub fn place_of(pot: PotId) -> Vec2 {
+  from_middle = F32(pot % pots_per_ledge) - F32(pots_per_ledge - 1) / 2
+  ledge_of(owner_of(pot)) + vec2(from_middle * pot_spacing, pot_radius * -0.8)
+}
+
+pub fn are_within(a: Vec2, b: Vec2, distance: F32) -> Bool { (a - b).length() <= distance }

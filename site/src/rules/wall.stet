@@ -1,0 +1,181 @@
+// Every pellet of mud and every caterpillar, wherever it is: lying about, in a mother's jaws, or in
+// a pot. Other modules decide where the wasps go, but only these methods can move anything.
+import shading { Vec2 }
+import ./cargo { Cargo }
+import ./layout { MotherId, PotId, are_within, mother_count, owner_of, place_of, pot_count }
+import ./pot { CuckooId, Pot }
+
+// A mother has to be this close to a source to take from it, or to a pot to fill or cover it.
+pub const reach: F32 = 7
+pub const cuckoo_sight: F32 = 26
+
+// A lump of wet mud, or a sprig with caterpillars on it.
+pub data Source { at: Vec2, cargo: Cargo, left: Size }
+
+pub data Carrier { at: Vec2, load: Cargo? = none }
+
+// `supplied` counts what has been put out, less what has been swept away.
+pub type Wall {
+  pub readonly sources: List<Source> = [],
+  pub readonly carriers: List<Carrier>,
+  pub readonly pots: List<Pot>,
+  supplied: Map<Cargo, Int> = Map(),
+} where carriers.size == mother_count and pots.size == pot_count
+  // No pellet of any color, and no caterpillar, is ever made or lost on its way to a pot.
+  claim every cargo: Cargo {
+    lying(@sources, cargo) + carried(@carriers, cargo) + potted(@pots, cargo)
+      == (@supplied.get(cargo) else 0)
+  }
+  // The only way that mud or food gets into a pot, or out of one, is for a mother to unload it.
+  claim every method except [unload] {
+    every id in 0..pot_count { has_same_contents(@pots[id], (old @pots)[id]) }
+  }
+  // The only way that her jaws are filled is by picking something up.
+  claim every method except [pick_up, unload] {
+    every id in 0..mother_count { @carriers[id].load == (old @carriers)[id].load }
+  }
+  // A cuckoo only learns of a pot by watching it, and only gets in by intruding.
+  claim every method except [watch] {
+    every id in 0..pot_count { @pots[id].witnesses == (old @pots)[id].witnesses }
+  }
+  claim every method except [intrude] {
+    every id in 0..pot_count { @pots[id].intruders == (old @pots)[id].intruders }
+  }
+  // Nothing enters a sealed pot.
+  claim every method {
+    every id in 0..pot_count {
+      if (old @pots)[id].is_sealed() { identical(@pots[id], (old @pots)[id]) }
+    }
+  }
+
+spec fn lying(sources: [Source], cargo: Cargo) -> Int {
+  sources.sum(source => if source.cargo == cargo { source.left } else { 0 })
+}
+
+spec fn carried(carriers: [Carrier], cargo: Cargo) -> Int {
+  carriers.count(carrier => carrier.load == cargo)
+}
+
+spec fn potted(pots: [Pot], cargo: Cargo) -> Int { pots.sum(pot => pot.count(cargo)) }
+
+spec fn has_same_contents(a: Pot, b: Pot) -> Bool {
+  a.coils == b.coils and a.food == b.food and a.lid == b.lid
+}
+
+pub fn Wall.new() -> Wall {
+  Wall {
+    carriers: List.filled(mother_count, Carrier { at: Vec2.zero() }),
+    pots: List.filled(pot_count, Pot.new()),
+  }
+}
+
+// ## Supplies
+
+pub fn Wall.supply(edit self, source: Source) {
+  claim identical(@sources, old @sources + [source])
+
+  @sources.push(source)
+  @supplied.get_or_insert(source.cargo, 0) += source.left
+}
+
+// Removes one source near this place, and returns it.
+pub fn Wall.sweep(edit self, at: Vec2) -> Source? {
+  index = try @sources.find_last_where(source => are_within(source.at, at, reach))
+  swept = @sources.remove(index)
+  @supplied.get_or_insert(swept.cargo, 0) -= swept.left
+  swept
+}
+
+// ## Mothers
+
+pub fn Wall.move(edit self, mother: MotherId, to: Vec2) { @carriers[mother].at = to }
+
+// Takes one pellet or caterpillar from the source at `index`. Returns false if it's out of her
+// reach, or her jaws are full.
+pub fn Wall.pick_up(edit self, mother: MotherId, index: Size) -> Bool {
+  require index < @sources.size
+  spec source = (old @sources)[index]
+  spec before = (old @carriers)[mother]
+  claim result
+    == (before.load is none and source.left > 0 and are_within(before.at, source.at, reach))
+  claim if result { @carriers[mother].load == source.cargo } else { identical(self, old self) }
+  claim every id in 0..mother_count {
+    id == mother or @carriers[id].load == (old @carriers)[id].load
+  }
+
+  Source { at, cargo, left } = @sources[index]
+  if @carriers[mother].load is not none or left == 0 { return false }
+  if not are_within(@carriers[mother].at, at, reach) { return false }
+  @carriers[mother].load = cargo
+  if left == 1 { _ = @sources.remove(index) } else { @sources[index].left = left - 1 }
+  true
+}
+
+pub fn Wall.is_attended(self, pot: PotId) -> Bool {
+  are_within(@carriers[owner_of(pot)].at, place_of(pot), reach)
+}
+
+// Moves what the pot's owner is carrying into it. Returns false if she isn't there, or has nothing
+// that it has room for.
+pub fn Wall.unload(edit self, pot: PotId) -> Bool {
+  spec load = (old @carriers)[owner_of(pot)].load
+  spec before = (old @pots)[pot]
+  claim result
+    == ((old self).is_attended(pot) and load is some(cargo) and before.has_room_for(cargo))
+  claim if result { @carriers[owner_of(pot)].load is none } else { identical(self, old self) }
+  claim every cargo: Cargo {
+    @pots[pot].count(cargo) == before.count(cargo) + (if result and load == cargo { 1 } else { 0 })
+  }
+
+  claim every id in 0..pot_count { id == pot or identical(@pots[id], (old @pots)[id]) }
+  claim every id in 0..mother_count {
+    id == owner_of(pot) or @carriers[id].load == (old @carriers)[id].load
+  }
+
+  cargo = @carriers[owner_of(pot)].load else return false
+  if not @is_attended(pot) or not @pots[pot].has_room_for(cargo) { return false }
+  @pots[pot].add(cargo)
+  @carriers[owner_of(pot)].load = none
+  true
+}
+
+pub fn Wall.lay_egg(edit self, pot: PotId) {
+  if @is_attended(pot) { @pots[pot].lay_egg() }
+}
+
+// ## Cuckoos
+
+pub fn Wall.is_left_open(self, pot: PotId) -> Bool {
+  @pots[pot].is_open() and not @is_attended(pot)
+}
+
+// A cuckoo at `from` looks at a pot. Returns true if she sees it left open, which she remembers.
+pub fn Wall.watch(edit self, pot: PotId, cuckoo: CuckooId, from: Vec2) -> Bool {
+  claim result == ((old self).is_left_open(pot) and are_within(from, place_of(pot), cuckoo_sight))
+  claim every id in 0..pot_count {
+    every other: CuckooId {
+      @pots[id].witnesses.has(other)
+        == ((old @pots)[id].witnesses.has(other) or (result and id == pot and other == cuckoo))
+    }
+  }
+
+  if not @is_left_open(pot) or not are_within(from, place_of(pot), cuckoo_sight) { return false }
+  @pots[pot].add_witness(cuckoo)
+  true
+}
+
+// A cuckoo at `from` tries to slip into a pot and lay an egg. Returns true if she does.
+pub fn Wall.intrude(edit self, pot: PotId, cuckoo: CuckooId, from: Vec2) -> Bool {
+  spec has_seen = (old @pots)[pot].witnesses.has(cuckoo)
+  spec is_there = are_within(from, place_of(pot), reach)
+  claim result == (has_seen and is_there and (old self).is_left_open(pot))
+  claim if result {
+    @pots[pot].intruders == (old @pots)[pot].intruders + [cuckoo]
+  } else {
+    identical(self, old self)
+  }
+
+  claim every id in 0..pot_count { id == pot or identical(@pots[id], (old @pots)[id]) }
+
+  @is_left_open(pot) and are_within(from, place_of(pot), reach) and @pots[pot].admit(cuckoo)
+}
