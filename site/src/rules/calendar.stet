@@ -1,0 +1,42 @@
+// Time is counted in ticks. A summer has four days of building, and then hatching day.
+
+pub const ticks_per_second = 60
+pub const tick_seconds: F32 = 1.0 / 60.0
+
+pub const building_days = 4
+pub const day_ticks = 66 * ticks_per_second
+pub const night_ticks = 8 * ticks_per_second
+pub const building_ticks = building_days * day_ticks
+pub const summer_ticks = building_ticks + day_ticks
+
+// Mothers close up whatever they have this long before the last night.
+const closing_ticks = 14 * ticks_per_second
+
+pub data Date { summer: Int = 1, tick: Int = 0 }
+
+pub fn Date.next(self) -> Date {
+  if @tick + 1 < summer_ticks {
+    Date { ..self, tick: @tick + 1 }
+  } else {
+    Date { summer: @summer + 1 }
+  }
+}
+
+// Days are numbered from 1.
+pub fn Date.day(self) -> Int { @tick / day_ticks + 1 }
+
+// Runs from 0.0 at sunrise to 1.0 at the next.
+pub fn Date.time_of_day(self) -> F32 { F32(@tick % day_ticks) / F32(day_ticks) }
+
+pub fn Date.is_night(self) -> Bool { @tick % day_ticks >= day_ticks - night_ticks }
+
+pub fn Date.is_closing_time(self) -> Bool { @tick >= building_ticks - night_ticks - closing_ticks }
+
+pub fn Date.is_hatching_day(self) -> Bool { @tick >= building_ticks }
+
+fn at_second(second: Int) -> Date { Date { tick: second * ticks_per_second } }
+
+expect not at_second(57).is_night() and at_second(58).is_night() and not at_second(66).is_night()
+expect at_second(65).day() == 1 and at_second(66).day() == 2
+expect not at_second(263).is_hatching_day() and at_second(264).is_hatching_day()
+expect Date { summer: 3, tick: summer_ticks - 1 }.next() == Date { summer: 4, tick: 0 }
