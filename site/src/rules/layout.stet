@@ -6,8 +6,8 @@ pub const width: F32 = 160
 pub const height: F32 = 100
 
 // The wall runs from under the roof tiles down to the soil.
-pub const eaves: F32 = 7
-pub const ground: F32 = 82
+pub const eaves: F32 = 13
+pub const ground: F32 = 84
 
 pub const mother_count = 6
 pub const pots_per_ledge = 6
@@ -20,12 +20,12 @@ pub type MotherId = Int where 0 <= it < mother_count
 pub type PotId = Int where 0 <= it < pot_count
 
 const ledges: [Vec2; mother_count] = [
-  vec2(52, 27),
-  vec2(116, 30),
-  vec2(38, 46),
-  vec2(103, 49),
-  vec2(57, 65),
-  vec2(122, 67),
+  vec2(54, 30),
+  vec2(114, 32),
+  vec2(40, 48),
+  vec2(102, 50),
+  vec2(58, 66),
+  vec2(120, 68),
 ]
 
 // The middle of the top of a mother's ledge.

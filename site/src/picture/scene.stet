@@ -1,0 +1,67 @@
+// Draws one frame. Whatever stands out from the wall goes on a layer of its own, so that its
+// outline can be used again for its shadow.
+import browser
+import gpu
+import graphics { Frame, RenderPass, Texture }
+import shading { Camera2d, black, direction, gray, transparent, vec2 }
+import ../rules/calendar { Date }
+import ./backdrop
+import ./ledges
+import ./light { Light }
+
+pub fn draw(canvas: HTMLCanvasElement, camera: Camera2d, date: Date) {
+  var frame = Frame.new(canvas)
+  time = F32(date.tick) * calendar.tick_seconds
+  light = Light.new(date.time_of_day(), time, camera.size.y / F32(frame.height))
+
+  fixtures = frame.render_to_texture(frame.width, frame.height, transparent, (edit pass) => {
+    pass.camera = camera
+    draw_fixtures(edit pass, light)
+  })
+
+  // Shadows are soft, so they need few pixels.
+  (width, height) = (frame.width.ceil_div(3), frame.height.ceil_div(3))
+  shadows = frame.render_to_texture(width, height, transparent, (edit pass) => {
+    pass.camera = camera
+    draw_shadows(edit pass, fixtures, light)
+  })
+
+  frame.render_to_screen(black, (edit pass) => {
+    pass.camera = camera
+    draw_in_light(edit pass, fixtures, shadows, light)
+  })
+}
+
+fn draw_fixtures(edit pass: RenderPass, light: Light) {
+  pass.draw_quads(
+    gpu.Buffer.of(ledges.all()),
+    :premultiplied,
+    ledge => ledge.quad(),
+    (pixel, ledge) => ledge.color_at(pixel.position_2d(), light),
+  )
+}
+
+const shadow_samples = 6
+
+fn draw_shadows(edit pass: RenderPass, fixtures: Texture, light: Light) {
+  view_size = pass.camera.size
+  pass.fill(pixel => {
+    var blocked: F32 = 0
+    for k in 0..shadow_samples {
+      toward_sun = light.sun * (0.7 + F32(k) * 0.3) + direction(F32(k) * 2.4) * 0.25
+      blocked += fixtures.sample(pixel.uv + toward_sun / view_size).a
+    }
+
+    gray(max(min(blocked * 0.26, 1), backdrop.tree_shade(pixel.position_2d(), light)))
+  })
+}
+
+fn draw_in_light(edit pass: RenderPass, fixtures: Texture, shadows: Texture, light: Light) {
+  pass.fill(pixel => {
+    at = pixel.position_2d()
+    fixture = fixtures.sample(pixel.uv)
+    behind = backdrop.color_at(at, light, shadows.sample(pixel.uv).r)
+    vignette = 1.04 - (pixel.uv - vec2(0.5, 0.5)).length_squared() * 0.4
+    (behind * (1 - fixture.a) + fixture.rgb() * light.falling_on(at, 0)) * vignette
+  })
+}
