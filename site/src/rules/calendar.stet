@@ -9,8 +9,10 @@ pub const night_ticks = 8 * ticks_per_second
 pub const building_ticks = building_days * day_ticks
 pub const summer_ticks = building_ticks + day_ticks
 
-// Mothers close up whatever they have this long before the last night.
-const closing_ticks = 14 * ticks_per_second
+// As the last night nears, mothers stop starting pots, and then close up whatever they have.
+const last_dusk = building_ticks - night_ticks
+const last_start = last_dusk - 50 * ticks_per_second
+const closing_time = last_dusk - 10 * ticks_per_second
 
 pub data Date { summer: Int = 1, tick: Int = 0 }
 
@@ -30,7 +32,9 @@ pub fn Date.time_of_day(self) -> F32 { F32(@tick % day_ticks) / F32(day_ticks) }
 
 pub fn Date.is_night(self) -> Bool { @tick % day_ticks >= day_ticks - night_ticks }
 
-pub fn Date.is_closing_time(self) -> Bool { @tick >= building_ticks - night_ticks - closing_ticks }
+pub fn Date.is_too_late_to_start(self) -> Bool { @tick >= last_start }
+
+pub fn Date.is_closing_time(self) -> Bool { @tick >= closing_time }
 
 pub fn Date.is_hatching_day(self) -> Bool { @tick >= building_ticks }
 

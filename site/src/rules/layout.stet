@@ -15,6 +15,10 @@ pub const pot_count = mother_count * pots_per_ledge
 
 pub const pot_radius: F32 = 3.3
 pub const pot_spacing: F32 = 7.1
+pub const coil_height: F32 = 1.12
+
+// A pot's base is this far below the middle of its belly.
+pub const pot_base: F32 = 2.6
 
 pub type MotherId = Int where 0 <= it < mother_count
 pub type PotId = Int where 0 <= it < pot_count
@@ -38,7 +42,12 @@ pub fn first_pot_of(mother: MotherId) -> PotId { mother * pots_per_ledge }
 // The middle of a pot's belly.
 pub fn place_of(pot: PotId) -> Vec2 {
   from_middle = F32(pot % pots_per_ledge) - F32(pots_per_ledge - 1) / 2
-  ledge_of(owner_of(pot)) + vec2(from_middle * pot_spacing, pot_radius * -0.8)
+  ledge_of(owner_of(pot)) + vec2(from_middle * pot_spacing, -pot_base)
 }
 
 pub fn are_within(a: Vec2, b: Vec2, distance: F32) -> Bool { (a - b).length() <= distance }
+
+// The middle of a pot's rim, once it has this many coils.
+pub fn rim_of(pot: PotId, coils: Int) -> Vec2 {
+  place_of(pot) + vec2(0, pot_base - F32(coils) * coil_height)
+}

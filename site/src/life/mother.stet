@@ -1,0 +1,236 @@
+// A potter wasp's day: she builds, stocks and seals the pots on her ledge, one after another.
+import math { pi }
+import random { Rng }
+import shading { Vec2, direction, sin, vec2 }
+import ../rules/calendar { Date, tick_seconds }
+import ../rules/layout { MotherId, PotId, are_within }
+import ../rules/mind { Choice, Eyes, Figure, Mind, Outlook, Reason, Temperament }
+import ../rules/wall { Source, Wall }
+import ./body { Body }
+import ./news { Event }
+import ./supplies { Need }
+
+const flight_speed: F32 = 38
+const charge_speed: F32 = 46
+const gathering_seconds: F32 = 0.8
+const working_seconds: F32 = 0.9
+const laying_seconds: F32 = 1.6
+const longest_chase_seconds: F32 = 1.2
+
+// She only turns on a cuckoo while she's this close to her pot.
+const territory: F32 = 16
+
+// Her jaws are this far ahead of her middle.
+const neck: F32 = 2
+
+pub type Activity =
+  | fetching(Source)
+  | gathering(Source)
+  | returning
+  | working
+  | laying
+  | guarding
+  | chasing(Vec2)
+  | waiting(Need)
+  | sleeping
+  | roaming(Vec2)
+
+// `timer` is the seconds that she has spent on this activity. `sealing` is why she went for a lid,
+// if she did. She has her own random numbers, so nothing that a cuckoo does can disturb them.
+pub type Mother {
+  pub readonly id: MotherId,
+  pub readonly name: Text,
+  pub readonly mind: Mind,
+  pub readonly body: Body,
+  pub readonly pot: PotId,
+  pub readonly activity: Activity = :returning,
+  pub readonly timer: F32 = 0,
+  pub readonly sealing: Reason? = none,
+  rng: Rng,
+}
+
+// She arrives from over the top of the wall.
+pub fn Mother.new(id: MotherId, name: Str, temperament: Temperament, seed: u64) -> Mother {
+  var rng = random.new(seed)
+  at = vec2(supplies.between(edit rng, 0, layout.width), supplies.between(edit rng, -40, -10))
+  body = Body { at, clock: F32(id) * 7.3 }
+  Mother { id, name, mind: Mind.new(temperament), body, pot: layout.first_pot_of(id), rng }
+}
+
+pub fn Mother.eyes(self) -> Eyes {
+  Eyes { at: @body.at, facing: @body.facing, is_on_guard: @activity is :guarding | :chasing(_) }
+}
+
+// The cuckoos go to her eyes and no further, so what she does can only depend on those she sees.
+pub fn Mother.step(
+  edit self,
+  edit wall: Wall,
+  date: Date,
+  cuckoos: [Figure],
+  edit events: List<Event>,
+) {
+  @mind.look(@eyes(), cuckoos)
+  @timer += tick_seconds
+  if @intruder(wall, date) is some(place) {
+    @begin(:chasing(place))
+    events.push(:gave_chase(@id))
+  }
+
+  @act(edit wall, date, edit events)
+  wall.move(@id, @body.at)
+}
+
+fn Mother.begin(edit self, activity: Activity) { (@activity, @timer) = (activity, 0) }
+
+// Where the cuckoo is that she should break off to chase, if there is one.
+fn Mother.intruder(self, wall: Wall, date: Date) -> Vec2? {
+  is_free = @activity is :fetching(_) | :returning | :guarding | :waiting(_)
+  is_near_home = are_within(@body.at, layout.place_of(@pot), territory)
+  if not (is_free and is_near_home and wall.pots[@pot].is_open()) { return none }
+  if @choice(wall, date) is :chase(place) { place } else { none }
+}
+
+// ## Doing
+
+fn Mother.act(edit self, edit wall: Wall, date: Date, edit events: List<Event>) {
+  rim = layout.rim_of(@pot, wall.pots[@pot].coils.size)
+  match @activity {
+    :fetching(source) => if @body.fly_to(@stance_at(source), flight_speed) {
+      @begin(:gathering(source))
+    }
+    :gathering(source) => @gather(edit wall, source, edit events)
+    :returning => if @body.fly_to(rim - vec2(0, neck), flight_speed) { @land(wall, date) }
+    :working => {
+      // She spreads her load round the rim.
+      outward = direction(sin(@timer * 7) * 0.8 - pi / 2)
+      @body.settle(rim + outward * neck, -outward)
+      if @timer >= working_seconds { @unload(edit wall, date, edit events) }
+    }
+    :laying => {
+      @body.settle(rim - vec2(0, neck + 0.8), vec2(0, -1))
+      if @timer >= laying_seconds {
+        wall.lay_egg(@pot)
+        @decide(wall, date)
+      }
+    }
+    :guarding => {
+      @body.settle(rim, @body.facing.rotate(direction(0.17)))
+      if not @mind.is_keeping_vigil() { @decide(wall, date) }
+    }
+    :chasing(place) => @chase(place)
+    :waiting(_) | :sleeping => {
+      @body.settle(rim - vec2(0, 0.5), vec2(if @id % 2 == 0 { 1 } else { -1 }, 0))
+      if @timer >= 0.5 { @decide(wall, date) }
+    }
+    :roaming(flower) => @roam(flower)
+  }
+}
+
+// Each mother has her own side of a source, so that several can work at it together.
+fn Mother.stance_at(self, source: Source) -> Vec2 {
+  source.at + direction(F32(@id) * 0.62 - 3.1) * (neck + 1.4)
+}
+
+fn Mother.gather(edit self, edit wall: Wall, source: Source, edit events: List<Event>) {
+  inward = (source.at - @stance_at(source)).normalize_or_zero()
+  @body.settle(@stance_at(source) + inward * (sin(@timer * 20) * 0.5), inward)
+  if @timer < gathering_seconds { return }
+
+  // Someone may have taken the last of it, in which case she goes home with nothing.
+  found = wall.sources.find_where(other => other.at == source.at and other.cargo == source.cargo)
+  if found is some(index) and wall.pick_up(@id, index) {
+    events.push(:gathered(source.at, source.cargo))
+  }
+
+  @begin(:returning)
+}
+
+fn Mother.land(edit self, wall: Wall, date: Date) {
+  if wall.carriers[@id].load is none { @decide(wall, date) } else { @begin(:working) }
+}
+
+fn Mother.unload(edit self, edit wall: Wall, date: Date, edit events: List<Event>) {
+  cargo = wall.carriers[@id].load else panic("she only works with a load")
+  if not wall.unload(@pot) { panic("she only fetches what her pot has room for") }
+  events.push(:unloaded(@pot, cargo))
+  if wall.pots[@pot].is_sealed() and @sealing.take() is some(reason) {
+    events.push(:sealed(@pot, reason))
+  }
+
+  @decide(wall, date)
+}
+
+// She follows the cuckoo while she can see it, and otherwise makes for where she saw it last.
+fn Mother.chase(edit self, last_seen: Vec2) {
+  place = @mind.in_view.first()?.at else last_seen
+  @activity = :chasing(place)
+  if @body.fly_to(place, charge_speed) or @timer >= longest_chase_seconds { @begin(:returning) }
+}
+
+fn Mother.roam(edit self, flower: Vec2) {
+  if are_within(@body.at, flower, 1) {
+    @body.settle(flower, @body.facing)
+  } else {
+    @body.fly_to(flower, flight_speed * 0.5)
+  }
+
+  if @timer >= 7 { @retire() }
+}
+
+// ## Deciding
+
+// She's at her pot with nothing in her jaws, and picks what to do next.
+fn Mother.decide(edit self, wall: Wall, date: Date) {
+  pot = wall.pots[@pot]
+  is_too_late = if pot.is_started() { date.is_closing_time() } else { date.is_too_late_to_start() }
+  if date.is_hatching_day() or (is_too_late and not pot.is_built()) {
+    @retire()
+  } else if pot.is_sealed() {
+    @move_along()
+  } else if date.is_night() {
+    @begin(:sleeping)
+  } else if not pot.is_built() {
+    @fetch(wall, :mud)
+  } else if not pot.has_egg {
+    @begin(:laying)
+  } else {
+    @follow(@choice(wall, date), wall)
+  }
+}
+
+fn Mother.choice(self, wall: Wall, date: Date) -> Choice {
+  distance = supplies.distance_to_nearest(wall, :prey, layout.place_of(@pot))
+  @mind.choose(Outlook {
+    food: wall.pots[@pot].food,
+    trip_seconds: distance.map(
+      far => u8((far * 2 / flight_speed + gathering_seconds).to_int_clamped(0, 255))
+    ),
+    is_closing_time: date.is_closing_time(),
+  })
+}
+
+fn Mother.follow(edit self, choice: Choice, wall: Wall) {
+  @sealing = if choice is :seal(reason) { reason } else { none }
+  match choice {
+    :chase(_) | :guard => @begin(:guarding)
+    :fetch | :wait => @fetch(wall, :prey)
+    :seal(_) => @fetch(wall, :mud)
+  }
+}
+
+fn Mother.fetch(edit self, wall: Wall, need: Need) {
+  source = supplies.choose(wall, need, layout.place_of(@pot), edit @rng)
+  @begin(if source is some(found) { :fetching(found) } else { :waiting(need) })
+}
+
+fn Mother.move_along(edit self) {
+  if (@pot + 1) % layout.pots_per_ledge == 0 { return @retire() }
+  @pot += 1
+  @begin(:returning)
+}
+
+// With no more to build, she spends the rest of the summer among the flowers.
+fn Mother.retire(edit self) {
+  x = layout.ledge_of(@id).x + supplies.between(edit @rng, -34, 34)
+  @begin(:roaming(vec2(x, layout.ground - supplies.between(edit @rng, 3, 8))))
+}

@@ -1,0 +1,99 @@
+import ../rules/calendar { ticks_per_second }
+import ../rules/cargo { Cargo, Clay }
+
+// One mother, with the wall to herself.
+data Ledge {
+  mother: Mother,
+  wall: Wall = Wall.new(),
+  date: Date = Date {},
+  events: List<Event> = [],
+}
+
+fn ledge(temperament: Temperament, stock: [(Cargo, Size)]) -> Ledge {
+  var made = Ledge { mother: Mother.new(0, "Ada", temperament, 1) }
+  for (cargo, left) in stock { made.wall.supply(Source { at: vec2(40, 80), cargo, left }) }
+  made
+}
+
+fn Ledge.step(edit self, cuckoos: [Figure] = []) {
+  @date = @date.next()
+  @mother.step(edit @wall, @date, cuckoos, edit @events)
+}
+
+fn Ledge.run_until(edit self, is_done: fn(Ledge) -> Bool) {
+  while not is_done(self) {
+    if @date.is_hatching_day() { panic("the summer ended first") }
+    @step()
+  }
+}
+
+// She has just put a third caterpillar in her jar, and is about to leave it.
+fn half_stocked(temperament: Temperament) -> Ledge {
+  var made = ledge(temperament, [(:pellet(:plum), 99), (:caterpillar, 99)])
+  made.run_until(now => now.wall.pots[0].food == 3)
+  made
+}
+
+// A cuckoo stands this far ahead of her for one tick.
+fn Ledge.show_cuckoo(edit self, ahead: F32) {
+  @step([Figure { at: @mother.body.at + @mother.body.facing * ahead, is_moving: true }])
+}
+
+test "left in peace, she builds a pot, fills it, seals it and starts the next" {
+  var it = ledge(:wary, [(:pellet(:slate), 8), (:caterpillar, 9)])
+  it.run_until(now => now.wall.pots[1].is_started())
+  expect it.wall.pots[0].count(:pellet(:slate)) == 7 and it.wall.pots[0].food == 6
+  expect it.events.has(:sealed(0, :full))
+  expect it.wall.sources.map(source => source.left) == [3]
+}
+
+test "with no mud she waits, and sets off when some comes" {
+  var it = ledge(:bold, [(:caterpillar, 9)])
+  it.run_until(now => now.date.tick == 10 * ticks_per_second)
+  expect it.mother.activity == :waiting(:mud)
+
+  it.wall.supply(supplies.fresh_source(vec2(60, 20), :pellet(:chalk)))
+  it.run_until(now => now.wall.pots[0].is_started())
+  expect it.wall.pots[0].coils == [Clay.chalk]
+}
+
+test "when the caterpillars run out, she seals what she has" {
+  var it = ledge(:bold, [(:pellet(:ochre), 9), (:caterpillar, 4)])
+  it.run_until(now => now.wall.pots[0].is_sealed())
+  expect it.wall.pots[0].food == 4 and it.events.has(:sealed(0, :no_prey))
+}
+
+test "she sleeps on her pot at night" {
+  var it = ledge(:bold, [(:pellet(:ochre), 99), (:caterpillar, 99)])
+  it.run_until(now => now.date.tick == calendar.day_ticks - 1)
+  expect it.mother.activity == :sleeping and it.wall.is_attended(it.mother.pot)
+}
+
+test "a wary mother chases a cuckoo that she sees, and then seals her jar half stocked" {
+  var it = half_stocked(:wary)
+  it.show_cuckoo(10)
+  expect it.mother.activity is :chasing(_)
+  it.run_until(now => now.wall.pots[0].is_sealed())
+  expect it.wall.pots[0].food == 3 and it.events.has(:sealed(0, :afraid))
+}
+
+test "a watchful mother stands guard after a chase, and a bold one goes back to work" {
+  for (temperament, guards) in [(Temperament.watchful, true), (Temperament.bold, false)] {
+    var it = half_stocked(temperament)
+    it.show_cuckoo(10)
+    it.run_until(now => now.mother.activity is :guarding | :fetching(_))
+    expect (it.mother.activity == :guarding) == guards
+    it.run_until(now => now.wall.pots[0].is_sealed())
+    expect it.wall.pots[0].food == 6
+  }
+}
+
+test "a cuckoo behind her back changes nothing that she does" {
+  var stalked = half_stocked(:wary), alone = half_stocked(:wary)
+  for _ in 0..30 * ticks_per_second {
+    stalked.show_cuckoo(-5)
+    alone.step()
+    expect (stalked.mother.body, stalked.mother.activity)
+      == (alone.mother.body, alone.mother.activity)
+  }
+}

@@ -1,0 +1,11 @@
+// The things that happen which are worth telling the viewer about.
+import shading { Vec2 }
+import ../rules/cargo { Cargo }
+import ../rules/layout { MotherId, PotId }
+import ../rules/mind { Reason }
+
+pub type Event =
+  | gathered(at: Vec2, cargo: Cargo)
+  | unloaded(pot: PotId, cargo: Cargo)
+  | sealed(pot: PotId, reason: Reason)
+  | gave_chase(mother: MotherId)

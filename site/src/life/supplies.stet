@@ -1,0 +1,63 @@
+// Putting out mud and caterpillars, and finding them.
+import random { Rng }
+import shading { Vec2, vec2 }
+import ../rules/cargo { Cargo, Clay }
+import ../rules/layout
+import ../rules/wall { Source, Wall }
+
+pub const pellets_per_lump = 14
+pub const caterpillars_per_sprig = 8
+
+pub type Need = mud | prey
+
+pub fn Need.is_met_by(self, source: Source) -> Bool { source.cargo.is_mud() == (self == :mud) }
+
+pub fn fresh_source(at: Vec2, cargo: Cargo) -> Source {
+  Source { at, cargo, left: if cargo.is_mud() { pellets_per_lump } else { caterpillars_per_sprig } }
+}
+
+// A random number from `low` to `high`.
+pub fn between(edit rng: Rng, low: F32, high: F32) -> F32 { low + F32(rng.float()) * (high - low) }
+
+// When supplies run short, the garden provides a few more, down at the foot of the wall.
+pub fn replenish(edit wall: Wall, edit rng: Rng) {
+  if wall.sources.count(source => Need.mud.is_met_by(source)) < 4 {
+    unused = Clay.all.filter(clay => not wall.sources.any(source => source.cargo == :pellet(clay)))
+    clay = rng.choice(unused) else Clay.ochre
+    wall.supply(fresh_source(clear_place(wall, layout.ground + 4, edit rng), :pellet(clay)))
+  }
+
+  if wall.sources.count(source => Need.prey.is_met_by(source)) < 3 {
+    wall.supply(fresh_source(clear_place(wall, layout.ground - 4, edit rng), :caterpillar))
+  }
+}
+
+// The least crowded of a few random places at this height.
+fn clear_place(wall: Wall, y: F32, edit rng: Rng) -> Vec2 {
+  var best = vec2(layout.width / 2, y), most_room: F32 = -1
+  for _ in 0..4 {
+    place = vec2(between(edit rng, 10, layout.width - 10), y + between(edit rng, -1, 1))
+    room = wall.sources.map(source => (source.at - place).length()).min() else layout.width
+    if room > most_room { (best, most_room) = (place, room) }
+  }
+
+  best
+}
+
+pub fn distance_to_nearest(wall: Wall, need: Need, from: Vec2) -> F32? {
+  wall.sources
+    .filter(source => need.is_met_by(source))
+    .map(source => (source.at - from).length())
+    .min()
+}
+
+// She goes to the nearest source, or by whim to one that's not much farther. Her whims are what
+// give the pots their stripes.
+pub fn choose(wall: Wall, need: Need, from: Vec2, edit rng: Rng) -> Source? {
+  farthest = (try distance_to_nearest(wall, need, from)) * 1.25 + 9
+  rng.choice(
+    wall.sources.filter(
+      source => need.is_met_by(source) and (source.at - from).length() <= farthest
+    )
+  )
+}
