@@ -5,7 +5,7 @@ import graphics
 import shading { vec2 }
 import ./page/camera { Camera }
 import ./picture/scene
-import ./rules/calendar { Date }
+import ./page/game
 
 var screen: HTMLCanvasElement? = none
 var has_gpu: Bool? = none
@@ -26,13 +26,16 @@ task find_gpu {
 task play {
   run while @has_gpu == true and @screen is some(canvas)
 
-  var date = Date { tick: 900 }
+  var last_frame = await Window.next_frame()
   loop {
-    _ = await Window.next_frame()
-    date = date.next()
+    now = await Window.next_frame()
+
+    // A hidden tab gets no frames, so the gap is limited.
+    game.advance(min(now - last_frame, 250.0) / 1000.0)
+    last_frame = now
     graphics.resize_to_display(canvas)
     window_size = vec2(F32(max(canvas.client_width, 1)), F32(max(canvas.client_height, 1)))
-    scene.draw(canvas, Camera { window: window_size }.view(), date)
+    scene.draw(canvas, Camera { window: window_size }.view(), game.colony)
   }
 }
 

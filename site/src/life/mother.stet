@@ -61,6 +61,11 @@ pub fn Mother.eyes(self) -> Eyes {
   Eyes { at: @body.at, facing: @body.facing, is_on_guard: @activity is :guarding | :chasing(_) }
 }
 
+// How much of her load she has put in place, from 0.0 to 1.0.
+pub fn Mother.work_done(self) -> F32 {
+  if @activity == :working { min(@timer / working_seconds, 1) } else { 0 }
+}
+
 // The cuckoos go to her eyes and no further, so what she does can only depend on those she sees.
 pub fn Mother.step(
   edit self,

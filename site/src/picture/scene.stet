@@ -3,20 +3,27 @@
 import browser
 import gpu
 import graphics { Frame, RenderPass, Texture }
-import shading { Camera2d, black, direction, gray, transparent, vec2 }
-import ../rules/calendar { Date }
+import shading { Camera2d, black, direction, gray, transparent, vec2, white }
+import ../life/colony { Colony }
+import ../rules/calendar
 import ./backdrop
 import ./ledges
 import ./light { Light }
+import ./pots
+import ./supplies
+import ./wasps { Wasp }
 
-pub fn draw(canvas: HTMLCanvasElement, camera: Camera2d, date: Date) {
+pub fn draw(canvas: HTMLCanvasElement, camera: Camera2d, colony: Colony) {
+  date = colony.date
   var frame = Frame.new(canvas)
   time = F32(date.tick) * calendar.tick_seconds
   light = Light.new(date.time_of_day(), time, camera.size.y / F32(frame.height))
 
+  swarm = gpu.Buffer.of(wasps.all(colony))
+
   fixtures = frame.render_to_texture(frame.width, frame.height, transparent, (edit pass) => {
     pass.camera = camera
-    draw_fixtures(edit pass, light)
+    draw_fixtures(edit pass, colony, light)
   })
 
   // Shadows are soft, so they need few pixels.
@@ -24,20 +31,34 @@ pub fn draw(canvas: HTMLCanvasElement, camera: Camera2d, date: Date) {
   shadows = frame.render_to_texture(width, height, transparent, (edit pass) => {
     pass.camera = camera
     draw_shadows(edit pass, fixtures, light)
+    draw_wasp_shadows(edit pass, swarm, light)
   })
 
   frame.render_to_screen(black, (edit pass) => {
     pass.camera = camera
     draw_in_light(edit pass, fixtures, shadows, light)
+    draw_wasps(edit pass, swarm, light)
   })
 }
 
-fn draw_fixtures(edit pass: RenderPass, light: Light) {
+fn draw_fixtures(edit pass: RenderPass, colony: Colony, light: Light) {
   pass.draw_quads(
     gpu.Buffer.of(ledges.all()),
     :premultiplied,
     ledge => ledge.quad(),
     (pixel, ledge) => ledge.color_at(pixel.position_2d(), light),
+  )
+  pass.draw_quads(
+    gpu.Buffer.of(colony.wall.sources.map(supplies.patch_for)),
+    :premultiplied,
+    patch => patch.quad(),
+    (pixel, patch) => patch.color_at(pixel.position_2d(), light),
+  )
+  pass.draw_quads(
+    gpu.Buffer.of(pots.all(colony)),
+    :premultiplied,
+    jar => jar.quad(),
+    (pixel, jar) => jar.color_at(pixel.position_2d(), light),
   )
 }
 
@@ -64,4 +85,28 @@ fn draw_in_light(edit pass: RenderPass, fixtures: Texture, shadows: Texture, lig
     vignette = 1.04 - (pixel.uv - vec2(0.5, 0.5)).length_squared() * 0.4
     (behind * (1 - fixture.a) + fixture.rgb() * light.falling_on(at, 0)) * vignette
   })
+}
+
+fn draw_wasp_shadows(edit pass: RenderPass, swarm: gpu.Buffer<Wasp>, light: Light) {
+  blurred = Light { ..light, pixel: max(light.pixel * 3, 0.5) }
+  pass.draw_quads(
+    swarm,
+    :alpha,
+    wasp => wasp.shadow(light).quad(),
+    (pixel, wasp) => white.with_alpha(
+      wasp.shadow(light).color_at(pixel.position_2d(), blurred).a * 0.8
+    ),
+  )
+}
+
+fn draw_wasps(edit pass: RenderPass, swarm: gpu.Buffer<Wasp>, light: Light) {
+  pass.draw_quads(
+    swarm,
+    :premultiplied,
+    wasp => wasp.quad(),
+    (pixel, wasp) => {
+      at = pixel.position_2d()
+      wasp.color_at(at, light).times(light.falling_on(at, 0).opaque())
+    },
+  )
 }

@@ -6,11 +6,11 @@ import ./layout { are_within }
 import ./pot { Food, capacity }
 
 // After seeing a cuckoo, she stands guard for `vigil` seconds. The less `nerve` she has, the sooner
-// she gives up on a jar and seals it.
-pub table Temperament | label: Str | habit: Str                              | vigil: Int | nerve: Int {
-  bold                | "Bold"     | "keeps fetching, whatever she has seen" | 0          | 150
-  watchful            | "Watchful" | "stands guard after a scare"            | 5          | 60
-  wary                | "Wary"     | "seals up early after a scare"          | 1          | 10
+// she gives up on a jar and seals it. `hex` is the color of the dab of paint that marks her.
+pub table Temperament | label: Str | habit: Str                              | vigil: Int | nerve: Int | hex: u32 {
+  bold                | "Bold"     | "keeps fetching, whatever she has seen" | 0          | 150        | 0xf0452f
+  watchful            | "Watchful" | "stands guard after a scare"            | 5          | 60         | 0x3d9bff
+  wary                | "Wary"     | "seals up early after a scare"          | 1          | 10         | 0xffffff
 }
 
 pub const half_stocked = capacity / 2

@@ -1,0 +1,94 @@
+// Lumps of wet mud, and sprigs with caterpillars on them.
+import shading {
+  Quad, Rgb, Rgba, Vec2, abs, direction, noise, saturate, sin, smoothstep, sqrt, srgb, vec2,
+}
+import ../life/supplies { caterpillars_per_sprig, pellets_per_lump }
+import ../rules/layout
+import ../rules/wall { Source }
+import ./light { Light }
+import ./shapes { Paint, ball, circle, ellipse, limb }
+
+pub const caterpillar_green = srgb(0xb4e23c)
+
+pub data Patch { at: Vec2, is_mud: Bool, color: Rgb, left: F32 }
+
+pub fn patch_for(source: Source) -> Patch {
+  color = if source.cargo is :pellet(clay) { srgb(clay.hex) } else { caterpillar_green }
+  Patch { at: source.at, is_mud: source.cargo.is_mud(), color, left: F32(source.left) }
+}
+
+pub fn Patch.quad(self) -> Quad {
+  Quad.square(@at, if @is_mud { 6.5 } else { 8.5 })
+}
+
+pub fn Patch.color_at(self, at: Vec2, light: Light) -> Rgba {
+  var paint = Paint { pixel: light.pixel }
+  if @is_mud {
+    @paint_lump(edit paint, at - @at, light)
+  } else {
+    @paint_sprig(edit paint, at - @at, light)
+  }
+
+  paint.color
+}
+
+// A wet heap lies in the middle of a splash. On the soil that's a puddle, and on the wall it drips.
+fn Patch.paint_lump(self, edit paint: Paint, offset: Vec2, light: Light) {
+  radius = 1.2 + 2.3 * sqrt(@left / F32(pellets_per_lump))
+  is_on_soil = @at.y > layout.ground
+  radii = (if is_on_soil { vec2(1.3, 0.66) } else { vec2(1, 0.9) }) * radius
+  lobes = noise(offset.normalize_or_zero() * 2.6 + @at) - 0.5
+  var splash = ellipse(offset, Vec2.zero(), radii) + lobes * radius * 0.4
+  for k in 0..3 {
+    x = (F32(k) - 1) * radius * 0.5
+    length = if is_on_soil { 0 } else { radius * (0.9 + noise(@at + vec2(F32(k) * 3, 0)) * 0.75) }
+    splash = min(splash, limb(offset, vec2(x, 0), vec2(x, length), 0.2, 0.42))
+  }
+
+  paint.ink(splash, @color * (0.55 + noise(offset * 2.2) * 0.2))
+  for k in 0..5 {
+    center =
+      direction(F32(k) * 2.4 + @at.x) * radii * (0.48 - F32(k) * 0.11) - vec2(0, F32(k) * 0.16)
+    size = radii * 0.42 + vec2(0, 0.25)
+    color = ball(@color, (offset - center) / size * 0.8, light.sun, 0.35)
+    paint.fill(ellipse(offset, center, size) + noise(offset * 1.6) * 0.3 - 0.15, color)
+  }
+}
+
+// Each leaf has a caterpillar on it until that's taken, and is then left with a bite in it.
+fn Patch.paint_sprig(self, edit paint: Paint, offset: Vec2, light: Light) {
+  paint.ink(limb(offset, vec2(0.4, 7), vec2(0, 0), 0.34, 0.24), srgb(0x5b6b2a))
+  for k in 0..caterpillars_per_sprig {
+    seed = F32(k) * 1.7 + @at.x
+    angle =
+      F32((k * 3) % caterpillars_per_sprig) * 0.71 - 4.05 + sin(light.time * 1.1 + seed) * 0.05
+    along_leaf = offset.rotate(direction(-angle))
+    if along_leaf.x < 0 or abs(along_leaf.y) > 2.2 { continue }
+
+    is_taken = F32(k) >= @left
+    paint_leaf(edit paint, along_leaf, 5.8 + sin(seed * 3) * 0.7, is_taken)
+    if not is_taken {
+      crawl = vec2(3.5 + sin(light.time * 0.5 + seed) * 0.5, 0)
+      paint_caterpillar(edit paint, (along_leaf - crawl) * 1.05, light.time * 3 + seed)
+    }
+  }
+}
+
+// The leaf grows from the origin along the x axis.
+fn paint_leaf(edit paint: Paint, at: Vec2, length: F32, is_bitten: Bool) {
+  along = at.x / length
+  blade = max(abs(at.y) - sin(saturate(along).pow(1.25) * 3.14) * 1.45, at.x - length)
+  bite = if is_bitten { -circle(at, vec2(length * 0.66, 1.2), 0.85) } else { -1 }
+  vein = smoothstep(0.14, 0.04, abs(at.y)) + smoothstep(0.8, 1, sin((at.x - abs(at.y)) * 6)) * 0.4
+  green = srgb(0x24602f).mix(srgb(0x3f8238), smoothstep(-0.2, 0.2, at.y))
+  paint.ink(max(blade, bite), green * (1 + vein * 0.5), 0.08)
+}
+
+// It's three units long, and lies along the x axis.
+pub fn paint_caterpillar(edit paint: Paint, at: Vec2, wriggle: F32) {
+  straightened = vec2(at.x, at.y - sin(at.x * 1.9 + wriggle) * 0.26)
+  crease = abs(sin(at.x * 7))
+  body = limb(straightened, vec2(-1.15, 0), vec2(1.15, 0), 0.32, 0.38) - crease * 0.07
+  paint.ink(body, caterpillar_green * (0.75 + crease * 0.4 - straightened.y * 0.5), 0.07)
+  paint.ink(circle(straightened, vec2(1.3, 0), 0.34), srgb(0xf0c850), 0.07)
+}
