@@ -32,6 +32,24 @@ pub fn Body.settle(edit self, place: Vec2, facing: Vec2) {
   @ease_lift(0)
 }
 
+// Flies to a place, and sits there.
+pub fn Body.visit(edit self, place: Vec2, speed: F32) {
+  if (place - @at).length() < 1 { @settle(place, @facing) } else { @fly_to(place, speed) }
+}
+
+// Falls, bounces and rolls to a stop.
+pub fn Body.tumble(edit self, floor: F32) {
+  @velocity.y += 90 * tick_seconds
+  @at += @velocity * tick_seconds
+  if @at.y > floor {
+    @at.y = floor
+    @velocity = vec2(@velocity.x * 0.7, @velocity.y * -0.35)
+  }
+
+  @facing = @facing.rotate(direction(@velocity.length() * 0.2 * tick_seconds))
+  @ease_lift(0)
+}
+
 fn Body.turn_to(edit self, facing: Vec2, rate: F32) {
   angle = @facing.cross(facing).atan2(@facing.dot(facing))
   @facing = @facing.rotate(direction(angle * rate * tick_seconds)).normalize_or_zero()

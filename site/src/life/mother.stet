@@ -18,7 +18,7 @@ const laying_seconds: F32 = 1.6
 const longest_chase_seconds: F32 = 1.2
 
 // She only turns on a cuckoo while she's this close to her pot.
-const territory: F32 = 16
+const territory: F32 = 18
 
 // Her jaws are this far ahead of her middle.
 const neck: F32 = 2
@@ -92,7 +92,10 @@ fn Mother.intruder(self, wall: Wall, date: Date) -> Vec2? {
   is_free = @activity is :fetching(_) | :returning | :guarding | :waiting(_)
   is_near_home = are_within(@body.at, layout.place_of(@pot), territory)
   if not (is_free and is_near_home and wall.pots[@pot].is_open()) { return none }
-  if @choice(wall, date) is :chase(place) { place } else { none }
+  :chase(place) = @choice(wall, date) else return none
+  is_threat =
+    @activity == :guarding or are_within(place, layout.place_of(@pot), @mind.temperament.doorstep)
+  if is_threat { place } else { none }
 }
 
 // ## Doing
@@ -173,12 +176,7 @@ fn Mother.chase(edit self, last_seen: Vec2) {
 }
 
 fn Mother.roam(edit self, flower: Vec2) {
-  if are_within(@body.at, flower, 1) {
-    @body.settle(flower, @body.facing)
-  } else {
-    @body.fly_to(flower, flight_speed * 0.5)
-  }
-
+  @body.visit(flower, flight_speed * 0.5)
   if @timer >= 7 { @retire() }
 }
 

@@ -71,7 +71,7 @@ test "she sleeps on her pot at night" {
 
 test "a wary mother chases a cuckoo that she sees, and then seals her jar half stocked" {
   var it = half_stocked(:wary)
-  it.show_cuckoo(10)
+  it.show_cuckoo(8)
   expect it.mother.activity is :chasing(_)
   it.run_until(now => now.wall.pots[0].is_sealed())
   expect it.wall.pots[0].food == 3 and it.events.has(:sealed(0, :afraid))
@@ -80,7 +80,7 @@ test "a wary mother chases a cuckoo that she sees, and then seals her jar half s
 test "a watchful mother stands guard after a chase, and a bold one goes back to work" {
   for (temperament, guards) in [(Temperament.watchful, true), (Temperament.bold, false)] {
     var it = half_stocked(temperament)
-    it.show_cuckoo(10)
+    it.show_cuckoo(8)
     it.run_until(now => now.mother.activity is :guarding | :fetching(_))
     expect (it.mother.activity == :guarding) == guards
     it.run_until(now => now.wall.pots[0].is_sealed())

@@ -9,3 +9,5 @@ pub type Event =
   | unloaded(pot: PotId, cargo: Cargo)
   | sealed(pot: PotId, reason: Reason)
   | gave_chase(mother: MotherId)
+  | repelled(at: Vec2)
+  | intruded(pot: PotId)

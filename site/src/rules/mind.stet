@@ -5,12 +5,13 @@ import ./calendar { ticks_per_second }
 import ./layout { are_within }
 import ./pot { Food, capacity }
 
-// After seeing a cuckoo, she stands guard for `vigil` seconds. The less `nerve` she has, the sooner
-// she gives up on a jar and seals it. `hex` is the color of the dab of paint that marks her.
-pub table Temperament | label: Str | habit: Str                              | vigil: Int | nerve: Int | hex: u32 {
-  bold                | "Bold"     | "keeps fetching, whatever she has seen" | 0          | 150        | 0xf0452f
-  watchful            | "Watchful" | "stands guard after a scare"            | 5          | 60         | 0x3d9bff
-  wary                | "Wary"     | "seals up early after a scare"          | 1          | 10         | 0xffffff
+// She breaks off her work to chase a cuckoo that's within `doorstep` of her pot, and then stands
+// guard for `vigil` seconds. The less `nerve` she has, the sooner she gives up on a jar and seals
+// it. `hex` is the color of the dab of paint that marks her.
+pub table Temperament | label: Str | doorstep: F32 | vigil: Int | nerve: Int | hex: u32 {
+  bold                | "Bold"     | 12            | 0          | 150        | 0xf0452f
+  watchful            | "Watchful" | 30            | 3          | 70         | 0x3d9bff
+  wary                | "Wary"     | 11            | 1          | 24         | 0xffffff
 }
 
 pub const half_stocked = capacity / 2
@@ -21,7 +22,7 @@ pub const memory_seconds = 45
 // She sees all around herself up to `near_sight`. Ahead of her she sees a still cuckoo up to
 // `still_sight`, and up to `far_sight` if it moves or she's on guard.
 pub const near_sight: F32 = 4
-pub const still_sight: F32 = 9
+pub const still_sight: F32 = 7
 pub const far_sight: F32 = 19
 
 // The cosine of the angle from straight ahead to the edge of her view.

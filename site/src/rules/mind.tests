@@ -21,8 +21,8 @@ test "she sees movement ahead of her, but little behind her" {
 }
 
 test "a still cuckoo hides from her unless it's close or she's on guard" {
-  expect eyes.can_see(still(8, 0)) and not eyes.can_see(still(12, 0))
-  expect Eyes { ..eyes, is_on_guard: true }.can_see(still(12, 0))
+  expect eyes.can_see(still(6, 0)) and not eyes.can_see(still(8, 0))
+  expect Eyes { ..eyes, is_on_guard: true }.can_see(still(8, 0))
 }
 
 test "she chases the cuckoo that she sees, and not the one behind her" {
@@ -39,8 +39,8 @@ test "after the same scare, one mother fetches, one guards and one seals" {
 }
 
 test "a short trip or a faded scare is worth the risk" {
-  expect scared(:wary, 30).choose(Outlook { food: 3, trip_seconds: 6 }) == :seal(:afraid)
-  expect scared(:wary, 30).choose(Outlook { food: 3, trip_seconds: 2 }) == :fetch
+  expect scared(:wary, 20).choose(Outlook { food: 3, trip_seconds: 6 }) == :seal(:afraid)
+  expect scared(:wary, 20).choose(Outlook { food: 3, trip_seconds: 2 }) == :fetch
   expect scared(:wary, 45).choose(Outlook { food: 3, trip_seconds: 200 }) == :fetch
 }
 

@@ -1,0 +1,199 @@
+// A cuckoo wasp's day: she picks a ledge, times its mother's absences, and slips into the open pot
+// when she expects to have long enough.
+import random { Rng }
+import shading { Vec2, direction, sin, vec2 }
+import ../rules/calendar { Date, tick_seconds }
+import ../rules/layout { MotherId, PotId, are_within, mother_count, owner_of }
+import ../rules/mind { Figure }
+import ../rules/pot { CuckooId, coil_count }
+import ../rules/wall { Wall }
+import ./body { Body }
+import ./news { Event }
+import ./routine { Routine, Stopwatch }
+import ./supplies { between }
+
+const flight_speed: F32 = 28
+const dash_speed: F32 = 32
+const probing_seconds: F32 = 1.0
+pub const laying_seconds: F32 = 0.7
+const curled_seconds: F32 = 4
+const patience_seconds: F32 = 22
+const ripening_seconds: F32 = 18
+
+// She doesn't bother with a mother who's usually back sooner than this.
+pub const worthwhile_absence: F32 = 2.1
+
+// She lets the mother do most of the work, and waits until a pot has this much food.
+const tempting_food = 3
+
+// A mother who charges this close bowls her over.
+const striking_distance: F32 = 5
+
+pub data Stakeout { pot: PotId, perch: Vec2, stopwatch: Stopwatch = :unset }
+
+pub type Activity =
+  | resting(flower: Vec2)
+  | approaching(Stakeout)
+  | watching(Stakeout)
+  | dashing(PotId)
+  | probing(PotId)
+  | laying(PotId)
+  | curled
+
+// `timer` is the seconds that she has spent on this activity, and `ripening` is the seconds until
+// her next egg is ready. She has a routine for each mother.
+pub type Cuckoo {
+  pub readonly id: CuckooId,
+  pub readonly body: Body,
+  pub readonly activity: Activity,
+  pub readonly timer: F32 = 0,
+  pub readonly ripening: F32 = 0,
+  pub readonly routines: [Routine; mother_count] = [Routine {}; mother_count],
+  rng: Rng,
+}
+
+// She comes from far along the foot of the wall, so the mothers have settled in before she arrives.
+pub fn Cuckoo.new(id: CuckooId, seed: u64) -> Cuckoo {
+  var rng = random.new(seed)
+  side: F32 = if id % 2 == 0 { -1 } else { 1 }
+  at = vec2(layout.width / 2 + side * between(edit rng, 200, 400), layout.ground - 5)
+  flower = vec2(layout.width / 2 + side * 70, at.y)
+  Cuckoo { id, body: Body { at, clock: F32(id) * 3.1 }, activity: :resting(flower), rng }
+}
+
+// Curled up, she passes for a bead, and no mother takes any notice of her.
+pub fn Cuckoo.figure(self) -> Figure? {
+  if @activity == :curled { return none }
+  Figure { at: @body.at, is_moving: @body.lift > 0.5 or @activity is :probing(_) | :laying(_) }
+}
+
+// `charges` are the places of the mothers who are chasing someone.
+pub fn Cuckoo.step(
+  edit self,
+  edit wall: Wall,
+  date: Date,
+  charges: [Vec2],
+  edit events: List<Event>,
+) {
+  @timer += tick_seconds
+  @ripening = max(@ripening - tick_seconds, 0)
+  is_struck = charges.any(place => are_within(place, @body.at, striking_distance))
+  if is_struck and @activity != :curled {
+    events.push(:repelled(@body.at))
+    @begin(:curled)
+  }
+
+  is_off_duty = date.is_night() or date.is_hatching_day()
+  if is_off_duty and @activity is :approaching(_) | :watching(_) { @retreat() }
+  match @activity {
+    :resting(flower) => {
+      @body.visit(flower, flight_speed)
+      if @timer >= 4 and @ripening < 8 and not is_off_duty { @pick_ledge(wall) }
+    }
+    :approaching(stakeout) => if @body.fly_to(stakeout.perch, flight_speed) {
+      @begin(:watching(stakeout))
+    }
+    :watching(stakeout) => @watch(edit wall, stakeout)
+    :dashing(pot) => @dash(wall, pot)
+    :probing(pot) => @probe(edit wall, pot, edit events)
+    :laying(pot) => {
+      @body.settle(mouth_of(pot), vec2(0, -1))
+      if @timer >= laying_seconds { @retreat() }
+    }
+    :curled => {
+      @body.tumble(layout.ground + 3)
+      if @timer >= curled_seconds { @retreat() }
+    }
+  }
+}
+
+fn Cuckoo.begin(edit self, activity: Activity) { (@activity, @timer) = (activity, 0) }
+
+fn mouth_of(pot: PotId) -> Vec2 { layout.rim_of(pot, coil_count) }
+
+fn Cuckoo.retreat(edit self) {
+  x = shading.clamp(@body.at.x + between(edit @rng, -30, 30), 4, layout.width - 4)
+  @begin(:resting(vec2(x, layout.ground - between(edit @rng, 3, 8))))
+}
+
+// ## Choosing whom to rob
+
+fn Cuckoo.pick_ledge(edit self, wall: Wall) {
+  appeals = List.filled_by(mother_count, mother => @appeal(wall, mother))
+  mother = @rng.weighted(appeals) else return @retreat()
+  pot = pot_in_progress(wall, mother) else return @retreat()
+
+  // She lurks to one side of the pot and a little above it, away from the mother's usual path.
+  side: F32 = if @rng.chance(0.5) { 1 } else { -1 }
+  offset = direction(between(edit @rng, -0.75, -0.15)) * between(edit @rng, 12, 18)
+  @begin(:approaching(Stakeout {
+    pot,
+    perch: layout.place_of(pot) + vec2(offset.x * side, offset.y),
+  }))
+}
+
+fn pot_in_progress(wall: Wall, mother: MotherId) -> PotId? {
+  for pot in layout.first_pot_of(mother)..layout.first_pot_of(mother) + layout.pots_per_ledge {
+    if wall.pots[pot].is_started() and not wall.pots[pot].is_sealed() { return pot }
+  }
+
+  none
+}
+
+// She's curious about strangers, and goes back to the mothers who stay away longest.
+fn Cuckoo.appeal(self, wall: Wall, mother: MotherId) -> F64 {
+  pot = wall.pots[pot_in_progress(wall, mother) else return 0.0]
+  if pot.intruders.has(@id) { return 0.0 }
+  routine = @routines[mother]
+  slack = if routine.is_known() {
+    shading.clamp(routine.usual - worthwhile_absence, 0.05, 3)
+  } else {
+    1
+  }
+
+  F64(slack) * (if pot.is_built() { 6.0 } else { 1.0 })
+}
+
+// ## Watching and raiding
+
+fn Cuckoo.watch(edit self, edit wall: Wall, take stakeout: Stakeout) {
+  (pot, mother) = (stakeout.pot, owner_of(stakeout.pot))
+  @body.settle(stakeout.perch, mouth_of(pot) - stakeout.perch)
+  if stakeout.stopwatch.tick(wall.is_attended(pot)) is some(absence) {
+    @routines[mother].learn(absence)
+  }
+
+  @activity = :watching(stakeout)
+
+  is_left_open = wall.watch(pot, @id, @body.at)
+  is_tempting = @ripening == 0 and wall.pots[pot].food >= tempting_food
+  if is_left_open and is_tempting and @has_time(stakeout) {
+    @begin(:dashing(pot))
+  } else if wall.pots[pot].is_sealed() or @timer >= patience_seconds {
+    @pick_ledge(wall)
+  }
+}
+
+// She gives the mother a moment to get clear, and goes if the routine leaves her long enough.
+fn Cuckoo.has_time(self, stakeout: Stakeout) -> Bool {
+  routine = @routines[owner_of(stakeout.pot)]
+  left = routine.time_left(stakeout.stopwatch) else return false
+  routine.usual - left >= 0.2 and left >= worthwhile_absence - 0.3
+}
+
+fn Cuckoo.dash(edit self, wall: Wall, pot: PotId) {
+  if @body.fly_to(mouth_of(pot) - vec2(0, 1.4), dash_speed) { @begin(:probing(pot)) }
+  if not wall.is_left_open(pot) { @retreat() }
+}
+
+// She feels round the rim with her antennae, and then backs in.
+fn Cuckoo.probe(edit self, edit wall: Wall, pot: PotId, edit events: List<Event>) {
+  outward = direction(sin(@timer * 9) * 0.6 - 1.57)
+  @body.settle(mouth_of(pot) + outward * 1.6, -outward)
+  if not wall.is_left_open(pot) { return @retreat() }
+  if @timer >= probing_seconds and wall.intrude(pot, @id, @body.at) {
+    events.push(:intruded(pot))
+    @ripening = ripening_seconds
+    @begin(:laying(pot))
+  }
+}
