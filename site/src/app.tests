@@ -1,7 +1,7 @@
 import shading { vec2 }
 import test_tabs { open_tab }
 import ./rules/layout
-import ./viewing { looks_like, open_garden }
+import ./viewing { is_jewel, looks_like, open_garden }
 
 with test_tabs
 
@@ -10,7 +10,7 @@ const caterpillar_green: u32 = 0xb4e23c
 test "a warm wall with stone ledges stands between the sky and the soil" {
   set_time_limit(3m)
   visit = open_garden()
-  (sky, wall) = (visit.color_at(vec2(60, 2)), visit.color_at(vec2(84, 40)))
+  (sky, wall) = (visit.color_at(vec2(60, 2)), visit.color_at(vec2(96, 19)))
   (ledge, soil) = (visit.color_at(vec2(112, 51)), visit.color_at(vec2(2, 87)))
   expect sky.b > sky.r
   expect wall.r > 220 and wall.r > wall.b + 50
@@ -60,6 +60,15 @@ test "each mother is drawn where she is, with the mark of her temperament" {
   visit = open_garden()
   for mother in visit.twin.mothers {
     expect looks_like(visit.color_at(mother.body.at), mother.mind.temperament.hex)
+  }
+}
+
+test "each cuckoo is drawn where she is, in emerald and sapphire" {
+  set_time_limit(3m)
+  visit = open_garden()
+  expect visit.twin.cuckoos.size == 3
+  for cuckoo in visit.twin.cuckoos {
+    expect is_jewel(visit.color_at(cuckoo.body.at + cuckoo.body.facing * 0.3))
   }
 }
 

@@ -34,3 +34,5 @@ pub fn looks_like(seen: TestColor, hex: u32) -> Bool {
   blueness = seen.b * 100 / seen_sum - wanted.b * 100 / wanted_sum
   redness.abs() <= 5 and blueness.abs() <= 5 and wanted_sum * 3 / 5 < seen_sum < wanted_sum * 5 / 4
 }
+
+pub fn is_jewel(seen: TestColor) -> Bool { max(seen.g, seen.b) > seen.r + 40 }

@@ -2,30 +2,57 @@
 import shading { Quad, Rgb, Rgba, Vec2, abs, black, direction, mix, sin, smoothstep, srgb, vec2 }
 import ../life/body { Body }
 import ../life/colony { Colony }
+import ../life/cuckoo { Cuckoo }
 import ../life/mother { Mother }
 import ../rules/cargo { Cargo }
+import ../rules/layout
+import ../rules/pot { coil_count }
+import ./jewel
 import ./light { Light }
 import ./potter
 import ./shapes { Paint, ball, circle, ellipse, limb }
 import ./supplies
 
-// `pellet` and `prey` are the size of what she carries, from 0.0 to 1.0.
+pub type Form = potter | cuckoo | curled_cuckoo
+
+// `color` is a potter's mark, or a cuckoo's abdomen. `pellet` and `prey` are the size of what she
+// carries, from 0.0 to 1.0. Whatever is below `hidden_from` has gone into a pot.
 pub data Wasp {
+  form: Form = :potter,
   body: Body,
   size: F32 = 1,
   color: Rgb,
   pellet: F32 = 0,
   pellet_color: Rgb = black,
   prey: F32 = 0,
+  hidden_from: F32 = 1000,
 }
 
 pub fn all(colony: Colony) -> List<Wasp> {
-  colony.mothers.map(mother => mother_wasp(mother, colony.wall.carriers[mother.id].load))
+  colony.cuckoos.map(cuckoo_wasp)
+    + colony.mothers.map(mother => mother_wasp(mother, colony.wall.carriers[mother.id].load))
+}
+
+fn cuckoo_wasp(thief: Cuckoo) -> Wasp {
+  wasp = Wasp {
+    form: :cuckoo,
+    body: thief.body,
+    size: 1.15,
+    color: jewel.gems[thief.id.floor_mod(3)],
+  }
+
+  match thief.activity {
+    :curled => Wasp { ..wasp, form: :curled_cuckoo }
+    :laying(pot) => Wasp { ..wasp, hidden_from: layout.rim_of(pot, coil_count).y + 0.3 }
+    else => wasp
+  }
 }
 
 fn mother_wasp(mother: Mother, load: Cargo?) -> Wasp {
   wasp = Wasp { body: mother.body, size: 1.1, color: srgb(mother.mind.temperament.hex) }
   left = 1 - mother.work_done()
+  rim = layout.rim_of(mother.pot, coil_count)
+  if mother.activity == :laying { return Wasp { ..wasp, hidden_from: rim.y + 0.3 } }
   match load {
     some(:pellet(clay)) => Wasp { ..wasp, pellet: left, pellet_color: srgb(clay.hex) }
     some(:caterpillar) => Wasp { ..wasp, prey: left }
@@ -50,11 +77,23 @@ pub fn Wasp.color_at(self, place: Vec2, light: Light) -> Rgba {
   unturn = vec2(@body.facing.x, -@body.facing.y)
   (at, sun) = ((place - @body.at).rotate(unturn) / @scale(), light.sun.rotate(unturn))
   var paint = Paint { pixel: light.pixel / @scale() }
-  @paint_load(edit paint, at, sun)
-  @paint_legs(edit paint, vec2(at.x, abs(at.y)), srgb(0xb5701a))
-  potter.paint(edit paint, at, sun, @color, @body.clock)
-  @paint_wings(edit paint, vec2(at.x, abs(at.y)), 3.7)
-  paint.color
+  half = vec2(at.x, abs(at.y))
+  match @form {
+    :potter => {
+      @paint_load(edit paint, at, sun)
+      @paint_legs(edit paint, half, srgb(0xb5701a))
+      potter.paint(edit paint, at, sun, @color, @body.clock)
+      @paint_wings(edit paint, half, 3.7)
+    }
+    :cuckoo => {
+      @paint_legs(edit paint, half * 1.15, srgb(0x145058))
+      jewel.paint(edit paint, at, sun, @color, @body.clock)
+      @paint_wings(edit paint, half, 2.7)
+    }
+    :curled_cuckoo => jewel.paint_curled(edit paint, at, sun, @color, @body.clock)
+  }
+
+  paint.color * smoothstep(0.15, -0.15, place.y - @hidden_from)
 }
 
 fn Wasp.paint_load(self, edit paint: Paint, at: Vec2, sun: Vec2) {
@@ -84,7 +123,7 @@ fn Wasp.paint_legs(self, edit paint: Paint, half: Vec2, color: Rgb) {
 fn Wasp.paint_wings(self, edit paint: Paint, half: Vec2, length: F32) {
   for k in 0..3 {
     spread = 1.65 + F32(k) * 0.36 + sin(@body.clock * 47 + F32(k) * 2) * 0.16
-    along = (half - vec2(0.2, 0.55)).rotate(direction(-mix(2.72, spread, @body.lift)))
+    along = (half - vec2(0.2, 0.55)).rotate(direction(-mix(2.6, spread, @body.lift)))
     wing = ellipse(along, vec2(length / 2, 0), vec2(length / 2, mix(0.36, 0.56, @body.lift)))
     rim = smoothstep(-0.16, 0, wing)
     paint.fill(wing, srgb(0xc9d8e8).mix(srgb(0x6a4420), 0.35 + rim * 0.65), 0.2 + rim * 0.12)
