@@ -37,6 +37,9 @@ pub fn Body.visit(edit self, place: Vec2, speed: F32) {
   if (place - @at).length() < 1 { @settle(place, @facing) } else { @fly_to(place, speed) }
 }
 
+// Flies up and away over the wall.
+pub fn Body.leave(edit self) { @fly_to(@at + vec2(sin(@clock * 0.4) * 14, -20), 26) }
+
 // Falls, bounces and rolls to a stop.
 pub fn Body.tumble(edit self, floor: F32) {
   @velocity.y += 90 * tick_seconds

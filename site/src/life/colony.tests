@@ -81,3 +81,32 @@ test "until a mother sees a cuckoo, they all do just what they would in a world 
 
   expect stalked.date.tick > 4 * ticks_per_second
 }
+
+test "on hatching day every egg is accounted for, and then the daughters take over" {
+  set_time_limit(3m)
+  var colony = Colony.new(1)
+  colony.run_for(320)
+  report = colony.last_report else panic("the pots should have hatched")
+  expect report.scores.all(score => score.jars == score.daughters + score.cuckoos + score.lost)
+  expect report.scores.sum(score => score.jars) == colony.wall.pots.count(pot => pot.has_egg)
+  expect report.scores.sum(score => score.cuckoos)
+    == colony.wall.pots.count(pot => pot.is_sealed() and not pot.intruders.is_empty())
+
+  colony.run_for(10)
+  expect colony.date.summer == 2 and colony.wall.pots.all(pot => not pot.is_started())
+  expect colony.last_report == report and colony.cuckoos.size == report.cuckoos_next_summer()
+  parents = colony.mothers.filter_map(mother => mother.parent)
+  expect parents.size >= 4
+  expect parents.all(name => report.scores.any(score => score.name == name and score.daughters > 0))
+}
+
+test "left to itself, the wall has both daughters and cuckoos summer after summer" {
+  set_time_limit(3m)
+  var colony = Colony.new(5)
+  for summer in 1..=6 {
+    colony.run_for(330)
+    report = colony.last_report else panic("the pots should have hatched")
+    expect report.summer == summer and report.scores.sum(score => score.daughters) >= 5
+    expect report.scores.sum(score => score.cuckoos) >= 1
+  }
+}

@@ -86,6 +86,7 @@ pub fn Cuckoo.step(
   is_off_duty = date.is_night() or date.is_hatching_day()
   if is_off_duty and @activity is :approaching(_) | :watching(_) { @retreat() }
   match @activity {
+    :resting(_) if date.is_leaving_time() => @body.leave()
     :resting(flower) => {
       @body.visit(flower, flight_speed)
       if @timer >= 4 and @ripening < 8 and not is_off_duty { @pick_ledge(wall) }

@@ -40,6 +40,7 @@ pub type Activity =
 pub type Mother {
   pub readonly id: MotherId,
   pub readonly name: Text,
+  pub readonly parent: Text?,
   pub readonly mind: Mind,
   pub readonly body: Body,
   pub readonly pot: PotId,
@@ -50,11 +51,17 @@ pub type Mother {
 }
 
 // She arrives from over the top of the wall.
-pub fn Mother.new(id: MotherId, name: Str, temperament: Temperament, seed: u64) -> Mother {
+pub fn Mother.new(
+  id: MotherId,
+  name: Str,
+  parent: Text?,
+  temperament: Temperament,
+  seed: u64,
+) -> Mother {
   var rng = random.new(seed)
   at = vec2(supplies.between(edit rng, 0, layout.width), supplies.between(edit rng, -40, -10))
   body = Body { at, clock: F32(id) * 7.3 }
-  Mother { id, name, mind: Mind.new(temperament), body, pot: layout.first_pot_of(id), rng }
+  Mother { id, name, parent, mind: Mind.new(temperament), body, pot: layout.first_pot_of(id), rng }
 }
 
 pub fn Mother.eyes(self) -> Eyes {
@@ -130,7 +137,7 @@ fn Mother.act(edit self, edit wall: Wall, date: Date, edit events: List<Event>) 
       @body.settle(rim - vec2(0, 0.5), vec2(if @id % 2 == 0 { 1 } else { -1 }, 0))
       if @timer >= 0.5 { @decide(wall, date) }
     }
-    :roaming(flower) => @roam(flower)
+    :roaming(flower) => @roam(flower, date)
   }
 }
 
@@ -175,7 +182,8 @@ fn Mother.chase(edit self, last_seen: Vec2) {
   if @body.fly_to(place, charge_speed) or @timer >= longest_chase_seconds { @begin(:returning) }
 }
 
-fn Mother.roam(edit self, flower: Vec2) {
+fn Mother.roam(edit self, flower: Vec2, date: Date) {
+  if date.is_leaving_time() { return @body.leave() }
   @body.visit(flower, flight_speed * 0.5)
   if @timer >= 7 { @retire() }
 }

@@ -10,7 +10,7 @@ data Ledge {
 }
 
 fn ledge(temperament: Temperament, stock: [(Cargo, Size)]) -> Ledge {
-  var made = Ledge { mother: Mother.new(0, "Ada", temperament, 1) }
+  var made = Ledge { mother: Mother.new(0, "Ada", none, temperament, 1) }
   for (cargo, left) in stock { made.wall.supply(Source { at: vec2(40, 80), cargo, left }) }
   made
 }

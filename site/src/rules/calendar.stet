@@ -38,6 +38,11 @@ pub fn Date.is_closing_time(self) -> Bool { @tick >= closing_time }
 
 pub fn Date.is_hatching_day(self) -> Bool { @tick >= building_ticks }
 
+// Everyone flies off on the last evening.
+pub fn Date.is_leaving_time(self) -> Bool {
+  @tick >= summer_ticks - night_ticks - 4 * ticks_per_second
+}
+
 fn at_second(second: Int) -> Date { Date { tick: second * ticks_per_second } }
 
 expect not at_second(57).is_night() and at_second(58).is_night() and not at_second(66).is_night()
