@@ -3,7 +3,11 @@ import browser
 import gpu
 import graphics
 import shading { vec2 }
-import ./page/camera { Camera }
+import widgets/toasts
+import widgets/tooltips
+import ./page/masthead { Masthead }
+import ./page/toolbar { Toolbar }
+import ./page/viewer
 import ./picture/scene
 import ./page/game
 
@@ -34,18 +38,30 @@ task play {
     game.advance(min(now - last_frame, 250.0) / 1000.0)
     last_frame = now
     graphics.resize_to_display(canvas)
-    window_size = vec2(F32(max(canvas.client_width, 1)), F32(max(canvas.client_height, 1)))
-    scene.draw(canvas, Camera { window: window_size }.view(), game.colony)
+    viewer.fit_window(vec2(F32(max(canvas.client_width, 1)), F32(max(canvas.client_height, 1))))
+    scene.draw(canvas, game.colony, viewer.shot())
   }
 }
 
 view Page() {
-  <main>
+  <main class="light">
     <canvas
       role="img"
-      aria-label="A warm garden wall with six stone ledges."
+      aria-label="Potter wasps build clay pots on a warm wall while cuckoo wasps lurk. Tap to put out mud or caterpillars."
       on.mount={@screen = element}
+      on.pointerdown={viewer.press(event)}
+      on.pointermove={viewer.move(event)}
+      on.pointerup={viewer.lift(event)}
+      on.pointercancel={viewer.cancel(event)}
+      on.pointerleave={viewer.leave()}
     ></canvas>
-    if @has_gpu == false { <p>"This page needs WebGPU."</p> }
+    if @has_gpu == false {
+      <p class="no-gpu panel">"This page needs WebGPU."</p>
+    } else {
+      <Masthead/>
+      <Toolbar/>
+    }
+    <tooltips.Tooltips/>
+    <toasts.ToastList/>
   </main>
 }

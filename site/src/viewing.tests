@@ -3,6 +3,7 @@ import shading { Vec2 }
 import test_tabs { BrowserTab, TestColor, css, open_blank_tab, wait }
 import ./life/colony { Colony }
 import ./page/game
+import ./rules/calendar
 
 // At this size, one of the garden's units covers six pixels.
 const scale = 6.0
@@ -11,15 +12,67 @@ const scale = 6.0
 // look.
 pub data Visit { tab: BrowserTab, twin: Colony }
 
+// Opens the page, and pauses it. Drawing is slow in a test, so it's off until `look` is called.
 pub fn open_garden() -> Visit {
   tab = open_blank_tab()
   tab.add_gpu()
   tab.resize(960, 600)
+  tab.set_gpu_drawing(false)
   tab.visit("/")
-  wait(60ms)
-  var twin = game.opening_scene()
-  for _ in 0..3 { twin.step() }
-  Visit { tab, twin }
+  wait(50ms)
+  var visit = Visit { tab, twin: game.opening_scene() }
+  visit.pause()
+  visit
+}
+
+fn Visit.tick(self) -> Int {
+  @tab.value(css("progress")).to_int() else panic("no progress is shown")
+}
+
+fn Visit.pause(edit self) {
+  @tab.click("Pause")
+  tick = @tick()
+  while @twin.date.tick != tick { @twin.step() }
+}
+
+// Plays on until something is true of the world, and pauses there.
+pub fn Visit.play_until(edit self, is_reached: fn(Colony) -> Bool) {
+  @pause()
+  var ahead = copy @twin, ticks = 0
+  while not is_reached(ahead) {
+    ahead.step()
+    ticks += 1
+    if ticks > 2 * calendar.summer_ticks { panic("it never happened") }
+  }
+
+  // Most of the way goes by in a hurry, and the last of it a tick at a time.
+  if ticks > 120 {
+    @tab.click("Hurry")
+    @tab.set_frame_rate(10)
+    wait(1s * (ticks - 120) / 300)
+    @tab.set_frame_rate(60)
+  }
+
+  @tab.click("Play")
+  while @tick() != ahead.date.tick { wait(8ms) }
+  @pause()
+}
+
+// Draws the picture as it is now.
+pub fn Visit.look(self) {
+  @tab.set_gpu_drawing(true)
+  wait(34ms)
+  @tab.set_gpu_drawing(false)
+}
+
+pub fn Visit.point_at(self, place: Vec2) {
+  @tab.point_at(css("canvas"), F64(place.x) * scale, F64(place.y) * scale)
+}
+
+pub fn Visit.tap(self, place: Vec2) {
+  @point_at(place)
+  @tab.pointer_down()
+  @tab.pointer_up()
 }
 
 pub fn Visit.color_at(self, place: Vec2) -> TestColor {
@@ -36,3 +89,5 @@ pub fn looks_like(seen: TestColor, hex: u32) -> Bool {
 }
 
 pub fn is_jewel(seen: TestColor) -> Bool { max(seen.g, seen.b) > seen.r + 40 }
+
+pub fn is_plaster(seen: TestColor) -> Bool { seen.r > 200 and seen.r > seen.g > seen.b + 15 }

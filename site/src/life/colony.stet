@@ -1,9 +1,11 @@
 // The whole world, which moves on a tick at a time. It knows nothing of the page or the GPU.
 import random { Rng }
+import shading { Vec2 }
+import ../rules/cargo { Cargo }
 import ../rules/calendar { Date, ticks_per_second }
 import ../rules/layout { mother_count }
 import ../rules/mind { Temperament }
-import ../rules/wall { Wall }
+import ../rules/wall { Source, Wall }
 import ./brood { Brood }
 import ./cuckoo { Cuckoo }
 import ./mother { Mother }
@@ -47,6 +49,16 @@ fn Colony.populate(edit self, heirs: [Heir], cuckoo_count: Size) {
   first_seed = @rng.next()
   @cuckoos = List.filled_by(cuckoo_count, id => Cuckoo.new(id, first_seed +% u64(id)))
 }
+
+// Returns none if there's too much lying about already.
+pub fn Colony.put_out(edit self, cargo: Cargo, near: Vec2) -> Source? {
+  if @wall.sources.size >= supplies.most_sources { return none }
+  source = supplies.fresh_source(supplies.free_place(near), cargo)
+  @wall.supply(source)
+  source
+}
+
+pub fn Colony.sweep(edit self, at: Vec2) -> Source? { @wall.sweep(at) }
 
 // Moves on by one tick, and returns what happened.
 pub fn Colony.step(edit self) -> ignorable List<Event> {

@@ -1,5 +1,6 @@
 // These watch whole summers from outside, as a viewer would, and keep their own accounts. So they
 // check the part that the proofs don't cover: that the wasps really are where the rules are told.
+import shading { vec2 }
 import ../rules/cargo { Cargo, Clay }
 import ../rules/calendar { building_ticks }
 import ../rules/layout { are_within, owner_of, place_of, pot_count }
@@ -58,6 +59,12 @@ fn Onlooker.check_pots(self, colony: Colony) {
 fn Onlooker.watch_tick(edit self, edit colony: Colony) {
   before = copy colony
   colony.step()
+  if colony.date.summer > before.date.summer {
+    @check_pots(before)
+    self = Onlooker {}
+    return
+  }
+
   @check_loads(before, colony)
   @check_cuckoos(before, colony)
 }
@@ -109,4 +116,44 @@ test "left to itself, the wall has both daughters and cuckoos summer after summe
     expect report.summer == summer and report.scores.sum(score => score.daughters) >= 5
     expect report.scores.sum(score => score.cuckoos) >= 1
   }
+}
+
+type Meddling = put_out(Cargo, x: u8, y: u8) | sweep(x: u8, y: u8) | wait
+
+test "the rules hold whatever the viewer puts out or sweeps away" (meddlings: List<Meddling>) {
+  set_time_limit(3m)
+  var colony = Colony.new(3), onlooker = Onlooker {}
+  for meddling in meddlings {
+    match meddling {
+      :put_out(cargo, x, y) => _ = colony.put_out(cargo, vec2(F32(x), F32(y)))
+      :sweep(x, y) => _ = colony.sweep(vec2(F32(x), F32(y)))
+      :wait => for _ in 0..2 * ticks_per_second { onlooker.watch_tick(edit colony) }
+    }
+  }
+
+  onlooker.check_pots(colony)
+}
+
+// How many jars are robbed in a summer, if the viewer keeps the only supplies at these places.
+fn robberies(places: [Vec2], seed: u64) -> Int {
+  var colony = Colony.new(seed, cuckoo_count: 4)
+  for _ in 0..building_ticks / ticks_per_second {
+    while colony.wall.sources.first()?.at is some(at) { _ = colony.sweep(at) }
+    for place in places {
+      _ = colony.put_out(:caterpillar, place)
+      _ = colony.put_out(:pellet(:plum), place)
+    }
+
+    colony.run_for(1)
+  }
+
+  colony.wall.pots.count(pot => not pot.intruders.is_empty())
+}
+
+test "supplies in the corners cost several times as many jars as supplies by the ledges" {
+  set_time_limit(3m)
+  seeds: List<u64> = [1, 2, 3, 4]
+  near = List.filled_by(mother_count, id => layout.ledge_of(id))
+  far = [vec2(4, 88), vec2(5, 88), vec2(155, 88), vec2(156, 88)]
+  expect seeds.sum(seed => robberies(far, seed)) > 4 * seeds.sum(seed => robberies(near, seed))
 }

@@ -8,12 +8,27 @@ import ../rules/wall { Source, Wall }
 pub const pellets_per_lump = 14
 pub const caterpillars_per_sprig = 8
 
+pub const most_sources = 30
+
 pub type Need = mud | prey
 
 pub fn Need.is_met_by(self, source: Source) -> Bool { source.cargo.is_mud() == (self == :mud) }
 
 pub fn fresh_source(at: Vec2, cargo: Cargo) -> Source {
   Source { at, cargo, left: if cargo.is_mud() { pellets_per_lump } else { caterpillars_per_sprig } }
+}
+
+// The nearest place to `wanted` where supplies can go: in the garden, and clear of the pots.
+pub fn free_place(wanted: Vec2) -> Vec2 {
+  var place = wanted.max(vec2(4, layout.eaves + 5)).min(vec2(layout.width - 4, layout.ground + 7))
+  for mother in 0..layout.mother_count {
+    offset = place - layout.ledge_of(mother)
+    if offset.x.abs() < layout.ledge_reach + 1 and -11 < offset.y < 6 {
+      place.y += (if offset.y < -2.5 { -11 } else { 6 }) - offset.y
+    }
+  }
+
+  place
 }
 
 // A random number from `low` to `high`.

@@ -1,11 +1,21 @@
 // The world that the page is showing.
+import shading { Vec2 }
+import widgets/toasts
 import ../life/colony { Colony }
+import ../rules/cargo { Cargo }
 import ../rules/calendar { ticks_per_second }
 
 // The viewer comes in on the second morning, so that there are already pots on the wall.
 pub const opening_seconds = 76
 
+pub table Speed | label: Str | rate: F64 {
+  paused        | "Pause"    | 0.0
+  normal        | "Play"     | 1.0
+  fast          | "Hurry"    | 5.0
+}
+
 pub var colony = opening_scene()
+pub var speed = Speed.normal
 
 // Time that has passed on the page, but isn't yet a whole tick.
 var spare_ticks = 0.25
@@ -17,9 +27,19 @@ pub fn opening_scene() -> Colony {
 }
 
 pub fn advance(seconds: F64) {
-  @spare_ticks += seconds * F64(ticks_per_second)
+  @spare_ticks += seconds * @speed.rate * F64(ticks_per_second)
   while @spare_ticks >= 1.0 {
     @colony.step()
     @spare_ticks -= 1.0
   }
 }
+
+pub fn set_speed(chosen: Speed) { @speed = chosen }
+
+pub fn put_out(cargo: Cargo, near: Vec2) {
+  if @colony.put_out(cargo, near) is none {
+    toasts.show("The wall is crowded. Sweep something away first.")
+  }
+}
+
+pub fn sweep(at: Vec2) { _ = @colony.sweep(at) }

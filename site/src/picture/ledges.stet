@@ -1,10 +1,8 @@
 // The slabs of stone that the pots stand on.
 import shading { Quad, Rgba, Vec2, abs, noise, smoothstep, srgb, vec2 }
-import ../rules/layout
+import ../rules/layout { ledge_reach }
 import ./light { Light }
 import ./shapes { Paint, mottle, rounded_box }
-
-const half_length = layout.pot_spacing * F32(layout.pots_per_ledge) / 2 + 1.2
 
 // `top` is the middle of the slab's upper face.
 pub data Ledge { top: Vec2 }
@@ -14,7 +12,7 @@ pub fn all() -> List<Ledge> {
 }
 
 pub fn Ledge.quad(self) -> Quad {
-  Quad.rectangle(@top + vec2(0, 1.8), vec2(half_length * 2 + 2, 7), 0)
+  Quad.rectangle(@top + vec2(0, 1.8), vec2(ledge_reach * 2 + 2, 7), 0)
 }
 
 pub fn Ledge.color_at(self, at: Vec2, light: Light) -> Rgba {
@@ -23,12 +21,12 @@ pub fn Ledge.color_at(self, at: Vec2, light: Light) -> Rgba {
   chips = noise(at * 0.8) * 0.4 - 0.2
   var paint = Paint { pixel: light.pixel }
 
-  bracket = vec2(abs(offset.x) - half_length + 6, offset.y - 2.4)
+  bracket = vec2(abs(offset.x) - ledge_reach + 6, offset.y - 2.4)
   paint.ink(rounded_box(bracket, vec2(1.9 - bracket.y * 0.3, 1.9), 0.9) + chips, stone * 0.45)
 
   face = 1.25 - smoothstep(0.2, 0.45, offset.y) * 0.45 - smoothstep(1, 2.2, offset.y) * 0.2
   lichen = smoothstep(0.66, 0.72, mottle(at * 0.7 + vec2(5, 0)))
-  slab = rounded_box(offset - vec2(0, 0.7), vec2(half_length, 1.3), 0.7)
+  slab = rounded_box(offset - vec2(0, 0.7), vec2(ledge_reach, 1.3), 0.7)
   paint.ink(
     slab + chips * smoothstep(0, 1, offset.y),
     stone.mix(srgb(0xb9b45a), lichen * 0.7) * face,

@@ -6,6 +6,7 @@ import graphics { Frame, RenderPass, Texture }
 import shading { Camera2d, black, direction, gray, transparent, vec2, white }
 import ../life/colony { Colony }
 import ../rules/calendar
+import ../rules/wall { Source }
 import ./backdrop
 import ./ledges
 import ./light { Light }
@@ -13,8 +14,11 @@ import ./pots
 import ./supplies
 import ./wasps { Wasp }
 
-pub fn draw(canvas: HTMLCanvasElement, camera: Camera2d, colony: Colony) {
-  date = colony.date
+// How the viewer is looking at the colony.
+pub data Shot { camera: Camera2d, preview: Source? }
+
+pub fn draw(canvas: HTMLCanvasElement, colony: Colony, shot: Shot) {
+  (date, camera) = (colony.date, shot.camera)
   var frame = Frame.new(canvas)
   time = F32(date.tick) * calendar.tick_seconds
   light = Light.new(date.time_of_day(), time, camera.size.y / F32(frame.height))
@@ -23,7 +27,7 @@ pub fn draw(canvas: HTMLCanvasElement, camera: Camera2d, colony: Colony) {
 
   fixtures = frame.render_to_texture(frame.width, frame.height, transparent, (edit pass) => {
     pass.camera = camera
-    draw_fixtures(edit pass, colony, light)
+    draw_fixtures(edit pass, colony, shot, light)
   })
 
   // Shadows are soft, so they need few pixels.
@@ -41,7 +45,7 @@ pub fn draw(canvas: HTMLCanvasElement, camera: Camera2d, colony: Colony) {
   })
 }
 
-fn draw_fixtures(edit pass: RenderPass, colony: Colony, light: Light) {
+fn draw_fixtures(edit pass: RenderPass, colony: Colony, shot: Shot, light: Light) {
   pass.draw_quads(
     gpu.Buffer.of(ledges.all()),
     :premultiplied,
@@ -49,7 +53,7 @@ fn draw_fixtures(edit pass: RenderPass, colony: Colony, light: Light) {
     (pixel, ledge) => ledge.color_at(pixel.position_2d(), light),
   )
   pass.draw_quads(
-    gpu.Buffer.of(colony.wall.sources.map(supplies.patch_for)),
+    gpu.Buffer.of(supplies.all(colony.wall.sources, shot.preview)),
     :premultiplied,
     patch => patch.quad(),
     (pixel, patch) => patch.color_at(pixel.position_2d(), light),

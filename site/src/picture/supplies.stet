@@ -10,9 +10,16 @@ import ./shapes { Paint, ball, circle, ellipse, limb }
 
 pub const caterpillar_green = srgb(0xb4e23c)
 
-pub data Patch { at: Vec2, is_mud: Bool, color: Rgb, left: F32 }
+pub data Patch { at: Vec2, is_mud: Bool, color: Rgb, left: F32, opacity: F32 = 1 }
 
-pub fn patch_for(source: Source) -> Patch {
+// `preview` is what the viewer is about to put out, which is drawn faintly.
+pub fn all(sources: [Source], preview: Source?) -> List<Patch> {
+  var patches = sources.map(patch_for)
+  if preview is some(source) { patches.push(Patch { ..patch_for(source), opacity: 0.4 }) }
+  patches
+}
+
+fn patch_for(source: Source) -> Patch {
   color = if source.cargo is :pellet(clay) { srgb(clay.hex) } else { caterpillar_green }
   Patch { at: source.at, is_mud: source.cargo.is_mud(), color, left: F32(source.left) }
 }
@@ -29,7 +36,7 @@ pub fn Patch.color_at(self, at: Vec2, light: Light) -> Rgba {
     @paint_sprig(edit paint, at - @at, light)
   }
 
-  paint.color
+  paint.color * @opacity
 }
 
 // A wet heap lies in the middle of a splash. On the soil that's a puddle, and on the wall it drips.
@@ -39,10 +46,14 @@ fn Patch.paint_lump(self, edit paint: Paint, offset: Vec2, light: Light) {
   radii = (if is_on_soil { vec2(1.3, 0.66) } else { vec2(1, 0.9) }) * radius
   lobes = noise(offset.normalize_or_zero() * 2.6 + @at) - 0.5
   var splash = ellipse(offset, Vec2.zero(), radii) + lobes * radius * 0.4
-  for k in 0..3 {
-    x = (F32(k) - 1) * radius * 0.5
-    length = if is_on_soil { 0 } else { radius * (0.9 + noise(@at + vec2(F32(k) * 3, 0)) * 0.75) }
-    splash = min(splash, limb(offset, vec2(x, 0), vec2(x, length), 0.2, 0.42))
+  for k in 0..4 {
+    spatter = direction(F32(k) * 1.7 + @at.y) * radii * (1.2 + F32(k) * 0.04)
+    splash = min(splash, circle(offset, spatter, 0.45 - F32(k) * 0.07))
+  }
+
+  if not is_on_soil {
+    x = sin(@at.x * 5) * radius * 0.4
+    splash = min(splash, limb(offset, vec2(x, 0), vec2(x, radius * 1.6), 0.12, 0.36))
   }
 
   paint.ink(splash, @color * (0.55 + noise(offset * 2.2) * 0.2))
@@ -57,7 +68,14 @@ fn Patch.paint_lump(self, edit paint: Paint, offset: Vec2, light: Light) {
 
 // Each leaf has a caterpillar on it until that's taken, and is then left with a bite in it.
 fn Patch.paint_sprig(self, edit paint: Paint, offset: Vec2, light: Light) {
-  paint.ink(limb(offset, vec2(0.4, 7), vec2(0, 0), 0.34, 0.24), srgb(0x5b6b2a))
+  paint.fill(
+    ellipse(offset, vec2(0, 6.9), vec2(1.5, 0.5)) + noise(offset * 2) * 0.4 - 0.2,
+    srgb(0x3a2818),
+  )
+  paint.ink(
+    limb(offset + vec2(sin(offset.y * 0.45) * 0.6, 0), vec2(0, 6.8), Vec2.zero(), 0.34, 0.24),
+    srgb(0x6b8030),
+  )
   for k in 0..caterpillars_per_sprig {
     seed = F32(k) * 1.7 + @at.x
     angle =
@@ -66,21 +84,26 @@ fn Patch.paint_sprig(self, edit paint: Paint, offset: Vec2, light: Light) {
     if along_leaf.x < 0 or abs(along_leaf.y) > 2.2 { continue }
 
     is_taken = F32(k) >= @left
-    paint_leaf(edit paint, along_leaf, 5.8 + sin(seed * 3) * 0.7, is_taken)
+    paint_leaf(edit paint, along_leaf, 5.7 + sin(seed * 3) * 0.5, is_taken)
     if not is_taken {
-      crawl = vec2(3.5 + sin(light.time * 0.5 + seed) * 0.5, 0)
+      crawl = vec2(3.6 + sin(light.time * 0.5 + seed) * 0.3, 0)
       paint_caterpillar(edit paint, (along_leaf - crawl) * 1.05, light.time * 3 + seed)
     }
   }
+
+  petals = offset.length() - 0.85 - abs(sin(offset.y.atan2(offset.x) * 2.5)) * 0.5
+  paint.ink(petals, srgb(0xffd040).mix(srgb(0xf06020), smoothstep(0.2, 0.8, offset.length())), 0.07)
 }
 
 // The leaf grows from the origin along the x axis.
 fn paint_leaf(edit paint: Paint, at: Vec2, length: F32, is_bitten: Bool) {
-  along = at.x / length
-  blade = max(abs(at.y) - sin(saturate(along).pow(1.25) * 3.14) * 1.45, at.x - length)
-  bite = if is_bitten { -circle(at, vec2(length * 0.66, 1.2), 0.85) } else { -1 }
+  blade = min(
+    ellipse(at, vec2(length - 2.1, 0), vec2(2.1, 1.4)),
+    limb(at, Vec2.zero(), vec2(3, 0), 0.16, 0.16),
+  )
+  bite = if is_bitten { -circle(at, vec2(length * 0.75, 1.1), 0.85) } else { -1 }
   vein = smoothstep(0.14, 0.04, abs(at.y)) + smoothstep(0.8, 1, sin((at.x - abs(at.y)) * 6)) * 0.4
-  green = srgb(0x24602f).mix(srgb(0x3f8238), smoothstep(-0.2, 0.2, at.y))
+  green = srgb(0x2a6a3c).mix(srgb(0x418848), smoothstep(-0.2, 0.2, at.y))
   paint.ink(max(blade, bite), green * (1 + vein * 0.5), 0.08)
 }
 

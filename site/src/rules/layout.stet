@@ -15,6 +15,7 @@ pub const pot_count = mother_count * pots_per_ledge
 
 pub const pot_radius: F32 = 3.3
 pub const pot_spacing: F32 = 7.1
+pub const ledge_reach = pot_spacing * F32(pots_per_ledge) / 2 + 1.2  // From its middle to one end.
 pub const coil_height: F32 = 1.12
 
 // A pot's base is this far below the middle of its belly.

@@ -1,0 +1,55 @@
+// The bar along the bottom: what to put out, and how fast time goes.
+import icons { Icon }
+import ../rules/cargo { Clay }
+import ./game { Speed }
+import ./viewer { Tool }
+
+pub view Toolbar() {
+  <div class="toolbar panel">
+    <div role="group" aria-label="What a tap does">
+      for clay in Clay.all {
+        <ToolButton tool={:supply(:pellet(clay))} label="{clay.label} mud">
+          <Swatch hex={clay.hex}/>
+        </ToolButton>
+      }
+      <ToolButton tool={:supply(:caterpillar)} label="Caterpillars">
+        <Icon name={icons.worm} class="green"/>
+      </ToolButton>
+      <ToolButton tool={:broom} label="Sweep away"><Icon name={icons.brush_cleaning}/></ToolButton>
+    </div>
+    <div role="group" aria-label="Speed">
+      <SpeedButton speed={:paused}><Icon name={icons.pause}/></SpeedButton>
+      <SpeedButton speed={:normal}><Icon name={icons.play}/></SpeedButton>
+      <SpeedButton speed={:fast}><Icon name={icons.fast_forward}/></SpeedButton>
+    </div>
+  </div>
+}
+
+view ToolButton(tool: Tool, label: Str, children: view()) {
+  <IconButton label={label} aria-pressed={viewer.tool == tool} on.click={viewer.choose_tool(tool)}>
+    children()
+  </IconButton>
+}
+
+view SpeedButton(speed: Speed, children: view()) {
+  <IconButton
+    label={speed.label}
+    aria-pressed={game.speed == speed}
+    on.click={game.set_speed(speed)}
+  >
+    children()
+  </IconButton>
+}
+
+pub view IconButton(label: Str, children: view(), ...button) {
+  <button type="button" class="ghost icon" aria-label={label} data-tip={label} ...>
+    children()
+  </button>
+}
+
+pub view Swatch(hex: u32) {
+  <span
+    class="swatch"
+    style.background-color="rgb({hex >> 16} {(hex >> 8) & 255} {hex & 255})"
+  ></span>
+}
