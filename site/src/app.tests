@@ -1,7 +1,10 @@
 // A test's GPU takes a while to compile the shaders, so each test here looks at several things.
 import shading { Vec2, direction, vec2 }
-import test_tabs { css, open_tab, wait }
-import ./rules/layout { PotId, are_within }
+import test_tabs { TestColor, css, open_tab, wait }
+import ./life/brood { Hatchling }
+import ./rules/calendar
+import ./rules/hatching { Outcome }
+import ./rules/layout { PotId }
 import ./viewing { Visit, is_jewel, is_plaster, looks_like, open_garden }
 
 with test_tabs
@@ -90,6 +93,49 @@ test "time stands still, passes or hurries, and the date follows it" {
   expect visit.tab.texts(css(".date")) == ["Summer 1, night 2 of 4"]
   visit.look()
   expect visit.color_at(vec2(60, 19)).r < 130
+}
+
+test "peeking shows each egg, and a cuckoo's only where one got in" {
+  set_time_limit(5m)
+  var visit = open_garden()
+  visit.play_until(colony => colony.date.tick == calendar.building_ticks + 120)
+  pots = visit.twin.wall.pots
+  robbed = pots.find_where(pot => not pot.intruders.is_empty()) else panic("none was robbed")
+  safe =
+    pots.find_where(pot => pot.is_sealed() and pot.intruders.is_empty()) else panic("none is safe")
+  (own_egg, cuckoo_egg) = (vec2(0, -1.15), vec2(1.15, -1.1))
+  visit.look()
+  expect not is_pink(visit.color_at(layout.place_of(robbed) + cuckoo_egg))
+
+  visit.tab.click("Peek inside the pots")
+  visit.look()
+  expect is_pink(visit.color_at(layout.place_of(robbed) + cuckoo_egg))
+  expect visit.color_at(layout.place_of(safe) + cuckoo_egg).r < 110
+  expect visit.color_at(layout.place_of(safe) + own_egg).g > 170
+  food = visit.color_at(layout.place_of(safe) + vec2(-0.8, 1.5))
+  expect food.g > food.b + 60
+}
+
+fn is_pink(seen: TestColor) -> Bool { seen.r > seen.g + 70 and seen.b > seen.g + 30 }
+
+fn first_hatched(visit: Visit, outcome: Outcome) -> Hatchling {
+  visit.twin.brood.hatched.first_where(young => young.outcome == outcome) else panic("none hatched")
+}
+
+test "on hatching day, daughters and cuckoos come out, and a starved pot goes gray" {
+  set_time_limit(5m)
+  var visit = open_garden()
+  visit.play_until(colony => colony.last_report is not none)
+  visit.look()
+  expect visit.tab.texts(css(".date")) == ["Summer 1, hatching day"]
+
+  daughter = first_hatched(visit, :daughter)
+  mother = visit.twin.mothers[layout.owner_of(daughter.pot)]
+  expect looks_like(visit.color_at(daughter.body.at), mother.mind.temperament.hex)
+  expect visit.color_at(layout.place_of(daughter.pot)).r < 70
+  expect is_jewel(visit.color_at(first_hatched(visit, :cuckoo).body.at))
+  gray = visit.color_at(layout.place_of(first_hatched(visit, :starved).pot) + vec2(-1.8, 0))
+  expect (gray.r - gray.b).abs() < 25 and gray.r < 180
 }
 
 test "a browser with no GPU is told so" {

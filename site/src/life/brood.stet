@@ -58,7 +58,7 @@ pub fn Hatchling.is_alive(self) -> Bool { @outcome is :daughter | :cuckoo }
 
 fn Hatchling.step(edit self, date: Date) {
   @age += tick_seconds
-  perch = layout.rim_of(@pot, coil_count) - vec2(0, 1.8)
+  perch = layout.rim_of(@pot, coil_count) - vec2(0, 2.6)
   if date.is_leaving_time() {
     @body.leave()
   } else if shading.modulo(@age, seconds_between_flights)

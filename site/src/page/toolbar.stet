@@ -22,6 +22,15 @@ pub view Toolbar() {
       <SpeedButton speed={:normal}><Icon name={icons.play}/></SpeedButton>
       <SpeedButton speed={:fast}><Icon name={icons.fast_forward}/></SpeedButton>
     </div>
+    <div>
+      <IconButton
+        label="Peek inside the pots"
+        aria-pressed={viewer.is_peeking}
+        on.click={viewer.toggle_peeking()}
+      >
+        <Icon name={icons.eye}/>
+      </IconButton>
+    </div>
   </div>
 }
 

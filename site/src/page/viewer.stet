@@ -10,6 +10,7 @@ import ./game
 pub type Tool = supply(Cargo) | broom
 
 pub var tool = Tool.supply(:caterpillar)
+pub var is_peeking = false
 pub var camera = Camera {}
 
 var pointers = gestures.Pointers.new()
@@ -18,6 +19,8 @@ var pointers = gestures.Pointers.new()
 var hover: Vec2? = none
 
 pub fn choose_tool(chosen: Tool) { @tool = chosen }
+
+pub fn toggle_peeking() { @is_peeking = not @is_peeking }
 
 pub fn fit_window(size: Vec2) {
   if size != @camera.window { @camera.window = size }
@@ -30,7 +33,7 @@ pub fn shot() -> Shot {
     none
   }
 
-  Shot { camera: @camera.view(), preview }
+  Shot { camera: @camera.view(), preview, is_peeking: @is_peeking }
 }
 
 // ## The pointer

@@ -5,6 +5,7 @@ import shading {
 import ../life/colony { Colony }
 import ../rules/layout { PotId, coil_height, pot_base, pot_radius }
 import ../rules/pot { capacity, coil_count }
+import ./cutaway { Contents }
 import ./light { Light }
 import ./shapes { Paint, ball, circle, ellipse, limb }
 import ./supplies { caterpillar_green }
@@ -12,29 +13,45 @@ import ./supplies { caterpillar_green }
 const belly = vec2(pot_radius, 3.05)
 const hollow = srgb(0x2a160e)
 
+pub type Look = whole | cut_away | hatched | failed
+
 // `built` counts coils, and has a fraction while one is being spread. `lid` grows from 0.0 to 1.0
 // in the same way.
 pub data Jar {
   at: Vec2,
+  look: Look,
   coils: [Rgb; coil_count] = [black; coil_count],
   built: F32,
   lid: F32 = 0,
   lid_color: Rgb = black,
-  has_egg: Bool,
-  food: F32,
+  contents: Contents,
 }
 
-pub fn all(colony: Colony) -> List<Jar> {
-  List.filled_by(layout.pot_count, id => jar_for(colony, id)).filter(jar => jar.built > 0)
+pub fn all(colony: Colony, is_cut_away: fn(PotId) -> Bool) -> List<Jar> {
+  List
+    .filled_by(layout.pot_count, id => jar_for(colony, id, is_cut_away(id)))
+    .filter(jar => jar.built > 0)
 }
 
-fn jar_for(colony: Colony, id: PotId) -> Jar {
+fn look_of(colony: Colony, id: PotId, is_cut_away: Bool) -> Look {
+  if colony.brood.of_pot(id) is some(young) {
+    return if young.is_alive() { :hatched } else { :failed }
+  }
+
+  if is_cut_away and colony.wall.pots[id].is_built() { :cut_away } else { :whole }
+}
+
+fn jar_for(colony: Colony, id: PotId, is_cut_away: Bool) -> Jar {
   pot = colony.wall.pots[id]
   var jar = Jar {
     at: layout.place_of(id),
+    look: look_of(colony, id, is_cut_away),
     built: F32(pot.coils.size),
-    has_egg: pot.has_egg,
-    food: F32(pot.food),
+    contents: Contents {
+      has_egg: pot.has_egg,
+      food: F32(pot.food),
+      cuckoo_eggs: F32(pot.intruders.size),
+    },
   }
 
   for k, clay in pot.coils { jar.coils[k] = srgb(clay.hex) }
@@ -61,8 +78,30 @@ pub fn Jar.color_at(self, at: Vec2, light: Light) -> Rgba {
   var paint = Paint { pixel: light.pixel }
   @paint_walls(edit paint, offset, light)
   @paint_mouth(edit paint, offset, light)
-  if @has_egg { @paint_tally(edit paint, offset, light) }
+  match @look {
+    :whole => {}
+    :cut_away => @contents.paint(edit paint, offset, light)
+    :hatched => @paint_exit(edit paint, offset)
+    :failed => @wither(edit paint, offset)
+  }
+
+  if @contents.has_egg { @paint_tally(edit paint, offset, light) }
   paint.color
+}
+
+// The young wasp chews her way out through the side, and leaves the lid on.
+fn Jar.paint_exit(self, edit paint: Paint, offset: Vec2) {
+  hole = circle(offset, vec2(0, -0.5), 1.25) + (noise(offset * 2.4 + @at) - 0.5) * 0.6
+  paint.fill(hole - 0.22, srgb(0xe8d0a8), 0.7)
+  paint.fill(hole, hollow)
+}
+
+// A pot with nothing alive in it goes gray, and cracks.
+fn Jar.wither(self, edit paint: Paint, offset: Vec2) {
+  brightness = (paint.color.r + paint.color.g + paint.color.b) * 0.14 + paint.color.a * 0.08
+  crack = abs(offset.x + abs(shading.fract(offset.y * 0.55 + @at.x) - 0.5) * 1.6 - 0.4)
+  shade = brightness * (0.2 + 0.8 * smoothstep(0.08, 0.22, crack))
+  paint.color = paint.color.mix(shading.gray(shade).with_alpha(paint.color.a), 0.93)
 }
 
 // Half of the pot's width at a height: a round belly, a narrow neck and a flared lip.
@@ -118,7 +157,7 @@ fn Jar.paint_tally(self, edit paint: Paint, offset: Vec2, light: Light) {
   paint.fill(limb(offset, vec2(-2.4, y), vec2(2.4, y), 0.62, 0.62), hollow, 0.8)
   for k in 0..capacity {
     center = vec2((F32(k) - 2.5) * 0.96, y)
-    if F32(k) < @food {
+    if F32(k) < @contents.food {
       paint.fill(
         circle(offset, center, 0.43),
         ball(caterpillar_green * 1.3, (offset - center) * 1.5, light.sun, 0.3),

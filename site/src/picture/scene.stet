@@ -15,7 +15,7 @@ import ./supplies
 import ./wasps { Wasp }
 
 // How the viewer is looking at the colony.
-pub data Shot { camera: Camera2d, preview: Source? }
+pub data Shot { camera: Camera2d, preview: Source?, is_peeking: Bool }
 
 pub fn draw(canvas: HTMLCanvasElement, colony: Colony, shot: Shot) {
   (date, camera) = (colony.date, shot.camera)
@@ -59,7 +59,7 @@ fn draw_fixtures(edit pass: RenderPass, colony: Colony, shot: Shot, light: Light
     (pixel, patch) => patch.color_at(pixel.position_2d(), light),
   )
   pass.draw_quads(
-    gpu.Buffer.of(pots.all(colony)),
+    gpu.Buffer.of(pots.all(colony, _ => shot.is_peeking)),
     :premultiplied,
     jar => jar.quad(),
     (pixel, jar) => jar.color_at(pixel.position_2d(), light),

@@ -1,6 +1,7 @@
 // What all wasps share: a place, a heading, legs and wings.
 import shading { Quad, Rgb, Rgba, Vec2, abs, black, direction, mix, sin, smoothstep, srgb, vec2 }
 import ../life/body { Body }
+import ../life/brood { Hatchling }
 import ../life/colony { Colony }
 import ../life/cuckoo { Cuckoo }
 import ../life/mother { Mother }
@@ -29,8 +30,25 @@ pub data Wasp {
 }
 
 pub fn all(colony: Colony) -> List<Wasp> {
-  colony.cuckoos.map(cuckoo_wasp)
+  colony.brood.hatched.filter(young => young.is_alive()).map(young => young_wasp(young, colony))
+    + colony.cuckoos.map(cuckoo_wasp)
     + colony.mothers.map(mother => mother_wasp(mother, colony.wall.carriers[mother.id].load))
+}
+
+// The more that she had to eat, the larger she is.
+fn young_wasp(young: Hatchling, colony: Colony) -> Wasp {
+  size = (0.5 + F32(colony.wall.pots[young.pot].food) * 0.075) * smoothstep(-0.3, 0.9, young.age)
+  if young.outcome == :cuckoo {
+    return Wasp {
+      form: :cuckoo,
+      body: young.body,
+      size: size * 1.3,
+      color: jewel.gems[young.pot % 3],
+    }
+  }
+
+  mother = colony.mothers[layout.owner_of(young.pot)]
+  Wasp { body: young.body, size, color: srgb(mother.mind.temperament.hex) }
 }
 
 fn cuckoo_wasp(thief: Cuckoo) -> Wasp {
