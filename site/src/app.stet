@@ -30,6 +30,7 @@ task find_gpu {
 task play {
   run while @has_gpu == true and @screen is some(canvas)
 
+  scenery = scene.Scenery.new()
   var last_frame = await Window.next_frame()
   loop {
     now = await Window.next_frame()
@@ -39,7 +40,7 @@ task play {
     last_frame = now
     graphics.resize_to_display(canvas)
     viewer.fit_window(vec2(F32(max(canvas.client_width, 1)), F32(max(canvas.client_height, 1))))
-    scene.draw(canvas, game.colony, viewer.shot())
+    scene.draw(canvas, scenery, game.colony, viewer.shot())
   }
 }
 

@@ -16,6 +16,7 @@ fn expect_scenery(visit: Visit) {
   expect sky.b > sky.r
   expect is_plaster(visit.color_at(vec2(96, 19)))
   expect ledge.r < 200 and ledge.r < ledge.b + 60
+  expect looks_like(visit.color_at(layout.flower(1) + vec2(0, -0.9)), 0x8fa8f0)
 }
 
 fn expect_sealed_pot(visit: Visit, id: PotId) {
@@ -92,7 +93,7 @@ test "time stands still, passes or hurries, and the date follows it" {
   visit.play_until(colony => colony.date.time_of_day() > 0.93)
   expect visit.tab.texts(css(".date")) == ["Summer 1, night 2 of 4"]
   visit.look()
-  expect visit.color_at(vec2(60, 19)).r < 130
+  expect visit.color_at(vec2(60, 19)).r < 130 and visit.color_at(vec2(146, 50)).g > 240
 }
 
 test "peeking shows each egg, and a cuckoo's only where one got in" {

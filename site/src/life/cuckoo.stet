@@ -57,7 +57,7 @@ pub fn Cuckoo.new(id: CuckooId, seed: u64) -> Cuckoo {
   var rng = random.new(seed)
   side: F32 = if id % 2 == 0 { -1 } else { 1 }
   at = vec2(layout.width / 2 + side * between(edit rng, 200, 400), layout.ground - 5)
-  flower = vec2(layout.width / 2 + side * 70, at.y)
+  flower = layout.flower_near(at.x)
   Cuckoo { id, body: Body { at, clock: F32(id) * 3.1 }, activity: :resting(flower), rng }
 }
 
@@ -113,8 +113,7 @@ fn Cuckoo.begin(edit self, activity: Activity) { (@activity, @timer) = (activity
 fn mouth_of(pot: PotId) -> Vec2 { layout.rim_of(pot, coil_count) }
 
 fn Cuckoo.retreat(edit self) {
-  x = shading.clamp(@body.at.x + between(edit @rng, -30, 30), 4, layout.width - 4)
-  @begin(:resting(vec2(x, layout.ground - between(edit @rng, 3, 8))))
+  @begin(:resting(layout.flower_near(@body.at.x + between(edit @rng, -30, 30))))
 }
 
 // ## Choosing whom to rob

@@ -242,6 +242,6 @@ fn Mother.move_along(edit self) {
 
 // With no more to build, she spends the rest of the summer among the flowers.
 fn Mother.retire(edit self) {
-  x = layout.ledge_of(@id).x + supplies.between(edit @rng, -34, 34)
-  @begin(:roaming(vec2(x, layout.ground - supplies.between(edit @rng, 3, 8))))
+  x = layout.ledge_of(@id).x + supplies.between(edit @rng, -40, 40)
+  @begin(:roaming(layout.flower_near(x)))
 }

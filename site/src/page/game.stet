@@ -21,7 +21,7 @@ pub var speed = Speed.normal
 var spare_ticks = 0.25
 
 pub fn opening_scene() -> Colony {
-  var fresh = Colony.new(3)
+  var fresh = Colony.new(14)
   fresh.run_for(opening_seconds)
   fresh
 }

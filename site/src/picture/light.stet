@@ -15,7 +15,7 @@ pub data Light {
   pixel: F32,
 }
 
-pub const lantern_at = vec2(146, 46)
+pub const lantern_at = vec2(146, 50)
 
 pub fn Light.new(time_of_day: F32, time: F32, pixel: F32) -> Light {
   night = smoothstep(0.83, 0.9, time_of_day) * smoothstep(1, 0.96, time_of_day)

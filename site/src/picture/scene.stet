@@ -8,8 +8,10 @@ import ../life/colony { Colony }
 import ../rules/calendar
 import ../rules/wall { Source }
 import ./backdrop
-import ./ledges
-import ./light { Light }
+import ./lantern { Lantern }
+import ./ledges { Ledge }
+import ./light { Light, lantern_at }
+import ./plants { Growth }
 import ./pots
 import ./supplies
 import ./wasps { Wasp }
@@ -17,7 +19,22 @@ import ./wasps { Wasp }
 // How the viewer is looking at the colony.
 pub data Shot { camera: Camera2d, preview: Source?, is_peeking: Bool }
 
-pub fn draw(canvas: HTMLCanvasElement, colony: Colony, shot: Shot) {
+// The things that never change, which are sent to the GPU once.
+pub type Scenery {
+  plants: gpu.Buffer<Growth>,
+  lanterns: gpu.Buffer<Lantern>,
+  ledges: gpu.Buffer<Ledge>,
+}
+
+pub fn Scenery.new() -> Scenery {
+  Scenery {
+    plants: gpu.Buffer.of(plants.all()),
+    lanterns: gpu.Buffer.of([Lantern { at: lantern_at }]),
+    ledges: gpu.Buffer.of(ledges.all()),
+  }
+}
+
+pub fn draw(canvas: HTMLCanvasElement, scenery: Scenery, colony: Colony, shot: Shot) {
   (date, camera) = (colony.date, shot.camera)
   var frame = Frame.new(canvas)
   time = F32(date.tick) * calendar.tick_seconds
@@ -27,6 +44,7 @@ pub fn draw(canvas: HTMLCanvasElement, colony: Colony, shot: Shot) {
 
   fixtures = frame.render_to_texture(frame.width, frame.height, transparent, (edit pass) => {
     pass.camera = camera
+    scenery.draw(edit pass, light)
     draw_fixtures(edit pass, colony, shot, light)
   })
 
@@ -45,13 +63,28 @@ pub fn draw(canvas: HTMLCanvasElement, colony: Colony, shot: Shot) {
   })
 }
 
-fn draw_fixtures(edit pass: RenderPass, colony: Colony, shot: Shot, light: Light) {
+fn Scenery.draw(self, edit pass: RenderPass, light: Light) {
   pass.draw_quads(
-    gpu.Buffer.of(ledges.all()),
+    @lanterns,
+    :premultiplied,
+    lantern => lantern.quad(),
+    (pixel, lantern) => lantern.color_at(pixel.position_2d(), light),
+  )
+  pass.draw_quads(
+    @plants,
+    :premultiplied,
+    growth => growth.quad(light),
+    (pixel, growth) => growth.color_at(pixel.position_2d(), light),
+  )
+  pass.draw_quads(
+    @ledges,
     :premultiplied,
     ledge => ledge.quad(),
     (pixel, ledge) => ledge.color_at(pixel.position_2d(), light),
   )
+}
+
+fn draw_fixtures(edit pass: RenderPass, colony: Colony, shot: Shot, light: Light) {
   pass.draw_quads(
     gpu.Buffer.of(supplies.all(colony.wall.sources, shot.preview)),
     :premultiplied,

@@ -1,6 +1,6 @@
 // Where things are. The garden is 160 units wide and 100 high, with y running down. Each mother has
 // a stone ledge on the wall, with room on it for a row of pots.
-import shading { Vec2, vec2 }
+import shading { Vec2, random, vec2 }
 
 pub const width: F32 = 160
 pub const height: F32 = 100
@@ -20,6 +20,9 @@ pub const coil_height: F32 = 1.12
 
 // A pot's base is this far below the middle of its belly.
 pub const pot_base: F32 = 2.6
+
+pub const flower_count = 26
+const flower_spacing = width / F32(flower_count)
 
 pub type MotherId = Int where 0 <= it < mother_count
 pub type PotId = Int where 0 <= it < pot_count
@@ -44,6 +47,18 @@ pub fn first_pot_of(mother: MotherId) -> PotId { mother * pots_per_ledge }
 pub fn place_of(pot: PotId) -> Vec2 {
   from_middle = F32(pot % pots_per_ledge) - F32(pots_per_ledge - 1) / 2
   ledge_of(owner_of(pot)) + vec2(from_middle * pot_spacing, -pot_base)
+}
+
+// The head of one of the flowers along the foot of the wall, where idle wasps go to drink.
+pub fn flower(number: Int) -> Vec2 {
+  vec2(
+    (F32(number) + random(number) * 0.7) * flower_spacing,
+    ground - 2.5 - random(number + 50) * 5.5,
+  )
+}
+
+pub fn flower_near(x: F32) -> Vec2 {
+  flower((x / flower_spacing).to_int_clamped(0, flower_count - 1))
 }
 
 pub fn are_within(a: Vec2, b: Vec2, distance: F32) -> Bool { (a - b).length() <= distance }
