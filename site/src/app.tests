@@ -42,7 +42,7 @@ test "the first picture has the wall, its pots, the mothers and the cuckoos" {
   visit = open_garden()
   visit.look()
   expect_scenery(visit)
-  expect visit.tab.texts(css(".date")) == ["Summer 1, day 2 of 4"]
+  expect visit.tab.texts(css(".date")) == ["Summer 1, day 3 of 5"]
 
   pots = visit.twin.wall.pots
   expect_sealed_pot(
@@ -91,7 +91,7 @@ test "time stands still, passes or hurries, and the date follows it" {
   }
 
   visit.play_until(colony => colony.date.time_of_day() > 0.93)
-  expect visit.tab.texts(css(".date")) == ["Summer 1, night 2 of 4"]
+  expect visit.tab.texts(css(".date")) == ["Summer 1, night 3 of 5"]
   visit.look()
   expect visit.color_at(vec2(60, 19)).r < 130 and visit.color_at(vec2(146, 50)).g > 240
 }

@@ -2,7 +2,7 @@
 import random { Rng }
 import shading { direction, vec2 }
 import ../rules/calendar { Date, building_ticks, tick_seconds, ticks_per_second }
-import ../rules/hatching { Outcome }
+import ../rules/hatching { Appetite, Outcome }
 import ../rules/layout { PotId }
 import ../rules/pot { coil_count }
 import ../rules/wall { Wall }
@@ -11,6 +11,9 @@ import ./news { Event }
 
 const first_hatching = building_ticks + 4 * ticks_per_second
 const hatching_interval = ticks_per_second
+
+// Three caterpillars are enough for half of the grubs.
+const appetites: List<Appetite> = [3, 3, 4, 5]
 
 // The young take it in turns to try their wings, and all fly off as the light goes.
 const seconds_between_flights: F32 = 17
@@ -44,7 +47,7 @@ pub fn Brood.step(edit self, wall: Wall, date: Date, edit rng: Rng, edit events:
 
   if date.tick < first_hatching or date.tick % hatching_interval != 0 { return }
   pot = @next_pot(wall) else return
-  outcome = hatching.outcome_of(wall.pots[pot], if rng.chance(0.5) { 3 } else { 4 }) else return
+  outcome = hatching.outcome_of(wall.pots[pot], appetites[rng.below(appetites.size)]) else return
   @hatched.push(Hatchling {
     pot,
     outcome,

@@ -92,7 +92,7 @@ test "until a mother sees a cuckoo, they all do just what they would in a world 
 test "on hatching day every egg is accounted for, and then the daughters take over" {
   set_time_limit(3m)
   var colony = Colony.new(1)
-  colony.run_for(320)
+  colony.run_for(386)
   report = colony.last_report else panic("the pots should have hatched")
   expect report.scores.all(score => score.jars == score.daughters + score.cuckoos + score.lost)
   expect report.scores.sum(score => score.jars) == colony.wall.pots.count(pot => pot.has_egg)
@@ -111,7 +111,7 @@ test "left to itself, the wall has both daughters and cuckoos summer after summe
   set_time_limit(3m)
   var colony = Colony.new(5)
   for summer in 1..=6 {
-    colony.run_for(330)
+    colony.run_for(396)
     report = colony.last_report else panic("the pots should have hatched")
     expect report.summer == summer and report.scores.sum(score => score.daughters) >= 5
     expect report.scores.sum(score => score.cuckoos) >= 1

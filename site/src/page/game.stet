@@ -5,8 +5,8 @@ import ../life/colony { Colony }
 import ../rules/cargo { Cargo }
 import ../rules/calendar { ticks_per_second }
 
-// The viewer comes in on the second morning, so that there are already pots on the wall.
-pub const opening_seconds = 76
+// The viewer comes in on the third morning, so that there are already pots on the wall.
+pub const opening_seconds = 143
 
 pub table Speed | label: Str | rate: F64 {
   paused        | "Pause"    | 0.0
@@ -21,7 +21,7 @@ pub var speed = Speed.normal
 var spare_ticks = 0.25
 
 pub fn opening_scene() -> Colony {
-  var fresh = Colony.new(14)
+  var fresh = Colony.new(8)
   fresh.run_for(opening_seconds)
   fresh
 }

@@ -1,9 +1,9 @@
-// Time is counted in ticks. A summer has four days of building, and then hatching day.
+// Time is counted in ticks. A summer has five days of building, and then hatching day.
 
 pub const ticks_per_second = 60
 pub const tick_seconds: F32 = 1.0 / 60.0
 
-pub const building_days = 4
+pub const building_days = 5
 pub const day_ticks = 66 * ticks_per_second
 pub const night_ticks = 8 * ticks_per_second
 pub const building_ticks = building_days * day_ticks
@@ -11,7 +11,7 @@ pub const summer_ticks = building_ticks + day_ticks
 
 // As the last night nears, mothers stop starting pots, and then close up whatever they have.
 const last_dusk = building_ticks - night_ticks
-const last_start = last_dusk - 50 * ticks_per_second
+const last_start = last_dusk - 46 * ticks_per_second
 const closing_time = last_dusk - 10 * ticks_per_second
 
 pub data Date { summer: Int = 1, tick: Int = 0 }
@@ -47,5 +47,5 @@ fn at_second(second: Int) -> Date { Date { tick: second * ticks_per_second } }
 
 expect not at_second(57).is_night() and at_second(58).is_night() and not at_second(66).is_night()
 expect at_second(65).day() == 1 and at_second(66).day() == 2
-expect not at_second(263).is_hatching_day() and at_second(264).is_hatching_day()
+expect not at_second(329).is_hatching_day() and at_second(330).is_hatching_day()
 expect Date { summer: 3, tick: summer_ticks - 1 }.next() == Date { summer: 4, tick: 0 }

@@ -11,7 +11,7 @@ import ./pot { Food, capacity }
 pub table Temperament | label: Str | doorstep: F32 | vigil: Int | nerve: Int | hex: u32 {
   bold                | "Bold"     | 12            | 0          | 150        | 0xf0452f
   watchful            | "Watchful" | 30            | 3          | 70         | 0x3d9bff
-  wary                | "Wary"     | 11            | 1          | 24         | 0xffffff
+  wary                | "Wary"     | 11            | 1          | 18         | 0xffffff
 }
 
 pub const half_stocked = capacity / 2
