@@ -2,6 +2,8 @@
 import shading { Vec2, direction, vec2 }
 import test_tabs { TestColor, css, open_tab, wait }
 import ./life/brood { Hatchling }
+import ./life/cuckoo { Cuckoo }
+import ./life/mother { Mother }
 import ./rules/calendar
 import ./rules/hatching { Outcome }
 import ./rules/layout { PotId }
@@ -137,6 +139,49 @@ test "on hatching day, daughters and cuckoos come out, and a starved pot goes gr
   expect is_jewel(visit.color_at(first_hatched(visit, :cuckoo).body.at))
   gray = visit.color_at(layout.place_of(first_hatched(visit, :starved).pot) + vec2(-1.8, 0))
   expect (gray.r - gray.b).abs() < 25 and gray.r < 180
+}
+
+fn is_scheming(thief: Cuckoo) -> Bool {
+  thief.activity is :watching(stakeout)
+    and thief.routines[layout.owner_of(stakeout.pot)].is_known()
+    and stakeout.stopwatch is :running(seconds)
+    and seconds > 1.6
+}
+
+test "signs show a cuckoo's stopwatch, a mother's alarm and her view, and a raid makes a burst" {
+  set_time_limit(5m)
+  var visit = open_garden()
+  visit.play_until(colony => colony.cuckoos.any(is_scheming))
+  visit.look()
+  thief = visit.twin.cuckoos.first_where(is_scheming) else panic("none is scheming")
+  expect is_pink(visit.color_at(thief.body.at + vec2(3.04, -3.04)))
+
+  visit.play_until(colony => colony.mothers.any(is_startled_guard))
+  visit.look()
+  guard = visit.twin.mothers.first_where(is_startled_guard) else panic("none is guarding")
+  expect looks_like(visit.color_at(guard.body.at + vec2(3.9, -4.5)), 0xe02818)
+  ahead = guard.body.at + guard.body.facing * 9
+  in_view = visit.color_at(ahead)
+  visit.play_until(colony => colony.mothers[guard.id].activity is :gathering(_))
+  visit.look()
+  expect in_view.b > visit.color_at(ahead).b + 25
+
+  visit.play_until(colony => colony.cuckoos.any(cuckoo => cuckoo.activity is :laying(_)))
+  visit.look(after: 0s)
+  robbed = visit.twin.cuckoos.filter_map(cuckoo => if cuckoo.activity is :laying(pot) {
+    pot
+  } else {
+    none
+  })
+
+  expect is_pink(visit.color_at(layout.rim_of(robbed[0], 6) + vec2(0, 0.6)))
+}
+
+// She's looking up, away from her own pots.
+fn is_startled_guard(mother: Mother) -> Bool {
+  mother.activity == :guarding
+    and mother.body.facing.y < -0.9
+    and (mother.mind.since_sighting else 99) < 60
 }
 
 test "a browser with no GPU is told so" {

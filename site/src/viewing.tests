@@ -58,8 +58,9 @@ pub fn Visit.play_until(edit self, is_reached: fn(Colony) -> Bool) {
   @pause()
 }
 
-// Draws the picture as it is now.
-pub fn Visit.look(self) {
+// Draws the picture as it is now, once any bursts have cleared.
+pub fn Visit.look(self, after: Duration = 1200ms) {
+  wait(after)
   @tab.set_gpu_drawing(true)
   wait(34ms)
   @tab.set_gpu_drawing(false)

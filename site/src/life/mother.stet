@@ -165,9 +165,7 @@ fn Mother.land(edit self, wall: Wall, date: Date) {
 }
 
 fn Mother.unload(edit self, edit wall: Wall, date: Date, edit events: List<Event>) {
-  cargo = wall.carriers[@id].load else panic("she only works with a load")
   if not wall.unload(@pot) { panic("she only fetches what her pot has room for") }
-  events.push(:unloaded(@pot, cargo))
   if wall.pots[@pot].is_sealed() and @sealing.take() is some(reason) {
     events.push(:sealed(@pot, reason))
   }

@@ -7,7 +7,6 @@ import ../rules/mind { Reason }
 
 pub type Event =
   | gathered(at: Vec2, cargo: Cargo)
-  | unloaded(pot: PotId, cargo: Cargo)
   | sealed(pot: PotId, reason: Reason)
   | gave_chase(mother: MotherId)
   | repelled(at: Vec2)

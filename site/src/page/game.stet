@@ -3,6 +3,8 @@ import shading { Vec2 }
 import widgets/toasts
 import ../life/colony { Colony }
 import ../rules/cargo { Cargo }
+import ../life/news { Event }
+import ../picture/sparks { Burst }
 import ../rules/calendar { ticks_per_second }
 
 // The viewer comes in on the third morning, so that there are already pots on the wall.
@@ -16,6 +18,7 @@ pub table Speed | label: Str | rate: F64 {
 
 pub var colony = opening_scene()
 pub var speed = Speed.normal
+pub var bursts: List<Burst> = []
 
 // Time that has passed on the page, but isn't yet a whole tick.
 var spare_ticks = 0.25
@@ -26,20 +29,31 @@ pub fn opening_scene() -> Colony {
   fresh
 }
 
+// Bursts play out in the viewer's time, however fast the world is going.
 pub fn advance(seconds: F64) {
+  for edit burst in @bursts { burst.age += F32(seconds) }
+  @bursts.retain(burst => burst.age < sparks.burst_seconds)
+
   @spare_ticks += seconds * @speed.rate * F64(ticks_per_second)
   while @spare_ticks >= 1.0 {
-    @colony.step()
+    for event in @colony.step() { announce(event) }
     @spare_ticks -= 1.0
   }
+}
+
+fn announce(event: Event) {
+  if sparks.burst_for(event) is some(burst) { @bursts.push(burst) }
 }
 
 pub fn set_speed(chosen: Speed) { @speed = chosen }
 
 pub fn put_out(cargo: Cargo, near: Vec2) {
-  if @colony.put_out(cargo, near) is none {
-    toasts.show("The wall is crowded. Sweep something away first.")
-  }
+  source = @colony.put_out(cargo, near)
+    else return toasts.show("The wall is crowded. Sweep something away first.")
+  @bursts.push(sparks.splash(source.at, cargo))
 }
 
-pub fn sweep(at: Vec2) { _ = @colony.sweep(at) }
+pub fn sweep(at: Vec2) {
+  source = @colony.sweep(at) else return
+  @bursts.push(sparks.splash(source.at, source.cargo))
+}

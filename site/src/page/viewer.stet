@@ -33,7 +33,7 @@ pub fn shot() -> Shot {
     none
   }
 
-  Shot { camera: @camera.view(), preview, is_peeking: @is_peeking }
+  Shot { camera: @camera.view(), preview, is_peeking: @is_peeking, bursts: game.bursts }
 }
 
 // ## The pointer

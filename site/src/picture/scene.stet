@@ -13,11 +13,13 @@ import ./ledges { Ledge }
 import ./light { Light, lantern_at }
 import ./plants { Growth }
 import ./pots
+import ./signs
+import ./sparks { Burst }
 import ./supplies
 import ./wasps { Wasp }
 
 // How the viewer is looking at the colony.
-pub data Shot { camera: Camera2d, preview: Source?, is_peeking: Bool }
+pub data Shot { camera: Camera2d, preview: Source?, is_peeking: Bool, bursts: List<Burst> }
 
 // The things that never change, which are sent to the GPU once.
 pub type Scenery {
@@ -59,7 +61,9 @@ pub fn draw(canvas: HTMLCanvasElement, scenery: Scenery, colony: Colony, shot: S
   frame.render_to_screen(black, (edit pass) => {
     pass.camera = camera
     draw_in_light(edit pass, fixtures, shadows, light)
+    draw_signs(edit pass, colony, light)
     draw_wasps(edit pass, swarm, light)
+    draw_sparks(edit pass, shot.bursts, light)
   })
 }
 
@@ -145,5 +149,23 @@ fn draw_wasps(edit pass: RenderPass, swarm: gpu.Buffer<Wasp>, light: Light) {
       at = pixel.position_2d()
       wasp.color_at(at, light).times(light.falling_on(at, 0).opaque())
     },
+  )
+}
+
+fn draw_signs(edit pass: RenderPass, colony: Colony, light: Light) {
+  pass.draw_quads(
+    gpu.Buffer.of(signs.all(colony)),
+    :premultiplied,
+    sign => sign.quad(),
+    (pixel, sign) => sign.color_at(pixel.position_2d(), light),
+  )
+}
+
+fn draw_sparks(edit pass: RenderPass, bursts: [Burst], light: Light) {
+  pass.draw_quads(
+    gpu.Buffer.of(sparks.all(bursts, light)),
+    :alpha,
+    speck => speck.quad(),
+    (pixel, speck) => speck.color_at(pixel.position_2d(), light),
   )
 }

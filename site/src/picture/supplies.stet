@@ -3,12 +3,17 @@ import shading {
   Quad, Rgb, Rgba, Vec2, abs, direction, noise, saturate, sin, smoothstep, sqrt, srgb, vec2,
 }
 import ../life/supplies { caterpillars_per_sprig, pellets_per_lump }
+import ../rules/cargo { Cargo }
 import ../rules/layout
 import ../rules/wall { Source }
 import ./light { Light }
 import ./shapes { Paint, ball, circle, ellipse, limb }
 
 pub const caterpillar_green = srgb(0xb4e23c)
+
+pub fn color_of(cargo: Cargo) -> Rgb {
+  if cargo is :pellet(clay) { srgb(clay.hex) } else { caterpillar_green }
+}
 
 pub data Patch { at: Vec2, is_mud: Bool, color: Rgb, left: F32, opacity: F32 = 1 }
 
@@ -20,8 +25,12 @@ pub fn all(sources: [Source], preview: Source?) -> List<Patch> {
 }
 
 fn patch_for(source: Source) -> Patch {
-  color = if source.cargo is :pellet(clay) { srgb(clay.hex) } else { caterpillar_green }
-  Patch { at: source.at, is_mud: source.cargo.is_mud(), color, left: F32(source.left) }
+  Patch {
+    at: source.at,
+    is_mud: source.cargo.is_mud(),
+    color: color_of(source.cargo),
+    left: F32(source.left),
+  }
 }
 
 pub fn Patch.quad(self) -> Quad {
