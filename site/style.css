@@ -34,3 +34,27 @@ canvas { position: fixed; inset: 0; width: 100%; height: 100%; touch-action: non
 .toolbar .swatch { width: 22px; height: 22px; border-radius: 55% 45% 50% 48%; }
 .toolbar svg { width: 21px; height: 21px; }
 .toolbar [aria-pressed="true"] { background: #f3d9ae; box-shadow: inset 0 0 0 2px var(--primary); }
+
+.headline { top: 12px; right: 10px; margin: 0; padding: 3px 14px; font: italic 0.95rem/1.5 var(--font-heading); pointer-events: none; }
+.hint { bottom: 56px; left: 0; right: 0; width: fit-content; max-width: 92vw; margin: auto; padding: 3px 14px; font-size: 0.85rem; text-align: center; pointer-events: none; }
+
+.nameplate {
+  position: fixed;
+  translate: -50% 0;
+  display: flex;
+  align-items: center;
+  gap: 0.45em;
+  width: max-content;
+  min-height: 0;
+  padding: 0.05em 0.7em;
+  border-radius: 1em;
+  font: inherit;
+  color: var(--ink);
+  background: color-mix(in srgb, var(--paper) 72%, transparent);
+}
+
+.card-of-facts { top: 58px; right: 10px; width: 250px; padding: 10px 14px; font-size: 0.85rem; }
+.card-of-facts > button { float: right; margin: -6px -10px 0 0; }
+.card-of-facts h2 { margin: 0; font-size: 1.1rem; }
+.card-of-facts p { margin: 0.35em 0 0; }
+.pellets .swatch { margin-left: 5px; }

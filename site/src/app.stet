@@ -6,6 +6,8 @@ import shading { vec2 }
 import widgets/toasts
 import widgets/tooltips
 import ./page/masthead { Masthead }
+import ./page/card { Card }
+import ./page/nameplates { Nameplates }
 import ./page/toolbar { Toolbar }
 import ./page/viewer
 import ./picture/scene
@@ -59,7 +61,14 @@ view Page() {
     if @has_gpu == false {
       <p class="no-gpu panel">"This page needs WebGPU."</p>
     } else {
+      <Nameplates/>
       <Masthead/>
+      if game.selected is some(subject) { <Card subject={subject}/> }
+      if not viewer.has_used_tool {
+        <p class="hint panel">
+          "Tap the wall to put out food or mud. The shorter a mother's trips, the safer her jar."
+        </p>
+      }
       <Toolbar/>
     }
     <tooltips.Tooltips/>

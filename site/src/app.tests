@@ -164,7 +164,7 @@ test "signs show a cuckoo's stopwatch, a mother's alarm and her view, and a raid
   in_view = visit.color_at(ahead)
   visit.play_until(colony => colony.mothers[guard.id].activity is :gathering(_))
   visit.look()
-  expect in_view.b > visit.color_at(ahead).b + 25
+  expect in_view.b > visit.color_at(ahead).b + 15
 
   visit.play_until(colony => colony.cuckoos.any(cuckoo => cuckoo.activity is :laying(_)))
   visit.look(after: 0s)

@@ -1,4 +1,4 @@
-fn score(name: Str, temperament: Temperament, daughters: Int, cuckoos: Int = 0) -> Score {
+pub fn score(name: Str, temperament: Temperament, daughters: Int, cuckoos: Int = 0) -> Score {
   Score {
     name,
     temperament,

@@ -18,5 +18,8 @@ pub fn Camera.view(self) -> Camera2d {
 // The place in the garden under a point of the window.
 pub fn Camera.place_under(self, point: Vec2) -> Vec2 { @center + (point - @window / 2) / @scale() }
 
+// The point of the window that's over a place in the garden.
+pub fn Camera.point_over(self, place: Vec2) -> Vec2 { (place - @center) * @scale() + @window / 2 }
+
 expect Camera {}.view() == Camera2d { top_left: vec2(0, 0), size: vec2(160, 100) }
 expect Camera { window: vec2(400, 200) }.view().top_left == vec2(-20, 0)

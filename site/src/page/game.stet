@@ -3,7 +3,9 @@ import shading { Vec2 }
 import widgets/toasts
 import ../life/colony { Colony }
 import ../rules/cargo { Cargo }
+import ./words
 import ../life/news { Event }
+import ../life/subject { Subject }
 import ../picture/sparks { Burst }
 import ../rules/calendar { ticks_per_second }
 
@@ -18,6 +20,8 @@ pub table Speed | label: Str | rate: F64 {
 
 pub var colony = opening_scene()
 pub var speed = Speed.normal
+pub var selected: Subject? = none
+pub var headline: Text? = none
 pub var bursts: List<Burst> = []
 
 // Time that has passed on the page, but isn't yet a whole tick.
@@ -43,7 +47,13 @@ pub fn advance(seconds: F64) {
 
 fn announce(event: Event) {
   if sparks.burst_for(event) is some(burst) { @bursts.push(burst) }
+  if words.headline(@colony, event) is some(text) { @headline = text }
+
+  // Last summer's wasps and pots have gone.
+  if event == :new_summer { @selected = none }
 }
+
+pub fn select(subject: Subject?) { @selected = subject }
 
 pub fn set_speed(chosen: Speed) { @speed = chosen }
 

@@ -1,4 +1,4 @@
-// The title, and how far the summer has got.
+// The title, how far the summer has got, and the latest news.
 import ../rules/calendar { Date, building_days, summer_ticks }
 import ./game
 
@@ -14,6 +14,7 @@ pub view Masthead() {
       value={game.colony.date.tick}
     ></progress>
   </header>
+  if game.headline is some(text) { <p class="headline panel">{text}</p> }
 }
 
 fn describe(date: Date) -> Text {

@@ -1,15 +1,18 @@
 // What the viewer is holding, and where they're looking.
 import shading { Vec2, vec2 }
 import extra/gestures
+import ../life/subject
 import ../life/supplies
 import ../picture/scene { Shot }
 import ../rules/cargo { Cargo }
+import ../rules/wall { Source }
 import ./camera { Camera }
 import ./game
 
 pub type Tool = supply(Cargo) | broom
 
 pub var tool = Tool.supply(:caterpillar)
+pub var has_used_tool = false
 pub var is_peeking = false
 pub var camera = Camera {}
 
@@ -27,13 +30,21 @@ pub fn fit_window(size: Vec2) {
 }
 
 pub fn shot() -> Shot {
-  preview = if @tool is :supply(cargo) and @hover is some(point) {
-    supplies.fresh_source(supplies.free_place(@camera.place_under(point)), cargo)
-  } else {
-    none
+  Shot {
+    camera: @camera.view(),
+    preview: preview(),
+    selected: game.selected,
+    is_peeking: @is_peeking,
+    bursts: game.bursts,
   }
+}
 
-  Shot { camera: @camera.view(), preview, is_peeking: @is_peeking, bursts: game.bursts }
+// What a click would put out.
+fn preview() -> Source? {
+  :supply(cargo) = @tool else return none
+  place = @camera.place_under(try @hover)
+  if subject.at(game.colony, place) is not none { return none }
+  supplies.fresh_source(supplies.free_place(place), cargo)
 }
 
 // ## The pointer
@@ -56,10 +67,11 @@ pub fn cancel(event: PointerEvent) { @pointers.cancel(event) }
 pub fn leave() { @hover = none }
 
 fn tap(place: Vec2) {
+  @hover = none
+  if subject.at(game.colony, place) is some(found) { return game.select(found) }
+  @has_used_tool = true
   match @tool {
     :supply(cargo) => game.put_out(cargo, place)
     :broom => game.sweep(place)
   }
-
-  @hover = none
 }

@@ -5,6 +5,7 @@ import gpu
 import graphics { Frame, RenderPass, Texture }
 import shading { Camera2d, black, direction, gray, transparent, vec2, white }
 import ../life/colony { Colony }
+import ../life/subject { Subject }
 import ../rules/calendar
 import ../rules/wall { Source }
 import ./backdrop
@@ -13,13 +14,19 @@ import ./ledges { Ledge }
 import ./light { Light, lantern_at }
 import ./plants { Growth }
 import ./pots
-import ./signs
+import ./signs { Sign }
 import ./sparks { Burst }
 import ./supplies
 import ./wasps { Wasp }
 
 // How the viewer is looking at the colony.
-pub data Shot { camera: Camera2d, preview: Source?, is_peeking: Bool, bursts: List<Burst> }
+pub data Shot {
+  camera: Camera2d,
+  preview: Source?,
+  selected: Subject?,
+  is_peeking: Bool,
+  bursts: List<Burst>,
+}
 
 // The things that never change, which are sent to the GPU once.
 pub type Scenery {
@@ -61,7 +68,7 @@ pub fn draw(canvas: HTMLCanvasElement, scenery: Scenery, colony: Colony, shot: S
   frame.render_to_screen(black, (edit pass) => {
     pass.camera = camera
     draw_in_light(edit pass, fixtures, shadows, light)
-    draw_signs(edit pass, colony, light)
+    draw_signs(edit pass, signs.all(colony, shot.selected), light)
     draw_wasps(edit pass, swarm, light)
     draw_sparks(edit pass, shot.bursts, light)
   })
@@ -96,7 +103,7 @@ fn draw_fixtures(edit pass: RenderPass, colony: Colony, shot: Shot, light: Light
     (pixel, patch) => patch.color_at(pixel.position_2d(), light),
   )
   pass.draw_quads(
-    gpu.Buffer.of(pots.all(colony, _ => shot.is_peeking)),
+    gpu.Buffer.of(pots.all(colony, id => shot.is_peeking or shot.selected == :pot(id))),
     :premultiplied,
     jar => jar.quad(),
     (pixel, jar) => jar.color_at(pixel.position_2d(), light),
@@ -152,9 +159,9 @@ fn draw_wasps(edit pass: RenderPass, swarm: gpu.Buffer<Wasp>, light: Light) {
   )
 }
 
-fn draw_signs(edit pass: RenderPass, colony: Colony, light: Light) {
+fn draw_signs(edit pass: RenderPass, marks: [Sign], light: Light) {
   pass.draw_quads(
-    gpu.Buffer.of(signs.all(colony)),
+    gpu.Buffer.of(marks),
     :premultiplied,
     sign => sign.quad(),
     (pixel, sign) => sign.color_at(pixel.position_2d(), light),

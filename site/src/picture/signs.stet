@@ -5,6 +5,7 @@ import shading { Quad, Rgb, Rgba, Vec2, abs, fract, saturate, smoothstep, srgb, 
 import ../life/colony { Colony }
 import ../life/cuckoo { Cuckoo, Stakeout }
 import ../life/mother { Mother }
+import ../life/subject { Subject }
 import ../rules/calendar { ticks_per_second }
 import ../rules/layout
 import ../rules/mind { far_sight, near_sight, view_cosine }
@@ -20,7 +21,7 @@ const alarm_red = srgb(0xe02818)
 const dial_seconds: F32 = 6
 const dial_radius: F32 = 4.3
 
-pub type Kind = gaze | dial | view | alarm
+pub type Kind = gaze | dial | view | alarm | ring
 
 // A gaze or a view goes from `at` toward `to`. On a dial, `amount` is how far the hand has gone and
 // `notch` is where she expects it to stop. On an alarm, `amount` is its size.
@@ -33,10 +34,13 @@ pub data Sign {
   notch: F32 = -1,
 }
 
-pub fn all(colony: Colony) -> List<Sign> {
+pub fn all(colony: Colony, selected: Subject?) -> List<Sign> {
   var signs = List<Sign>()
   for mother in colony.mothers {
-    if mother.activity == :guarding { signs.push(view_of(mother)) }
+    if mother.activity == :guarding or selected == :mother(mother.id) {
+      signs.push(view_of(mother))
+    }
+
     if alarm_of(mother) is some(sign) { signs.push(sign) }
   }
 
@@ -44,6 +48,7 @@ pub fn all(colony: Colony) -> List<Sign> {
     if thief.activity is :watching(stakeout) { signs.extend(stakeout_signs(thief, stakeout)) }
   }
 
+  if selected is some(subject) { signs.push(Sign { kind: :ring, at: subject.place(colony) }) }
   signs
 }
 
@@ -77,7 +82,7 @@ pub fn Sign.quad(self) -> Quad {
   match @kind {
     :gaze => Quad.stroke(@at, @to, 1)
     :view => Quad.square(@at, far_sight + 1)
-    :dial | :alarm => Quad.square(@at, dial_radius + 1.2)
+    :dial | :alarm | :ring => Quad.square(@at, dial_radius + 1.2)
   }
 }
 
@@ -88,6 +93,7 @@ pub fn Sign.color_at(self, place: Vec2, light: Light) -> Rgba {
     :gaze => @paint_gaze(edit paint, offset, light)
     :dial => @paint_dial(edit paint, offset)
     :view => @paint_view(edit paint, offset, light)
+    :ring => paint.ink(abs(offset.length() - 5.1) - 0.22, white, 0.07)
     :alarm => paint_alarm(edit paint, offset / max(@amount, 0.01))
   }
 
@@ -120,7 +126,7 @@ fn Sign.paint_view(self, edit paint: Paint, offset: Vec2, light: Light) {
   distance = offset.length()
   outside = max((view_cosine * distance - offset.dot(@to - @at)) * 1.2, distance - far_sight)
   strength = smoothstep(1, near_sight, distance) * (1 - light.night * 0.7)
-  paint.fill(outside, srgb(0xfffcd8), strength * (0.6 - saturate(distance / far_sight) * 0.35))
+  paint.fill(outside, srgb(0xfffcd8), strength * (0.36 - saturate(distance / far_sight) * 0.16))
   paint.fill(abs(outside) - 0.07, white, strength * 0.7)
 }
 

@@ -45,6 +45,11 @@ pub fn Pot.is_sealed(self) -> Bool { @lid is not none }
 // An open pot is one that's worth breaking into: it has an egg and no lid.
 pub fn Pot.is_open(self) -> Bool { @has_egg and @lid is none }
 
+// All of its mud, in the order that it came.
+pub fn Pot.pellets(self) -> List<Clay> {
+  if @lid is some(clay) { @coils + [clay] } else { @coils }
+}
+
 // How many of this cargo are in the pot, counting its walls and its lid.
 pub fn Pot.count(self, cargo: Cargo) -> Int {
   match cargo {

@@ -1,0 +1,48 @@
+import shading { vec2 }
+import test_tabs { css }
+import ../rules/layout
+import ../viewing { open_garden }
+
+with test_tabs
+
+const card = css("aside p")
+
+test "nameplates and the headline say what the mothers are doing" {
+  set_time_limit(5m)
+  var visit = open_garden()
+  expect visit.tab.texts(css(".nameplate b"))
+    == ["Bold Ada", "Watchful Bea", "Wary Cleo", "Watchful Dot", "Wary Edie", "Bold Fern"]
+  plate = visit.tab.bounding_box("About Cleo")
+  expect (plate.x + plate.width / 2.0 - 240.0).abs() < 1.0 and 290.0 < plate.y < 310.0
+
+  visit.play_until(colony => colony.mothers[4].sealing == :afraid)
+  expect visit.tab.texts(css(".doing"))[4] == "sealing early"
+  jar = visit.twin.mothers[4].pot
+  visit.play_until(colony => colony.wall.pots[jar].is_sealed())
+  expect visit.tab.texts(css(".headline"))
+    == ["Edie takes fright, and seals a jar with {visit.twin.wall.pots[jar].food} caterpillars."]
+}
+
+test "tapping a pot, a cuckoo or a nameplate brings up its card" {
+  set_time_limit(5m)
+  visit = open_garden()
+  visit.tap(layout.place_of(12))
+  expect visit.tab.texts(css("aside h2")) == ["Cleo's jar"]
+  expect visit.tab.texts(card)
+    == ["Sealed.", "7 pellets of mud", "3 of 6 caterpillars", "No cuckoo has seen it left open."]
+  visit.look()
+  expect visit.color_at(layout.place_of(12) + vec2(0, -1.15)).b > 150
+  expect visit.color_at(layout.place_of(12) + vec2(-5.1, 0)).b > 235
+
+  visit.tap(visit.twin.cuckoos[0].body.at)
+  expect visit.tab.texts(card)
+    == ["Timing Edie's trips.", "Bea is away for about 3.9 s, which is long enough."]
+
+  visit.tab.click("About Dot")
+  expect visit.tab.texts(card) == [
+    "She chases every cuckoo that she sees near home, and then stands guard.",
+    "She noticed a cuckoo 5 s ago, and is still uneasy.",
+  ]
+  visit.tab.click("Close")
+  expect visit.tab.count(card) == 0
+}
