@@ -33,7 +33,7 @@ canvas { position: fixed; inset: 0; width: 100%; height: 100%; touch-action: non
 .toolbar > div + div { margin-left: 5px; padding-left: 7px; border-left: 1px solid #3a261730; }
 .toolbar .swatch { width: 22px; height: 22px; border-radius: 55% 45% 50% 48%; }
 .toolbar svg { width: 21px; height: 21px; }
-.toolbar [aria-pressed="true"] { background: #f3d9ae; box-shadow: inset 0 0 0 2px var(--primary); }
+.panel [aria-pressed="true"] { background: #f3d9ae; box-shadow: inset 0 0 0 2px var(--primary); }
 
 .headline { top: 12px; right: 10px; margin: 0; padding: 3px 14px; font: italic 0.95rem/1.5 var(--font-heading); pointer-events: none; }
 .hint { bottom: 56px; left: 0; right: 0; width: fit-content; max-width: 92vw; margin: auto; padding: 3px 14px; font-size: 0.85rem; text-align: center; pointer-events: none; }
@@ -54,7 +54,27 @@ canvas { position: fixed; inset: 0; width: 100%; height: 100%; touch-action: non
 }
 
 .card-of-facts { top: 58px; right: 10px; width: 250px; padding: 10px 14px; font-size: 0.85rem; }
-.card-of-facts > button { float: right; margin: -6px -10px 0 0; }
+.card-of-facts > .small { margin-top: 0.6em; }
+.card-of-facts > .icon { float: right; margin: -6px -10px 0 0; }
 .card-of-facts h2 { margin: 0; font-size: 1.1rem; }
 .card-of-facts p { margin: 0.35em 0 0; }
 .pellets .swatch { margin-left: 5px; }
+
+.zoom { position: fixed; right: 0; bottom: 0; }
+
+@media (max-width: 950px) {
+  .headline { top: 52px; left: 10px; right: auto; max-width: calc(100vw - 20px); font-size: 0.85rem; }
+}
+
+@media (max-width: 760px) {
+  .masthead { right: 10px; flex-wrap: wrap; justify-content: space-between; gap: 0 10px; padding-bottom: 9px; }
+  .masthead h1 { font-size: 1.05rem; }
+  .masthead .date { font-size: 0.75rem; }
+  .masthead progress { width: 100%; }
+  .headline { top: 60px; }
+  .toolbar { flex-wrap: wrap; max-width: 340px; }
+  .toolbar > div + div { margin: 0; padding: 0; border: 0; }
+  .hint { bottom: 108px; }
+  .zoom { display: none; }
+  .card-of-facts { top: auto; bottom: 108px; left: 10px; width: auto; z-index: 1; }
+}

@@ -8,7 +8,7 @@ import widgets/tooltips
 import ./page/masthead { Masthead }
 import ./page/card { Card }
 import ./page/nameplates { Nameplates }
-import ./page/toolbar { Toolbar }
+import ./page/toolbar { Toolbar, ZoomButtons }
 import ./page/viewer
 import ./picture/scene
 import ./page/game
@@ -38,10 +38,13 @@ task play {
     now = await Window.next_frame()
 
     // A hidden tab gets no frames, so the gap is limited.
-    game.advance(min(now - last_frame, 250.0) / 1000.0)
+    seconds = min(now - last_frame, 250.0) / 1000.0
     last_frame = now
-    graphics.resize_to_display(canvas)
-    viewer.fit_window(vec2(F32(max(canvas.client_width, 1)), F32(max(canvas.client_height, 1))))
+    game.advance(seconds)
+
+    graphics.resize_to_display(canvas, most_pixels: 3_000_000)
+    window_size = vec2(F32(max(canvas.client_width, 1)), F32(max(canvas.client_height, 1)))
+    viewer.aim(window_size, F32(seconds))
     scene.draw(canvas, scenery, game.colony, viewer.shot())
   }
 }
@@ -56,6 +59,7 @@ view Page() {
       on.pointermove={viewer.move(event)}
       on.pointerup={viewer.lift(event)}
       on.pointercancel={viewer.cancel(event)}
+      on.wheel={viewer.turn_wheel(event)}
       on.pointerleave={viewer.leave()}
     ></canvas>
     if @has_gpu == false {
@@ -70,6 +74,7 @@ view Page() {
         </p>
       }
       <Toolbar/>
+      <ZoomButtons/>
     }
     <tooltips.Tooltips/>
     <toasts.ToastList/>

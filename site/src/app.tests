@@ -184,6 +184,25 @@ fn is_startled_guard(mother: Mother) -> Bool {
     and (mother.mind.since_sighting else 99) < 60
 }
 
+test "on a phone the controls fit, and a drag moves the wall without putting anything out" {
+  set_time_limit(5m)
+  tab = open_garden().tab
+  tab.resize(390, 800)
+  wait(50ms)
+  for part in [".toolbar", ".masthead", ".hint"] {
+    box = tab.bounding_box(css(part))
+    expect box.x >= 0.0 and box.x + box.width <= 390.0 and box.y + box.height <= 800.0
+  }
+
+  before = tab.bounding_box("About Dot").x
+  tab.point_at(css("canvas"), 350.0, 180.0)
+  tab.pointer_down()
+  tab.point_at(css("canvas"), 150.0, 180.0)
+  tab.pointer_up()
+  expect (before - tab.bounding_box("About Dot").x - 200.0).abs() < 1.0
+  expect tab.count(css(".hint")) == 1
+}
+
 test "a browser with no GPU is told so" {
   tab = open_tab("/")
   expect tab.is_visible("This page needs WebGPU.")

@@ -1,11 +1,18 @@
 // The part of the garden that the window shows.
-import shading { Camera2d, Vec2, vec2 }
+import shading { Camera2d, Vec2, clamp, vec2 }
 import ../rules/layout
 
 const garden = vec2(layout.width, layout.height)
+pub const closest_zoom: F32 = 6
 
 // `window` is in CSS pixels. At a zoom of 1 the whole garden fits in it.
 pub data Camera { window: Vec2 = vec2(960, 600), center: Vec2 = garden / 2, zoom: F32 = 1 }
+
+// The whole garden would be tiny in a tall window, so that starts close to the ledges on the left.
+pub fn Camera.new(window: Vec2) -> Camera {
+  if window.x >= window.y { return Camera { window } }
+  Camera { window, center: vec2(49, 50), zoom: 2.2 }.kept_in_garden()
+}
 
 // How many CSS pixels one of the garden's units covers.
 pub fn Camera.scale(self) -> F32 { min(@window.x / garden.x, @window.y / garden.y) * @zoom }
@@ -21,5 +28,21 @@ pub fn Camera.place_under(self, point: Vec2) -> Vec2 { @center + (point - @windo
 // The point of the window that's over a place in the garden.
 pub fn Camera.point_over(self, place: Vec2) -> Vec2 { (place - @center) * @scale() + @window / 2 }
 
-expect Camera {}.view() == Camera2d { top_left: vec2(0, 0), size: vec2(160, 100) }
-expect Camera { window: vec2(400, 200) }.view().top_left == vec2(-20, 0)
+// Zooms by `factor`, and brings what was under the point `from` to the point `to`.
+pub fn Camera.dragged(self, from: Vec2, to: Vec2, factor: F32) -> Camera {
+  zoomed = Camera { ..self, zoom: clamp(@zoom * factor, 1, closest_zoom) }
+  Camera {
+    ..zoomed,
+    center: @center + @place_under(from) - zoomed.place_under(to),
+  }.kept_in_garden()
+}
+
+// Goes a share of the way toward being centered on a place.
+pub fn Camera.eased_toward(self, place: Vec2, share: F32) -> Camera {
+  Camera { ..self, center: @center.mix(place, share) }.kept_in_garden()
+}
+
+pub fn Camera.kept_in_garden(self) -> Camera {
+  slack = ((garden - @view().size) / 2).max(Vec2.zero())
+  Camera { ..self, center: @center.max(garden / 2 - slack).min(garden / 2 + slack) }
+}

@@ -5,15 +5,26 @@ import ../rules/layout { MotherId, PotId }
 import ../rules/pot { capacity }
 import ./game
 import ./toolbar { IconButton, Swatch }
+import ./viewer
 import ./words
 
 pub view Card(subject: Subject) {
   <aside class="card-of-facts panel" aria-label="Field notes">
-    <IconButton label="Close" on.click={game.select(none)}><Icon name={icons.x}/></IconButton>
+    <IconButton label="Close" on.click={viewer.select(none)}><Icon name={icons.x}/></IconButton>
     match subject {
       :mother(id) => <MotherFacts id={id}/>
       :cuckoo(index) => <CuckooFacts index={index}/>
       :pot(id) => <PotFacts id={id}/>
+    }
+    if subject is not :pot(_) {
+      <button
+        type="button"
+        class="small"
+        aria-pressed={viewer.is_following}
+        on.click={viewer.toggle_following()}
+      >
+        "Follow her"
+      </button>
     }
   </aside>
 }

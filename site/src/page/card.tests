@@ -1,7 +1,7 @@
 import shading { vec2 }
 import test_tabs { css }
-import ../rules/layout
-import ../viewing { open_garden }
+import ../rules/layout { are_within }
+import ../viewing { looks_like, open_garden }
 
 with test_tabs
 
@@ -45,4 +45,16 @@ test "tapping a pot, a cuckoo or a nameplate brings up its card" {
   ]
   visit.tab.click("Close")
   expect visit.tab.count(card) == 0
+}
+
+test "following a mother brings her to the middle, where she's drawn larger" {
+  set_time_limit(5m)
+  var visit = open_garden()
+  visit.play_until(colony => are_within(colony.mothers[3].body.at, vec2(90, 50), 20))
+  visit.tab.click("About Dot")
+  visit.tab.click("Follow her")
+  visit.look(after: 4s)
+
+  // At the first zoom, her mark would be too small to reach this far from her middle.
+  expect looks_like(visit.tab.color_at(css("canvas"), 484.0, 300.0), 0x3d9bff)
 }

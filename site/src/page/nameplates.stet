@@ -24,7 +24,7 @@ view Nameplate(id: MotherId) {
     style.left="{@point.x}px"
     style.top="{@point.y}px"
     aria-label="About {@name}"
-    on.click={game.select(:mother(id))}
+    on.click={viewer.select(:mother(id))}
   >
     <Swatch hex={@temperament.hex}/>
     <b>"{@temperament.label} {@name}"</b>

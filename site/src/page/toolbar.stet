@@ -1,6 +1,8 @@
 // The bar along the bottom: what to put out, and how fast time goes.
 import icons { Icon }
+import extra/zoomable/buttons
 import ../rules/cargo { Clay }
+import ./camera { closest_zoom }
 import ./game { Speed }
 import ./viewer { Tool }
 
@@ -31,6 +33,16 @@ pub view Toolbar() {
         <Icon name={icons.eye}/>
       </IconButton>
     </div>
+  </div>
+}
+
+pub view ZoomButtons() {
+  <div class="zoom">
+    <buttons.Buttons
+      can_zoom_in={viewer.camera.zoom < closest_zoom}
+      can_zoom_out={viewer.camera.zoom > 1}
+      on.zoom={viewer.zoom_by(F32(value))}
+    />
   </div>
 }
 

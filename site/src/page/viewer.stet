@@ -1,7 +1,7 @@
 // What the viewer is holding, and where they're looking.
 import shading { Vec2, vec2 }
 import extra/gestures
-import ../life/subject
+import ../life/subject { Subject }
 import ../life/supplies
 import ../picture/scene { Shot }
 import ../rules/cargo { Cargo }
@@ -9,11 +9,14 @@ import ../rules/wall { Source }
 import ./camera { Camera }
 import ./game
 
+const following_zoom: F32 = 2.5
+
 pub type Tool = supply(Cargo) | broom
 
 pub var tool = Tool.supply(:caterpillar)
 pub var has_used_tool = false
 pub var is_peeking = false
+pub var is_following = false
 pub var camera = Camera {}
 
 var pointers = gestures.Pointers.new()
@@ -24,10 +27,6 @@ var hover: Vec2? = none
 pub fn choose_tool(chosen: Tool) { @tool = chosen }
 
 pub fn toggle_peeking() { @is_peeking = not @is_peeking }
-
-pub fn fit_window(size: Vec2) {
-  if size != @camera.window { @camera.window = size }
-}
 
 pub fn shot() -> Shot {
   Shot {
@@ -47,6 +46,45 @@ fn preview() -> Source? {
   supplies.fresh_source(supplies.free_place(place), cargo)
 }
 
+// ## The camera
+
+// Call this before each frame.
+pub fn aim(window: Vec2, seconds: F32) {
+  if window != @camera.window {
+    is_turned = (window.x < window.y) != (@camera.window.x < @camera.window.y)
+    @camera = if is_turned {
+      Camera.new(window)
+    } else {
+      Camera { ..@camera, window }.kept_in_garden()
+    }
+  }
+
+  if @is_following and game.selected is some(wasp) {
+    @camera = @camera.eased_toward(wasp.place(game.colony), min(seconds * 3, 1))
+  }
+}
+
+pub fn zoom_by(factor: F32) {
+  middle = @camera.window / 2
+  @camera = @camera.dragged(middle, middle, factor)
+}
+
+pub fn toggle_following() {
+  @is_following = not @is_following
+  if @is_following { zoom_by(max(following_zoom / @camera.zoom, 1)) }
+}
+
+pub fn select(chosen: Subject?) {
+  @is_following = false
+  game.select(chosen)
+}
+
+fn drag(motion: gestures.Motion) {
+  (to, shift) = (vec2(F32(motion.x), F32(motion.y)), vec2(F32(motion.dx), F32(motion.dy)))
+  @camera = @camera.dragged(to - shift, to, F32(motion.scale))
+  if motion.scale == 1.0 { @is_following = false }
+}
+
 // ## The pointer
 
 fn point_of(event: PointerEvent) -> Vec2 { vec2(F32(event.x), F32(event.y)) }
@@ -54,8 +92,13 @@ fn point_of(event: PointerEvent) -> Vec2 { vec2(F32(event.x), F32(event.y)) }
 pub fn press(event: PointerEvent) { @pointers.press(event) }
 
 pub fn move(event: PointerEvent) {
-  is_dragging = @pointers.move(event) is not none
-  @hover = if event.touch or is_dragging { none } else { point_of(event) }
+  @hover = if event.touch or @pointers.count() > 0 { none } else { point_of(event) }
+  if @pointers.move(event) is some(motion) { drag(motion) }
+}
+
+pub fn turn_wheel(event: PointerEvent) {
+  event.prevent_default()
+  drag(gestures.wheel(event, always_zooms: true))
 }
 
 pub fn lift(event: PointerEvent) {
@@ -68,7 +111,7 @@ pub fn leave() { @hover = none }
 
 fn tap(place: Vec2) {
   @hover = none
-  if subject.at(game.colony, place) is some(found) { return game.select(found) }
+  if subject.at(game.colony, place) is some(found) { return select(found) }
   @has_used_tool = true
   match @tool {
     :supply(cargo) => game.put_out(cargo, place)

@@ -18,10 +18,10 @@ pub fn Contents.paint(self, edit paint: Paint, offset: Vec2, light: Light) {
   for k in 0..capacity {
     if F32(k) >= @food { break }
     side = F32(k % 2) * 2 - 1
-    center = vec2(side * (0.8 + F32(k / 2) * 0.2), 1.5 - F32(k / 2) * 0.72)
+    center = vec2(side * (1.0 + F32(k / 2) * 0.12), 1.5 - F32(k / 2) * 0.72)
     paint_caterpillar(
       edit paint,
-      (offset - center).rotate(direction(side * 0.25)) * 1.45,
+      (offset - center).rotate(direction(side * 0.25)) * 1.6,
       F32(k) * 2,
     )
   }

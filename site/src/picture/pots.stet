@@ -71,7 +71,7 @@ fn jar_for(colony: Colony, id: PotId, is_cut_away: Bool) -> Jar {
   jar
 }
 
-pub fn Jar.quad(self) -> Quad { Quad.rectangle(@at - vec2(0, 0.4), vec2(7.4, 10), 0) }
+pub fn Jar.quad(self) -> Quad { Quad.rectangle(@at - vec2(0, 0.8), vec2(7.4, 10.8), 0) }
 
 pub fn Jar.color_at(self, at: Vec2, light: Light) -> Rgba {
   offset = at - @at
