@@ -20,7 +20,7 @@ canvas { position: fixed; inset: 0; width: 100%; height: 100%; touch-action: non
 }
 
 .no-gpu { top: 1rem; left: 1rem; padding: 1rem; }
-.swatch { display: inline-block; flex: none; width: 0.8em; height: 0.8em; border-radius: 50%; box-shadow: 0 0 0 1px #3a261780; }
+.swatch { display: inline-block; flex: none; width: 0.8em; height: 0.8em; border-radius: 50%; box-shadow: inset 0 0 0 1px #3a261780; }
 .green { color: #4d8a12; }
 
 .masthead { top: 8px; left: 10px; display: flex; align-items: center; gap: 14px; padding: 5px 16px; }
@@ -56,11 +56,20 @@ canvas { position: fixed; inset: 0; width: 100%; height: 100%; touch-action: non
 .card-of-facts { top: 58px; right: 10px; width: 250px; padding: 10px 14px; font-size: 0.85rem; }
 .card-of-facts > .small { margin-top: 0.6em; }
 .card-of-facts > .icon { float: right; margin: -6px -10px 0 0; }
-.card-of-facts h2 { margin: 0; font-size: 1.1rem; }
+.card-of-facts h2 { margin: 0; font: bold 1.15rem var(--font-heading); }
 .card-of-facts p { margin: 0.35em 0 0; }
 .pellets .swatch { margin-left: 5px; }
 
 .zoom { position: fixed; right: 0; bottom: 0; }
+.toasts { --toasts-inset: auto 10px 60px auto; }
+
+dialog { color: var(--ink); background: var(--paper); }
+dialog h2 { font-family: var(--font-heading); font-size: 1.4rem; outline: 0; }
+.results { width: min(46rem, 94vw); max-width: none; --row-background: var(--paper); }
+.results .verdict { font: italic 1.15rem var(--font-heading); }
+.guide { width: min(38rem, 94vw); max-width: none; }
+.guide p { color: inherit; }
+.guide ul { padding: 0; list-style: none; }
 
 @media (max-width: 950px) {
   .headline { top: 52px; left: 10px; right: auto; max-width: calc(100vw - 20px); font-size: 0.85rem; }
@@ -76,5 +85,6 @@ canvas { position: fixed; inset: 0; width: 100%; height: 100%; touch-action: non
   .toolbar > div + div { margin: 0; padding: 0; border: 0; }
   .hint { bottom: 108px; }
   .zoom { display: none; }
+  .toasts { --toasts-inset: auto 10px 108px auto; }
   .card-of-facts { top: auto; bottom: 108px; left: 10px; width: auto; z-index: 1; }
 }

@@ -5,6 +5,9 @@ import graphics
 import shading { vec2 }
 import widgets/toasts
 import widgets/tooltips
+import ./page/guide { Guide }
+import ./page/keys
+import ./page/results { Results }
 import ./page/masthead { Masthead }
 import ./page/card { Card }
 import ./page/nameplates { Nameplates }
@@ -50,7 +53,9 @@ task play {
 }
 
 view Page() {
-  <main class="light">
+  var is_reading_guide = false
+
+  <main class="light" on.keydown={keys.press(event)}>
     <canvas
       role="img"
       aria-label="Potter wasps build clay pots on a warm wall while cuckoo wasps lurk. Tap to put out mud or caterpillars."
@@ -73,8 +78,12 @@ view Page() {
           "Tap the wall to put out food or mud. The shorter a mother's trips, the safer her jar."
         </p>
       }
-      <Toolbar/>
+      <Toolbar on.guide={@is_reading_guide = true}/>
       <ZoomButtons/>
+    }
+    if @is_reading_guide { <Guide on.close={@is_reading_guide = false}/> }
+    if game.shown_report is some(report) {
+      <Results report={report} on.close={game.hide_results()}/>
     }
     <tooltips.Tooltips/>
     <toasts.ToastList/>

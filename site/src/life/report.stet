@@ -1,4 +1,5 @@
 // How each mother did, and who takes over the ledges next summer.
+import fields
 import random { Rng }
 import ../rules/layout { MotherId, mother_count, owner_of }
 import ../rules/mind { Temperament }
@@ -20,6 +21,8 @@ pub data Score {
   cuckoos: Int,
   lost: Int,
 }
+
+pub Score is fields.Fields
 
 // The scores are in order, best first.
 pub data Report { summer: Int, scores: List<Score> }

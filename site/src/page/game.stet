@@ -5,6 +5,7 @@ import ../life/colony { Colony }
 import ../rules/cargo { Cargo }
 import ./words
 import ../life/news { Event }
+import ../life/report { Report }
 import ../life/subject { Subject }
 import ../picture/sparks { Burst }
 import ../rules/calendar { ticks_per_second }
@@ -22,6 +23,7 @@ pub var colony = opening_scene()
 pub var speed = Speed.normal
 pub var selected: Subject? = none
 pub var headline: Text? = none
+pub var shown_report: Report? = none
 pub var bursts: List<Burst> = []
 
 // Time that has passed on the page, but isn't yet a whole tick.
@@ -48,10 +50,28 @@ pub fn advance(seconds: F64) {
 fn announce(event: Event) {
   if sparks.burst_for(event) is some(burst) { @bursts.push(burst) }
   if words.headline(@colony, event) is some(text) { @headline = text }
+  if event == :all_hatched { offer_results() }
 
   // Last summer's wasps and pots have gone.
   if event == :new_summer { @selected = none }
 }
+
+action offer_results() {
+  restart if running
+
+  if await toasts.show_with_button(
+    "All of the pots have hatched.",
+    "See who judged well",
+    duration: 20s,
+  ) {
+    show_results()
+  }
+}
+
+// The table keeps this report, even if another summer ends while it's open.
+pub fn show_results() { @shown_report = @colony.last_report }
+
+pub fn hide_results() { @shown_report = none }
 
 pub fn select(subject: Subject?) { @selected = subject }
 

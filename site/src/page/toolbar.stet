@@ -6,7 +6,7 @@ import ./camera { closest_zoom }
 import ./game { Speed }
 import ./viewer { Tool }
 
-pub view Toolbar() {
+pub view Toolbar(on.guide) {
   <div class="toolbar panel">
     <div role="group" aria-label="What a tap does">
       for clay in Clay.all {
@@ -31,6 +31,16 @@ pub view Toolbar() {
         on.click={viewer.toggle_peeking()}
       >
         <Icon name={icons.eye}/>
+      </IconButton>
+      <IconButton
+        label="Last hatching"
+        disabled={game.colony.last_report is none}
+        on.click={game.show_results()}
+      >
+        <Icon name={icons.trophy}/>
+      </IconButton>
+      <IconButton label="Field guide" on.click={on.guide()}>
+        <Icon name={icons.book_open}/>
       </IconButton>
     </div>
   </div>

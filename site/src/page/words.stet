@@ -12,7 +12,7 @@ import ../rules/mind { Reason, Temperament }
 import ../rules/pot { Pot }
 
 pub table habit(temperament: Temperament) -> Str {
-  :bold     => "She keeps fetching, whatever she has seen."
+  :bold     => "She sees off a cuckoo at her door, and goes straight back to work."
   :watchful => "She chases every cuckoo that she sees near home, and then stands guard."
   :wary     => "After a scare, she'd rather seal a half-stocked jar than leave it again."
 }

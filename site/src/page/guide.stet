@@ -1,0 +1,38 @@
+// A short field guide to the world, with its keys.
+import widgets/dialog
+import widgets/shortcuts
+import ../rules/mind { Temperament }
+import ./keys
+import ./toolbar { Swatch }
+import ./words
+
+pub view Guide(on.close) {
+  <dialog.Dialog class="guide" aria-label="Field guide" on.close={on.close()}>
+    <h2 tabindex="-1" autofocus>"Field guide"</h2>
+    <p>
+      "Each potter wasp builds a jar from six pellets of mud, lays one egg in it, and stocks it with up to six caterpillars. "
+      "Her grub needs from three to five. A seventh pellet seals the jar for good."
+    </p>
+    <p>
+      "Cuckoo wasps time her trips. A cuckoo's dial turns pink once she knows the routine, and if a trip is long enough she slips in an egg of her own. "
+      "A mother only knows of the cuckoos that she has seen."
+    </p>
+    <ul>
+      for temperament in Temperament.all {
+        <li>
+          <Swatch hex={temperament.hex}/><b>" {temperament.label}. "</b>{words.habit(temperament)}
+        </li>
+      }
+    </ul>
+    <p>
+      "Tap to put out mud and caterpillars, near the ledges or far away. The garden only adds its own when they run short. "
+      "Tap a wasp or a pot to learn about it. Drag to look around, and scroll or pinch to zoom."
+    </p>
+    <details class="wide-only">
+      <summary>"Keys"</summary><shortcuts.Sheet commands={keys.commands()}/>
+    </details>
+    <footer>
+      <button type="button" class="primary" on.click={on.close()}>"Back to the wall"</button>
+    </footer>
+  </dialog.Dialog>
+}

@@ -1,0 +1,38 @@
+// Keyboard shortcuts.
+import widgets/shortcuts { Command }
+import ../rules/cargo { Clay }
+import ./game { Speed }
+import ./viewer { Tool }
+
+pub type Order = hold(Tool) | toggle(Speed) | peek | deselect
+
+var listener = shortcuts.Listener()
+
+pub fn commands() -> List<Command<Order>> {
+  var all = List<Command<Order>>()
+  for k, clay in Clay.all {
+    all.push(Command {
+      id: :hold(:supply(:pellet(clay))),
+      label: "{clay.label} mud",
+      keys: "{k + 1}",
+    })
+  }
+
+  all.push(Command { id: :hold(:supply(:caterpillar)), label: "Caterpillars", keys: "c" })
+  all.push(Command { id: :hold(:broom), label: "Sweep away", keys: "s" })
+  all.push(Command { id: :toggle(:paused), label: "Pause", keys: "p" })
+  all.push(Command { id: :toggle(:fast), label: "Hurry", keys: "h" })
+  all.push(Command { id: :peek, label: "Peek inside the pots", keys: "i" })
+  all.push(Command { id: :deselect, label: "Put the card away", keys: "escape" })
+  all
+}
+
+pub fn press(event: KeyEvent) {
+  order = @listener.press(event, commands()) else return
+  match order {
+    :hold(tool) => viewer.choose_tool(tool)
+    :toggle(speed) => game.set_speed(if game.speed == speed { :normal } else { speed })
+    :peek => viewer.toggle_peeking()
+    :deselect => viewer.select(none)
+  }
+}

@@ -1,0 +1,43 @@
+// The table of how each mother did on the last hatching day.
+import extra/data_table
+import widgets/dialog
+import ../life/report { Report }
+import ./toolbar { Swatch }
+import ./words
+
+const columns = [
+  data_table.column("name", "Mother"),
+  data_table.column("jars", "Jars", width: 80, numeric: true),
+  data_table.column("sealed_early", "Sealed early", numeric: true),
+  data_table.column("daughters", "Daughters", numeric: true),
+  data_table.column("cuckoos", "Cuckoos", numeric: true),
+  data_table.column("lost", "Lost", width: 80, numeric: true),
+]
+
+pub view Results(report: Report, on.close) {
+  live table = data_table.table(report.scores, score => score.name, columns, is_paged: false)
+
+  <dialog.Dialog class="results" aria-label="Hatching results" on.close={on.close()}>
+    <h2>"Hatching day, summer {report.summer}"</h2>
+    <p class="verdict">{words.verdict(report)}</p>
+    <data_table.Table table={@table} label="How each mother did">
+      view cell(score, field) {
+        match field {
+          "name" => {
+            <Swatch hex={score.temperament.hex}/>" {score.temperament.label} {score.name}"
+          }
+          else => "{@table.cell_text(score, field)}"
+        }
+      }
+    </data_table.Table>
+    <p class="outlook">
+      "A jar is lost if its grub starves, or it's never sealed. "
+      "Daughters take over the ledges, and take after their mothers. They'll have {report.cuckoos_next_summer()} cuckoos to deal with."
+    </p>
+    <footer>
+      <button type="button" class="primary" autofocus on.click={on.close()}>
+        "Back to the wall"
+      </button>
+    </footer>
+  </dialog.Dialog>
+}
