@@ -49,6 +49,10 @@ pub type Mother {
   pub readonly sealing: Reason? = none,
   rng: Rng,
 }
+  // Until she has noticed a cuckoo, she never chases, stands guard or seals a jar in fright.
+  claim if @mind.since_sighting is none { not is_defense(@activity) and @sealing != :afraid }
+
+spec fn is_defense(activity: Activity) -> Bool { activity is :chasing(_) | :guarding }
 
 // She arrives from over the top of the wall.
 pub fn Mother.new(
@@ -92,7 +96,11 @@ pub fn Mother.step(
   wall.move(@id, @body.at)
 }
 
-fn Mother.begin(edit self, activity: Activity) { (@activity, @timer) = (activity, 0) }
+fn Mother.begin(edit self, activity: Activity) {
+  proved require not is_defense(activity) or @mind.since_sighting is not none
+
+  (@activity, @timer) = (activity, 0)
+}
 
 // Where the cuckoo is that she should break off to chase, if there is one.
 fn Mother.intruder(self, wall: Wall, date: Date) -> Vec2? {
@@ -175,6 +183,8 @@ fn Mother.unload(edit self, edit wall: Wall, date: Date, edit events: List<Event
 
 // She follows the cuckoo while she can see it, and otherwise makes for where she saw it last.
 fn Mother.chase(edit self, last_seen: Vec2) {
+  proved require @mind.since_sighting is not none
+
   place = @mind.in_view.first()?.at else last_seen
   @activity = :chasing(place)
   if @body.fly_to(place, charge_speed) or @timer >= longest_chase_seconds { @begin(:returning) }
@@ -219,6 +229,9 @@ fn Mother.choice(self, wall: Wall, date: Date) -> Choice {
 }
 
 fn Mother.follow(edit self, choice: Choice, wall: Wall) {
+  proved require choice is not :chase(_) | :guard | :seal(:afraid)
+    or @mind.since_sighting is not none
+
   @sealing = if choice is :seal(reason) { reason } else { none }
   match choice {
     :chase(_) | :guard => @begin(:guarding)

@@ -26,6 +26,7 @@ pub type Wall {
     lying(@sources, cargo) + carried(@carriers, cargo) + potted(@pots, cargo)
       == (@supplied.get(cargo) else 0)
   }
+  claim every method except [supply, sweep] { identical(@supplied, old @supplied) }
   // The only way that mud or food gets into a pot, or out of one, is for a mother to unload it.
   claim every method except [unload] {
     every id in 0..pot_count { has_same_contents(@pots[id], (old @pots)[id]) }
@@ -44,7 +45,7 @@ pub type Wall {
   // Nothing enters a sealed pot.
   claim every method {
     every id in 0..pot_count {
-      if (old @pots)[id].is_sealed() { identical(@pots[id], (old @pots)[id]) }
+      if (old @pots)[id].lid is not none { identical(@pots[id], (old @pots)[id]) }
     }
   }
 
@@ -63,6 +64,9 @@ spec fn has_same_contents(a: Pot, b: Pot) -> Bool {
 }
 
 pub fn Wall.new() -> Wall {
+  claim result.supplied.size == 0
+  claim every pot in result.pots { pot.witnesses.is_empty() and pot.intruders.is_empty() }
+
   Wall {
     carriers: List.filled(mother_count, Carrier { at: Vec2.zero() }),
     pots: List.filled(pot_count, Pot.new()),
@@ -146,6 +150,9 @@ pub fn Wall.lay_egg(edit self, pot: PotId) {
 // ## Cuckoos
 
 pub fn Wall.is_left_open(self, pot: PotId) -> Bool {
+  spec is_mother_near = are_within(@carriers[owner_of(pot)].at, place_of(pot), reach)
+  claim result == (@pots[pot].has_egg and @pots[pot].lid is none and not is_mother_near)
+
   @pots[pot].is_open() and not @is_attended(pot)
 }
 
