@@ -54,6 +54,8 @@ task play {
 
 view Page() {
   var is_reading_guide = false
+  live needs_hint =
+    not viewer.has_used_tool and game.colony.date.summer == 1 and game.colony.date.day() <= 4
 
   <main class="light" on.keydown={keys.press(event)}>
     <canvas
@@ -73,7 +75,7 @@ view Page() {
       <Nameplates/>
       <Masthead/>
       if game.selected is some(subject) { <Card subject={subject}/> }
-      if not viewer.has_used_tool {
+      if @needs_hint {
         <p class="hint panel">
           "Tap the wall to put out food or mud. The shorter a mother's trips, the safer her jar."
         </p>

@@ -203,6 +203,29 @@ test "on a phone the controls fit, and a drag moves the wall without putting any
   expect tab.count(css(".hint")) == 1
 }
 
+test "frost covers the wall between summers, and lifts from empty ledges" {
+  set_time_limit(5m)
+  var visit = open_garden()
+  visit.play_until(colony => colony.date.summer == 2)
+  visit.look()
+  frost = visit.color_at(layout.place_of(20))
+  expect frost.b > frost.r and frost.b > 190
+
+  visit.play_until(colony => colony.date.tick == 15 * calendar.ticks_per_second)
+  visit.look()
+  expect is_plaster(visit.color_at(layout.place_of(20)))
+}
+
+test "the world is still there after the browser takes its GPU away" {
+  set_time_limit(5m)
+  visit = open_garden()
+  visit.tap(vec2(86, 20))
+  visit.tab.lose_gpu()
+  wait(10s)
+  visit.look()
+  expect shows_sprig(visit, vec2(86, 20))
+}
+
 test "a browser with no GPU is told so" {
   tab = open_tab("/")
   expect tab.is_visible("This page needs WebGPU.")

@@ -3,7 +3,7 @@
 import browser
 import gpu
 import graphics { Frame, RenderPass, Texture }
-import shading { Camera2d, black, direction, gray, transparent, vec2, white }
+import shading { Camera2d, black, direction, gray, smoothstep, srgb, transparent, vec2, white }
 import ../life/colony { Colony }
 import ../life/subject { Subject }
 import ../rules/calendar
@@ -14,8 +14,9 @@ import ./ledges { Ledge }
 import ./light { Light, lantern_at }
 import ./plants { Growth }
 import ./pots
+import ./shapes
 import ./signs { Sign }
-import ./sparks { Burst }
+import ./sparks { Burst, Speck }
 import ./supplies
 import ./wasps { Wasp }
 
@@ -70,7 +71,8 @@ pub fn draw(canvas: HTMLCanvasElement, scenery: Scenery, colony: Colony, shot: S
     draw_in_light(edit pass, fixtures, shadows, light)
     draw_signs(edit pass, signs.all(colony, shot.selected), light)
     draw_wasps(edit pass, swarm, light)
-    draw_sparks(edit pass, shot.bursts, light)
+    if date.winter() > 0 { draw_frost(edit pass, date.winter()) }
+    draw_sparks(edit pass, sparks.all(shot.bursts, light) + sparks.snow(date), light)
   })
 }
 
@@ -168,9 +170,18 @@ fn draw_signs(edit pass: RenderPass, marks: [Sign], light: Light) {
   )
 }
 
-fn draw_sparks(edit pass: RenderPass, bursts: [Burst], light: Light) {
+// At its thickest, it hides the moment when the old pots are cleared away.
+fn draw_frost(edit pass: RenderPass, winter: F32) {
+  pass.fill_with_alpha(:alpha, pixel => {
+    crystals = shapes.mottle(pixel.position_2d() * 0.09)
+    color = srgb(0x8fa8d0).mix(srgb(0xc8d8f0), crystals)
+    color.with_alpha(smoothstep(0, 0.6, winter - crystals * 0.3).powi(2))
+  })
+}
+
+fn draw_sparks(edit pass: RenderPass, specks: [Speck], light: Light) {
   pass.draw_quads(
-    gpu.Buffer.of(sparks.all(bursts, light)),
+    gpu.Buffer.of(specks),
     :alpha,
     speck => speck.quad(),
     (pixel, speck) => speck.color_at(pixel.position_2d(), light),

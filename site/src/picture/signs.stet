@@ -58,7 +58,7 @@ fn view_of(mother: Mother) -> Sign {
 
 fn alarm_of(mother: Mother) -> Sign? {
   seconds = F32(try mother.mind.since_sighting) / F32(ticks_per_second)
-  if seconds > 1.4 { return none }
+  if seconds > 1.4 or mother.activity is :roaming(_) { return none }
   Sign { kind: :alarm, at: mother.body.at + vec2(3, -4.5), amount: smoothstep(1.4, 1.1, seconds) }
 }
 

@@ -1,8 +1,9 @@
-// Little bursts that draw the eye to what has just happened, and fireflies at night.
+// Little bursts that draw the eye to what has just happened, fireflies at night, and snow.
 import shading {
   Quad, Rgb, Rgba, Vec2, direction, noise, random, rgb, saturate, sin, smoothstep, srgb, vec2,
 }
 import ../life/news { Event }
+import ../rules/calendar { Date, summer_ticks, tick_seconds }
 import ../rules/cargo { Cargo }
 import ../rules/layout
 import ../rules/pot { coil_count }
@@ -78,6 +79,23 @@ fn firefly(k: Int, light: Light) -> Speck {
   home = vec2(random(k) * layout.width - 12, layout.ground - 8 - random(k + 70).powi(2) * 70)
   glow = light.night * smoothstep(-0.6, 0.8, sin(light.time * 2.2 + F32(k) * 1.9))
   Speck { at: home + drift * 24, radius: 0.3 * glow, color: rgb(0.9, 1, 0.3), halo: glow * 0.5 }
+}
+
+pub fn snow(date: Date) -> List<Speck> {
+  if date.winter() == 0 { return [] }
+
+  // This clock runs on through the turn of the year, when the date's starts again.
+  time = F32((date.tick + summer_ticks / 2) % summer_ticks) * tick_seconds
+  List.filled_by(500, k => {
+    nearness = random(k * 3)
+    x = random(k * 3 + 1) * (layout.width + 60) - 30 + sin(time * 1.5 + F32(k)) * 2
+    y = shading.modulo(random(k * 3 + 2) * 160 + time * (8 + nearness * 14), 160) - 30
+    Speck {
+      at: vec2(x, y),
+      radius: (0.2 + nearness * 0.5) * saturate(date.winter() * 2),
+      color: shading.white,
+    }
+  })
 }
 
 pub fn Speck.quad(self) -> Quad {

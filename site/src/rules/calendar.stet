@@ -9,6 +9,8 @@ pub const night_ticks = 8 * ticks_per_second
 pub const building_ticks = building_days * day_ticks
 pub const summer_ticks = building_ticks + day_ticks
 
+const winter_ticks = 7 * ticks_per_second
+
 // As the last night nears, mothers stop starting pots, and then close up whatever they have.
 const last_dusk = building_ticks - night_ticks
 const last_start = last_dusk - 46 * ticks_per_second
@@ -43,9 +45,16 @@ pub fn Date.is_leaving_time(self) -> Bool {
   @tick >= summer_ticks - night_ticks - 4 * ticks_per_second
 }
 
+// Winter goes by in a moment between two summers. This rises to 1.0 at its depth.
+pub fn Date.winter(self) -> F32 {
+  ticks_away = min(@tick, summer_ticks - @tick)
+  max(1 - F32(ticks_away) / F32(winter_ticks / 2), 0)
+}
+
 fn at_second(second: Int) -> Date { Date { tick: second * ticks_per_second } }
 
 expect not at_second(57).is_night() and at_second(58).is_night() and not at_second(66).is_night()
+expect at_second(0).winter() == 1 and at_second(4).winter() == 0 and at_second(395).winter() > 0.5
 expect at_second(65).day() == 1 and at_second(66).day() == 2
 expect not at_second(329).is_hatching_day() and at_second(330).is_hatching_day()
 expect Date { summer: 3, tick: summer_ticks - 1 }.next() == Date { summer: 4, tick: 0 }
