@@ -5,6 +5,7 @@ import ./life/brood { Hatchling }
 import ./life/cuckoo { Cuckoo }
 import ./life/mother { Mother }
 import ./rules/calendar
+import ./rules/cargo { Cargo }
 import ./rules/hatching { Outcome }
 import ./rules/layout { PotId }
 import ./viewing { Visit, is_jewel, is_plaster, looks_like, open_garden }
@@ -65,6 +66,34 @@ test "the first picture has the wall, its pots, the mothers and the cuckoos" {
   }
 }
 
+// Plays on until the second mother is in flight with this load, and returns the color in her jaws.
+fn color_carried(edit visit: Visit, cargo: Cargo) -> TestColor {
+  visit.play_until(colony => {
+    mother = colony.mothers[1]
+    colony.wall.carriers[1].load == cargo and mother.activity == :returning and mother.timer > 0.8
+  })
+
+  visit.look()
+  body = visit.twin.mothers[1].body
+  jaws = if cargo.is_mud() { vec2(3.2, 0) } else { vec2(2.3, 1.3) }
+  visit.color_at(body.at + jaws.rotate(body.facing))
+}
+
+test "a mother is seen to carry her mud and her prey, and a beaten cuckoo is a ball" {
+  set_time_limit(5m)
+  var visit = open_garden()
+  expect looks_like(color_carried(edit visit, :caterpillar), caterpillar_green)
+  expect looks_like(color_carried(edit visit, :pellet(:slate)), 0x46709c)
+
+  visit.play_until(colony => colony.cuckoos.any(is_lying_curled))
+  visit.look()
+  ball = (visit.twin.cuckoos.first_where(is_lying_curled) else panic("none is curled")).body
+  expect is_jewel(visit.color_at(ball.at + ball.facing * 0.6))
+  expect not is_pink(visit.color_at(ball.at - ball.facing * 2.4))
+}
+
+fn is_lying_curled(thief: Cuckoo) -> Bool { thief.activity == :curled and thief.timer > 3 }
+
 test "the viewer puts out mud and caterpillars, and sweeps them away" {
   set_time_limit(5m)
   visit = open_garden()
@@ -76,10 +105,16 @@ test "the viewer puts out mud and caterpillars, and sweeps them away" {
   expect shows_sprig(visit, sprig)
   expect looks_like(visit.color_at(mud - vec2(0, 0.6)), 0x46709c)
 
+  // A faint copy under the mouse shows where the next lump would go.
+  visit.point_at(vec2(72, 20))
+  visit.look()
+  expect not is_plaster(visit.color_at(vec2(72, 20)))
+
   visit.tab.click("Sweep away")
   visit.tap(mud)
   visit.look()
   expect is_plaster(visit.color_at(mud - vec2(0, 0.6))) and shows_sprig(visit, sprig)
+  expect is_plaster(visit.color_at(vec2(72, 20)))
 }
 
 test "time stands still, passes or hurries, and the date follows it" {
