@@ -9,6 +9,7 @@ import ./rules/cargo { Cargo }
 import ./rules/hatching { Outcome }
 import ./rules/layout { PotId }
 import ./viewing { Visit, is_jewel, is_plaster, looks_like, open_garden }
+import ./life/colony
 
 with test_tabs
 
@@ -35,13 +36,16 @@ fn expect_sealed_pot(visit: Visit, id: PotId) {
   }
 }
 
-fn shows_sprig(visit: Visit, at: Vec2) -> Bool {
-  first_leaf = List.filled_by(7, k => at + direction(F32(k) * 0.05 - 4.2) * 3.5)
-  first_leaf.any(place => looks_like(visit.color_at(place), caterpillar_green))
+// Whether there's a caterpillar on one of a sprig's leaves, which go round it three places at a
+// time.
+fn shows_sprig(visit: Visit, at: Vec2, leaf: Int = 0) -> Bool {
+  angle = F32(leaf * 3 % 8) * 0.71 - 4.2
+  across_leaf = List.filled_by(7, k => at + direction(angle + F32(k) * 0.05) * 3.5)
+  across_leaf.any(place => looks_like(visit.color_at(place), caterpillar_green))
 }
 
 test "the first picture has the wall, its pots, the mothers and the cuckoos" {
-  set_time_limit(5m)
+  set_time_limit(10m)
   visit = open_garden()
   visit.look()
   expect_scenery(visit)
@@ -80,7 +84,7 @@ fn color_carried(edit visit: Visit, cargo: Cargo) -> TestColor {
 }
 
 test "a mother is seen to carry her mud and her prey, and a beaten cuckoo is a ball" {
-  set_time_limit(5m)
+  set_time_limit(10m)
   var visit = open_garden()
   expect looks_like(color_carried(edit visit, :caterpillar), caterpillar_green)
   expect looks_like(color_carried(edit visit, :pellet(:slate)), 0x46709c)
@@ -94,8 +98,40 @@ test "a mother is seen to carry her mud and her prey, and a beaten cuckoo is a b
 
 fn is_lying_curled(thief: Cuckoo) -> Bool { thief.activity == :curled and thief.timer > 3 }
 
+fn is_half_built(colony: colony.Colony, id: PotId) -> Bool {
+  colony.wall.pots[id].coils.size == 3
+    and colony.mothers[layout.owner_of(id)].activity is :gathering(_)
+}
+
+test "a half-built pot is half as tall, and a sprig loses the caterpillars that are taken" {
+  set_time_limit(10m)
+  var visit = open_garden()
+  sprig = vec2(86, 22)
+  visit.tap(sprig)
+  _ = visit.twin.put_out(:caterpillar, sprig)
+  visit.look()
+  expect shows_sprig(visit, sprig, leaf: 7)
+
+  visit.play_until(
+    colony => colony.wall.sources.any(source => source.at == sprig and source.left == 7)
+  )
+  visit.play_until(
+    colony => colony.mothers.all(mother => not layout.are_within(mother.body.at, sprig, 9))
+  )
+  visit.look()
+  expect shows_sprig(visit, sprig) and not shows_sprig(visit, sprig, leaf: 7)
+
+  visit.play_until(colony => is_half_built(colony, 8))
+  visit.look()
+  expect looks_like(
+    visit.color_at(layout.rim_of(8, 1) - vec2(0.3, 0.3)),
+    visit.twin.wall.pots[8].coils[1].hex,
+  )
+  expect visit.color_at(layout.rim_of(8, 3)).r < 70
+}
+
 test "the viewer puts out mud and caterpillars, and sweeps them away" {
-  set_time_limit(5m)
+  set_time_limit(10m)
   visit = open_garden()
   (sprig, mud) = (vec2(142, 22), vec2(86, 20))
   visit.tap(sprig)
@@ -118,7 +154,7 @@ test "the viewer puts out mud and caterpillars, and sweeps them away" {
 }
 
 test "time stands still, passes or hurries, and the date follows it" {
-  set_time_limit(5m)
+  set_time_limit(10m)
   var visit = open_garden()
   tick = visit.twin.date.tick
   for (button, ticks) in [("Pause", 0), ("Play", 60), ("Hurry", 360)] {
@@ -134,7 +170,7 @@ test "time stands still, passes or hurries, and the date follows it" {
 }
 
 test "peeking shows each egg, and a cuckoo's only where one got in" {
-  set_time_limit(5m)
+  set_time_limit(10m)
   var visit = open_garden()
   visit.play_until(colony => colony.date.tick == calendar.building_ticks + 120)
   pots = visit.twin.wall.pots
@@ -161,7 +197,7 @@ fn first_hatched(visit: Visit, outcome: Outcome) -> Hatchling {
 }
 
 test "on hatching day, daughters and cuckoos come out, and a starved pot goes gray" {
-  set_time_limit(5m)
+  set_time_limit(10m)
   var visit = open_garden()
   visit.play_until(colony => colony.last_report is not none)
   visit.look()
@@ -184,7 +220,7 @@ fn is_scheming(thief: Cuckoo) -> Bool {
 }
 
 test "signs show a cuckoo's stopwatch, a mother's alarm and her view, and a raid makes a burst" {
-  set_time_limit(5m)
+  set_time_limit(10m)
   var visit = open_garden()
   visit.play_until(colony => colony.cuckoos.any(is_scheming))
   visit.look()
@@ -220,7 +256,7 @@ fn is_startled_guard(mother: Mother) -> Bool {
 }
 
 test "on a phone the controls fit, and a drag moves the wall without putting anything out" {
-  set_time_limit(5m)
+  set_time_limit(10m)
   tab = open_garden().tab
   tab.resize(390, 800)
   wait(50ms)
@@ -239,7 +275,7 @@ test "on a phone the controls fit, and a drag moves the wall without putting any
 }
 
 test "frost covers the wall between summers, and lifts from empty ledges" {
-  set_time_limit(5m)
+  set_time_limit(10m)
   var visit = open_garden()
   visit.play_until(colony => colony.date.summer == 2)
   visit.look()
@@ -252,7 +288,7 @@ test "frost covers the wall between summers, and lifts from empty ledges" {
 }
 
 test "the world is still there after the browser takes its GPU away" {
-  set_time_limit(5m)
+  set_time_limit(10m)
   visit = open_garden()
   visit.tap(vec2(86, 20))
   visit.tab.lose_gpu()

@@ -15,6 +15,7 @@ data Onlooker {
 fn Onlooker.check_loads(edit self, before: Colony, after: Colony) {
   for mother in after.mothers {
     (was, now) = (before.wall.carriers[mother.id].load, after.wall.carriers[mother.id].load)
+    expect after.wall.carriers[mother.id].at == mother.body.at
     expect are_within(mother.body.at, before.mothers[mother.id].body.at, 1)
     if was is none and now is some(cargo) {
       expect before.wall.sources.any(
@@ -99,7 +100,9 @@ test "on hatching day every egg is accounted for, and then the daughters take ov
   expect report.scores.sum(score => score.cuckoos)
     == colony.wall.pots.count(pot => pot.is_sealed() and not pot.intruders.is_empty())
 
+  lump = colony.put_out(:pellet(:chalk), vec2(8, 30)) else panic("there should be room")
   colony.run_for(10)
+  expect colony.wall.sources.has(lump)
   expect colony.date.summer == 2 and colony.wall.pots.all(pot => not pot.is_started())
   expect colony.last_report == report and colony.cuckoos.size == report.cuckoos_next_summer()
   parents = colony.mothers.filter_map(mother => mother.parent)

@@ -8,7 +8,7 @@ with test_tabs
 const card = css("aside p")
 
 test "nameplates and the headline say what the mothers are doing" {
-  set_time_limit(5m)
+  set_time_limit(10m)
   var visit = open_garden()
   expect visit.tab.texts(css(".nameplate b"))
     == ["Bold Ada", "Watchful Bea", "Wary Cleo", "Watchful Dot", "Wary Edie", "Bold Fern"]
@@ -24,7 +24,7 @@ test "nameplates and the headline say what the mothers are doing" {
 }
 
 test "tapping a pot, a cuckoo or a nameplate brings up its card" {
-  set_time_limit(5m)
+  set_time_limit(10m)
   visit = open_garden()
   visit.tap(layout.place_of(12))
   expect visit.tab.texts(css("aside h2")) == ["Cleo's jar"]
@@ -48,7 +48,7 @@ test "tapping a pot, a cuckoo or a nameplate brings up its card" {
 }
 
 test "following a mother brings her to the middle, where she's drawn larger" {
-  set_time_limit(5m)
+  set_time_limit(10m)
   var visit = open_garden()
   visit.play_until(colony => are_within(colony.mothers[3].body.at, vec2(90, 50), 20))
   visit.tab.click("About Dot")

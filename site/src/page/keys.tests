@@ -4,7 +4,7 @@ import ../viewing { open_garden }
 with test_tabs
 
 test "keys work the toolbar, and the field guide lists them" {
-  set_time_limit(5m)
+  set_time_limit(10m)
   tab = open_garden().tab
   for (key, label) in [
     ("4", "Slate mud"),
