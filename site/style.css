@@ -71,6 +71,10 @@ dialog h2 { font-family: var(--font-heading); font-size: 1.4rem; outline: 0; }
 .guide p { color: inherit; }
 .guide ul { padding: 0; list-style: none; }
 
+@media (min-width: 1000px) {
+  .hint { top: 56px; bottom: auto; }
+}
+
 @media (max-width: 950px) {
   .headline { top: 52px; left: 10px; right: auto; max-width: calc(100vw - 20px); font-size: 0.85rem; }
 }

@@ -5,16 +5,16 @@ import graphics
 import shading { vec2 }
 import widgets/toasts
 import widgets/tooltips
+import ./page/card { Card }
+import ./page/game
 import ./page/guide { Guide }
 import ./page/keys
-import ./page/results { Results }
 import ./page/masthead { Masthead }
-import ./page/card { Card }
 import ./page/nameplates { Nameplates }
+import ./page/results { Results }
 import ./page/toolbar { Toolbar, ZoomButtons }
 import ./page/viewer
 import ./picture/scene
-import ./page/game
 
 var screen: HTMLCanvasElement? = none
 var has_gpu: Bool? = none

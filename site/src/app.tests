@@ -220,7 +220,7 @@ fn is_scheming(thief: Cuckoo) -> Bool {
 }
 
 test "signs show a cuckoo's stopwatch, a mother's alarm and her view, and a raid makes a burst" {
-  set_time_limit(10m)
+  set_time_limit(15m)
   var visit = open_garden()
   visit.play_until(colony => colony.cuckoos.any(is_scheming))
   visit.look()

@@ -64,12 +64,15 @@ action offer_results() {
     "See who judged well",
     duration: 20s,
   ) {
-    show_results()
+    @shown_report = @colony.last_report
   }
 }
 
 // The table keeps this report, even if another summer ends while it's open.
-pub fn show_results() { @shown_report = @colony.last_report }
+pub fn show_results() {
+  offer_results.stop()
+  @shown_report = @colony.last_report
+}
 
 pub fn hide_results() { @shown_report = none }
 

@@ -18,7 +18,7 @@ pub view Results(report: Report, on.close) {
   live table = data_table.table(report.scores, score => score.name, columns, is_paged: false)
 
   <dialog.Dialog class="results" aria-label="Hatching results" on.close={on.close()}>
-    <h2>"Hatching day, summer {report.summer}"</h2>
+    <h2 tabindex="-1" autofocus>"Hatching day, summer {report.summer}"</h2>
     <p class="verdict">{words.verdict(report)}</p>
     <data_table.Table table={@table} label="How each mother did">
       view cell(score, field) {
@@ -35,9 +35,7 @@ pub view Results(report: Report, on.close) {
       "Daughters take over the ledges, and take after their mothers. They'll have {report.cuckoos_next_summer()} cuckoos to deal with."
     </p>
     <footer>
-      <button type="button" class="primary" autofocus on.click={on.close()}>
-        "Back to the wall"
-      </button>
+      <button type="button" class="primary" on.click={on.close()}>"Back to the wall"</button>
     </footer>
   </dialog.Dialog>
 }
