@@ -5,7 +5,7 @@ import ./life/colony { Colony }
 import ./page/game
 import ./rules/calendar
 
-// At this size, one of the garden's units covers six pixels.
+// In the usual window, one of the garden's units covers six pixels.
 const scale = 6.0
 
 // The world is the same on every run, so a test keeps a `twin` of the page's, which says where to
@@ -13,10 +13,10 @@ const scale = 6.0
 pub data Visit { tab: BrowserTab, twin: Colony }
 
 // Opens the page, and pauses it. Drawing is slow in a test, so it's off until `look` is called.
-pub fn open_garden() -> Visit {
+pub fn open_garden(width: Int = 960, height: Int = 600) -> Visit {
   tab = open_blank_tab()
   tab.add_gpu()
-  tab.resize(960, 600)
+  tab.resize(width, height)
   tab.set_gpu_drawing(false)
   tab.visit("/")
   wait(50ms)
@@ -70,15 +70,19 @@ pub fn Visit.point_at(self, place: Vec2) {
   @tab.point_at(css("canvas"), F64(place.x) * scale, F64(place.y) * scale)
 }
 
-pub fn Visit.tap(self, place: Vec2) {
-  @point_at(place)
+pub fn Visit.tap(self, place: Vec2) { @tap_pixel(place * F32(scale)) }
+
+pub fn Visit.tap_pixel(self, point: Vec2) {
+  @tab.point_at(css("canvas"), F64(point.x), F64(point.y))
   @tab.pointer_down()
   @tab.pointer_up()
 }
 
-pub fn Visit.color_at(self, place: Vec2) -> TestColor {
-  @tab.color_at(css("canvas"), F64(place.x) * scale, F64(place.y) * scale)
+pub fn Visit.color_at_pixel(self, point: Vec2) -> TestColor {
+  @tab.color_at(css("canvas"), F64(point.x), F64(point.y))
 }
+
+pub fn Visit.color_at(self, place: Vec2) -> TestColor { @color_at_pixel(place * F32(scale)) }
 
 // Whether a color in the picture could be this one, allowing for the warm light and for shading.
 pub fn looks_like(seen: TestColor, hex: u32) -> Bool {

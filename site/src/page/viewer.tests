@@ -1,0 +1,81 @@
+import test_tabs { css }
+import ../viewing { Visit, is_plaster, looks_like, open_garden }
+
+with test_tabs
+
+const terracotta: u32 = 0xc2512b
+const slate: u32 = 0x46709c
+const plum: u32 = 0x7a3f66
+const blossom: u32 = 0xffd040
+
+// Opens the page afresh, puts these things out and picks up the broom.
+fn arrange(things: [(Str, Vec2)]) -> Visit {
+  visit = open_garden(width: 1280, height: 800)
+  for (label, point) in things {
+    visit.tab.click(label)
+    visit.tap_pixel(point)
+  }
+
+  visit.tab.click("Sweep away")
+  visit
+}
+
+fn sweep_and_look(visit: Visit, point: Vec2) {
+  visit.tap_pixel(point)
+  visit.look()
+}
+
+fn shows_lump(visit: Visit, point: Vec2, hex: u32) -> Bool {
+  looks_like(visit.color_at_pixel(point - vec2(0, 5)), hex)
+}
+
+fn is_bare(visit: Visit, point: Vec2) -> Bool { is_plaster(visit.color_at_pixel(point)) }
+
+test "of two lumps side by side, the broom takes the one that's tapped, or else the nearer" {
+  set_time_limit(10m)
+  (left, right) = (vec2(640, 160), vec2(704, 160))
+  visit = arrange([("Terracotta mud", left), ("Slate mud", right)])
+  sweep_and_look(visit, vec2(668, 260))
+  expect shows_lump(visit, left, terracotta) and shows_lump(visit, right, slate)
+
+  sweep_and_look(visit, each(vec2(652, 160), vec2(668, 196)))
+  expect is_bare(visit, left) and shows_lump(visit, right, slate)
+}
+
+test "the broom takes a sprig by its middle or the tip of a leaf, and leaves the mud beside it" {
+  set_time_limit(10m)
+  (sprig, label, hex, lump, tapped) = each(
+    (vec2(1064, 360), "Plum mud", plum, vec2(1116, 360), vec2(1064, 360)),
+    (vec2(640, 160), "Slate mud", slate, vec2(716, 168), vec2(679, 168)),
+  )
+  visit = arrange([("Caterpillars", sprig), (label, lump)])
+  visit.look()
+  expect looks_like(visit.color_at_pixel(sprig), blossom)
+
+  sweep_and_look(visit, tapped)
+  expect not looks_like(visit.color_at_pixel(sprig), blossom) and shows_lump(visit, lump, hex)
+}
+
+test "the broom takes the top of a pile, and then what was under it" {
+  set_time_limit(10m)
+  (under, top) = (vec2(640, 160), vec2(656, 160))
+  visit = arrange([("Terracotta mud", under), ("Slate mud", top)])
+  sweep_and_look(visit, vec2(644, 160))
+  expect shows_lump(visit, under, terracotta) and is_bare(visit, top + vec2(22, 0))
+
+  sweep_and_look(visit, vec2(644, 160))
+  expect is_bare(visit, under)
+}
+
+test "the broom's aim holds close up, and a tap on a pot opens its card and sweeps nothing" {
+  set_time_limit(10m)
+  visit = arrange([("Terracotta mud", vec2(640, 256)), ("Slate mud", vec2(704, 256))])
+
+  // The slate is within the broom's reach of this side of Bea's first jar.
+  visit.tap_pixel(vec2(750, 236))
+  expect visit.tab.texts(css("aside h2")) == ["Bea's jar"]
+
+  visit.tab.click("Zoom in")
+  sweep_and_look(visit, vec2(664, 112))
+  expect is_bare(visit, vec2(640, 112)) and shows_lump(visit, vec2(768, 112), slate)
+}
