@@ -3,9 +3,8 @@ import random { Rng }
 import shading { Vec2, vec2 }
 import ../rules/cargo { Cargo, Clay }
 import ../rules/layout
-import ../rules/wall { Source, Wall }
+import ../rules/wall { Source, Wall, pellets_per_lump }
 
-pub const pellets_per_lump = 14
 pub const caterpillars_per_sprig = 8
 
 pub const most_sources = 30

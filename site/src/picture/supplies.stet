@@ -1,8 +1,8 @@
 // Lumps of wet mud, and sprigs with caterpillars on them.
 import shading {
-  Quad, Rgb, Rgba, Vec2, abs, direction, noise, saturate, sin, smoothstep, sqrt, srgb, vec2,
+  Quad, Rgb, Rgba, Vec2, abs, direction, noise, saturate, sin, smoothstep, srgb, vec2,
 }
-import ../life/supplies { caterpillars_per_sprig, pellets_per_lump }
+import ../life/supplies { caterpillars_per_sprig }
 import ../rules/cargo { Cargo }
 import ../rules/layout
 import ../rules/wall { Source }
@@ -15,7 +15,7 @@ pub fn color_of(cargo: Cargo) -> Rgb {
   if cargo is :pellet(clay) { srgb(clay.hex) } else { caterpillar_green }
 }
 
-pub data Patch { at: Vec2, is_mud: Bool, color: Rgb, left: F32, opacity: F32 = 1 }
+pub data Patch { at: Vec2, radius: F32, is_mud: Bool, color: Rgb, left: F32, opacity: F32 = 1 }
 
 // `preview` is what the viewer is about to put out, which is drawn faintly.
 pub fn all(sources: [Source], preview: Source?) -> List<Patch> {
@@ -27,6 +27,7 @@ pub fn all(sources: [Source], preview: Source?) -> List<Patch> {
 fn patch_for(source: Source) -> Patch {
   Patch {
     at: source.at,
+    radius: source.radius(),
     is_mud: source.cargo.is_mud(),
     color: color_of(source.cargo),
     left: F32(source.left),
@@ -50,19 +51,18 @@ pub fn Patch.color_at(self, at: Vec2, light: Light) -> Rgba {
 
 // A wet heap lies in the middle of a splash. On the soil that's a puddle, and on the wall it drips.
 fn Patch.paint_lump(self, edit paint: Paint, offset: Vec2, light: Light) {
-  radius = 1.2 + 2.3 * sqrt(@left / F32(pellets_per_lump))
   is_on_soil = @at.y > layout.ground
-  radii = (if is_on_soil { vec2(1.3, 0.66) } else { vec2(1, 0.9) }) * radius
+  radii = (if is_on_soil { vec2(1.3, 0.66) } else { vec2(1, 0.9) }) * @radius
   lobes = noise(offset.normalize_or_zero() * 2.6 + @at) - 0.5
-  var splash = ellipse(offset, Vec2.zero(), radii) + lobes * radius * 0.4
+  var splash = ellipse(offset, Vec2.zero(), radii) + lobes * @radius * 0.4
   for k in 0..4 {
     spatter = direction(F32(k) * 1.7 + @at.y) * radii * (1.2 + F32(k) * 0.04)
     splash = min(splash, circle(offset, spatter, 0.45 - F32(k) * 0.07))
   }
 
   if not is_on_soil {
-    x = sin(@at.x * 5) * radius * 0.4
-    splash = min(splash, limb(offset, vec2(x, 0), vec2(x, radius * 1.6), 0.12, 0.36))
+    x = sin(@at.x * 5) * @radius * 0.4
+    splash = min(splash, limb(offset, vec2(x, 0), vec2(x, @radius * 1.6), 0.12, 0.36))
   }
 
   paint.ink(splash, @color * (0.55 + noise(offset * 2.2) * 0.2))
@@ -93,7 +93,7 @@ fn Patch.paint_sprig(self, edit paint: Paint, offset: Vec2, light: Light) {
     if along_leaf.x < 0 or abs(along_leaf.y) > 2.2 { continue }
 
     is_taken = F32(k) >= @left
-    paint_leaf(edit paint, along_leaf, 5.7 + sin(seed * 3) * 0.5, is_taken)
+    paint_leaf(edit paint, along_leaf, @radius + sin(seed * 3) * 0.5, is_taken)
     if not is_taken {
       crawl = vec2(3.6 + sin(light.time * 0.5 + seed) * 0.3, 0)
       paint_caterpillar(edit paint, (along_leaf - crawl) * 1.05, light.time * 3 + seed)

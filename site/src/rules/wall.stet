@@ -1,6 +1,6 @@
 // Every pellet of mud and every caterpillar, wherever it is: lying about, in a mother's jaws, or in
 // a pot. Other modules decide where the wasps go, but only these methods can move anything.
-import shading { Vec2 }
+import shading { Vec2, sqrt }
 import ./cargo { Cargo }
 import ./layout { MotherId, PotId, are_within, mother_count, owner_of, place_of, pot_count }
 import ./pot { CuckooId, Pot }
@@ -12,8 +12,20 @@ pub const cuckoo_sight: F32 = 26
 // A lump of wet mud, or a sprig with caterpillars on it.
 pub data Source { at: Vec2, cargo: Cargo, left: Size }
 
+pub const pellets_per_lump = 14
+
+// How far it spreads, both in the picture and for the broom. A lump shrinks as it's used up.
+pub fn Source.radius(self) -> F32 {
+  if @cargo.is_mud() { 1.2 + 2.3 * sqrt(F32(@left) / F32(pellets_per_lump)) } else { 5.7 }
+}
+
+fn Source.covers(self, place: Vec2) -> Bool { are_within(@at, place, @radius()) }
+
+fn Source.distance_to(self, place: Vec2) -> F32 { (@at - place).length() }
+
 pub data Carrier { at: Vec2, load: Cargo? = none }
 
+// `sources` go from the oldest to the newest, which is drawn on top.
 // `supplied` counts what has been put out, less what has been swept away.
 pub type Wall {
   pub readonly sources: List<Source> = [],
@@ -84,10 +96,41 @@ pub fn Wall.supply(edit self, source: Source) {
 
 // Removes one source near this place, and returns it.
 pub fn Wall.sweep(edit self, at: Vec2) -> Source? {
+  spec before = old @sources
+  claim (result is none)
+    == not before.any(source => source.covers(at) or source.distance_to(at) <= reach)
+  claim if result is some(swept) {
+    any k in 0..before.size {
+      is_aimed_at(before, k, at)
+        and identical(swept, before[k])
+        and identical(@sources, before[..k] + before[k + 1..])
+    }
+  } else {
+    identical(self, old self)
+  }
+
+  claim identical(@pots, old @pots) and identical(@carriers, old @carriers)
+
   index = try @sources.find_last_where(source => are_within(source.at, at, reach))
   swept = @sources.remove(index)
   @supplied.get_or_insert(swept.cargo, 0) -= swept.left
   swept
+}
+
+// A tap means the top one of the sources that cover it. If none does, it means the nearest that's
+// within reach, and the newest of those that are equally near.
+spec fn is_aimed_at(sources: [Source], index: Int, tap: Vec2) -> Bool {
+  if sources.any(source => source.covers(tap)) {
+    return sources[index].covers(tap)
+      and every newer in index + 1..sources.size { not sources[newer].covers(tap) }
+  }
+
+  distance = sources[index].distance_to(tap)
+  distance <= reach
+    and (every older in 0..index { not (sources[older].distance_to(tap) < distance) })
+    and (every newer in index + 1..sources.size {
+      not (sources[newer].distance_to(tap) <= distance)
+    })
 }
 
 // ## Mothers

@@ -62,3 +62,47 @@ test "a mother at her pot keeps out a cuckoo who saw it left open" {
   wall.move(0, place_of(0))
   expect not wall.intrude(0, 9, place_of(0))
 }
+
+// These come from a small grid, so that sources often overlap or are equally far from a tap.
+type Step = Int where 0 <= it <= 12
+type Left = Int where 1 <= it <= 8
+data Heap { x: Step, y: Step, cargo: Cargo, left: Left }
+
+test "a tap on the middle of a source never takes one that isn't lying on top of it" (
+  heaps: List<Heap>,
+) {
+  var laid = Wall.new()
+  for Heap { x, y, cargo, left } in heaps {
+    laid.supply(Source { at: vec2(F32(x), F32(y)), cargo, left })
+  }
+
+  for index, tapped in laid.sources {
+    var wall = copy laid
+    swept = wall.sweep(tapped.at) else panic("nothing was swept")
+    expect laid.sources[index..].has(swept) and are_within(swept.at, tapped.at, swept.radius())
+  }
+}
+
+fn lump_at(x: F32, left: Size = 14) -> Source {
+  Source { at: vec2(x, 20), cargo: :pellet(:plum), left }
+}
+
+// Lays the sources in order, and returns the one that a tap in line with them takes.
+fn swept_from(sources: [Source], x: F32) -> Source? {
+  var wall = Wall.new()
+  for source in sources { wall.supply(source) }
+  wall.sweep(vec2(x, 20))
+}
+
+test "from bare wall the broom takes the nearest within reach, or the newer of two as near" {
+  expect swept_from([lump_at(10), lump_at(20)], 14) == lump_at(10)
+  expect swept_from([lump_at(10), lump_at(20)], 15) == lump_at(20)
+  expect swept_from([lump_at(20), lump_at(10)], 15) == lump_at(10)
+  expect swept_from([lump_at(10)], 17) == lump_at(10)
+  expect swept_from([lump_at(10)], 17.1) is none and swept_from([], 10) is none
+}
+
+test "a lump that's nearly used up no longer hides what's under it" {
+  expect swept_from([lump_at(10), lump_at(13)], 10) == lump_at(13)
+  expect swept_from([lump_at(10), lump_at(13, left: 1)], 10) == lump_at(10)
+}
