@@ -5,7 +5,8 @@ import ./cargo { Cargo }
 import ./layout { MotherId, PotId, are_within, mother_count, owner_of, place_of, pot_count }
 import ./pot { CuckooId, Pot }
 
-// A mother has to be this close to a source to take from it, or to a pot to fill or cover it.
+// A mother has to be this close to a source to take from it, or to a pot to fill or cover it. The
+// broom reaches as far.
 pub const reach: F32 = 7
 pub const cuckoo_sight: F32 = 26
 
@@ -94,7 +95,7 @@ pub fn Wall.supply(edit self, source: Source) {
   @supplied.get_or_insert(source.cargo, 0) += source.left
 }
 
-// Removes one source near this place, and returns it.
+// Removes the source that a tap at this place is aimed at, and returns it.
 pub fn Wall.sweep(edit self, at: Vec2) -> Source? {
   spec before = old @sources
   claim (result is none)
@@ -111,20 +112,40 @@ pub fn Wall.sweep(edit self, at: Vec2) -> Source? {
 
   claim identical(@pots, old @pots) and identical(@carriers, old @carriers)
 
-  index = try @sources.find_last_where(source => are_within(source.at, at, reach))
+  index =
+    try (@sources.find_last_where(source => source.covers(at)) else nearest_in_reach(@sources, at))
   swept = @sources.remove(index)
   @supplied.get_or_insert(swept.cargo, 0) -= swept.left
   swept
 }
 
-// A tap means the top one of the sources that cover it. If none does, it means the nearest that's
-// within reach, and the newest of those that are equally near.
-spec fn is_aimed_at(sources: [Source], index: Int, tap: Vec2) -> Bool {
-  if sources.any(source => source.covers(tap)) {
-    return sources[index].covers(tap)
-      and every newer in index + 1..sources.size { not sources[newer].covers(tap) }
+fn nearest_in_reach(sources: [Source], place: Vec2) -> Int? {
+  var nearest: Int? = none, shortest = reach
+  for index, source in sources {
+    invariant if nearest is some(k) {
+      0 <= k < index
+        and identical(shortest, sources[k].distance_to(place))
+        and is_nearest(sources[..index], k, place)
+    } else {
+      shortest == reach and not sources[..index].any(other => other.distance_to(place) <= reach)
+    }
+
+    distance = source.distance_to(place)
+    if distance <= shortest { (nearest, shortest) = (index, distance) }
   }
 
+  nearest
+}
+
+// A tap means the top one of the sources that cover it, or the nearest if none does.
+spec fn is_aimed_at(sources: [Source], index: Int, tap: Vec2) -> Bool {
+  if not sources.any(source => source.covers(tap)) { return is_nearest(sources, index, tap) }
+  sources[index].covers(tap)
+    and every newer in index + 1..sources.size { not sources[newer].covers(tap) }
+}
+
+// It's within reach, none is nearer, and no newer one is as near.
+spec fn is_nearest(sources: [Source], index: Int, tap: Vec2) -> Bool {
   distance = sources[index].distance_to(tap)
   distance <= reach
     and (every older in 0..index { not (sources[older].distance_to(tap) < distance) })
