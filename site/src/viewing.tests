@@ -13,9 +13,10 @@ const scale = 6.0
 pub data Visit { tab: BrowserTab, twin: Colony }
 
 // Opens the page, and pauses it. Drawing is slow in a test, so it's off until `look` is called.
-pub fn open_garden(width: Int = 960, height: Int = 600) -> Visit {
+pub fn open_garden(width: Int = 960, height: Int = 600, has_touch: Bool = false) -> Visit {
   tab = open_blank_tab()
   tab.add_gpu()
+  if has_touch { tab.add_touch_screen() }
   tab.resize(width, height)
   tab.set_gpu_drawing(false)
   tab.visit("/")

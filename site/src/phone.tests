@@ -1,0 +1,81 @@
+// What can be seen and reached on a phone. Its buttons are larger if the window has a touch screen.
+import shading { Vec2, vec2 }
+import test_tabs { BoundingBox, BrowserTab, css }
+import ./rules/layout
+import ./rules/wall { Source }
+import ./viewing { Visit, looks_like, open_garden }
+
+with test_tabs
+
+// Where the garden is in the window. It's worked out from the nameplates, and not from the camera.
+data Framing { window: BoundingBox, origin: Vec2, scale: F32 }
+
+fn framing_of(tab: BrowserTab) -> Framing {
+  [ada, bea, ..] = tab.bounding_boxes(css(".nameplate")).map(top_middle) else panic("no nameplates")
+  scale = (bea.x - ada.x) / (layout.ledge_of(1).x - layout.ledge_of(0).x)
+  origin = ada - (layout.ledge_of(0) + vec2(0, 2.5)) * scale
+  Framing { window: tab.bounding_box(css("canvas")), origin, scale }
+}
+
+fn top_middle(box: BoundingBox) -> Vec2 { vec2(F32(box.x + box.width / 2.0), F32(box.y)) }
+
+fn Framing.point_over(self, place: Vec2) -> Vec2 { @origin + place * @scale }
+
+fn Framing.box_round(self, place: Vec2, half_size: Vec2) -> BoundingBox {
+  (corner, size) = (@point_over(place - half_size), half_size * 2 * @scale)
+  BoundingBox { x: F64(corner.x), y: F64(corner.y), width: F64(size.x), height: F64(size.y) }
+}
+
+// Each box takes in the ledge's pots.
+fn Framing.ledges(self) -> List<BoundingBox> {
+  List.filled_by(
+    layout.mother_count,
+    id => @box_round(layout.ledge_of(id) - vec2(0, 2), vec2(layout.ledge_reach, 6)),
+  )
+}
+
+fn Framing.supplies(self, sources: [Source]) -> List<BoundingBox> {
+  sources.map(source => @box_round(source.at, vec2(source.radius(), source.radius())))
+}
+
+fn Framing.shows(self, box: BoundingBox) -> Bool {
+  0.0 <= box.x <= @window.width - box.width and 0.0 <= box.y <= @window.height - box.height
+}
+
+// Returns those of the boxes that are cut off, or are under the hint or a control.
+fn hidden(tab: BrowserTab, boxes: [BoundingBox]) -> List<BoundingBox> {
+  framing = framing_of(tab)
+  covers = tab.bounding_boxes(css(".toolbar, .hint, .masthead, .zoom button"))
+  boxes.filter(box => not framing.shows(box) or covers.any(cover => cover.overlaps(box)))
+}
+
+fn expect_whole_wall(visit: Visit) {
+  framing = framing_of(visit.tab)
+  expect hidden(visit.tab, framing.ledges() + framing.supplies(visit.twin.wall.sources)) == []
+}
+
+// Returns the names of the garden's supplies that are in the picture.
+fn supplies_drawn(visit: Visit) -> List<Text> {
+  visit.look()
+  framing = framing_of(visit.tab)
+  visit.twin.wall.sources.filter_map(source => {
+    (name, hex, spot) = match source.cargo {
+      :pellet(clay) => (clay.name, clay.hex, source.at - vec2(0, 0.6))
+      :caterpillar => ("sprig", u32(0xf06020), source.at + vec2(-0.6, 0))
+    }
+
+    if looks_like(visit.color_at_pixel(framing.point_over(spot)), hex) { Text(name) } else { none }
+  })
+}
+
+test "held sideways, it opens on every ledge and supply, and the chalk can be swept" {
+  set_time_limit(10m)
+  visit = open_garden(width: 844, height: 390)
+  expect visit.tab.is_visible(css(".hint"))
+  expect_whole_wall(visit)
+  expect supplies_drawn(visit) == ["slate", "chalk", "sprig", "sprig", "ochre", "plum", "sprig"]
+
+  visit.tab.click("Sweep away")
+  visit.tap_pixel(framing_of(visit.tab).point_over(visit.twin.wall.sources[1].at))
+  expect supplies_drawn(visit) == ["slate", "sprig", "sprig", "ochre", "plum", "sprig"]
+}
