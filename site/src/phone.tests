@@ -1,6 +1,7 @@
 // What can be seen and reached on a phone. Its buttons are larger if the window has a touch screen.
 import shading { Vec2, vec2 }
-import test_tabs { BoundingBox, BrowserTab, css }
+import test_tabs { BoundingBox, BrowserTab, css, wait }
+import ./life/supplies
 import ./rules/layout
 import ./rules/wall { Source }
 import ./viewing { Visit, looks_like, open_garden }
@@ -42,16 +43,28 @@ fn Framing.shows(self, box: BoundingBox) -> Bool {
   0.0 <= box.x <= @window.width - box.width and 0.0 <= box.y <= @window.height - box.height
 }
 
-// Returns those of the boxes that are cut off, or are under the hint or a control.
-fn hidden(tab: BrowserTab, boxes: [BoundingBox]) -> List<BoundingBox> {
+// All of the places where the viewer can put a supply's middle, and a little more.
+fn Framing.supply_area(self) -> BoundingBox {
+  (first, last) = (supplies.free_place(vec2(-999, -999)), supplies.free_place(vec2(999, 999)))
+  @box_round((first + last) / 2, (last - first) / 2 + vec2(0.5, 0.5))
+}
+
+const controls = ".toolbar, .masthead, .zoom button"
+
+// Returns those of the boxes that are cut off, or are under something that the selector matches.
+fn hidden(tab: BrowserTab, boxes: [BoundingBox], selector: Str) -> List<BoundingBox> {
   framing = framing_of(tab)
-  covers = tab.bounding_boxes(css(".toolbar, .hint, .masthead, .zoom button"))
+  covers = tab.bounding_boxes(css(selector))
   boxes.filter(box => not framing.shows(box) or covers.any(cover => cover.overlaps(box)))
 }
 
 fn expect_whole_wall(visit: Visit) {
   framing = framing_of(visit.tab)
-  expect hidden(visit.tab, framing.ledges() + framing.supplies(visit.twin.wall.sources)) == []
+  things = framing.ledges() + framing.supplies(visit.twin.wall.sources)
+  expect hidden(visit.tab, things, "{controls}, .hint") == []
+
+  // The hint has gone by the time that the viewer has put anything out.
+  expect hidden(visit.tab, [framing.supply_area()], controls) == []
 }
 
 // Returns the names of the garden's supplies that are in the picture.
@@ -78,4 +91,16 @@ test "held sideways, it opens on every ledge and supply, and the chalk can be sw
   visit.tab.click("Sweep away")
   visit.tap_pixel(framing_of(visit.tab).point_over(visit.twin.wall.sources[1].at))
   expect supplies_drawn(visit) == ["slate", "sprig", "sprig", "ochre", "plum", "sprig"]
+}
+
+test "no wide window hides a ledge, or any place where a supply can lie" {
+  set_time_limit(10m)
+  visit = open_garden(has_touch: each(false, true))
+  for width in [640, 667, 740, 760, 761, 844, 932, 999, 1000, 1280] {
+    for height in [320, 360, 390, 430, 500, 630] {
+      visit.tab.resize(width, height)
+      wait(50ms)
+      expect_whole_wall(visit)
+    }
+  }
 }
