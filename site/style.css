@@ -92,3 +92,15 @@ dialog h2 { font-family: var(--font-heading); font-size: 1.4rem; outline: 0; }
   .toasts { --toasts-inset: auto 10px 108px auto; }
   .card-of-facts { top: auto; bottom: 108px; left: 10px; width: auto; z-index: 1; }
 }
+
+/* A small, wide window has no room under the supplies, so the hint goes beside the masthead. */
+@media (orientation: landscape) and ((max-width: 999px) or (max-height: 500px)) {
+  .hint { top: 8px; bottom: auto; left: 480px; right: 10px; margin-right: 0; font-size: 0.75rem; }
+  .headline { top: 48px; left: 10px; right: auto; }
+}
+
+@media (orientation: landscape) and (max-width: 760px) {
+  .masthead { width: 340px; }
+  .hint { left: 358px; }
+  .toolbar { max-width: none; }
+}

@@ -17,6 +17,7 @@ import ./page/viewer
 import ./picture/scene
 
 var screen: HTMLCanvasElement? = none
+var bar: HTMLElement? = none
 var has_gpu: Bool? = none
 
 // A browser may take its GPU away, as after a long sleep, and then have none for a while.
@@ -33,7 +34,7 @@ task find_gpu {
 }
 
 task play {
-  run while @has_gpu == true and @screen is some(canvas)
+  run while @has_gpu == true and @screen is some(canvas) and @bar is some(bar)
 
   scenery = scene.Scenery.new()
   var last_frame = await Window.next_frame()
@@ -47,7 +48,7 @@ task play {
 
     graphics.resize_to_display(canvas, most_pixels: 3_000_000)
     window_size = vec2(F32(max(canvas.client_width, 1)), F32(max(canvas.client_height, 1)))
-    viewer.aim(window_size, F32(seconds))
+    viewer.aim(window_size, window_size.y - F32(bar.offset_top), F32(seconds))
     scene.draw(canvas, scenery, game.colony, viewer.shot())
   }
 }
@@ -80,7 +81,7 @@ view Page() {
           "Tap the wall to put out food or mud. The shorter a mother's trips, the safer her jar."
         </p>
       }
-      <Toolbar on.guide={@is_reading_guide = true}/>
+      <Toolbar on.mount={@bar = element} on.guide={@is_reading_guide = true}/>
       <ZoomButtons/>
     }
     if @is_reading_guide { <Guide on.close={@is_reading_guide = false}/> }

@@ -1,5 +1,5 @@
 // What can be seen and reached on a phone. Its buttons are larger if the window has a touch screen.
-import shading { Vec2, vec2 }
+import shading { Vec2, direction, vec2 }
 import test_tabs { BoundingBox, BrowserTab, css, wait }
 import ./life/supplies
 import ./rules/layout
@@ -67,17 +67,21 @@ fn expect_whole_wall(visit: Visit) {
   expect hidden(visit.tab, [framing.supply_area()], controls) == []
 }
 
+const petals: u32 = 0xf06020
+
 // Returns the names of the garden's supplies that are in the picture.
 fn supplies_drawn(visit: Visit) -> List<Text> {
   visit.look()
   framing = framing_of(visit.tab)
   visit.twin.wall.sources.filter_map(source => {
-    (name, hex, spot) = match source.cargo {
-      :pellet(clay) => (clay.name, clay.hex, source.at - vec2(0, 0.6))
-      :caterpillar => ("sprig", u32(0xf06020), source.at + vec2(-0.6, 0))
+    (name, hex) = match source.cargo {
+      :pellet(clay) => (clay.name, clay.hex)
+      :caterpillar => ("sprig", petals)
     }
 
-    if looks_like(visit.color_at_pixel(framing.point_over(spot)), hex) { Text(name) } else { none }
+    // A sprig's flower is only a few pixels across, so this looks all round the middle.
+    ring = List.filled_by(6, k => framing.point_over(source.at + direction(F32(k)) * 0.8))
+    if ring.any(point => looks_like(visit.color_at_pixel(point), hex)) { Text(name) } else { none }
   })
 }
 

@@ -5,17 +5,29 @@ import ../rules/layout
 const garden = vec2(layout.width, layout.height)
 pub const closest_zoom: F32 = 6
 
-// `window` is in CSS pixels. At a zoom of 1 the whole garden fits in it.
-pub data Camera { window: Vec2 = vec2(960, 600), center: Vec2 = garden / 2, zoom: F32 = 1 }
+// Below this there's only lawn, which the toolbar may cover.
+const lawn = layout.ground + 8
+
+// `window` is in CSS pixels, and the toolbar covers `foot` of them along the bottom. At a zoom of 1
+// the whole garden fits in the window, with its supplies above the toolbar.
+pub data Camera {
+  window: Vec2 = vec2(960, 600),
+  foot: F32 = 0,
+  center: Vec2 = garden / 2,
+  zoom: F32 = 1,
+}
 
 // The whole garden would be tiny in a tall window, so that starts close to the ledges on the left.
-pub fn Camera.new(window: Vec2) -> Camera {
-  if window.x >= window.y { return Camera { window } }
-  Camera { window, center: vec2(49, 50), zoom: 2.2 }.kept_in_garden()
+pub fn Camera.new(window: Vec2, foot: F32 = 0) -> Camera {
+  if window.x >= window.y { return Camera { window, foot }.kept_in_garden() }
+  Camera { window, foot, center: vec2(49, 50), zoom: 2.2 }.kept_in_garden()
 }
 
 // How many CSS pixels one of the garden's units covers.
-pub fn Camera.scale(self) -> F32 { min(@window.x / garden.x, @window.y / garden.y) * @zoom }
+pub fn Camera.scale(self) -> F32 {
+  above_toolbar = max(@window.y - @foot, 1)
+  min(min(@window.x / garden.x, @window.y / garden.y), above_toolbar / lawn) * @zoom
+}
 
 pub fn Camera.view(self) -> Camera2d {
   size = @window / @scale()
@@ -42,7 +54,9 @@ pub fn Camera.eased_toward(self, place: Vec2, share: F32) -> Camera {
   Camera { ..self, center: @center.mix(place, share) }.kept_in_garden()
 }
 
+// The lawn is made deeper if the toolbar needs more room.
 pub fn Camera.kept_in_garden(self) -> Camera {
-  slack = ((garden - @view().size) / 2).max(Vec2.zero())
-  Camera { ..self, center: @center.max(garden / 2 - slack).min(garden / 2 + slack) }
+  size = vec2(garden.x, max(garden.y, lawn + @foot / @scale()))
+  slack = ((size - @view().size) / 2).max(Vec2.zero())
+  Camera { ..self, center: @center.max(size / 2 - slack).min(size / 2 + slack) }
 }

@@ -6,8 +6,8 @@ import ./camera { closest_zoom }
 import ./game { Speed }
 import ./viewer { Tool }
 
-pub view Toolbar(on.guide) {
-  <div class="toolbar panel">
+pub view Toolbar(on.guide, ...div) {
+  <div class="toolbar panel" ...>
     <div role="group" aria-label="What a tap does">
       for clay in Clay.all {
         <ToolButton tool={:supply(:pellet(clay))} label="{clay.label} mud">

@@ -49,13 +49,13 @@ fn preview() -> Source? {
 // ## The camera
 
 // Call this before each frame.
-pub fn aim(window: Vec2, seconds: F32) {
-  if window != @camera.window {
+pub fn aim(window: Vec2, foot: F32, seconds: F32) {
+  if window != @camera.window or foot != @camera.foot {
     is_turned = (window.x < window.y) != (@camera.window.x < @camera.window.y)
     @camera = if is_turned {
-      Camera.new(window)
+      Camera.new(window, foot: foot)
     } else {
-      Camera { ..@camera, window }.kept_in_garden()
+      Camera { ..@camera, window, foot }.kept_in_garden()
     }
   }
 
