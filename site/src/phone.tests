@@ -108,3 +108,24 @@ test "no wide window hides a ledge, or any place where a supply can lie" {
     }
   }
 }
+
+fn ledges_in_view(tab: BrowserTab) -> Int {
+  framing = framing_of(tab)
+  framing.ledges().count(ledge => framing.shows(ledge))
+}
+
+test "held upright, one tap shows the whole wall, and another goes back to the close view" {
+  set_time_limit(10m)
+  visit = open_garden(width: 390, height: 800)
+  close = framing_of(visit.tab)
+  expect ledges_in_view(visit.tab) == 3
+
+  visit.tab.click("Whole wall")
+  expect_whole_wall(visit)
+
+  // Putting anything out would have dismissed the hint.
+  expect visit.tab.is_visible(css(".hint"))
+
+  visit.tab.click("Close up")
+  expect framing_of(visit.tab) == close
+}
