@@ -129,3 +129,38 @@ test "held upright, one tap shows the whole wall, and another goes back to the c
   visit.tab.click("Close up")
   expect framing_of(visit.tab) == close
 }
+
+test "on any phone, a view that has lost a ledge is one tap from the whole wall" {
+  set_time_limit(10m)
+  visit = open_garden(has_touch: true)
+  tab = visit.tab
+  for (short, long) in [(320, 640), (360, 740), (375, 667), (390, 844), (430, 932)] {
+    for (width, height) in [(short, long), (long, short)] {
+      tab.resize(width, height)
+      wait(50ms)
+
+      // Following a mother closes in without a pinch, and leaves her card over the wall.
+      tab.click("About Cleo")
+      tab.click("Follow her")
+      wait(500ms)
+      expect ledges_in_view(tab) < 6
+
+      tab.tap(if width > 760 { "Show all" } else { "Whole wall" })
+      tab.click("Close")
+      wait(50ms)
+      expect_whole_wall(visit)
+    }
+  }
+}
+
+test "with the whole wall in view upright, no nameplate hides another, even on hatching day" {
+  set_time_limit(10m)
+  var visit = open_garden(width: 390, height: 800)
+  visit.play_until(colony => colony.last_report is not none)
+  visit.tab.click("Whole wall")
+  plates = visit.tab.bounding_boxes(css(".nameplate"))
+  for k, plate in plates {
+    expect framing_of(visit.tab).shows(plate)
+      and not plates[..k].any(other => other.overlaps(plate))
+  }
+}
