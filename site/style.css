@@ -51,6 +51,7 @@ canvas { position: fixed; inset: 0; width: 100%; height: 100%; touch-action: non
   font: inherit;
   color: var(--ink);
   background: color-mix(in srgb, var(--paper) 72%, transparent);
+  white-space: nowrap;
 }
 
 .card-of-facts { top: 58px; right: 10px; width: 250px; padding: 10px 14px; font-size: 0.85rem; }
@@ -61,6 +62,7 @@ canvas { position: fixed; inset: 0; width: 100%; height: 100%; touch-action: non
 .pellets .swatch { margin-left: 5px; }
 
 .zoom { position: fixed; right: 0; bottom: 0; }
+.whole-wall { display: none; top: 52px; right: 10px; width: 124px; padding-inline: 0; }
 .toasts { --toasts-inset: auto 10px 60px auto; }
 
 dialog { color: var(--ink); background: var(--paper); }
@@ -79,16 +81,21 @@ dialog h2 { font-family: var(--font-heading); font-size: 1.4rem; outline: 0; }
   .headline { top: 52px; left: 10px; right: auto; max-width: calc(100vw - 20px); font-size: 0.85rem; }
 }
 
+@media (max-width: 760px) or (max-height: 500px) {
+  .nameplate .doing { overflow: hidden; text-overflow: ellipsis; }
+}
+
 @media (max-width: 760px) {
   .masthead { right: 10px; flex-wrap: wrap; justify-content: space-between; gap: 0 10px; padding-bottom: 9px; }
   .masthead h1 { font-size: 1.05rem; }
   .masthead .date { font-size: 0.75rem; }
   .masthead progress { width: 100%; }
-  .headline { top: 60px; }
+  .headline { top: 52px; max-width: calc(100vw - 152px); }
   .toolbar { flex-wrap: wrap; max-width: 340px; }
   .toolbar > div + div { margin: 0; padding: 0; border: 0; }
   .hint { bottom: 108px; }
   .zoom { display: none; }
+  .whole-wall { display: flex; }
   .toasts { --toasts-inset: auto 10px 108px auto; }
   .card-of-facts { top: auto; bottom: 108px; left: 10px; width: auto; z-index: 1; }
 }
@@ -103,4 +110,5 @@ dialog h2 { font-family: var(--font-heading); font-size: 1.4rem; outline: 0; }
   .masthead { width: 340px; }
   .hint { left: 358px; }
   .toolbar { max-width: none; }
+  .card-of-facts { right: 142px; }
 }

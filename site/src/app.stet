@@ -12,7 +12,7 @@ import ./page/keys
 import ./page/masthead { Masthead }
 import ./page/nameplates { Nameplates }
 import ./page/results { Results }
-import ./page/toolbar { Toolbar, ZoomButtons }
+import ./page/toolbar { Toolbar, WholeWallButton, ZoomButtons }
 import ./page/viewer
 import ./picture/scene
 
@@ -83,6 +83,7 @@ view Page() {
       }
       <Toolbar on.mount={@bar = element} on.guide={@is_reading_guide = true}/>
       <ZoomButtons/>
+      <WholeWallButton/>
     }
     if @is_reading_guide { <Guide on.close={@is_reading_guide = false}/> }
     if game.shown_report is some(report) {

@@ -49,7 +49,7 @@ fn Framing.supply_area(self) -> BoundingBox {
   @box_round((first + last) / 2, (last - first) / 2 + vec2(0.5, 0.5))
 }
 
-const controls = ".toolbar, .masthead, .zoom button"
+const controls = ".toolbar, .masthead, .zoom button, .whole-wall"
 
 // Returns those of the boxes that are cut off, or are under something that the selector matches.
 fn hidden(tab: BrowserTab, boxes: [BoundingBox], selector: Str) -> List<BoundingBox> {

@@ -23,6 +23,8 @@ pub fn Camera.new(window: Vec2, foot: F32 = 0) -> Camera {
   Camera { window, foot, center: vec2(49, 50), zoom: 2.2 }.kept_in_garden()
 }
 
+pub fn Camera.is_upright(self) -> Bool { @window.x < @window.y }
+
 // How many CSS pixels one of the garden's units covers.
 pub fn Camera.scale(self) -> F32 {
   above_toolbar = max(@window.y - @foot, 1)

@@ -6,6 +6,9 @@ import ./toolbar { Swatch }
 import ./viewer
 import ./words
 
+// In the garden's units. Any wider, and it would run into its neighbor.
+const widest: F32 = 58
+
 pub view Nameplates() {
   <div class="nameplates" style.font-size="{shading.clamp(viewer.camera.scale() * 1.55, 10, 17)}px">
     for id in 0..layout.mother_count { <Nameplate id={id}/> }
@@ -23,6 +26,7 @@ view Nameplate(id: MotherId) {
     class="plain nameplate"
     style.left="{@point.x}px"
     style.top="{@point.y}px"
+    style.max-width="{widest * viewer.camera.scale()}px"
     aria-label="About {@name}"
     on.click={viewer.select(:mother(id))}
   >

@@ -56,6 +56,18 @@ pub view ZoomButtons() {
   </div>
 }
 
+// A narrow window has this in place of the zoom buttons.
+pub view WholeWallButton() {
+  live is_close = viewer.camera.zoom > 1
+
+  if @is_close or viewer.camera.is_upright() {
+    <button type="button" class="whole-wall panel" on.click={viewer.toggle_whole_wall()}>
+      <Icon name={if @is_close { icons.zoom_out } else { icons.zoom_in }}/>
+      if @is_close { "Whole wall" } else { "Close up" }
+    </button>
+  }
+}
+
 view ToolButton(tool: Tool, label: Str, children: view()) {
   <IconButton label={label} aria-pressed={viewer.tool == tool} on.click={viewer.choose_tool(tool)}>
     children()

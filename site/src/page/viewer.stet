@@ -51,7 +51,7 @@ fn preview() -> Source? {
 // Call this before each frame.
 pub fn aim(window: Vec2, foot: F32, seconds: F32) {
   if window != @camera.window or foot != @camera.foot {
-    is_turned = (window.x < window.y) != (@camera.window.x < @camera.window.y)
+    is_turned = (window.x < window.y) != @camera.is_upright()
     @camera = if is_turned {
       Camera.new(window, foot: foot)
     } else {
@@ -67,6 +67,11 @@ pub fn aim(window: Vec2, foot: F32, seconds: F32) {
 pub fn zoom_by(factor: F32) {
   middle = @camera.window / 2
   @camera = @camera.dragged(middle, middle, factor)
+}
+
+// Goes out to the whole wall, or from there back to the view that the page opens with.
+pub fn toggle_whole_wall() {
+  if @camera.zoom > 1 { zoom_by(0) } else { @camera = Camera.new(@camera.window, foot: @camera.foot) }
 }
 
 pub fn toggle_following() {
