@@ -71,7 +71,11 @@ pub fn zoom_by(factor: F32) {
 
 // Goes out to the whole wall, or from there back to the view that the page opens with.
 pub fn toggle_whole_wall() {
-  if @camera.zoom > 1 { zoom_by(0) } else { @camera = Camera.new(@camera.window, foot: @camera.foot) }
+  if @camera.zoom > 1 {
+    zoom_by(0)
+  } else {
+    @camera = Camera.new(@camera.window, foot: @camera.foot)
+  }
 }
 
 pub fn toggle_following() {
