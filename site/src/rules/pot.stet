@@ -47,6 +47,9 @@ pub fn Pot.is_open(self) -> Bool { @has_egg and @lid is none }
 
 // All of its mud, in the order that it came.
 pub fn Pot.pellets(self) -> List<Clay> {
+  claim result[..@coils.size] == @coils and result.get(@coils.size) == @lid
+  claim result.size <= @coils.size + 1
+
   if @lid is some(clay) { @coils + [clay] } else { @coils }
 }
 
@@ -65,9 +68,23 @@ pub fn Pot.has_room_for(self, cargo: Cargo) -> Bool {
   }
 }
 
+// It holds what it held before, in the same order, and this on top. A pellet is the lid if there
+// was an egg to shut in, and otherwise the highest band.
+pub spec fn has_gained(after: Pot, before: Pot, cargo: Cargo) -> Bool {
+  match cargo {
+    :caterpillar =>
+      after.coils == before.coils and after.food == before.food + 1 and after.lid == before.lid
+    :pellet(clay) if before.has_egg =>
+      after.coils == before.coils and after.food == before.food and after.lid == clay
+    :pellet(clay) =>
+      after.coils == before.coils + [clay] and after.food == before.food and after.lid == before.lid
+  }
+}
+
 // A pellet becomes the next coil, or the lid of a pot that has its egg.
 pub fn Pot.add(edit self, cargo: Cargo) {
   proved require @has_room_for(cargo)
+  claim has_gained(self, old self, cargo)
   claim every kind: Cargo {
     @count(kind) == (old self).count(kind) + (if kind == cargo { 1 } else { 0 })
   }

@@ -3,7 +3,7 @@
 import shading { Vec2, sqrt }
 import ./cargo { Cargo }
 import ./layout { MotherId, PotId, are_within, mother_count, owner_of, place_of, pot_count }
-import ./pot { CuckooId, Pot }
+import ./pot { CuckooId, Pot, has_gained }
 
 // A mother has to be this close to a source to take from it, or to a pot to fill or cover it. The
 // broom reaches as far.
@@ -191,6 +191,7 @@ pub fn Wall.unload(edit self, pot: PotId) -> Bool {
   claim result
     == ((old self).is_attended(pot) and load is some(cargo) and before.has_room_for(cargo))
   claim if result { @carriers[owner_of(pot)].load is none } else { identical(self, old self) }
+  claim if result and load is some(cargo) { has_gained(@pots[pot], before, cargo) }
   claim every cargo: Cargo {
     @pots[pot].count(cargo) == before.count(cargo) + (if result and load == cargo { 1 } else { 0 })
   }
