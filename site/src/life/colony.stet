@@ -3,7 +3,8 @@ import random { Rng }
 import shading { Vec2 }
 import ../rules/cargo { Cargo }
 import ../rules/calendar { Date, ticks_per_second }
-import ../rules/layout { mother_count }
+import ../rules/conduct { are_left_from, is_filled_by_hand, is_taken_by_hand }
+import ../rules/layout { mother_count, owner_of, pot_count }
 import ../rules/mind { Temperament }
 import ../rules/wall { Source, Wall }
 import ./brood { Brood }
@@ -24,30 +25,54 @@ const names: List<Text> = [
 // `last_report` is from the latest hatching day that has finished.
 pub type Colony {
   pub readonly date: Date = Date {},
-  pub readonly wall: Wall = Wall.new(),
-  pub readonly mothers: List<Mother> = [],
-  pub readonly cuckoos: List<Cuckoo> = [],
+  pub readonly wall: Wall,
+  pub readonly mothers: List<Mother>,
+  pub readonly cuckoos: List<Cuckoo>,
   pub readonly brood: Brood = Brood.new(),
   pub readonly last_report: Report? = none,
   rng: Rng,
 }
+  // The rules know each mother by her own name, and have her where she really is.
+  claim are_placed(@mothers, @wall)
 
-pub fn Colony.new(seed: u64, cuckoo_count: Size = 3) -> Colony {
-  var colony = Colony { rng: random.new(seed) }
-  colony.populate(founders.map(temperament => Heir { temperament }), cuckoo_count)
-  for _ in 0..4 { supplies.replenish(edit colony.wall, edit colony.rng) }
-  colony
+spec fn are_placed(mothers: [Mother], wall: Wall) -> Bool {
+  mothers.size == mother_count and every id, mother in mothers {
+    mother.id == id and identical(wall.carriers[id].at, mother.body.at)
+  }
 }
 
-fn Colony.populate(edit self, heirs: [Heir], cuckoo_count: Size) {
-  @mothers = []
+pub fn Colony.new(seed: u64, cuckoo_count: Size = 3) -> Colony {
+  var rng = random.new(seed), wall = Wall.new()
+  heirs = founders.map(temperament => Heir { temperament })
+  mothers = new_mothers(heirs, 1, edit wall, edit rng)
+  cuckoos = new_cuckoos(cuckoo_count, edit rng)
+  for _ in 0..4 { supplies.replenish(edit wall, edit rng) }
+  Colony { wall, mothers, cuckoos, rng }
+}
+
+fn new_mothers(heirs: [Heir], summer: Int, edit wall: Wall, edit rng: Rng) -> List<Mother> {
+  proved require heirs.size == mother_count
+  claim are_placed(result, wall)
+  claim identical(wall.pots, old wall.pots) and identical(wall.sources, old wall.sources)
+
+  var mothers = List<Mother>()
   for id, heir in heirs {
-    name = names[((@date.summer - 1) * mother_count + id) % names.size]
-    @mothers.push(Mother.new(id, name, heir.parent, heir.temperament, @rng.next()))
+    invariant mothers.size == id
+    invariant every k, mother in mothers {
+      mother.id == k and identical(wall.carriers[k].at, mother.body.at)
+    }
+
+    name = names[((summer - 1) * mother_count + id) % names.size]
+    mothers.push(Mother.new(id, name, heir.parent, heir.temperament, rng.next()))
+    wall.move(id, mothers[id].body.at)
   }
 
-  first_seed = @rng.next()
-  @cuckoos = List.filled_by(cuckoo_count, id => Cuckoo.new(id, first_seed +% u64(id)))
+  mothers
+}
+
+fn new_cuckoos(count: Size, edit rng: Rng) -> List<Cuckoo> {
+  first_seed = rng.next()
+  List.filled_by(count, id => Cuckoo.new(id, first_seed +% u64(id)))
 }
 
 // Returns none if there's too much lying about already.
@@ -67,14 +92,57 @@ pub fn Colony.step(edit self) -> ignorable List<Event> {
   if @date.tick == 0 { @begin_summer(edit events) }
   if @date.tick % replenishing_ticks == 0 { supplies.replenish(edit @wall, edit @rng) }
 
-  figures = @cuckoos.filter_map(cuckoo => cuckoo.figure())
-  for edit mother in @mothers { mother.step(edit @wall, @date, figures, edit events) }
+  @move_mothers(edit events)
 
   charges = @mothers.filter(mother => mother.activity is :chasing(_)).map(mother => mother.body.at)
   for edit cuckoo in @cuckoos { cuckoo.step(edit @wall, @date, charges, edit events) }
 
   if @date.is_hatching_day() { @hatch(edit events) }
   events
+}
+
+fn Colony.move_mothers(edit self, edit events: List<Event>) {
+  spec before = old self
+  claim every id in 0..pot_count {
+    is_filled_by_hand(id, before.wall, @wall, before.mothers[owner_of(id)].body.at)
+  }
+
+  claim every id, mother in before.mothers {
+    is_taken_by_hand(
+      before.wall.carriers[id].load,
+      @wall.carriers[id].load,
+      mother.body.at,
+      before.wall.sources,
+    )
+  }
+
+  figures = @cuckoos.filter_map(cuckoo => cuckoo.figure())
+  for turn in 0..mother_count {
+    invariant are_placed(@mothers, @wall) and are_left_from(@wall.sources, before.wall.sources)
+    invariant every id in turn..mother_count {
+      identical(@mothers[id], before.mothers[id])
+        and identical(@wall.carriers[id], before.wall.carriers[id])
+    }
+
+    invariant every id in 0..turn {
+      is_taken_by_hand(
+        before.wall.carriers[id].load,
+        @wall.carriers[id].load,
+        before.mothers[id].body.at,
+        before.wall.sources,
+      )
+    }
+
+    invariant every id in 0..pot_count {
+      if owner_of(id) < turn {
+        is_filled_by_hand(id, before.wall, @wall, before.mothers[owner_of(id)].body.at)
+      } else {
+        identical(@wall.pots[id], before.wall.pots[id])
+      }
+    }
+
+    @mothers[turn].step(edit @wall, @date, figures, edit events)
+  }
 }
 
 pub fn Colony.run_for(edit self, seconds: Int) {
@@ -99,6 +167,7 @@ fn Colony.begin_summer(edit self, edit events: List<Event>) {
   old_wall = replace(edit @wall, Wall.new())
   for source in old_wall.sources { @wall.supply(source) }
   @brood = Brood.new()
-  @populate(results.heirs(edit @rng), results.cuckoos_next_summer())
+  @mothers = new_mothers(results.heirs(edit @rng), @date.summer, edit @wall, edit @rng)
+  @cuckoos = new_cuckoos(results.cuckoos_next_summer(), edit @rng)
   events.push(:new_summer)
 }

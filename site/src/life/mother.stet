@@ -3,7 +3,8 @@ import math { pi }
 import random { Rng }
 import shading { Vec2, direction, sin, vec2 }
 import ../rules/calendar { Date, tick_seconds }
-import ../rules/layout { MotherId, PotId, are_within }
+import ../rules/conduct { are_left_from, is_filled_by_hand, is_taken_by_hand }
+import ../rules/layout { MotherId, PotId, are_within, mother_count, owner_of, pot_count }
 import ../rules/mind { Choice, Eyes, Figure, Mind, Outlook, Reason, Temperament }
 import ../rules/wall { Source, Wall }
 import ./body { Body }
@@ -49,6 +50,8 @@ pub type Mother {
   pub readonly sealing: Reason? = none,
   rng: Rng,
 }
+  // She only works on her own ledge.
+  claim owner_of(@pot) == @id
   // Until she has noticed a cuckoo, she never chases, stands guard or seals a jar in fright.
   claim if @mind.since_sighting is none { not is_defense(@activity) and @sealing != :afraid }
 
@@ -85,6 +88,24 @@ pub fn Mother.step(
   cuckoos: [Figure],
   edit events: List<Event>,
 ) {
+  spec before = old wall
+  proved require identical(wall.carriers[@id].at, @body.at)
+  claim @id == old @id and identical(wall.carriers[@id].at, @body.at)
+
+  // She only takes and leaves things where she really is, and only in her own name.
+  claim is_filled_by_hand(old @pot, before, wall, old @body.at)
+  claim is_taken_by_hand(
+    before.carriers[@id].load,
+    wall.carriers[@id].load,
+    old @body.at,
+    before.sources,
+  )
+  claim are_left_from(wall.sources, before.sources)
+  claim every id in 0..pot_count { id == old @pot or identical(wall.pots[id], before.pots[id]) }
+  claim every id in 0..mother_count {
+    id == @id or identical(wall.carriers[id], before.carriers[id])
+  }
+
   @mind.look(@eyes(), cuckoos)
   @timer += tick_seconds
   if @intruder(wall, date) is some(place) {
@@ -155,6 +176,14 @@ fn Mother.stance_at(self, source: Source) -> Vec2 {
 }
 
 fn Mother.gather(edit self, edit wall: Wall, source: Source, edit events: List<Event>) {
+  spec before = old wall
+  claim is_taken_by_hand(
+    before.carriers[@id].load,
+    wall.carriers[@id].load,
+    before.carriers[@id].at,
+    before.sources,
+  )
+
   inward = (source.at - @stance_at(source)).normalize_or_zero()
   @body.settle(@stance_at(source) + inward * (sin(@timer * 20) * 0.5), inward)
   if @timer < gathering_seconds { return }

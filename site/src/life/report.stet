@@ -67,6 +67,8 @@ pub data Heir { temperament: Temperament, parent: Text? = none }
 // Each daughter has the same chance of a ledge, and takes after her mother. Newcomers take any
 // ledges that are left, and there's always one of any temperament that would otherwise die out.
 pub fn Report.heirs(self, edit rng: Rng) -> List<Heir> {
+  claim result.size == mother_count
+
   var daughters = List<Heir>()
   for score in @scores {
     daughters.grow_by(score.daughters, Heir { temperament: score.temperament, parent: score.name })

@@ -2,6 +2,7 @@
 // a pot. Other modules decide where the wasps go, but only these methods can move anything.
 import shading { Vec2, sqrt }
 import ./cargo { Cargo }
+import ./conduct { are_left_from }
 import ./layout { MotherId, PotId, are_within, mother_count, owner_of, place_of, pot_count }
 import ./pot { CuckooId, Pot, has_gained }
 
@@ -72,7 +73,7 @@ spec fn carried(carriers: [Carrier], cargo: Cargo) -> Int {
 
 spec fn potted(pots: [Pot], cargo: Cargo) -> Int { pots.sum(pot => pot.count(cargo)) }
 
-spec fn has_same_contents(a: Pot, b: Pot) -> Bool {
+pub spec fn has_same_contents(a: Pot, b: Pot) -> Bool {
   a.coils == b.coils and a.food == b.food and a.lid == b.lid
 }
 
@@ -170,6 +171,8 @@ pub fn Wall.pick_up(edit self, mother: MotherId, index: Size) -> Bool {
   claim every id in 0..mother_count {
     id == mother or @carriers[id].load == (old @carriers)[id].load
   }
+
+  claim are_left_from(@sources, old @sources)
 
   Source { at, cargo, left } = @sources[index]
   if @carriers[mother].load is not none or left == 0 { return false }

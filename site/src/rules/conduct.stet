@@ -1,0 +1,29 @@
+// What a wasp may do to the wall in one tick, given where she really is. Only claims use these.
+import shading { Vec2 }
+import ./cargo { Cargo }
+import ./layout { PotId, are_within, owner_of, place_of }
+import ./pot { has_gained }
+import ./wall { Source, Wall, has_same_contents, reach }
+
+// The pot holds what it did, or else its owner was there, and has put in just what was in her jaws.
+pub spec fn is_filled_by_hand(id: PotId, before: Wall, after: Wall, owner_at: Vec2) -> Bool {
+  has_same_contents(after.pots[id], before.pots[id])
+    or (are_within(owner_at, place_of(id), reach)
+      and before.carriers[owner_of(id)].load is some(cargo)
+      and after.carriers[owner_of(id)].load is none
+      and has_gained(after.pots[id], before.pots[id], cargo))
+}
+
+// Whatever is new in her jaws came from a source of it that was within her reach.
+pub spec fn is_taken_by_hand(held: Cargo?, holds: Cargo?, at: Vec2, sources: [Source]) -> Bool {
+  cargo = holds else return true
+  if held is not none { return held == cargo }
+  any source in sources { source.cargo == cargo and are_within(at, source.at, reach) }
+}
+
+// Nothing has been put out, or moved.
+pub spec fn are_left_from(after: [Source], before: [Source]) -> Bool {
+  every source in after {
+    any was in before { identical(was.at, source.at) and was.cargo == source.cargo }
+  }
+}
