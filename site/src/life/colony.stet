@@ -3,10 +3,14 @@ import random { Rng }
 import shading { Vec2 }
 import ../rules/cargo { Cargo }
 import ../rules/calendar { Date, ticks_per_second }
-import ../rules/conduct { are_left_from, is_filled_by_hand, is_taken_by_hand }
-import ../rules/layout { mother_count, owner_of, pot_count }
+import ../rules/conduct {
+  are_left_from, differs_only_in_visitors, have_same_visitors, is_exposed, is_filled_by_hand,
+  is_taken_by_hand,
+}
+import ../rules/layout { PotId, mother_count, owner_of, pot_count }
 import ../rules/mind { Temperament }
-import ../rules/wall { Source, Wall }
+import ../rules/pot { CuckooId, Pot }
+import ../rules/wall { Source, Wall, cuckoo_sight, reach }
 import ./brood { Brood }
 import ./cuckoo { Cuckoo }
 import ./mother { Mother }
@@ -34,6 +38,8 @@ pub type Colony {
 }
   // The rules know each mother by her own name, and have her where she really is.
   claim are_placed(@mothers, @wall)
+  // No two cuckoos share a name, so none can use what another has seen.
+  claim every id, cuckoo in @cuckoos { cuckoo.id == id and cuckoo.is_entitled(@wall) }
 
 spec fn are_placed(mothers: [Mother], wall: Wall) -> Bool {
   mothers.size == mother_count and every id, mother in mothers {
@@ -71,6 +77,8 @@ fn new_mothers(heirs: [Heir], summer: Int, edit wall: Wall, edit rng: Rng) -> Li
 }
 
 fn new_cuckoos(count: Size, edit rng: Rng) -> List<Cuckoo> {
+  claim every id, cuckoo in result { cuckoo.id == id and cuckoo.activity is :resting(_) }
+
   first_seed = rng.next()
   List.filled_by(count, id => Cuckoo.new(id, first_seed +% u64(id)))
 }
@@ -93,16 +101,14 @@ pub fn Colony.step(edit self) -> ignorable List<Event> {
   if @date.tick % replenishing_ticks == 0 { supplies.replenish(edit @wall, edit @rng) }
 
   @move_mothers(edit events)
-
-  charges = @mothers.filter(mother => mother.activity is :chasing(_)).map(mother => mother.body.at)
-  for edit cuckoo in @cuckoos { cuckoo.step(edit @wall, @date, charges, edit events) }
-
+  @move_cuckoos(edit events)
   if @date.is_hatching_day() { @hatch(edit events) }
   events
 }
 
 fn Colony.move_mothers(edit self, edit events: List<Event>) {
   spec before = old self
+  claim identical(@cuckoos, before.cuckoos) and have_same_visitors(@wall, before.wall)
   claim every id in 0..pot_count {
     is_filled_by_hand(id, before.wall, @wall, before.mothers[owner_of(id)].body.at)
   }
@@ -119,6 +125,7 @@ fn Colony.move_mothers(edit self, edit events: List<Event>) {
   figures = @cuckoos.filter_map(cuckoo => cuckoo.figure())
   for turn in 0..mother_count {
     invariant are_placed(@mothers, @wall) and are_left_from(@wall.sources, before.wall.sources)
+    invariant have_same_visitors(@wall, before.wall)
     invariant every id in turn..mother_count {
       identical(@mothers[id], before.mothers[id])
         and identical(@wall.carriers[id], before.wall.carriers[id])
@@ -142,6 +149,49 @@ fn Colony.move_mothers(edit self, edit events: List<Event>) {
     }
 
     @mothers[turn].step(edit @wall, @date, figures, edit events)
+  }
+}
+
+fn Colony.move_cuckoos(edit self, edit events: List<Event>) {
+  spec before = old self
+  claim identical(@mothers, before.mothers) and differs_only_in_visitors(@wall, before.wall)
+  claim every id in 0..pot_count {
+    has_fair_visitors(id, before.wall.pots[id], @wall.pots[id], @mothers, @cuckoos)
+  }
+
+  charges = @mothers.filter(mother => mother.activity is :chasing(_)).map(mother => mother.body.at)
+  for turn in 0..@cuckoos.size {
+    invariant @cuckoos.size == before.cuckoos.size and differs_only_in_visitors(@wall, before.wall)
+    invariant every id, cuckoo in @cuckoos { cuckoo.id == id and cuckoo.is_entitled(@wall) }
+    invariant every id in 0..pot_count {
+      has_fair_visitors(id, before.wall.pots[id], @wall.pots[id], @mothers, @cuckoos[..turn])
+    }
+
+    @cuckoos[turn].step(edit @wall, @date, charges, edit events)
+  }
+}
+
+// Each new witness of the pot is a cuckoo who's in sight of it while it's left open. Each new
+// intruder is one who was a witness already, and is at the pot while it's left open.
+spec fn has_fair_visitors(
+  id: PotId,
+  before: Pot,
+  after: Pot,
+  mothers: [Mother],
+  cuckoos: [Cuckoo],
+) -> Bool {
+  owner_at = mothers[owner_of(id)].body.at
+  every name: CuckooId {
+    is_real = 0 <= name < cuckoos.size
+    (after.witnesses.has(name) == before.witnesses.has(name)
+        or (is_real
+          and after.witnesses.has(name)
+          and is_exposed(id, after, owner_at, cuckoos[name].body.at, cuckoo_sight)))
+      and (after.intruders.count(other => other == name)
+          == before.intruders.count(other => other == name)
+        or (is_real
+          and before.witnesses.has(name)
+          and is_exposed(id, after, owner_at, cuckoos[name].body.at, reach)))
   }
 }
 

@@ -3,10 +3,11 @@
 import random { Rng }
 import shading { Vec2, direction, sin, vec2 }
 import ../rules/calendar { Date, tick_seconds }
-import ../rules/layout { MotherId, PotId, are_within, mother_count, owner_of }
+import ../rules/conduct { differs_only_in_visitors, is_exposed }
+import ../rules/layout { MotherId, PotId, are_within, mother_count, owner_of, pot_count }
 import ../rules/mind { Figure }
 import ../rules/pot { CuckooId, coil_count }
-import ../rules/wall { Wall }
+import ../rules/wall { Wall, cuckoo_sight, reach }
 import ./body { Body }
 import ./news { Event }
 import ./routine { Routine, Stopwatch }
@@ -67,6 +68,16 @@ pub fn Cuckoo.figure(self) -> Figure? {
   Figure { at: @body.at, is_moving: @body.lift > 0.5 or @activity is :probing(_) | :laying(_) }
 }
 
+// She only raids a pot that she has seen left open herself, and is only ever inside one that the
+// rules have let her into.
+pub spec fn Cuckoo.is_entitled(self, wall: Wall) -> Bool {
+  match @activity {
+    :dashing(pot) | :probing(pot) => wall.pots[pot].witnesses.has(@id)
+    :laying(pot) => wall.pots[pot].intruders.has(@id)
+    else => true
+  }
+}
+
 // `charges` are the places of the mothers who are chasing someone.
 pub fn Cuckoo.step(
   edit self,
@@ -75,6 +86,30 @@ pub fn Cuckoo.step(
   charges: [Vec2],
   edit events: List<Event>,
 ) {
+  spec before = old wall
+  claim @id == old @id and differs_only_in_visitors(wall, before)
+  claim if (old self).is_entitled(before) { @is_entitled(wall) }
+
+  // She only looks and enters from where she really is, and only in her own name.
+  claim every id in 0..pot_count {
+    wall.pots[id].witnesses == before.pots[id].witnesses
+      or (wall.pots[id].witnesses == before.pots[id].witnesses + [@id]
+        and is_exposed(
+          id,
+          before.pots[id],
+          before.carriers[owner_of(id)].at,
+          @body.at,
+          cuckoo_sight,
+        ))
+  }
+
+  claim every id in 0..pot_count {
+    wall.pots[id].intruders == before.pots[id].intruders
+      or (wall.pots[id].intruders == before.pots[id].intruders + [@id]
+        and before.pots[id].witnesses.has(@id)
+        and is_exposed(id, before.pots[id], before.carriers[owner_of(id)].at, @body.at, reach))
+  }
+
   @timer += tick_seconds
   @ripening = max(@ripening - tick_seconds, 0)
   is_struck = charges.any(place => are_within(place, @body.at, striking_distance))

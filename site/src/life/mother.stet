@@ -3,7 +3,7 @@ import math { pi }
 import random { Rng }
 import shading { Vec2, direction, sin, vec2 }
 import ../rules/calendar { Date, tick_seconds }
-import ../rules/conduct { are_left_from, is_filled_by_hand, is_taken_by_hand }
+import ../rules/conduct { are_left_from, have_same_visitors, is_filled_by_hand, is_taken_by_hand }
 import ../rules/layout { MotherId, PotId, are_within, mother_count, owner_of, pot_count }
 import ../rules/mind { Choice, Eyes, Figure, Mind, Outlook, Reason, Temperament }
 import ../rules/wall { Source, Wall }
@@ -101,6 +101,7 @@ pub fn Mother.step(
     before.sources,
   )
   claim are_left_from(wall.sources, before.sources)
+  claim have_same_visitors(wall, before)
   claim every id in 0..pot_count { id == old @pot or identical(wall.pots[id], before.pots[id]) }
   claim every id in 0..mother_count {
     id == @id or identical(wall.carriers[id], before.carriers[id])

@@ -1,8 +1,8 @@
 // What a wasp may do to the wall in one tick, given where she really is. Only claims use these.
 import shading { Vec2 }
 import ./cargo { Cargo }
-import ./layout { PotId, are_within, owner_of, place_of }
-import ./pot { has_gained }
+import ./layout { PotId, are_within, owner_of, place_of, pot_count }
+import ./pot { Pot, has_gained }
 import ./wall { Source, Wall, has_same_contents, reach }
 
 // The pot holds what it did, or else its owner was there, and has put in just what was in her jaws.
@@ -26,4 +26,27 @@ pub spec fn are_left_from(after: [Source], before: [Source]) -> Bool {
   every source in after {
     any was in before { identical(was.at, source.at) and was.cargo == source.cargo }
   }
+}
+
+pub spec fn have_same_visitors(a: Wall, b: Wall) -> Bool {
+  every id in 0..pot_count {
+    a.pots[id].witnesses == b.pots[id].witnesses and a.pots[id].intruders == b.pots[id].intruders
+  }
+}
+
+// The cuckoos have left the mud, the food, the mothers and their eggs as they were.
+pub spec fn differs_only_in_visitors(a: Wall, b: Wall) -> Bool {
+  identical(a.sources, b.sources)
+    and identical(a.carriers, b.carriers)
+    and every id in 0..pot_count {
+      has_same_contents(a.pots[id], b.pots[id]) and a.pots[id].has_egg == b.pots[id].has_egg
+    }
+}
+
+// The pot has its egg and no lid, its mother is away, and the cuckoo is within `range` of it.
+pub spec fn is_exposed(id: PotId, pot: Pot, owner_at: Vec2, cuckoo_at: Vec2, range: F32) -> Bool {
+  pot.has_egg
+    and pot.lid is none
+    and not are_within(owner_at, place_of(id), reach)
+    and are_within(cuckoo_at, place_of(id), range)
 }
