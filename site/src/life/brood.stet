@@ -4,7 +4,7 @@ import shading { direction, vec2 }
 import ../rules/calendar { Date, building_ticks, tick_seconds, ticks_per_second }
 import ../rules/hatching { Appetite, Outcome }
 import ../rules/layout { PotId }
-import ../rules/pot { coil_count }
+import ../rules/pot { Pot, coil_count }
 import ../rules/wall { Wall }
 import ./body { Body }
 import ./news { Event }
@@ -43,6 +43,15 @@ pub fn Brood.is_complete(self, wall: Wall) -> Bool {
 }
 
 pub fn Brood.step(edit self, wall: Wall, date: Date, edit rng: Rng, edit events: List<Event>) {
+  // Each one's fate is settled by her own pot, and stays settled.
+  claim every k, young in @hatched {
+    if (old @hatched).get(k) is some(was) {
+      young.pot == was.pot and young.outcome == was.outcome
+    } else {
+      is_fate_of(wall.pots[young.pot], young.outcome)
+    }
+  }
+
   for edit young in @hatched { young.step(date) }
 
   if date.tick < first_hatching or date.tick % hatching_interval != 0 { return }
@@ -55,6 +64,14 @@ pub fn Brood.step(edit self, wall: Wall, date: Date, edit rng: Rng, edit events:
   })
 
   events.push(:hatched(pot, outcome))
+}
+
+spec fn is_fate_of(pot: Pot, outcome: Outcome) -> Bool {
+  is_safe = pot.lid is not none and pot.intruders.is_empty()
+  pot.has_egg
+    and (if outcome == :cuckoo { not pot.intruders.is_empty() })
+    and (if outcome == :daughter { is_safe and pot.food >= 3 })
+    and (if is_safe and pot.food >= 5 { outcome == :daughter })
 }
 
 pub fn Hatchling.is_alive(self) -> Bool { @outcome is :daughter | :cuckoo }

@@ -4,8 +4,8 @@ import shading { Vec2 }
 import ../rules/cargo { Cargo }
 import ../rules/calendar { Date, ticks_per_second }
 import ../rules/conduct {
-  are_left_from, differs_only_in_visitors, have_same_visitors, is_exposed, is_filled_by_hand,
-  is_taken_by_hand,
+  are_left_from, are_seals_kept, differs_only_in_visitors, have_same_visitors, is_exposed,
+  is_filled_by_hand, is_taken_by_hand,
 }
 import ../rules/layout { PotId, mother_count, owner_of, pot_count }
 import ../rules/mind { Temperament }
@@ -40,6 +40,13 @@ pub type Colony {
   claim are_placed(@mothers, @wall)
   // No two cuckoos share a name, so none can use what another has seen.
   claim every id, cuckoo in @cuckoos { cuckoo.id == id and cuckoo.is_entitled(@wall) }
+  // Whatever the viewer does, it only changes the supplies that are lying about.
+  claim every pub method except [step, run_for] {
+    identical(@wall.pots, old @wall.pots)
+      and identical(@wall.carriers, old @wall.carriers)
+      and identical(@mothers, old @mothers)
+      and identical(@cuckoos, old @cuckoos)
+  }
 
 spec fn are_placed(mothers: [Mother], wall: Wall) -> Bool {
   mothers.size == mother_count and every id, mother in mothers {
@@ -60,6 +67,7 @@ fn new_mothers(heirs: [Heir], summer: Int, edit wall: Wall, edit rng: Rng) -> Li
   proved require heirs.size == mother_count
   claim are_placed(result, wall)
   claim identical(wall.pots, old wall.pots) and identical(wall.sources, old wall.sources)
+  claim every id, carrier in wall.carriers { carrier.load == (old wall).carriers[id].load }
 
   var mothers = List<Mother>()
   for id, heir in heirs {
@@ -95,6 +103,21 @@ pub fn Colony.sweep(edit self, at: Vec2) -> Source? { @wall.sweep(at) }
 
 // Moves on by one tick, and returns what happened.
 pub fn Colony.step(edit self) -> ignorable List<Event> {
+  spec before = old self
+  claim never uses Wall.pick_up except [Colony.move_mothers]
+  claim never uses Wall.sweep
+  claim every id, pot in @wall.pots {
+    if @date.tick == 0 {
+      not pot.is_started()
+    } else {
+      is_filled_by_hand(id, before.wall, @wall, before.mothers[owner_of(id)].body.at)
+        and has_fair_visitors(id, before.wall.pots[id], pot, @mothers, @cuckoos)
+    }
+  }
+
+  // Nothing enters a sealed pot, until winter clears the wall.
+  claim if @date.tick != 0 { are_seals_kept(@wall, before.wall) }
+
   var events = List<Event>()
   @date = @date.next()
   if @date.tick == 0 { @begin_summer(edit events) }
@@ -155,6 +178,7 @@ fn Colony.move_mothers(edit self, edit events: List<Event>) {
 fn Colony.move_cuckoos(edit self, edit events: List<Event>) {
   spec before = old self
   claim identical(@mothers, before.mothers) and differs_only_in_visitors(@wall, before.wall)
+  claim are_seals_kept(@wall, before.wall)
   claim every id in 0..pot_count {
     has_fair_visitors(id, before.wall.pots[id], @wall.pots[id], @mothers, @cuckoos)
   }
@@ -162,6 +186,7 @@ fn Colony.move_cuckoos(edit self, edit events: List<Event>) {
   charges = @mothers.filter(mother => mother.activity is :chasing(_)).map(mother => mother.body.at)
   for turn in 0..@cuckoos.size {
     invariant @cuckoos.size == before.cuckoos.size and differs_only_in_visitors(@wall, before.wall)
+    invariant are_seals_kept(@wall, before.wall)
     invariant every id, cuckoo in @cuckoos { cuckoo.id == id and cuckoo.is_entitled(@wall) }
     invariant every id in 0..pot_count {
       has_fair_visitors(id, before.wall.pots[id], @wall.pots[id], @mothers, @cuckoos[..turn])
@@ -213,6 +238,10 @@ fn Colony.hatch(edit self, edit events: List<Event>) {
 
 // The winter takes the old pots and the old wasps, and leaves the supplies where they were.
 fn Colony.begin_summer(edit self, edit events: List<Event>) {
+  claim identical(@wall.sources, old @wall.sources)
+  claim every pot in @wall.pots { identical(pot, Pot.new()) }
+  claim every carrier in @wall.carriers { carrier.load is none }
+
   results = @report_so_far()
   old_wall = replace(edit @wall, Wall.new())
   for source in old_wall.sources { @wall.supply(source) }

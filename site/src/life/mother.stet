@@ -102,6 +102,7 @@ pub fn Mother.step(
   )
   claim are_left_from(wall.sources, before.sources)
   claim have_same_visitors(wall, before)
+  claim never uses Wall.supply
   claim every id in 0..pot_count { id == old @pot or identical(wall.pots[id], before.pots[id]) }
   claim every id in 0..mother_count {
     id == @id or identical(wall.carriers[id], before.carriers[id])

@@ -28,6 +28,15 @@ pub spec fn are_left_from(after: [Source], before: [Source]) -> Bool {
   }
 }
 
+// No mud, food or cuckoo has gone into a pot that had its lid on, or come out of one.
+pub spec fn are_seals_kept(after: Wall, before: Wall) -> Bool {
+  every id, pot in before.pots {
+    if pot.lid is not none {
+      has_same_contents(after.pots[id], pot) and after.pots[id].intruders == pot.intruders
+    }
+  }
+}
+
 pub spec fn have_same_visitors(a: Wall, b: Wall) -> Bool {
   every id in 0..pot_count {
     a.pots[id].witnesses == b.pots[id].witnesses and a.pots[id].intruders == b.pots[id].intruders

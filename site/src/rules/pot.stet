@@ -23,6 +23,7 @@ pub type Pot {
   claim @coils.size <= coil_count
   claim if @has_egg { @coils.size == coil_count } else { @food == 0 and @lid is none }
   // A cuckoo enters only a pot that she has seen left open.
+  claim @has_egg or @witnesses.is_empty()
   claim every cuckoo in @intruders { @witnesses.has(cuckoo) }
   // Nothing enters a sealed pot, and nothing unseals it.
   claim every method {
@@ -71,6 +72,7 @@ pub fn Pot.has_room_for(self, cargo: Cargo) -> Bool {
 // It holds what it held before, in the same order, and this on top. A pellet is the lid if there
 // was an egg to shut in, and otherwise the highest band.
 pub spec fn has_gained(after: Pot, before: Pot, cargo: Cargo) -> Bool {
+  if before.lid is not none { return false }
   match cargo {
     :caterpillar =>
       after.coils == before.coils and after.food == before.food + 1 and after.lid == before.lid
