@@ -14,6 +14,7 @@ import ../rules/wall { Source, Wall, cuckoo_sight, reach }
 import ./brood { Brood }
 import ./cuckoo { Cuckoo }
 import ./mother { Mother }
+import ./motives { has_looked, is_on_errand, is_provoked }
 import ./news { Event }
 import ./report { Heir, Report }
 import ./supplies
@@ -38,6 +39,7 @@ pub type Colony {
 }
   // The rules know each mother by her own name, and have her where she really is.
   claim are_placed(@mothers, @wall)
+  claim every mother in @mothers { is_on_errand(mother, @wall) }
   // No two cuckoos share a name, so none can use what another has seen.
   claim every id, cuckoo in @cuckoos { cuckoo.id == id and cuckoo.is_entitled(@wall) }
   // Whatever the viewer does, it only changes the supplies that are lying about.
@@ -66,6 +68,7 @@ pub fn Colony.new(seed: u64, cuckoo_count: Size = 3) -> Colony {
 fn new_mothers(heirs: [Heir], summer: Int, edit wall: Wall, edit rng: Rng) -> List<Mother> {
   proved require heirs.size == mother_count
   claim are_placed(result, wall)
+  claim every mother in result { mother.activity == :returning and mother.sealing is none }
   claim identical(wall.pots, old wall.pots) and identical(wall.sources, old wall.sources)
   claim every id, carrier in wall.carriers { carrier.load == (old wall).carriers[id].load }
 
@@ -118,6 +121,10 @@ pub fn Colony.step(edit self) -> ignorable List<Event> {
   // Nothing enters a sealed pot, until winter clears the wall.
   claim if @date.tick != 0 { are_seals_kept(@wall, before.wall) }
 
+  claim every id, mother in @mothers {
+    @date.tick == 0 or responds_fairly(mother, before.mothers[id], before.cuckoos)
+  }
+
   var events = List<Event>()
   @date = @date.next()
   if @date.tick == 0 { @begin_summer(edit events) }
@@ -132,6 +139,7 @@ pub fn Colony.step(edit self) -> ignorable List<Event> {
 fn Colony.move_mothers(edit self, edit events: List<Event>) {
   spec before = old self
   claim identical(@cuckoos, before.cuckoos) and have_same_visitors(@wall, before.wall)
+  claim every id, mother in @mothers { responds_fairly(mother, before.mothers[id], before.cuckoos) }
   claim every id in 0..pot_count {
     is_filled_by_hand(id, before.wall, @wall, before.mothers[owner_of(id)].body.at)
   }
@@ -149,6 +157,11 @@ fn Colony.move_mothers(edit self, edit events: List<Event>) {
   for turn in 0..mother_count {
     invariant are_placed(@mothers, @wall) and are_left_from(@wall.sources, before.wall.sources)
     invariant have_same_visitors(@wall, before.wall)
+    invariant every mother in @mothers { is_on_errand(mother, @wall) }
+    invariant every id in 0..turn {
+      responds_fairly(@mothers[id], before.mothers[id], before.cuckoos)
+    }
+
     invariant every id in turn..mother_count {
       identical(@mothers[id], before.mothers[id])
         and identical(@wall.carriers[id], before.wall.carriers[id])
@@ -173,6 +186,12 @@ fn Colony.move_mothers(edit self, edit events: List<Event>) {
 
     @mothers[turn].step(edit @wall, @date, figures, edit events)
   }
+}
+
+// What she has noticed comes from the real cuckoos, and provokes whatever she does about them.
+spec fn responds_fairly(after: Mother, before: Mother, cuckoos: [Cuckoo]) -> Bool {
+  has_looked(after, before, cuckoos.filter_map(cuckoo => cuckoo.figure()))
+    and is_provoked(after, before)
 }
 
 fn Colony.move_cuckoos(edit self, edit events: List<Event>) {

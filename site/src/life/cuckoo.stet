@@ -64,6 +64,8 @@ pub fn Cuckoo.new(id: CuckooId, seed: u64) -> Cuckoo {
 
 // Curled up, she passes for a bead, and no mother takes any notice of her.
 pub fn Cuckoo.figure(self) -> Figure? {
+  claim if result is some(figure) { identical(figure.at, @body.at) } else { @activity == :curled }
+
   if @activity == :curled { return none }
   Figure { at: @body.at, is_moving: @body.lift > 0.5 or @activity is :probing(_) | :laying(_) }
 }

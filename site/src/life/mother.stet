@@ -3,11 +3,12 @@ import math { pi }
 import random { Rng }
 import shading { Vec2, direction, sin, vec2 }
 import ../rules/calendar { Date, tick_seconds }
-import ../rules/conduct { are_left_from, have_same_visitors, is_filled_by_hand, is_taken_by_hand }
-import ../rules/layout { MotherId, PotId, are_within, mother_count, owner_of, pot_count }
+import ../rules/conduct { is_fair_work }
+import ../rules/layout { MotherId, PotId, are_within, owner_of }
 import ../rules/mind { Choice, Eyes, Figure, Mind, Outlook, Reason, Temperament }
 import ../rules/wall { Source, Wall }
 import ./body { Body }
+import ./motives { has_looked, has_noticed_within, has_true_reason, is_on_errand, is_provoked }
 import ./news { Event }
 import ./supplies { Need }
 
@@ -54,6 +55,10 @@ pub type Mother {
   claim owner_of(@pot) == @id
   // Until she has noticed a cuckoo, she never chases, stands guard or seals a jar in fright.
   claim if @mind.since_sighting is none { not is_defense(@activity) and @sealing != :afraid }
+  // In a chase, her timer keeps up with the ticks since she lost sight of the cuckoo.
+  claim if @activity is :chasing(_) and @mind.since_sighting is some(ticks) {
+    @timer >= longest_chase_seconds or F64(ticks) <= F64(@timer) * 61
+  }
 
 spec fn is_defense(activity: Activity) -> Bool { activity is :chasing(_) | :guarding }
 
@@ -72,6 +77,8 @@ pub fn Mother.new(
 }
 
 pub fn Mother.eyes(self) -> Eyes {
+  claim identical(result.at, @body.at) and identical(result.facing, @body.facing)
+
   Eyes { at: @body.at, facing: @body.facing, is_on_guard: @activity is :guarding | :chasing(_) }
 }
 
@@ -88,25 +95,19 @@ pub fn Mother.step(
   cuckoos: [Figure],
   edit events: List<Event>,
 ) {
-  spec before = old wall
-  proved require identical(wall.carriers[@id].at, @body.at)
-  claim @id == old @id and identical(wall.carriers[@id].at, @body.at)
+  proved require identical(wall.carriers[@id].at, @body.at) and is_on_errand(self, wall)
+  claim @id == old @id and identical(wall.carriers[@id].at, @body.at) and is_on_errand(self, wall)
+
+  // She only responds to the cuckoos that she has noticed.
+  claim has_looked(self, old self, cuckoos) and is_provoked(self, old self)
+
+  // A lid only goes on for a reason that was true when she set off for it.
+  claim has_true_reason(self, old self, wall, date)
+  claim if wall.pots[old @pot].lid != old wall.pots[@pot].lid { old @sealing is not none }
 
   // She only takes and leaves things where she really is, and only in her own name.
-  claim is_filled_by_hand(old @pot, before, wall, old @body.at)
-  claim is_taken_by_hand(
-    before.carriers[@id].load,
-    wall.carriers[@id].load,
-    old @body.at,
-    before.sources,
-  )
-  claim are_left_from(wall.sources, before.sources)
-  claim have_same_visitors(wall, before)
+  claim is_fair_work(old @pot, old @body.at, old wall, wall)
   claim never uses Wall.supply
-  claim every id in 0..pot_count { id == old @pot or identical(wall.pots[id], before.pots[id]) }
-  claim every id in 0..mother_count {
-    id == @id or identical(wall.carriers[id], before.carriers[id])
-  }
 
   @mind.look(@eyes(), cuckoos)
   @timer += tick_seconds
@@ -121,6 +122,7 @@ pub fn Mother.step(
 
 fn Mother.begin(edit self, activity: Activity) {
   proved require not is_defense(activity) or @mind.since_sighting is not none
+  proved require activity is not :chasing(_) or @mind.since_sighting == 0
 
   (@activity, @timer) = (activity, 0)
 }
@@ -139,6 +141,11 @@ fn Mother.intruder(self, wall: Wall, date: Date) -> Vec2? {
 // ## Doing
 
 fn Mother.act(edit self, edit wall: Wall, date: Date, edit events: List<Event>) {
+  proved require is_on_errand(self, wall)
+  claim is_on_errand(self, wall) and identical(@mind, old @mind)
+  claim is_provoked(self, old self) and has_true_reason(self, old self, wall, date)
+  claim is_fair_work(old @pot, old wall.carriers[@id].at, old wall, wall)
+
   rim = layout.rim_of(@pot, wall.pots[@pot].coils.size)
   match @activity {
     :fetching(source) => if @body.fly_to(@stance_at(source), flight_speed) {
@@ -178,13 +185,8 @@ fn Mother.stance_at(self, source: Source) -> Vec2 {
 }
 
 fn Mother.gather(edit self, edit wall: Wall, source: Source, edit events: List<Event>) {
-  spec before = old wall
-  claim is_taken_by_hand(
-    before.carriers[@id].load,
-    wall.carriers[@id].load,
-    before.carriers[@id].at,
-    before.sources,
-  )
+  proved require is_on_errand(self, wall) and identical(@activity, :gathering(source))
+  claim is_on_errand(self, wall) and is_fair_work(@pot, old wall.carriers[@id].at, old wall, wall)
 
   inward = (source.at - @stance_at(source)).normalize_or_zero()
   @body.settle(@stance_at(source) + inward * (sin(@timer * 20) * 0.5), inward)
@@ -200,10 +202,17 @@ fn Mother.gather(edit self, edit wall: Wall, source: Source, edit events: List<E
 }
 
 fn Mother.land(edit self, wall: Wall, date: Date) {
+  proved require is_on_errand(self, wall) and @activity == :returning
+
   if wall.carriers[@id].load is none { @decide(wall, date) } else { @begin(:working) }
 }
 
 fn Mother.unload(edit self, edit wall: Wall, date: Date, edit events: List<Event>) {
+  proved require is_on_errand(self, wall) and @activity == :working
+  claim is_on_errand(self, wall) and identical(@mind, old @mind)
+  claim is_provoked(self, old self) and has_true_reason(self, old self, wall, date)
+  claim is_fair_work(old @pot, old wall.carriers[@id].at, old wall, wall)
+
   if not wall.unload(@pot) { panic("she only fetches what her pot has room for") }
   if wall.pots[@pot].is_sealed() and @sealing.take() is some(reason) {
     events.push(:sealed(@pot, reason))
@@ -214,7 +223,8 @@ fn Mother.unload(edit self, edit wall: Wall, date: Date, edit events: List<Event
 
 // She follows the cuckoo while she can see it, and otherwise makes for where she saw it last.
 fn Mother.chase(edit self, last_seen: Vec2) {
-  proved require @mind.since_sighting is not none
+  proved require @activity is :chasing(_)
+  claim if @activity is :chasing(_) { has_noticed_within(@mind, 2) }
 
   place = @mind.in_view.first()?.at else last_seen
   @activity = :chasing(place)
@@ -231,6 +241,11 @@ fn Mother.roam(edit self, flower: Vec2, date: Date) {
 
 // She's at her pot with nothing in her jaws, and picks what to do next.
 fn Mother.decide(edit self, wall: Wall, date: Date) {
+  proved require is_on_errand(self, wall) and wall.carriers[@id].load is none
+  proved require @activity is not :fetching(_) | :chasing(_)
+  claim is_on_errand(self, wall) and identical(@mind, old @mind)
+  claim is_provoked(self, old self) and has_true_reason(self, old self, wall, date)
+
   pot = wall.pots[@pot]
   is_too_late = if pot.is_started() { date.is_closing_time() } else { date.is_too_late_to_start() }
   if date.is_hatching_day() or (is_too_late and not pot.is_built()) {

@@ -1,7 +1,7 @@
 // What a wasp may do to the wall in one tick, given where she really is. Only claims use these.
 import shading { Vec2 }
 import ./cargo { Cargo }
-import ./layout { PotId, are_within, owner_of, place_of, pot_count }
+import ./layout { PotId, are_within, mother_count, owner_of, place_of, pot_count }
 import ./pot { Pot, has_gained }
 import ./wall { Source, Wall, has_same_contents, reach }
 
@@ -26,6 +26,25 @@ pub spec fn are_left_from(after: [Source], before: [Source]) -> Bool {
   every source in after {
     any was in before { identical(was.at, source.at) and was.cargo == source.cargo }
   }
+}
+
+// The owner of `pot` is at `at`. She has changed nothing but that pot, her own jaws and the source
+// that she took from.
+pub spec fn is_fair_work(pot: PotId, at: Vec2, before: Wall, after: Wall) -> Bool {
+  owner = owner_of(pot)
+  is_filled_by_hand(pot, before, after, at)
+    and is_taken_by_hand(
+      before.carriers[owner].load,
+      after.carriers[owner].load,
+      at,
+      before.sources,
+    )
+    and are_left_from(after.sources, before.sources)
+    and have_same_visitors(after, before)
+    and (every id in 0..pot_count { id == pot or identical(after.pots[id], before.pots[id]) })
+    and (every id in 0..mother_count {
+      id == owner or identical(after.carriers[id], before.carriers[id])
+    })
 }
 
 // No mud, food or cuckoo has gone into a pot that had its lid on, or come out of one.
