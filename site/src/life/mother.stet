@@ -6,11 +6,14 @@ import ../rules/calendar { Date, tick_seconds }
 import ../rules/conduct { is_fair_work }
 import ../rules/layout { MotherId, PotId, are_within, owner_of }
 import ../rules/mind { Choice, Eyes, Figure, Mind, Outlook, Reason, Temperament }
+import ../rules/pot { Food, Pot }
 import ../rules/wall { Source, Wall }
 import ./body { Body }
 import ./motives { has_looked, has_noticed_within, has_true_reason, is_on_errand, is_provoked }
 import ./news { Event }
 import ./supplies { Need }
+
+part unseen
 
 const flight_speed: F32 = 38
 const charge_speed: F32 = 46
@@ -87,7 +90,8 @@ pub fn Mother.work_done(self) -> F32 {
   if @activity == :working { min(@timer / working_seconds, 1) } else { 0 }
 }
 
-// The cuckoos go to her eyes and no further, so what she does can only depend on those she sees.
+// The cuckoos go to her eyes and no further. unseen.stet proves that what she does only depends on
+// those that she sees.
 pub fn Mother.step(
   edit self,
   edit wall: Wall,
@@ -109,15 +113,18 @@ pub fn Mother.step(
   claim is_fair_work(old @pot, old @body.at, old wall, wall)
   claim never uses Wall.supply
 
+  @look_out(wall, date, cuckoos, edit events)
+  @act(edit wall, date, edit events)
+  wall.move(@id, @body.at)
+}
+
+fn Mother.look_out(edit self, wall: Wall, date: Date, cuckoos: [Figure], edit events: List<Event>) {
   @mind.look(@eyes(), cuckoos)
   @timer += tick_seconds
   if @intruder(wall, date) is some(place) {
     @begin(:chasing(place))
     events.push(:gave_chase(@id))
   }
-
-  @act(edit wall, date, edit events)
-  wall.move(@id, @body.at)
 }
 
 fn Mother.begin(edit self, activity: Activity) {
@@ -132,7 +139,7 @@ fn Mother.intruder(self, wall: Wall, date: Date) -> Vec2? {
   is_free = @activity is :fetching(_) | :returning | :guarding | :waiting(_)
   is_near_home = are_within(@body.at, layout.place_of(@pot), territory)
   if not (is_free and is_near_home and wall.pots[@pot].is_open()) { return none }
-  :chase(place) = @choice(wall, date) else return none
+  :chase(place) = @choice(wall.pots[@pot].food, wall.sources, date) else return none
   is_threat =
     @activity == :guarding or are_within(place, layout.place_of(@pot), @mind.temperament.doorstep)
   if is_threat { place } else { none }
@@ -246,7 +253,10 @@ fn Mother.decide(edit self, wall: Wall, date: Date) {
   claim is_on_errand(self, wall) and identical(@mind, old @mind)
   claim is_provoked(self, old self) and has_true_reason(self, old self, wall, date)
 
-  pot = wall.pots[@pot]
+  @plan(wall.pots[@pot].without_visitors(), wall.sources, date)
+}
+
+fn Mother.plan(edit self, pot: Pot, sources: [Source], date: Date) {
   is_too_late = if pot.is_started() { date.is_closing_time() } else { date.is_too_late_to_start() }
   if date.is_hatching_day() or (is_too_late and not pot.is_built()) {
     @retire()
@@ -255,18 +265,18 @@ fn Mother.decide(edit self, wall: Wall, date: Date) {
   } else if date.is_night() {
     @begin(:sleeping)
   } else if not pot.is_built() {
-    @fetch(wall, :mud)
+    @fetch(sources, :mud)
   } else if not pot.has_egg {
     @begin(:laying)
   } else {
-    @follow(@choice(wall, date), wall)
+    @follow(@choice(pot.food, sources, date), sources)
   }
 }
 
-fn Mother.choice(self, wall: Wall, date: Date) -> Choice {
-  distance = supplies.distance_to_nearest(wall, :prey, layout.place_of(@pot))
+fn Mother.choice(self, food: Food, sources: [Source], date: Date) -> Choice {
+  distance = supplies.distance_to_nearest(sources, :prey, layout.place_of(@pot))
   @mind.choose(Outlook {
-    food: wall.pots[@pot].food,
+    food,
     trip_seconds: distance.map(
       far => u8((far * 2 / flight_speed + gathering_seconds).to_int_clamped(0, 255))
     ),
@@ -274,20 +284,20 @@ fn Mother.choice(self, wall: Wall, date: Date) -> Choice {
   })
 }
 
-fn Mother.follow(edit self, choice: Choice, wall: Wall) {
+fn Mother.follow(edit self, choice: Choice, sources: [Source]) {
   proved require choice is not :chase(_) | :guard | :seal(:afraid)
     or @mind.since_sighting is not none
 
   @sealing = if choice is :seal(reason) { reason } else { none }
   match choice {
     :chase(_) | :guard => @begin(:guarding)
-    :fetch | :wait => @fetch(wall, :prey)
-    :seal(_) => @fetch(wall, :mud)
+    :fetch | :wait => @fetch(sources, :prey)
+    :seal(_) => @fetch(sources, :mud)
   }
 }
 
-fn Mother.fetch(edit self, wall: Wall, need: Need) {
-  source = supplies.choose(wall, need, layout.place_of(@pot), edit @rng)
+fn Mother.fetch(edit self, sources: [Source], need: Need) {
+  source = supplies.choose(sources, need, layout.place_of(@pot), edit @rng)
   @begin(if source is some(found) { :fetching(found) } else { :waiting(need) })
 }
 

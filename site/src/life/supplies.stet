@@ -60,26 +60,21 @@ fn clear_place(wall: Wall, y: F32, edit rng: Rng) -> Vec2 {
   best
 }
 
-pub fn distance_to_nearest(wall: Wall, need: Need, from: Vec2) -> F32? {
+pub fn distance_to_nearest(sources: [Source], need: Need, from: Vec2) -> F32? {
   claim if result is none {
-    every source in wall.sources { not need.is_met_by(source) }
+    every source in sources { not need.is_met_by(source) }
   }
 
-  wall.sources
-    .filter(source => need.is_met_by(source))
-    .map(source => (source.at - from).length())
-    .min()
+  sources.filter(source => need.is_met_by(source)).map(source => (source.at - from).length()).min()
 }
 
 // She goes to the nearest source, or by whim to one that's not much farther. Her whims are what
 // give the pots their stripes.
-pub fn choose(wall: Wall, need: Need, from: Vec2, edit rng: Rng) -> Source? {
+pub fn choose(sources: [Source], need: Need, from: Vec2, edit rng: Rng) -> Source? {
   claim if result is some(source) { need.is_met_by(source) }
 
-  farthest = (try distance_to_nearest(wall, need, from)) * 1.25 + 9
+  farthest = (try distance_to_nearest(sources, need, from)) * 1.25 + 9
   rng.choice(
-    wall.sources.filter(
-      source => need.is_met_by(source) and (source.at - from).length() <= farthest
-    )
+    sources.filter(source => need.is_met_by(source) and (source.at - from).length() <= farthest)
   )
 }

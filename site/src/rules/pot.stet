@@ -46,6 +46,9 @@ pub fn Pot.is_sealed(self) -> Bool { @lid is not none }
 // An open pot is one that's worth breaking into: it has an egg and no lid.
 pub fn Pot.is_open(self) -> Bool { @has_egg and @lid is none }
 
+// The pot as its mother knows it. She can't tell which cuckoos have seen it, or been inside.
+pub fn Pot.without_visitors(self) -> Pot { Pot { ..self, witnesses: [], intruders: [] } }
+
 // All of its mud, in the order that it came.
 pub fn Pot.pellets(self) -> List<Clay> {
   claim result[..@coils.size] == @coils and result.get(@coils.size) == @lid
