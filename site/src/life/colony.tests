@@ -90,6 +90,37 @@ test "until a mother sees a cuckoo, they all do just what they would in a world 
   expect stalked.date.tick > 4 * ticks_per_second
 }
 
+// Moves on a wall that no cuckoo ever touches. Each mother is only shown those that she can see.
+fn step_sheltered(edit twin: Colony, cuckoos: [Cuckoo]) {
+  var events = List<Event>()
+  twin.date = twin.date.next()
+  if twin.date.tick % replenishing_ticks == 0 { supplies.replenish(edit twin.wall, edit twin.rng) }
+  figures = cuckoos.filter_map(cuckoo => cuckoo.figure())
+  for edit mother in twin.mothers {
+    seen = figures.filter(figure => mother.eyes().can_see(figure))
+    mother.step(edit twin.wall, twin.date, seen, edit events)
+  }
+}
+
+test "all summer, mothers do just what they would if there were no cuckoos but those they see" {
+  set_time_limit(3m)
+  var real = Colony.new(each(1, 2, 3), cuckoo_count: 5)
+  var twin = copy real
+  for _ in 0..building_ticks {
+    step_sheltered(edit twin, real.cuckoos)
+    real.step()
+    for id, mother in real.mothers {
+      other = twin.mothers[id]
+      expect (mother.body, mother.activity, mother.sealing)
+        == (other.body, other.activity, other.sealing)
+    }
+  }
+
+  expect real.wall.pots.count(pot => not pot.intruders.is_empty()) >= 2
+  expect real.mothers.all(mother => mother.mind.since_sighting is not none)
+  expect twin.wall.pots == real.wall.pots.map(pot => pot.without_visitors())
+}
+
 test "on hatching day every egg is accounted for, and then the daughters take over" {
   set_time_limit(3m)
   var colony = Colony.new(1)
