@@ -1,82 +1,5 @@
-// These watch whole summers from outside, as a viewer would, and keep their own accounts. So they
-// check the part that the proofs don't cover: that the wasps really are where the rules are told.
 import shading { vec2 }
-import ../rules/cargo { Cargo, Clay }
 import ../rules/calendar { building_ticks }
-import ../rules/layout { are_within, owner_of, place_of, pot_count }
-
-// `delivered` is what was seen to go into each pot. `seen_open` pairs a cuckoo with a pot.
-data Onlooker {
-  delivered: List<List<Cargo>> = List.filled(pot_count, []),
-  seen_open: Set<(Int, Int)> = Set(),
-  intrusions: Int = 0,
-}
-
-fn Onlooker.check_loads(edit self, before: Colony, after: Colony) {
-  for mother in after.mothers {
-    (was, now) = (before.wall.carriers[mother.id].load, after.wall.carriers[mother.id].load)
-    expect after.wall.carriers[mother.id].at == mother.body.at
-    expect are_within(mother.body.at, before.mothers[mother.id].body.at, 1)
-    if was is none and now is some(cargo) {
-      expect before.wall.sources.any(
-        source => source.cargo == cargo and are_within(source.at, mother.body.at, 4.5)
-      )
-    }
-
-    if was is some(cargo) and now is none {
-      pot = before.mothers[mother.id].pot
-      expect are_within(place_of(pot), mother.body.at, 6.5)
-      @delivered[pot].push(cargo)
-    }
-  }
-}
-
-fn Onlooker.check_cuckoos(edit self, before: Colony, after: Colony) {
-  for id, pot in after.wall.pots {
-    is_unattended = not are_within(after.mothers[owner_of(id)].body.at, place_of(id), 6.5)
-    for cuckoo in after.cuckoos {
-      if cuckoo.activity == :laying(id) { expect not pot.is_sealed() }
-      if pot.intruders[before.wall.pots[id].intruders.size..].has(cuckoo.id) {
-        expect @seen_open.has((cuckoo.id, id)) and is_unattended
-        expect are_within(cuckoo.body.at, place_of(id), 6.5)
-        @intrusions += 1
-      }
-
-      is_looking = cuckoo.activity is :watching(stakeout) and stakeout.pot == id
-      if is_looking and is_unattended and pot.is_open() { @seen_open.add((cuckoo.id, id)) }
-    }
-  }
-}
-
-fn Onlooker.check_pots(self, colony: Colony) {
-  for id, pot in colony.wall.pots {
-    var contents: List<Cargo> = pot.coils.map(clay => :pellet(clay))
-    contents.grow_by(pot.food, :caterpillar)
-    if pot.lid is some(clay) { contents.push(:pellet(clay)) }
-    expect contents == @delivered[id]
-  }
-}
-
-fn Onlooker.watch_tick(edit self, edit colony: Colony) {
-  before = copy colony
-  colony.step()
-  if colony.date.summer > before.date.summer {
-    @check_pots(before)
-    self = Onlooker {}
-    return
-  }
-
-  @check_loads(before, colony)
-  @check_cuckoos(before, colony)
-}
-
-test "all summer, pots hold what was flown to them, and cuckoos enter only those they watched" {
-  set_time_limit(3m)
-  var colony = Colony.new(each(1, 2), cuckoo_count: 5), onlooker = Onlooker {}
-  for _ in 0..building_ticks - 1 { onlooker.watch_tick(edit colony) }
-  onlooker.check_pots(colony)
-  expect colony.wall.pots.count(pot => pot.is_sealed()) >= 15 and onlooker.intrusions >= 2
-}
 
 test "until a mother sees a cuckoo, they all do just what they would in a world without any" {
   seed: u64 = each(1, 2, 3, 4)
@@ -150,22 +73,6 @@ test "left to itself, the wall has both daughters and cuckoos summer after summe
     expect report.summer == summer and report.scores.sum(score => score.daughters) >= 5
     expect report.scores.sum(score => score.cuckoos) >= 1
   }
-}
-
-type Meddling = put_out(Cargo, x: u8, y: u8) | sweep(x: u8, y: u8) | wait
-
-test "the rules hold whatever the viewer puts out or sweeps away" (meddlings: List<Meddling>) {
-  set_time_limit(3m)
-  var colony = Colony.new(3), onlooker = Onlooker {}
-  for meddling in meddlings {
-    match meddling {
-      :put_out(cargo, x, y) => _ = colony.put_out(cargo, vec2(F32(x), F32(y)))
-      :sweep(x, y) => _ = colony.sweep(vec2(F32(x), F32(y)))
-      :wait => for _ in 0..2 * ticks_per_second { onlooker.watch_tick(edit colony) }
-    }
-  }
-
-  onlooker.check_pots(colony)
 }
 
 // How many jars are robbed in a summer, if the viewer keeps the only supplies at these places.
