@@ -6,6 +6,7 @@
   --radius: 10px;
   --paper: #fff8ea;
   --ink: #3a2617;
+  --beside-masthead: calc(100vw - 490px);
 }
 
 html, body { margin: 0; height: 100%; overflow: hidden; background: #e8c9a0; }
@@ -63,7 +64,12 @@ canvas { position: fixed; inset: 0; width: 100%; height: 100%; touch-action: non
 
 .zoom { position: fixed; right: 0; bottom: 0; }
 .whole-wall { display: none; top: 52px; right: 10px; width: 124px; padding-inline: 0; }
-.toasts { --toasts-inset: auto 10px 60px auto; }
+
+/* A toast goes where the hint was, which has gone by then. There's only room for the newest. */
+.toasts { --toasts-inset: auto 10px 60px auto; width: max-content; max-width: calc(100vw - 20px); }
+.toast { gap: 6px; min-width: 0; width: auto; margin: 0; padding: 3px 6px 3px 14px; font-size: 0.85rem; }
+.toast button { font-size: inherit; }
+.toast:has(~ .toast) { display: none; }
 
 dialog { color: var(--ink); background: var(--paper); }
 dialog h2 { font-family: var(--font-heading); font-size: 1.4rem; outline: 0; }
@@ -75,6 +81,7 @@ dialog h2 { font-family: var(--font-heading); font-size: 1.4rem; outline: 0; }
 
 @media (min-width: 1000px) {
   .hint { top: 56px; bottom: auto; }
+  .toasts { --toasts-inset: 46px 0 auto 0; margin-inline: auto; }
 }
 
 @media (max-width: 950px) {
@@ -100,13 +107,32 @@ dialog h2 { font-family: var(--font-heading); font-size: 1.4rem; outline: 0; }
   .card-of-facts { top: auto; bottom: 108px; left: 10px; width: auto; z-index: 1; }
 }
 
+/* The masthead takes an extra line. */
+@media (max-width: 359px) {
+  .headline, .whole-wall { top: 68px; }
+}
+
 /* A small, wide window has no room under the supplies, so the hint goes beside the masthead. */
 @media (orientation: landscape) and ((max-width: 999px) or (max-height: 500px)) {
   .hint { top: 8px; bottom: auto; left: 480px; right: 10px; margin-right: 0; font-size: 0.75rem; }
   .headline { top: 48px; left: 10px; right: auto; }
+  .toasts { --toasts-inset: 8px 10px auto auto; max-width: var(--beside-masthead); }
+  .toast { font-size: 0.75rem; line-height: 1.3; }
+}
+
+/* In a short one, the headline has no room under the masthead, and takes its turn beside it. */
+@media (orientation: landscape) and (max-height: 500px) {
+  main:not(:has(.hint)) .headline { top: 8px; left: auto; right: 10px; max-width: var(--beside-masthead); font-size: 0.75rem; line-height: 1.3; }
+  main:has(.toast) .headline { display: none; }
+}
+
+/* Here it would cover the top ledges, so it waits for the hint to go. */
+@media (orientation: landscape) and (max-height: 379px) {
+  main:has(.hint) .headline { display: none; }
 }
 
 @media (orientation: landscape) and (max-width: 760px) {
+  :root { --beside-masthead: calc(100vw - 368px); }
   .masthead { width: 340px; }
   .hint { left: 358px; }
   .toolbar { max-width: none; }

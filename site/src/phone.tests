@@ -58,13 +58,18 @@ fn hidden(tab: BrowserTab, boxes: [BoundingBox], selector: Str) -> List<Bounding
   boxes.filter(box => not framing.shows(box) or covers.any(cover => cover.overlaps(box)))
 }
 
+const messages = ".hint, .headline, .toast"
+
 fn expect_whole_wall(visit: Visit) {
-  framing = framing_of(visit.tab)
-  things = framing.ledges() + framing.supplies(visit.twin.wall.sources)
-  expect hidden(visit.tab, things, "{controls}, .hint") == []
+  (tab, framing) = (visit.tab, framing_of(visit.tab))
+  things = framing.ledges()
+    + tab.bounding_boxes(css(".nameplate"))
+    + framing.supplies(visit.twin.wall.sources)
+  expect hidden(tab, things, "{controls}, {messages}") == []
 
   // The hint has gone by the time that the viewer has put anything out.
-  expect hidden(visit.tab, [framing.supply_area()], controls) == []
+  covers = if tab.is_visible(css(".hint")) { Text(controls) } else { "{controls}, {messages}" }
+  expect hidden(tab, [framing.supply_area()], covers) == []
 }
 
 const petals: u32 = 0xf06020
@@ -130,11 +135,13 @@ test "held upright, one tap shows the whole wall, and another goes back to the c
   expect framing_of(visit.tab) == close
 }
 
+const phones = [(320, 640), (360, 740), (375, 667), (390, 844), (430, 932)]
+
 test "on any phone, a view that has lost a ledge is one tap from the whole wall" {
   set_time_limit(10m)
   visit = open_garden(has_touch: true)
   tab = visit.tab
-  for (short, long) in [(320, 640), (360, 740), (375, 667), (390, 844), (430, 932)] {
+  for (short, long) in phones {
     for (width, height) in [(short, long), (long, short)] {
       tab.resize(width, height)
       wait(50ms)
@@ -163,4 +170,52 @@ test "with the whole wall in view upright, no nameplate hides another, even on h
     expect framing_of(visit.tab).shows(plate)
       and not plates[..k].any(other => other.overlaps(plate))
   }
+}
+
+// ## Later in the summer
+
+// The message has to be whole and readable too, and clear of the controls.
+fn expect_room_everywhere(visit: Visit, message: Str) {
+  tab = visit.tab
+  others = [(761, 320), (780, 360), (999, 501), (1000, 501), (1280, 430), (1280, 630)]
+  for (width, height) in phones + phones.map(((short, long)) => (long, short)) + others {
+    tab.resize(width, height)
+    wait(50ms)
+    if tab.is_visible("Whole wall") { tab.click("Whole wall") }
+    expect_whole_wall(visit)
+    expect hidden(tab, tab.bounding_boxes(css(message)), controls) == []
+    expect not tab.overflows_horizontally(css(message))
+  }
+}
+
+test "on hatching day, neither the offer of the results nor the verdict hides any of the wall" {
+  set_time_limit(20m)
+  var visit = open_garden(width: 844, height: 390, has_touch: true)
+  visit.play_until(colony => colony.last_report is not none)
+  expect visit.tab.is_visible("All of the pots have hatched.")
+  expect_room_everywhere(visit, ".toast")
+
+  visit.tab.resize(844, 390)
+  visit.tab.tap("See who judged well")
+  visit.tab.click("Back to the wall")
+  expect visit.tab.texts(css(".headline")) == ["Fern judged best, with 6 daughters."]
+  expect_room_everywhere(visit, ".headline")
+}
+
+test "neither a long headline nor the warnings of a crowded wall hide any of it" {
+  set_time_limit(20m)
+  var visit = open_garden(has_touch: true)
+  jar = visit.twin.mothers[4].pot
+  visit.play_until(colony => colony.wall.pots[jar].is_sealed())
+  expect visit.tab.has_text(css(".headline"), "Edie takes fright, and seals a jar with")
+  expect_room_everywhere(visit, ".hint")
+
+  spot = vec2(150, 50)
+  visit.tap_pixel(framing_of(visit.tab).point_over(spot))
+  expect_room_everywhere(visit, ".headline")
+
+  point = framing_of(visit.tab).point_over(spot)
+  for _ in 0..supplies.most_sources { visit.tap_pixel(point) }
+  expect visit.tab.has_text(css(".toasts"), "The wall is crowded.")
+  expect_room_everywhere(visit, ".toast")
 }
