@@ -107,8 +107,14 @@ dialog h2 { font-family: var(--font-heading); font-size: 1.4rem; outline: 0; }
   .card-of-facts { top: auto; bottom: 108px; left: 10px; width: auto; z-index: 1; }
 }
 
-/* The masthead takes an extra line. */
+/* The toolbar makes room for the zoom buttons. */
+@media (min-width: 761px) and (max-width: 880px) {
+  .toolbar { right: 116px; }
+}
+
+/* The masthead takes an extra line, and the toolbar's buttons only just fit. */
 @media (max-width: 359px) {
+  .toolbar > div { gap: 0; }
   .headline, .whole-wall { top: 68px; }
 }
 

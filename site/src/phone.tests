@@ -137,6 +137,11 @@ test "held upright, one tap shows the whole wall, and another goes back to the c
 
 const phones = [(320, 640), (360, 740), (375, 667), (390, 844), (430, 932)]
 
+// Each phone both ways round, and some windows at the edges of the style sheet's ranges.
+const windows: List<(Int, Int)> = phones
+  + phones.map(((short, long)) => (long, short))
+  + [(761, 320), (780, 360), (999, 501), (1000, 501), (1280, 430), (1280, 630)]
+
 test "on any phone, a view that has lost a ledge is one tap from the whole wall" {
   set_time_limit(10m)
   visit = open_garden(has_touch: true)
@@ -172,13 +177,22 @@ test "with the whole wall in view upright, no nameplate hides another, even on h
   }
 }
 
+test "on any phone, each of the toolbar's buttons is whole, and clear of the zoom buttons" {
+  set_time_limit(10m)
+  tab = open_garden(has_touch: true).tab
+  for (width, height) in windows {
+    tab.resize(width, height)
+    wait(50ms)
+    expect hidden(tab, tab.bounding_boxes(css(".toolbar button")), ".masthead, .zoom button") == []
+  }
+}
+
 // ## Later in the summer
 
 // The message has to be whole and readable too, and clear of the controls.
 fn expect_room_everywhere(visit: Visit, message: Str) {
   tab = visit.tab
-  others = [(761, 320), (780, 360), (999, 501), (1000, 501), (1280, 430), (1280, 630)]
-  for (width, height) in phones + phones.map(((short, long)) => (long, short)) + others {
+  for (width, height) in windows {
     tab.resize(width, height)
     wait(50ms)
     if tab.is_visible("Whole wall") { tab.click("Whole wall") }
