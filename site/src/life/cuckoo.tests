@@ -49,6 +49,17 @@ test "a mother who comes back early spoils the raid" {
   expect it.cuckoo.activity is :resting(_) and it.wall.pots[0].intruders.is_empty()
 }
 
+// mother.tests shows that a mother who comes home just then needs longer than this to seal the pot.
+test "she's out of a pot within 0.8 s of going in" {
+  var it = heist(3)
+  it.trips(2, 4.0)
+  it.pass(1.2, is_home: false)
+  while it.cuckoo.activity == :probing(0) { it.pass(0.02, is_home: false) }
+  expect it.cuckoo.activity == :laying(0)
+  it.pass(0.8, is_home: true)
+  expect it.cuckoo.activity is :resting(_)
+}
+
 test "she waits until there's food in the pot" {
   var it = heist(2)
   it.trips(4, 4.0)

@@ -97,3 +97,19 @@ test "a cuckoo behind her back changes nothing that she does" {
       == (alone.mother.body, alone.mother.activity)
   }
 }
+
+// cuckoo.tests shows that a cuckoo is out again in less time than this.
+test "wherever the mud is, she's home for over 0.8 s before the lid goes on" (x: u8, y: u8) {
+  var it = ledge(:bold, [(:pellet(:plum), 6), (:caterpillar, 6)])
+  it.run_until(now => now.wall.pots[0].food == 6)
+  it.wall.supply(supplies.fresh_source(supplies.free_place(vec2(F32(x), F32(y))), :pellet(:chalk)))
+
+  var ticks_at_home = 0
+  while not it.wall.pots[0].is_sealed() {
+    if it.date.is_hatching_day() { panic("the summer ended first") }
+    it.step()
+    ticks_at_home = if it.wall.is_left_open(0) { 0 } else { ticks_at_home + 1 }
+  }
+
+  expect ticks_at_home > 48
+}
