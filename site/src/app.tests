@@ -128,6 +128,9 @@ test "a half-built pot is half as tall, and a sprig loses the caterpillars that 
     visit.twin.wall.pots[8].coils[1].hex,
   )
   expect visit.color_at(layout.rim_of(8, 3)).r < 70
+
+  // That's its dark mouth, and not a band with no color yet, since the wall shows above it.
+  expect is_plaster(visit.color_at(layout.rim_of(8, 5)))
 }
 
 test "the viewer puts out mud and caterpillars, and sweeps them away" {
