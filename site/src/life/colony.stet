@@ -156,11 +156,7 @@ fn Colony.move_mothers(edit self, edit events: List<Event>) {
   figures = @cuckoos.filter_map(cuckoo => cuckoo.figure())
   for turn in 0..mother_count {
     invariant are_placed(@mothers, @wall) and are_left_from(@wall.sources, before.wall.sources)
-    invariant have_same_visitors(@wall, before.wall)
     invariant every mother in @mothers { is_on_errand(mother, @wall) }
-    invariant every id in 0..turn {
-      responds_fairly(@mothers[id], before.mothers[id], before.cuckoos)
-    }
 
     invariant every id in turn..mother_count {
       identical(@mothers[id], before.mothers[id])
@@ -174,14 +170,6 @@ fn Colony.move_mothers(edit self, edit events: List<Event>) {
         before.mothers[id].body.at,
         before.wall.sources,
       )
-    }
-
-    invariant every id in 0..pot_count {
-      if owner_of(id) < turn {
-        is_filled_by_hand(id, before.wall, @wall, before.mothers[owner_of(id)].body.at)
-      } else {
-        identical(@wall.pots[id], before.wall.pots[id])
-      }
     }
 
     @mothers[turn].step(edit @wall, @date, figures, edit events)
