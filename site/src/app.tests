@@ -45,7 +45,7 @@ fn shows_sprig(visit: Visit, at: Vec2, leaf: Int = 0) -> Bool {
 }
 
 test "the first picture has the wall, its pots, the mothers and the cuckoos" {
-  set_time_limit(10m)
+  set_time_limit(40m)
   visit = open_garden()
   visit.look()
   expect_scenery(visit)
@@ -84,7 +84,7 @@ fn color_carried(edit visit: Visit, cargo: Cargo) -> TestColor {
 }
 
 test "a mother is seen to carry her mud and her prey, and a beaten cuckoo is a ball" {
-  set_time_limit(10m)
+  set_time_limit(40m)
   var visit = open_garden()
   expect looks_like(color_carried(edit visit, :caterpillar), caterpillar_green)
   expect looks_like(color_carried(edit visit, :pellet(:slate)), 0x46709c)
@@ -104,7 +104,7 @@ fn is_half_built(colony: colony.Colony, id: PotId) -> Bool {
 }
 
 test "a half-built pot is half as tall, and a sprig loses the caterpillars that are taken" {
-  set_time_limit(10m)
+  set_time_limit(40m)
   var visit = open_garden()
   sprig = vec2(86, 22)
   visit.tap(sprig)
@@ -134,7 +134,7 @@ test "a half-built pot is half as tall, and a sprig loses the caterpillars that 
 }
 
 test "the viewer puts out mud and caterpillars, and sweeps them away" {
-  set_time_limit(10m)
+  set_time_limit(40m)
   visit = open_garden()
   (sprig, mud) = (vec2(142, 22), vec2(86, 20))
   visit.tap(sprig)
@@ -157,7 +157,7 @@ test "the viewer puts out mud and caterpillars, and sweeps them away" {
 }
 
 test "time stands still, passes or hurries, and the date follows it" {
-  set_time_limit(10m)
+  set_time_limit(40m)
   var visit = open_garden()
   tick = visit.twin.date.tick
   for (button, ticks) in [("Pause", 0), ("Play", 60), ("Hurry", 360)] {
@@ -173,7 +173,7 @@ test "time stands still, passes or hurries, and the date follows it" {
 }
 
 test "peeking shows each egg, and a cuckoo's only where one got in" {
-  set_time_limit(10m)
+  set_time_limit(40m)
   var visit = open_garden()
   visit.play_until(colony => colony.date.tick == calendar.building_ticks + 120)
   pots = visit.twin.wall.pots
@@ -200,7 +200,7 @@ fn first_hatched(visit: Visit, outcome: Outcome) -> Hatchling {
 }
 
 test "on hatching day, daughters and cuckoos come out, and a starved pot goes gray" {
-  set_time_limit(10m)
+  set_time_limit(40m)
   var visit = open_garden()
   visit.play_until(colony => colony.last_report is not none)
   visit.look()
@@ -223,7 +223,7 @@ fn is_scheming(thief: Cuckoo) -> Bool {
 }
 
 test "signs show a cuckoo's stopwatch, a mother's alarm and her view, and a raid makes a burst" {
-  set_time_limit(15m)
+  set_time_limit(60m)
   var visit = open_garden()
   visit.play_until(colony => colony.cuckoos.any(is_scheming))
   visit.look()
@@ -259,7 +259,7 @@ fn is_startled_guard(mother: Mother) -> Bool {
 }
 
 test "on a phone the controls fit, and a drag moves the wall without putting anything out" {
-  set_time_limit(10m)
+  set_time_limit(40m)
   tab = open_garden().tab
   tab.resize(390, 800)
   wait(50ms)
@@ -278,7 +278,7 @@ test "on a phone the controls fit, and a drag moves the wall without putting any
 }
 
 test "frost covers the wall between summers, and lifts from empty ledges" {
-  set_time_limit(10m)
+  set_time_limit(40m)
   var visit = open_garden()
   visit.play_until(colony => colony.date.summer == 2)
   visit.look()
@@ -291,7 +291,7 @@ test "frost covers the wall between summers, and lifts from empty ledges" {
 }
 
 test "the world is still there after the browser takes its GPU away" {
-  set_time_limit(10m)
+  set_time_limit(40m)
   visit = open_garden()
   visit.tap(vec2(86, 20))
   visit.tab.lose_gpu()

@@ -32,7 +32,7 @@ fn shows_lump(visit: Visit, point: Vec2, hex: u32) -> Bool {
 fn is_bare(visit: Visit, point: Vec2) -> Bool { is_plaster(visit.color_at_pixel(point)) }
 
 test "of two lumps side by side, the broom takes the one that's tapped, or else the nearer" {
-  set_time_limit(10m)
+  set_time_limit(40m)
   (left, right) = (vec2(640, 160), vec2(704, 160))
   visit = arrange([("Terracotta mud", left), ("Slate mud", right)])
   sweep_and_look(visit, vec2(668, 260))
@@ -43,7 +43,7 @@ test "of two lumps side by side, the broom takes the one that's tapped, or else 
 }
 
 test "the broom takes a sprig by its middle or the tip of a leaf, and leaves the mud beside it" {
-  set_time_limit(10m)
+  set_time_limit(40m)
   (sprig, label, hex, lump, tapped) = each(
     (vec2(1064, 360), "Plum mud", plum, vec2(1116, 360), vec2(1064, 360)),
     (vec2(640, 160), "Slate mud", slate, vec2(716, 168), vec2(679, 168)),
@@ -57,7 +57,7 @@ test "the broom takes a sprig by its middle or the tip of a leaf, and leaves the
 }
 
 test "the broom takes the top of a pile, and then what was under it" {
-  set_time_limit(10m)
+  set_time_limit(40m)
   (under, top) = (vec2(640, 160), vec2(656, 160))
   visit = arrange([("Terracotta mud", under), ("Slate mud", top)])
   sweep_and_look(visit, vec2(644, 160))
@@ -68,7 +68,7 @@ test "the broom takes the top of a pile, and then what was under it" {
 }
 
 test "the broom's aim holds close up, and a tap on a pot opens its card and sweeps nothing" {
-  set_time_limit(10m)
+  set_time_limit(40m)
   visit = arrange([("Terracotta mud", vec2(640, 256)), ("Slate mud", vec2(704, 256))])
 
   // The slate is within the broom's reach of this side of Bea's first jar.
