@@ -88,6 +88,31 @@ test "a watchful mother stands guard after a chase, and a bold one goes back to 
   }
 }
 
+// She's flying home from below with her fourth caterpillar, and has her jar in sight.
+fn nearly_home(temperament: Temperament) -> Ledge {
+  var made = half_stocked(temperament)
+  made.run_until(now => now.mother.activity == :returning and now.mother.body.at.y < 41)
+  made
+}
+
+fn moving_at(place: Vec2) -> Figure { Figure { at: place, is_moving: true } }
+
+test "she charges the cuckoo at her jar, though she can see another that's farther from it" {
+  var it = nearly_home(each(:bold, :watchful, :wary))
+  raider = moving_at(layout.rim_of(0, 6))
+  passer_by = moving_at(it.mother.body.at + vec2(2, 0))
+  it.step(each([raider, passer_by], [passer_by, raider]))
+  expect it.mother.mind.in_view.size == 2 and it.mother.activity == :chasing(raider.at)
+}
+
+test "a cuckoo who passes by doesn't draw her off the one at her jar" {
+  var it = nearly_home(:bold)
+  raider = moving_at(layout.rim_of(0, 6))
+  it.step([raider])
+  it.step([moving_at(it.mother.body.at + vec2(2, 0)), raider])
+  expect it.mother.mind.in_view.size == 2 and it.mother.activity == :chasing(raider.at)
+}
+
 test "a cuckoo behind her back changes nothing that she does" {
   var stalked = half_stocked(:wary), alone = half_stocked(:wary)
   for _ in 0..30 * ticks_per_second {
