@@ -9,7 +9,10 @@ import ../rules/mind { Choice, Eyes, Figure, Mind, Outlook, Reason, Temperament 
 import ../rules/pot { Food, Pot }
 import ../rules/wall { Source, Wall }
 import ./body { Body }
-import ./motives { has_looked, has_noticed_within, has_true_reason, is_on_errand, is_provoked }
+import ./motives {
+  has_looked, has_noticed_within, has_true_reason, is_on_errand, is_provoked, puts_jar_first,
+  sees_cuckoo_at_door,
+}
 import ./news { Event }
 import ./supplies { Need }
 
@@ -104,6 +107,7 @@ pub fn Mother.step(
 
   // She only responds to the cuckoos that she has noticed.
   claim has_looked(self, old self, cuckoos) and is_provoked(self, old self)
+  claim puts_jar_first(self)
 
   // A lid only goes on for a reason that was true when she set off for it.
   claim has_true_reason(self, old self, wall, date)
@@ -119,6 +123,10 @@ pub fn Mother.step(
 }
 
 fn Mother.look_out(edit self, wall: Wall, date: Date, cuckoos: [Figure], edit events: List<Event>) {
+  // If she's free to defend her jar, she charges when she sees a cuckoo at its door, whatever else
+  // she can see.
+  claim if (old self).can_defend(wall) and sees_cuckoo_at_door(self) { @activity is :chasing(_) }
+
   @mind.look(@eyes(), cuckoos)
   @timer += tick_seconds
   if @intruder(wall, date) is some(place) {
@@ -134,11 +142,14 @@ fn Mother.begin(edit self, activity: Activity) {
   (@activity, @timer) = (activity, 0)
 }
 
+fn Mother.can_defend(self, wall: Wall) -> Bool {
+  is_free = @activity is :fetching(_) | :returning | :guarding | :waiting(_)
+  is_free and are_within(@body.at, layout.place_of(@pot), territory) and wall.pots[@pot].is_open()
+}
+
 // Where the cuckoo is that she should break off to chase, if there is one.
 fn Mother.intruder(self, wall: Wall, date: Date) -> Vec2? {
-  is_free = @activity is :fetching(_) | :returning | :guarding | :waiting(_)
-  is_near_home = are_within(@body.at, layout.place_of(@pot), territory)
-  if not (is_free and is_near_home and wall.pots[@pot].is_open()) { return none }
+  if not @can_defend(wall) { return none }
   :chase(place) = @choice(wall.pots[@pot].food, wall.sources, date) else return none
   is_threat =
     @activity == :guarding or are_within(place, layout.place_of(@pot), @mind.temperament.doorstep)

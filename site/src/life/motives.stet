@@ -1,5 +1,6 @@
 // Why a mother may do what she does. Only claims use these.
 import ../rules/calendar { Date, ticks_per_second }
+import ../rules/layout { are_within, place_of }
 import ../rules/mind { Figure, Mind }
 import ../rules/wall { Wall }
 import ./mother { Mother }
@@ -39,6 +40,19 @@ pub spec fn is_provoked(after: Mother, before: Mother) -> Bool {
     and if has_chosen_to_seal(after, before) and after.sealing == :afraid {
       has_noticed_within(after.mind, 45)
     }
+}
+
+// She never charges at one cuckoo while she can see another that's nearer her jar.
+pub spec fn puts_jar_first(mother: Mother) -> Bool {
+  :chasing(place) = mother.activity else return true
+  jar = place_of(mother.pot)
+  every figure in mother.mind.in_view { not ((figure.at - jar).length() < (place - jar).length()) }
+}
+
+pub spec fn sees_cuckoo_at_door(mother: Mother) -> Bool {
+  any figure in mother.mind.in_view {
+    are_within(figure.at, place_of(mother.pot), mother.mind.temperament.doorstep)
+  }
 }
 
 // ## Lids
