@@ -96,7 +96,10 @@ test "a mother is seen to carry her mud and her prey, and a beaten cuckoo is a b
   expect not is_pink(visit.color_at(ball.at - ball.facing * 2.4))
 }
 
-fn is_lying_curled(thief: Cuckoo) -> Bool { thief.activity == :curled and thief.timer > 3 }
+// One who's bowled over at speed may roll out of the picture.
+fn is_lying_curled(thief: Cuckoo) -> Bool {
+  thief.activity == :curled and thief.timer > 3 and 4 < thief.body.at.x < layout.width - 4
+}
 
 fn is_half_built(colony: colony.Colony, id: PotId) -> Bool {
   colony.wall.pots[id].coils.size == 3

@@ -212,7 +212,7 @@ test "on hatching day, neither the offer of the results nor the verdict hides an
   visit.tab.resize(844, 390)
   visit.tab.tap("See who judged well")
   visit.tab.click("Back to the wall")
-  expect visit.tab.texts(css(".headline")) == ["Fern judged best, with 6 daughters."]
+  expect visit.tab.texts(css(".headline")) == ["Dot judged best, with 4 daughters."]
   expect_room_everywhere(visit, ".headline")
 }
 

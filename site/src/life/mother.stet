@@ -149,6 +149,8 @@ fn Mother.can_defend(self, wall: Wall) -> Bool {
 
 // Where the cuckoo is that she should break off to chase, if there is one.
 fn Mother.intruder(self, wall: Wall, date: Date) -> Vec2? {
+  claim if @can_defend(wall) and sees_cuckoo_at_door(self) { result is not none }
+
   if not @can_defend(wall) { return none }
   :chase(place) = @choice(wall.pots[@pot].food, wall.sources, date) else return none
   is_threat =
@@ -163,6 +165,7 @@ fn Mother.act(edit self, edit wall: Wall, date: Date, edit events: List<Event>) 
   claim is_on_errand(self, wall) and identical(@mind, old @mind)
   claim is_provoked(self, old self) and has_true_reason(self, old self, wall, date)
   claim is_fair_work(old @pot, old wall.carriers[@id].at, old wall, wall)
+  claim puts_jar_first(self)
 
   rim = layout.rim_of(@pot, wall.pots[@pot].coils.size)
   match @activity {
@@ -239,12 +242,13 @@ fn Mother.unload(edit self, edit wall: Wall, date: Date, edit events: List<Event
   @decide(wall, date)
 }
 
-// She follows the cuckoo while she can see it, and otherwise makes for where she saw it last.
+// She follows the cuckoo that's nearest her jar, or makes for where she last saw one.
 fn Mother.chase(edit self, last_seen: Vec2) {
   proved require @activity is :chasing(_)
   claim if @activity is :chasing(_) { has_noticed_within(@mind, 2) }
+  claim puts_jar_first(self)
 
-  place = @mind.in_view.first()?.at else last_seen
+  place = @mind.worst_threat(layout.place_of(@pot)) else last_seen
   @activity = :chasing(place)
   if @body.fly_to(place, charge_speed) or @timer >= longest_chase_seconds { @begin(:returning) }
 }
@@ -285,8 +289,10 @@ fn Mother.plan(edit self, pot: Pot, sources: [Source], date: Date) {
 }
 
 fn Mother.choice(self, food: Food, sources: [Source], date: Date) -> Choice {
-  distance = supplies.distance_to_nearest(sources, :prey, layout.place_of(@pot))
+  jar_at = layout.place_of(@pot)
+  distance = supplies.distance_to_nearest(sources, :prey, jar_at)
   @mind.choose(Outlook {
+    jar_at,
     food,
     trip_seconds: distance.map(
       far => u8((far * 2 / flight_speed + gathering_seconds).to_int_clamped(0, 255))

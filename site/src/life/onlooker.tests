@@ -201,7 +201,9 @@ test "the rules hold through two summers of meddling, with raids and every reaso
   set_time_limit(3m)
   seed: u64 = each(1, 2, 3)
   var colony = Colony.new(seed, cuckoo_count: 5), onlooker = Onlooker {}, rng = random.new(seed)
-  while colony.date.summer <= 2 {
+
+  // It goes on for longer if, by chance, no mother has yet had one of the reasons.
+  while colony.date.summer <= (if onlooker.reasons.size == Reason.all.size { 2 } else { 4 }) {
     (x, y) = (u8(rng.below(160)), u8(rng.below(100)))
     onlooker.meddle(edit colony, match rng.below(20) {
       0 => :put_out(:caterpillar, x, y)

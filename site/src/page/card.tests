@@ -35,13 +35,16 @@ test "tapping a pot, a cuckoo or a nameplate brings up its card" {
   expect visit.color_at(layout.place_of(12) + vec2(-5.1, 0)).b > 235
 
   visit.tap(visit.twin.cuckoos[0].body.at)
-  expect visit.tab.texts(card)
-    == ["Timing Edie's trips.", "Bea is away for about 3.9 s, which is long enough."]
+  expect visit.tab.texts(card) == [
+    "Timing Ada's trips.",
+    "Ada is away for about 3.9 s, which is long enough.",
+    "Bea is away for about 3.7 s, which is long enough.",
+  ]
 
-  visit.tab.click("About Dot")
+  visit.tab.click("About Bea")
   expect visit.tab.texts(card) == [
     "She chases every cuckoo that she sees near home, and then stands guard.",
-    "She noticed a cuckoo 5 s ago, and is still uneasy.",
+    "She noticed a cuckoo 29 s ago, and is still uneasy.",
   ]
   visit.tab.click("Close")
   expect visit.tab.count(card) == 0

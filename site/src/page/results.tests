@@ -9,18 +9,18 @@ test "the results can be read once the pots have hatched, and into the next summ
   expect visit.tab.is_disabled("Last hatching")
   visit.play_until(colony => colony.last_report is not none)
   expect visit.tab.texts(css(".doing")) == [
-    "1 daughter, 2 cuckoos, 1 lost",
-    "1 daughter, 2 cuckoos, 1 lost",
-    "1 daughter, 3 cuckoos, 1 lost",
+    "1 daughter, 3 cuckoos",
+    "1 daughter, 3 cuckoos",
+    "2 daughters, 2 cuckoos, 1 lost",
     "4 daughters",
-    "4 daughters, 1 cuckoo, 1 lost",
-    "6 daughters",
+    "3 daughters, 1 cuckoo, 2 lost",
+    "4 daughters, 1 cuckoo",
   ]
 
   visit.tab.click("See who judged well")
-  expect visit.tab.texts(css(".verdict")) == ["Fern judged best, with 6 daughters."]
+  expect visit.tab.texts(css(".verdict")) == ["Dot judged best, with 4 daughters."]
   expect visit.tab.texts(css("tbody td"))[..18].chunks(6).map(row => row.join(" "))
-    == ["Bold Fern 6 0 6 0 0", "Watchful Dot 4 0 4 0 0", "Wary Edie 6 6 4 1 1"]
+    == ["Watchful Dot 4 2 4 0 0", "Bold Fern 5 0 4 1 0", "Wary Edie 6 5 3 1 2"]
   expect not visit.tab.overflows_horizontally(css(".results"))
   visit.tab.click("Back to the wall")
 

@@ -90,12 +90,25 @@ pub fn Mind.unease(self) -> Int {
   max(memory_seconds - ticks / ticks_per_second, 0)
 }
 
+// Where the cuckoo is that's nearest her jar, of those that she has in view.
+pub fn Mind.worst_threat(self, jar_at: Vec2) -> Vec2? {
+  claim (result is none) == @in_view.is_empty()
+  claim if result is some(place) {
+    @in_view.any(figure => identical(figure.at, place)) and every figure in @in_view {
+      distance = (figure.at - jar_at).length()
+      distance.is_nan() or are_within(place, jar_at, distance)
+    }
+  }
+
+  @in_view.min_by(figure => (figure.at - jar_at).length())?.at
+}
+
 pub type Reason = full | afraid | no_prey | summer_ending
 pub type Choice = chase(Vec2) | guard | fetch | wait | seal(Reason)
 
 // What she knows of her open jar and the garden. `trip_seconds` is how long the nearest caterpillar
 // would take to fetch, if there is one.
-pub data Outlook { food: Food, trip_seconds: u8?, is_closing_time: Bool = false }
+pub data Outlook { jar_at: Vec2, food: Food, trip_seconds: u8?, is_closing_time: Bool = false }
 
 pub fn Mind.choose(self, outlook: Outlook) -> Choice {
   // She only chases a cuckoo that she can see, and only guards or takes fright if she's seen one
@@ -115,7 +128,7 @@ pub fn Mind.choose(self, outlook: Outlook) -> Choice {
   // still time to fetch more.
   claim if result is :seal(_) { outlook.food >= half_stocked or outlook.is_closing_time }
 
-  if @in_view.first() is some(figure) { return :chase(figure.at) }
+  if @worst_threat(outlook.jar_at) is some(place) { return :chase(place) }
   if outlook.food == capacity { return :seal(:full) }
   if outlook.is_closing_time { return :seal(:summer_ending) }
   if @is_keeping_vigil() { return :guard }
