@@ -1,3 +1,4 @@
+import ../page/words
 import ../rules/calendar { ticks_per_second }
 import ../rules/wall as walls
 
@@ -38,6 +39,14 @@ test "she doesn't risk a mother whose trips are short" {
   var it = heist(3)
   it.trips(6, 1.8)
   expect it.cuckoo.activity is :watching(_) and it.wall.pots[0].intruders.is_empty()
+}
+
+test "she doesn't raid a mother whose trips her card calls too short, however narrowly" {
+  var it = heist(3)
+  it.trips(4, 2.07)
+  expect words.lesson("Ada", it.cuckoo.routines[0])
+    == "Ada is away for about 2.0 s, which is too short."
+  expect it.wall.pots[0].intruders.is_empty()
 }
 
 test "a mother who comes back early spoils the raid" {
