@@ -10,7 +10,7 @@ import ../rules/pot { CuckooId, coil_count }
 import ../rules/wall { Wall, cuckoo_sight, reach }
 import ./body { Body }
 import ./news { Event }
-import ./routine { Routine, Stopwatch }
+import ./routine { Routine, Stopwatch, worthwhile_absence }
 import ./supplies { between }
 
 const flight_speed: F32 = 28
@@ -20,9 +20,6 @@ pub const laying_seconds: F32 = 0.7
 const curled_seconds: F32 = 4
 const patience_seconds: F32 = 22
 const ripening_seconds: F32 = 18
-
-// She doesn't bother with a mother who's usually back sooner than this.
-pub const worthwhile_absence: F32 = 2.1
 
 // She lets the mother do most of the work, and waits until a pot has this much food.
 const tempting_food = 3
@@ -52,6 +49,10 @@ pub type Cuckoo {
   pub readonly routines: [Routine; mother_count] = [Routine {}; mother_count],
   rng: Rng,
 }
+  // She only raids a mother whose absences she has timed, and found long enough.
+  claim if @activity is :dashing(pot) | :probing(pot) | :laying(pot) {
+    @routines[owner_of(pot)].is_long_enough()
+  }
 
 // She comes from far along the foot of the wall, so the mothers have settled in before she arrives.
 pub fn Cuckoo.new(id: CuckooId, seed: u64) -> Cuckoo {
@@ -145,7 +146,13 @@ pub fn Cuckoo.step(
   }
 }
 
-fn Cuckoo.begin(edit self, activity: Activity) { (@activity, @timer) = (activity, 0) }
+fn Cuckoo.begin(edit self, activity: Activity) {
+  proved require if activity is :dashing(pot) | :probing(pot) | :laying(pot) {
+    @routines[owner_of(pot)].is_long_enough()
+  }
+
+  (@activity, @timer) = (activity, 0)
+}
 
 fn mouth_of(pot: PotId) -> Vec2 { layout.rim_of(pot, coil_count) }
 
@@ -194,6 +201,8 @@ fn Cuckoo.appeal(self, wall: Wall, mother: MotherId) -> F64 {
 // ## Watching and raiding
 
 fn Cuckoo.watch(edit self, edit wall: Wall, take stakeout: Stakeout) {
+  proved require @activity is :watching(_)
+
   (pot, mother) = (stakeout.pot, owner_of(stakeout.pot))
   @body.settle(stakeout.perch, mouth_of(pot) - stakeout.perch)
   if stakeout.stopwatch.tick(wall.is_attended(pot)) is some(absence) {
@@ -219,12 +228,16 @@ fn Cuckoo.has_time(self, stakeout: Stakeout) -> Bool {
 }
 
 fn Cuckoo.dash(edit self, wall: Wall, pot: PotId) {
+  proved require @activity == :dashing(pot)
+
   if @body.fly_to(mouth_of(pot) - vec2(0, 1.4), dash_speed) { @begin(:probing(pot)) }
   if not wall.is_left_open(pot) { @retreat() }
 }
 
 // She feels round the rim with her antennae, and then backs in.
 fn Cuckoo.probe(edit self, edit wall: Wall, pot: PotId, edit events: List<Event>) {
+  proved require @activity == :probing(pot)
+
   outward = direction(sin(@timer * 9) * 0.6 - 1.57)
   @body.settle(mouth_of(pot) + outward * 1.6, -outward)
   if not wall.is_left_open(pot) { return @retreat() }

@@ -4,10 +4,15 @@ import ../rules/calendar { tick_seconds }
 // She doesn't trust a routine until she has timed this many absences.
 pub const lessons_needed = 2
 
+// She doesn't bother with a mother who's usually back within this many seconds.
+pub const worthwhile_absence: F32 = 2.1
+
 // `usual` is how many seconds the mother tends to be away.
 pub data Routine { timed: Int = 0, usual: F32 = 0 }
 
 pub fn Routine.is_known(self) -> Bool { @timed >= lessons_needed }
+
+pub fn Routine.is_long_enough(self) -> Bool { @is_known() and @usual > worthwhile_absence }
 
 // Recent absences count for most, so she keeps up when the supplies are moved.
 pub fn Routine.learn(edit self, absence: F32) {

@@ -69,7 +69,7 @@ pub fn cuckoo_status(colony: Colony, thief: Cuckoo) -> Text {
 pub fn lesson(name: Str, routine: Routine) -> Text? {
   if routine.timed == 0 { return none }
   if not routine.is_known() { return "She has timed {name} only once." }
-  verdict = if routine.usual > cuckoo.worthwhile_absence { "long enough" } else { "too short" }
+  verdict = if routine.is_long_enough() { "long enough" } else { "too short" }
   "{name} is away for about {routine.usual.to_fixed(1)} s, which is {verdict}."
 }
 
