@@ -224,7 +224,7 @@ fn Cuckoo.watch(edit self, edit wall: Wall, take stakeout: Stakeout) {
 fn Cuckoo.has_time(self, stakeout: Stakeout) -> Bool {
   routine = @routines[owner_of(stakeout.pot)]
   left = routine.time_left(stakeout.stopwatch) else return false
-  routine.usual - left >= 0.2 and left >= worthwhile_absence - 0.3
+  routine.is_long_enough() and routine.usual - left >= 0.2 and left >= worthwhile_absence - 0.3
 }
 
 fn Cuckoo.dash(edit self, wall: Wall, pot: PotId) {
