@@ -46,10 +46,10 @@ test "a tap on any solid part of a pot or a wasp picks it, and one far from them
   seed: u64 = each(1, 8)
   var colony = Colony.new(seed, cuckoo_count: 5), rng = random.new(seed), hits = 0
   while colony.date.summer == 1 {
-    colony.run_for(7)
+    colony.run_for(3)
     drawn = drawings(colony)
     for k, (drawing, subject) in drawn {
-      for _ in 0..60 {
+      for _ in 0..200 {
         place = drawing.middle() + vec2(between(edit rng, -7, 7), between(edit rng, -7, 7))
         is_near = drawn.map(((other, _)) => layout.are_within(other.middle(), place, 6.5))
         if not is_near.has(true) { expect at(colony, place) is none }
@@ -66,5 +66,5 @@ test "a tap on any solid part of a pot or a wasp picks it, and one far from them
     }
   }
 
-  expect hits > 5000
+  expect hits > 50_000
 }
