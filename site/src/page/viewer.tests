@@ -110,3 +110,17 @@ test "a tap on a wasp that has just hatched opens the card of her jar" {
   expect visit.tab.texts(css("aside h2")) == ["Dot's jar"]
   expect visit.tab.has_text(css("aside"), "A daughter hatched.")
 }
+
+test "a right click neither puts anything out nor sweeps" {
+  set_time_limit(10m)
+  visit = open_garden()
+  for tool in ["Slate mud", "Sweep away"] {
+    visit.tab.click(tool)
+    visit.point_at(visit.twin.wall.sources[0].at)
+    visit.tab.right_click(css("canvas"))
+    expect not has_used_a_tool(visit)
+  }
+
+  visit.tap(visit.twin.wall.sources[0].at)
+  expect has_used_a_tool(visit)
+}
