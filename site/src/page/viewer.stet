@@ -98,7 +98,10 @@ fn drag(motion: gestures.Motion) {
 
 fn point_of(event: PointerEvent) -> Vec2 { vec2(F32(event.x), F32(event.y)) }
 
-pub fn press(event: PointerEvent) { @pointers.press(event) }
+// A mouse's other buttons are left to the browser.
+pub fn press(event: PointerEvent) {
+  if event.button == 0 { @pointers.press(event) }
+}
 
 pub fn move(event: PointerEvent) {
   @hover = if event.touch or @pointers.count() > 0 { none } else { point_of(event) }
