@@ -1,6 +1,7 @@
 // What can be seen and reached on a phone. Its buttons are larger if the window has a touch screen.
 import shading { Vec2, direction, vec2 }
 import test_tabs { BoundingBox, BrowserTab, css, wait }
+import ./life/colony { Colony }
 import ./life/supplies
 import ./rules/layout
 import ./rules/wall { Source }
@@ -232,4 +233,28 @@ test "neither a long headline nor the warnings of a crowded wall hide any of it"
   for _ in 0..supplies.most_sources { visit.tap_pixel(point) }
   expect visit.tab.has_text(css(".toasts"), "The wall is crowded.")
   expect_room_everywhere(visit, ".toast")
+}
+
+// ## Cards
+
+// Where a cuckoo is who has timed five mothers, and has none of them in front of her.
+fn learned_cuckoo(colony: Colony) -> Vec2? {
+  colony.cuckoos.first_where(
+    thief => thief.routines.count(routine => routine.timed > 0) >= 5
+      and colony.mothers.all(mother => not layout.are_within(mother.body.at, thief.body.at, 8))
+  )?.body.at
+}
+
+test "held sideways, the card of a cuckoo who has learned a lot is whole, and clear of the toolbar" {
+  set_time_limit(20m)
+  var visit = open_garden(has_touch: true)
+  tab = visit.tab
+  visit.play_until(colony => learned_cuckoo(colony) is not none)
+  visit.tap_pixel(framing_of(tab).point_over(learned_cuckoo(visit.twin) else panic("she's gone")))
+  expect tab.count(css("aside .muted")) >= 5
+  for (width, height) in [(844, 390), (640, 320)] {
+    tab.resize(width, height)
+    wait(50ms)
+    expect hidden(tab, tab.bounding_boxes(css("aside")), ".toolbar") == []
+  }
 }

@@ -56,6 +56,7 @@ pub fn Visit.play_until(edit self, is_reached: fn(Colony) -> Bool) {
 
   @tab.click("Play")
   while @tick() != ahead.date.tick { wait(8ms) }
+  @twin = ahead
   @pause()
 }
 
