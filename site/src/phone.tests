@@ -245,16 +245,39 @@ fn learned_cuckoo(colony: Colony) -> Vec2? {
   )?.body.at
 }
 
-test "held sideways, the card of a cuckoo who has learned a lot is whole, and clear of the toolbar" {
+// A card may cover the wall, but not the controls, and each of its own buttons has to work.
+fn expect_card_fits(tab: BrowserTab) {
+  for (width, height) in windows {
+    tab.resize(width, height)
+    wait(50ms)
+    expect hidden(tab, [tab.bounding_box(css("aside"))], controls) == []
+    if tab.is_visible("Follow her") {
+      for is_following in ["true", "false"] {
+        tab.click("Follow her")
+        expect tab.attribute("Follow her", "aria-pressed") == is_following
+      }
+    }
+  }
+
+  tab.click("Close")
+}
+
+test "on any phone, every kind of card is whole and clear of the controls, however long it is" {
   set_time_limit(20m)
   var visit = open_garden(has_touch: true)
   tab = visit.tab
   visit.play_until(colony => learned_cuckoo(colony) is not none)
-  visit.tap_pixel(framing_of(tab).point_over(learned_cuckoo(visit.twin) else panic("she's gone")))
-  expect tab.count(css("aside .muted")) >= 5
-  for (width, height) in [(844, 390), (640, 320)] {
-    tab.resize(width, height)
+  pot = visit.twin.wall.pots.find_where(jar => jar.is_sealed()) else panic("none is sealed")
+  for (place, title) in [
+    (learned_cuckoo(visit.twin) else panic("she's gone"), "A cuckoo wasp"),
+    (layout.place_of(pot), "'s jar"),
+    (visit.twin.mothers[2].body.at, visit.twin.mothers[2].name[..]),
+  ] {
+    tab.resize(960, 600)
     wait(50ms)
-    expect hidden(tab, tab.bounding_boxes(css("aside")), ".toolbar") == []
+    if tab.is_enabled("Show all") { tab.click("Show all") }
+    visit.tap_pixel(framing_of(tab).point_over(place))
+    expect tab.has_text(css("aside h2"), title)
+    expect_card_fits(tab)
   }
 }
