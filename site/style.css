@@ -55,7 +55,8 @@ canvas { position: fixed; inset: 0; width: 100%; height: 100%; touch-action: non
   white-space: nowrap;
 }
 
-.card-of-facts { top: 58px; right: 10px; width: 250px; padding: 10px 14px; font-size: 0.85rem; }
+/* A card keeps between the masthead and the toolbar, and scrolls if it's too long for that. */
+.card-of-facts { top: 58px; right: 10px; width: 250px; max-height: calc(100% - 126px); overflow-y: auto; padding: 10px 14px; font-size: 0.85rem; }
 .card-of-facts > .small { margin-top: 0.6em; }
 .card-of-facts > .icon { float: right; margin: -6px -10px 0 0; }
 .card-of-facts h2 { margin: 0; font: bold 1.15rem var(--font-heading); }
@@ -142,5 +143,5 @@ dialog h2 { font-family: var(--font-heading); font-size: 1.4rem; outline: 0; }
   .masthead { width: 340px; }
   .hint { left: 358px; }
   .toolbar { max-width: none; }
-  .card-of-facts { right: 142px; }
+  .card-of-facts { right: 142px; bottom: 68px; }
 }
