@@ -1,5 +1,5 @@
 import shading { Vec2, vec2 }
-import test_tabs { BrowserTab, css }
+import test_tabs { BrowserTab, css, wait }
 import ../rules/layout
 import ../viewing { is_plaster, looks_like, open_garden }
 
@@ -56,4 +56,47 @@ test "with only a keyboard, the viewer puts out mud, sweeps it away and asks abo
   steer(tab, mud, layout.place_of(6))
   tab.press("enter")
   expect tab.texts(css("aside h2")) == ["Bea's jar"]
+}
+
+test "at any zoom, the arrow keys reach every edge of the garden, and the view follows them" {
+  set_time_limit(20m)
+  tab = open_garden().tab
+  for _ in 0..3 {
+    for key in ["left", "up", "right", "down"] {
+      tab.key_down(key)
+      for _ in 0..80 { tab.key_repeat(key) }
+      tab.key_up(key)
+      wait(50ms)
+
+      cross = tab.bounding_box(css(".cross"))
+      expect 0.0 <= cross.x <= 960.0 - cross.width and 0.0 <= cross.y <= 600.0 - cross.height
+      expect not tab.bounding_boxes(css(".toolbar, .masthead")).any(box => box.overlaps(cross))
+
+      // Two nameplates show which part of the garden is under the cross.
+      [ada, bea, ..] = tab.bounding_boxes(css(".nameplate")) else panic("no nameplates")
+      scale = (bea.y - ada.y) / 2.0
+      x = 54.0 + (cross.x + cross.width / 2.0 - ada.x - ada.width / 2.0) / scale
+      y = 32.5 + (cross.y + cross.height / 2.0 - ada.y) / scale
+      expect match key {
+        "left" => x < 5.0
+        "up" => y < 19.0
+        "right" => x > 155.0
+        else => y > 87.0
+      }
+    }
+
+    if tab.is_enabled("Zoom in") { tab.click("Zoom in") }
+  }
+}
+
+test "Enter on a button presses it, and doesn't tap the wall" {
+  set_time_limit(10m)
+  tab = open_garden().tab
+  for _ in 0..14 { tab.press("up") }
+  tab.press_in("Slate mud", "enter")
+  expect tab.attribute("Slate mud", "aria-pressed") == "true" and tab.is_visible(css(".hint"))
+
+  tab.press("up")
+  tab.press("enter")
+  expect not tab.is_visible(css(".hint"))
 }
