@@ -2,6 +2,7 @@
 import browser
 import gpu
 import graphics
+import icons { Icon }
 import shading { vec2 }
 import widgets/toasts
 import widgets/tooltips
@@ -60,6 +61,8 @@ view Page() {
 
   <main class="light" on.keydown={keys.press(event)}>
     <canvas
+      id="wall"
+      tabindex="-1"
       role="img"
       aria-label="Potter wasps build clay pots on a warm wall while cuckoo wasps lurk. Tap to put out mud or caterpillars."
       on.mount={@screen = element}
@@ -69,11 +72,16 @@ view Page() {
       on.pointercancel={viewer.cancel(event)}
       on.wheel={viewer.turn_wheel(event)}
       on.pointerleave={viewer.leave()}
+      on.keydown.enter={viewer.tap_at_cross()}
     ></canvas>
     if @has_gpu == false {
       <p class="no-gpu panel">"This page needs WebGPU."</p>
     } else {
       <Nameplates/>
+      if viewer.cross is some(place) {
+        point = viewer.camera.point_over(place)
+        <Icon name={icons.crosshair} class="cross" style.left="{point.x}px" style.top="{point.y}px"/>
+      }
       <Masthead/>
       if game.selected is some(subject) { <Card subject={subject}/> }
       if @needs_hint {

@@ -56,6 +56,12 @@ pub fn Camera.eased_toward(self, place: Vec2, share: F32) -> Camera {
   Camera { ..self, center: @center.mix(place, share) }.kept_in_garden()
 }
 
+// Moves just far enough to bring a place clear of the window's edges and the toolbar.
+pub fn Camera.showing(self, place: Vec2) -> Camera {
+  (point, margin) = (@point_over(place), vec2(40, 70))
+  @dragged(point, point.min(@window - vec2(0, @foot) - margin).max(margin), 1)
+}
+
 // The lawn is made deeper if the toolbar needs more room.
 pub fn Camera.kept_in_garden(self) -> Camera {
   size = vec2(garden.x, max(garden.y, lawn + @foot / @scale()))

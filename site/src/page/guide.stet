@@ -26,7 +26,8 @@ pub view Guide(on.close) {
     </ul>
     <p>
       "Tap to put out mud and caterpillars, near the ledges or far away. The garden only adds its own when they run short. "
-      "Tap a wasp or a pot to learn about it. Drag to look around, and scroll or pinch to zoom."
+      "Tap a wasp or a pot to learn about it. Drag to look around, and scroll or pinch to zoom. "
+      "On a keyboard, the arrows move a cross, and Enter taps there."
     </p>
     <details class="wide-only">
       <summary>"Keys"</summary><shortcuts.Sheet commands={keys.commands()}/>

@@ -1,10 +1,11 @@
 // Keyboard shortcuts.
+import shading { Vec2, vec2 }
 import widgets/shortcuts { Command }
 import ../rules/cargo { Clay }
 import ./game { Speed }
 import ./viewer { Tool }
 
-pub type Order = hold(Tool) | toggle(Speed) | peek | deselect
+pub type Order = hold(Tool) | toggle(Speed) | steer(Vec2) | peek | deselect
 
 var listener = shortcuts.Listener()
 
@@ -20,6 +21,10 @@ pub fn commands() -> List<Command<Order>> {
 
   all.push(Command { id: :hold(:supply(:caterpillar)), label: "Caterpillars", keys: "c" })
   all.push(Command { id: :hold(:broom), label: "Sweep away", keys: "s" })
+  all.push(Command { id: :steer(vec2(-1, 0)), label: "Move the cross left", keys: "left" })
+  all.push(Command { id: :steer(vec2(1, 0)), label: "Move the cross right", keys: "right" })
+  all.push(Command { id: :steer(vec2(0, -1)), label: "Move the cross up", keys: "up" })
+  all.push(Command { id: :steer(vec2(0, 1)), label: "Move the cross down", keys: "down" })
   all.push(Command { id: :toggle(:paused), label: "Pause", keys: "p" })
   all.push(Command { id: :toggle(:fast), label: "Hurry", keys: "h" })
   all.push(Command { id: :peek, label: "Peek inside the pots", keys: "i" })
@@ -32,6 +37,12 @@ pub fn press(event: KeyEvent) {
   match order {
     :hold(tool) => viewer.choose_tool(tool)
     :toggle(speed) => game.set_speed(if game.speed == speed { :normal } else { speed })
+    :steer(heading) => {
+      viewer.move_cross(heading)
+
+      // Enter then goes to the wall, and not to the button that was pressed last.
+      Window.focus("wall")
+    }
     :peek => viewer.toggle_peeking()
     :deselect => viewer.select(none)
   }

@@ -5,11 +5,17 @@ import ../life/subject { Subject }
 import ../life/supplies
 import ../picture/scene { Shot }
 import ../rules/cargo { Cargo }
+import ../rules/layout
 import ../rules/wall { Source }
 import ./camera { Camera }
 import ./game
 
 const following_zoom: F32 = 2.5
+
+// The cross goes this far at each press of a key, and keeps between these corners.
+const cross_step: F32 = 2
+const cross_top_left = vec2(4, layout.eaves)
+const cross_bottom_right = vec2(layout.width - 4, layout.ground + 4)
 
 pub type Tool = supply(Cargo) | broom
 
@@ -18,6 +24,9 @@ pub var has_used_tool = false
 pub var is_peeking = false
 pub var is_following = false
 pub var camera = Camera {}
+
+// The place in the garden that the arrow keys have come to. It's none until they're used.
+pub var cross: Vec2? = none
 
 var pointers = gestures.Pointers.new()
 
@@ -100,7 +109,9 @@ fn point_of(event: PointerEvent) -> Vec2 { vec2(F32(event.x), F32(event.y)) }
 
 // A mouse's other buttons are left to the browser.
 pub fn press(event: PointerEvent) {
-  if event.button == 0 { @pointers.press(event) }
+  if event.button != 0 { return }
+  @cross = none
+  @pointers.press(event)
 }
 
 pub fn move(event: PointerEvent) {
@@ -120,6 +131,22 @@ pub fn lift(event: PointerEvent) {
 pub fn cancel(event: PointerEvent) { @pointers.cancel(event) }
 
 pub fn leave() { @hover = none }
+
+// ## The keyboard
+
+pub fn move_cross(heading: Vec2) {
+  wanted = (@cross else @camera.center) + heading * cross_step
+  place = wanted.max(cross_top_left).min(cross_bottom_right)
+  (@cross, @camera, @is_following) = (place, @camera.showing(place), false)
+}
+
+pub fn tap_at_cross() {
+  place = @cross else return
+  @camera = @camera.showing(place)
+  tap(place)
+}
+
+// ## A tap of either kind
 
 fn tap(place: Vec2) {
   @hover = none
