@@ -80,7 +80,12 @@ view Page() {
       <Nameplates/>
       if viewer.cross is some(place) {
         point = viewer.camera.point_over(place)
-        <Icon name={icons.crosshair} class="cross" style.left="{point.x}px" style.top="{point.y}px"/>
+        <Icon
+          name={icons.crosshair}
+          class="cross"
+          style.left="{point.x}px"
+          style.top="{point.y}px"
+        />
       }
       <Masthead/>
       if game.selected is some(subject) { <Card subject={subject}/> }

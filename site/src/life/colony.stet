@@ -163,6 +163,14 @@ fn Colony.move_mothers(edit self, edit events: List<Event>) {
         and identical(@wall.carriers[id], before.wall.carriers[id])
     }
 
+    invariant every id in 0..pot_count {
+      if owner_of(id) < turn {
+        is_filled_by_hand(id, before.wall, @wall, before.mothers[owner_of(id)].body.at)
+      } else {
+        identical(@wall.pots[id], before.wall.pots[id])
+      }
+    }
+
     invariant every id in 0..turn {
       is_taken_by_hand(
         before.wall.carriers[id].load,
