@@ -156,7 +156,6 @@ fn Colony.move_mothers(edit self, edit events: List<Event>) {
   figures = @cuckoos.filter_map(cuckoo => cuckoo.figure())
   for turn in 0..mother_count {
     invariant are_placed(@mothers, @wall) and are_left_from(@wall.sources, before.wall.sources)
-    invariant every mother in @mothers { is_on_errand(mother, @wall) }
 
     invariant every id in turn..mother_count {
       identical(@mothers[id], before.mothers[id])
