@@ -1,6 +1,14 @@
 import shading { vec2 }
 import ../rules/calendar { building_ticks }
 
+// A colony in its first summer, round a wall that a test has filled.
+pub fn with_wall(wall: Wall) -> Colony {
+  var colony = Colony.new(1, cuckoo_count: 0)
+  colony.wall = wall
+  for mother in colony.mothers { colony.wall.move(mother.id, mother.body.at) }
+  colony
+}
+
 test "until a mother sees a cuckoo, they all do just what they would in a world without any" {
   seed: u64 = each(1, 2, 3, 4)
   var stalked = Colony.new(seed, cuckoo_count: 2), alone = Colony.new(seed, cuckoo_count: 0)

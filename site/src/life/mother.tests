@@ -1,5 +1,7 @@
+import ../page/words
 import ../rules/calendar { ticks_per_second }
 import ../rules/cargo { Cargo, Clay }
+import ./colony
 
 // One mother, with the wall to herself.
 data Ledge {
@@ -137,4 +139,18 @@ test "wherever the mud is, she's home for over 0.8 s before the lid goes on" (x:
   }
 
   expect ticks_at_home > 48
+}
+
+// ## Headlines
+
+// The page's headline for the latest thing that has happened on this ledge.
+fn Ledge.headline(self) -> Text? { words.headline(colony.with_wall(@wall), try @events.last()) }
+
+test "she doesn't turn back for food that comes after she leaves for a lid, and the news is true" {
+  var it = ledge(:bold, [(:pellet(:ochre), 9), (:caterpillar, 4)])
+  it.run_until(now => now.mother.sealing is not none)
+  it.wall.supply(supplies.fresh_source(supplies.free_place(layout.ledge_of(0)), :caterpillar))
+  it.run_until(now => now.wall.pots[0].is_sealed())
+  expect it.wall.pots[0].food == 4
+  expect it.headline() == "Ada seals a jar with 4 caterpillars, as food had run out."
 }
