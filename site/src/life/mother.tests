@@ -154,3 +154,49 @@ test "she doesn't turn back for food that comes after she leaves for a lid, and 
   expect it.wall.pots[0].food == 4
   expect it.headline() == "Ada seals a jar with 4 caterpillars, as food had run out."
 }
+
+// She has just set off for a lid, for this reason.
+fn off_for_lid(reason: Reason) -> Ledge {
+  var it = half_stocked(:wary)
+  match reason {
+    :full => {}
+    :afraid => it.show_cuckoo(8)
+    :no_prey => _ = it.wall.sweep(vec2(40, 80))
+    :summer_ending => it.date = before_last_dusk(10)
+  }
+
+  it.run_until(now => now.mother.sealing == reason)
+  it
+}
+
+fn before_last_dusk(seconds: Int) -> Date { Date { tick: (5 * 66 - 8 - seconds) * 60 } }
+
+// Whether one clause of a headline is true, given how things were when she left and are now. A
+// clause that isn't listed counts as false, so new words have to say here what they mean.
+fn is_true(clause: Str, then: Ledge, now: Ledge) -> Bool {
+  food = now.wall.pots[0].food
+  match clause.replace("Ada ", "").replace("and ", "").replace(".", "") {
+    "seals a full jar" => food == 6
+    "takes fright" => then.mother.mind.unease() > 0
+    "runs out of summer" => now.date.tick >= before_last_dusk(10).tick
+    "can find no more food" => now.wall.sources.all(source => source.cargo.is_mud())
+    "as food had run out" => then.wall.sources.all(source => source.cargo.is_mud())
+    other => other == "seals a jar with {food} caterpillars"
+  }
+}
+
+test "the news of a lid is true when it shows, whatever was put out while she fetched it" (
+  reason: Reason,
+  gifts: List<(Cargo, u8, u8)>,
+) {
+  then = off_for_lid(reason)
+  var it = copy then
+  for (cargo, x, y) in gifts {
+    it.wall.supply(supplies.fresh_source(supplies.free_place(vec2(F32(x), F32(y))), cargo))
+  }
+
+  it.run_until(now => now.wall.pots[0].is_sealed())
+  for clause in (it.headline() else panic("there's no news")).split_text(", ") {
+    expect is_true(clause, then, it)
+  }
+}
