@@ -179,7 +179,6 @@ fn is_true(clause: Str, then: Ledge, now: Ledge) -> Bool {
     "seals a full jar" => food == 6
     "takes fright" => then.mother.mind.unease() > 0
     "runs out of summer" => now.date.tick >= before_last_dusk(10).tick
-    "can find no more food" => now.wall.sources.all(source => source.cargo.is_mud())
     "as food had run out" => then.wall.sources.all(source => source.cargo.is_mud())
     other => other == "seals a jar with {food} caterpillars"
   }

@@ -110,12 +110,13 @@ pub fn headline(colony: Colony, event: Event) -> Text? {
   }
 }
 
+// This shows when the lid goes on, and her reason dates from when she left for it.
 fn sealing(name: Str, food: Int, reason: Reason) -> Text {
   stock = food.with_noun("caterpillar", "caterpillars")
   match reason {
     :full => "{name} seals a full jar."
     :afraid => "{name} takes fright, and seals a jar with {stock}."
-    :no_prey => "{name} can find no more food, and seals a jar with {stock}."
+    :no_prey => "{name} seals a jar with {stock}, as food had run out."
     :summer_ending => "{name} runs out of summer, and seals a jar with {stock}."
   }
 }
