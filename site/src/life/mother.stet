@@ -272,8 +272,7 @@ fn Mother.decide(edit self, wall: Wall, date: Date) {
 }
 
 fn Mother.plan(edit self, pot: Pot, sources: [Source], date: Date) {
-  is_too_late = if pot.is_started() { date.is_closing_time() } else { date.is_too_late_to_start() }
-  if date.is_hatching_day() or (is_too_late and not pot.is_built()) {
+  if is_too_late_for(pot, date) {
     @retire()
   } else if pot.is_sealed() {
     @move_along()
@@ -286,6 +285,14 @@ fn Mother.plan(edit self, pot: Pot, sources: [Source], date: Date) {
   } else {
     @follow(@choice(pot.food, sources, date), sources)
   }
+}
+
+// The less that she has done to a pot, the sooner she gives it up.
+fn is_too_late_for(pot: Pot, date: Date) -> Bool {
+  if not pot.is_started() { return date.is_too_late_to_start() }
+  if not pot.is_built() { return date.is_closing_time() }
+  if not pot.has_egg { return date.is_too_late_to_lay() }
+  date.is_hatching_day()
 }
 
 fn Mother.choice(self, food: Food, sources: [Source], date: Date) -> Choice {

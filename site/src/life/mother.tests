@@ -141,6 +141,44 @@ test "wherever the mud is, she's home for over 0.8 s before the lid goes on" (x:
   expect ticks_at_home > 48
 }
 
+// ## The end of summer
+
+fn before_last_dusk(seconds: Int) -> Date { Date { tick: (5 * 66 - 8 - seconds) * 60 } }
+
+fn Ledge.finish_summer(edit self) { @run_until(now => now.date.is_hatching_day()) }
+
+// Her first pot gets its sixth pellet at this tick.
+fn pot_finished_at(tick: Int) -> Ledge {
+  var it = ledge(:bold, [(:pellet(:plum), 99), (:caterpillar, 99)])
+  var before = copy it
+  while not it.wall.pots[0].is_built() {
+    before = copy it
+    it.step()
+  }
+
+  before.date = Date { tick: tick - 1 }
+  before.step()
+  before
+}
+
+test "she lays in a pot that's finished just over 20 s before the last dusk" {
+  var it = pot_finished_at(before_last_dusk(20).tick - 1)
+  expect it.mother.activity == :laying
+  it.finish_summer()
+  expect it.wall.pots[0].has_egg
+}
+
+test "a pot that's finished any later gets nothing more, and she's done for the summer" {
+  var it = pot_finished_at(before_last_dusk(each(20, 14, 10, 1, -2)).tick)
+  while not it.date.is_hatching_day() {
+    expect it.mother.activity is :roaming(_)
+    it.step()
+  }
+
+  expect it.wall.pots[0].pellets().size == 6 and not it.wall.pots[0].has_egg
+  expect not it.wall.pots[1].is_started()
+}
+
 // ## Headlines
 
 // The page's headline for the latest thing that has happened on this ledge.
@@ -168,8 +206,6 @@ fn off_for_lid(reason: Reason) -> Ledge {
   it.run_until(now => now.mother.sealing == reason)
   it
 }
-
-fn before_last_dusk(seconds: Int) -> Date { Date { tick: (5 * 66 - 8 - seconds) * 60 } }
 
 // Whether one clause of a headline is true, given how things were when she left and are now. A
 // clause that isn't listed counts as false, so new words have to say here what they mean.

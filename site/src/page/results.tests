@@ -1,4 +1,6 @@
+import shading { vec2 }
 import test_tabs { css }
+import ../rules/layout
 import ../viewing { open_garden }
 
 with test_tabs
@@ -31,4 +33,25 @@ test "the results can be read once the pots have hatched, and into the next summ
   visit.tab.click("Last hatching")
   expect visit.tab.texts(css("dialog h2")) == ["Hatching day, summer 1"]
   expect visit.tab.has_text(css(".outlook"), "have {visit.twin.cuckoos.size} cuckoos")
+}
+
+test "a pot that's finished too late has only its mud, and isn't a jar in the results" {
+  set_time_limit(20m)
+  var visit = open_garden()
+  visit.play_until(colony => colony.date.summer == 2 and colony.wall.pots[4].coils.size == 5)
+  visit.tap(layout.place_of(4) + vec2(0, 2))
+  expect visit.tab.texts(css("aside p"))[0] == "Not finished."
+
+  visit.play_until(colony => colony.last_report?.summer == 2)
+  expect visit.tab.texts(css("aside p")) == [
+    "Finished too late for an egg.",
+    "6 pellets of mud",
+    "0 of 6 caterpillars",
+    "No cuckoo has seen it left open.",
+  ]
+  expect not visit.twin.wall.pots[4].has_egg and visit.twin.brood.of_pot(4) is none
+
+  visit.tab.click("Last hatching")
+  rows = visit.tab.texts(css("tbody td")).chunks(6).map(row => row[..3].join(" "))
+  expect rows.filter(row => row.contains("Gwen")) == ["Wary Gwen 4 4"]
 }

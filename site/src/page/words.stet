@@ -77,7 +77,11 @@ pub fn pot_status(colony: Colony, id: PotId) -> Text {
   pot = colony.wall.pots[id]
   if colony.brood.of_pot(id) is some(young) { return fate(young.outcome) }
   if pot.is_sealed() { return "Sealed." }
-  if not pot.has_egg { return "Not finished." }
+  if not pot.has_egg {
+    is_given_up = colony.mothers[layout.owner_of(id)].activity is :roaming(_)
+    return if pot.is_built() and is_given_up { "Finished too late for an egg." } else { "Not finished." }
+  }
+
   if colony.wall.is_attended(id) {
     "Open, with its mother at home."
   } else {

@@ -11,9 +11,11 @@ pub const summer_ticks = building_ticks + day_ticks
 
 const winter_ticks = 7 * ticks_per_second
 
-// As the last night nears, mothers stop starting pots, and then close up whatever they have.
+// As the last night nears, mothers stop starting pots, then stop laying, and then close up any jar
+// that has enough in it.
 const last_dusk = building_ticks - night_ticks
 const last_start = last_dusk - 46 * ticks_per_second
+const last_laying = last_dusk - 20 * ticks_per_second
 const closing_time = last_dusk - 10 * ticks_per_second
 
 pub data Date { summer: Int = 1, tick: Int = 0 }
@@ -35,6 +37,8 @@ pub fn Date.time_of_day(self) -> F32 { F32(@tick % day_ticks) / F32(day_ticks) }
 pub fn Date.is_night(self) -> Bool { @tick % day_ticks >= day_ticks - night_ticks }
 
 pub fn Date.is_too_late_to_start(self) -> Bool { @tick >= last_start }
+
+pub fn Date.is_too_late_to_lay(self) -> Bool { @tick >= last_laying }
 
 pub fn Date.is_closing_time(self) -> Bool { @tick >= closing_time }
 
