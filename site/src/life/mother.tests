@@ -1,7 +1,9 @@
 import ../page/words
 import ../rules/calendar { ticks_per_second }
 import ../rules/cargo { Cargo, Clay }
+import ./brood { Brood }
 import ./colony
+import ./report
 
 // One mother, with the wall to herself.
 data Ledge {
@@ -177,6 +179,63 @@ test "a pot that's finished any later gets nothing more, and she's done for the 
 
   expect it.wall.pots[0].pellets().size == 6 and not it.wall.pots[0].has_egg
   expect not it.wall.pots[1].is_started()
+}
+
+// She's at her jar this long before the last dusk, and mud and caterpillars lie beside her ledge.
+fn late_with(food: Int, seconds: Int) -> Ledge {
+  var it = ledge(:bold, [])
+  for (cargo, x) in [(Cargo.pellet(:plum), F32(36)), (Cargo.caterpillar, F32(46))] {
+    it.wall.supply(supplies.fresh_source(supplies.free_place(vec2(x, 30)), cargo))
+  }
+
+  it.run_until(now => now.wall.pots[0].has_egg and now.wall.pots[0].food == food)
+
+  // She has chosen her next trip already, so she's made to choose again.
+  (it.mother.activity, it.date, it.events) = (:returning, before_last_dusk(seconds), [])
+  it
+}
+
+fn Ledge.gathered(self) -> List<Cargo> {
+  @events.filter_map(event => if event is :gathered(_, cargo) { cargo } else { none })
+}
+
+test "in the last 10 s she goes straight for a lid if she has three caterpillars or more" {
+  food = each(3, 4, 5)
+  var it = late_with(food, 9)
+  it.finish_summer()
+  expect it.gathered() == [:pellet(:plum)] and it.events.has(:sealed(0, :summer_ending))
+  expect it.wall.pots[0].food == food
+}
+
+test "with two caterpillars 9 s before the last dusk, she fetches a third and then a lid" {
+  var it = late_with(2, 9)
+  it.finish_summer()
+  expect it.gathered() == [:caterpillar, :pellet(:plum)]
+  expect it.wall.pots[0].is_sealed() and it.wall.pots[0].food == 3
+}
+
+test "with one caterpillar 1 s before the last dusk, she fetches a second, and the jar dries out" {
+  var it = late_with(1, 1)
+  it.run_until(now => now.mother.activity == :sleeping)
+  var brood = Brood.new(), rng = random.new(1)
+  while not brood.is_complete(it.wall) {
+    it.step()
+    brood.step(it.wall, it.date, edit rng, edit it.events)
+  }
+
+  expect it.gathered() == [:caterpillar] and it.wall.pots[0].is_open()
+  expect it.wall.pots[0].food == 2 and it.events.has(:hatched(0, :dried_out))
+  score = report.score_of(it.mother, it.wall, brood)
+  expect (score.jars, score.lost, score.sealed_early) == (1, 1, 0)
+}
+
+test "with too few caterpillars and none to fetch, she waits until dusk and brings no lid" {
+  var it = late_with(each(0, 1, 2), 9)
+  expect it.wall.sweep(vec2(46, 36))?.cargo == :caterpillar
+  it.run_until(now => now.date == before_last_dusk(1))
+  expect it.mother.activity == :waiting(:prey)
+  it.finish_summer()
+  expect it.gathered().is_empty() and it.wall.pots[0].is_open()
 }
 
 // ## Headlines

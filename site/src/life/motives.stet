@@ -71,14 +71,13 @@ pub spec fn has_true_reason(after: Mother, before: Mother, wall: Wall, date: Dat
     some(:full) => food == 6
     some(:afraid) => food >= 3
     some(:no_prey) => food >= 3 and every source in wall.sources { source.cargo != :caterpillar }
-    some(:summer_ending) => date.is_closing_time()
+    some(:summer_ending) => food >= 3 and date.is_closing_time()
     none => false
   }
 }
 
 // She's only on an errand for a lid if she has a reason to seal her jar, and the jar is then half
-// stocked unless that reason is the end of summer. Her jaws are empty unless she's bringing
-// something home.
+// stocked. Her jaws are empty unless she's bringing something home.
 pub spec fn is_on_errand(mother: Mother, wall: Wall) -> Bool {
   (jar, load) = (wall.pots[mother.pot], wall.carriers[mother.id].load)
   is_after_mud = match mother.activity {
@@ -87,8 +86,8 @@ pub spec fn is_on_errand(mother: Mother, wall: Wall) -> Bool {
   }
 
   (load is none or mother.activity is :returning | :working | :chasing(_))
-    and if mother.sealing is some(reason) {
-      jar.is_open() and (jar.food >= 3 or reason == :summer_ending)
+    and if mother.sealing is not none {
+      jar.is_open() and jar.food >= 3
     } else {
       not (is_after_mud and jar.is_open())
     }

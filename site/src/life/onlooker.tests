@@ -105,6 +105,18 @@ fn Onlooker.check_alarms(edit self, before: Colony, after: Colony) {
   }
 }
 
+// The fifth dusk comes 322 seconds into the summer.
+fn check_eggs_and_lids(before: Colony, after: Colony) {
+  expect after.wall.pots.all(pot => not pot.is_sealed() or pot.food >= 3)
+  for id, mother in after.mothers {
+    was = before.mothers[id].activity
+    if mother.activity == :laying and was != :laying { expect after.date.tick < 302 * 60 }
+    if mother.activity is :fetching(_) and was is not :fetching(_) {
+      expect after.date.tick % (66 * 60) < 58 * 60 and after.date.tick < 322 * 60
+    }
+  }
+}
+
 fn contents_of(pot: Pot) -> List<Cargo> {
   var contents: List<Cargo> = pot.coils.map(clay => :pellet(clay))
   contents.grow_by(pot.food, :caterpillar)
@@ -132,6 +144,7 @@ fn Onlooker.watch_tick(edit self, edit colony: Colony) {
   @check_loads(before, colony)
   @check_cuckoos(before, colony)
   @check_alarms(before, colony)
+  check_eggs_and_lids(before, colony)
 }
 
 test "all summer, pots hold what was flown to them, and cuckoos enter only those they watched" {

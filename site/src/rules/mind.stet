@@ -119,23 +119,33 @@ pub fn Mind.choose(self, outlook: Outlook) -> Choice {
     @since_sighting is some(ticks) and ticks < memory_seconds * ticks_per_second
   }
 
-  // A mother who has seen nothing goes on fetching while there's room, prey and time.
+  // A mother who has seen nothing goes on fetching while there's room and prey, until the jar is
+  // full, or at closing time half full.
   claim if @since_sighting is none and outlook.trip_seconds is not none {
-    (result is :fetch) == (outlook.food < capacity and not outlook.is_closing_time)
+    (result is :fetch) == (outlook.food < if outlook.is_closing_time { 3 } else { 6 })
   }
 
-  // However frightened she is, she never shuts an egg in with less than half its food while there's
-  // still time to fetch more.
-  claim if result is :seal(_) { outlook.food >= half_stocked or outlook.is_closing_time }
-
-  if @worst_threat(outlook.jar_at) is some(place) { return :chase(place) }
-  if outlook.food == capacity { return :seal(:full) }
-  if outlook.is_closing_time { return :seal(:summer_ending) }
-  if @is_keeping_vigil() { return :guard }
+  // However frightened or late she is, she never shuts an egg in with less than half its food.
+  claim if result is :seal(_) { outlook.food >= half_stocked }
+  claim if outlook.is_closing_time and outlook.food >= 3 and @in_view.is_empty() {
+    result is :seal(_)
+  }
 
   is_viable = outlook.food >= half_stocked
+  if @worst_threat(outlook.jar_at) is some(place) { return :chase(place) }
+  if outlook.food == capacity { return :seal(:full) }
+  if is_viable and outlook.is_closing_time { return :seal(:summer_ending) }
+  if @is_keeping_vigil() { return :guard }
+
   trip = outlook.trip_seconds else return if is_viable { :seal(:no_prey) } else { :wait }
   if is_viable and @fears_leaving(trip, outlook.food) { :seal(:afraid) } else { :fetch }
+}
+
+// With too little in her jar, she carries on at closing time as she would earlier in the day.
+pub proof fn closing_time_waits_for_three(mind: Mind, outlook: Outlook) {
+  claim if outlook.food < 3 {
+    identical(mind.choose(outlook), mind.choose(Outlook { ..outlook, is_closing_time: false }))
+  }
 }
 
 pub fn Mind.is_keeping_vigil(self) -> Bool {
