@@ -4,7 +4,7 @@ import shading { Vec2 }
 import ../rules/cargo { Cargo }
 import ../rules/calendar { Date, ticks_per_second }
 import ../rules/conduct {
-  are_left_from, are_seals_kept, differs_only_in_visitors, have_same_visitors, is_exposed,
+  are_left_from, are_seals_kept, differs_only_in_visitors, have_same_visitors, is_exposed, is_fed,
   is_filled_by_hand, is_taken_by_hand,
 }
 import ../rules/layout { PotId, mother_count, owner_of, pot_count }
@@ -14,7 +14,7 @@ import ../rules/wall { Source, Wall, cuckoo_sight, reach }
 import ./brood { Brood }
 import ./cuckoo { Cuckoo }
 import ./mother { Mother }
-import ./motives { has_looked, is_on_errand, is_provoked }
+import ./motives { has_looked, is_on_errand, is_provoked, keeps_her_hours }
 import ./news { Event }
 import ./report { Heir, Report }
 import ./supplies
@@ -40,6 +40,8 @@ pub type Colony {
   // The rules know each mother by her own name, and have her where she really is.
   claim are_placed(@mothers, @wall)
   claim every mother in @mothers { is_on_errand(mother, @wall) }
+  // No grub is ever shut in with fewer than three caterpillars.
+  claim every pot in @wall.pots { is_fed(pot) }
   // No two cuckoos share a name, so none can use what another has seen.
   claim every id, cuckoo in @cuckoos { cuckoo.id == id and cuckoo.is_entitled(@wall) }
   // Whatever the viewer does, it only changes the supplies that are lying about.
@@ -125,6 +127,17 @@ pub fn Colony.step(edit self) -> ignorable List<Event> {
     @date.tick == 0 or responds_fairly(mother, before.mothers[id], before.cuckoos)
   }
 
+  // No mother begins a trip at night, or an egg late in the summer, and eggs only come by laying.
+  claim every id, mother in @mothers {
+    @date.tick == 0 or keeps_her_hours(mother, before.mothers[id], @date)
+  }
+
+  claim every id, pot in @wall.pots {
+    if pot.has_egg and not before.wall.pots[id].has_egg {
+      before.mothers[owner_of(id)].activity == :laying
+    }
+  }
+
   var events = List<Event>()
   @date = @date.next()
   if @date.tick == 0 { @begin_summer(edit events) }
@@ -140,8 +153,14 @@ fn Colony.move_mothers(edit self, edit events: List<Event>) {
   spec before = old self
   claim identical(@cuckoos, before.cuckoos) and have_same_visitors(@wall, before.wall)
   claim every id, mother in @mothers { responds_fairly(mother, before.mothers[id], before.cuckoos) }
+  claim every id, mother in @mothers { keeps_her_hours(mother, before.mothers[id], @date) }
   claim every id in 0..pot_count {
     is_filled_by_hand(id, before.wall, @wall, before.mothers[owner_of(id)].body.at)
+  }
+
+  claim every id in 0..pot_count {
+    @wall.pots[id].has_egg == before.wall.pots[id].has_egg
+      or before.mothers[owner_of(id)].activity == :laying
   }
 
   claim every id, mother in before.mothers {

@@ -3,15 +3,15 @@ import math { pi }
 import random { Rng }
 import shading { Vec2, direction, sin, vec2 }
 import ../rules/calendar { Date, tick_seconds }
-import ../rules/conduct { is_fair_work }
+import ../rules/conduct { is_fair_work, is_fed }
 import ../rules/layout { MotherId, PotId, are_within, owner_of }
 import ../rules/mind { Choice, Eyes, Figure, Mind, Outlook, Reason, Temperament }
 import ../rules/pot { Food, Pot }
 import ../rules/wall { Source, Wall }
 import ./body { Body }
 import ./motives {
-  has_looked, has_noticed_within, has_true_reason, is_on_errand, is_provoked, puts_jar_first,
-  sees_cuckoo_at_door,
+  has_looked, has_noticed_within, has_true_reason, is_on_errand, is_provoked, keeps_her_hours,
+  puts_jar_first, sees_cuckoo_at_door,
 }
 import ./news { Event }
 import ./supplies { Need }
@@ -112,6 +112,10 @@ pub fn Mother.step(
   // A lid only goes on for a reason that was true when she set off for it.
   claim has_true_reason(self, old self, wall, date)
   claim if wall.pots[old @pot].lid != old wall.pots[@pot].lid { old @sealing is not none }
+  claim if is_fed(old wall.pots[@pot]) { is_fed(wall.pots[old @pot]) }
+
+  claim keeps_her_hours(self, old self, date)
+  claim if wall.pots[old @pot].has_egg != old wall.pots[@pot].has_egg { old @activity == :laying }
 
   // She only takes and leaves things where she really is, and only in her own name.
   claim is_fair_work(old @pot, old @body.at, old wall, wall)
@@ -165,7 +169,7 @@ fn Mother.act(edit self, edit wall: Wall, date: Date, edit events: List<Event>) 
   claim is_on_errand(self, wall) and identical(@mind, old @mind)
   claim is_provoked(self, old self) and has_true_reason(self, old self, wall, date)
   claim is_fair_work(old @pot, old wall.carriers[@id].at, old wall, wall)
-  claim puts_jar_first(self)
+  claim puts_jar_first(self) and keeps_her_hours(self, old self, date)
 
   rim = layout.rim_of(@pot, wall.pots[@pot].coils.size)
   match @activity {

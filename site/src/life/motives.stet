@@ -92,3 +92,19 @@ pub spec fn is_on_errand(mother: Mother, wall: Wall) -> Bool {
       not (is_after_mud and jar.is_open())
     }
 }
+
+// ## The time of day
+
+// These figures are the owner's, and not the calendar's, so that a slip there would show. A day has
+// 58 seconds of light in its 66, and the fifth dusk comes 322 seconds into the summer.
+spec fn is_daylight(date: Date) -> Bool { date.tick % (66 * 60) < 58 * 60 }
+
+// She begins no trip at night, and doesn't begin to lay from 20 seconds before the fifth dusk.
+pub spec fn keeps_her_hours(after: Mother, before: Mother, date: Date) -> Bool {
+  if identical(after.activity, before.activity) { return true }
+  match after.activity {
+    :fetching(_) => is_daylight(date) and date.tick < 322 * 60
+    :laying => date.tick < (322 - 20) * 60
+    else => true
+  }
+}

@@ -79,7 +79,11 @@ pub fn pot_status(colony: Colony, id: PotId) -> Text {
   if pot.is_sealed() { return "Sealed." }
   if not pot.has_egg {
     is_given_up = colony.mothers[layout.owner_of(id)].activity is :roaming(_)
-    return if pot.is_built() and is_given_up { "Finished too late for an egg." } else { "Not finished." }
+    return if pot.is_built() and is_given_up {
+      "Finished too late for an egg."
+    } else {
+      "Not finished."
+    }
   }
 
   if colony.wall.is_attended(id) {

@@ -56,6 +56,9 @@ pub spec fn are_seals_kept(after: Wall, before: Wall) -> Bool {
   }
 }
 
+// If it has a lid, there's enough under it for the least hungry grub.
+pub spec fn is_fed(pot: Pot) -> Bool { pot.lid is none or pot.food >= 3 }
+
 pub spec fn have_same_visitors(a: Wall, b: Wall) -> Bool {
   every id in 0..pot_count {
     a.pots[id].witnesses == b.pots[id].witnesses and a.pots[id].intruders == b.pots[id].intruders
