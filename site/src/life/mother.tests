@@ -6,7 +6,7 @@ import ./colony
 import ./report
 
 // One mother, with the wall to herself.
-data Ledge {
+pub data Ledge {
   mother: Mother,
   wall: Wall = Wall.new(),
   date: Date = Date {},
@@ -19,12 +19,12 @@ fn ledge(temperament: Temperament, stock: [(Cargo, Size)]) -> Ledge {
   made
 }
 
-fn Ledge.step(edit self, cuckoos: [Figure] = []) {
+pub fn Ledge.step(edit self, cuckoos: [Figure] = []) {
   @date = @date.next()
   @mother.step(edit @wall, @date, cuckoos, edit @events)
 }
 
-fn Ledge.run_until(edit self, is_done: fn(Ledge) -> Bool) {
+pub fn Ledge.run_until(edit self, is_done: fn(Ledge) -> Bool) {
   while not is_done(self) {
     if @date.is_hatching_day() { panic("the summer ended first") }
     @step()
@@ -32,7 +32,7 @@ fn Ledge.run_until(edit self, is_done: fn(Ledge) -> Bool) {
 }
 
 // She has just put a third caterpillar in her jar, and is about to leave it.
-fn half_stocked(temperament: Temperament) -> Ledge {
+pub fn half_stocked(temperament: Temperament) -> Ledge {
   var made = ledge(temperament, [(:pellet(:plum), 99), (:caterpillar, 99)])
   made.run_until(now => now.wall.pots[0].food == 3)
   made

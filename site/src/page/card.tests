@@ -61,3 +61,29 @@ test "following a mother brings her to the middle, where she's drawn larger" {
   // At the first zoom, her mark would be too small to reach this far from her middle.
   expect looks_like(visit.tab.color_at(css("canvas"), 484.0, 300.0), 0x3d9bff)
 }
+
+test "a mother's card lights her cone in two parts, which the field guide explains" {
+  set_time_limit(20m)
+  var visit = open_garden()
+  visit.play_until(
+    colony => colony.mothers[0].activity is :fetching(_) and colony.mothers[0].timer > 0.3
+  )
+  expect visit.tab.texts(css(".doing"))[0] == "stocking"
+  body = visit.twin.mothers[0].body
+  places = [6.2, 12.0, 20.0].map(distance => body.at + body.facing * F32(distance))
+  visit.look()
+  unlit = places.map(place => visit.color_at(place).b)
+
+  visit.tab.click("About Ada")
+  visit.look()
+
+  // How far each place has gone toward the cone's own color, in hundredths.
+  [inner, outer, beyond] = List.filled_by(
+    3,
+    k => (visit.color_at(places[k]).b - unlit[k]) * 100 / (216 - unlit[k]),
+  ) else panic("there are three")
+  expect inner > 55 and 10 < outer < 40 and beyond == 0
+
+  visit.tab.click("Field guide")
+  expect visit.tab.has_text(css(".guide"), "still one in the bright part of her cone")
+}

@@ -15,7 +15,8 @@ pub view Guide(on.close) {
     </p>
     <p>
       "Cuckoo wasps time her trips. A cuckoo's dial turns pink once she knows the routine, and if a trip is long enough she slips in an egg of her own. "
-      "A mother only knows of the cuckoos that she has seen."
+      "A mother only knows of the cuckoos that she has seen. "
+      "She sees even a still one in the bright part of her cone of light, but only a moving one in the faint part, and while she guards or chases it's all bright."
     </p>
     <ul>
       for temperament in Temperament.all {

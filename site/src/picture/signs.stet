@@ -1,14 +1,14 @@
 // Marks that show what the wasps know: whom a cuckoo is timing, and what a mother can see or has
 // seen.
 import math { tau }
-import shading { Quad, Rgb, Rgba, Vec2, abs, fract, saturate, smoothstep, srgb, vec2, white }
+import shading { Quad, Rgb, Rgba, Vec2, abs, fract, smoothstep, srgb, vec2, white }
 import ../life/colony { Colony }
 import ../life/cuckoo { Cuckoo, Stakeout }
 import ../life/mother { Mother }
 import ../life/subject { Subject }
 import ../rules/calendar { ticks_per_second }
 import ../rules/layout
-import ../rules/mind { far_sight, near_sight, view_cosine }
+import ../rules/mind { far_sight, view_cosine }
 import ../rules/pot { coil_count }
 import ./light { Light }
 import ./shapes { Paint, circle, limb }
@@ -16,6 +16,7 @@ import ./shapes { Paint, circle, limb }
 const studying = srgb(0x00a0a8)
 const scheming = srgb(0xe0108c)
 const alarm_red = srgb(0xe02818)
+const view_yellow = srgb(0xfffcd8)
 
 // A stopwatch's dial goes round once in this many seconds.
 const dial_seconds: F32 = 6
@@ -24,7 +25,8 @@ const dial_radius: F32 = 4.3
 pub type Kind = gaze | dial | view | alarm | ring
 
 // A gaze or a view goes from `at` toward `to`. On a dial, `amount` is how far the hand has gone and
-// `notch` is where she expects it to stop. On an alarm, `amount` is its size.
+// `notch` is where she expects it to stop. On an alarm, `amount` is its size, and on a view it's
+// how far the bright part reaches.
 pub data Sign {
   kind: Kind,
   at: Vec2,
@@ -53,7 +55,8 @@ pub fn all(colony: Colony, selected: Subject?) -> List<Sign> {
 }
 
 fn view_of(mother: Mother) -> Sign {
-  Sign { kind: :view, at: mother.body.at, to: mother.body.at + mother.body.facing }
+  eyes = mother.eyes()
+  Sign { kind: :view, at: eyes.at, to: eyes.at + eyes.facing, amount: eyes.still_range() }
 }
 
 fn alarm_of(mother: Mother) -> Sign? {
@@ -122,12 +125,16 @@ fn Sign.paint_dial(self, edit paint: Paint, offset: Vec2) {
   }
 }
 
+// It's bright as far as she sees a still cuckoo, and faint as far as she sees one that moves.
 fn Sign.paint_view(self, edit paint: Paint, offset: Vec2, light: Light) {
   distance = offset.length()
-  outside = max((view_cosine * distance - offset.dot(@to - @at)) * 1.2, distance - far_sight)
-  strength = smoothstep(1, near_sight, distance) * (1 - light.night * 0.7)
-  paint.fill(outside, srgb(0xfffcd8), strength * (0.36 - saturate(distance / far_sight) * 0.16))
-  paint.fill(abs(outside) - 0.07, white, strength * 0.7)
+  aside = (view_cosine * distance - offset.dot(@to - @at)) * 1.2
+  (faint, bright) = (max(aside, distance - far_sight), max(aside, distance - @amount))
+  strength = smoothstep(1, 2.5, distance) * (1 - light.night * 0.7)
+  paint.fill(faint, view_yellow, strength * 0.16)
+  paint.fill(abs(faint + 0.1) - 0.1, white, strength * 0.35)
+  paint.fill(bright, view_yellow, strength * 0.45)
+  paint.fill(abs(bright + 0.1) - 0.1, white, strength * 0.9)
 }
 
 fn paint_alarm(edit paint: Paint, offset: Vec2) {

@@ -39,9 +39,20 @@ pub fn Eyes.can_see(self, figure: Figure) -> Bool {
   claim if are_within(@at, figure.at, near_sight) { result }
   claim if result and not @is_facing(figure.at) { are_within(@at, figure.at, near_sight) }
 
-  range = if figure.is_moving or @is_on_guard { far_sight } else { still_sight }
+  // She misses none that's in the bright part of her cone, and none that moves in the rest of it.
+  claim if @is_facing(figure.at) and are_within(@at, figure.at, @still_range()) { result }
+  claim if @is_facing(figure.at) and are_within(@at, figure.at, far_sight) {
+    result or not figure.is_moving
+  }
+
+  range = if figure.is_moving { far_sight } else { @still_range() }
   are_within(@at, figure.at, near_sight)
     or (@is_facing(figure.at) and are_within(@at, figure.at, range))
+}
+
+// How far ahead she sees a cuckoo that keeps still.
+pub fn Eyes.still_range(self) -> F32 {
+  if @is_on_guard { far_sight } else { still_sight }
 }
 
 fn Eyes.is_facing(self, place: Vec2) -> Bool {
