@@ -178,6 +178,20 @@ test "with the whole wall in view upright, no nameplate hides another, even on h
   }
 }
 
+test "on hatching day, Cleo's nameplate has all of her counts, on a phone held either way" {
+  set_time_limit(10m)
+  var visit = open_garden(width: 390, height: 800)
+  tab = visit.tab
+  visit.play_until(colony => colony.last_report is not none)
+  tab.click("Whole wall")
+  for (width, height) in [(320, 640), (390, 800), (844, 390)] {
+    tab.resize(width, height)
+    wait(50ms)
+    expect not tab.overflows_horizontally(css(".nameplate, .doing"))
+    expect tab.texts(css(".doing"))[2].bytes.filter(byte => byte.is_digit()) == "221".bytes
+  }
+}
+
 test "on any phone, each of the toolbar's buttons is whole, and clear of the zoom buttons" {
   set_time_limit(10m)
   tab = open_garden(has_touch: true).tab
