@@ -2,7 +2,9 @@
 import shading { Vec2, direction, vec2 }
 import test_tabs { BoundingBox, BrowserTab, css, wait }
 import ./life/colony { Colony }
-import ./life/supplies
+import ./life/subject
+import ./life/supplies { Need }
+import ./page/words
 import ./rules/layout
 import ./rules/wall { Source }
 import ./viewing { Visit, looks_like, open_garden }
@@ -293,5 +295,85 @@ test "on any phone, every kind of card is whole and clear of the controls, howev
     visit.tap_pixel(framing_of(tab).point_over(place))
     expect tab.has_text(css("aside h2"), title)
     expect_card_fits(tab)
+  }
+}
+
+// ## Nameplates
+
+// In pixels, the most that any nameplate has needed for who she is, and for what it says of her.
+data Widest { name: F64 = 0.0, doing: F64 = 0.0 }
+
+// The widest name has to fit with the widest words, so this covers pairs that it never saw.
+fn expect_whole_nameplates(tab: BrowserTab, edit widest: List<Widest>) {
+  for k, (width, height) in windows {
+    tab.resize(width, height)
+    wait(50ms)
+    if tab.is_visible("Whole wall") { tab.click("Whole wall") }
+    expect not tab.overflows_horizontally(css(".nameplate, .nameplate *"))
+
+    (plates, doings) = (tab.bounding_boxes(css(".nameplate")), tab.bounding_boxes(css(".doing")))
+    for id, plate in plates {
+      widest[k].name = max(widest[k].name, plate.width - doings[id].width)
+      widest[k].doing = max(widest[k].doing, doings[id].width)
+    }
+
+    // The closest ledges are 60 units apart, and some of that is left for wider fonts.
+    framing = framing_of(tab)
+    expect widest[k].name + widest[k].doing <= F64(56 * framing.scale)
+    expect plates.all(plate => framing.shows(plate))
+  }
+}
+
+// Sweeps the garden bare each time that it's replenished, until a mother has to wait for this.
+fn run_short_of(edit visit: Visit, need: Need) {
+  visit.tab.resize(960, 600)
+  visit.tab.click("Sweep away")
+  while not is_waiting_for(visit.twin, need) {
+    for source in copy visit.twin.wall.sources {
+      if not need.is_met_by(source) or subject.at(visit.twin, source.at) is not none { continue }
+      visit.tap(source.at)
+      _ = visit.twin.sweep(source.at)
+    }
+
+    visit.play_until(
+      colony => is_waiting_for(colony, need)
+        or colony.wall.sources.any(
+          source => need.is_met_by(source) and subject.at(colony, source.at) is none
+        )
+    )
+  }
+}
+
+fn is_waiting_for(colony: Colony, need: Need) -> Bool {
+  colony.mothers.any(mother => mother.activity == :waiting(need))
+}
+
+test "in every window, each nameplate is whole and apart, whoever she is and whatever it says" {
+  set_time_limit(30m)
+  var visit = open_garden(has_touch: true), widest = List.filled(windows.size, Widest {})
+  var seen = Set<Text>()
+  while not seen.has("done for the summer") {
+    visit.play_until(
+      colony => colony.mothers.any(mother => not seen.has(words.status(colony, mother)))
+    )
+    for mother in visit.twin.mothers { seen.add(words.status(visit.twin, mother)) }
+    expect_whole_nameplates(visit.tab, edit widest)
+  }
+
+  // That's all that she can be doing, apart from waiting for mud or prey.
+  expect seen.size == 9
+
+  visit.play_until(colony => colony.last_report is not none)
+  expect_whole_nameplates(visit.tab, edit widest)
+
+  // All of the names have come round by the fourth summer.
+  for summer in 2..=4 {
+    visit.play_until(colony => colony.date.summer == summer)
+    expect_whole_nameplates(visit.tab, edit widest)
+  }
+
+  for need in Need.all {
+    run_short_of(edit visit, need)
+    expect_whole_nameplates(visit.tab, edit widest)
   }
 }
