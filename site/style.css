@@ -56,6 +56,14 @@ canvas { position: fixed; inset: 0; width: 100%; height: 100%; touch-action: non
   white-space: nowrap;
 }
 
+.brief .nameplate { gap: 0.3em; padding-inline: 0.35em 0.45em; }
+.doing, .doing > span { display: flex; align-items: center; gap: 0.1em; }
+.doing { gap: 0.35em; }
+svg.count { display: inline-block; width: 1.05em; height: 1.05em; stroke-width: 2.5; }
+.count-daughters { color: #a05a00; fill: #f5b81e; }
+.count-cuckoos { color: #005f66; fill: #19c2c9; }
+.count-lost { color: #3a2617; fill: #fff; }
+
 /* A card keeps between the masthead and the toolbar, and scrolls if it's too long for that. */
 .card-of-facts { top: 58px; right: 10px; width: 250px; max-height: calc(100% - 126px); overflow-y: auto; padding: 10px 14px; font-size: 0.85rem; }
 .card-of-facts > .small { margin-top: 0.6em; }
@@ -88,10 +96,6 @@ dialog h2 { font-family: var(--font-heading); font-size: 1.4rem; outline: 0; }
 
 @media (max-width: 950px) {
   .headline { top: 52px; left: 10px; right: auto; max-width: calc(100vw - 20px); font-size: 0.85rem; }
-}
-
-@media (max-width: 760px) or (max-height: 500px) {
-  .nameplate .doing { overflow: hidden; text-overflow: ellipsis; }
 }
 
 @media (max-width: 760px) {

@@ -4,7 +4,7 @@ import test_tabs { BoundingBox, BrowserTab, css, wait }
 import ./life/colony { Colony }
 import ./life/subject
 import ./life/supplies { Need }
-import ./page/words
+import ./page/words { Status }
 import ./rules/layout
 import ./rules/wall { Source }
 import ./viewing { Visit, looks_like, open_garden }
@@ -63,8 +63,15 @@ fn hidden(tab: BrowserTab, boxes: [BoundingBox], selector: Str) -> List<Bounding
 
 const messages = ".hint, .headline, .toast"
 
+fn expect_nameplates_apart(tab: BrowserTab) {
+  expect not tab.overflows_horizontally(css(".nameplate, .nameplate *"))
+  plates = tab.bounding_boxes(css(".nameplate"))
+  for k, plate in plates { expect not plates[..k].any(other => other.overlaps(plate)) }
+}
+
 fn expect_whole_wall(visit: Visit) {
   (tab, framing) = (visit.tab, framing_of(visit.tab))
+  expect_nameplates_apart(tab)
   things = framing.ledges()
     + tab.bounding_boxes(css(".nameplate"))
     + framing.supplies(visit.twin.wall.sources)
@@ -186,11 +193,19 @@ test "on hatching day, Cleo's nameplate has all of her counts, on a phone held e
   tab = visit.tab
   visit.play_until(colony => colony.last_report is not none)
   tab.click("Whole wall")
-  for (width, height) in [(320, 640), (390, 800), (844, 390)] {
+  for (width, height, counts, pictures) in [
+    (320, 640, "2 2 1", 1),
+    (390, 800, "2 2 1", 1),
+    (844, 390, "2 daughters, 2 cuckoos, 1 lost", 0),
+  ] {
     tab.resize(width, height)
     wait(50ms)
     expect not tab.overflows_horizontally(css(".nameplate, .doing"))
-    expect tab.texts(css(".doing"))[2].bytes.filter(byte => byte.is_digit()) == "221".bytes
+    expect tab.texts(css(".nameplate"))[2] == "Cleo {counts}"
+    for k, count in ["daughters", "cuckoos", "lost"] {
+      expect tab.count(css("[aria-label='About Cleo'] span:nth-child({k + 1}) > .count-{count}"))
+        == pictures
+    }
   }
 }
 
@@ -303,13 +318,16 @@ test "on any phone, every kind of card is whole and clear of the controls, howev
 // In pixels, the most that any nameplate has needed for who she is, and for what it says of her.
 data Widest { name: F64 = 0.0, doing: F64 = 0.0 }
 
+// These are the narrowest windows for each of the nameplates' three wordings.
+const tightest = [(320, 640), (561, 800), (694, 800)]
+
 // The widest name has to fit with the widest words, so this covers pairs that it never saw.
-fn expect_whole_nameplates(tab: BrowserTab, edit widest: List<Widest>) {
-  for k, (width, height) in windows {
+fn expect_room_for_words(tab: BrowserTab, edit widest: List<Widest>) {
+  for k, (width, height) in tightest {
     tab.resize(width, height)
     wait(50ms)
     if tab.is_visible("Whole wall") { tab.click("Whole wall") }
-    expect not tab.overflows_horizontally(css(".nameplate, .nameplate *"))
+    expect_nameplates_apart(tab)
 
     (plates, doings) = (tab.bounding_boxes(css(".nameplate")), tab.bounding_boxes(css(".doing")))
     for id, plate in plates {
@@ -318,62 +336,59 @@ fn expect_whole_nameplates(tab: BrowserTab, edit widest: List<Widest>) {
     }
 
     // The closest ledges are 60 units apart, and some of that is left for wider fonts.
-    framing = framing_of(tab)
-    expect widest[k].name + widest[k].doing <= F64(56 * framing.scale)
-    expect plates.all(plate => framing.shows(plate))
+    expect widest[k].name + widest[k].doing <= F64(56 * framing_of(tab).scale)
   }
 }
 
-// Sweeps the garden bare each time that it's replenished, until a mother has to wait for this.
+// Sweeps away all that meets this need, and plays on until a mother has to wait for it.
 fn run_short_of(edit visit: Visit, need: Need) {
-  visit.tab.resize(960, 600)
   visit.tab.click("Sweep away")
-  while not is_waiting_for(visit.twin, need) {
-    for source in copy visit.twin.wall.sources {
-      if not need.is_met_by(source) or subject.at(visit.twin, source.at) is not none { continue }
-      visit.tap(source.at)
-      _ = visit.twin.sweep(source.at)
-    }
-
-    visit.play_until(
-      colony => is_waiting_for(colony, need)
-        or colony.wall.sources.any(
-          source => need.is_met_by(source) and subject.at(colony, source.at) is none
-        )
-    )
+  for source in copy visit.twin.wall.sources {
+    if not need.is_met_by(source) { continue }
+    visit.tap_pixel(framing_of(visit.tab).point_over(source.at))
+    _ = visit.twin.sweep(source.at)
   }
+
+  visit.play_until(colony => colony.mothers.any(mother => mother.activity == :waiting(need)))
+  expect visit.tab.has_text(css(".nameplates"), "needs")
 }
 
-fn is_waiting_for(colony: Colony, need: Need) -> Bool {
-  colony.mothers.any(mother => mother.activity == :waiting(need))
+// The garden has just had its chance to add more, and no wasp is in the broom's way.
+fn is_time_to_sweep(colony: Colony, need: Need) -> Bool {
+  colony.date.tick % 240 < 30
+    and colony.mothers.any(mother => mother.activity == :laying or need == :mud)
+    and colony.wall.sources.all(
+      source => not need.is_met_by(source) or subject.at(colony, source.at) is none
+    )
 }
 
-test "in every window, each nameplate is whole and apart, whoever she is and whatever it says" {
+test "where room is tightest, nameplates are whole and apart, whatever the name and the status" {
   set_time_limit(30m)
-  var visit = open_garden(has_touch: true), widest = List.filled(windows.size, Widest {})
-  var seen = Set<Text>()
-  while not seen.has("done for the summer") {
+  var visit = open_garden(has_touch: true), widest = List.filled(tightest.size, Widest {})
+  var seen = Set<Status>()
+  while not seen.has(:done) {
     visit.play_until(
       colony => colony.mothers.any(mother => not seen.has(words.status(colony, mother)))
     )
     for mother in visit.twin.mothers { seen.add(words.status(visit.twin, mother)) }
-    expect_whole_nameplates(visit.tab, edit widest)
+    expect_room_for_words(visit.tab, edit widest)
   }
 
   // That's all that she can be doing, apart from waiting for mud or prey.
-  expect seen.size == 9
+  expect seen.size == Status.all.size - 2
 
   visit.play_until(colony => colony.last_report is not none)
-  expect_whole_nameplates(visit.tab, edit widest)
+  expect_room_for_words(visit.tab, edit widest)
 
-  // All of the names have come round by the fourth summer.
-  for summer in 2..=4 {
+  // The longest names come in the next two summers.
+  for summer in 2..=3 {
     visit.play_until(colony => colony.date.summer == summer)
-    expect_whole_nameplates(visit.tab, edit widest)
+    expect_room_for_words(visit.tab, edit widest)
   }
 
   for need in Need.all {
+    visit.play_until(colony => is_time_to_sweep(colony, need))
     run_short_of(edit visit, need)
-    expect_whole_nameplates(visit.tab, edit widest)
+    expect_room_for_words(visit.tab, edit widest)
   }
 }

@@ -3,6 +3,7 @@ import widgets/dialog
 import widgets/shortcuts
 import ../rules/mind { Temperament }
 import ./keys
+import ./nameplates { Picture }
 import ./toolbar { Swatch }
 import ./words
 
@@ -29,6 +30,11 @@ pub view Guide(on.close) {
       "Tap to put out mud and caterpillars, near the ledges or far away. The garden only adds its own when they run short. "
       "Tap a wasp or a pot to learn about it. Drag to look around, and scroll or pinch to zoom. "
       "On a keyboard, the arrows move a cross, and Enter taps there."
+    </p>
+    <p class="legend">
+      "On hatching day, a small nameplate counts her daughters "<Picture count={:daughters}/>
+      ", the cuckoos from her jars "<Picture count={:cuckoos}/>
+      " and the jars that she lost "<Picture count={:lost}/>"."
     </p>
     <details class="wide-only">
       <summary>"Keys"</summary><shortcuts.Sheet commands={keys.commands()}/>

@@ -1,37 +1,90 @@
 // A label under each ledge, which says whose it is and what she's up to.
+import icons { Icon }
 import shading { vec2 }
+import ../life/colony { Colony }
+import ../life/report { Score }
 import ../rules/layout { MotherId }
 import ./game
 import ./toolbar { Swatch }
 import ./viewer
 import ./words
 
-// In the garden's units. Any wider, and it would run into its neighbor.
-const widest: F32 = 58
+// The closest ledges are this far apart, in the garden's units.
+const room: F32 = 60
+
+// A nameplate is never clipped, so it says less where there's less room. `plain` leaves her
+// temperament to its color, and `brief` also has short words and pictures. `ems` is the room that
+// the longest needs, with some to spare for a wider font.
+table Wording | ems: F32 {
+  full        | 26
+  plain       | 21
+  brief       | 0
+}
 
 pub view Nameplates() {
-  <div class="nameplates" style.font-size="{shading.clamp(viewer.camera.scale() * 1.55, 10, 17)}px">
-    for id in 0..layout.mother_count { <Nameplate id={id}/> }
+  live font_size = shading.clamp(viewer.camera.scale() * 1.55, 10, 17)
+  live wording = wording_for(room * viewer.camera.scale() / @font_size)
+
+  <div class="nameplates" class.brief={@wording == :brief} style.font-size="{@font_size}px">
+    for id in 0..layout.mother_count { <Nameplate id={id} wording={@wording}/> }
   </div>
 }
 
-view Nameplate(id: MotherId) {
+fn wording_for(ems: F32) -> Wording {
+  Wording.all.first_where(wording => wording.ems <= ems) else :brief
+}
+
+view Nameplate(id: MotherId, wording: Wording) {
   live point = viewer.camera.point_over(layout.ledge_of(id) + vec2(0, 2.5))
   live name = game.colony.mothers[id].name
   live temperament = game.colony.mothers[id].mind.temperament
   live status = words.status(game.colony, game.colony.mothers[id])
+  live score = score_so_far(game.colony, id)
 
   <button
     type="button"
     class="plain nameplate"
     style.left="{@point.x}px"
     style.top="{@point.y}px"
-    style.max-width="{widest * viewer.camera.scale()}px"
     aria-label="About {@name}"
     on.click={viewer.select(:mother(id))}
   >
     <Swatch hex={@temperament.hex}/>
-    <b>"{@temperament.label} {@name}"</b>
-    <span class="doing">{@status}</span>
+    <b>
+      if wording == :full { "{@temperament.label} {@name}" } else { "{@name}" }
+    </b>
+    <span class="doing">
+      match (@score, wording) {
+        (some(score), :brief) => <Counts score={score}/>
+        (some(score), _) => "{words.tally(score)}"
+        (none, :brief) => "{@status.short}"
+        (none, _) => "{@status.label}"
+      }
+    </span>
   </button>
+}
+
+fn score_so_far(colony: Colony, id: MotherId) -> Score? {
+  if not colony.date.is_hatching_day() { return none }
+  report.score_of(colony.mothers[id], colony.wall, colony.brood)
+}
+
+// ## Counts in pictures
+
+pub type Count = daughters | cuckoos | lost
+
+view Counts(score: Score) {
+  <span>"{score.daughters}"<Picture count={:daughters}/></span>
+  if score.cuckoos > 0 { <span>"{score.cuckoos}"<Picture count={:cuckoos}/></span> }
+  if score.lost > 0 { <span>"{score.lost}"<Picture count={:lost}/></span> }
+}
+
+pub view Picture(count: Count) {
+  drawing = match count {
+    :daughters => icons.heart
+    :cuckoos => icons.bug
+    :lost => icons.skull
+  }
+
+  <Icon name={drawing} class="count count-{count.name}"/>
 }

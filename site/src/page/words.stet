@@ -19,28 +19,39 @@ pub table habit(temperament: Temperament) -> Str {
 
 pub fn owner_name(colony: Colony, pot: PotId) -> Str { colony.mothers[layout.owner_of(pot)].name }
 
-// A few words for her nameplate. They don't follow each trip, or they'd change too fast to read.
-pub fn status(colony: Colony, mother: Mother) -> Text {
-  if colony.date.is_hatching_day() {
-    return tally(report.score_of(mother, colony.wall, colony.brood))
-  }
+// A few words for her nameplate, and fewer for when room is tight. They don't follow each trip, or
+// they'd change too fast to read.
+pub table Status | label: Str            | short: Str {
+  chasing        | "chasing a cuckoo"    | "chasing"
+  guarding       | "standing guard"      | "guarding"
+  needs_mud      | "needs mud"           | "needs mud"
+  needs_prey     | "needs caterpillars"  | "needs food"
+  asleep         | "asleep"              | "asleep"
+  done           | "done for the summer" | "done"
+  laying         | "laying her egg"      | "laying"
+  sealing        | "sealing"             | "sealing"
+  sealing_early  | "sealing early"       | "sealing early"
+  stocking       | "stocking"            | "stocking"
+  building       | "building"            | "building"
+}
 
+pub fn status(colony: Colony, mother: Mother) -> Status {
   match mother.activity {
-    :chasing(_) => "chasing a cuckoo"
-    :guarding => "standing guard"
-    :waiting(:mud) => "needs mud"
-    :waiting(:prey) => "needs caterpillars"
-    :sleeping => "asleep"
-    :roaming(_) => "done for the summer"
-    :laying => "laying her egg"
-    _ if mother.sealing == :full => "sealing"
-    _ if mother.sealing is not none => "sealing early"
-    _ if colony.wall.pots[mother.pot].has_egg => "stocking"
-    else => "building"
+    :chasing(_) => :chasing
+    :guarding => :guarding
+    :waiting(:mud) => :needs_mud
+    :waiting(:prey) => :needs_prey
+    :sleeping => :asleep
+    :roaming(_) => :done
+    :laying => :laying
+    _ if mother.sealing == :full => :sealing
+    _ if mother.sealing is not none => :sealing_early
+    _ if colony.wall.pots[mother.pot].has_egg => :stocking
+    else => :building
   }
 }
 
-fn tally(score: Score) -> Text {
+pub fn tally(score: Score) -> Text {
   var parts: List<Text> = [score.daughters.with_noun("daughter", "daughters")]
   if score.cuckoos > 0 { parts.push(score.cuckoos.with_noun("cuckoo", "cuckoos")) }
   if score.lost > 0 { parts.push("{score.lost} lost") }
