@@ -7,7 +7,7 @@ import ./life/supplies { Need }
 import ./page/words { Status }
 import ./rules/layout
 import ./rules/wall { Source }
-import ./viewing { Visit, looks_like, open_garden }
+import ./viewing { Visit, is_plaster, looks_like, open_garden }
 
 with test_tabs
 
@@ -391,4 +391,42 @@ test "where room is tightest, nameplates are whole and apart, whatever the name 
     run_short_of(edit visit, need)
     expect_room_for_words(visit.tab, edit widest)
   }
+}
+
+// ## Supplies by a nameplate
+
+const slate: u32 = 0x46709c
+
+fn card_title(tab: BrowserTab) -> List<Text> { tab.texts(css("aside h2")) }
+
+// A finger comes down on whatever is at this point of the window.
+fn touch(tab: BrowserTab, point: Vec2) {
+  tab.finger_down(css("canvas"), F64(point.x), F64(point.y))
+  tab.finger_up()
+  wait(50ms)
+}
+
+test "mud that's put by Ada's ledge shows plainly, and the broom gets at it" {
+  set_time_limit(20m)
+  visit = open_garden(width: 390, height: 800, has_touch: true)
+  tab = visit.tab
+  tab.click("Whole wall")
+  framing = framing_of(tab)
+  tab.click("Slate mud")
+  touch(tab, framing.point_over(vec2(66, 28)))
+  visit.look()
+  lump = framing.point_over(vec2(66, 36))
+  expect looks_like(visit.color_at_pixel(lump - vec2(0, 1.5)), slate)
+  expect not tab.bounding_box("About Ada").overlaps(framing.box_round(vec2(66, 36), vec2(3, 3)))
+
+  tab.click("Sweep away")
+  tab.tap("About Ada")
+  expect card_title(tab) == ["Bold Ada"]
+  tab.click("Close")
+  visit.look()
+  expect looks_like(visit.color_at_pixel(lump - vec2(0, 1.5)), slate)
+
+  touch(tab, lump)
+  visit.look()
+  expect card_title(tab) == [] and is_plaster(visit.color_at_pixel(lump - vec2(0, 1.5)))
 }
