@@ -1,4 +1,5 @@
 // What can be seen and reached on a phone. Its buttons are larger if the window has a touch screen.
+import random
 import shading { Vec2, direction, vec2 }
 import test_tabs { BoundingBox, BrowserTab, css, wait }
 import ./life/colony { Colony }
@@ -429,4 +430,70 @@ test "mud that's put by Ada's ledge shows plainly, and the broom gets at it" {
   touch(tab, lump)
   visit.look()
   expect card_title(tab) == [] and is_plaster(visit.color_at_pixel(lump - vec2(0, 1.5)))
+}
+
+// Whether any of the supply's outline is behind the box.
+fn Framing.is_behind(self, source: Source, box: BoundingBox) -> Bool {
+  (middle, corner) = (@point_over(source.at), vec2(F32(box.x), F32(box.y)))
+  nearest = middle.max(corner).min(corner + vec2(F32(box.width), F32(box.height)))
+  (nearest - middle).length() < source.radius() * @scale
+}
+
+// A nameplate that has lost its backing is only letters.
+fn expect_supplies_show(visit: Visit, framing: Framing) {
+  expect_nameplates_apart(visit.tab)
+  expect visit.tab.bounding_boxes(css(".nameplate")).all(plate => framing.shows(plate))
+  for plate in visit.tab.bounding_boxes(css(".nameplate:not(.see-through)")) {
+    expect not visit.twin.wall.sources.any(source => framing.is_behind(source, plate))
+  }
+}
+
+test "however the ledges are heaped with supplies, no nameplate keeps one from the eye or broom" {
+  set_time_limit(30m)
+  (width, height) = each((320, 640), (844, 390), (1280, 630))
+  var visit = open_garden(width: width, height: height), rng = random.new(u64(width))
+  tab = visit.tab
+  if tab.is_visible("Whole wall") { tab.click("Whole wall") }
+  (framing, from_garden) = (framing_of(tab), visit.twin.wall.sources.size)
+
+  // A tap on a ledge puts the supply just under it.
+  while visit.twin.wall.sources.size < supplies.most_sources {
+    place = layout.ledge_of(rng.below(3) * 2) + vec2(supplies.between(edit rng, -22, 22), 0)
+    if subject.at(visit.twin, place) is not none { continue }
+    is_mud = rng.chance(0.7)
+    tab.click(if is_mud { "Slate mud" } else { "Caterpillars" })
+    visit.tap_pixel(framing.point_over(place))
+    _ = visit.twin.put_out(if is_mud { :pellet(:slate) } else { :caterpillar }, place)
+    expect_supplies_show(visit, framing)
+  }
+
+  // The newest is on top, so a tap anywhere in its outline takes it, unless a wasp or a pot is
+  // there.
+  tab.click("Sweep away")
+  heaped = copy visit.twin.wall.sources[from_garden..]
+  for source in reverse heaped {
+    places = List.filled_by(
+      20,
+      _ => source.at
+        + direction(supplies.between(edit rng, 0, 6.3)) * supplies.between(
+          edit rng,
+          0,
+          source.radius() - 1,
+        ),
+    )
+    place = places.first_where(inside => subject.at(visit.twin, inside) is none) else continue
+    visit.tap_pixel(framing.point_over(place))
+    _ = visit.twin.sweep(place)
+    expect card_title(tab) == []
+    expect_supplies_show(visit, framing)
+  }
+
+  visit.look()
+  left = visit.twin.wall.sources[from_garden..]
+  expect left.size <= 3
+  for source in heaped {
+    if left.any(other => layout.are_within(other.at, source.at, 8)) { continue }
+    seen = visit.color_at_pixel(framing.point_over(source.at - vec2(0, 0.6)))
+    expect not looks_like(seen, slate)
+  }
 }
