@@ -56,6 +56,7 @@ canvas { position: fixed; inset: 0; width: 100%; height: 100%; touch-action: non
   white-space: nowrap;
 }
 
+.nameplate.see-through { background: none; -webkit-text-stroke: 0.16em var(--paper); paint-order: stroke; }
 .brief .nameplate { gap: 0.3em; padding-inline: 0.35em 0.45em; }
 .doing, .doing > span { display: flex; align-items: center; gap: 0.1em; }
 .doing { gap: 0.35em; }

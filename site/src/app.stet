@@ -70,6 +70,8 @@ view Page() {
       on.pointermove={viewer.move(event)}
       on.pointerup={viewer.lift(event)}
       on.pointercancel={viewer.cancel(event)}
+      // Or the browser would add a click, for a nameplate that has just moved under the finger.
+      on.touchend={event.prevent_default()}
       on.wheel={viewer.turn_wheel(event)}
       on.pointerleave={viewer.leave()}
       on.keydown.enter={viewer.tap_at_cross()}

@@ -402,7 +402,7 @@ fn card_title(tab: BrowserTab) -> List<Text> { tab.texts(css("aside h2")) }
 
 // A finger comes down on whatever is at this point of the window.
 fn touch(tab: BrowserTab, point: Vec2) {
-  tab.finger_down(css("canvas"), F64(point.x), F64(point.y))
+  tab.finger_down(css("body"), F64(point.x), F64(point.y))
   tab.finger_up()
   wait(50ms)
 }
@@ -496,4 +496,36 @@ test "however the ledges are heaped with supplies, no nameplate keeps one from t
     seen = visit.color_at_pixel(framing.point_over(source.at - vec2(0, 0.6)))
     expect not looks_like(seen, slate)
   }
+}
+
+test "only the broom reaches through a nameplate, and only inside a supply's outline" {
+  set_time_limit(20m)
+  visit = open_garden(width: 320, height: 640, has_touch: true)
+  tab = visit.tab
+  tab.click("Whole wall")
+  framing = framing_of(tab)
+
+  // These leave Ada's nameplate nowhere to go but the left, where it's over the first.
+  tab.click("Slate mud")
+  for x in [32, 54, 64, 74] {
+    touch(tab, framing.point_over(vec2(F32(x), if x == 32 { 31 } else { 29 })))
+  }
+
+  (lump, beside) = (framing.point_over(vec2(32, 36)), framing.point_over(vec2(37, 36)))
+  plate = tab.bounding_box(css(".see-through"))
+  expect plate.x < F64(lump.x) and F64(beside.x) < plate.x + plate.width
+
+  for (tool, point) in [("Slate mud", lump), ("Sweep away", beside)] {
+    tab.click(tool)
+    touch(tab, point)
+    expect card_title(tab) == ["Bold Ada"]
+    tab.click("Close")
+  }
+
+  tab.press_in("About Ada", "enter")
+  expect card_title(tab) == ["Bold Ada"] and tab.count(css(".see-through")) == 1
+  tab.click("Close")
+
+  touch(tab, lump)
+  expect card_title(tab) == [] and tab.count(css(".see-through")) == 0
 }

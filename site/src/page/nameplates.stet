@@ -1,16 +1,15 @@
 // A label under each ledge, which says whose it is and what she's up to.
+import browser
 import icons { Icon }
-import shading { vec2 }
+import shading { Vec2, vec2 }
 import ../life/colony { Colony }
 import ../life/report { Score }
 import ../rules/layout { MotherId }
 import ./game
+import ./placing
 import ./toolbar { Swatch }
 import ./viewer
 import ./words
-
-// The closest ledges are this far apart, in the garden's units.
-const room: F32 = 60
 
 // A nameplate is never clipped, so it says less where there's less room. `plain` leaves her
 // temperament to its color, and `brief` also has short words and pictures. `ems` is the room that
@@ -23,7 +22,7 @@ table Wording | ems: F32 {
 
 pub view Nameplates() {
   live font_size = shading.clamp(viewer.camera.scale() * 1.55, 10, 17)
-  live wording = wording_for(room * viewer.camera.scale() / @font_size)
+  live wording = wording_for(placing.room * viewer.camera.scale() / @font_size)
 
   <div class="nameplates" class.brief={@wording == :brief} style.font-size="{@font_size}px">
     for id in 0..layout.mother_count { <Nameplate id={id} wording={@wording}/> }
@@ -34,20 +33,35 @@ fn wording_for(ems: F32) -> Wording {
   Wording.all.first_where(wording => wording.ems <= ems) else :brief
 }
 
+// It steps aside for a supply. If it can't get clear, it loses its backing.
 view Nameplate(id: MotherId, wording: Wording) {
-  live point = viewer.camera.point_over(layout.ledge_of(id) + vec2(0, 2.5))
+  var pixels = Vec2.zero()
+  live spot = placing.spot_for(
+    id,
+    @pixels / viewer.camera.scale(),
+    game.colony.wall.sources,
+    viewer.camera.view(),
+  )
+  live point = viewer.camera.point_over(@spot.at)
   live name = game.colony.mothers[id].name
   live temperament = game.colony.mothers[id].mind.temperament
   live status = words.status(game.colony, game.colony.mothers[id])
   live score = score_so_far(game.colony, id)
 
+  fn follow_size(plate: HTMLElement) {
+    ResizeObserver(_ => @pixels = vec2(F32(plate.offset_width), F32(plate.offset_height)))
+      .observe(plate, box: :border_box)
+  }
+
   <button
     type="button"
     class="plain nameplate"
+    class.see-through={@spot.is_over_supply}
     style.left="{@point.x}px"
     style.top="{@point.y}px"
     aria-label="About {@name}"
-    on.click={viewer.select(:mother(id))}
+    on.mount={follow_size(element)}
+    on.click={viewer.click_nameplate(id, event)}
   >
     <Swatch hex={@temperament.hex}/>
     <b>

@@ -5,7 +5,7 @@ import ../life/subject { Subject }
 import ../life/supplies
 import ../picture/scene { Shot }
 import ../rules/cargo { Cargo }
-import ../rules/layout
+import ../rules/layout { MotherId }
 import ../rules/wall { Source }
 import ./camera { Camera }
 import ./game
@@ -126,6 +126,14 @@ pub fn turn_wheel(event: PointerEvent) {
 
 pub fn lift(event: PointerEvent) {
   if @pointers.lift(event) { tap(@camera.place_under(point_of(event))) }
+}
+
+// The broom reaches through a nameplate to a supply that's under it. A key's click has no place.
+pub fn click_nameplate(mother: MotherId, event: PointerEvent) {
+  place = @camera.place_under(vec2(F32(event.client_x), F32(event.client_y)))
+  is_on_supply =
+    event.click_count > 0 and game.colony.wall.sources.any(source => source.covers(place))
+  if @tool == :broom and is_on_supply { tap(place) } else { select(:mother(mother)) }
 }
 
 pub fn cancel(event: PointerEvent) { @pointers.cancel(event) }

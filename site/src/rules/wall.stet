@@ -21,7 +21,7 @@ pub fn Source.radius(self) -> F32 {
   if @cargo.is_mud() { 1.2 + 2.3 * sqrt(F32(@left) / F32(pellets_per_lump)) } else { 5.7 }
 }
 
-fn Source.covers(self, place: Vec2) -> Bool { are_within(@at, place, @radius()) }
+pub fn Source.covers(self, place: Vec2) -> Bool { are_within(@at, place, @radius()) }
 
 fn Source.distance_to(self, place: Vec2) -> F32 { (@at - place).length() }
 
