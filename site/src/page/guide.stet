@@ -31,7 +31,7 @@ pub view Guide(on.close) {
       "Tap a wasp or a pot to learn about it. Drag to look around, and scroll or pinch to zoom. "
       "On a keyboard, the arrows move a cross, and Enter taps there."
     </p>
-    <p class="legend">
+    <p>
       "On hatching day, a small nameplate counts her daughters "<Picture count={:daughters}/>
       ", the cuckoos from her jars "<Picture count={:cuckoos}/>
       " and the jars that she lost "<Picture count={:lost}/>"."
