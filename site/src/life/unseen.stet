@@ -50,8 +50,9 @@ fn both_acted(one: World, other: World, date: Date) -> (World, World) {
   proved require look_alike(one, other) and is_on_errand(one.mother, one.wall)
   claim identical(result, (acted(one, date), acted(other, date))) and look_alike(result.0, result.1)
 
-  // Gathering is the longest case, and needs a search of its own.
+  // Gathering and working are the longest cases, and each needs a search of its own.
   if one.mother.activity is :gathering(_) { return (acted(one, date), acted(other, date)) }
+  if one.mother.activity == :working { return (acted(one, date), acted(other, date)) }
 
   (after, other_after) = (acted(one, date), acted(other, date))
   prove look_alike(after, other_after) by { cases one.mother.activity }
