@@ -159,6 +159,30 @@ test "the viewer puts out mud and caterpillars, and sweeps them away" {
   expect is_plaster(visit.color_at(vec2(72, 20)))
 }
 
+fn shows_flag(visit: Visit, at: Vec2) -> Bool {
+  looks_like(visit.color_at(at + vec2(-0.3, -2.6)), 0xe8182c)
+}
+
+test "the viewer's supplies carry a flag, even into the next summer, and the garden's don't" {
+  set_time_limit(40m)
+  var visit = open_garden()
+  (sprig, mud) = (vec2(142, 22), vec2(86, 20))
+  visit.play_until(colony => colony.last_report is not none)
+  gardens = copy visit.twin.wall.sources
+  visit.tap(sprig)
+  visit.tab.click("Terracotta mud")
+  visit.tap(mud)
+  _ = visit.twin.put_out(:caterpillar, sprig)
+  _ = visit.twin.put_out(:pellet(:terracotta), mud)
+  visit.look()
+  expect shows_flag(visit, sprig) and shows_flag(visit, mud)
+  expect not gardens.any(source => shows_flag(visit, source.at))
+
+  visit.play_until(colony => colony.date.tick == 10 * calendar.ticks_per_second)
+  visit.look()
+  expect visit.tab.texts(css(".date")) == ["Summer 2, day 1 of 5"] and shows_flag(visit, sprig)
+}
+
 test "time stands still, passes or hurries, and the date follows it" {
   set_time_limit(40m)
   var visit = open_garden()

@@ -99,7 +99,7 @@ fn new_cuckoos(count: Size, edit rng: Rng) -> List<Cuckoo> {
 // Returns none if there's too much lying about already.
 pub fn Colony.put_out(edit self, cargo: Cargo, near: Vec2) -> Source? {
   if @wall.sources.size >= supplies.most_sources { return none }
-  source = supplies.fresh_source(supplies.free_place(near), cargo)
+  source = supplies.flagged_source(near, cargo)
   @wall.supply(source)
   source
 }

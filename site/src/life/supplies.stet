@@ -17,6 +17,11 @@ pub fn fresh_source(at: Vec2, cargo: Cargo) -> Source {
   Source { at, cargo, left: if cargo.is_mud() { pellets_per_lump } else { caterpillars_per_sprig } }
 }
 
+// What the viewer's tap puts out.
+pub fn flagged_source(near: Vec2, cargo: Cargo) -> Source {
+  Source { ..fresh_source(free_place(near), cargo), is_flagged: true }
+}
+
 // The nearest place to `wanted` where supplies can go: in the garden, and clear of the pots.
 pub fn free_place(wanted: Vec2) -> Vec2 {
   var place = wanted.max(vec2(4, layout.eaves + 5)).min(vec2(layout.width - 4, layout.ground + 7))

@@ -52,7 +52,7 @@ fn preview() -> Source? {
   :supply(cargo) = @tool else return none
   place = @camera.place_under(try @hover)
   if subject.at(game.colony, place) is not none { return none }
-  supplies.fresh_source(supplies.free_place(place), cargo)
+  supplies.flagged_source(place, cargo)
 }
 
 // ## The camera

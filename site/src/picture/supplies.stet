@@ -1,6 +1,6 @@
 // Lumps of wet mud, and sprigs with caterpillars on them.
 import shading {
-  Quad, Rgb, Rgba, Vec2, abs, direction, noise, saturate, sin, smoothstep, srgb, vec2,
+  Quad, Rgb, Rgba, Vec2, abs, direction, noise, saturate, sin, smoothstep, srgb, vec2, white,
 }
 import ../life/supplies { caterpillars_per_sprig }
 import ../rules/cargo { Cargo }
@@ -15,7 +15,15 @@ pub fn color_of(cargo: Cargo) -> Rgb {
   if cargo is :pellet(clay) { srgb(clay.hex) } else { caterpillar_green }
 }
 
-pub data Patch { at: Vec2, radius: F32, is_mud: Bool, color: Rgb, left: F32, opacity: F32 = 1 }
+pub data Patch {
+  at: Vec2,
+  radius: F32,
+  is_mud: Bool,
+  color: Rgb,
+  left: F32,
+  is_flagged: Bool,
+  opacity: F32 = 1,
+}
 
 // `preview` is what the viewer is about to put out, which is drawn faintly.
 pub fn all(sources: [Source], preview: Source?) -> List<Patch> {
@@ -31,6 +39,7 @@ fn patch_for(source: Source) -> Patch {
     is_mud: source.cargo.is_mud(),
     color: color_of(source.cargo),
     left: F32(source.left),
+    is_flagged: source.is_flagged,
   }
 }
 
@@ -46,7 +55,16 @@ pub fn Patch.color_at(self, at: Vec2, light: Light) -> Rgba {
     @paint_sprig(edit paint, at - @at, light)
   }
 
+  if @is_flagged { paint_flag(edit paint, at - @at) }
   paint.color * @opacity
+}
+
+// It stands near the middle, where no pot or nameplate hides it. Its white hem shows on any mud.
+fn paint_flag(edit paint: Paint, offset: Vec2) {
+  paint.fill(limb(offset, vec2(-1.2, -0.2), vec2(-1.2, -3.7), 0.14, 0.14), srgb(0x3a2617))
+  pennant = max(-1.1 - offset.x, abs(offset.y + 2.6) * 0.93 + (offset.x - 2) * 0.36)
+  paint.ink(pennant, white, 0.06)
+  paint.fill(pennant + 0.22, srgb(0xe8182c))
 }
 
 // A wet heap lies in the middle of a splash. On the soil that's a puddle, and on the wall it drips.

@@ -5,14 +5,16 @@ import ./cargo { Cargo }
 import ./conduct { are_left_from }
 import ./layout { MotherId, PotId, are_within, mother_count, owner_of, place_of, pot_count }
 import ./pot { CuckooId, Pot, has_gained }
+import ./stock { Stock }
 
 // A mother has to be this close to a source to take from it, or to a pot to fill or cover it. The
 // broom reaches as far.
 pub const reach: F32 = 7
 pub const cuckoo_sight: F32 = 26
 
-// A lump of wet mud, or a sprig with caterpillars on it.
-pub data Source { at: Vec2, cargo: Cargo, left: Size }
+// A lump of wet mud, or a sprig with caterpillars on it. The viewer's are flagged, and the garden's
+// aren't.
+pub data Source { at: Vec2, cargo: Cargo, left: Size, is_flagged: Bool = false }
 
 pub const pellets_per_lump = 14
 
@@ -28,11 +30,14 @@ fn Source.distance_to(self, place: Vec2) -> F32 { (@at - place).length() }
 pub data Carrier { at: Vec2, load: Cargo? = none }
 
 // `sources` go from the oldest to the newest, which is drawn on top.
-// `supplied` counts what has been put out, less what has been swept away.
+// `supplied` counts what has been put out, less what has been swept away. `used` counts the same of
+// the viewer's supplies, and `taken` what the mothers have had from those.
 pub type Wall {
   pub readonly sources: List<Source> = [],
   pub readonly carriers: List<Carrier>,
   pub readonly pots: List<Pot>,
+  pub readonly used: Stock = Stock {},
+  pub readonly taken: Stock = Stock {},
   supplied: Map<Cargo, Int> = Map(),
 } where carriers.size == mother_count and pots.size == pot_count
   // No pellet of any color, and no caterpillar, is ever made or lost on its way to a pot.
@@ -41,6 +46,11 @@ pub type Wall {
       == (@supplied.get(cargo) else 0)
   }
   claim every method except [supply, sweep] { identical(@supplied, old @supplied) }
+  // What the viewer has used is what lies in their supplies, plus what has been taken from them.
+  claim @used.pellets == flagged(@sources, true) + @taken.pellets
+  claim @used.caterpillars == flagged(@sources, false) + @taken.caterpillars
+  claim every method except [supply, sweep] { @used == old @used }
+  claim every method except [pick_up] { @taken == old @taken }
   // The only way that mud or food gets into a pot, or out of one, is for a mother to unload it.
   claim every method except [unload] {
     every id in 0..pot_count { has_same_contents(@pots[id], (old @pots)[id]) }
@@ -65,6 +75,14 @@ pub type Wall {
 
 spec fn lying(sources: [Source], cargo: Cargo) -> Int {
   sources.sum(source => if source.cargo == cargo { source.left } else { 0 })
+}
+
+spec fn flagged(sources: [Source], is_mud: Bool) -> Int {
+  sources.sum(source => if source.is_flagged and source.cargo.is_mud() == is_mud {
+    source.left
+  } else {
+    0
+  })
 }
 
 spec fn carried(carriers: [Carrier], cargo: Cargo) -> Int {
@@ -94,6 +112,7 @@ pub fn Wall.supply(edit self, source: Source) {
 
   @sources.push(source)
   @supplied.get_or_insert(source.cargo, 0) += source.left
+  if source.is_flagged { @used.add(source.cargo, source.left) }
 }
 
 // Removes the source that a tap at this place is aimed at, and returns it.
@@ -117,6 +136,7 @@ pub fn Wall.sweep(edit self, at: Vec2) -> Source? {
     try (@sources.find_last_where(source => source.covers(at)) else nearest_in_reach(@sources, at))
   swept = @sources.remove(index)
   @supplied.get_or_insert(swept.cargo, 0) -= swept.left
+  if swept.is_flagged { @used.add(swept.cargo, -swept.left) }
   swept
 }
 
@@ -174,11 +194,12 @@ pub fn Wall.pick_up(edit self, mother: MotherId, index: Size) -> Bool {
 
   claim are_left_from(@sources, old @sources)
 
-  Source { at, cargo, left } = @sources[index]
+  Source { at, cargo, left, is_flagged } = @sources[index]
   if @carriers[mother].load is not none or left == 0 { return false }
   if not are_within(@carriers[mother].at, at, reach) { return false }
   @carriers[mother].load = cargo
   if left == 1 { _ = @sources.remove(index) } else { @sources[index].left = left - 1 }
+  if is_flagged { @taken.add(cargo, 1) }
   true
 }
 

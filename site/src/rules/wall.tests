@@ -42,6 +42,18 @@ test "a source is gone once it's empty or swept away" {
   expect wall.sweep(heap + vec2(6, 0))?.left == 5 and wall.sources.is_empty()
 }
 
+test "the viewer has used what's in their supplies, and what has been taken from them" {
+  var wall = Wall.new()
+  wall.move(1, heap)
+  wall.supply(Source { at: heap, cargo: :pellet(:slate), left: 9 })
+  wall.supply(Source { at: heap, cargo: :pellet(:plum), left: 3, is_flagged: true })
+  wall.supply(Source { at: heap, cargo: :caterpillar, left: 5, is_flagged: true })
+  expect wall.pick_up(1, 1) and wall.used == Stock { pellets: 3, caterpillars: 5 }
+
+  for _ in 0..3 { expect wall.sweep(heap) is not none }
+  expect wall.used == Stock { pellets: 1 }
+}
+
 test "a cuckoo learns nothing from a pot that's attended, or too far away to see" {
   var wall = Wall.new()
   build(edit wall, 0)
