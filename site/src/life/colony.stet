@@ -97,9 +97,9 @@ fn new_cuckoos(count: Size, edit rng: Rng) -> List<Cuckoo> {
 }
 
 // Returns none if there's too much lying about already.
-pub fn Colony.put_out(edit self, cargo: Cargo, near: Vec2) -> Source? {
+pub fn Colony.put_out(edit self, cargo: Cargo, near: Vec2, most: Size? = none) -> Source? {
   if @wall.sources.size >= supplies.most_sources { return none }
-  source = supplies.flagged_source(near, cargo)
+  source = supplies.flagged_source(near, cargo, most)
   @wall.supply(source)
   source
 }

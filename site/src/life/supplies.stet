@@ -17,9 +17,10 @@ pub fn fresh_source(at: Vec2, cargo: Cargo) -> Source {
   Source { at, cargo, left: if cargo.is_mud() { pellets_per_lump } else { caterpillars_per_sprig } }
 }
 
-// What the viewer's tap puts out.
-pub fn flagged_source(near: Vec2, cargo: Cargo) -> Source {
-  Source { ..fresh_source(free_place(near), cargo), is_flagged: true }
+// What the viewer's tap puts out: a whole lump or sprig, or `most` if that's less.
+pub fn flagged_source(near: Vec2, cargo: Cargo, most: Size?) -> Source {
+  whole = fresh_source(free_place(near), cargo)
+  Source { ..whole, left: min(whole.left, most else whole.left), is_flagged: true }
 }
 
 // The nearest place to `wanted` where supplies can go: in the garden, and clear of the pots.

@@ -52,7 +52,7 @@ fn preview() -> Source? {
   :supply(cargo) = @tool else return none
   place = @camera.place_under(try @hover)
   if subject.at(game.colony, place) is not none { return none }
-  supplies.flagged_source(place, cargo)
+  supplies.flagged_source(place, cargo, none)
 }
 
 // ## The camera

@@ -18,6 +18,9 @@ const last_start = last_dusk - 46 * ticks_per_second
 const last_laying = last_dusk - 20 * ticks_per_second
 const closing_time = last_dusk - 10 * ticks_per_second
 
+// The viewer has until the fourth dusk to back a mother.
+const last_backing = last_dusk - day_ticks
+
 pub data Date { summer: Int = 1, tick: Int = 0 }
 
 pub fn Date.next(self) -> Date {
@@ -35,6 +38,8 @@ pub fn Date.day(self) -> Int { @tick / day_ticks + 1 }
 pub fn Date.time_of_day(self) -> F32 { F32(@tick % day_ticks) / F32(day_ticks) }
 
 pub fn Date.is_night(self) -> Bool { @tick % day_ticks >= day_ticks - night_ticks }
+
+pub fn Date.is_too_late_to_back(self) -> Bool { @tick >= last_backing }
 
 pub fn Date.is_too_late_to_start(self) -> Bool { @tick >= last_start }
 

@@ -1,0 +1,90 @@
+// The colony, and the viewer's stake in it. The colony is never told who's backed, so that can't
+// change what any wasp does.
+import shading { Vec2 }
+import ../rules/cargo { Cargo }
+import ../rules/layout { MotherId }
+import ../rules/stock { Stock }
+import ../rules/wall { Source }
+import ./colony { Colony }
+import ./news { Event }
+
+// What the viewer may use in a summer, if they back a mother.
+pub const share = Stock { pellets: 42, caterpillars: 32 }
+
+pub type Contest { pub readonly colony: Colony, pub readonly backed: MotherId? = none }
+  claim if @backed is not none { is_within_share(@colony.wall.used) }
+  // Nothing but the new summer takes back the viewer's choice.
+  claim every method except [back, step] { @backed == old @backed }
+
+fn is_within_share(used: Stock) -> Bool {
+  used.pellets <= share.pellets and used.caterpillars <= share.caterpillars
+}
+
+pub fn Contest.new(colony: Colony) -> Contest { Contest { colony } }
+
+// ## Backing
+
+// Whether the viewer can back a mother now, or else why not.
+pub type Offer = open | overspent | too_late | made
+
+pub fn Contest.offer(self) -> Offer {
+  if @backed is not none { return :made }
+  if @colony.date.is_too_late_to_back() { return :too_late }
+  if is_within_share(@colony.wall.used) { :open } else { :overspent }
+}
+
+// Does nothing unless the offer is open.
+pub fn Contest.back(edit self, mother: MotherId) {
+  // These figures are the owner's, so that a slip in the code's would show.
+  spec used = old @colony.wall.used
+  spec is_allowed = old @backed is none
+    and old @colony.date.tick < 256 * 60
+    and used.pellets <= 42
+    and used.caterpillars <= 32
+  claim if is_allowed { @backed == mother } else { @backed == old @backed }
+  claim identical(@colony, old @colony)
+
+  if @offer() == :open { @backed = mother }
+}
+
+// ## The basket
+
+// There's no basket, and no limit, while nobody is backed.
+pub fn Contest.basket(self) -> Stock? {
+  spec used = @colony.wall.used
+  claim (result is none) == (@backed is none)
+  claim if result is some(basket) {
+    basket.pellets + used.pellets == 42 and basket.caterpillars + used.caterpillars == 32
+  }
+
+  claim if result is some(basket) { basket.pellets >= 0 and basket.caterpillars >= 0 }
+
+  if @backed is none { return none }
+  Stock {
+    pellets: share.pellets - @colony.wall.used.pellets,
+    caterpillars: share.caterpillars - @colony.wall.used.caterpillars,
+  }
+}
+
+// How many of this kind are in the basket, if there is one.
+pub fn Contest.left_of(self, cargo: Cargo) -> Size? {
+  @basket().map(basket => Size(basket.of(cargo)))
+}
+
+pub type Refusal = none_left | crowded
+
+pub fn Contest.put_out(edit self, cargo: Cargo, near: Vec2) -> Source {
+  left = @left_of(cargo)
+  if left == 0 { fail Refusal.none_left }
+  @colony.put_out(cargo, near, most: left) else fail Refusal.crowded
+}
+
+pub fn Contest.sweep(edit self, at: Vec2) -> Source? { @colony.sweep(at) }
+
+// ## Time
+
+pub fn Contest.step(edit self) -> ignorable List<Event> {
+  events = @colony.step()
+  if @colony.date.tick == 0 { @backed = none }
+  events
+}

@@ -1,0 +1,178 @@
+import random
+import shading { vec2 }
+import ../page/game { opening_scene }
+import ../rules/calendar { summer_ticks, ticks_per_second }
+import ../rules/cargo { Clay }
+
+const slate = Cargo.pellet(:slate)
+const plum = Cargo.pellet(:plum)
+
+fn opening() -> Contest { Contest.new(opening_scene()) }
+
+fn basket_of(pellets: Int, caterpillars: Int) -> Stock? { Stock { pellets, caterpillars } }
+
+fn Contest.run_until(edit self, is_reached: fn(Colony) -> Bool) {
+  for _ in 0..2 * summer_ticks {
+    if is_reached(@colony) { return }
+    @step()
+  }
+
+  panic("it never happened")
+}
+
+// What's left of the supply at this place.
+fn left_at(colony: Colony, at: Vec2) -> Int {
+  colony.wall.sources.first_where(source => source.at == at)?.left else 0
+}
+
+// The pellets of this color that are in jaws or pots.
+fn held(colony: Colony, cargo: Cargo) -> Int {
+  colony.wall.carriers.count(carrier => carrier.load == cargo)
+    + colony.wall.pots.sum(pot => pot.pellets().count(clay => cargo == :pellet(clay)))
+}
+
+test "sweeping a lump puts back what's left of it, and the last lump is whatever remains" {
+  var contest = opening()
+  contest.back(0)
+  lump = contest.put_out(slate, vec2(54, 36))
+  expect contest.basket() == basket_of(28, 32)
+
+  contest.run_until(colony => left_at(colony, lump.at) == 9)
+  expect contest.basket() == basket_of(28, 32)
+  taken = held(contest.colony, slate)
+  expect contest.sweep(lump.at)?.left == 9 and contest.basket() == basket_of(37, 32)
+
+  for (x, size) in [(10, 14), (20, 14), (30, 9)] {
+    expect contest.put_out(plum, vec2(F32(x), 20)).left == size
+  }
+
+  expect contest.put_out(slate, vec2(40, 20)) fails Refusal.none_left
+  expect contest.basket() == basket_of(0, 32) and held(contest.colony, slate) == taken
+}
+
+test "once mothers have taken 43 pellets, no sweeping helps until the next summer" {
+  (taken, offer) = each((42, Offer.open), (43, :overspent))
+  var contest = Contest.new(Colony.new(8))
+  lumps = List.filled_by(6, id => contest.put_out(slate, layout.ledge_of(id)).at)
+  contest.run_until(colony => lumps.sum(at => 14 - left_at(colony, at)) == taken)
+  for at in lumps {
+    if left_at(contest.colony, at) > 0 { _ = contest.sweep(at) }
+  }
+
+  expect contest.offer() == offer
+  contest.back(2)
+  expect contest.basket() == (if offer == :open { basket_of(0, 32) } else { none })
+
+  contest.run_until(colony => colony.date.summer == 2)
+  contest.back(3)
+  expect contest.backed == 3 and contest.basket() == basket_of(42, 32)
+}
+
+test "a sprig that's left from last summer counts against this one's share" {
+  var contest = opening()
+  contest.back(0)
+  at = contest.put_out(:caterpillar, vec2(54, 36)).at
+  contest.run_until(colony => left_at(colony, at) == 3)
+  _ = contest.sweep(at)
+
+  // The basket has 27, so its fourth sprig has 3. Nobody fetches any on hatching day.
+  contest.run_until(colony => colony.date.is_hatching_day())
+  corner = vec2(10, 20)
+  for place in [corner, corner, corner, at] { _ = contest.put_out(:caterpillar, place) }
+  for _ in 0..3 { _ = contest.sweep(corner) }
+
+  contest.run_until(colony => colony.date.summer == 2)
+  expect contest.backed is none and contest.basket() is none
+  expect contest.colony.wall.sources.has(Source {
+    at,
+    cargo: :caterpillar,
+    left: 3,
+    is_flagged: true,
+  })
+
+  contest.run_until(colony => left_at(colony, at) == 2)
+  contest.back(4)
+  expect contest.basket() == basket_of(42, 29)
+  _ = contest.sweep(at)
+  expect contest.basket() == basket_of(42, 31)
+}
+
+test "a mother can be backed until the fourth dusk, and only one" {
+  var contest = opening()
+  contest.run_until(colony => colony.date.tick == 256 * ticks_per_second - 1)
+  var late = copy contest
+  contest.back(1)
+  contest.back(2)
+  expect contest.backed == 1 and contest.offer() == :made
+
+  late.step()
+  late.back(1)
+  for _ in 0..5 { expect late.put_out(slate, vec2(10, 20)).left == 14 }
+  expect late.backed is none and late.offer() == :too_late
+}
+
+// ## Against the viewer's own accounts
+
+// This follows the basket from tap to tap, as the viewer would, and asks the wall for no totals.
+data Accounts { mud: Int = 42, prey: Int = 32, is_backing: Bool = false }
+
+fn Accounts.credit(edit self, cargo: Cargo, count: Int) {
+  if cargo == :caterpillar { @prey += count } else { @mud += count }
+}
+
+fn Accounts.tap(edit self, edit contest: Contest, edit twin: Colony, cargo: Cargo, at: Vec2) {
+  (whole, left) = if cargo == :caterpillar { (8, @prey) } else { (14, @mud) }
+  if @is_backing and left == 0 {
+    expect contest.put_out(cargo, at) fails Refusal.none_left
+  } else if twin.wall.sources.size >= 30 {
+    expect contest.put_out(cargo, at) fails Refusal.crowded
+  } else {
+    size = if @is_backing { min(whole, left) } else { whole }
+    expect contest.put_out(cargo, at).left == size
+    _ = twin.put_out(cargo, at, most: size)
+    @credit(cargo, -size)
+  }
+}
+
+test "through three summers of meddling the basket adds up, and the wasps ignore who's backed" {
+  set_time_limit(5m)
+  seed: u64 = each(1, 2, 3, 4)
+  var twin = Colony.new(seed), rng = random.new(seed), accounts = Accounts {}, empties = 0
+  var contest = Contest.new(twin)
+  while twin.date.summer <= 3 {
+    match rng.below(12) {
+      0 | 1 => {
+        cargo: Cargo = if rng.chance(0.5) { :caterpillar } else { :pellet(Clay.all[rng.below(5)]) }
+        accounts.tap(edit contest, edit twin, cargo, vec2(F32(rng.below(160)), F32(rng.below(99))))
+      }
+      2 | 3 => if rng.choice(twin.wall.sources)?.at is some(at) {
+        _ = contest.sweep(at)
+        if twin.sweep(at) is some(swept) and swept.is_flagged {
+          accounts.credit(swept.cargo, swept.left)
+        }
+      }
+      4 => {
+        contest.back(rng.below(6))
+        is_allowed = min(accounts.mud, accounts.prey) >= 0 and twin.date.tick < 256 * 60
+        if is_allowed { accounts.is_backing = true }
+      }
+      else => for _ in 0..2 * ticks_per_second {
+        expect contest.step() == twin.step()
+        if twin.date.tick != 0 { continue }
+        accounts = Accounts {}
+        for source in twin.wall.sources {
+          if source.is_flagged { accounts.credit(source.cargo, -source.left) }
+        }
+      }
+    }
+
+    expect contest.basket()
+      == (if accounts.is_backing { basket_of(accounts.mud, accounts.prey) } else { none })
+    expect contest.colony.mothers.map(mother => mother.body)
+      == twin.mothers.map(mother => mother.body)
+    expect contest.colony.wall.pots == twin.wall.pots
+    if contest.left_of(slate) == 0 or contest.left_of(:caterpillar) == 0 { empties += 1 }
+  }
+
+  expect empties > 0
+}
