@@ -25,10 +25,19 @@ canvas { position: fixed; inset: 0; width: 100%; height: 100%; touch-action: non
 .swatch { display: inline-block; flex: none; width: 0.8em; height: 0.8em; border-radius: 50%; box-shadow: inset 0 0 0 1px #3a261780; }
 .green { color: #4d8a12; }
 
+/* A star takes no more room than a swatch, so that a nameplate fits as well with it as without. */
+.star { position: relative; display: inline-block; flex: none; width: 1.5em; height: 1.5em; margin: -0.35em; vertical-align: -0.05em; }
+.star > * { position: absolute; top: 50%; left: 50%; translate: -50% -50%; }
+.star > svg { width: 100%; height: 100%; margin-top: -0.05em; color: #7a4300; fill: #f5b81e; stroke-width: 1.5; }
+.star > .swatch { width: 0.5em; height: 0.5em; }
+
 .masthead { top: 8px; left: 10px; display: flex; align-items: center; gap: 14px; padding: 5px 16px; }
 .masthead h1 { margin: 0; font-size: 1.2rem; white-space: nowrap; }
 .masthead .date { margin: 0; font-size: 0.85rem; white-space: nowrap; }
 .masthead progress { width: 90px; }
+.basket { display: flex; align-items: center; gap: 4px; margin: 0; font-size: 0.9rem; line-height: 1.2; white-space: nowrap; }
+.basket b { min-width: 2ch; font-variant-numeric: tabular-nums; }
+.basket .swatch, .basket svg { width: 1em; height: 1em; margin-left: 4px; }
 
 .toolbar { bottom: 8px; left: 0; right: 0; width: fit-content; margin: auto; padding: 4px 6px; }
 .toolbar, .toolbar > div { display: flex; justify-content: center; gap: 2px; }
@@ -67,9 +76,10 @@ svg.count { display: inline-block; width: 1.05em; height: 1.05em; stroke-width: 
 
 /* A card keeps between the masthead and the toolbar, and scrolls if it's too long for that. */
 .card-of-facts { top: 58px; right: 10px; width: 250px; max-height: calc(100% - 126px); overflow-y: auto; padding: 10px 14px; font-size: 0.85rem; }
-.card-of-facts > .small { margin-top: 0.6em; }
+.card-of-facts > .small { margin: 0.6em 0.5em 0 0; }
 .card-of-facts > .icon { float: right; margin: -6px -10px 0 0; }
 .card-of-facts h2 { margin: 0; font: bold 1.15rem var(--font-heading); }
+.card-of-facts .star { margin-inline: -0.15em 0.15em; }
 .card-of-facts p { margin: 0.35em 0 0; }
 .pellets .swatch { margin-left: 5px; }
 
@@ -93,6 +103,11 @@ dialog h2 { font-family: var(--font-heading); font-size: 1.4rem; outline: 0; }
 @media (min-width: 1000px) {
   .hint { top: 56px; bottom: auto; }
   .toasts { --toasts-inset: 46px 0 auto 0; margin-inline: auto; }
+}
+
+/* The masthead has no room to grow here, so the basket takes the title's place. */
+@media (max-width: 1199px) or (max-height: 500px) {
+  .masthead:has(.basket) h1 { position: absolute; clip-path: inset(50%); }
 }
 
 @media (max-width: 950px) {

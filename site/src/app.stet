@@ -93,7 +93,11 @@ view Page() {
       if game.selected is some(subject) { <Card subject={subject}/> }
       if @needs_hint {
         <p class="hint panel">
-          "Tap the wall to put out food or mud. The shorter a mother's trips, the safer her jar."
+          if game.contest.offer() == :open {
+            "Tap to put out food or mud. Short trips keep a jar safe. Tap a mother to back her."
+          } else {
+            "Tap the wall to put out food or mud. The shorter a mother's trips, the safer her jar."
+          }
         </p>
       }
       <Toolbar on.mount={@bar = element} on.guide={@is_reading_guide = true}/>

@@ -267,6 +267,33 @@ test "neither a long headline nor the warnings of a crowded wall hide any of it"
   expect_room_everywhere(visit, ".toast")
 }
 
+// ## The basket
+
+test "on any phone, the basket's counts stay in view, and neither it nor the star hides anything" {
+  set_time_limit(20m)
+  var visit = open_garden(has_touch: true)
+  tab = visit.tab
+  visit.back("Cleo")
+  expect_room_everywhere(visit, ".hint")
+
+  // The toast is the basket's longest, and by then the date and Cleo's nameplate are too.
+  visit.play_until(colony => colony.last_report is not none)
+  tab.click("Dismiss")
+  point = framing_of(tab).point_over(vec2(150, 50))
+  for _ in 0..5 { visit.tap_pixel(point) }
+  expect tab.has_text(css(".toasts"), "Your basket has no more caterpillars.")
+  expect_room_everywhere(visit, ".toast")
+
+  tab.click("About Cleo")
+  for (width, height) in windows {
+    tab.resize(width, height)
+    wait(50ms)
+    expect visit.basket() == ["42", "0"] and not tab.overflows_horizontally(css(".masthead"))
+    counts = tab.bounding_boxes(css(".basket b"))
+    expect hidden(tab, counts, "{messages}, aside, .whole-wall, .date") == []
+  }
+}
+
 // ## Cards
 
 // Where a cuckoo is who has timed five mothers, and has none of them in front of her.

@@ -60,6 +60,15 @@ pub fn Visit.play_until(edit self, is_reached: fn(Colony) -> Bool) {
   @pause()
 }
 
+pub fn Visit.back(self, name: Str) {
+  @tab.click("About {name}")
+  @tab.click("Back her")
+  @tab.click("Close")
+}
+
+// The pellets and the caterpillars, or nothing if there's no basket.
+pub fn Visit.basket(self) -> List<Text> { @tab.texts(css(".basket b")) }
+
 // Draws the picture as it is now, once any bursts have cleared.
 pub fn Visit.look(self, after: Duration = 1200ms) {
   wait(after)

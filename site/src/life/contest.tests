@@ -97,6 +97,17 @@ test "a sprig that's left from last summer counts against this one's share" {
   expect contest.basket() == basket_of(42, 31)
 }
 
+test "a tap on a crowded wall costs nothing" {
+  // Only scraps can crowd the wall within the share.
+  var colony = opening_scene()
+  while colony.wall.sources.size < 30 { _ = colony.put_out(plum, vec2(10, 20), most: 1) }
+  var contest = Contest.new(colony)
+  contest.back(0)
+  expect contest.basket() == basket_of(19, 32)
+  expect contest.put_out(slate, vec2(86, 20)) fails Refusal.crowded
+  expect contest.basket() == basket_of(19, 32) and contest.colony.wall.sources.size == 30
+}
+
 test "a mother can be backed until the fourth dusk, and only one" {
   var contest = opening()
   contest.run_until(colony => colony.date.tick == 256 * ticks_per_second - 1)

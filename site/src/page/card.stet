@@ -4,7 +4,7 @@ import ../life/subject { Subject }
 import ../rules/layout { MotherId, PotId }
 import ../rules/pot { capacity }
 import ./game
-import ./toolbar { IconButton, Swatch }
+import ./toolbar { IconButton, Star, Swatch }
 import ./viewer
 import ./words
 
@@ -26,13 +26,29 @@ pub view Card(subject: Subject) {
         "Follow her"
       </button>
     }
+    if subject is :mother(id) { <Backing id={id}/> }
   </aside>
+}
+
+view Backing(id: MotherId) {
+  live offer = game.contest.offer()
+
+  if @offer is :open | :overspent {
+    <button type="button" class="small primary" disabled={@offer != :open} on.click={game.back(id)}>
+      "Back her"
+    </button>
+  }
+  if @offer == :overspent { <p>"You've put out too much to back anyone."</p> }
+  if @offer == :too_late { <p>"Too late to back anyone this summer."</p> }
 }
 
 view MotherFacts(id: MotherId) {
   mother = game.colony.mothers[id]
 
-  <h2>"{mother.mind.temperament.label} {mother.name}"</h2>
+  <h2>
+    if game.contest.backed == id { <Star hex={mother.mind.temperament.hex}/> }
+    "{mother.mind.temperament.label} {mother.name}"
+  </h2>
   if mother.parent is some(parent) { <p>"She's a daughter of {parent}."</p> }
   <p>{words.habit(mother.mind.temperament)}</p>
   <p>{words.last_sighting(mother)}</p>

@@ -2,7 +2,9 @@
 import shading { Vec2 }
 import widgets/toasts
 import ../life/colony { Colony }
+import ../life/contest { Contest }
 import ../rules/cargo { Cargo }
+import ../rules/layout { MotherId }
 import ./words
 import ../life/news { Event }
 import ../life/report { Report }
@@ -19,7 +21,8 @@ pub table Speed | label: Str | rate: F64 {
   fast          | "Hurry"    | 5.0
 }
 
-pub var colony = opening_scene()
+pub var contest = Contest.new(opening_scene())
+pub live colony = @contest.colony
 pub var speed = Speed.normal
 pub var selected: Subject? = none
 pub var headline: Text? = none
@@ -42,7 +45,7 @@ pub fn advance(seconds: F64) {
 
   @spare_ticks += seconds * @speed.rate * F64(ticks_per_second)
   while @spare_ticks >= 1.0 {
-    for event in @colony.step() { announce(event) }
+    for event in @contest.step() { announce(event) }
     @spare_ticks -= 1.0
   }
 }
@@ -80,13 +83,17 @@ pub fn select(subject: Subject?) { @selected = subject }
 
 pub fn set_speed(chosen: Speed) { @speed = chosen }
 
+pub fn back(mother: MotherId) { @contest.back(mother) }
+
 pub fn put_out(cargo: Cargo, near: Vec2) {
-  source = @colony.put_out(cargo, near)
-    else return toasts.show("The wall is crowded. Sweep something away first.")
+  source = @contest.put_out(cargo, near) catch refusal {
+    return toasts.show(words.refusal(refusal, cargo))
+  }
+
   @bursts.push(sparks.splash(source.at, cargo))
 }
 
 pub fn sweep(at: Vec2) {
-  source = @colony.sweep(at) else return
+  source = @contest.sweep(at) else return
   @bursts.push(sparks.splash(source.at, source.cargo))
 }

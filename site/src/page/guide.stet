@@ -1,6 +1,7 @@
 // A short field guide to the world, with its keys.
 import widgets/dialog
 import widgets/shortcuts
+import ../life/contest { share }
 import ../rules/mind { Temperament }
 import ./keys
 import ./nameplates { Picture }
@@ -30,6 +31,11 @@ pub view Guide(on.close) {
       "Tap to put out mud and caterpillars, near the ledges or far away. The garden only adds its own when they run short. "
       "Tap a wasp or a pot to learn about it. Drag to look around, and scroll or pinch to zoom. "
       "On a keyboard, the arrows move a cross, and Enter taps there."
+    </p>
+    <p>
+      "Until the fourth dusk, you can back one mother a summer, from her card. "
+      "Your share is then {share.pellets} pellets and {share.caterpillars} caterpillars, and your basket holds what you haven't used. "
+      "Your supplies carry a flag. Any mother may take from them, and sweeping one puts what's left of it back."
     </p>
     <p>
       "On hatching day, a small nameplate counts her daughters "<Picture count={:daughters}/>

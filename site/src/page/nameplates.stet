@@ -7,7 +7,7 @@ import ../life/report { Score }
 import ../rules/layout { MotherId }
 import ./game
 import ./placing
-import ./toolbar { Swatch }
+import ./toolbar { Star, Swatch }
 import ./viewer
 import ./words
 
@@ -63,7 +63,11 @@ view Nameplate(id: MotherId, wording: Wording) {
     on.mount={follow_size(element)}
     on.click={viewer.click_nameplate(id, event)}
   >
-    <Swatch hex={@temperament.hex}/>
+    if game.contest.backed == id {
+      <Star hex={@temperament.hex}/>
+    } else {
+      <Swatch hex={@temperament.hex}/>
+    }
     <b>
       if wording == :full { "{@temperament.label} {@name}" } else { "{@name}" }
     </b>

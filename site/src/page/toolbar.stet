@@ -96,3 +96,10 @@ pub view Swatch(hex: u32) {
     style.background-color="rgb({hex >> 16} {(hex >> 8) & 255} {hex & 255})"
   ></span>
 }
+
+// This marks the mother who's backed. It takes the place of her swatch, and has that in its middle.
+pub view Star(hex: u32) {
+  <span class="star" role="img" aria-label="Backed">
+    <Icon name={icons.star}/><Swatch hex={hex}/>
+  </span>
+}

@@ -51,8 +51,9 @@ pub fn shot() -> Shot {
 fn preview() -> Source? {
   :supply(cargo) = @tool else return none
   place = @camera.place_under(try @hover)
-  if subject.at(game.colony, place) is not none { return none }
-  supplies.flagged_source(place, cargo, none)
+  left = game.contest.left_of(cargo)
+  if left == 0 or subject.at(game.colony, place) is not none { return none }
+  supplies.flagged_source(place, cargo, left)
 }
 
 // ## The camera

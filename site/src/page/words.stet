@@ -1,11 +1,13 @@
 // Puts what the wasps are doing into words.
 import ../life/colony { Colony }
+import ../life/contest { Refusal }
 import ../life/cuckoo { Cuckoo }
 import ../life/mother { Mother }
 import ../life/news { Event }
 import ../life/report { Report, Score }
 import ../life/routine { Routine }
 import ../rules/calendar { ticks_per_second }
+import ../rules/cargo { Cargo }
 import ../rules/hatching { Outcome }
 import ../rules/layout { PotId }
 import ../rules/mind { Reason, Temperament }
@@ -115,6 +117,12 @@ table fate(outcome: Outcome) -> Str {
   :cuckoo    => "A cuckoo hatched."
   :starved   => "The grub starved."
   :dried_out => "It dried out for want of a lid."
+}
+
+pub table refusal(reason: Refusal, cargo: Cargo) -> Str {
+  :crowded   | _            => "The wall is crowded. Sweep something away first."
+  :none_left | :caterpillar => "Your basket has no more caterpillars."
+  :none_left | _            => "Your basket has no more mud."
 }
 
 pub fn headline(colony: Colony, event: Event) -> Text? {
