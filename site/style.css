@@ -90,7 +90,7 @@ svg.count { display: inline-block; width: 1.05em; height: 1.05em; stroke-width: 
 .toasts { --toasts-inset: auto 10px 60px auto; width: max-content; max-width: calc(100vw - 20px); }
 .toast { gap: 6px; min-width: 0; width: auto; margin: 0; padding: 3px 6px 3px 14px; font-size: 0.85rem; }
 .toast button { font-size: inherit; }
-.toast:has(~ .toast) { display: none; }
+.toast ~ .toast { display: none; }
 
 dialog { color: var(--ink); background: var(--paper); }
 dialog h2 { font-family: var(--font-heading); font-size: 1.4rem; outline: 0; }

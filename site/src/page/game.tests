@@ -97,6 +97,19 @@ test "four lumps are too much to back anyone, until one is swept away" {
   expect visit.tab.is_visible("Your basket has no more mud.") and visit.basket() == ["0", "32"]
 }
 
+test "of two refusals in a row, it's the later that shows" {
+  set_time_limit(10m)
+  visit = open_garden()
+  visit.back("Ada")
+  for (tool, kind) in [
+    ("Slate mud", "mud"), ("Caterpillars", "caterpillars"), ("Plum mud", "mud"),
+  ] {
+    visit.tab.click(tool)
+    for spot in spots { visit.tap(spot) }
+    expect visit.tab.texts(css(".toast")) == ["Your basket has no more {kind}. ×"]
+  }
+}
+
 test "from the fourth dusk it's too late, however much is put out, and supplies stay unlimited" {
   set_time_limit(20m)
   var visit = open_garden()
