@@ -105,8 +105,8 @@ view Page() {
       <WholeWallButton/>
     }
     if @is_reading_guide { <Guide on.close={@is_reading_guide = false}/> }
-    if game.shown_report is some(report) {
-      <Results report={report} on.close={game.hide_results()}/>
+    if game.shown_ending is some(ending) {
+      <Results report={ending.report} backed={ending.backed} on.close={game.hide_results()}/>
     }
     <tooltips.Tooltips/>
     <toasts.ToastList/>

@@ -7,11 +7,18 @@ import ../rules/stock { Stock }
 import ../rules/wall { Source }
 import ./colony { Colony }
 import ./news { Event }
+import ./report { Report, Score }
 
 // What the viewer may use in a summer, if they back a mother.
 pub const share = Stock { pellets: 42, caterpillars: 32 }
 
-pub type Contest { pub readonly colony: Colony, pub readonly backed: MotherId? = none }
+// `last_backed` is the score of the mother who was backed in the summer of the colony's last
+// report.
+pub type Contest {
+  pub readonly colony: Colony,
+  pub readonly backed: MotherId? = none,
+  last_backed: Score? = none,
+}
   claim if @backed is not none { is_within_share(@colony.wall.used) }
   // Nothing but the new summer takes back the viewer's choice.
   claim every method except [back, step] { @backed == old @backed }
@@ -86,5 +93,19 @@ pub fn Contest.sweep(edit self, at: Vec2) -> Source? { @colony.sweep(at) }
 pub fn Contest.step(edit self) -> ignorable List<Event> {
   events = @colony.step()
   if @colony.date.tick == 0 { @backed = none }
+  if events.has(:all_hatched) { @last_backed = @backed.map(id => @score_of(id)) }
   events
+}
+
+// ## Hatching day
+
+fn Contest.score_of(self, mother: MotherId) -> Score {
+  report.score_of(@colony.mothers[mother], @colony.wall, @colony.brood)
+}
+
+// A summer's report, and the score of the mother who was backed in it.
+pub data Ending { report: Report, backed: Score? }
+
+pub fn Contest.last_ending(self) -> Ending? {
+  Ending { report: try @colony.last_report, backed: @last_backed }
 }

@@ -122,6 +122,24 @@ test "a mother can be backed until the fourth dusk, and only one" {
   expect late.backed is none and late.offer() == :too_late
 }
 
+fn Contest.last_backed_name(self) -> Text? { (try @last_ending()).backed?.name }
+
+test "a summer's ending keeps who was backed, until the next summer's pots have all hatched" {
+  var contest = opening()
+  contest.back(3)
+  expect contest.last_ending() is none
+  contest.run_until(colony => colony.date.summer == 2)
+  contest.back(4)
+  while contest.colony.last_report?.summer == 1 {
+    expect contest.last_backed_name() == "Dot"
+    contest.step()
+  }
+
+  expect contest.last_backed_name() == "Kit"
+  contest.run_until(colony => colony.last_report?.summer == 3)
+  expect contest.last_backed_name() is none
+}
+
 // ## Against the viewer's own accounts
 
 // This follows the basket from tap to tap, as the viewer would, and asks the wall for no totals.

@@ -55,6 +55,14 @@ pub fn Report.winners(self) -> List<Score> {
   @scores.filter(score => score.daughters > 0 and score.rank() == @scores[0].rank())
 }
 
+// Mothers who tie share a place.
+pub type Standing = best | no_daughters | came(place: Int)
+
+pub fn Report.standing_of(self, score: Score) -> Standing {
+  ahead = @scores.count(other => other.rank() < score.rank())
+  if score.daughters == 0 { :no_daughters } else if ahead == 0 { :best } else { :came(ahead + 1) }
+}
+
 pub fn Report.cuckoos_next_summer(self) -> Size {
   claim fewest_cuckoos <= result <= most_cuckoos
 

@@ -30,6 +30,12 @@ test "the only mother with daughters passes on her temperament" {
 
 type Daughters = Int where 0 <= it <= 6
 
+test "a mother stands best just when the verdict names her" (broods: List<(Daughters, Daughters)>) {
+  report =
+    Report.new(1, broods.map(((daughters, cuckoos)) => score("Ada", :bold, daughters, cuckoos)))
+  expect report.scores.filter(one => report.standing_of(one) == :best) == report.winners()
+}
+
 test "every ledge is taken next summer, and no temperament dies out" (
   broods: List<(Temperament, Daughters)>,
   seed: u32,

@@ -2,12 +2,11 @@
 import shading { Vec2 }
 import widgets/toasts
 import ../life/colony { Colony }
-import ../life/contest { Contest }
+import ../life/contest { Contest, Ending }
 import ../rules/cargo { Cargo }
 import ../rules/layout { MotherId }
 import ./words
 import ../life/news { Event }
-import ../life/report { Report }
 import ../life/subject { Subject }
 import ../picture/sparks { Burst }
 import ../rules/calendar { ticks_per_second }
@@ -26,7 +25,7 @@ pub live colony = @contest.colony
 pub var speed = Speed.normal
 pub var selected: Subject? = none
 pub var headline: Text? = none
-pub var shown_report: Report? = none
+pub var shown_ending: Ending? = none
 pub var bursts: List<Burst> = []
 
 // Time that has passed on the page, but isn't yet a whole tick.
@@ -67,17 +66,17 @@ action offer_results() {
     "See who judged well",
     duration: 20s,
   ) {
-    @shown_report = @colony.last_report
+    @shown_ending = @contest.last_ending()
   }
 }
 
 // The table keeps this report, even if another summer ends while it's open.
 pub fn show_results() {
   offer_results.stop()
-  @shown_report = @colony.last_report
+  @shown_ending = @contest.last_ending()
 }
 
-pub fn hide_results() { @shown_report = none }
+pub fn hide_results() { @shown_ending = none }
 
 pub fn select(subject: Subject?) { @selected = subject }
 

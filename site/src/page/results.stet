@@ -1,8 +1,8 @@
 // The table of how each mother did on the last hatching day.
 import extra/data_table
 import widgets/dialog
-import ../life/report { Report }
-import ./toolbar { Swatch }
+import ../life/report { Report, Score }
+import ./toolbar { Star, Swatch }
 import ./words
 
 const columns = [
@@ -14,17 +14,20 @@ const columns = [
   data_table.column("lost", "Lost", width: 80, numeric: true),
 ]
 
-pub view Results(report: Report, on.close) {
+pub view Results(report: Report, backed: Score?, on.close) {
   live table = data_table.table(report.scores, score => score.name, columns, is_paged: false)
 
   <dialog.Dialog class="results" aria-label="Hatching results" on.close={on.close()}>
     <h2 tabindex="-1" autofocus>"Hatching day, summer {report.summer}"</h2>
     <p class="verdict">{words.verdict(report)}</p>
+    if backed is some(score) { <p class="backing">{words.backing(report, score)}</p> }
     <data_table.Table table={@table} label="How each mother did">
       view cell(score, field) {
         match field {
           "name" => {
-            <Swatch hex={score.temperament.hex}/>" {score.temperament.label} {score.name}"
+            hex = score.temperament.hex
+            if score == backed { <Star hex={hex}/> } else { <Swatch hex={hex}/> }
+            " {score.temperament.label} {score.name}"
           }
           else => "{@table.cell_text(score, field)}"
         }

@@ -21,6 +21,7 @@ test "the results can be read once the pots have hatched, and into the next summ
 
   visit.tab.click("See who judged well")
   expect visit.tab.texts(css(".verdict")) == ["Dot judged best, with 4 daughters."]
+  expect visit.tab.count(css(".backing, .star")) == 0
   expect visit.tab.texts(css("tbody td"))[..18].chunks(6).map(row => row.join(" "))
     == ["Watchful Dot 4 2 4 0 0", "Bold Fern 5 0 4 1 0", "Wary Edie 6 5 3 1 2"]
   expect not visit.tab.overflows_horizontally(css(".results"))
@@ -33,6 +34,21 @@ test "the results can be read once the pots have hatched, and into the next summ
   visit.tab.click("Last hatching")
   expect visit.tab.texts(css("dialog h2")) == ["Hatching day, summer 1"]
   expect visit.tab.has_text(css(".outlook"), "have {visit.twin.cuckoos.size} cuckoos")
+}
+
+test "the results say where the backed mother came, and star her row" {
+  set_time_limit(10m)
+  (name, line, row) = each(
+    ("Fern", "You backed Fern, who came 2nd.", "Bold Fern 5 0 4 1 0"),
+    ("Bea", "You backed Bea, who came 5th.", "Watchful Bea 4 1 1 3 0"),
+  )
+  var visit = open_garden()
+  tab = visit.tab
+  visit.back(name)
+  visit.play_until(colony => colony.last_report is not none)
+  tab.click("See who judged well")
+  expect tab.texts(css(".verdict, .backing")) == ["Dot judged best, with 4 daughters.", line]
+  expect tab.texts(css("tr:has(.star) td")).join(" ") == row
 }
 
 test "a pot that's finished too late has only its mud, and isn't a jar in the results" {

@@ -155,3 +155,13 @@ pub fn verdict(results: Report) -> Text {
   each = if winners.size > 1 { " each" } else { "" }
   "{names} judged best, with {best.daughters.with_noun("daughter", "daughters")}{each}."
 }
+
+pub fn backing(results: Report, score: Score) -> Text {
+  match results.standing_of(score) {
+    :best => "You backed {score.name}, and she judged best."
+    :no_daughters => "You backed {score.name}, who raised no daughters."
+    :came(2) => "You backed {score.name}, who came 2nd."
+    :came(3) => "You backed {score.name}, who came 3rd."
+    :came(place) => "You backed {score.name}, who came {place}th."
+  }
+}

@@ -16,6 +16,23 @@ test "the verdict names everyone who tied, or nobody" {
   expect verdict(Report.new(1, [score("Ada", :bold, 0)])) == "Nobody raised a daughter."
 }
 
+test "a backed mother's place is one more than the number who beat her, and a shared win counts" {
+  scores = [
+    score("Ada", :bold, 0), score("Bea", :bold, 4), score("Cleo", :bold, 4, 1),
+    score("Dot", :bold, 4), score("Edie", :bold, 1), score("Fern", :bold, 4, 1),
+  ]
+  expect scores.map(one => backing(Report.new(1, scores), one)) == [
+    "You backed Ada, who raised no daughters.",
+    "You backed Bea, and she judged best.",
+    "You backed Cleo, who came 3rd.",
+    "You backed Dot, and she judged best.",
+    "You backed Edie, who came 5th.",
+    "You backed Fern, who came 3rd.",
+  ]
+  expect backing(Report.new(1, scores[..1]), scores[0])
+    == "You backed Ada, who raised no daughters."
+}
+
 test "a tally leaves out the misfortunes that didn't happen" {
   expect tally(score("Ada", :bold, 0)) == "0 daughters"
   expect tally(Score { ..score("Ada", :bold, 3, 1), lost: 2 }) == "3 daughters, 1 cuckoo, 2 lost"
