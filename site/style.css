@@ -96,6 +96,7 @@ dialog { color: var(--ink); background: var(--paper); }
 dialog h2 { font-family: var(--font-heading); font-size: 1.4rem; outline: 0; }
 .results { width: min(46rem, 94vw); max-width: none; --row-background: var(--paper); }
 .results .verdict { font: italic 1.15rem var(--font-heading); }
+.results .star { margin-inline: 0; }
 .guide { width: min(38rem, 94vw); max-width: none; }
 .guide p { color: inherit; }
 .guide ul { padding: 0; list-style: none; }
@@ -127,6 +128,22 @@ dialog h2 { font-family: var(--font-heading); font-size: 1.4rem; outline: 0; }
   .whole-wall { display: flex; }
   .toasts { --toasts-inset: auto 10px 108px auto; }
   .card-of-facts { top: auto; bottom: 108px; left: 10px; width: auto; z-index: 1; }
+}
+
+/* On a phone the table is drawn small, so that the verdict and all of its rows show at once. */
+@media (max-width: 760px) or (max-height: 500px) {
+  .results { padding: 10px; font-size: 0.8rem; }
+  .results > * { margin: 4px 0 0; }
+  .results h2 { margin: 0; font-size: 1.1rem; }
+  .results .verdict { font-size: 0.95rem; }
+  .results > div { padding: 0; }
+  .results table { width: 100% !important; min-width: 0 !important; table-layout: auto; font-size: inherit; }
+  .results :is(col, th) { width: auto !important; }
+  .results th:first-child { width: 40% !important; }
+  .results :is(tr, th, td) { height: auto; }
+  .results :is(th, td) { padding: 3px; white-space: normal; }
+  .results th button { min-height: 0; height: auto; margin: 0; padding: 0; font-size: 0.65rem; text-align: inherit; white-space: normal; }
+  .results th svg { display: none; }
 }
 
 /* The toolbar makes room for the zoom buttons. */

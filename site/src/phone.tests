@@ -294,6 +294,34 @@ test "on any phone, the basket's counts stay in view, and neither it nor the sta
   }
 }
 
+// ## The results
+
+// Nothing has been scrolled, and so all of this is in the dialog at once.
+fn expect_results_show(tab: BrowserTab, width: Int, height: Int) {
+  tab.resize(width, height)
+  wait(50ms)
+  dialog = tab.bounding_box(css(".results"))
+  expect framing_of(tab).shows(dialog) and not tab.overflows_horizontally(css(".results, th, td"))
+  parts = tab.bounding_boxes(css(".verdict, .backing, .results th, .results td"))
+  expect parts.size == 2 + 7 * 6
+  for part in parts {
+    expect dialog.x <= part.x and part.x + part.width <= dialog.x + dialog.width
+    expect dialog.y <= part.y and part.y + part.height <= dialog.y + dialog.height
+  }
+}
+
+test "on any phone, the verdict, the line on backing and all six mothers' counts show at once" {
+  set_time_limit(20m)
+  var visit = open_garden(has_touch: true)
+  visit.back("Fern")
+  visit.play_until(colony => colony.last_report is not none)
+  visit.tab.click("See who judged well")
+  for (short, long) in phones {
+    expect_results_show(visit.tab, short, long)
+    expect_results_show(visit.tab, long, short)
+  }
+}
+
 // ## Cards
 
 // Where a cuckoo is who has timed five mothers, and has none of them in front of her.

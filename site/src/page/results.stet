@@ -21,7 +21,7 @@ pub view Results(report: Report, backed: Score?, on.close) {
     <h2 tabindex="-1" autofocus>"Hatching day, summer {report.summer}"</h2>
     <p class="verdict">{words.verdict(report)}</p>
     if backed is some(score) { <p class="backing">{words.backing(report, score)}</p> }
-    <data_table.Table table={@table} label="How each mother did">
+    <data_table.Table table={@table} label="How each mother did" cards={false}>
       view cell(score, field) {
         match field {
           "name" => {
