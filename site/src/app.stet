@@ -4,6 +4,7 @@ import gpu
 import graphics
 import icons { Icon }
 import shading { vec2 }
+import widgets/dialog
 import widgets/toasts
 import widgets/tooltips
 import ./page/card { Card }
@@ -108,6 +109,7 @@ view Page() {
     if game.shown_ending is some(ending) {
       <Results report={ending.report} backed={ending.backed} on.close={game.hide_results()}/>
     }
+    <dialog.ConfirmDialog/>
     <tooltips.Tooltips/>
     <toasts.ToastList/>
   </main>

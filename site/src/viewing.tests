@@ -26,6 +26,13 @@ pub fn open_garden(width: Int = 960, height: Int = 600, has_touch: Bool = false)
   visit
 }
 
+pub fn Visit.reload(edit self) {
+  @tab.reload()
+  wait(50ms)
+  @twin = game.opening_scene()
+  @pause()
+}
+
 fn Visit.tick(self) -> Int {
   @tab.value(css("progress")).to_int() else panic("no progress is shown")
 }

@@ -109,3 +109,13 @@ pub data Ending { report: Report, backed: Score? }
 pub fn Contest.last_ending(self) -> Ending? {
   Ending { report: try @colony.last_report, backed: @last_backed }
 }
+
+// The backed mother's ledge, once all of the pots have hatched and she has judged best.
+pub fn Contest.winning_ledge(self) -> MotherId? {
+  ledge = try @backed
+  if not @colony.date.is_hatching_day() or not @colony.brood.is_complete(@colony.wall) {
+    return none
+  }
+
+  if @colony.report_so_far().standing_of(@score_of(ledge)) == :best { ledge } else { none }
+}

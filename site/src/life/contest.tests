@@ -140,6 +140,19 @@ test "a summer's ending keeps who was backed, until the next summer's pots have 
   expect contest.last_backed_name() is none
 }
 
+test "only the backed mother's ledge wins, and only once she has judged best" {
+  backed: MotherId? = each(none, 0, 1, 2, 3, 4, 5)
+  var contest = opening()
+  if backed is some(id) { contest.back(id) }
+  while contest.colony.date.summer == 1 or contest.colony.last_report?.summer == 1 {
+    has_dot_won = backed == 3 and contest.colony.last_report?.summer == contest.colony.date.summer
+    expect contest.winning_ledge() == (if has_dot_won { backed } else { none })
+    contest.step()
+  }
+
+  expect contest.winning_ledge() is none
+}
+
 // ## Against the viewer's own accounts
 
 // This follows the basket from tap to tap, as the viewer would, and asks the wall for no totals.

@@ -5,6 +5,7 @@ import ../life/colony { Colony }
 import ../life/contest { Contest, Ending }
 import ../rules/cargo { Cargo }
 import ../rules/layout { MotherId }
+import ./rosettes
 import ./words
 import ../life/news { Event }
 import ../life/subject { Subject }
@@ -52,7 +53,10 @@ pub fn advance(seconds: F64) {
 fn announce(event: Event) {
   if sparks.burst_for(event) is some(burst) { @bursts.push(burst) }
   if words.headline(@colony, event) is some(text) { @headline = text }
-  if event == :all_hatched { offer_results() }
+  if event == :all_hatched {
+    if @contest.winning_ledge() is some(ledge) { rosettes.award(ledge) }
+    offer_results()
+  }
 
   // Last summer's wasps and pots have gone.
   if event == :new_summer { @selected = none }

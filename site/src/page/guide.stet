@@ -5,6 +5,7 @@ import ../life/contest { share }
 import ../rules/mind { Temperament }
 import ./keys
 import ./nameplates { Picture }
+import ./rosettes
 import ./toolbar { Swatch }
 import ./words
 
@@ -35,7 +36,19 @@ pub view Guide(on.close) {
     <p>
       "Until the fourth dusk, you can back one mother a summer, from her card. "
       "Your share is then {share.pellets} pellets and {share.caterpillars} caterpillars, and your basket holds what you haven't used. "
-      "Your supplies carry a flag. Any mother may take from them, and sweeping one puts what's left of it back."
+      "Your supplies carry a flag. Any mother may take from them, and sweeping one puts what's left of it back. "
+      "If she judges best, her ledge gets a rosette for good."
+    </p>
+    <p class="row">
+      <b class="rosettes">{words.rosette_count(rosettes.ledges.size)}</b>
+      <button
+        type="button"
+        class="small"
+        disabled={rosettes.ledges.is_empty()}
+        on.click={rosettes.ask_to_take_down()}
+      >
+        "Take down the rosettes"
+      </button>
     </p>
     <p>
       "On hatching day, a small nameplate counts her daughters "<Picture count={:daughters}/>

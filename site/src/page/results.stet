@@ -2,6 +2,7 @@
 import extra/data_table
 import widgets/dialog
 import ../life/report { Report, Score }
+import ./rosettes
 import ./toolbar { Star, Swatch }
 import ./words
 
@@ -21,6 +22,7 @@ pub view Results(report: Report, backed: Score?, on.close) {
     <h2 tabindex="-1" autofocus>"Hatching day, summer {report.summer}"</h2>
     <p class="verdict">{words.verdict(report)}</p>
     if backed is some(score) { <p class="backing">{words.backing(report, score)}</p> }
+    <p class="rosettes">{words.rosette_count(rosettes.ledges.size)}</p>
     <data_table.Table table={@table} label="How each mother did" cards={false}>
       view cell(score, field) {
         match field {

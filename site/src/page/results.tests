@@ -22,6 +22,7 @@ test "the results can be read once the pots have hatched, and into the next summ
   visit.tab.click("See who judged well")
   expect visit.tab.texts(css(".verdict")) == ["Dot judged best, with 4 daughters."]
   expect visit.tab.count(css(".backing, .star")) == 0
+  expect visit.tab.texts(css(".rosettes")) == ["Rosettes: 0 of 6"]
   expect visit.tab.texts(css("tbody td"))[..18].chunks(6).map(row => row.join(" "))
     == ["Watchful Dot 4 2 4 0 0", "Bold Fern 5 0 4 1 0", "Wary Edie 6 5 3 1 2"]
   expect not visit.tab.overflows_horizontally(css(".results"))
@@ -47,7 +48,8 @@ test "the results say where the backed mother came, and star her row" {
   visit.back(name)
   visit.play_until(colony => colony.last_report is not none)
   tab.click("See who judged well")
-  expect tab.texts(css(".verdict, .backing")) == ["Dot judged best, with 4 daughters.", line]
+  expect tab.texts(css(".verdict, .backing, .rosettes"))
+    == ["Dot judged best, with 4 daughters.", line, "Rosettes: 0 of 6"]
   expect tab.texts(css("tr:has(.star) td")).join(" ") == row
 }
 

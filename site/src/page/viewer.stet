@@ -9,6 +9,7 @@ import ../rules/layout { MotherId }
 import ../rules/wall { Source }
 import ./camera { Camera }
 import ./game
+import ./rosettes
 
 const following_zoom: F32 = 2.5
 
@@ -44,6 +45,7 @@ pub fn shot() -> Shot {
     selected: game.selected,
     is_peeking: @is_peeking,
     bursts: game.bursts,
+    rosettes: rosettes.ledges.keys(),
   }
 }
 

@@ -165,3 +165,8 @@ pub fn backing(results: Report, score: Score) -> Text {
     :came(place) => "You backed {score.name}, who came {place}th."
   }
 }
+
+pub fn rosette_count(count: Int) -> Text {
+  if count == layout.mother_count { return "You've won from every ledge!" }
+  "Rosettes: {count} of {layout.mother_count}"
+}

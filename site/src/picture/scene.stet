@@ -7,6 +7,7 @@ import shading { Camera2d, black, direction, gray, smoothstep, srgb, transparent
 import ../life/colony { Colony }
 import ../life/subject { Subject }
 import ../rules/calendar
+import ../rules/layout { MotherId }
 import ../rules/wall { Source }
 import ./backdrop
 import ./lantern { Lantern }
@@ -14,6 +15,7 @@ import ./ledges { Ledge }
 import ./light { Light, lantern_at }
 import ./plants { Growth }
 import ./pots
+import ./rosettes
 import ./shapes
 import ./signs { Sign }
 import ./sparks { Burst, Speck }
@@ -27,6 +29,7 @@ pub data Shot {
   selected: Subject?,
   is_peeking: Bool,
   bursts: List<Burst>,
+  rosettes: List<MotherId>,
 }
 
 // The things that never change, which are sent to the GPU once.
@@ -98,6 +101,12 @@ fn Scenery.draw(self, edit pass: RenderPass, light: Light) {
 }
 
 fn draw_fixtures(edit pass: RenderPass, colony: Colony, shot: Shot, light: Light) {
+  pass.draw_quads(
+    gpu.Buffer.of(shot.rosettes.map(rosettes.on_ledge)),
+    :premultiplied,
+    rosette => rosette.quad(),
+    (pixel, rosette) => rosette.color_at(pixel.position_2d(), light),
+  )
   pass.draw_quads(
     gpu.Buffer.of(supplies.all(colony.wall.sources, shot.preview)),
     :premultiplied,
