@@ -14,9 +14,14 @@ import ./page/keys
 import ./page/masthead { Masthead }
 import ./page/nameplates { Nameplates }
 import ./page/results { Results }
+import ./page/rosettes
 import ./page/toolbar { Toolbar, WholeWallButton, ZoomButtons }
 import ./page/viewer
 import ./picture/scene
+
+// A rosette only goes up as an award, and only comes down after a yes. Nothing else is saved.
+claim before rosettes.take_down() { dialog.confirm returned true }
+claim never uses Storage.set except [rosettes.award, rosettes.take_down]
 
 var screen: HTMLCanvasElement? = none
 var bar: HTMLElement? = none

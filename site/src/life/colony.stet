@@ -10,6 +10,7 @@ import ../rules/conduct {
 import ../rules/layout { PotId, mother_count, owner_of, pot_count }
 import ../rules/mind { Temperament }
 import ../rules/pot { CuckooId, Pot }
+import ../rules/stock { Stock }
 import ../rules/wall { Source, Wall, cuckoo_sight, reach }
 import ./brood { Brood }
 import ./cuckoo { Cuckoo }
@@ -120,6 +121,9 @@ pub fn Colony.step(edit self) -> ignorable List<Event> {
     }
   }
 
+  // Only the viewer changes what they've used, until a new summer forgets what was taken.
+  claim if @date.tick != 0 { @wall.used == before.wall.used }
+
   // Nothing enters a sealed pot, until winter clears the wall.
   claim if @date.tick != 0 { are_seals_kept(@wall, before.wall) }
 
@@ -152,6 +156,7 @@ pub fn Colony.step(edit self) -> ignorable List<Event> {
 fn Colony.move_mothers(edit self, edit events: List<Event>) {
   spec before = old self
   claim identical(@cuckoos, before.cuckoos) and have_same_visitors(@wall, before.wall)
+  claim @wall.used == before.wall.used
   claim every id, mother in @mothers { responds_fairly(mother, before.mothers[id], before.cuckoos) }
   claim every id, mother in @mothers { keeps_her_hours(mother, before.mothers[id], @date) }
   claim every id in 0..pot_count {
@@ -211,7 +216,7 @@ spec fn responds_fairly(after: Mother, before: Mother, cuckoos: [Cuckoo]) -> Boo
 fn Colony.move_cuckoos(edit self, edit events: List<Event>) {
   spec before = old self
   claim identical(@mothers, before.mothers) and differs_only_in_visitors(@wall, before.wall)
-  claim are_seals_kept(@wall, before.wall)
+  claim are_seals_kept(@wall, before.wall) and @wall.used == before.wall.used
   claim every id in 0..pot_count {
     has_fair_visitors(id, before.wall.pots[id], @wall.pots[id], @mothers, @cuckoos)
   }
@@ -271,7 +276,7 @@ fn Colony.hatch(edit self, edit events: List<Event>) {
 
 // The winter takes the old pots and the old wasps, and leaves the supplies where they were.
 fn Colony.begin_summer(edit self, edit events: List<Event>) {
-  claim identical(@wall.sources, old @wall.sources)
+  claim identical(@wall.sources, old @wall.sources) and @wall.taken == Stock {}
   claim every pot in @wall.pots { identical(pot, Pot.new()) }
   claim every carrier in @wall.carriers { carrier.load is none }
 

@@ -7,7 +7,7 @@ import ../rules/stock { Stock }
 import ../rules/wall { Source }
 import ./colony { Colony }
 import ./news { Event }
-import ./report { Report, Score }
+import ./report { Report, Score, beats }
 
 // What the viewer may use in a summer, if they back a mother.
 pub const share = Stock { pellets: 42, caterpillars: 32 }
@@ -81,20 +81,58 @@ pub fn Contest.left_of(self, cargo: Cargo) -> Size? {
 pub type Refusal = none_left | crowded
 
 pub fn Contest.put_out(edit self, cargo: Cargo, near: Vec2) -> Source {
+  spec before = old self
+  spec whole = if cargo.is_mud() { 14 } else { 8 }
+  spec portion = min(whole, before.left_of(cargo) else whole)
+  claim succeeds == (portion > 0 and before.colony.wall.sources.size < 30)
+  claim if fails {
+    identical(self, before)
+  } else {
+    result.is_flagged
+      and result.cargo == cargo
+      and result.left == portion
+      and identical(@colony.wall.sources, before.colony.wall.sources + [result])
+  }
+
   left = @left_of(cargo)
   if left == 0 { fail Refusal.none_left }
   @colony.put_out(cargo, near, most: left) else fail Refusal.crowded
 }
 
-pub fn Contest.sweep(edit self, at: Vec2) -> Source? { @colony.sweep(at) }
+pub fn Contest.sweep(edit self, at: Vec2) -> Source? {
+  spec before = (old self).basket()
+  claim if before is some(was) and @basket() is some(basket) {
+    if result is some(swept) and swept.is_flagged {
+      basket.of(swept.cargo) == was.of(swept.cargo) + swept.left
+        and basket.pellets + basket.caterpillars == was.pellets + was.caterpillars + swept.left
+    } else {
+      basket == was
+    }
+  }
+
+  @colony.sweep(at)
+}
 
 // ## Time
 
 pub fn Contest.step(edit self) -> ignorable List<Event> {
+  claim identical(@colony, stepped(old @colony))
+  claim if @colony.date.tick == 0 {
+    @backed is none
+  } else {
+    @backed == old @backed and @basket() == (old self).basket()
+  }
+
   events = @colony.step()
   if @colony.date.tick == 0 { @backed = none }
   if events.has(:all_hatched) { @last_backed = @backed.map(id => @score_of(id)) }
   events
+}
+
+// What a tick does to a colony that's in no contest. Only the claim above calls this.
+fn stepped(take colony: Colony) -> Colony {
+  colony.step()
+  colony
 }
 
 // ## Hatching day
@@ -112,6 +150,15 @@ pub fn Contest.last_ending(self) -> Ending? {
 
 // The backed mother's ledge, once all of the pots have hatched and she has judged best.
 pub fn Contest.winning_ledge(self) -> MotherId? {
+  spec has_hatched = @colony.date.is_hatching_day() and @colony.brood.is_complete(@colony.wall)
+  claim result is none or result == @backed
+  claim if @backed is some(ledge) {
+    (result is not none)
+      == (has_hatched
+        and @score_of(ledge).daughters > 0
+        and every rival in 0..layout.mother_count { not beats(@score_of(rival), @score_of(ledge)) })
+  }
+
   ledge = try @backed
   if not @colony.date.is_hatching_day() or not @colony.brood.is_complete(@colony.wall) {
     return none

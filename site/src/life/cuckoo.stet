@@ -90,7 +90,7 @@ pub fn Cuckoo.step(
   edit events: List<Event>,
 ) {
   spec before = old wall
-  claim @id == old @id and differs_only_in_visitors(wall, before)
+  claim @id == old @id and differs_only_in_visitors(wall, before) and wall.used == before.used
   claim if (old self).is_entitled(before) { @is_entitled(wall) }
 
   // She only looks and enters from where she really is, and only in her own name.

@@ -55,10 +55,19 @@ pub fn Report.winners(self) -> List<Score> {
   @scores.filter(score => score.daughters > 0 and score.rank() == @scores[0].rank())
 }
 
+pub spec fn beats(one: Score, other: Score) -> Bool {
+  one.daughters > other.daughters or (one.daughters == other.daughters and one.jars < other.jars)
+}
+
 // Mothers who tie share a place.
 pub type Standing = best | no_daughters | came(place: Int)
 
 pub fn Report.standing_of(self, score: Score) -> Standing {
+  claim (result == :best)
+    == (score.daughters != 0 and every other in @scores { not beats(other, score) })
+  claim (result == :no_daughters) == (score.daughters == 0)
+  claim if result is :came(place) { place == 1 + @scores.count(other => beats(other, score)) }
+
   ahead = @scores.count(other => other.rank() < score.rank())
   if score.daughters == 0 { :no_daughters } else if ahead == 0 { :best } else { :came(ahead + 1) }
 }

@@ -54,7 +54,7 @@ fn announce(event: Event) {
   if sparks.burst_for(event) is some(burst) { @bursts.push(burst) }
   if words.headline(@colony, event) is some(text) { @headline = text }
   if event == :all_hatched {
-    if @contest.winning_ledge() is some(ledge) { rosettes.award(ledge) }
+    if @contest.winning_ledge() is some(ledge) { rosettes.award(ledge, @contest) }
     offer_results()
   }
 

@@ -2,6 +2,7 @@
 import json { Json }
 import storage
 import widgets/dialog
+import ../life/contest { Contest }
 import ../rules/layout { MotherId }
 
 data Rosettes { ledges: Set<MotherId> = Set() }
@@ -12,7 +13,11 @@ live saved = storage.slot("rosettes", Rosettes {}, shows_notice: false)
 
 pub live ledges = @saved.value.ledges
 
-pub fn award(ledge: MotherId) { @saved.change(it => _ = it.ledges.add(ledge)) }
+pub fn award(ledge: MotherId, contest: Contest) {
+  proved require contest.winning_ledge() == ledge
+
+  @saved.change(it => _ = it.ledges.add(ledge))
+}
 
 fn take_down() { @saved.set(Rosettes {}) }
 

@@ -193,6 +193,8 @@ pub fn Wall.pick_up(edit self, mother: MotherId, index: Size) -> Bool {
   }
 
   claim are_left_from(@sources, old @sources)
+  claim @taken.of(source.cargo)
+    == (old @taken).of(source.cargo) + (if result and source.is_flagged { 1 } else { 0 })
 
   Source { at, cargo, left, is_flagged } = @sources[index]
   if @carriers[mother].load is not none or left == 0 { return false }
