@@ -136,6 +136,7 @@ dialog h2 { font-family: var(--font-heading); font-size: 1.4rem; outline: 0; }
   .results > * { margin: 4px 0 0; }
   .results h2 { margin: 0; font-size: 1.1rem; }
   .results .verdict { font-size: 0.95rem; }
+  .results :is(.backing, .rosettes) { display: inline-block; margin-right: 1em; }
   .results > div { padding: 0; }
   .results table { width: 100% !important; min-width: 0 !important; table-layout: auto; font-size: inherit; }
   .results :is(col, th) { width: auto !important; }

@@ -320,6 +320,14 @@ test "on any phone, the verdict, the line on backing and all six mothers' counts
     expect_results_show(visit.tab, short, long)
     expect_results_show(visit.tab, long, short)
   }
+
+  // At these sizes there's room for the rest of the dialog too.
+  for (width, height) in [(320, 640), (844, 390)] {
+    expect_results_show(visit.tab, width, height)
+    (dialog, button) =
+      (visit.tab.bounding_box(css(".results")), visit.tab.bounding_box("Back to the wall"))
+    expect button.y + button.height <= dialog.y + dialog.height
+  }
 }
 
 // ## Cards
