@@ -28,7 +28,8 @@ const names: List<Text> = [
   "Mabel", "Nell", "Olive", "Pia", "Quinn", "Rosa", "Sage", "Tess", "Una", "Vera", "Wren", "Zita",
 ]
 
-// `last_report` is from the latest hatching day that has finished.
+// `last_report` is from the latest hatching day that has finished. `swept_on` is when the viewer
+// last swept a supply away.
 pub type Colony {
   pub readonly date: Date = Date {},
   pub readonly wall: Wall,
@@ -36,6 +37,7 @@ pub type Colony {
   pub readonly cuckoos: List<Cuckoo>,
   pub readonly brood: Brood = Brood.new(),
   pub readonly last_report: Report? = none,
+  swept_on: Date? = none,
   rng: Rng,
 }
   // The rules know each mother by her own name, and have her where she really is.
@@ -101,11 +103,23 @@ fn new_cuckoos(count: Size, edit rng: Rng) -> List<Cuckoo> {
 pub fn Colony.put_out(edit self, cargo: Cargo, near: Vec2, most: Size? = none) -> Source? {
   if @wall.sources.size >= supplies.most_sources { return none }
   source = supplies.flagged_source(near, cargo, most)
-  @wall.supply(source)
+  @wall.put_out(source)
   source
 }
 
-pub fn Colony.sweep(edit self, at: Vec2) -> Source? { @wall.sweep(at) }
+pub fn Colony.sweep(edit self, at: Vec2) -> Source? {
+  swept = try @wall.sweep(at)
+  @swept_on = @date
+  swept
+}
+
+// Takes back the viewer's last tap, and returns its supply. Returns none if it can't.
+pub fn Colony.undo(edit self) -> Source? {
+  // The garden can overfill the wall, so until time moves on, a swept supply still has its room.
+  has_room = @wall.sources.size < supplies.most_sources or @swept_on == @date
+  if @wall.last_tap is some(:swept(_)) and not has_room { return none }
+  @wall.undo()
+}
 
 // Moves on by one tick, and returns what happened.
 pub fn Colony.step(edit self) -> ignorable List<Event> {

@@ -113,6 +113,16 @@ pub fn Contest.sweep(edit self, at: Vec2) -> Source? {
   @colony.sweep(at)
 }
 
+// Takes back the viewer's last tap, and returns its supply. Returns none if it can't.
+pub fn Contest.undo(edit self) -> Source? {
+  // The viewer may have swept this to get within their share, and then backed a mother.
+  if @colony.wall.last_tap is some(:swept(source)) and source.is_flagged {
+    if @left_of(source.cargo) is some(left) and left < source.left { return none }
+  }
+
+  @colony.undo()
+}
+
 // ## Time
 
 pub fn Contest.step(edit self) -> ignorable List<Event> {

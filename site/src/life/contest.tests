@@ -1,11 +1,14 @@
-import random
+import random { Rng }
 import shading { vec2 }
 import ../page/game { opening_scene }
-import ../rules/calendar { summer_ticks, ticks_per_second }
+import ../rules/calendar { Date, summer_ticks, ticks_per_second }
 import ../rules/cargo { Clay }
+import ../rules/wall { Tap }
+import ./supplies
 
 const slate = Cargo.pellet(:slate)
 const plum = Cargo.pellet(:plum)
+const corner = vec2(10, 20)
 
 fn opening() -> Contest { Contest.new(opening_scene()) }
 
@@ -77,7 +80,6 @@ test "a sprig that's left from last summer counts against this one's share" {
 
   // The basket has 27, so its fourth sprig has 3. Nobody fetches any on hatching day.
   contest.run_until(colony => colony.date.is_hatching_day())
-  corner = vec2(10, 20)
   for place in [corner, corner, corner, at] { _ = contest.put_out(:caterpillar, place) }
   for _ in 0..3 { _ = contest.sweep(corner) }
 
@@ -217,4 +219,225 @@ test "through three summers of meddling the basket adds up, and the wasps ignore
   }
 
   expect empties > 0
+}
+
+// ## Undoing
+
+// The garden's sprigs, from left to right.
+fn sprigs(colony: Colony) -> List<Source> {
+  colony.wall.sources
+    .filter(source => source.cargo == :caterpillar and not source.is_flagged)
+    .sorted_by(source => source.at.x.to_int_clamped())
+}
+
+test "after undoing a sweep and a lump, the summer ends as it does untouched" {
+  var contest = opening()
+  contest.back(3)
+  sprig = sprigs(contest.colony)[1]
+  expect contest.sweep(sprig.at) == sprig and contest.undo() == sprig
+  expect sprig.left == 3 and contest.colony.wall.sources == opening_scene().wall.sources
+
+  lump = contest.put_out(slate, corner)
+  expect contest.basket() == basket_of(28, 32)
+  expect contest.undo() == lump and contest.basket() == basket_of(42, 32)
+  expect contest.undo() is none
+
+  contest.run_until(colony => colony.last_report is not none)
+  scores = contest.last_ending()?.report.scores else panic("there's no report")
+  expect scores.map(score => "{score.name} {score.daughters}").sorted()
+    == ["Ada 1", "Bea 1", "Cleo 2", "Dot 4", "Edie 3", "Fern 4"]
+}
+
+test "a swept sprig of the viewer's comes back with its flag, out of the basket" {
+  var contest = opening()
+  contest.back(0)
+  _ = contest.put_out(:caterpillar, corner)
+  expect contest.sweep(corner) is not none and contest.basket() == basket_of(42, 32)
+  expect contest.undo() is not none and contest.basket() == basket_of(42, 24)
+  expect contest.colony.wall.sources.last()
+    == Source { at: corner, cargo: :caterpillar, left: 8, is_flagged: true }
+}
+
+test "a swept sprig comes back under one that the garden has added since" {
+  var contest = opening()
+  sprig = sprigs(contest.colony)[0]
+  _ = contest.sweep(sprig.at)
+  for _ in 0..3 * ticks_per_second { contest.step() }
+  (date, added) = (contest.colony.date, contest.colony.wall.sources.last() else panic("it's bare"))
+  expect added.cargo == :caterpillar and not sprigs(opening_scene()).has(added)
+
+  expect contest.undo() == sprig and sprig.left == 5 and contest.colony.wall.sources.has(sprig)
+  expect contest.colony.wall.sources.last() == added and contest.colony.date == date
+}
+
+test "a swept lump waits for room on a wall that has filled up since" {
+  var contest = opening()
+  for _ in 0..23 { _ = contest.put_out(:caterpillar, corner) }
+  lump = contest.colony.wall.sources.first_where(source => source.cargo == plum) else panic("none")
+  expect contest.colony.wall.sources.size == 30 and contest.sweep(lump.at) == lump
+
+  contest.run_until(colony => colony.wall.sources.size == 30)
+  before = copy contest.colony.wall
+  expect contest.undo() is none and contest.colony.wall == before
+
+  contest.run_until(colony => colony.wall.sources.size == 29)
+  expect contest.undo() == lump and left_at(contest.colony, lump.at) == 14
+}
+
+test "on a wall that the garden has overfilled, a sweep can only be undone at once" {
+  var contest = opening()
+  _ = contest.sweep(sprigs(contest.colony)[0].at)
+  for _ in 0..24 { _ = contest.put_out(plum, corner) }
+  contest.run_until(colony => colony.wall.sources.size == 31)
+  before = copy contest.colony.wall.sources
+  expect contest.sweep(corner) is not none
+  var late = copy contest
+  expect contest.undo() is not none and contest.colony.wall.sources == before
+
+  late.step()
+  expect late.colony.wall.sources.size == 30 and late.undo() is none
+}
+
+test "undoing a lump puts back only what's left of it, and mothers keep the rest" {
+  var contest = opening()
+  contest.back(0)
+  lump = contest.put_out(slate, vec2(54, 36))
+  contest.run_until(colony => left_at(colony, lump.at) == 9)
+  taken = held(contest.colony, slate)
+  expect contest.undo()?.left == 9 and left_at(contest.colony, lump.at) == 0
+  expect contest.basket() == basket_of(37, 32) and held(contest.colony, slate) == taken
+}
+
+test "once a sprig is used up, undo takes no other in its place" {
+  var contest = opening()
+  _ = contest.put_out(plum, corner)
+  sprig = contest.put_out(:caterpillar, vec2(54, 36))
+  contest.run_until(colony => left_at(colony, sprig.at) == 0)
+  before = copy contest.colony.wall
+  expect contest.undo() is none and contest.colony.wall == before and before.last_tap is not none
+}
+
+test "a lump that was swept before backing only comes back if the basket has all of it" {
+  (lumps, is_undone) = each((3, true), (4, false))
+  var contest = opening()
+  for _ in 0..lumps { _ = contest.put_out(plum, corner) }
+  _ = contest.sweep(corner)
+  contest.back(0)
+  expect (contest.undo() is not none) == is_undone
+  expect contest.backed == 0 and contest.basket() == basket_of(0, 32)
+}
+
+test "a tap that's refused leaves the one before it to undo" {
+  var contest = opening()
+  contest.back(0)
+  for _ in 0..3 { _ = contest.put_out(plum, corner) }
+  expect contest.put_out(slate, corner) fails Refusal.none_left
+  expect contest.undo()?.cargo == plum and contest.basket() == basket_of(14, 32)
+}
+
+test "of two lumps that are just alike, undo takes the newer, and puts it back on top" {
+  var contest = opening()
+  (older, newer) = (contest.put_out(slate, vec2(54, 36)), contest.put_out(slate, vec2(54, 36)))
+  contest.run_until(colony => left_at(colony, older.at) == 11)
+  before = copy contest.colony.wall.sources
+  var swept = copy contest
+  expect contest.undo() == newer and left_at(contest.colony, older.at) == 11
+  expect swept.sweep(newer.at) == swept.undo() and swept.colony.wall.sources == before
+}
+
+fn any_cargo(edit rng: Rng) -> Cargo {
+  if rng.chance(0.5) { :caterpillar } else { :pellet(Clay.all[rng.below(5)]) }
+}
+
+// No two of these are the same, even once they've been moved clear of the ledges.
+fn any_place(edit rng: Rng) -> Vec2 {
+  vec2(supplies.between(edit rng, 5, 155), supplies.between(edit rng, 0, 99))
+}
+
+test "through two summers, taps that are undone at once change nothing that any wasp does" {
+  set_time_limit(5m)
+  seed: u64 = each(1, 2)
+  var twin = Colony.new(seed), rng = random.new(seed)
+  var contest = Contest.new(twin)
+  while twin.date.summer <= 2 {
+    tapped = if rng.chance(0.5) {
+      contest.put_out(any_cargo(edit rng), any_place(edit rng))
+    } else {
+      contest.sweep(rng.choice(twin.wall.sources)?.at else corner)
+    }
+
+    expect tapped is not none and contest.undo() == tapped
+    for _ in 0..rng.below(ticks_per_second) { expect contest.step() == twin.step() }
+    colony = contest.colony
+    expect colony.mothers.map(mother => mother.body) == twin.mothers.map(mother => mother.body)
+    expect (colony.wall.sources, colony.wall.pots, colony.wall.used, colony.last_report)
+      == (twin.wall.sources, twin.wall.pots, twin.wall.used, twin.last_report)
+  }
+}
+
+// This knows each supply by its place. `places` has every one that there has been, oldest first.
+data Memory { places: List<Vec2> = [], last: (Tap, Date)? = none }
+
+fn Memory.look(edit self, sources: [Source]) {
+  for source in sources {
+    if not @places.has(source.at) { @places.push(source.at) }
+  }
+}
+
+// What would be lying about after an undo, or none if it's refused.
+fn Memory.undone(self, contest: Contest) -> List<Source>? {
+  (tap, date) = try @last
+  sources = contest.colony.wall.sources
+  match tap {
+    :put_out(put) => {
+      if left_at(contest.colony, put.at) == 0 { return none }
+      sources.filter(source => source.at != put.at)
+    }
+    :swept(swept) => {
+      if sources.size >= 30 and date != contest.colony.date { return none }
+      if swept.is_flagged and swept.left > (contest.left_of(swept.cargo) else 99) { return none }
+      (sources + [swept]).sorted_by(source => @places.find(source.at) else panic("it's unknown"))
+    }
+  }
+}
+
+test "through three summers of meddling, undo only ever moves the supply of the last tap" {
+  set_time_limit(5m)
+
+  // Only one kind is put out, so that the garden adds the other even to a crowded wall.
+  (seed, cargo) = (u64(each(1, 2)), each(slate, Cargo.caterpillar))
+  var contest = Contest.new(Colony.new(seed)), rng = random.new(seed), memory = Memory {}
+  var undos = 0, refusals = 0
+  while contest.colony.date.summer <= 3 {
+    (date, before) = (contest.colony.date, copy contest.colony.wall.sources)
+    memory.look(before)
+    match rng.below(16) {
+      0..=7 => {
+        put = contest.put_out(cargo, any_place(edit rng)) catch _ { continue }
+        memory.last = (:put_out(put), date)
+      }
+      8 | 9 => {
+        is_flagged = rng.chance(0.3)
+        aim = rng.choice(before.filter(source => source.is_flagged == is_flagged))?.at else corner
+        if contest.sweep(aim) is some(swept) { memory.last = (:swept(swept), date) }
+      }
+      // With a basket, the wall seldom gets crowded, so every other summer has none.
+      10 => if date.summer % 2 == 0 { contest.back(rng.below(6)) }
+      11 | 12 => {
+        expected = memory.undone(contest)
+        expect (contest.undo() is none) == (expected is none)
+        expect contest.colony.wall.sources == (expected else before)
+        if expected is not none { (memory.last, undos) = (none, undos + 1) }
+        if memory.last is not none { refusals += 1 }
+      }
+      else => for _ in 0..rng.below(6 * ticks_per_second) {
+        if contest.step().has(:new_summer) { memory.last = none }
+        memory.look(contest.colony.wall.sources)
+      }
+    }
+
+    expect contest.colony.wall.last_tap == memory.last.map(last => last.0)
+  }
+
+  expect undos > 20 and refusals > 0
 }

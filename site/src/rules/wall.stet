@@ -29,15 +29,21 @@ fn Source.distance_to(self, place: Vec2) -> F32 { (@at - place).length() }
 
 pub data Carrier { at: Vec2, load: Cargo? = none }
 
+// What one of the viewer's taps did, with the supply as it was then.
+pub type Tap = put_out(Source) | swept(Source)
+
 // `sources` go from the oldest to the newest, which is drawn on top.
 // `supplied` counts what has been put out, less what has been swept away. `used` counts the same of
 // the viewer's supplies, and `taken` what the mothers have had from those.
+// `layer` is how many of the sources are older than the supply of `last_tap`.
 pub type Wall {
   pub readonly sources: List<Source> = [],
   pub readonly carriers: List<Carrier>,
   pub readonly pots: List<Pot>,
   pub readonly used: Stock = Stock {},
   pub readonly taken: Stock = Stock {},
+  pub readonly last_tap: Tap? = none,
+  pub readonly layer: Size = 0,
   supplied: Map<Cargo, Int> = Map(),
 } where carriers.size == mother_count and pots.size == pot_count
   // No pellet of any color, and no caterpillar, is ever made or lost on its way to a pot.
@@ -45,11 +51,11 @@ pub type Wall {
     lying(@sources, cargo) + carried(@carriers, cargo) + potted(@pots, cargo)
       == (@supplied.get(cargo) else 0)
   }
-  claim every method except [supply, sweep] { identical(@supplied, old @supplied) }
+  claim every method except [supply, put_out, sweep, undo] { identical(@supplied, old @supplied) }
   // What the viewer has used is what lies in their supplies, plus what has been taken from them.
   claim @used.pellets == flagged(@sources, true) + @taken.pellets
   claim @used.caterpillars == flagged(@sources, false) + @taken.caterpillars
-  claim every method except [supply, sweep] { @used == old @used }
+  claim every method except [supply, put_out, sweep, undo] { @used == old @used }
   claim every method except [pick_up] { @taken == old @taken }
   // The only way that mud or food gets into a pot, or out of one, is for a mother to unload it.
   claim every method except [unload] {
@@ -110,9 +116,29 @@ pub fn Wall.new() -> Wall {
 pub fn Wall.supply(edit self, source: Source) {
   claim identical(@sources, old @sources + [source])
 
-  @sources.push(source)
+  @insert(@sources.size, source)
+}
+
+fn Wall.insert(edit self, index: Size, source: Source) {
+  @sources.insert(index, source)
   @supplied.get_or_insert(source.cargo, 0) += source.left
   if source.is_flagged { @used.add(source.cargo, source.left) }
+}
+
+fn Wall.remove(edit self, index: Size) -> Source {
+  source = @sources.remove(index)
+  @supplied.get_or_insert(source.cargo, 0) -= source.left
+  if source.is_flagged { @used.add(source.cargo, -source.left) }
+  source
+}
+
+// Adds one of the viewer's supplies, as a tap that can be undone.
+pub fn Wall.put_out(edit self, source: Source) {
+  proved require source.is_flagged
+
+  layer = @sources.size
+  @supply(source)
+  (@last_tap, @layer) = (:put_out(source), layer)
 }
 
 // Removes the source that a tap at this place is aimed at, and returns it.
@@ -134,10 +160,27 @@ pub fn Wall.sweep(edit self, at: Vec2) -> Source? {
 
   index =
     try (@sources.find_last_where(source => source.covers(at)) else nearest_in_reach(@sources, at))
-  swept = @sources.remove(index)
-  @supplied.get_or_insert(swept.cargo, 0) -= swept.left
-  if swept.is_flagged { @used.add(swept.cargo, -swept.left) }
+  swept = @remove(index)
+  (@last_tap, @layer) = (:swept(swept), index)
   swept
+}
+
+// Takes back the last tap, and returns the supply that has gone or come back. Returns none if
+// there's no such tap, or the mothers have used up what it put out.
+pub fn Wall.undo(edit self) -> Source? {
+  match try @last_tap {
+    :put_out(_) => {
+      // Any newer supply is the garden's, so a flag in this layer can only be the tap's.
+      if @layer == @sources.size or not @sources[@layer].is_flagged { return none }
+      @last_tap = none
+      @remove(@layer)
+    }
+    :swept(source) => {
+      @last_tap = none
+      @insert(@layer, source)
+      source
+    }
+  }
 }
 
 fn nearest_in_reach(sources: [Source], place: Vec2) -> Int? {
@@ -201,6 +244,7 @@ pub fn Wall.pick_up(edit self, mother: MotherId, index: Size) -> Bool {
   if not are_within(@carriers[mother].at, at, reach) { return false }
   @carriers[mother].load = cargo
   if left == 1 { _ = @sources.remove(index) } else { @sources[index].left = left - 1 }
+  if left == 1 and index < @layer { @layer -= 1 }
   if is_flagged { @taken.add(cargo, 1) }
   true
 }
