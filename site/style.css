@@ -148,13 +148,18 @@ dialog h2 { font-family: var(--font-heading); font-size: 1.4rem; outline: 0; }
 }
 
 /* The toolbar makes room for the zoom buttons. */
-@media (min-width: 761px) and (max-width: 880px) {
+@media (min-width: 761px) and (max-width: 930px) {
   .toolbar { right: 116px; }
 }
 
-/* The masthead takes an extra line, and the toolbar's buttons only just fit. */
+/* Its buttons only just fit, in two rows on the narrowest phones or in one when they're turned. */
+@media (max-width: 359px) or ((orientation: landscape) and (max-width: 669px)) or (761px <= width <= 819px) {
+  .toolbar, .toolbar > div { gap: 0; }
+  .toolbar > div + div { margin: 0; padding: 0; }
+}
+
+/* The masthead takes an extra line. */
 @media (max-width: 359px) {
-  .toolbar > div { gap: 0; }
   .headline, .whole-wall { top: 68px; }
 }
 

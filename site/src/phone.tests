@@ -220,6 +220,31 @@ test "on any phone, each of the toolbar's buttons is whole, and clear of the zoo
   }
 }
 
+test "from the smallest phone to the largest, all 14 buttons are in view, and Undo can be tapped" {
+  set_time_limit(20m)
+  visit = open_garden(has_touch: true)
+  tab = visit.tab
+
+  // These are on either side of each width at which the toolbar changes.
+  upright = [320, 359, 360, 390, 430].map(width => (width, width * 2))
+  sideways = [640, 669, 670, 760, 761, 819, 820, 930, 931, 932].map(width => (width, 320))
+  for (width, height) in upright + sideways {
+    tab.resize(width, height)
+    wait(50ms)
+    if tab.is_visible("Whole wall") { tab.click("Whole wall") }
+    expect_whole_wall(visit)
+    buttons = tab.bounding_boxes(css(".toolbar button"))
+    expect buttons.size == 14 and buttons.all(box => box.width >= 44.0 and box.height >= 44.0)
+    expect hidden(tab, buttons, ".masthead, .zoom button, .whole-wall, {messages}") == []
+    for k, button in buttons { expect not buttons[..k].any(other => other.overlaps(button)) }
+
+    touch(tab, framing_of(tab).point_over(vec2(148, 40)))
+    expect tab.is_enabled("Undo")
+    tab.tap("Undo")
+    expect tab.is_disabled("Undo")
+  }
+}
+
 // ## Later in the summer
 
 // The message has to be whole and readable too, and clear of the controls.

@@ -23,6 +23,7 @@ pub table Speed | label: Str | rate: F64 {
 
 pub var contest = Contest.new(opening_scene())
 pub live colony = @contest.colony
+pub live has_tap_to_undo = @colony.wall.last_tap is not none
 pub var speed = Speed.normal
 pub var selected: Subject? = none
 pub var headline: Text? = none
@@ -98,5 +99,11 @@ pub fn put_out(cargo: Cargo, near: Vec2) {
 
 pub fn sweep(at: Vec2) {
   source = @contest.sweep(at) else return
+  @bursts.push(sparks.splash(source.at, source.cargo))
+}
+
+pub fn undo() {
+  if not @has_tap_to_undo { return }
+  source = @contest.undo() else return toasts.show("That can't be undone now.")
   @bursts.push(sparks.splash(source.at, source.cargo))
 }

@@ -1,4 +1,5 @@
 // A short field guide to the world, with its keys.
+import icons { Icon }
 import widgets/dialog
 import widgets/shortcuts
 import ../life/contest { share }
@@ -32,6 +33,11 @@ pub view Guide(on.close) {
       "Tap to put out mud and caterpillars, near the ledges or far away. The garden only adds its own when they run short. "
       "Tap a wasp or a pot to learn about it. Drag to look around, and scroll or pinch to zoom. "
       "On a keyboard, the arrows move a cross, and Enter taps there."
+    </p>
+    <p>
+      "The Undo button "<Icon name={icons.undo_2}/>
+      ", or the Z key, takes back your last tap that put out a supply or swept one away. "
+      "It goes back one step, and doesn't turn back time."
     </p>
     <p>
       "Until the fourth dusk, you can back one mother a summer, from her card. "

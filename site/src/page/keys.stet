@@ -5,7 +5,7 @@ import ../rules/cargo { Clay }
 import ./game { Speed }
 import ./viewer { Tool }
 
-pub type Order = hold(Tool) | toggle(Speed) | steer(Vec2) | peek | deselect
+pub type Order = hold(Tool) | undo | toggle(Speed) | steer(Vec2) | peek | deselect
 
 var listener = shortcuts.Listener()
 
@@ -21,6 +21,7 @@ pub fn commands() -> List<Command<Order>> {
 
   all.push(Command { id: :hold(:supply(:caterpillar)), label: "Caterpillars", keys: "c" })
   all.push(Command { id: :hold(:broom), label: "Sweep away", keys: "s" })
+  all.push(Command { id: :undo, label: "Undo", keys: "z" })
   all.push(Command { id: :steer(vec2(-1, 0)), label: "Move the cross left", keys: "left" })
   all.push(Command { id: :steer(vec2(1, 0)), label: "Move the cross right", keys: "right" })
   all.push(Command { id: :steer(vec2(0, -1)), label: "Move the cross up", keys: "up" })
@@ -36,6 +37,7 @@ pub fn press(event: KeyEvent) {
   order = @listener.press(event, commands()) else return
   match order {
     :hold(tool) => viewer.choose_tool(tool)
+    :undo => game.undo()
     :toggle(speed) => game.set_speed(if game.speed == speed { :normal } else { speed })
     :steer(heading) => {
       viewer.move_cross(heading)

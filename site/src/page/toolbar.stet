@@ -19,6 +19,11 @@ pub view Toolbar(on.guide, ...div) {
       </ToolButton>
       <ToolButton tool={:broom} label="Sweep away"><Icon name={icons.brush_cleaning}/></ToolButton>
     </div>
+    <div>
+      <IconButton label="Undo" disabled={not game.has_tap_to_undo} on.click={game.undo()}>
+        <Icon name={icons.undo_2}/>
+      </IconButton>
+    </div>
     <div role="group" aria-label="Speed">
       <SpeedButton speed={:paused}><Icon name={icons.pause}/></SpeedButton>
       <SpeedButton speed={:normal}><Icon name={icons.play}/></SpeedButton>

@@ -1,0 +1,198 @@
+// The Undo button and the Z key, as the viewer meets them.
+import shading { Vec2, direction, vec2 }
+import test_tabs { TestColor, css }
+import ./life/colony { Colony }
+import ./life/subject
+import ./rules/wall { Source }
+import ./viewing { Visit, is_plaster, looks_like, open_garden }
+
+with test_tabs
+
+const terracotta: u32 = 0xc2512b
+const slate: u32 = 0x46709c
+const plum: u32 = 0x7a3f66
+const blossom: u32 = 0xffd040
+
+// These are bare wall, and no wasp is there at the opening.
+const here = vec2(72, 20)
+const there = vec2(148, 40)
+
+fn use_tool(visit: Visit, tool: Str, place: Vec2) {
+  visit.tab.click(tool)
+  visit.tap(place)
+}
+
+fn shows_lump(visit: Visit, place: Vec2, hex: u32) -> Bool {
+  looks_like(visit.color_at(place - vec2(0, 0.6)), hex)
+}
+
+fn shows_sprig(visit: Visit, place: Vec2) -> Bool { looks_like(visit.color_at(place), blossom) }
+
+// The colors where a sprig has its flag and each of its caterpillars.
+fn picture_of_sprig(visit: Visit, place: Vec2) -> List<TestColor> {
+  visit.look()
+  leaves = List.filled_by(8, k => direction(F32(k) * 0.71 - 4.05) * 3.6)
+  (leaves + [vec2(-0.3, -2.6)]).map(offset => visit.color_at(place + offset))
+}
+
+// The garden's sprigs, from left to right.
+fn sprigs(colony: Colony) -> List<Source> {
+  colony.wall.sources
+    .filter(source => source.cargo == :caterpillar)
+    .sorted_by(source => source.at.x.to_int_clamped())
+}
+
+// A place on the supply where a tap doesn't open a card.
+fn clear_part(colony: Colony, source: Source) -> Vec2 {
+  List
+      .filled_by(12, k => source.at + direction(F32(k)) * (source.radius() - 0.5))
+      .first_where(place => subject.at(colony, place) is none)
+    else panic("wasps are all over it")
+}
+
+test "Undo takes away the last supply only, and then neither it nor Z does anything" {
+  set_time_limit(20m)
+  visit = open_garden()
+  tab = visit.tab
+  expect tab.is_disabled("Undo")
+  use_tool(visit, "Terracotta mud", here)
+  use_tool(visit, "Caterpillars", there)
+  tab.click("Undo")
+  expect tab.is_disabled("Undo")
+
+  tab.press("z")
+  visit.look()
+  expect shows_lump(visit, here, terracotta) and is_plaster(visit.color_at(there))
+  expect tab.count(css(".toast")) == 0
+
+  // The keys still work, though the button that had the focus is disabled.
+  tab.press("s")
+  expect tab.attribute("Sweep away", "aria-pressed") == "true"
+
+  tab.click("Field guide")
+  expect tab.has_text(css(".guide"), "The Undo button") and tab.has_text(css(".guide"), "the Z key")
+  tab.click(css("summary"))
+  expect tab.has_text(css(".shortcuts"), "Undo")
+}
+
+test "the garden's sprig comes back as it was, Z refills the basket, and the summer is untouched" {
+  set_time_limit(30m)
+  var visit = open_garden()
+  tab = visit.tab
+  visit.back("Dot")
+  sprig = sprigs(visit.twin)[1]
+  before = picture_of_sprig(visit, sprig.at)
+  use_tool(visit, "Sweep away", clear_part(visit.twin, sprig))
+  tab.click("Undo")
+  expect picture_of_sprig(visit, sprig.at) == before and visit.basket() == ["42", "32"]
+
+  use_tool(visit, "Slate mud", here)
+  expect visit.basket() == ["28", "32"]
+  tab.press("z")
+  expect visit.basket() == ["42", "32"]
+
+  visit.play_until(colony => colony.last_report is not none)
+  expect tab.texts(css(".nameplate")).map(text => text.words().list()[1..3].join(" "))
+    == ["Ada 1", "Bea 1", "Cleo 2", "Dot 4", "Edie 3", "Fern 4"]
+}
+
+test "the viewer's sprig comes back with its flag and all its caterpillars, out of the basket" {
+  set_time_limit(20m)
+  visit = open_garden()
+  visit.back("Ada")
+  visit.tap(there)
+  before = picture_of_sprig(visit, there)
+  expect visit.basket() == ["42", "24"] and looks_like(before[8], 0xe8182c)
+
+  use_tool(visit, "Sweep away", there)
+  expect visit.basket() == ["42", "32"]
+  visit.tab.click("Undo")
+  expect picture_of_sprig(visit, there) == before and visit.basket() == ["42", "24"]
+}
+
+test "nothing but another such tap uses up the undo, and a backed mother stays backed" {
+  set_time_limit(20m)
+  visit = open_garden()
+  tab = visit.tab
+  use_tool(visit, "Plum mud", here)
+  use_tool(visit, "Sweep away", there)
+  visit.back("Ada")
+  expect visit.basket() == ["28", "32"]
+  for label in ["Peek inside the pots", "Zoom in", "Show all", "Hurry"] { tab.click(label) }
+
+  tab.click("Undo")
+  expect visit.basket() == ["42", "32"] and tab.is_visible(css("[aria-label='About Ada'] .star"))
+}
+
+test "a swept lump comes back under the one that covered it" {
+  set_time_limit(20m)
+  visit = open_garden()
+  (top, overlap) = (here + vec2(3.5, 0), here + vec2(1.75, 0))
+  use_tool(visit, "Terracotta mud", here)
+  use_tool(visit, "Slate mud", top)
+  use_tool(visit, "Sweep away", here - vec2(2, 0))
+  visit.tab.click("Undo")
+  visit.look()
+  expect shows_lump(visit, here - vec2(1, 0), terracotta) and shows_lump(visit, top, slate)
+
+  visit.tap(overlap)
+  visit.look()
+  expect shows_lump(visit, here, terracotta) and is_plaster(visit.color_at(top + vec2(2, 0)))
+}
+
+test "undoing doesn't turn back time, and a new summer has nothing to undo" {
+  set_time_limit(30m)
+  var visit = open_garden()
+  tab = visit.tab
+  (sprig, start) = (sprigs(visit.twin)[0], visit.twin.date.tick)
+  use_tool(visit, "Sweep away", clear_part(visit.twin, sprig))
+  _ = visit.twin.sweep(sprig.at)
+  visit.play_until(colony => colony.date.tick == start + 180)
+  added = visit.twin.wall.sources.last() else panic("it's bare")
+
+  tab.click("Play")
+  tab.click("Undo")
+  expect visit.twin.undo() == sprig and tab.attribute("Play", "aria-pressed") == "true"
+  visit.play_until(colony => colony.date.tick == start + 190)
+  visit.look()
+  expect shows_sprig(visit, sprig.at) and shows_sprig(visit, added.at)
+
+  visit.play_until(colony => colony.date.is_hatching_day())
+  use_tool(visit, "Slate mud", there)
+  _ = visit.twin.put_out(:pellet(:slate), there)
+  expect tab.is_enabled("Undo")
+  visit.play_until(colony => colony.date.summer == 2 and colony.date.tick == 600)
+  expect tab.is_disabled("Undo")
+  tab.press("z")
+  visit.look()
+  expect shows_lump(visit, there, slate)
+}
+
+test "with no room for the swept lump, Undo says so, and works once there is" {
+  set_time_limit(20m)
+  var visit = open_garden()
+  tab = visit.tab
+  for _ in 0..23 {
+    visit.tap(there)
+    _ = visit.twin.put_out(:caterpillar, there)
+  }
+
+  lump = visit.twin.wall.sources.first_where(source => source.cargo == :pellet(:plum))
+    else panic("there's no plum")
+  use_tool(visit, "Sweep away", clear_part(visit.twin, lump))
+  _ = visit.twin.sweep(lump.at)
+  visit.play_until(colony => colony.wall.sources.size == 30)
+  tab.click("Undo")
+  expect tab.is_visible("That can't be undone now.") and tab.is_enabled("Undo")
+
+  visit.play_until(colony => colony.wall.sources.size == 29)
+  tab.click("Undo")
+  expect tab.is_disabled("Undo")
+
+  // The garden's new lump is plum too, and lies over it. Each has a glint in its middle.
+  for is_left in [true, false] {
+    visit.tap(lump.at)
+    visit.look()
+    expect shows_lump(visit, lump.at + vec2(1.5, 0.6), plum) == is_left
+  }
+}
