@@ -163,6 +163,14 @@ dialog h2 { font-family: var(--font-heading); font-size: 1.4rem; outline: 0; }
   .headline, .whole-wall { top: 68px; }
 }
 
+/* On an upright phone a card takes the place of the hint and the toasts. It mustn't move under a
+   finger, so it's the toast that goes, to just below the button for the whole wall. */
+@media (orientation: portrait) and (max-width: 760px) {
+  main:has(.card-of-facts) .hint, main:has(.card-of-facts):has(.toast) .headline { display: none; }
+  main:has(.card-of-facts) .toasts { --toasts-inset: 116px 10px auto auto; }
+  .card-of-facts { max-height: calc(100% - 276px); }
+}
+
 /* A small, wide window has no room under the supplies, so the hint goes beside the masthead. */
 @media (orientation: landscape) and ((max-width: 999px) or (max-height: 500px)) {
   .hint { top: 8px; bottom: auto; left: 480px; right: 10px; margin-right: 0; font-size: 0.75rem; }

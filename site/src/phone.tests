@@ -402,6 +402,60 @@ test "on any phone, every kind of card is whole and clear of the controls, howev
   }
 }
 
+test "on an upright phone, the hint waits while a card is open" {
+  set_time_limit(10m)
+  tab = open_garden(width: 320, height: 640, has_touch: true).tab
+  for (width, height) in phones {
+    tab.resize(width, height)
+    wait(50ms)
+    expect tab.is_visible(css(".hint"))
+    tab.click("About Edie")
+    expect card_title(tab) == ["Wary Edie"] and not tab.is_visible(css(".hint"))
+    tab.click("Close")
+  }
+}
+
+test "on any phone, a toast keeps clear of an open card's buttons, and both can be tapped" {
+  set_time_limit(20m)
+  var visit = open_garden(width: 390, height: 800, has_touch: true)
+  tab = visit.tab
+  tab.click("Whole wall")
+  tab.click("About Dot")
+  visit.play_until(colony => colony.last_report is not none)
+  expect tab.is_visible("All of the pots have hatched.")
+  for (width, height) in phones + phones.map(((short, long)) => (long, short)) {
+    tab.resize(width, height)
+    wait(50ms)
+    if tab.is_visible("Whole wall") { tab.click("Whole wall") }
+    expect_whole_wall(visit)
+    card = if width < height { "aside" } else { "aside button" }
+    expect hidden(tab, [tab.bounding_box(css(".toast"))], "{controls}, .headline, {card}") == []
+  }
+
+  tab.resize(390, 800)
+  wait(50ms)
+  tab.tap("Follow her")
+  expect tab.attribute("Follow her", "aria-pressed") == "true"
+  tab.tap("See who judged well")
+  expect tab.is_visible(css(".results"))
+}
+
+test "on an upright phone, even a cuckoo's long card leaves room for a toast" {
+  set_time_limit(20m)
+  var visit = open_garden(has_touch: true)
+  tab = visit.tab
+  visit.play_until(colony => learned_cuckoo(colony) is not none)
+  for _ in 0..supplies.most_sources { visit.tap(vec2(150, 50)) }
+  visit.tap(learned_cuckoo(visit.twin) else panic("she's gone"))
+  expect card_title(tab) == ["A cuckoo wasp"] and tab.has_text(css(".toasts"), "is crowded.")
+  for (width, height) in phones {
+    tab.resize(width, height)
+    wait(50ms)
+    expect hidden(tab, [tab.bounding_box(css(".toast"))], "{controls}, aside") == []
+    expect hidden(tab, tab.bounding_boxes(css("aside button")), "{controls}, {messages}") == []
+  }
+}
+
 // ## Nameplates
 
 // In pixels, the most that any nameplate has needed for who she is, and for what it says of her.
