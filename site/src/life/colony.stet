@@ -37,7 +37,7 @@ pub type Colony {
   pub readonly cuckoos: List<Cuckoo>,
   pub readonly brood: Brood = Brood.new(),
   pub readonly last_report: Report? = none,
-  swept_on: Date? = none,
+  pub readonly swept_on: Date? = none,
   rng: Rng,
 }
   // The rules know each mother by her own name, and have her where she really is.
@@ -54,6 +54,19 @@ pub type Colony {
       and identical(@mothers, old @mothers)
       and identical(@cuckoos, old @cuckoos)
   }
+
+// They may differ in what they remember of the viewer's last tap, and in nothing that a wasp meets.
+pub spec fn are_alike(a: Colony, b: Colony) -> Bool {
+  identical(
+    (a.date, a.mothers, a.cuckoos, a.brood, a.last_report, a.rng),
+    (b.date, b.mothers, b.cuckoos, b.brood, b.last_report, b.rng),
+  )
+    and identical(
+      (a.wall.sources, a.wall.carriers, a.wall.pots),
+      (b.wall.sources, b.wall.carriers, b.wall.pots),
+    )
+    and (a.wall.used, a.wall.taken) == (b.wall.used, b.wall.taken)
+}
 
 spec fn are_placed(mothers: [Mother], wall: Wall) -> Bool {
   mothers.size == mother_count and every id, mother in mothers {
@@ -126,6 +139,7 @@ pub fn Colony.step(edit self) -> ignorable List<Event> {
   spec before = old self
   claim never uses Wall.pick_up except [Colony.move_mothers]
   claim never uses Wall.sweep
+  claim never uses Wall.undo
   claim every id, pot in @wall.pots {
     if @date.tick == 0 {
       not pot.is_started()
@@ -137,6 +151,9 @@ pub fn Colony.step(edit self) -> ignorable List<Event> {
 
   // Only the viewer changes what they've used, until a new summer forgets what was taken.
   claim if @date.tick != 0 { @wall.used == before.wall.used }
+
+  // The viewer's last tap is remembered, until the new summer.
+  claim identical(@wall.last_tap, if @date.tick == 0 { none } else { before.wall.last_tap })
 
   // Nothing enters a sealed pot, until winter clears the wall.
   claim if @date.tick != 0 { are_seals_kept(@wall, before.wall) }
@@ -170,7 +187,7 @@ pub fn Colony.step(edit self) -> ignorable List<Event> {
 fn Colony.move_mothers(edit self, edit events: List<Event>) {
   spec before = old self
   claim identical(@cuckoos, before.cuckoos) and have_same_visitors(@wall, before.wall)
-  claim @wall.used == before.wall.used
+  claim @wall.used == before.wall.used and identical(@wall.last_tap, before.wall.last_tap)
   claim every id, mother in @mothers { responds_fairly(mother, before.mothers[id], before.cuckoos) }
   claim every id, mother in @mothers { keeps_her_hours(mother, before.mothers[id], @date) }
   claim every id in 0..pot_count {
@@ -231,6 +248,7 @@ fn Colony.move_cuckoos(edit self, edit events: List<Event>) {
   spec before = old self
   claim identical(@mothers, before.mothers) and differs_only_in_visitors(@wall, before.wall)
   claim are_seals_kept(@wall, before.wall) and @wall.used == before.wall.used
+  claim identical(@wall.last_tap, before.wall.last_tap)
   claim every id in 0..pot_count {
     has_fair_visitors(id, before.wall.pots[id], @wall.pots[id], @mothers, @cuckoos)
   }
@@ -291,6 +309,7 @@ fn Colony.hatch(edit self, edit events: List<Event>) {
 // The winter takes the old pots and the old wasps, and leaves the supplies where they were.
 fn Colony.begin_summer(edit self, edit events: List<Event>) {
   claim identical(@wall.sources, old @wall.sources) and @wall.taken == Stock {}
+  claim @wall.last_tap is none
   claim every pot in @wall.pots { identical(pot, Pot.new()) }
   claim every carrier in @wall.carriers { carrier.load is none }
 

@@ -4,8 +4,8 @@ import shading { Vec2 }
 import ../rules/cargo { Cargo }
 import ../rules/layout { MotherId }
 import ../rules/stock { Stock }
-import ../rules/wall { Source }
-import ./colony { Colony }
+import ../rules/wall { Source, is_undone }
+import ./colony { Colony, are_alike }
 import ./news { Event }
 import ./report { Report, Score, beats }
 
@@ -115,12 +115,54 @@ pub fn Contest.sweep(edit self, at: Vec2) -> Source? {
 
 // Takes back the viewer's last tap, and returns its supply. Returns none if it can't.
 pub fn Contest.undo(edit self) -> Source? {
+  spec before = old self
+  spec was = before.colony.wall
+  spec is_allowed = if was.last_tap is some(:swept(source)) {
+    (was.sources.size < 30 or before.colony.swept_on == before.colony.date)
+      and (not source.is_flagged or source.left <= (before.left_of(source.cargo) else source.left))
+  } else {
+    was.has_undo()
+  }
+
+  claim (result is not none) == is_allowed
+  claim if result is some(source) {
+    is_undone(@colony.wall, was, source)
+  } else {
+    identical(self, before)
+  }
+
+  // Time isn't turned back, and what mothers have taken still counts against the share.
+  claim @colony.date == before.colony.date and @colony.wall.taken == was.taken
+
   // The viewer may have swept this to get within their share, and then backed a mother.
   if @colony.wall.last_tap is some(:swept(source)) and source.is_flagged {
     if @left_of(source.cargo) is some(left) and left < source.left { return none }
   }
 
   @colony.undo()
+}
+
+// A tap that's undone at once leaves the colony as it was. Nothing calls these two.
+pub fn undoing_restores_put_out(
+  take contest: Contest,
+  cargo: Cargo,
+  near: Vec2,
+) -> ProofOnly<Bool> {
+  spec before = old contest
+  claim result
+
+  _ = contest.put_out(cargo, near) catch _ { return proof_only(identical(contest, before)) }
+  undone = contest.undo()
+  proof_only(undone is not none and are_alike(contest.colony, before.colony))
+}
+
+pub fn undoing_restores_sweep(take contest: Contest, at: Vec2) -> ProofOnly<Bool> {
+  spec before = old contest
+  claim result
+
+  if contest.sweep(at) is none { return proof_only(identical(contest, before)) }
+  undone = contest.undo()
+  proof_only(undone is not none and are_alike(contest.colony, before.colony))
 }
 
 // ## Time

@@ -43,6 +43,7 @@ pub fn between(edit rng: Rng, low: F32, high: F32) -> F32 { low + F32(rng.float(
 pub fn replenish(edit wall: Wall, edit rng: Rng) {
   claim identical(wall.pots, old wall.pots) and identical(wall.carriers, old wall.carriers)
   claim wall.used == old wall.used and wall.taken == old wall.taken
+  claim identical(wall.last_tap, old wall.last_tap)
 
   if wall.sources.count(source => Need.mud.is_met_by(source)) < 4 {
     unused = Clay.all.filter(clay => not wall.sources.any(source => source.cargo == :pellet(clay)))

@@ -41,6 +41,7 @@ pub spec fn is_fair_work(pot: PotId, at: Vec2, before: Wall, after: Wall) -> Boo
     )
     and are_left_from(after.sources, before.sources)
     and after.used == before.used
+    and identical(after.last_tap, before.last_tap)
     and have_same_visitors(after, before)
     and (every id in 0..pot_count { id == pot or identical(after.pots[id], before.pots[id]) })
     and (every id in 0..mother_count {

@@ -51,12 +51,23 @@ pub type Wall {
     lying(@sources, cargo) + carried(@carriers, cargo) + potted(@pots, cargo)
       == (@supplied.get(cargo) else 0)
   }
-  claim every method except [supply, put_out, sweep, undo] { identical(@supplied, old @supplied) }
+  claim every method except [supply, put_out, sweep, undo, insert, remove] {
+    identical(@supplied, old @supplied)
+  }
   // What the viewer has used is what lies in their supplies, plus what has been taken from them.
   claim @used.pellets == flagged(@sources, true) + @taken.pellets
   claim @used.caterpillars == flagged(@sources, false) + @taken.caterpillars
-  claim every method except [supply, put_out, sweep, undo] { @used == old @used }
+  claim every method except [supply, put_out, sweep, undo, insert, remove] { @used == old @used }
   claim every method except [pick_up] { @taken == old @taken }
+  // The viewer's only supply from `layer` up is the one that their last tap put out.
+  claim @last_tap is none or @layer <= @sources.size
+  claim if @last_tap is some(:put_out(put)) {
+    every k in @layer..@sources.size {
+      not @sources[k].is_flagged or (k == @layer and is_left_of(@sources[k], put))
+    }
+  }
+  claim every method except [put_out, sweep, undo] { identical(@last_tap, old @last_tap) }
+  claim every method except [put_out, sweep, pick_up] { @layer == old @layer }
   // The only way that mud or food gets into a pot, or out of one, is for a mother to unload it.
   claim every method except [unload] {
     every id in 0..pot_count { has_same_contents(@pots[id], (old @pots)[id]) }
@@ -97,12 +108,16 @@ spec fn carried(carriers: [Carrier], cargo: Cargo) -> Int {
 
 spec fn potted(pots: [Pot], cargo: Cargo) -> Int { pots.sum(pot => pot.count(cargo)) }
 
+pub spec fn is_left_of(source: Source, whole: Source) -> Bool {
+  identical(source.at, whole.at) and source.cargo == whole.cargo and source.left <= whole.left
+}
+
 pub spec fn has_same_contents(a: Pot, b: Pot) -> Bool {
   a.coils == b.coils and a.food == b.food and a.lid == b.lid
 }
 
 pub fn Wall.new() -> Wall {
-  claim result.supplied.size == 0
+  claim result.supplied.size == 0 and result.last_tap is none
   claim every pot in result.pots { pot.witnesses.is_empty() and pot.intruders.is_empty() }
 
   Wall {
@@ -114,18 +129,23 @@ pub fn Wall.new() -> Wall {
 // ## Supplies
 
 pub fn Wall.supply(edit self, source: Source) {
+  proved require not source.is_flagged or @last_tap is none
   claim identical(@sources, old @sources + [source])
 
   @insert(@sources.size, source)
 }
 
 fn Wall.insert(edit self, index: Size, source: Source) {
+  proved require @last_tap is none or (index == @sources.size and not source.is_flagged)
+
   @sources.insert(index, source)
   @supplied.get_or_insert(source.cargo, 0) += source.left
   if source.is_flagged { @used.add(source.cargo, source.left) }
 }
 
 fn Wall.remove(edit self, index: Size) -> Source {
+  proved require @last_tap is none
+
   source = @sources.remove(index)
   @supplied.get_or_insert(source.cargo, 0) -= source.left
   if source.is_flagged { @used.add(source.cargo, -source.left) }
@@ -135,10 +155,12 @@ fn Wall.remove(edit self, index: Size) -> Source {
 // Adds one of the viewer's supplies, as a tap that can be undone.
 pub fn Wall.put_out(edit self, source: Source) {
   proved require source.is_flagged
+  claim identical(@sources, old @sources + [source])
+  claim identical(@last_tap, some(:put_out(source))) and @layer == old @sources.size
 
-  layer = @sources.size
+  @last_tap = none
   @supply(source)
-  (@last_tap, @layer) = (:put_out(source), layer)
+  (@last_tap, @layer) = (:put_out(source), @sources.size - 1)
 }
 
 // Removes the source that a tap at this place is aimed at, and returns it.
@@ -151,6 +173,8 @@ pub fn Wall.sweep(edit self, at: Vec2) -> Source? {
       is_aimed_at(before, k, at)
         and identical(swept, before[k])
         and identical(@sources, before[..k] + before[k + 1..])
+        and identical(@last_tap, some(:swept(swept)))
+        and @layer == k
     }
   } else {
     identical(self, old self)
@@ -160,6 +184,7 @@ pub fn Wall.sweep(edit self, at: Vec2) -> Source? {
 
   index =
     try (@sources.find_last_where(source => source.covers(at)) else nearest_in_reach(@sources, at))
+  @last_tap = none
   swept = @remove(index)
   (@last_tap, @layer) = (:swept(swept), index)
   swept
@@ -168,6 +193,16 @@ pub fn Wall.sweep(edit self, at: Vec2) -> Source? {
 // Takes back the last tap, and returns the supply that has gone or come back. Returns none if
 // there's no such tap, or the mothers have used up what it put out.
 pub fn Wall.undo(edit self) -> Source? {
+  spec before = old self
+  claim (result is not none) == before.has_undo()
+  claim if result is some(source) {
+    is_undone(self, before, source)
+  } else {
+    identical(self, before)
+  }
+
+  claim identical(@pots, before.pots) and identical(@carriers, before.carriers)
+
   match try @last_tap {
     :put_out(_) => {
       // Any newer supply is the garden's, so a flag in this layer can only be the tap's.
@@ -180,6 +215,26 @@ pub fn Wall.undo(edit self) -> Source? {
       @insert(@layer, source)
       source
     }
+  }
+}
+
+// The last tap swept a supply away, or put out one that's still there.
+pub spec fn Wall.has_undo(self) -> Bool {
+  @last_tap is some(:swept(_))
+    or (@last_tap is not none and @sources[@layer..].any(source => source.is_flagged))
+}
+
+// Just the last tap's supply has gone or come back, in its own layer, and there's no more to undo.
+pub spec fn is_undone(after: Wall, before: Wall, source: Source) -> Bool {
+  (older, rest) = (before.sources[..before.layer], before.sources[before.layer..])
+  after.last_tap is none and match before.last_tap {
+    some(:put_out(put)) => source.is_flagged
+      and is_left_of(source, put)
+      and identical(rest.first(), some(source))
+      and identical(after.sources, older + rest[1..])
+    some(:swept(swept)) =>
+      identical(source, swept) and identical(after.sources, older + [swept] + rest)
+    none => false
   }
 }
 
@@ -236,6 +291,15 @@ pub fn Wall.pick_up(edit self, mother: MotherId, index: Size) -> Bool {
   }
 
   claim are_left_from(@sources, old @sources)
+
+  // No supply ever crosses the layer of the last tap.
+  claim @last_tap is none
+    or if index < old @layer {
+      identical(@sources[@layer..], old @sources[@layer..])
+    } else {
+      identical(@sources[..@layer], old @sources[..@layer])
+    }
+
   claim @taken.of(source.cargo)
     == (old @taken).of(source.cargo) + (if result and source.is_flagged { 1 } else { 0 })
 
