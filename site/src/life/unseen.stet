@@ -40,8 +40,7 @@ pub fn unseen_makes_no_difference(
   (alert, other_alert) = (alerted(one, date, cuckoos), alerted(other, date, other_cuckoos))
   prove look_alike(alert, other_alert)
   (busy, other_busy) = both_acted(alert, other_alert, date)
-  (done, other_done) = (moved(busy), moved(other_busy))
-  prove look_alike(done, other_done)
+  _ = both_moved(busy, other_busy)
 
   proof_only(look_alike(after, other_after))
 }
@@ -57,6 +56,13 @@ fn both_acted(one: World, other: World, date: Date) -> (World, World) {
   (after, other_after) = (acted(one, date), acted(other, date))
   prove look_alike(after, other_after) by { cases one.mother.activity }
   (after, other_after)
+}
+
+fn both_moved(one: World, other: World) -> (World, World) {
+  proved require look_alike(one, other)
+  claim identical(result, (moved(one), moved(other))) and look_alike(result.0, result.1)
+
+  (moved(one), moved(other))
 }
 
 // ## A tick and its stages, as functions that a claim can call
