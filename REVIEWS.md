@@ -62,3 +62,62 @@ These four slips were planted together in a copy, and `stet prove` still proved 
 curled cuckoos can be seen and none counts as moving; a mother in flight never defends her jar;
 hatching is over after the first pot; and closing time is ignored below five caterpillars. The
 committed code has none of them. README.md now says that those parts aren't proved.
+
+## 2027-01-09, a second review, of cd086a0
+
+The code is the same as above, so those bugs still stand. This review looked elsewhere.
+
+**Tried in Chromium,** with a software GPU: taps while the wasps are moving, the keyboard's cross,
+held keys, the wheel, a drag let go over the toolbar, tablets, square and very wide windows, a pixel
+ratio of 3, 5 to 144 frames a second, a hidden tab, sorting the results, the next summer's results
+over the last one's, a six-way tie at ten sizes, and 200 random steps.
+
+**Tried on the world alone:** summers with no mud and with no caterpillars, 120 with food held back
+until the last seconds and the mud in a far corner, about 400 with supplies by every ledge, and 149
+untouched. Nothing panicked, no lid went on a hatched pot or shut a cuckoo in, and README.md's "12
+jars of 3,996" is right. The longest that a mother went awake without adding to her jar was 37
+seconds, which she spent guarding it and chasing cuckoos.
+
+### Bugs, worst first
+
+Each begins on a newly opened page at 960 by 600, paused at tick 8583 (the progress bar's value),
+with Ada backed so that the basket shows. Places are pixels from the window's top left.
+
+1. **A tap on a flying wasp can put out or sweep a supply, and open no card.**
+   - Input: rest the mouse on Edie's middle, at (359, 361). Press P to play, and at once hold the
+     button down for 170 ms, without moving.
+   - Right: her card opens. README.md says "A tap on a wasp, a pot or a nameplate opens its card,
+     and puts out or sweeps nothing", and the hint says "Tap a mother to back her."
+   - Seen: no card. A sprig is put out, and the basket goes from 32 caterpillars to 24. A press of
+     150 ms opens the card, but in Hurry one of 50 ms already fails.
+   - With the broom, at tick 8600, a 200 ms press on Fern at (855, 464) sweeps away the garden's
+     sprig under her. The same tap while paused opens her card. Undo can take the stray tap back,
+     but no longer the one before it.
+   - On the world alone, of 1,861 presses on a mother's middle by day at Play, none would miss at
+     100 ms, 598 at 167 ms and 723 at 200 ms.
+
+2. **Enter, with the cross on a nameplate, puts out a supply and opens no card.**
+   - Input: press Down twice and Right ten times, which puts the cross on Dot's nameplate at
+     (600, 324). Press Enter.
+   - Right: Dot's card opens, as it does for a click on that nameplate. README.md says that "Enter
+     taps there", and that a tap on a nameplate "puts out or sweeps nothing".
+   - Seen: no card. A sprig is put out, and the basket goes from 32 caterpillars to 24.
+
+3. **The wheel doesn't zoom while the pointer is on a nameplate.**
+   - Input: turn the wheel up with the mouse on Dot's nameplate.
+   - Right: it zooms, as it does on the wall. The field guide says "scroll or pinch to zoom".
+   - Seen: nothing happens. It's the mouse's counterpart of the first review's pinch.
+
+### For the owner to decide
+
+- **Holding Enter taps again at each of the key's repeats.** Three repeats took the basket from 24
+  caterpillars to none, in one heap. Undo only takes back the last of them.
+- **A tap to the side of the garden puts the supply somewhere else.** At 844 by 390 the wall fills
+  the window, with no edge to be seen. A tap at (30, 200) puts a sprig at (150, 200), and the broom
+  at (30, 200) then sweeps nothing. README.md doesn't say that a supply can land away from the tap.
+- **A big tie makes an awkward headline:** "Gwen and Hazel and Ivy and June and Kit and Lola judged
+  best, with 6 daughters each." At 1000 by 700 it covers the end of the progress bar, and at 320 by
+  640 it takes four lines. The results' rows still fit. With a sprig and a lump put by each ledge
+  every day, 84 of 360 summers had four winners or more.
+- **A supply above a top ledge can have its flag hidden.** At 640 by 320, the masthead or a headline
+  of two lines covers the upper half of it. README.md only warns of "its edge".
