@@ -8,28 +8,12 @@ import ./life/supplies { Need }
 import ./page/words { Status }
 import ./rules/layout
 import ./rules/wall { Source }
-import ./viewing { Visit, is_plaster, looks_like, open_garden }
+import ./viewing {
+  Framing, Visit, card_title, controls, framing_of, hidden, is_plaster, learned_cuckoo, looks_like,
+  messages, open_garden, phones, touch, windows,
+}
 
 with test_tabs
-
-// Where the garden is in the window. It's worked out from the nameplates, and not from the camera.
-data Framing { window: BoundingBox, origin: Vec2, scale: F32 }
-
-fn framing_of(tab: BrowserTab) -> Framing {
-  [ada, bea, ..] = tab.bounding_boxes(css(".nameplate")).map(top_middle) else panic("no nameplates")
-  scale = (bea.x - ada.x) / (layout.ledge_of(1).x - layout.ledge_of(0).x)
-  origin = ada - (layout.ledge_of(0) + vec2(0, 2.5)) * scale
-  Framing { window: tab.bounding_box(css("canvas")), origin, scale }
-}
-
-fn top_middle(box: BoundingBox) -> Vec2 { vec2(F32(box.x + box.width / 2.0), F32(box.y)) }
-
-fn Framing.point_over(self, place: Vec2) -> Vec2 { @origin + place * @scale }
-
-fn Framing.box_round(self, place: Vec2, half_size: Vec2) -> BoundingBox {
-  (corner, size) = (@point_over(place - half_size), half_size * 2 * @scale)
-  BoundingBox { x: F64(corner.x), y: F64(corner.y), width: F64(size.x), height: F64(size.y) }
-}
 
 // Each box takes in the ledge's pots.
 fn Framing.ledges(self) -> List<BoundingBox> {
@@ -43,26 +27,11 @@ fn Framing.supplies(self, sources: [Source]) -> List<BoundingBox> {
   sources.map(source => @box_round(source.at, vec2(source.radius(), source.radius())))
 }
 
-fn Framing.shows(self, box: BoundingBox) -> Bool {
-  0.0 <= box.x <= @window.width - box.width and 0.0 <= box.y <= @window.height - box.height
-}
-
 // All of the places where the viewer can put a supply's middle, and a little more.
 fn Framing.supply_area(self) -> BoundingBox {
   (first, last) = (supplies.free_place(vec2(-999, -999)), supplies.free_place(vec2(999, 999)))
   @box_round((first + last) / 2, (last - first) / 2 + vec2(0.5, 0.5))
 }
-
-const controls = ".toolbar, .masthead, .zoom button, .whole-wall"
-
-// Returns those of the boxes that are cut off, or are under something that the selector matches.
-fn hidden(tab: BrowserTab, boxes: [BoundingBox], selector: Str) -> List<BoundingBox> {
-  framing = framing_of(tab)
-  covers = tab.bounding_boxes(css(selector))
-  boxes.filter(box => not framing.shows(box) or covers.any(cover => cover.overlaps(box)))
-}
-
-const messages = ".hint, .headline, .toast"
 
 fn expect_nameplates_apart(tab: BrowserTab) {
   expect not tab.overflows_horizontally(css(".nameplate, .nameplate *"))
@@ -145,13 +114,6 @@ test "held upright, one tap shows the whole wall, and another goes back to the c
   visit.tab.click("Close up")
   expect framing_of(visit.tab) == close
 }
-
-const phones = [(320, 640), (360, 740), (375, 667), (390, 844), (430, 932)]
-
-// Each phone both ways round, and some windows at the edges of the style sheet's ranges.
-const windows: List<(Int, Int)> = phones
-  + phones.map(((short, long)) => (long, short))
-  + [(761, 320), (780, 360), (999, 501), (1000, 501), (1280, 430), (1280, 630)]
 
 test "on any phone, a view that has lost a ledge is one tap from the whole wall" {
   set_time_limit(10m)
@@ -357,14 +319,6 @@ test "on any phone, the verdict, the line on backing and all six mothers' counts
 
 // ## Cards
 
-// Where a cuckoo is who has timed five mothers, and has none of them in front of her.
-fn learned_cuckoo(colony: Colony) -> Vec2? {
-  colony.cuckoos.first_where(
-    thief => thief.routines.count(routine => routine.timed > 0) >= 5
-      and colony.mothers.all(mother => not layout.are_within(mother.body.at, thief.body.at, 8))
-  )?.body.at
-}
-
 // A card may cover the wall, but not the controls, and each of its own buttons has to work.
 fn expect_card_fits(tab: BrowserTab) {
   for (width, height) in windows {
@@ -539,15 +493,6 @@ test "where room is tightest, nameplates are whole and apart, whatever the name 
 // ## Supplies by a nameplate
 
 const slate: u32 = 0x46709c
-
-fn card_title(tab: BrowserTab) -> List<Text> { tab.texts(css("aside h2")) }
-
-// A finger comes down on whatever is at this point of the window.
-fn touch(tab: BrowserTab, point: Vec2) {
-  tab.finger_down(css("body"), F64(point.x), F64(point.y))
-  tab.finger_up()
-  wait(50ms)
-}
 
 test "mud that's put by Ada's ledge shows plainly, and the broom gets at it" {
   set_time_limit(20m)
