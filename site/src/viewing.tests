@@ -128,9 +128,13 @@ pub fn framing_of(tab: BrowserTab) -> Framing {
   Framing { window: tab.bounding_box(css("canvas")), origin, scale }
 }
 
+pub fn middle_of(box: BoundingBox) -> Vec2 { top_middle(box) + vec2(0, F32(box.height / 2.0)) }
+
 fn top_middle(box: BoundingBox) -> Vec2 { vec2(F32(box.x + box.width / 2.0), F32(box.y)) }
 
 pub fn Framing.point_over(self, place: Vec2) -> Vec2 { @origin + place * @scale }
+
+pub fn Framing.place_under(self, point: Vec2) -> Vec2 { (point - @origin) / @scale }
 
 pub fn Framing.box_round(self, place: Vec2, half_size: Vec2) -> BoundingBox {
   (corner, size) = (@point_over(place - half_size), half_size * 2 * @scale)
