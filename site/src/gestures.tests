@@ -1,7 +1,10 @@
 // Drags, pinches and the wheel, which move the view and do nothing else.
-import shading { Vec2, vec2 }
+import random
+import shading { Vec2, direction, vec2 }
 import test_tabs { BrowserTab, css, wait }
-import ./viewing { card_title, framing_of, middle_of, open_garden }
+import ./life/supplies { between }
+import ./rules/layout
+import ./viewing { Visit, card_title, framing_of, middle_of, open_garden }
 
 with test_tabs
 
@@ -60,4 +63,87 @@ test "the wheel on a nameplate zooms in about that point" {
   expect after.scale > before.scale * 1.1
   expect is_near(after.point_over(before.place_under(plate)), plate)
   expect_no_tap(tab)
+}
+
+// ## Wherever it begins
+
+type Gesture = mouse_drag | finger_drag | still_finger | sliding_finger
+
+// Makes the gesture at a point, and returns where what was there should end up, and by how much it
+// should have grown. In a pinch, the other finger is at `other`.
+fn Gesture.make(self, tab: BrowserTab, at: Vec2, other: Vec2) -> (Vec2, F32) {
+  slid = at + (at - other) * 0.4
+  match self {
+    :mouse_drag => {
+      tab.point_at(window, F64(at.x), F64(at.y))
+      tab.pointer_down()
+      tab.point_at(window, F64(slid.x), F64(slid.y))
+      tab.pointer_up()
+      (slid, 1)
+    }
+    :finger_drag => {
+      finger_drag(tab, at, slid)
+      (slid, 1)
+    }
+    :still_finger => {
+      pinch(tab, at, other, other + (other - at) * 0.4)
+      (at, 1.4)
+    }
+    :sliding_finger => {
+      pinch(tab, other, at, slid)
+      (slid, 1.4)
+    }
+  }
+}
+
+fn turn_wheel(tab: BrowserTab, target: Str) {
+  tab.scroll_by(target, 0.0, -200.0)
+  wait(50ms)
+}
+
+// This leaves the view room to move each way.
+fn go_closer(tab: BrowserTab) {
+  if tab.is_enabled("Show all") { tab.click("Show all") }
+  turn_wheel(tab, css("canvas"))
+}
+
+test "whatever a drag or a pinch begins on, the garden moves with it, and nothing is tapped" {
+  set_time_limit(20m)
+  Visit { tab, twin } = open_garden(has_touch: true)
+  go_closer(tab)
+  (before, gesture) = (framing_of(tab), each(Gesture.all))
+  places = [twin.mothers[4].body.at, twin.cuckoos[0].body.at, layout.place_of(6), vec2(82, 38)]
+  points = tab.bounding_boxes(css(".nameplate")).map(middle_of)
+    + places.map(place => before.point_over(place))
+
+  var rng = random.new(u64(Int(gesture)))
+  for at in points {
+    tab.click(if rng.chance(0.5) { "Sweep away" } else { "Caterpillars" })
+    inward = (vec2(480, 300) - at).normalize_or_zero()
+    other = at + inward.rotate(direction(between(edit rng, -1, 1))) * 100
+    (to, growth) = gesture.make(tab, at, other)
+
+    after = framing_of(tab)
+    expect_no_tap(tab)
+    expect is_near(after.point_over(before.place_under(at)), to)
+    expect (after.scale / before.scale - growth).abs() < 0.03
+    go_closer(tab)
+  }
+}
+
+test "on any nameplate, the wheel zooms as much as it does on the wall, and nothing is tapped" {
+  set_time_limit(10m)
+  Visit { tab, twin } = open_garden()
+  before = framing_of(tab)
+  turn_wheel(tab, css("canvas"))
+  on_wall = framing_of(tab)
+  for mother in twin.mothers {
+    tab.click("Show all")
+    plate = middle_of(tab.bounding_box("About {mother.name}"))
+    turn_wheel(tab, "About {mother.name}")
+    after = framing_of(tab)
+    expect_no_tap(tab)
+    expect is_near(after.point_over(before.place_under(plate)), plate)
+    expect (after.scale - on_wall.scale).abs() < 0.01
+  }
 }
