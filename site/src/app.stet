@@ -66,26 +66,32 @@ view Page() {
     not viewer.has_used_tool and game.colony.date.summer == 1 and game.colony.date.day() <= 4
 
   <main class="light" on.keydown={keys.press(event)}>
-    <canvas
-      id="wall"
-      tabindex="-1"
-      role="img"
-      aria-label="Potter wasps build clay pots on a warm wall while cuckoo wasps lurk. Tap to put out mud or caterpillars."
-      on.mount={@screen = element}
+    // The nameplates are part of the garden, so a gesture can begin on one.
+    <div
+      class="garden"
       on.pointerdown={viewer.press(event)}
       on.pointermove={viewer.move(event)}
       on.pointerup={viewer.lift(event)}
       on.pointercancel={viewer.cancel(event)}
-      // Or the browser would add a click, for a nameplate that has just moved under the finger.
+      // Or the browser would add a click, for a card that has just opened under the finger.
       on.touchend={event.prevent_default()}
       on.wheel={viewer.turn_wheel(event)}
-      on.pointerleave={viewer.leave()}
-      on.keydown.enter={viewer.tap_at_cross()}
-    ></canvas>
+    >
+      <canvas
+        id="wall"
+        tabindex="-1"
+        role="img"
+        aria-label="Potter wasps build clay pots on a warm wall while cuckoo wasps lurk. Tap to put out mud or caterpillars."
+        on.mount={@screen = element}
+        on.pointermove={viewer.hover_at(event)}
+        on.pointerleave={viewer.leave()}
+        on.keydown.enter={viewer.tap_at_cross()}
+      ></canvas>
+      if @has_gpu != false { <Nameplates/> }
+    </div>
     if @has_gpu == false {
       <p class="no-gpu panel">"This page needs WebGPU."</p>
     } else {
-      <Nameplates/>
       if viewer.cross is some(place) {
         point = viewer.camera.point_over(place)
         <Icon

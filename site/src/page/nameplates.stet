@@ -60,8 +60,10 @@ view Nameplate(id: MotherId, wording: Wording) {
     style.left="{@point.x}px"
     style.top="{@point.y}px"
     aria-label="About {@name}"
+    data-mother="{id}"
     on.mount={follow_size(element)}
-    on.click={viewer.click_nameplate(id, event)}
+    // This is a key's click. A pointer's press goes to the garden.
+    on.click={if event.click_count == 0 { viewer.select(:mother(id)) }}
   >
     if game.contest.backed == id {
       <Star hex={@temperament.hex}/>

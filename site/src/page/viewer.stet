@@ -1,4 +1,5 @@
 // What the viewer is holding, and where they're looking.
+import browser
 import shading { Vec2, vec2 }
 import extra/gestures
 import ../life/subject { Subject }
@@ -118,7 +119,6 @@ pub fn press(event: PointerEvent) {
 }
 
 pub fn move(event: PointerEvent) {
-  @hover = if event.touch or @pointers.count() > 0 { none } else { point_of(event) }
   if @pointers.move(event) is some(motion) { drag(motion) }
 }
 
@@ -128,18 +128,25 @@ pub fn turn_wheel(event: PointerEvent) {
 }
 
 pub fn lift(event: PointerEvent) {
-  if @pointers.lift(event) { tap(@camera.place_under(point_of(event))) }
-}
+  if not @pointers.lift(event) { return }
+  place = @camera.place_under(point_of(event))
+  mother = nameplate_at(point_of(event)) else return tap(place)
 
-// The broom reaches through a nameplate to a supply that's under it. A key's click has no place.
-pub fn click_nameplate(mother: MotherId, event: PointerEvent) {
-  place = @camera.place_under(vec2(F32(event.client_x), F32(event.client_y)))
-  is_on_supply =
-    event.click_count > 0 and game.colony.wall.sources.any(source => source.covers(place))
+  // The broom reaches through a nameplate to a supply that's under it.
+  is_on_supply = game.colony.wall.sources.any(source => source.covers(place))
   if @tool == :broom and is_on_supply { tap(place) } else { select(:mother(mother)) }
 }
 
+fn nameplate_at(point: Vec2) -> MotherId? {
+  plate = try document.element_from_point(F64(point.x), F64(point.y))?.closest(".nameplate")
+  MotherId.of(try plate.get_attribute("data-mother")?.to_int())
+}
+
 pub fn cancel(event: PointerEvent) { @pointers.cancel(event) }
+
+pub fn hover_at(event: PointerEvent) {
+  @hover = if event.touch or @pointers.count() > 0 { none } else { point_of(event) }
+}
 
 pub fn leave() { @hover = none }
 
