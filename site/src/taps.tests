@@ -1,7 +1,12 @@
 // What a tap does while the wasps are moving.
+import random
 import shading { Vec2, vec2 }
-import test_tabs { BrowserTab, css, wait }
-import ./viewing { Visit, card_title, open_garden }
+import test_tabs { BoundingBox, BrowserTab, css, wait }
+import ./life/colony { Colony }
+import ./life/subject { Subject }
+import ./life/supplies { between }
+import ./rules/layout
+import ./viewing { Visit, card_title, framing_of, looks_like, middle_of, open_garden }
 
 with test_tabs
 
@@ -69,4 +74,115 @@ test "a press on bare wall puts out a sprig as it lifts, though Edie has flown t
 
   Pointer.mouse.lift(visit.tab)
   expect visit.basket() == ["42", "24"] and card_title(visit.tab) == []
+}
+
+// ## Whatever is pressed, for however long
+
+// The card that's open, and whether a supply has been put out or swept.
+data Outcome { card: List<Text>, has_changed_supplies: Bool }
+
+// Returns what a tap has done, and takes it back.
+fn take_outcome(tab: BrowserTab) -> Outcome {
+  outcome = Outcome { card: card_title(tab), has_changed_supplies: tab.is_enabled("Undo") }
+  tab.press("z")
+  tab.press("escape")
+  outcome
+}
+
+// There's a point in each list for each wasp, pot, supply and nameplate, and one for where each
+// mother is about to be.
+fn things_to_press(visit: Visit) -> List<List<Vec2>> {
+  (colony, framing) = (visit.twin, framing_of(visit.tab))
+  var soon = copy colony
+  for _ in 0..20 { soon.step() }
+  places = [
+    colony.mothers.map(mother => mother.body.at),
+    colony.cuckoos.map(thief => thief.body.at),
+    colony.mothers.map(mother => layout.place_of(mother.pot)),
+    colony.wall.sources.map(source => source.at),
+    soon.mothers.map(mother => mother.body.at),
+  ]
+  places.map(group => group.map(place => framing.point_over(place)))
+    + [visit.tab.bounding_boxes(css(".nameplate")).map(middle_of)]
+}
+
+test "however long a press is held while time passes, it does what a tap did while paused" {
+  set_time_limit(20m)
+  pointer = each(Pointer.all)
+  var visit = open_garden(), rng = random.new(u64(Int(pointer))), seen = Set<(Int, Bool)>()
+  tab = visit.tab
+  for round in 0..36 {
+    groups = things_to_press(visit)
+    thing = rng.choice(groups[round % groups.size]) else panic("there are some of each")
+    point = thing + vec2(between(edit rng, -6, 6), between(edit rng, -6, 6))
+    if not (0 < point.x < 960 and 60 < point.y < 545) { continue }
+    tab.press(rng.choice(["c", "4", "s"]) else panic("there are three"))
+    pointer.press(tab, point)
+    pointer.lift(tab)
+    paused = take_outcome(tab)
+
+    pointer.press(tab, point)
+    visit.play_for(
+      Duration.from_ms(50 + rng.below(600)),
+      key: if rng.chance(0.5) { "p" } else { "h" },
+    )
+    pointer.lift(tab)
+    expect take_outcome(tab) == paused
+    seen.add((paused.card.size, paused.has_changed_supplies))
+  }
+
+  expect seen.has((1, false)) and seen.has((0, true)) and not seen.has((1, true))
+}
+
+test "while the view follows a wasp, a press on the wall or a nameplate stays with what it was on" {
+  set_time_limit(20m)
+  var visit = open_garden()
+  tab = visit.tab
+  tab.click("Slate mud")
+  tab.click("About Edie")
+  tab.click("Follow her")
+  visit.skip(3s)
+  (before, place) = (framing_of(tab), vec2(76, 54))
+  Pointer.mouse.press(tab, before.point_over(place))
+  visit.play_for(1s)
+  Pointer.mouse.lift(tab)
+  expect (framing_of(tab).origin - before.origin).length() > 100
+
+  tab.click("Show all")
+  visit.look()
+  expect looks_like(visit.color_at(supplies.free_place(place) - vec2(0, 0.6)), 0x46709c)
+
+  tab.click("Undo")
+  for _ in 0..2 { tab.click("Follow her") }
+  visit.skip(3s)
+  plate = tab.bounding_box("About Edie")
+  Pointer.mouse.press(tab, middle_of(plate))
+  visit.play_for(2s)
+  Pointer.mouse.lift(tab)
+  expect not tab.bounding_box("About Edie").overlaps(plate)
+  expect card_title(tab) == ["Wary Edie"] and tab.attribute("Follow her", "aria-pressed") == "false"
+  expect tab.is_disabled("Undo")
+}
+
+test "if a new summer comes during a press, only one on bare wall does anything" {
+  set_time_limit(20m)
+  var visit = open_garden()
+  tab = visit.tab
+
+  // The wasps are about to fly off.
+  visit.play_for(47s, key: "h")
+  (colony, framing) = (visit.twin, framing_of(tab))
+  (point, is_bare) = each(
+    (framing.point_over(colony.mothers[0].body.at), false),
+    (framing.point_over(colony.cuckoos[0].body.at), false),
+    (framing.point_over(layout.place_of(12)), false),
+    (middle_of(tab.bounding_box("About Dot")), false),
+    (framing.point_over(vec2(148, 40)), true),
+  )
+
+  Pointer.mouse.press(tab, point)
+  visit.play_for(5s, key: "h")
+  Pointer.mouse.lift(tab)
+  expect visit.twin.date.summer == 2
+  expect take_outcome(tab) == Outcome { card: [], has_changed_supplies: is_bare }
 }

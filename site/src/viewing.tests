@@ -40,8 +40,27 @@ fn Visit.tick(self) -> Int {
 
 fn Visit.pause(edit self) {
   @tab.click("Pause")
+  @catch_up()
+}
+
+fn Visit.catch_up(edit self) {
   tick = @tick()
   while @twin.date.tick != tick { @twin.step() }
+}
+
+// Frames are slow in a test, so this has few of them.
+pub fn Visit.skip(self, time: Duration) {
+  @tab.set_frame_rate(4)
+  wait(time)
+  @tab.set_frame_rate(60)
+}
+
+// Goes from a pause to a pause by the keys, so that the pointer is free to stay down.
+pub fn Visit.play_for(edit self, time: Duration, key: Str = "p") {
+  @tab.press(key)
+  if time < 1s { wait(time) } else { @skip(time) }
+  @tab.press("p")
+  @catch_up()
 }
 
 // Plays on until something is true of the world, and pauses there.
