@@ -23,6 +23,10 @@ import ./picture/scene
 claim before rosettes.take_down() { dialog.confirm returned true }
 claim never uses Storage.set except [rosettes.award, rosettes.take_down]
 
+// Only a lifted pointer or Enter puts out or sweeps a supply, and never a move or the wheel.
+claim never uses game.put_out except [viewer.lift, viewer.tap_at_cross]
+claim never uses game.sweep except [viewer.lift, viewer.tap_at_cross]
+
 var screen: HTMLCanvasElement? = none
 var bar: HTMLElement? = none
 var has_gpu: Bool? = none

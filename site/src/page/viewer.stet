@@ -8,6 +8,7 @@ import ../picture/scene { Shot }
 import ../rules/cargo { Cargo }
 import ../rules/layout { MotherId }
 import ../rules/wall { Source }
+import ./aim { Aim }
 import ./camera { Camera }
 import ./game
 import ./rosettes
@@ -31,6 +32,9 @@ pub var camera = Camera {}
 pub var cross: Vec2? = none
 
 var pointers = gestures.Pointers.new()
+
+// What the latest pointer came down on.
+var pressed: Aim? = none
 
 // Where a mouse is resting in the window. A finger leaves nothing here.
 var hover: Vec2? = none
@@ -115,6 +119,7 @@ fn point_of(event: PointerEvent) -> Vec2 { vec2(F32(event.x), F32(event.y)) }
 pub fn press(event: PointerEvent) {
   if event.button != 0 { return }
   @cross = none
+  @pressed = aim_at(point_of(event))
   @pointers.press(event)
 }
 
@@ -128,18 +133,10 @@ pub fn turn_wheel(event: PointerEvent) {
 }
 
 pub fn lift(event: PointerEvent) {
-  if not @pointers.lift(event) { return }
-  place = @camera.place_under(point_of(event))
-  mother = nameplate_at(point_of(event)) else return tap(place)
+  // Neither a drag nor a pinch is a tap.
+  claim before tap(_) { gestures.Pointers.lift returned true }
 
-  // The broom reaches through a nameplate to a supply that's under it.
-  is_on_supply = game.colony.wall.sources.any(source => source.covers(place))
-  if @tool == :broom and is_on_supply { tap(place) } else { select(:mother(mother)) }
-}
-
-fn nameplate_at(point: Vec2) -> MotherId? {
-  plate = try document.element_from_point(F64(point.x), F64(point.y))?.closest(".nameplate")
-  MotherId.of(try plate.get_attribute("data-mother")?.to_int())
+  if @pointers.lift(event) and @pressed is some(aimed) { tap(aimed) }
 }
 
 pub fn cancel(event: PointerEvent) { @pointers.cancel(event) }
@@ -161,14 +158,30 @@ pub fn move_cross(heading: Vec2) {
 pub fn tap_at_cross() {
   place = @cross else return
   @camera = @camera.showing(place)
-  tap(place)
+  tap(Aim.new(game.colony, place, none))
 }
 
 // ## A tap of either kind
 
-fn tap(place: Vec2) {
+fn aim_at(point: Vec2) -> Aim {
+  Aim.new(game.colony, @camera.place_under(point), nameplate_at(point))
+}
+
+fn nameplate_at(point: Vec2) -> MotherId? {
+  plate = try document.element_from_point(F64(point.x), F64(point.y))?.closest(".nameplate")
+  MotherId.of(try plate.get_attribute("data-mother")?.to_int())
+}
+
+fn tap(aimed: Aim) {
   @hover = none
-  if subject.at(game.colony, place) is some(found) { return select(found) }
+  match aimed.tap(game.colony.date.summer, @tool == :broom) {
+    :open(found) => select(found)
+    :use_tool(place) => use_tool(place)
+    :nothing => {}
+  }
+}
+
+fn use_tool(place: Vec2) {
   @has_used_tool = true
   match @tool {
     :supply(cargo) => game.put_out(cargo, place)
