@@ -1,7 +1,7 @@
 import shading { Vec2, vec2 }
 import test_tabs { BrowserTab, css, wait }
 import ../rules/layout
-import ../viewing { is_plaster, looks_like, open_garden }
+import ../viewing { card_title, is_plaster, looks_like, open_garden }
 
 with test_tabs
 
@@ -99,4 +99,22 @@ test "Enter on a button presses it, and doesn't tap the wall" {
   tab.press("up")
   tab.press("enter")
   expect not tab.is_visible(css(".hint"))
+}
+
+// ## Enter at the cross
+
+test "Enter with the cross on a nameplate opens her card, as it does with the focus on one" {
+  set_time_limit(10m)
+  visit = open_garden()
+  tab = visit.tab
+  visit.back("Ada")
+  steer(tab, vec2(80, 50), vec2(100, 54))
+  tab.press("enter")
+  expect card_title(tab) == ["Watchful Dot"] and visit.basket() == ["42", "32"]
+
+  tab.click("Close")
+  tab.click("About Bea")
+  expect tab.count(css(".cross")) == 0
+  tab.press_in("About Dot", "enter")
+  expect card_title(tab) == ["Watchful Dot"]
 }
