@@ -1,7 +1,7 @@
 import shading { Vec2, vec2 }
 import test_tabs { BrowserTab, css, wait }
 import ../rules/layout
-import ../viewing { card_title, is_plaster, looks_like, open_garden }
+import ../viewing { card_title, is_plaster, looks_like, middle_of, open_garden }
 
 with test_tabs
 
@@ -117,4 +117,47 @@ test "Enter with the cross on a nameplate opens her card, as it does with the fo
   expect tab.count(css(".cross")) == 0
   tab.press_in("About Dot", "enter")
   expect card_title(tab) == ["Watchful Dot"]
+}
+
+// Returns all that the page shows after a tap, and takes the tap back.
+fn take_screen(tab: BrowserTab) -> Text {
+  screen = tab.screen()
+  for key in ["z", "escape"] { tab.press(key) }
+  screen
+}
+
+test "on the wall, a nameplate or a card, Enter does just what a click at the cross does" {
+  set_time_limit(20m)
+  visit = open_garden()
+  tab = visit.tab
+
+  // These leave Ada's nameplate no gap. The last is undone, so that Undo shows the next tap.
+  tab.press("4")
+  for x in [26, 40, 54, 68, 80, 140] { visit.tap(vec2(F32(x), 35.8)) }
+  tab.press("z")
+  plate = middle_of(tab.bounding_box(css(".see-through"))) / 6
+  row = List.filled_by(9, k => vec2((plate.x / 2).round() * 2 + F32(k) * 4 - 16, 34))
+
+  // After that row come Dot's nameplate, a pot, bare wall, a card's text and its button to close.
+  places = row + [vec2(100, 54), vec2(96, 30), vec2(148, 50), vec2(140, 24), vec2(154, 14)]
+  tab.press(each("c", "s"))
+  var at = vec2(80, 50), taps = List<(Vec2, Text)>()
+  for place in places {
+    tab.press_in("About Edie", "enter")
+    steer(tab, at, place)
+    at = place
+    point = middle_of(tab.bounding_box(css(".cross")))
+    tab.press("enter")
+    taps.push((point, take_screen(tab)))
+  }
+
+  for (point, screen) in taps {
+    tab.press_in("About Edie", "enter")
+    tab.point_at(css("body"), F64(point.x), F64(point.y))
+    tab.pointer_down()
+    tab.pointer_up()
+    expect take_screen(tab) == screen
+  }
+
+  expect Set.of(taps.map(((_, screen)) => screen)).size >= 6
 }
