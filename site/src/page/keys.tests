@@ -161,3 +161,15 @@ test "on the wall, a nameplate or a card, Enter does just what a click at the cr
 
   expect Set.of(taps.map(((_, screen)) => screen)).size >= 6
 }
+
+test "if the wheel has taken the cross out of view, Enter brings it back and taps there" {
+  set_time_limit(10m)
+  tab = open_garden().tab
+  steer(tab, vec2(80, 50), vec2(148, 50))
+  for _ in 0..2 { tab.scroll_by("About Ada", 0.0, -200.0) }
+  expect tab.bounding_box(css(".cross")).x > 960.0
+
+  tab.press("enter")
+  wait(50ms)
+  expect tab.bounding_box(css(".cross")).x < 960.0 and tab.is_enabled("Undo")
+}

@@ -119,7 +119,7 @@ fn point_of(event: PointerEvent) -> Vec2 { vec2(F32(event.x), F32(event.y)) }
 pub fn press(event: PointerEvent) {
   if event.button != 0 { return }
   @cross = none
-  @pressed = aim_at(point_of(event))
+  @pressed = aim_at(@camera.place_under(point_of(event)))
   @pointers.press(event)
 }
 
@@ -155,20 +155,38 @@ pub fn move_cross(heading: Vec2) {
   (@cross, @camera, @is_following) = (place, @camera.showing(place), false)
 }
 
-pub fn tap_at_cross() {
+// Does what a click at the cross would, even on a card or a control.
+pub action tap_at_cross() {
+  queue if running
+
   place = @cross else return
-  @camera = @camera.showing(place)
-  tap(Aim.new(game.colony, place, none))
+
+  // The wheel may have taken it out of the window.
+  if element_over(place) is none {
+    @camera = @camera.showing(place)
+    await next_draw()
+  }
+
+  element = element_over(place) else return
+  if element.closest(".garden") is not none {
+    tap(aim_at(place))
+  } else if element.closest("button") is some(button) {
+    await button.click()
+  }
 }
 
 // ## A tap of either kind
 
-fn aim_at(point: Vec2) -> Aim {
-  Aim.new(game.colony, @camera.place_under(point), nameplate_at(point))
+// The element that a click at this place in the garden would land on.
+fn element_over(place: Vec2) -> Element? {
+  point = @camera.point_over(place)
+  document.element_from_point(F64(point.x), F64(point.y))
 }
 
-fn nameplate_at(point: Vec2) -> MotherId? {
-  plate = try document.element_from_point(F64(point.x), F64(point.y))?.closest(".nameplate")
+fn aim_at(place: Vec2) -> Aim { Aim.new(game.colony, place, nameplate_over(place)) }
+
+fn nameplate_over(place: Vec2) -> MotherId? {
+  plate = try element_over(place)?.closest(".nameplate")
   MotherId.of(try plate.get_attribute("data-mother")?.to_int())
 }
 
