@@ -173,3 +173,21 @@ test "if the wheel has taken the cross out of view, Enter brings it back and tap
   wait(50ms)
   expect tab.bounding_box(css(".cross")).x < 960.0 and tab.is_enabled("Undo")
 }
+
+fn hold_enter(tab: BrowserTab, repeats: Int) {
+  tab.key_down("enter")
+  for _ in 0..repeats { tab.key_repeat("enter") }
+  tab.key_up("enter")
+}
+
+test "holding Enter puts out one sprig, and pressing it again puts out another" {
+  set_time_limit(10m)
+  visit = open_garden()
+  visit.back("Ada")
+  steer(visit.tab, vec2(80, 50), vec2(80, 26))
+  hold_enter(visit.tab, 3)
+  expect visit.basket() == ["42", "24"]
+
+  visit.tab.press("enter")
+  expect visit.basket() == ["42", "16"]
+}
