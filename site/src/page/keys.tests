@@ -191,3 +191,32 @@ test "holding Enter puts out one sprig, and pressing it again puts out another" 
   visit.tab.press("enter")
   expect visit.basket() == ["42", "16"]
 }
+
+test "with any tool, or on a button, Enter does the same however long it's held" {
+  set_time_limit(20m)
+  visit = open_garden()
+  tab = visit.tab
+  visit.back("Ada")
+
+  // The broom has a heap of two to sweep, and there's nothing to undo.
+  for _ in 0..3 { visit.tap(vec2(148, 50)) }
+  tab.press("z")
+
+  // The last place is on the button that closes a card.
+  heap = vec2(148, 50)
+  var at = vec2(80, 50)
+  for (tool, place) in [("c", heap), ("4", heap), ("s", heap), ("c", vec2(154, 14))] {
+    steer(tab, at, place)
+    at = place
+    tab.press(tool)
+    var screens = List<Text>()
+    for repeats in [0, 1, 2, 9] {
+      tab.press_in("About Edie", "enter")
+      tab.focus(css("canvas"))
+      before = tab.screen()
+      hold_enter(tab, repeats)
+      screens.push(take_screen(tab))
+      expect screens.last() != before and screens.last() == screens[0]
+    }
+  }
+}
