@@ -89,7 +89,7 @@ view Page() {
         on.mount={@screen = element}
         on.pointermove={viewer.hover_at(event)}
         on.pointerleave={viewer.leave()}
-        on.keydown.enter={viewer.tap_at_cross()}
+        on.keydown.enter={if not event.repeat { viewer.tap_at_cross() }}
       ></canvas>
       if @has_gpu != false { <Nameplates/> }
     </div>
