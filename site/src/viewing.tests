@@ -43,7 +43,7 @@ fn Visit.pause(edit self) {
   @catch_up()
 }
 
-fn Visit.catch_up(edit self) {
+pub fn Visit.catch_up(edit self) {
   tick = @tick()
   while @twin.date.tick != tick { @twin.step() }
 }

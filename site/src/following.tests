@@ -1,0 +1,63 @@
+// Whether the wasp that's being followed can be seen.
+import shading { vec2 }
+import test_tabs { css, wait }
+import ./life/subject { Subject }
+import ./rules/layout
+import ./viewing { Visit, controls, framing_of, hidden, messages, open_garden, touch }
+
+with test_tabs
+
+// She has to be clear from her head to her tail, and each of her card's buttons has to show.
+fn expect_in_view(visit: Visit, wasp: Subject) {
+  (tab, place) = (visit.tab, wasp.place(visit.twin))
+  if 0 <= place.x <= layout.width and 0 <= place.y <= layout.height {
+    body = framing_of(tab).box_round(place, vec2(5, 5))
+    expect hidden(tab, [body], "aside, {controls}, {messages}") == []
+  }
+
+  card = tab.bounding_box(css("aside"))
+  for button in tab.bounding_boxes(css("aside button")) {
+    expect card.y <= button.y and button.y + button.height <= card.y + card.height
+  }
+}
+
+// Plays from a pause to a pause, and looks for her in each frame.
+fn watch(edit visit: Visit, wasp: Subject, frames: Int, per_second: Int = 4) {
+  visit.tab.set_frame_rate(per_second)
+  visit.tab.press("p")
+  for _ in 0..frames {
+    wait(1s / per_second)
+    visit.catch_up()
+    expect_in_view(visit, wasp)
+  }
+
+  visit.tab.press("p")
+  visit.tab.set_frame_rate(60)
+}
+
+test "on a small phone, she's in view 3 seconds after Follow her, and for 30 seconds of play" {
+  set_time_limit(20m)
+  (cleo, edie, cuckoo) = (Subject.mother(2), Subject.mother(4), Subject.cuckoo(0))
+  (width, height, wasp) = each(
+    (667, 375, cleo),
+    (640, 320, edie),
+    (640, 320, cuckoo),
+    (740, 360, edie),
+    (740, 360, cuckoo),
+    (320, 640, edie),
+    (320, 640, cuckoo),
+  )
+  var visit = open_garden(width: width, height: height, has_touch: true)
+  tab = visit.tab
+  if wasp is :mother(id) {
+    tab.tap("About {visit.twin.mothers[id].name}")
+  } else {
+    touch(tab, framing_of(tab).point_over(wasp.place(visit.twin)))
+    expect tab.is_visible("Timing Ada's trips.")
+  }
+
+  tab.tap("Follow her")
+  visit.skip(3s)
+  expect_in_view(visit, wasp)
+  watch(edit visit, wasp, 120)
+}
