@@ -3,7 +3,9 @@ import shading { vec2 }
 import test_tabs { css, wait }
 import ./life/subject { Subject }
 import ./rules/layout
-import ./viewing { Visit, controls, framing_of, hidden, messages, open_garden, touch }
+import ./viewing {
+  Visit, controls, framing_of, hidden, learned_cuckoo, messages, open_garden, touch, windows,
+}
 
 with test_tabs
 
@@ -60,4 +62,44 @@ test "on a small phone, she's in view 3 seconds after Follow her, and for 30 sec
   visit.skip(3s)
   expect_in_view(visit, wasp)
   watch(edit visit, wasp, 120)
+}
+
+// ## In any window
+
+// Follows the wasp whose card is open, close up and then with the whole wall in view.
+fn follow_in_window(edit visit: Visit, wasp: Subject, width: Int, height: Int) {
+  tab = visit.tab
+  tab.resize(width, height)
+  wait(50ms)
+  tab.click("Follow her")
+  visit.skip(3s)
+  expect_in_view(visit, wasp)
+  watch(edit visit, wasp, 8, per_second: 20)
+
+  tab.click(if width > 760 { "Show all" } else { "Whole wall" })
+  watch(edit visit, wasp, 6)
+  tab.click("Follow her")
+  expect tab.attribute("Follow her", "aria-pressed") == "false"
+}
+
+test "in any window, a mother who's followed is in view, even at the edge of the garden" {
+  set_time_limit(30m)
+  var visit = open_garden(has_touch: true)
+  edge = each(vec2(-1, 0.5), vec2(1, 0.5))
+  for (width, height) in windows {
+    farthest =
+      visit.twin.mothers.max_by(mother => mother.body.at.dot(edge)) else panic("there are six")
+    visit.tab.press_in("About {farthest.name}", "enter")
+    follow_in_window(edit visit, :mother(farthest.id), width, height)
+  }
+}
+
+test "in any window, a cuckoo who's followed is in view, however long her card is" {
+  set_time_limit(30m)
+  var visit = open_garden(has_touch: true)
+  visit.play_until(colony => learned_cuckoo(colony) is not none)
+  place = learned_cuckoo(visit.twin) else panic("she's gone")
+  wasp = subject.at(visit.twin, place) else panic("she can't be picked")
+  touch(visit.tab, framing_of(visit.tab).point_over(place))
+  for (width, height) in windows { follow_in_window(edit visit, wasp, width, height) }
 }
