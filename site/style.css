@@ -75,10 +75,12 @@ svg.count { display: inline-block; width: 1.05em; height: 1.05em; stroke-width: 
 .count-cuckoos { color: #005f66; fill: #19c2c9; }
 .count-lost { color: #3a2617; fill: #fff; }
 
-/* A card keeps between the masthead and the toolbar, and scrolls if it's too long for that. */
-.card-of-facts { top: 58px; right: 10px; width: 250px; max-height: calc(100% - 126px); overflow-y: auto; padding: 10px 14px; font-size: 0.85rem; }
-.card-of-facts > .small { margin: 0.6em 0.5em 0 0; }
-.card-of-facts > .icon { float: right; margin: -6px -10px 0 0; }
+/* A card keeps between the masthead and the toolbar, and scrolls if it's too long for that. Its
+   buttons stay in view. */
+.card-of-facts { top: 58px; right: 10px; width: 250px; max-height: calc(100% - 126px); overflow-y: auto; padding: 10px 14px; font-size: 0.85rem; background: var(--paper); }
+.card-of-facts .choices { position: sticky; bottom: -10px; margin: 0 -14px -10px; padding: 0 14px 10px; background: inherit; }
+.card-of-facts .small { margin: 0.6em 0.5em 0 0; }
+.card-of-facts > .icon { position: sticky; top: -6px; float: right; margin: -6px -10px 0 0; }
 .card-of-facts h2 { margin: 0; font: bold 1.15rem var(--font-heading); }
 .card-of-facts .star { margin-inline: -0.15em 0.15em; }
 .card-of-facts p { margin: 0.35em 0 0; }
@@ -170,6 +172,9 @@ dialog h2 { font-family: var(--font-heading); font-size: 1.4rem; outline: 0; }
   main:has(.card-of-facts) .hint, main:has(.card-of-facts):has(.toast) .headline { display: none; }
   main:has(.card-of-facts) .toasts { --toasts-inset: 116px 10px auto auto; }
   .card-of-facts { max-height: calc(100% - 276px); }
+
+  /* This leaves room for the wasp, between the card and a toast. */
+  .card-of-facts.following { max-height: calc(100% - 376px); }
 }
 
 /* A small, wide window has no room under the supplies, so the hint goes beside the masthead. */
@@ -197,4 +202,7 @@ dialog h2 { font-family: var(--font-heading); font-size: 1.4rem; outline: 0; }
   .hint { left: 358px; }
   .toolbar { max-width: none; }
   .card-of-facts { right: 142px; bottom: 68px; }
+
+  /* This leaves room for the wasp on the right, and Follow her stays under the finger. */
+  .card-of-facts.following { width: 340px; }
 }

@@ -103,3 +103,20 @@ test "in any window, a cuckoo who's followed is in view, however long her card i
   touch(visit.tab, framing_of(visit.tab).point_over(place))
   for (width, height) in windows { follow_in_window(edit visit, wasp, width, height) }
 }
+
+test "once the following ends, by a new summer or her card's button, the view is the garden's" {
+  set_time_limit(20m)
+  var visit = open_garden()
+  tab = visit.tab
+  before = framing_of(tab)
+  tab.click("About Fern")
+  tab.click("Follow her")
+  tab.click("Show all")
+
+  // She has flown off over the wall, and the view has slid to where she went.
+  visit.play_for(49s, key: "h")
+  expect framing_of(tab).origin.y > before.origin.y + 30
+
+  if each(true, false) { visit.play_for(2s, key: "h") } else { tab.click("Follow her") }
+  expect (framing_of(tab).origin - before.origin).length() < 1
+}

@@ -1,12 +1,16 @@
 // The part of the garden that the window shows.
 import shading { Camera2d, Vec2, clamp, vec2 }
 import ../rules/layout
+import ./clearing { Cover, clear_point }
 
 const garden = vec2(layout.width, layout.height)
 pub const closest_zoom: F32 = 6
 
 // Below this there's only lawn, which the toolbar may cover.
 const lawn = layout.ground + 8
+
+// From a wasp's middle to the tip of her tail.
+const wasp_reach: F32 = 6
 
 // `window` is in CSS pixels, and the toolbar covers `foot` of them along the bottom. At a zoom of 1
 // the whole garden fits in the window, with its supplies above the toolbar.
@@ -51,9 +55,20 @@ pub fn Camera.dragged(self, from: Vec2, to: Vec2, factor: F32) -> Camera {
   }.kept_in_garden()
 }
 
-// Goes a share of the way toward being centered on a place.
-pub fn Camera.eased_toward(self, place: Vec2, share: F32) -> Camera {
-  Camera { ..self, center: @center.mix(place, share) }.kept_in_garden()
+// Goes a share of the way toward having a wasp in the middle of the window, or as near to it as
+// there's room. She's always left clear of the covers, even if that takes the view past the edge of
+// the garden. If she flies out of the garden, it waits at the edge.
+pub fn Camera.following(self, wasp_at: Vec2, covers: [Cover], share: F32) -> Camera {
+  place = wasp_at.max(Vec2.zero()).min(garden)
+  middle = clear_point(@window / 2, min(@window.x, @window.y) / 4, @window, covers)
+  goal = @placing(place, middle).kept_in_garden()
+  eased = Camera { ..self, center: @center.mix(goal.center, share) }
+  @placing(place, clear_point(eased.point_over(place), wasp_reach * @scale(), @window, covers))
+}
+
+// Brings a place in the garden to a point of the window.
+fn Camera.placing(self, place: Vec2, point: Vec2) -> Camera {
+  Camera { ..self, center: @center + place - @place_under(point) }
 }
 
 // Moves just far enough to bring a place clear of the window's edges and the toolbar.

@@ -9,7 +9,7 @@ import ./viewer
 import ./words
 
 pub view Card(subject: Subject) {
-  <aside class="card-of-facts panel" aria-label="Field notes">
+  <aside class="card-of-facts panel" class.following={viewer.is_following} aria-label="Field notes">
     <IconButton label="Close" on.click={viewer.select(none)}><Icon name={icons.x}/></IconButton>
     match subject {
       :mother(id) => <MotherFacts id={id}/>
@@ -17,16 +17,18 @@ pub view Card(subject: Subject) {
       :pot(id) => <PotFacts id={id}/>
     }
     if subject is not :pot(_) {
-      <button
-        type="button"
-        class="small"
-        aria-pressed={viewer.is_following}
-        on.click={viewer.toggle_following()}
-      >
-        "Follow her"
-      </button>
+      <div class="choices">
+        <button
+          type="button"
+          class="small"
+          aria-pressed={viewer.is_following}
+          on.click={viewer.toggle_following()}
+        >
+          "Follow her"
+        </button>
+        if subject is :mother(id) { <Backing id={id}/> }
+      </div>
     }
-    if subject is :mother(id) { <Backing id={id}/> }
   </aside>
 }
 

@@ -10,6 +10,7 @@ import ../rules/layout { MotherId }
 import ../rules/wall { Source }
 import ./aim { Aim }
 import ./camera { Camera }
+import ./clearing { Cover }
 import ./game
 import ./rosettes
 
@@ -76,9 +77,20 @@ pub fn aim(window: Vec2, foot: F32, seconds: F32) {
     }
   }
 
-  if @is_following and game.selected is some(wasp) {
-    @camera = @camera.eased_toward(wasp.place(game.colony), min(seconds * 3, 1))
-  }
+  if not @is_following { return }
+  wasp = game.selected else return stop_following()
+  @camera = @camera.following(wasp.place(game.colony), covers(), min(seconds * 3, 1))
+}
+
+// The card, the controls and the messages, as they're drawn now.
+fn covers() -> List<Cover> {
+  document.query_selector_all(".panel, .zoom button, .toast")
+    .map(element => element.get_bounding_client_rect())
+    .filter(box => box.width > 0.0)
+    .map(box => Cover {
+      from: vec2(F32(box.left), F32(box.top)),
+      to: vec2(F32(box.right), F32(box.bottom)),
+    })
 }
 
 pub fn zoom_by(factor: F32) {
@@ -96,12 +108,16 @@ pub fn toggle_whole_wall() {
 }
 
 pub fn toggle_following() {
-  @is_following = not @is_following
-  if @is_following { zoom_by(max(following_zoom / @camera.zoom, 1)) }
+  if @is_following { return stop_following() }
+  @is_following = true
+  zoom_by(max(following_zoom / @camera.zoom, 1))
 }
 
+// Following may have taken the view past the edge of the garden.
+fn stop_following() { (@is_following, @camera) = (false, @camera.kept_in_garden()) }
+
 pub fn select(chosen: Subject?) {
-  @is_following = false
+  stop_following()
   game.select(chosen)
 }
 
