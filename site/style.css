@@ -10,8 +10,8 @@
 }
 
 html, body { margin: 0; height: 100%; overflow: hidden; background: #e8c9a0; }
-.garden { position: fixed; inset: 0; touch-action: none; user-select: none; }
-canvas { position: fixed; inset: 0; width: 100%; height: 100%; cursor: crosshair; outline: 0; }
+.garden { position: fixed; inset: 0; touch-action: none; user-select: none; cursor: crosshair; }
+canvas { position: fixed; inset: 0; width: 100%; height: 100%; outline: 0; }
 .cross { position: fixed; z-index: 2; translate: -50% -50%; width: 26px; height: 26px; color: #fff; filter: drop-shadow(0 0 1px #000) drop-shadow(0 0 1px #000); pointer-events: none; }
 
 .panel {

@@ -7,6 +7,7 @@ import shading { vec2 }
 import widgets/dialog
 import widgets/toasts
 import widgets/tooltips
+import ./life/contest { Contest }
 import ./page/card { Card }
 import ./page/game
 import ./page/guide { Guide }
@@ -24,8 +25,8 @@ claim before rosettes.take_down() { dialog.confirm returned true }
 claim never uses Storage.set except [rosettes.award, rosettes.take_down]
 
 // Only a lifted pointer or Enter puts out or sweeps a supply, and never a move or the wheel.
-claim never uses game.put_out except [viewer.lift, viewer.tap_at_cross]
-claim never uses game.sweep except [viewer.lift, viewer.tap_at_cross]
+claim never uses Contest.put_out except [viewer.lift, viewer.tap_at_cross]
+claim never uses Contest.sweep except [viewer.lift, viewer.tap_at_cross]
 
 var screen: HTMLCanvasElement? = none
 var bar: HTMLElement? = none

@@ -135,7 +135,7 @@ fn point_of(event: PointerEvent) -> Vec2 { vec2(F32(event.x), F32(event.y)) }
 pub fn press(event: PointerEvent) {
   if event.button != 0 { return }
   @cross = none
-  @pressed = aim_at(@camera.place_under(point_of(event)))
+  @pressed = aim_at(point_of(event))
   @pointers.press(event)
 }
 
@@ -150,7 +150,8 @@ pub fn turn_wheel(event: PointerEvent) {
 
 pub fn lift(event: PointerEvent) {
   // Neither a drag nor a pinch is a tap.
-  claim before tap(_) { gestures.Pointers.lift returned true }
+  claim before game.put_out(_, _) { gestures.Pointers.lift returned true }
+  claim before game.sweep(_) { gestures.Pointers.lift returned true }
 
   if @pointers.lift(event) and @pressed is some(aimed) { tap(aimed) }
 }
@@ -178,14 +179,15 @@ pub action tap_at_cross() {
   place = @cross else return
 
   // The wheel may have taken it out of the window.
-  if element_over(place) is none {
+  if element_at(@camera.point_over(place)) is none {
     @camera = @camera.showing(place)
     await next_draw()
   }
 
-  element = element_over(place) else return
+  point = @camera.point_over(place)
+  element = element_at(point) else return
   if element.closest(".garden") is not none {
-    tap(aim_at(place))
+    tap(aim_at(point))
   } else if element.closest("button") is some(button) {
     await button.click()
   }
@@ -193,16 +195,15 @@ pub action tap_at_cross() {
 
 // ## A tap of either kind
 
-// The element that a click at this place in the garden would land on.
-fn element_over(place: Vec2) -> Element? {
-  point = @camera.point_over(place)
-  document.element_from_point(F64(point.x), F64(point.y))
+// The element that a click at this point of the window would land on.
+fn element_at(point: Vec2) -> Element? { document.element_from_point(F64(point.x), F64(point.y)) }
+
+fn aim_at(point: Vec2) -> Aim {
+  Aim.new(game.colony, @camera.place_under(point), nameplate_at(point))
 }
 
-fn aim_at(place: Vec2) -> Aim { Aim.new(game.colony, place, nameplate_over(place)) }
-
-fn nameplate_over(place: Vec2) -> MotherId? {
-  plate = try element_over(place)?.closest(".nameplate")
+fn nameplate_at(point: Vec2) -> MotherId? {
+  plate = try element_at(point)?.closest(".nameplate")
   MotherId.of(try plate.get_attribute("data-mother")?.to_int())
 }
 
