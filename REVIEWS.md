@@ -1,5 +1,8 @@
 # Reviews
 
+The bugs below have since been fixed, and README.md has the owner's answers. The chase and the
+words of Undo's refusal and of a tie stay as they were.
+
 ## 2027-01-09, of fdc98c8
 
 **Tried in Chromium,** with a software GPU and a simulated touch screen: pinches and drags, following

@@ -106,3 +106,18 @@ test "supplies in the corners cost several times as many jars as supplies by the
   far = [vec2(4, 88), vec2(5, 88), vec2(155, 88), vec2(156, 88)]
   expect seeds.sum(seed => robberies(far, seed)) > 4 * seeds.sum(seed => robberies(near, seed))
 }
+
+test "a chase at the last dusk breaks off Bea's trip for a lid, and her jar stays open" {
+  var colony = Colony.new(8), has_broken_off = false
+  while colony.date.tick < 8583 { colony.step() }
+  _ = colony.put_out(:caterpillar, shading.vec2(92, 66))
+  while not colony.date.is_hatching_day() {
+    before = copy colony.mothers[1]
+    colony.step()
+    if before.pot == 9 and before.sealing is not none and before.activity is :fetching(_) {
+      if colony.mothers[1].activity is :chasing(_) { has_broken_off = true }
+    }
+  }
+
+  expect has_broken_off and colony.wall.pots[9].food == 3 and not colony.wall.pots[9].is_sealed()
+}

@@ -9,3 +9,7 @@ test "supplies never cover a pot" (x: u8, y: u8) {
     expect not layout.are_within(place, layout.place_of(pot), 5.5)
   }
 }
+
+test "a tap beside the garden puts the supply level with it, at the nearest edge" {
+  expect free_place(vec2(-30, 56)) == vec2(4, 56) and free_place(vec2(200, 40)) == vec2(156, 40)
+}
