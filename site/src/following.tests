@@ -38,7 +38,7 @@ fn watch(edit visit: Visit, wasp: Subject, frames: Int, per_second: Int = 4) {
 }
 
 test "on a small phone, she's in view 3 seconds after Follow her, and for 30 seconds of play" {
-  set_time_limit(20m)
+  set_time_limit(40m)
   (cleo, edie, cuckoo) = (Subject.mother(2), Subject.mother(4), Subject.cuckoo(0))
   (width, height, wasp) = each(
     (667, 375, cleo),

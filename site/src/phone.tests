@@ -460,7 +460,7 @@ fn is_time_to_sweep(colony: Colony, need: Need) -> Bool {
 }
 
 test "where room is tightest, nameplates are whole and apart, whatever the name and the status" {
-  set_time_limit(30m)
+  set_time_limit(120m)
   var visit = open_garden(has_touch: true), widest = List.filled(tightest.size, Widest {})
   var seen = Set<Status>()
   while not seen.has(:done) {

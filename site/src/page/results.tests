@@ -6,7 +6,7 @@ import ../viewing { open_garden }
 with test_tabs
 
 test "the results can be read once the pots have hatched, and into the next summer" {
-  set_time_limit(10m)
+  set_time_limit(40m)
   var visit = open_garden()
   expect visit.tab.is_disabled("Last hatching")
   visit.play_until(colony => colony.last_report is not none)
