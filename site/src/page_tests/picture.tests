@@ -1,15 +1,15 @@
 // A test's GPU takes a while to compile the shaders, so each test here looks at several things.
 import shading { Vec2, direction, vec2 }
 import test_tabs { TestColor, css, open_tab, wait }
-import ./life/brood { Hatchling }
-import ./life/cuckoo { Cuckoo }
-import ./life/mother { Mother }
-import ./rules/calendar
-import ./rules/cargo { Cargo }
-import ./rules/hatching { Outcome }
-import ./rules/layout { PotId }
-import ./viewing { Visit, is_jewel, is_plaster, looks_like, open_garden }
-import ./life/colony
+import ../life/brood { Hatchling }
+import ../life/cuckoo { Cuckoo }
+import ../life/mother { Mother }
+import ../rules/calendar
+import ../rules/cargo { Cargo }
+import ../rules/hatching { Outcome }
+import ../rules/layout { PotId }
+import ./helpers/visit { Visit, is_jewel, is_plaster, looks_like, open_garden }
+import ../life/colony
 
 with test_tabs
 

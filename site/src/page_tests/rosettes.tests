@@ -1,6 +1,7 @@
 import shading { vec2 }
 import test_tabs { css }
-import ../viewing { Visit, looks_like, open_garden }
+import ../rules/layout
+import ./helpers/visit { Visit, looks_like, open_garden }
 
 with test_tabs
 

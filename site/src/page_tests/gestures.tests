@@ -2,9 +2,9 @@
 import random
 import shading { Vec2, direction, vec2 }
 import test_tabs { BrowserTab, css, wait }
-import ./life/supplies { between }
-import ./rules/layout
-import ./viewing { Visit, card_title, framing_of, middle_of, open_garden }
+import ../life/supplies { between }
+import ../rules/layout
+import ./helpers/visit { Visit, card_title, framing_of, middle_of, open_garden }
 
 with test_tabs
 

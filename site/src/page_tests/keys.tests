@@ -1,7 +1,7 @@
 import shading { Vec2, vec2 }
 import test_tabs { BrowserTab, css, wait }
 import ../rules/layout
-import ../viewing { card_title, is_plaster, looks_like, middle_of, open_garden }
+import ./helpers/visit { card_title, is_plaster, looks_like, middle_of, open_garden }
 
 with test_tabs
 

@@ -1,10 +1,10 @@
 // The Undo button and the Z key, as the viewer meets them.
 import shading { Vec2, direction, vec2 }
 import test_tabs { TestColor, css }
-import ./life/colony { Colony }
-import ./life/subject
-import ./rules/wall { Source }
-import ./viewing { Visit, is_plaster, looks_like, open_garden }
+import ../life/colony { Colony }
+import ../life/subject
+import ../rules/wall { Source }
+import ./helpers/visit { Visit, is_plaster, looks_like, open_garden }
 
 with test_tabs
 

@@ -1,10 +1,10 @@
 // Helpers for tests that open the page and look at its picture.
 import shading { Vec2, vec2 }
 import test_tabs { BoundingBox, BrowserTab, TestColor, css, open_blank_tab, wait }
-import ./life/colony { Colony }
-import ./page/game
-import ./rules/calendar
-import ./rules/layout
+import ../../life/colony { Colony }
+import ../../page/game
+import ../../rules/calendar
+import ../../rules/layout
 
 // In the usual window, one of the garden's units covers six pixels.
 const usual_scale = 6.0

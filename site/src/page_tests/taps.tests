@@ -2,11 +2,11 @@
 import random
 import shading { Vec2, vec2 }
 import test_tabs { BoundingBox, BrowserTab, css, wait }
-import ./life/colony { Colony }
-import ./life/subject { Subject }
-import ./life/supplies { between }
-import ./rules/layout
-import ./viewing { Visit, card_title, framing_of, looks_like, middle_of, open_garden }
+import ../life/colony { Colony }
+import ../life/subject { Subject }
+import ../life/supplies { between }
+import ../rules/layout
+import ./helpers/visit { Visit, card_title, framing_of, looks_like, middle_of, open_garden }
 
 with test_tabs
 

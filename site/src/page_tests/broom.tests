@@ -1,6 +1,7 @@
+import shading { Vec2, vec2 }
 import test_tabs { css }
 import ../rules/layout
-import ../viewing { Visit, is_plaster, looks_like, open_garden }
+import ./helpers/visit { Visit, is_plaster, looks_like, open_garden }
 
 with test_tabs
 

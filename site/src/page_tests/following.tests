@@ -1,9 +1,9 @@
 // Whether the wasp that's being followed can be seen.
 import shading { vec2 }
 import test_tabs { css, wait }
-import ./life/subject { Subject }
-import ./rules/layout
-import ./viewing {
+import ../life/subject { Subject }
+import ../rules/layout
+import ./helpers/visit {
   Visit, controls, framing_of, hidden, learned_cuckoo, messages, open_garden, touch, windows,
 }
 

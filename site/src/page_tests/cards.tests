@@ -1,7 +1,7 @@
 import shading { vec2 }
 import test_tabs { css }
 import ../rules/layout { are_within }
-import ../viewing { looks_like, open_garden }
+import ./helpers/visit { looks_like, open_garden }
 
 with test_tabs
 

@@ -2,13 +2,13 @@
 import random
 import shading { Vec2, direction, vec2 }
 import test_tabs { BoundingBox, BrowserTab, css, wait }
-import ./life/colony { Colony }
-import ./life/subject
-import ./life/supplies { Need }
-import ./page/words { Status }
-import ./rules/layout
-import ./rules/wall { Source }
-import ./viewing {
+import ../life/colony { Colony }
+import ../life/subject
+import ../life/supplies { Need }
+import ../page/words { Status }
+import ../rules/layout
+import ../rules/wall { Source }
+import ./helpers/visit {
   Framing, Visit, card_title, controls, framing_of, hidden, is_plaster, learned_cuckoo, looks_like,
   messages, open_garden, phones, touch, windows,
 }

@@ -1,7 +1,7 @@
 import shading { vec2 }
 import test_tabs { css }
 import ../rules/layout
-import ../viewing { open_garden }
+import ./helpers/visit { open_garden }
 
 with test_tabs
 
