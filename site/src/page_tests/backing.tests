@@ -1,7 +1,8 @@
 import shading { vec2 }
 import test_tabs { css }
 import ../rules/calendar
-import ./helpers/visit { Visit, is_plaster, looks_like, open_garden }
+import ./helpers/colors { is_plaster, shows_blossom, shows_lump, slate }
+import ./helpers/visit { Visit, open_garden }
 
 with test_tabs
 
@@ -71,10 +72,10 @@ test "four sprigs empty the basket, and only sweeping one of those puts any back
 
   visit.tab.click("Sweep away")
   sprig = visit.twin.wall.sources.last_where(source => not source.cargo.is_mud()) else panic("none")
-  expect looks_like(visit.color_at(sprig.at), 0xffd040)
+  expect shows_blossom(visit, sprig.at)
   visit.tap(sprig.at)
   visit.look()
-  expect not looks_like(visit.color_at(sprig.at), 0xffd040) and visit.basket() == ["42", "0"]
+  expect not shows_blossom(visit, sprig.at) and visit.basket() == ["42", "0"]
 
   visit.tap(spots[1])
   expect visit.basket() == ["42", "8"]
@@ -123,6 +124,6 @@ test "from the fourth dusk it's too late, however much is put out, and supplies 
   visit.tab.click("Slate mud")
   for spot in spots { visit.tap(spot) }
   visit.look()
-  expect spots.all(spot => looks_like(visit.color_at(spot - vec2(0, 0.6)), 0x46709c))
+  expect spots.all(spot => shows_lump(visit, spot, slate))
   expect offers(visit) == all_six(too_late) and visit.basket() == []
 }

@@ -1,14 +1,15 @@
 import shading { Vec2, vec2 }
 import test_tabs { css }
 import ../rules/layout
-import ./helpers/visit { Visit, is_plaster, looks_like, open_garden }
+import ./helpers/colors {
+  blossom, is_plaster, looks_like, plum, shows_lump_at_pixel, slate, terracotta,
+}
+import ./helpers/visit { Visit, open_garden }
 
 with test_tabs
 
-const terracotta: u32 = 0xc2512b
-const slate: u32 = 0x46709c
-const plum: u32 = 0x7a3f66
-const blossom: u32 = 0xffd040
+// In the window that `arrange` opens, one of the garden's units covers this many pixels.
+const scale: F32 = 8
 
 // Opens the page afresh, puts these things out and picks up the broom.
 fn arrange(things: [(Str, Vec2)]) -> Visit {
@@ -27,10 +28,6 @@ fn sweep_and_look(visit: Visit, point: Vec2) {
   visit.look()
 }
 
-fn shows_lump(visit: Visit, point: Vec2, hex: u32) -> Bool {
-  looks_like(visit.color_at_pixel(point - vec2(0, 5)), hex)
-}
-
 fn is_bare(visit: Visit, point: Vec2) -> Bool { is_plaster(visit.color_at_pixel(point)) }
 
 test "of two lumps side by side, the broom takes the one that's tapped, or else the nearer" {
@@ -38,10 +35,11 @@ test "of two lumps side by side, the broom takes the one that's tapped, or else 
   (left, right) = (vec2(640, 160), vec2(704, 160))
   visit = arrange([("Terracotta mud", left), ("Slate mud", right)])
   sweep_and_look(visit, vec2(668, 260))
-  expect shows_lump(visit, left, terracotta) and shows_lump(visit, right, slate)
+  expect shows_lump_at_pixel(visit, left, scale, terracotta)
+    and shows_lump_at_pixel(visit, right, scale, slate)
 
   sweep_and_look(visit, each(vec2(652, 160), vec2(668, 196)))
-  expect is_bare(visit, left) and shows_lump(visit, right, slate)
+  expect is_bare(visit, left) and shows_lump_at_pixel(visit, right, scale, slate)
 }
 
 test "the broom takes a sprig by its middle or the tip of a leaf, and leaves the mud beside it" {
@@ -55,7 +53,8 @@ test "the broom takes a sprig by its middle or the tip of a leaf, and leaves the
   expect looks_like(visit.color_at_pixel(sprig), blossom)
 
   sweep_and_look(visit, tapped)
-  expect not looks_like(visit.color_at_pixel(sprig), blossom) and shows_lump(visit, lump, hex)
+  expect not looks_like(visit.color_at_pixel(sprig), blossom)
+    and shows_lump_at_pixel(visit, lump, scale, hex)
 }
 
 test "the broom takes the top of a pile, and then what was under it" {
@@ -63,7 +62,7 @@ test "the broom takes the top of a pile, and then what was under it" {
   (under, top) = (vec2(640, 160), vec2(656, 160))
   visit = arrange([("Terracotta mud", under), ("Slate mud", top)])
   sweep_and_look(visit, vec2(644, 160))
-  expect shows_lump(visit, under, terracotta) and is_bare(visit, top + vec2(22, 0))
+  expect shows_lump_at_pixel(visit, under, scale, terracotta) and is_bare(visit, top + vec2(22, 0))
 
   sweep_and_look(visit, vec2(644, 160))
   expect is_bare(visit, under)
@@ -79,7 +78,8 @@ test "the broom's aim holds close up, and a tap on a pot opens its card and swee
 
   visit.tab.click("Zoom in")
   sweep_and_look(visit, vec2(664, 112))
-  expect is_bare(visit, vec2(640, 112)) and shows_lump(visit, vec2(768, 112), slate)
+  expect is_bare(visit, vec2(640, 112))
+    and shows_lump_at_pixel(visit, vec2(768, 112), 2 * scale, slate)
 }
 
 // The hint goes at the first tap that puts something out or sweeps.

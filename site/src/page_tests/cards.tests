@@ -1,7 +1,8 @@
 import shading { vec2 }
 import test_tabs { css }
-import ../rules/layout { are_within }
-import ./helpers/visit { looks_like, open_garden }
+import ../rules/layout
+import ./helpers/colors { looks_like }
+import ./helpers/visit { open_garden }
 
 with test_tabs
 
@@ -53,7 +54,7 @@ test "tapping a pot, a cuckoo or a nameplate brings up its card" {
 test "following a mother brings her to the middle, where she's drawn larger" {
   set_time_limit(10m)
   var visit = open_garden()
-  visit.play_until(colony => are_within(colony.mothers[3].body.at, vec2(90, 50), 20))
+  visit.play_until(colony => layout.are_within(colony.mothers[3].body.at, vec2(90, 50), 20))
   visit.tab.click("About Dot")
   visit.tab.click("Follow her")
   visit.look(after: 4s)

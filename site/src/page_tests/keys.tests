@@ -1,7 +1,8 @@
 import shading { Vec2, vec2 }
 import test_tabs { BrowserTab, css, wait }
 import ../rules/layout
-import ./helpers/visit { card_title, is_plaster, looks_like, middle_of, open_garden }
+import ./helpers/colors { shows_lump, shows_no_lump, slate }
+import ./helpers/visit { card_title, middle_of, open_garden }
 
 with test_tabs
 
@@ -46,12 +47,12 @@ test "with only a keyboard, the viewer puts out mud, sweeps it away and asks abo
   steer(tab, middle, mud)
   tab.press("enter")
   visit.look()
-  expect looks_like(visit.color_at(mud - vec2(0, 0.6)), 0x46709c)
+  expect shows_lump(visit, mud, slate)
 
   tab.press("s")
   tab.press("enter")
   visit.look()
-  expect is_plaster(visit.color_at(mud - vec2(0, 0.6)))
+  expect shows_no_lump(visit, mud)
 
   steer(tab, mud, layout.place_of(6))
   tab.press("enter")

@@ -1,6 +1,6 @@
 // What can be seen and reached on a phone. Its buttons are larger if the window has a touch screen.
 import random
-import shading { Vec2, direction, vec2 }
+import shading { direction, vec2 }
 import test_tabs { BoundingBox, BrowserTab, css, wait }
 import ../life/colony { Colony }
 import ../life/subject
@@ -8,9 +8,12 @@ import ../life/supplies { Need }
 import ../page/words { Status }
 import ../rules/layout
 import ../rules/wall { Source }
+import ./helpers/colors {
+  color_of_lump, is_plaster, looks_like, petals, shows_lump_at_pixel, slate,
+}
 import ./helpers/visit {
-  Framing, Visit, card_title, controls, framing_of, hidden, is_plaster, learned_cuckoo, looks_like,
-  messages, open_garden, phones, touch, windows,
+  Framing, Visit, card_title, controls, framing_of, hidden, learned_cuckoo, messages, open_garden,
+  phones, touch, windows,
 }
 
 with test_tabs
@@ -51,8 +54,6 @@ fn expect_whole_wall(visit: Visit) {
   covers = if tab.is_visible(css(".hint")) { Text(controls) } else { "{controls}, {messages}" }
   expect hidden(tab, [framing.supply_area()], covers) == []
 }
-
-const petals: u32 = 0xf06020
 
 // Returns the names of the garden's supplies that are in the picture.
 fn supplies_drawn(visit: Visit) -> List<Text> {
@@ -492,8 +493,6 @@ test "where room is tightest, nameplates are whole and apart, whatever the name 
 
 // ## Supplies by a nameplate
 
-const slate: u32 = 0x46709c
-
 test "mud that's put by Ada's ledge shows plainly, and the broom gets at it" {
   set_time_limit(20m)
   visit = open_garden(width: 390, height: 800, has_touch: true)
@@ -504,7 +503,7 @@ test "mud that's put by Ada's ledge shows plainly, and the broom gets at it" {
   touch(tab, framing.point_over(vec2(66, 28)))
   visit.look()
   lump = framing.point_over(vec2(66, 36))
-  expect looks_like(visit.color_at_pixel(lump - vec2(0, 1.5)), slate)
+  expect shows_lump_at_pixel(visit, lump, framing.scale, slate)
   expect not tab.bounding_box("About Ada").overlaps(framing.box_round(vec2(66, 36), vec2(3, 3)))
 
   tab.click("Sweep away")
@@ -512,11 +511,11 @@ test "mud that's put by Ada's ledge shows plainly, and the broom gets at it" {
   expect card_title(tab) == ["Bold Ada"]
   tab.click("Close")
   visit.look()
-  expect looks_like(visit.color_at_pixel(lump - vec2(0, 1.5)), slate)
+  expect shows_lump_at_pixel(visit, lump, framing.scale, slate)
 
   touch(tab, lump)
   visit.look()
-  expect card_title(tab) == [] and is_plaster(visit.color_at_pixel(lump - vec2(0, 1.5)))
+  expect card_title(tab) == [] and is_plaster(color_of_lump(visit, lump, framing.scale))
 }
 
 // Whether any of the supply's outline is behind the box.
@@ -580,8 +579,7 @@ test "however the ledges are heaped with supplies, no nameplate keeps one from t
   expect left.size <= 3
   for source in heaped {
     if left.any(other => layout.are_within(other.at, source.at, 8)) { continue }
-    seen = visit.color_at_pixel(framing.point_over(source.at - vec2(0, 0.6)))
-    expect not looks_like(seen, slate)
+    expect not shows_lump_at_pixel(visit, framing.point_over(source.at), framing.scale, slate)
   }
 }
 

@@ -1,19 +1,21 @@
 // A test's GPU takes a while to compile the shaders, so each test here looks at several things.
-import shading { Vec2, direction, vec2 }
+import shading { vec2 }
 import test_tabs { TestColor, css, open_tab, wait }
 import ../life/brood { Hatchling }
+import ../life/colony { Colony }
 import ../life/cuckoo { Cuckoo }
 import ../life/mother { Mother }
 import ../rules/calendar
 import ../rules/cargo { Cargo }
 import ../rules/hatching { Outcome }
 import ../rules/layout { PotId }
-import ./helpers/visit { Visit, is_jewel, is_plaster, looks_like, open_garden }
-import ../life/colony
+import ./helpers/colors {
+  caterpillar_green, is_jewel, is_pink, is_plaster, looks_like, shows_caterpillar, shows_flag,
+  shows_lump, shows_no_lump, slate,
+}
+import ./helpers/visit { Visit, open_garden }
 
 with test_tabs
-
-const caterpillar_green: u32 = 0xb4e23c
 
 fn expect_scenery(visit: Visit) {
   (sky, ledge) = (visit.color_at(vec2(110, 2)), visit.color_at(vec2(112, 51)))
@@ -34,14 +36,6 @@ fn expect_sealed_pot(visit: Visit, id: PotId) {
     bead = visit.color_at(layout.rim_of(id, 0) + vec2((F32(k) - 2.5) * 0.96, 1.05))
     expect (bead.g > bead.b + 60) == (k < pot.food)
   }
-}
-
-// Whether there's a caterpillar on one of a sprig's leaves, which go round it three places at a
-// time.
-fn shows_sprig(visit: Visit, at: Vec2, leaf: Int = 0) -> Bool {
-  angle = F32(leaf * 3 % 8) * 0.71 - 4.2
-  across_leaf = List.filled_by(7, k => at + direction(angle + F32(k) * 0.05) * 3.5)
-  across_leaf.any(place => looks_like(visit.color_at(place), caterpillar_green))
 }
 
 test "the first picture has the wall, its pots, the mothers and the cuckoos" {
@@ -87,7 +81,7 @@ test "a mother is seen to carry her mud and her prey, and a beaten cuckoo is a b
   set_time_limit(40m)
   var visit = open_garden()
   expect looks_like(color_carried(edit visit, :caterpillar), caterpillar_green)
-  expect looks_like(color_carried(edit visit, :pellet(:slate)), 0x46709c)
+  expect looks_like(color_carried(edit visit, :pellet(:slate)), slate)
 
   visit.play_until(colony => colony.cuckoos.any(is_lying_curled))
   visit.look()
@@ -101,7 +95,7 @@ fn is_lying_curled(thief: Cuckoo) -> Bool {
   thief.activity == :curled and thief.timer > 3 and 4 < thief.body.at.x < layout.width - 4
 }
 
-fn is_half_built(colony: colony.Colony, id: PotId) -> Bool {
+fn is_half_built(colony: Colony, id: PotId) -> Bool {
   colony.wall.pots[id].coils.size == 3
     and colony.mothers[layout.owner_of(id)].activity is :gathering(_)
 }
@@ -113,7 +107,7 @@ test "a half-built pot is half as tall, and a sprig loses the caterpillars that 
   visit.tap(sprig)
   _ = visit.twin.put_out(:caterpillar, sprig)
   visit.look()
-  expect shows_sprig(visit, sprig, leaf: 7)
+  expect shows_caterpillar(visit, sprig, leaf: 7)
 
   visit.play_until(
     colony => colony.wall.sources.any(source => source.at == sprig and source.left == 7)
@@ -122,7 +116,7 @@ test "a half-built pot is half as tall, and a sprig loses the caterpillars that 
     colony => colony.mothers.all(mother => not layout.are_within(mother.body.at, sprig, 9))
   )
   visit.look()
-  expect shows_sprig(visit, sprig) and not shows_sprig(visit, sprig, leaf: 7)
+  expect shows_caterpillar(visit, sprig) and not shows_caterpillar(visit, sprig, leaf: 7)
 
   visit.play_until(colony => is_half_built(colony, 8))
   visit.look()
@@ -144,8 +138,8 @@ test "the viewer puts out mud and caterpillars, and sweeps them away" {
   visit.tab.click("Slate mud")
   visit.tap(mud)
   visit.look()
-  expect shows_sprig(visit, sprig)
-  expect looks_like(visit.color_at(mud - vec2(0, 0.6)), 0x46709c)
+  expect shows_caterpillar(visit, sprig)
+  expect shows_lump(visit, mud, slate)
 
   // A faint copy under the mouse shows where the next lump would go.
   visit.point_at(vec2(72, 20))
@@ -155,12 +149,8 @@ test "the viewer puts out mud and caterpillars, and sweeps them away" {
   visit.tab.click("Sweep away")
   visit.tap(mud)
   visit.look()
-  expect is_plaster(visit.color_at(mud - vec2(0, 0.6))) and shows_sprig(visit, sprig)
+  expect shows_no_lump(visit, mud) and shows_caterpillar(visit, sprig)
   expect is_plaster(visit.color_at(vec2(72, 20)))
-}
-
-fn shows_flag(visit: Visit, at: Vec2) -> Bool {
-  looks_like(visit.color_at(at + vec2(-0.3, -2.6)), 0xe8182c)
 }
 
 test "the viewer's supplies carry a flag, even into the next summer, and the garden's don't" {
@@ -219,8 +209,6 @@ test "peeking shows each egg, and a cuckoo's only where one got in" {
   food = visit.color_at(layout.place_of(safe) + vec2(-0.8, 1.5))
   expect food.g > food.b + 60
 }
-
-fn is_pink(seen: TestColor) -> Bool { seen.r > seen.g + 70 and seen.b > seen.g + 30 }
 
 fn first_hatched(visit: Visit, outcome: Outcome) -> Hatchling {
   visit.twin.brood.hatched.first_where(young => young.outcome == outcome) else panic("none hatched")
@@ -324,7 +312,7 @@ test "the world is still there after the browser takes its GPU away" {
   visit.tab.lose_gpu()
   wait(10s)
   visit.look()
-  expect shows_sprig(visit, vec2(86, 20))
+  expect shows_caterpillar(visit, vec2(86, 20))
 }
 
 test "a browser with no GPU is told so" {

@@ -1,7 +1,8 @@
 import shading { vec2 }
 import test_tabs { css }
 import ../rules/layout
-import ./helpers/visit { Visit, looks_like, open_garden }
+import ./helpers/colors { looks_like }
+import ./helpers/visit { Visit, open_garden }
 
 with test_tabs
 

@@ -1,12 +1,11 @@
 // What a tap does while the wasps are moving.
 import random
 import shading { Vec2, vec2 }
-import test_tabs { BoundingBox, BrowserTab, css, wait }
-import ../life/colony { Colony }
-import ../life/subject { Subject }
+import test_tabs { BrowserTab, css, wait }
 import ../life/supplies { between }
 import ../rules/layout
-import ./helpers/visit { Visit, card_title, framing_of, looks_like, middle_of, open_garden }
+import ./helpers/colors { shows_lump, slate }
+import ./helpers/visit { Visit, card_title, framing_of, middle_of, open_garden }
 
 with test_tabs
 
@@ -150,7 +149,7 @@ test "while the view follows a wasp, a press on the wall or a nameplate stays wi
 
   tab.click("Show all")
   visit.look()
-  expect looks_like(visit.color_at(supplies.free_place(place) - vec2(0, 0.6)), 0x46709c)
+  expect shows_lump(visit, supplies.free_place(place), slate)
 
   tab.click("Undo")
   for _ in 0..2 { tab.click("Follow her") }

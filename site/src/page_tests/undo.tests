@@ -4,14 +4,12 @@ import test_tabs { TestColor, css }
 import ../life/colony { Colony }
 import ../life/subject
 import ../rules/wall { Source }
-import ./helpers/visit { Visit, is_plaster, looks_like, open_garden }
+import ./helpers/colors {
+  flag_red, is_plaster, looks_like, plum, shows_blossom, shows_lump, slate, terracotta,
+}
+import ./helpers/visit { Visit, open_garden }
 
 with test_tabs
-
-const terracotta: u32 = 0xc2512b
-const slate: u32 = 0x46709c
-const plum: u32 = 0x7a3f66
-const blossom: u32 = 0xffd040
 
 // These are bare wall, and no wasp is there at the opening.
 const here = vec2(72, 20)
@@ -21,12 +19,6 @@ fn use_tool(visit: Visit, tool: Str, place: Vec2) {
   visit.tab.click(tool)
   visit.tap(place)
 }
-
-fn shows_lump(visit: Visit, place: Vec2, hex: u32) -> Bool {
-  looks_like(visit.color_at(place - vec2(0, 0.6)), hex)
-}
-
-fn shows_sprig(visit: Visit, place: Vec2) -> Bool { looks_like(visit.color_at(place), blossom) }
 
 // The colors where a sprig has its flag and each of its caterpillars.
 fn picture_of_sprig(visit: Visit, place: Vec2) -> List<TestColor> {
@@ -102,7 +94,7 @@ test "the viewer's sprig comes back with its flag and all its caterpillars, out 
   visit.back("Ada")
   visit.tap(there)
   before = picture_of_sprig(visit, there)
-  expect visit.basket() == ["42", "24"] and looks_like(before[8], 0xe8182c)
+  expect visit.basket() == ["42", "24"] and looks_like(before[8], flag_red)
 
   use_tool(visit, "Sweep away", there)
   expect visit.basket() == ["42", "32"]
@@ -155,7 +147,7 @@ test "undoing doesn't turn back time, and a new summer has nothing to undo" {
   expect visit.twin.undo() == sprig and tab.attribute("Play", "aria-pressed") == "true"
   visit.play_until(colony => colony.date.tick == start + 190)
   visit.look()
-  expect shows_sprig(visit, sprig.at) and shows_sprig(visit, added.at)
+  expect shows_blossom(visit, sprig.at) and shows_blossom(visit, added.at)
 
   visit.play_until(colony => colony.date.is_hatching_day())
   use_tool(visit, "Slate mud", there)

@@ -7,7 +7,7 @@ import ../../rules/calendar
 import ../../rules/layout
 
 // In the usual window, one of the garden's units covers six pixels.
-const usual_scale = 6.0
+pub const usual_scale: F32 = 6
 
 // The world is the same on every run, so a test keeps a `twin` of the page's, which says where to
 // look.
@@ -105,10 +105,10 @@ pub fn Visit.look(self, after: Duration = 1200ms) {
 }
 
 pub fn Visit.point_at(self, place: Vec2) {
-  @tab.point_at(css("canvas"), F64(place.x) * usual_scale, F64(place.y) * usual_scale)
+  @tab.point_at(css("canvas"), F64(place.x * usual_scale), F64(place.y * usual_scale))
 }
 
-pub fn Visit.tap(self, place: Vec2) { @tap_pixel(place * F32(usual_scale)) }
+pub fn Visit.tap(self, place: Vec2) { @tap_pixel(place * usual_scale) }
 
 pub fn Visit.tap_pixel(self, point: Vec2) {
   @tab.point_at(css("canvas"), F64(point.x), F64(point.y))
@@ -120,20 +120,7 @@ pub fn Visit.color_at_pixel(self, point: Vec2) -> TestColor {
   @tab.color_at(css("canvas"), F64(point.x), F64(point.y))
 }
 
-pub fn Visit.color_at(self, place: Vec2) -> TestColor { @color_at_pixel(place * F32(usual_scale)) }
-
-// Whether a color in the picture could be this one, allowing for the warm light and for shading.
-pub fn looks_like(seen: TestColor, hex: u32) -> Bool {
-  wanted = TestColor { r: Int(hex >> 16), g: Int((hex >> 8) & 255), b: Int(hex & 255) }
-  (seen_sum, wanted_sum) = (seen.r + seen.g + seen.b + 1, wanted.r + wanted.g + wanted.b)
-  redness = seen.r * 100 / seen_sum - wanted.r * 100 / wanted_sum
-  blueness = seen.b * 100 / seen_sum - wanted.b * 100 / wanted_sum
-  redness.abs() <= 5 and blueness.abs() <= 5 and wanted_sum * 3 / 5 < seen_sum < wanted_sum * 5 / 4
-}
-
-pub fn is_jewel(seen: TestColor) -> Bool { max(seen.g, seen.b) > seen.r + 40 }
-
-pub fn is_plaster(seen: TestColor) -> Bool { seen.r > 200 and seen.r > seen.g > seen.b + 15 }
+pub fn Visit.color_at(self, place: Vec2) -> TestColor { @color_at_pixel(place * usual_scale) }
 
 // ## Windows of any size
 
