@@ -4,7 +4,7 @@ import ../rules/layout
 import ./helpers/colors {
   blossom, is_plaster, looks_like, plum, shows_lump_at_pixel, slate, terracotta,
 }
-import ./helpers/visit { Visit, open_garden }
+import ./helpers/visit { Visit, card_title, open_garden }
 
 with test_tabs
 
@@ -74,7 +74,7 @@ test "the broom's aim holds close up, and a tap on a pot opens its card and swee
 
   // The slate is within the broom's reach of this side of Bea's first jar.
   visit.tap_pixel(vec2(750, 236))
-  expect visit.tab.texts(css("aside h2")) == ["Bea's jar"]
+  expect card_title(visit.tab) == ["Bea's jar"]
 
   visit.tab.click("Zoom in")
   sweep_and_look(visit, vec2(664, 112))
@@ -95,7 +95,7 @@ test "a tap on a lid, or on a mother's abdomen, opens a card and sweeps nothing"
     (fern.at - fern.facing * 4, "Bold Fern"),
   ] {
     visit.tap(place)
-    expect visit.tab.texts(css("aside h2")) == [title] and not has_used_a_tool(visit)
+    expect card_title(visit.tab) == [title] and not has_used_a_tool(visit)
     visit.tab.click("Close")
   }
 
@@ -108,7 +108,7 @@ test "a tap on a wasp that has just hatched opens the card of her jar" {
   var visit = open_garden()
   visit.play_until(colony => (colony.brood.of_pot(18)?.age else 0) > 3)
   visit.tap((visit.twin.brood.of_pot(18) else panic("it hasn't hatched")).body.at)
-  expect visit.tab.texts(css("aside h2")) == ["Dot's jar"]
+  expect card_title(visit.tab) == ["Dot's jar"]
   expect visit.tab.has_text(css("aside"), "A daughter hatched.")
 }
 

@@ -2,7 +2,7 @@ import shading { vec2 }
 import test_tabs { css }
 import ../rules/layout
 import ./helpers/colors { looks_like }
-import ./helpers/visit { open_garden }
+import ./helpers/visit { card_title, open_garden }
 
 with test_tabs
 
@@ -28,7 +28,7 @@ test "tapping a pot, a cuckoo or a nameplate brings up its card" {
   set_time_limit(10m)
   visit = open_garden()
   visit.tap(layout.place_of(12))
-  expect visit.tab.texts(css("aside h2")) == ["Cleo's jar"]
+  expect card_title(visit.tab) == ["Cleo's jar"]
   expect visit.tab.texts(card)
     == ["Sealed.", "7 pellets of mud", "3 of 6 caterpillars", "No cuckoo has seen it left open."]
   visit.look()

@@ -3,8 +3,9 @@ import shading { vec2 }
 import test_tabs { css, wait }
 import ../life/subject { Subject }
 import ../rules/layout
+import ./helpers/pointers { touch }
 import ./helpers/visit {
-  Visit, controls, framing_of, hidden, learned_cuckoo, messages, open_garden, touch, windows,
+  Visit, controls, framing_of, hidden, learned_cuckoo, messages, open_garden, windows,
 }
 
 with test_tabs

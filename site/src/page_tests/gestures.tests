@@ -4,32 +4,14 @@ import shading { Vec2, direction, vec2 }
 import test_tabs { BrowserTab, css, wait }
 import ../life/supplies { between }
 import ../rules/layout
+import ./helpers/pointers { Pointer, pinch }
 import ./helpers/visit { Visit, card_title, framing_of, middle_of, open_garden }
 
 with test_tabs
 
-const window = css("body")
-
 fn is_near(a: Vec2, b: Vec2) -> Bool { (a - b).length() < 1 }
 
 fn expect_no_tap(tab: BrowserTab) { expect card_title(tab) == [] and tab.is_disabled("Undo") }
-
-fn finger_drag(tab: BrowserTab, from: Vec2, to: Vec2) {
-  tab.finger_down(window, F64(from.x), F64(from.y))
-  tab.finger_move(window, F64(to.x), F64(to.y))
-  tab.finger_up()
-  wait(50ms)
-}
-
-// Two fingers come down in this order, and the second slides.
-fn pinch(tab: BrowserTab, still: Vec2, from: Vec2, to: Vec2) {
-  tab.finger_down(window, F64(still.x), F64(still.y), finger: 1)
-  tab.finger_down(window, F64(from.x), F64(from.y), finger: 2)
-  tab.finger_move(window, F64(to.x), F64(to.y), finger: 2)
-  tab.finger_up(finger: 2)
-  tab.finger_up(finger: 1)
-  wait(50ms)
-}
 
 test "a pinch with one finger on a nameplate zooms in, and the other finger sweeps nothing" {
   set_time_limit(10m)
@@ -45,7 +27,7 @@ test "a drag from a nameplate slides the wall, and a plain tap there still opens
   set_time_limit(10m)
   tab = open_garden(width: 390, height: 800, has_touch: true).tab
   (before, plate) = (framing_of(tab), middle_of(tab.bounding_box("About Cleo")))
-  finger_drag(tab, plate, plate - vec2(100, 0))
+  Pointer.finger.drag(tab, plate, plate - vec2(100, 0))
   expect is_near(framing_of(tab).origin, before.origin - vec2(100, 0))
   expect_no_tap(tab)
 
@@ -75,14 +57,11 @@ fn Gesture.make(self, tab: BrowserTab, at: Vec2, other: Vec2) -> (Vec2, F32) {
   slid = at + (at - other) * 0.4
   match self {
     :mouse_drag => {
-      tab.point_at(window, F64(at.x), F64(at.y))
-      tab.pointer_down()
-      tab.point_at(window, F64(slid.x), F64(slid.y))
-      tab.pointer_up()
+      Pointer.mouse.drag(tab, at, slid)
       (slid, 1)
     }
     :finger_drag => {
-      finger_drag(tab, at, slid)
+      Pointer.finger.drag(tab, at, slid)
       (slid, 1)
     }
     :still_finger => {

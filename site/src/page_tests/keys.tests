@@ -2,7 +2,7 @@ import shading { Vec2, vec2 }
 import test_tabs { BrowserTab, css, wait }
 import ../rules/layout
 import ./helpers/colors { shows_lump, shows_no_lump, slate }
-import ./helpers/visit { card_title, middle_of, open_garden }
+import ./helpers/visit { card_title, framing_of, middle_of, open_garden }
 
 with test_tabs
 
@@ -56,7 +56,7 @@ test "with only a keyboard, the viewer puts out mud, sweeps it away and asks abo
 
   steer(tab, mud, layout.place_of(6))
   tab.press("enter")
-  expect tab.texts(css("aside h2")) == ["Bea's jar"]
+  expect card_title(tab) == ["Bea's jar"]
 }
 
 test "at any zoom, the arrow keys reach every edge of the garden, and the view follows them" {
@@ -73,16 +73,12 @@ test "at any zoom, the arrow keys reach every edge of the garden, and the view f
       expect 0.0 <= cross.x <= 960.0 - cross.width and 0.0 <= cross.y <= 600.0 - cross.height
       expect not tab.bounding_boxes(css(".toolbar, .masthead")).any(box => box.overlaps(cross))
 
-      // Two nameplates show which part of the garden is under the cross.
-      [ada, bea, ..] = tab.bounding_boxes(css(".nameplate")) else panic("no nameplates")
-      scale = (bea.y - ada.y) / 2.0
-      x = 54.0 + (cross.x + cross.width / 2.0 - ada.x - ada.width / 2.0) / scale
-      y = 32.5 + (cross.y + cross.height / 2.0 - ada.y) / scale
+      place = framing_of(tab).place_under(middle_of(cross))
       expect match key {
-        "left" => x < 5.0
-        "up" => y < 19.0
-        "right" => x > 155.0
-        else => y > 87.0
+        "left" => place.x < 5
+        "up" => place.y < 19
+        "right" => place.x > 155
+        else => place.y > 87
       }
     }
 
@@ -154,9 +150,7 @@ test "on the wall, a nameplate or a card, Enter does just what a click at the cr
 
   for (point, screen) in taps {
     tab.press_in("About Edie", "enter")
-    tab.point_at(css("body"), F64(point.x), F64(point.y))
-    tab.pointer_down()
-    tab.pointer_up()
+    visit.tap_pixel(point)
     expect take_screen(tab) == screen
   }
 

@@ -11,9 +11,10 @@ import ../rules/wall { Source }
 import ./helpers/colors {
   color_of_lump, is_plaster, looks_like, petals, shows_lump_at_pixel, slate,
 }
+import ./helpers/pointers { touch }
 import ./helpers/visit {
   Framing, Visit, card_title, controls, framing_of, hidden, learned_cuckoo, messages, open_garden,
-  phones, touch, windows,
+  phones, windows,
 }
 
 with test_tabs

@@ -13,6 +13,7 @@ import ./helpers/colors {
   caterpillar_green, is_jewel, is_pink, is_plaster, looks_like, shows_caterpillar, shows_flag,
   shows_lump, shows_no_lump, slate,
 }
+import ./helpers/pointers { Pointer }
 import ./helpers/visit { Visit, open_garden }
 
 with test_tabs
@@ -284,10 +285,7 @@ test "on a phone the controls fit, and a drag moves the wall without putting any
   }
 
   before = tab.bounding_box("About Dot").x
-  tab.point_at(css("canvas"), 350.0, 180.0)
-  tab.pointer_down()
-  tab.point_at(css("canvas"), 150.0, 180.0)
-  tab.pointer_up()
+  Pointer.mouse.drag(tab, vec2(350, 180), vec2(150, 180))
   expect (before - tab.bounding_box("About Dot").x - 200.0).abs() < 1.0
   expect tab.count(css(".hint")) == 1
 }

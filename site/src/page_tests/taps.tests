@@ -5,24 +5,10 @@ import test_tabs { BrowserTab, css, wait }
 import ../life/supplies { between }
 import ../rules/layout
 import ./helpers/colors { shows_lump, slate }
+import ./helpers/pointers { Pointer }
 import ./helpers/visit { Visit, card_title, framing_of, middle_of, open_garden }
 
 with test_tabs
-
-type Pointer = mouse | finger
-
-fn Pointer.press(self, tab: BrowserTab, point: Vec2) {
-  if self == :finger {
-    return tab.finger_down(css("body"), F64(point.x), F64(point.y))
-  }
-
-  tab.point_at(css("body"), F64(point.x), F64(point.y))
-  tab.pointer_down()
-}
-
-fn Pointer.lift(self, tab: BrowserTab) {
-  if self == :finger { tab.finger_up() } else { tab.pointer_up() }
-}
 
 // Sets time going with a key, and at once holds the pointer down.
 fn hold(tab: BrowserTab, key: Str, pointer: Pointer, point: Vec2, time: Duration) {
@@ -116,8 +102,7 @@ test "however long a press is held while time passes, it does what a tap did whi
     point = thing + vec2(between(edit rng, -6, 6), between(edit rng, -6, 6))
     if not (0 < point.x < 960 and 60 < point.y < 545) { continue }
     tab.press(rng.choice(["c", "4", "s"]) else panic("there are three"))
-    pointer.press(tab, point)
-    pointer.lift(tab)
+    pointer.tap(tab, point)
     paused = take_outcome(tab)
 
     pointer.press(tab, point)

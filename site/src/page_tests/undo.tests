@@ -15,11 +15,6 @@ with test_tabs
 const here = vec2(72, 20)
 const there = vec2(148, 40)
 
-fn use_tool(visit: Visit, tool: Str, place: Vec2) {
-  visit.tab.click(tool)
-  visit.tap(place)
-}
-
 // The colors where a sprig has its flag and each of its caterpillars.
 fn picture_of_sprig(visit: Visit, place: Vec2) -> List<TestColor> {
   visit.look()
@@ -47,8 +42,8 @@ test "Undo takes away the last supply only, and then neither it nor Z does anyth
   visit = open_garden()
   tab = visit.tab
   expect tab.is_disabled("Undo")
-  use_tool(visit, "Terracotta mud", here)
-  use_tool(visit, "Caterpillars", there)
+  visit.use_tool("Terracotta mud", here)
+  visit.use_tool("Caterpillars", there)
   tab.click("Undo")
   expect tab.is_disabled("Undo")
 
@@ -74,11 +69,11 @@ test "the garden's sprig comes back as it was, Z refills the basket, and the sum
   visit.back("Dot")
   sprig = sprigs(visit.twin)[1]
   before = picture_of_sprig(visit, sprig.at)
-  use_tool(visit, "Sweep away", clear_part(visit.twin, sprig))
+  visit.use_tool("Sweep away", clear_part(visit.twin, sprig))
   tab.click("Undo")
   expect picture_of_sprig(visit, sprig.at) == before and visit.basket() == ["42", "32"]
 
-  use_tool(visit, "Slate mud", here)
+  visit.use_tool("Slate mud", here)
   expect visit.basket() == ["28", "32"]
   tab.press("z")
   expect visit.basket() == ["42", "32"]
@@ -96,7 +91,7 @@ test "the viewer's sprig comes back with its flag and all its caterpillars, out 
   before = picture_of_sprig(visit, there)
   expect visit.basket() == ["42", "24"] and looks_like(before[8], flag_red)
 
-  use_tool(visit, "Sweep away", there)
+  visit.use_tool("Sweep away", there)
   expect visit.basket() == ["42", "32"]
   visit.tab.click("Undo")
   expect picture_of_sprig(visit, there) == before and visit.basket() == ["42", "24"]
@@ -106,8 +101,8 @@ test "nothing but another such tap uses up the undo, and a backed mother stays b
   set_time_limit(20m)
   visit = open_garden()
   tab = visit.tab
-  use_tool(visit, "Plum mud", here)
-  use_tool(visit, "Sweep away", there)
+  visit.use_tool("Plum mud", here)
+  visit.use_tool("Sweep away", there)
   visit.back("Ada")
   expect visit.basket() == ["28", "32"]
   for label in ["Peek inside the pots", "Zoom in", "Show all", "Hurry"] { tab.click(label) }
@@ -120,9 +115,9 @@ test "a swept lump comes back under the one that covered it" {
   set_time_limit(20m)
   visit = open_garden()
   (top, overlap) = (here + vec2(3.5, 0), here + vec2(1.75, 0))
-  use_tool(visit, "Terracotta mud", here)
-  use_tool(visit, "Slate mud", top)
-  use_tool(visit, "Sweep away", here - vec2(2, 0))
+  visit.use_tool("Terracotta mud", here)
+  visit.use_tool("Slate mud", top)
+  visit.use_tool("Sweep away", here - vec2(2, 0))
   visit.tab.click("Undo")
   visit.look()
   expect shows_lump(visit, here - vec2(1, 0), terracotta) and shows_lump(visit, top, slate)
@@ -137,7 +132,7 @@ test "undoing doesn't turn back time, and a new summer has nothing to undo" {
   var visit = open_garden()
   tab = visit.tab
   (sprig, start) = (sprigs(visit.twin)[0], visit.twin.date.tick)
-  use_tool(visit, "Sweep away", clear_part(visit.twin, sprig))
+  visit.use_tool("Sweep away", clear_part(visit.twin, sprig))
   _ = visit.twin.sweep(sprig.at)
   visit.play_until(colony => colony.date.tick == start + 180)
   added = visit.twin.wall.sources.last() else panic("it's bare")
@@ -150,7 +145,7 @@ test "undoing doesn't turn back time, and a new summer has nothing to undo" {
   expect shows_blossom(visit, sprig.at) and shows_blossom(visit, added.at)
 
   visit.play_until(colony => colony.date.is_hatching_day())
-  use_tool(visit, "Slate mud", there)
+  visit.use_tool("Slate mud", there)
   _ = visit.twin.put_out(:pellet(:slate), there)
   expect tab.is_enabled("Undo")
   visit.play_until(colony => colony.date.summer == 2 and colony.date.tick == 600)
@@ -171,7 +166,7 @@ test "with no room for the swept lump, Undo says so, and works once there is" {
 
   lump = visit.twin.wall.sources.first_where(source => source.cargo == :pellet(:plum))
     else panic("there's no plum")
-  use_tool(visit, "Sweep away", clear_part(visit.twin, lump))
+  visit.use_tool("Sweep away", clear_part(visit.twin, lump))
   _ = visit.twin.sweep(lump.at)
   visit.play_until(colony => colony.wall.sources.size == 30)
   tab.click("Undo")

@@ -5,6 +5,7 @@ import ../../life/colony { Colony }
 import ../../page/game
 import ../../rules/calendar
 import ../../rules/layout
+import ./pointers { Pointer }
 
 // In the usual window, one of the garden's units covers six pixels.
 pub const usual_scale: F32 = 6
@@ -104,16 +105,15 @@ pub fn Visit.look(self, after: Duration = 1200ms) {
   @tab.set_gpu_drawing(false)
 }
 
-pub fn Visit.point_at(self, place: Vec2) {
-  @tab.point_at(css("canvas"), F64(place.x * usual_scale), F64(place.y * usual_scale))
-}
+pub fn Visit.point_at(self, place: Vec2) { Pointer.mouse.move(@tab, place * usual_scale) }
 
 pub fn Visit.tap(self, place: Vec2) { @tap_pixel(place * usual_scale) }
 
-pub fn Visit.tap_pixel(self, point: Vec2) {
-  @tab.point_at(css("canvas"), F64(point.x), F64(point.y))
-  @tab.pointer_down()
-  @tab.pointer_up()
+pub fn Visit.tap_pixel(self, point: Vec2) { Pointer.mouse.tap(@tab, point) }
+
+pub fn Visit.use_tool(self, tool: Str, place: Vec2) {
+  @tab.click(tool)
+  @tap(place)
 }
 
 pub fn Visit.color_at_pixel(self, point: Vec2) -> TestColor {
@@ -178,10 +178,3 @@ pub fn learned_cuckoo(colony: Colony) -> Vec2? {
 }
 
 pub fn card_title(tab: BrowserTab) -> List<Text> { tab.texts(css("aside h2")) }
-
-// A finger comes down on whatever is at this point of the window.
-pub fn touch(tab: BrowserTab, point: Vec2) {
-  tab.finger_down(css("body"), F64(point.x), F64(point.y))
-  tab.finger_up()
-  wait(50ms)
-}
