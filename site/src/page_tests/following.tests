@@ -3,10 +3,10 @@ import shading { vec2 }
 import test_tabs { css, wait }
 import ../life/subject { Subject }
 import ../rules/layout
+import ./helpers/framing { controls, framing_of, hidden, messages }
 import ./helpers/pointers { touch }
-import ./helpers/visit {
-  Visit, controls, framing_of, hidden, learned_cuckoo, messages, open_garden, windows,
-}
+import ./helpers/screens { resize, windows, zoom_out_button }
+import ./helpers/visit { Visit, learned_cuckoo, open_garden }
 
 with test_tabs
 
@@ -70,14 +70,13 @@ test "on a small phone, she's in view 3 seconds after Follow her, and for 30 sec
 // Follows the wasp whose card is open, close up and then with the whole wall in view.
 fn follow_in_window(edit visit: Visit, wasp: Subject, width: Int, height: Int) {
   tab = visit.tab
-  tab.resize(width, height)
-  wait(50ms)
+  resize(tab, width, height)
   tab.click("Follow her")
   visit.skip(3s)
   expect_in_view(visit, wasp)
   watch(edit visit, wasp, 8, per_second: 20)
 
-  tab.click(if width > 760 { "Show all" } else { "Whole wall" })
+  tab.click(zoom_out_button(width))
   watch(edit visit, wasp, 6)
   tab.click("Follow her")
   expect tab.attribute("Follow her", "aria-pressed") == "false"

@@ -4,8 +4,9 @@ import shading { Vec2, direction, vec2 }
 import test_tabs { BrowserTab, css, wait }
 import ../life/supplies { between }
 import ../rules/layout
+import ./helpers/framing { framing_of, middle_of }
 import ./helpers/pointers { Pointer, pinch }
-import ./helpers/visit { Visit, card_title, framing_of, middle_of, open_garden }
+import ./helpers/visit { Visit, card_title, open_garden }
 
 with test_tabs
 

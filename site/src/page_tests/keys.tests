@@ -2,7 +2,8 @@ import shading { Vec2, vec2 }
 import test_tabs { BrowserTab, css, wait }
 import ../rules/layout
 import ./helpers/colors { shows_lump, shows_no_lump, slate }
-import ./helpers/visit { card_title, framing_of, middle_of, open_garden }
+import ./helpers/framing { framing_of, middle_of }
+import ./helpers/visit { card_title, open_garden }
 
 with test_tabs
 

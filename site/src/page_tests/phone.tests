@@ -11,50 +11,17 @@ import ../rules/wall { Source }
 import ./helpers/colors {
   color_of_lump, is_plaster, looks_like, petals, shows_lump_at_pixel, slate,
 }
-import ./helpers/pointers { touch }
-import ./helpers/visit {
-  Framing, Visit, card_title, controls, framing_of, hidden, learned_cuckoo, messages, open_garden,
-  phones, windows,
+import ./helpers/framing {
+  Framing, controls, expect_nameplates_apart, expect_whole_wall, framing_of, hidden, messages,
 }
+import ./helpers/pointers { touch }
+import ./helpers/screens {
+  expect_room_everywhere, phones, phones_both_ways, resize, resize_to_whole_wall, windows,
+  zoom_out_button,
+}
+import ./helpers/visit { Visit, card_title, learned_cuckoo, open_garden }
 
 with test_tabs
-
-// Each box takes in the ledge's pots.
-fn Framing.ledges(self) -> List<BoundingBox> {
-  List.filled_by(
-    layout.mother_count,
-    id => @box_round(layout.ledge_of(id) - vec2(0, 2), vec2(layout.ledge_reach, 6)),
-  )
-}
-
-fn Framing.supplies(self, sources: [Source]) -> List<BoundingBox> {
-  sources.map(source => @box_round(source.at, vec2(source.radius(), source.radius())))
-}
-
-// All of the places where the viewer can put a supply's middle, and a little more.
-fn Framing.supply_area(self) -> BoundingBox {
-  (first, last) = (supplies.free_place(vec2(-999, -999)), supplies.free_place(vec2(999, 999)))
-  @box_round((first + last) / 2, (last - first) / 2 + vec2(0.5, 0.5))
-}
-
-fn expect_nameplates_apart(tab: BrowserTab) {
-  expect not tab.overflows_horizontally(css(".nameplate, .nameplate *"))
-  plates = tab.bounding_boxes(css(".nameplate"))
-  for k, plate in plates { expect not plates[..k].any(other => other.overlaps(plate)) }
-}
-
-fn expect_whole_wall(visit: Visit) {
-  (tab, framing) = (visit.tab, framing_of(visit.tab))
-  expect_nameplates_apart(tab)
-  things = framing.ledges()
-    + tab.bounding_boxes(css(".nameplate"))
-    + framing.supplies(visit.twin.wall.sources)
-  expect hidden(tab, things, "{controls}, {messages}") == []
-
-  // The hint has gone by the time that the viewer has put anything out.
-  covers = if tab.is_visible(css(".hint")) { Text(controls) } else { "{controls}, {messages}" }
-  expect hidden(tab, [framing.supply_area()], covers) == []
-}
 
 // Returns the names of the garden's supplies that are in the picture.
 fn supplies_drawn(visit: Visit) -> List<Text> {
@@ -89,8 +56,7 @@ test "no wide window hides a ledge, or any place where a supply can lie" {
   visit = open_garden(has_touch: each(false, true))
   for width in [640, 667, 740, 760, 761, 844, 932, 999, 1000, 1280] {
     for height in [320, 360, 390, 430, 500, 630] {
-      visit.tab.resize(width, height)
-      wait(50ms)
+      resize(visit.tab, width, height)
       expect_whole_wall(visit)
     }
   }
@@ -123,8 +89,7 @@ test "on any phone, a view that has lost a ledge is one tap from the whole wall"
   tab = visit.tab
   for (short, long) in phones {
     for (width, height) in [(short, long), (long, short)] {
-      tab.resize(width, height)
-      wait(50ms)
+      resize(tab, width, height)
 
       // Following a mother closes in without a pinch, and leaves her card over the wall.
       tab.click("About Cleo")
@@ -132,7 +97,7 @@ test "on any phone, a view that has lost a ledge is one tap from the whole wall"
       wait(500ms)
       expect ledges_in_view(tab) < 6
 
-      tab.tap(if width > 760 { "Show all" } else { "Whole wall" })
+      tab.tap(zoom_out_button(width))
       tab.click("Close")
       wait(50ms)
       expect_whole_wall(visit)
@@ -163,8 +128,7 @@ test "on hatching day, Cleo's nameplate has all of her counts, on a phone held e
     (390, 800, "2 2 1", 1),
     (844, 390, "2 daughters, 2 cuckoos, 1 lost", 0),
   ] {
-    tab.resize(width, height)
-    wait(50ms)
+    resize(tab, width, height)
     expect not tab.overflows_horizontally(css(".nameplate, .doing"))
     expect tab.texts(css(".nameplate"))[2] == "Cleo {counts}"
     for k, count in ["daughters", "cuckoos", "lost"] {
@@ -178,8 +142,7 @@ test "on any phone, each of the toolbar's buttons is whole, and clear of the zoo
   set_time_limit(10m)
   tab = open_garden(has_touch: true).tab
   for (width, height) in windows {
-    tab.resize(width, height)
-    wait(50ms)
+    resize(tab, width, height)
     expect hidden(tab, tab.bounding_boxes(css(".toolbar button")), ".masthead, .zoom button") == []
   }
 }
@@ -193,9 +156,7 @@ test "from the smallest phone to the largest, all 14 buttons are in view, and Un
   upright = [320, 359, 360, 390, 430].map(width => (width, width * 2))
   sideways = [640, 669, 670, 760, 761, 819, 820, 930, 931, 932].map(width => (width, 320))
   for (width, height) in upright + sideways {
-    tab.resize(width, height)
-    wait(50ms)
-    if tab.is_visible("Whole wall") { tab.click("Whole wall") }
+    resize_to_whole_wall(tab, width, height)
     expect_whole_wall(visit)
     buttons = tab.bounding_boxes(css(".toolbar button"))
     expect buttons.size == 14 and buttons.all(box => box.width >= 44.0 and box.height >= 44.0)
@@ -210,19 +171,6 @@ test "from the smallest phone to the largest, all 14 buttons are in view, and Un
 }
 
 // ## Later in the summer
-
-// The message has to be whole and readable too, and clear of the controls.
-fn expect_room_everywhere(visit: Visit, message: Str) {
-  tab = visit.tab
-  for (width, height) in windows {
-    tab.resize(width, height)
-    wait(50ms)
-    if tab.is_visible("Whole wall") { tab.click("Whole wall") }
-    expect_whole_wall(visit)
-    expect hidden(tab, tab.bounding_boxes(css(message)), controls) == []
-    expect not tab.overflows_horizontally(css(message))
-  }
-}
 
 test "on hatching day, neither the offer of the results nor the verdict hides any of the wall" {
   set_time_limit(20m)
@@ -275,8 +223,7 @@ test "on any phone, the basket's counts stay in view, and neither it nor the sta
 
   tab.click("About Cleo")
   for (width, height) in windows {
-    tab.resize(width, height)
-    wait(50ms)
+    resize(tab, width, height)
     expect visit.basket() == ["42", "0"] and not tab.overflows_horizontally(css(".masthead"))
     counts = tab.bounding_boxes(css(".basket b"))
     expect hidden(tab, counts, "{messages}, aside, .whole-wall, .date") == []
@@ -287,8 +234,7 @@ test "on any phone, the basket's counts stay in view, and neither it nor the sta
 
 // Nothing has been scrolled, and so all of this is in the dialog at once.
 fn expect_results_show(tab: BrowserTab, width: Int, height: Int) {
-  tab.resize(width, height)
-  wait(50ms)
+  resize(tab, width, height)
   dialog = tab.bounding_box(css(".results"))
   expect framing_of(tab).shows(dialog) and not tab.overflows_horizontally(css(".results, th, td"))
   parts = tab.bounding_boxes(css(".verdict, .backing, .results th, .results td"))
@@ -324,8 +270,7 @@ test "on any phone, the verdict, the line on backing and all six mothers' counts
 // A card may cover the wall, but not the controls, and each of its own buttons has to work.
 fn expect_card_fits(tab: BrowserTab) {
   for (width, height) in windows {
-    tab.resize(width, height)
-    wait(50ms)
+    resize(tab, width, height)
     expect hidden(tab, [tab.bounding_box(css("aside"))], controls) == []
     if tab.is_visible("Follow her") {
       for is_following in ["true", "false"] {
@@ -349,8 +294,7 @@ test "on any phone, every kind of card is whole and clear of the controls, howev
     (layout.place_of(pot), "'s jar"),
     (visit.twin.mothers[2].body.at, visit.twin.mothers[2].name[..]),
   ] {
-    tab.resize(960, 600)
-    wait(50ms)
+    resize(tab, 960, 600)
     if tab.is_enabled("Show all") { tab.click("Show all") }
     visit.tap_pixel(framing_of(tab).point_over(place))
     expect tab.has_text(css("aside h2"), title)
@@ -362,8 +306,7 @@ test "on an upright phone, the hint waits while a card is open" {
   set_time_limit(10m)
   tab = open_garden(width: 320, height: 640, has_touch: true).tab
   for (width, height) in phones {
-    tab.resize(width, height)
-    wait(50ms)
+    resize(tab, width, height)
     expect tab.is_visible(css(".hint"))
     tab.click("About Edie")
     expect card_title(tab) == ["Wary Edie"] and not tab.is_visible(css(".hint"))
@@ -379,17 +322,14 @@ test "on any phone, a toast keeps clear of an open card's buttons, and both can 
   tab.click("About Dot")
   visit.play_until(colony => colony.last_report is not none)
   expect tab.is_visible("All of the pots have hatched.")
-  for (width, height) in phones + phones.map(((short, long)) => (long, short)) {
-    tab.resize(width, height)
-    wait(50ms)
-    if tab.is_visible("Whole wall") { tab.click("Whole wall") }
+  for (width, height) in phones_both_ways {
+    resize_to_whole_wall(tab, width, height)
     expect_whole_wall(visit)
     card = if width < height { "aside" } else { "aside button" }
     expect hidden(tab, [tab.bounding_box(css(".toast"))], "{controls}, .headline, {card}") == []
   }
 
-  tab.resize(390, 800)
-  wait(50ms)
+  resize(tab, 390, 800)
   tab.tap("Follow her")
   expect tab.attribute("Follow her", "aria-pressed") == "true"
   tab.tap("See who judged well")
@@ -405,8 +345,7 @@ test "on an upright phone, even a cuckoo's long card leaves room for a toast" {
   visit.tap(learned_cuckoo(visit.twin) else panic("she's gone"))
   expect card_title(tab) == ["A cuckoo wasp"] and tab.has_text(css(".toasts"), "is crowded.")
   for (width, height) in phones {
-    tab.resize(width, height)
-    wait(50ms)
+    resize(tab, width, height)
     expect hidden(tab, [tab.bounding_box(css(".toast"))], "{controls}, aside") == []
     expect hidden(tab, tab.bounding_boxes(css("aside button")), "{controls}, {messages}") == []
   }
@@ -423,9 +362,7 @@ const tightest = [(320, 640), (561, 800), (694, 800)]
 // The widest name has to fit with the widest words, so this covers pairs that it never saw.
 fn expect_room_for_words(tab: BrowserTab, edit widest: List<Widest>) {
   for k, (width, height) in tightest {
-    tab.resize(width, height)
-    wait(50ms)
-    if tab.is_visible("Whole wall") { tab.click("Whole wall") }
+    resize_to_whole_wall(tab, width, height)
     expect_nameplates_apart(tab)
 
     (plates, doings) = (tab.bounding_boxes(css(".nameplate")), tab.bounding_boxes(css(".doing")))

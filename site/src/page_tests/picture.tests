@@ -14,6 +14,7 @@ import ./helpers/colors {
   shows_lump, shows_no_lump, slate,
 }
 import ./helpers/pointers { Pointer }
+import ./helpers/screens { resize }
 import ./helpers/visit { Visit, open_garden }
 
 with test_tabs
@@ -277,8 +278,7 @@ fn is_startled_guard(mother: Mother) -> Bool {
 test "on a phone the controls fit, and a drag moves the wall without putting anything out" {
   set_time_limit(40m)
   tab = open_garden().tab
-  tab.resize(390, 800)
-  wait(50ms)
+  resize(tab, 390, 800)
   for part in [".toolbar", ".masthead", ".hint"] {
     box = tab.bounding_box(css(part))
     expect box.x >= 0.0 and box.x + box.width <= 390.0 and box.y + box.height <= 800.0

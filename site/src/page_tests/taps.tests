@@ -5,8 +5,9 @@ import test_tabs { BrowserTab, css, wait }
 import ../life/supplies { between }
 import ../rules/layout
 import ./helpers/colors { shows_lump, slate }
+import ./helpers/framing { framing_of, middle_of }
 import ./helpers/pointers { Pointer }
-import ./helpers/visit { Visit, card_title, framing_of, middle_of, open_garden }
+import ./helpers/visit { Visit, card_title, open_garden }
 
 with test_tabs
 

@@ -1,6 +1,6 @@
-// Helpers for tests that open the page and look at its picture.
-import shading { Vec2, vec2 }
-import test_tabs { BoundingBox, BrowserTab, TestColor, css, open_blank_tab, wait }
+// Opens the page, plays it on and draws its picture.
+import shading { Vec2 }
+import test_tabs { BrowserTab, TestColor, css, open_blank_tab, wait }
 import ../../life/colony { Colony }
 import ../../page/game
 import ../../rules/calendar
@@ -121,53 +121,6 @@ pub fn Visit.color_at_pixel(self, point: Vec2) -> TestColor {
 }
 
 pub fn Visit.color_at(self, place: Vec2) -> TestColor { @color_at_pixel(place * usual_scale) }
-
-// ## Windows of any size
-
-// Where the garden is in the window. It's worked out from the nameplates, and not from the camera.
-pub data Framing { window: BoundingBox, origin: Vec2, scale: F32 }
-
-pub fn framing_of(tab: BrowserTab) -> Framing {
-  [ada, bea, ..] = tab.bounding_boxes(css(".nameplate")).map(top_middle) else panic("no nameplates")
-  scale = (bea.x - ada.x) / (layout.ledge_of(1).x - layout.ledge_of(0).x)
-  origin = ada - (layout.ledge_of(0) + vec2(0, 2.5)) * scale
-  Framing { window: tab.bounding_box(css("canvas")), origin, scale }
-}
-
-pub fn middle_of(box: BoundingBox) -> Vec2 { top_middle(box) + vec2(0, F32(box.height / 2.0)) }
-
-fn top_middle(box: BoundingBox) -> Vec2 { vec2(F32(box.x + box.width / 2.0), F32(box.y)) }
-
-pub fn Framing.point_over(self, place: Vec2) -> Vec2 { @origin + place * @scale }
-
-pub fn Framing.place_under(self, point: Vec2) -> Vec2 { (point - @origin) / @scale }
-
-pub fn Framing.box_round(self, place: Vec2, half_size: Vec2) -> BoundingBox {
-  (corner, size) = (@point_over(place - half_size), half_size * 2 * @scale)
-  BoundingBox { x: F64(corner.x), y: F64(corner.y), width: F64(size.x), height: F64(size.y) }
-}
-
-pub fn Framing.shows(self, box: BoundingBox) -> Bool {
-  0.0 <= box.x <= @window.width - box.width and 0.0 <= box.y <= @window.height - box.height
-}
-
-pub const controls = ".toolbar, .masthead, .zoom button, .whole-wall"
-
-// Returns those of the boxes that are cut off, or are under something that the selector matches.
-pub fn hidden(tab: BrowserTab, boxes: [BoundingBox], selector: Str) -> List<BoundingBox> {
-  framing = framing_of(tab)
-  covers = tab.bounding_boxes(css(selector))
-  boxes.filter(box => not framing.shows(box) or covers.any(cover => cover.overlaps(box)))
-}
-
-pub const messages = ".hint, .headline, .toast"
-
-pub const phones = [(320, 640), (360, 740), (375, 667), (390, 844), (430, 932)]
-
-// Each phone both ways round, and some windows at the edges of the style sheet's ranges.
-pub const windows: List<(Int, Int)> = phones
-  + phones.map(((short, long)) => (long, short))
-  + [(761, 320), (780, 360), (999, 501), (1000, 501), (1280, 430), (1280, 630)]
 
 // Where a cuckoo is who has timed five mothers, and has none of them in front of her.
 pub fn learned_cuckoo(colony: Colony) -> Vec2? {
