@@ -1,7 +1,10 @@
+// Backing a mother, and the basket that comes with it.
 import shading { vec2 }
 import test_tabs { css }
 import ../rules/calendar
 import ./helpers/colors { is_plaster, shows_blossom, shows_lump, slate }
+import ./helpers/framing { framing_of, hidden, messages }
+import ./helpers/screens { expect_room_everywhere, resize, windows }
 import ./helpers/visit { Visit, open_garden }
 
 with test_tabs
@@ -126,4 +129,28 @@ test "from the fourth dusk it's too late, however much is put out, and supplies 
   visit.look()
   expect spots.all(spot => shows_lump(visit, spot, slate))
   expect offers(visit) == all_six(too_late) and visit.basket() == []
+}
+
+test "on any phone, the basket's counts stay in view, and neither it nor the star hides anything" {
+  set_time_limit(20m)
+  var visit = open_garden(has_touch: true)
+  tab = visit.tab
+  visit.back("Cleo")
+  expect_room_everywhere(visit, ".hint")
+
+  // The toast is the basket's longest, and by then the date and Cleo's nameplate are too.
+  visit.play_until(colony => colony.last_report is not none)
+  tab.click("Dismiss")
+  point = framing_of(tab).point_over(vec2(150, 50))
+  for _ in 0..5 { visit.tap_pixel(point) }
+  expect tab.has_text(css(".toasts"), "Your basket has no more caterpillars.")
+  expect_room_everywhere(visit, ".toast")
+
+  tab.click("About Cleo")
+  for (width, height) in windows {
+    resize(tab, width, height)
+    expect visit.basket() == ["42", "0"] and not tab.overflows_horizontally(css(".masthead"))
+    counts = tab.bounding_boxes(css(".basket b"))
+    expect hidden(tab, counts, "{messages}, aside, .whole-wall, .date") == []
+  }
 }

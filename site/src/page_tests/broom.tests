@@ -1,6 +1,6 @@
+// Which supply a tap with the broom takes.
 import shading { Vec2, vec2 }
-import test_tabs { css }
-import ../rules/layout
+import test_tabs
 import ./helpers/colors {
   blossom, is_plaster, looks_like, plum, shows_lump_at_pixel, slate, terracotta,
 }
@@ -80,48 +80,4 @@ test "the broom's aim holds close up, and a tap on a pot opens its card and swee
   sweep_and_look(visit, vec2(664, 112))
   expect is_bare(visit, vec2(640, 112))
     and shows_lump_at_pixel(visit, vec2(768, 112), 2 * scale, slate)
-}
-
-// The hint goes at the first tap that puts something out or sweeps.
-fn has_used_a_tool(visit: Visit) -> Bool { not visit.tab.is_visible(css(".hint")) }
-
-test "a tap on a lid, or on a mother's abdomen, opens a card and sweeps nothing" {
-  set_time_limit(10m)
-  visit = open_garden()
-  fern = visit.twin.mothers[5].body
-  visit.tab.click("Sweep away")
-  for (place, title) in [
-    (layout.rim_of(6, 6) - vec2(0, 0.5), "Bea's jar"),
-    (fern.at - fern.facing * 4, "Bold Fern"),
-  ] {
-    visit.tap(place)
-    expect card_title(visit.tab) == [title] and not has_used_a_tool(visit)
-    visit.tab.click("Close")
-  }
-
-  visit.tap(vec2(86, 20))
-  expect has_used_a_tool(visit)
-}
-
-test "a tap on a wasp that has just hatched opens the card of her jar" {
-  set_time_limit(10m)
-  var visit = open_garden()
-  visit.play_until(colony => (colony.brood.of_pot(18)?.age else 0) > 3)
-  visit.tap((visit.twin.brood.of_pot(18) else panic("it hasn't hatched")).body.at)
-  expect card_title(visit.tab) == ["Dot's jar"]
-  expect visit.tab.has_text(css("aside"), "A daughter hatched.")
-}
-
-test "a right click neither puts anything out nor sweeps" {
-  set_time_limit(10m)
-  visit = open_garden()
-  for tool in ["Slate mud", "Sweep away"] {
-    visit.tab.click(tool)
-    visit.point_at(visit.twin.wall.sources[0].at)
-    visit.tab.right_click(css("canvas"))
-    expect not has_used_a_tool(visit)
-  }
-
-  visit.tap(visit.twin.wall.sources[0].at)
-  expect has_used_a_tool(visit)
 }

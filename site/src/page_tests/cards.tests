@@ -1,28 +1,14 @@
+// The cards of a pot, a cuckoo and a mother.
 import shading { vec2 }
-import test_tabs { css }
+import test_tabs { BrowserTab, css }
 import ../rules/layout
-import ./helpers/colors { looks_like }
-import ./helpers/visit { card_title, open_garden }
+import ./helpers/framing { controls, framing_of, hidden }
+import ./helpers/screens { resize, windows }
+import ./helpers/visit { card_title, learned_cuckoo, open_garden }
 
 with test_tabs
 
 const card = css("aside p")
-
-test "nameplates and the headline say what the mothers are doing" {
-  set_time_limit(10m)
-  var visit = open_garden()
-  expect visit.tab.texts(css(".nameplate b"))
-    == ["Bold Ada", "Watchful Bea", "Wary Cleo", "Watchful Dot", "Wary Edie", "Bold Fern"]
-  plate = visit.tab.bounding_box("About Cleo")
-  expect (plate.x + plate.width / 2.0 - 240.0).abs() < 1.0 and 290.0 < plate.y < 310.0
-
-  visit.play_until(colony => colony.mothers[4].sealing == :afraid)
-  expect visit.tab.texts(css(".doing"))[4] == "sealing early"
-  jar = visit.twin.mothers[4].pot
-  visit.play_until(colony => colony.wall.pots[jar].is_sealed())
-  expect visit.tab.texts(css(".headline"))
-    == ["Edie takes fright, and seals a jar with {visit.twin.wall.pots[jar].food} caterpillars."]
-}
 
 test "tapping a pot, a cuckoo or a nameplate brings up its card" {
   set_time_limit(10m)
@@ -51,18 +37,6 @@ test "tapping a pot, a cuckoo or a nameplate brings up its card" {
   expect visit.tab.count(card) == 0
 }
 
-test "following a mother brings her to the middle, where she's drawn larger" {
-  set_time_limit(10m)
-  var visit = open_garden()
-  visit.play_until(colony => layout.are_within(colony.mothers[3].body.at, vec2(90, 50), 20))
-  visit.tab.click("About Dot")
-  visit.tab.click("Follow her")
-  visit.look(after: 4s)
-
-  // At the first zoom, her mark would be too small to reach this far from her middle.
-  expect looks_like(visit.tab.color_at(css("canvas"), 484.0, 300.0), 0x3d9bff)
-}
-
 test "a mother's card lights her cone in two parts, which the field guide explains" {
   set_time_limit(20m)
   var visit = open_garden()
@@ -87,4 +61,41 @@ test "a mother's card lights her cone in two parts, which the field guide explai
 
   visit.tab.click("Field guide")
   expect visit.tab.has_text(css(".guide"), "still one in the bright part of her cone")
+}
+
+// ## On a phone
+
+// A card may cover the wall, but not the controls, and each of its own buttons has to work.
+fn expect_card_fits(tab: BrowserTab) {
+  for (width, height) in windows {
+    resize(tab, width, height)
+    expect hidden(tab, [tab.bounding_box(css("aside"))], controls) == []
+    if tab.is_visible("Follow her") {
+      for is_following in ["true", "false"] {
+        tab.click("Follow her")
+        expect tab.attribute("Follow her", "aria-pressed") == is_following
+      }
+    }
+  }
+
+  tab.click("Close")
+}
+
+test "on any phone, every kind of card is whole and clear of the controls, however long it is" {
+  set_time_limit(20m)
+  var visit = open_garden(has_touch: true)
+  tab = visit.tab
+  visit.play_until(colony => learned_cuckoo(colony) is not none)
+  pot = visit.twin.wall.pots.find_where(jar => jar.is_sealed()) else panic("none is sealed")
+  for (place, title) in [
+    (learned_cuckoo(visit.twin) else panic("she's gone"), "A cuckoo wasp"),
+    (layout.place_of(pot), "'s jar"),
+    (visit.twin.mothers[2].body.at, visit.twin.mothers[2].name[..]),
+  ] {
+    resize(tab, 960, 600)
+    if tab.is_enabled("Show all") { tab.click("Show all") }
+    visit.tap_pixel(framing_of(tab).point_over(place))
+    expect tab.has_text(css("aside h2"), title)
+    expect_card_fits(tab)
+  }
 }

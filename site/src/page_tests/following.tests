@@ -1,14 +1,27 @@
-// Whether the wasp that's being followed can be seen.
+// Following a wasp: where the view goes, whether she can be seen, and what ends it.
 import shading { vec2 }
 import test_tabs { css, wait }
 import ../life/subject { Subject }
 import ../rules/layout
+import ./helpers/colors { looks_like }
 import ./helpers/framing { controls, framing_of, hidden, messages }
 import ./helpers/pointers { touch }
 import ./helpers/screens { resize, windows, zoom_out_button }
 import ./helpers/visit { Visit, learned_cuckoo, open_garden }
 
 with test_tabs
+
+test "following a mother brings her to the middle, where she's drawn larger" {
+  set_time_limit(10m)
+  var visit = open_garden()
+  visit.play_until(colony => layout.are_within(colony.mothers[3].body.at, vec2(90, 50), 20))
+  visit.tab.click("About Dot")
+  visit.tab.click("Follow her")
+  visit.look(after: 4s)
+
+  // At the first zoom, her mark would be too small to reach this far from her middle.
+  expect looks_like(visit.tab.color_at(css("canvas"), 484.0, 300.0), 0x3d9bff)
+}
 
 // She has to be clear from her head to her tail, and each of her card's buttons has to show.
 fn expect_in_view(visit: Visit, wasp: Subject) {

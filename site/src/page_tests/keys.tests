@@ -1,3 +1,4 @@
+// The shortcuts, the cross and Enter.
 import shading { Vec2, vec2 }
 import test_tabs { BrowserTab, css, wait }
 import ../rules/layout

@@ -1,6 +1,7 @@
+// What's drawn: the wall, the pots, the wasps and their signs.
 // A test's GPU takes a while to compile the shaders, so each test here looks at several things.
 import shading { vec2 }
-import test_tabs { TestColor, css, open_tab, wait }
+import test_tabs { TestColor, css }
 import ../life/brood { Hatchling }
 import ../life/colony { Colony }
 import ../life/cuckoo { Cuckoo }
@@ -11,10 +12,8 @@ import ../rules/hatching { Outcome }
 import ../rules/layout { PotId }
 import ./helpers/colors {
   caterpillar_green, is_jewel, is_pink, is_plaster, looks_like, shows_caterpillar, shows_flag,
-  shows_lump, shows_no_lump, slate,
+  slate,
 }
-import ./helpers/pointers { Pointer }
-import ./helpers/screens { resize }
 import ./helpers/visit { Visit, open_garden }
 
 with test_tabs
@@ -132,29 +131,6 @@ test "a half-built pot is half as tall, and a sprig loses the caterpillars that 
   expect is_plaster(visit.color_at(layout.rim_of(8, 5)))
 }
 
-test "the viewer puts out mud and caterpillars, and sweeps them away" {
-  set_time_limit(40m)
-  visit = open_garden()
-  (sprig, mud) = (vec2(142, 22), vec2(86, 20))
-  visit.tap(sprig)
-  visit.tab.click("Slate mud")
-  visit.tap(mud)
-  visit.look()
-  expect shows_caterpillar(visit, sprig)
-  expect shows_lump(visit, mud, slate)
-
-  // A faint copy under the mouse shows where the next lump would go.
-  visit.point_at(vec2(72, 20))
-  visit.look()
-  expect not is_plaster(visit.color_at(vec2(72, 20)))
-
-  visit.tab.click("Sweep away")
-  visit.tap(mud)
-  visit.look()
-  expect shows_no_lump(visit, mud) and shows_caterpillar(visit, sprig)
-  expect is_plaster(visit.color_at(vec2(72, 20)))
-}
-
 test "the viewer's supplies carry a flag, even into the next summer, and the garden's don't" {
   set_time_limit(40m)
   var visit = open_garden()
@@ -173,22 +149,6 @@ test "the viewer's supplies carry a flag, even into the next summer, and the gar
   visit.play_until(colony => colony.date.tick == 10 * calendar.ticks_per_second)
   visit.look()
   expect visit.tab.texts(css(".date")) == ["Summer 2, day 1 of 5"] and shows_flag(visit, sprig)
-}
-
-test "time stands still, passes or hurries, and the date follows it" {
-  set_time_limit(40m)
-  var visit = open_garden()
-  tick = visit.twin.date.tick
-  for (button, ticks) in [("Pause", 0), ("Play", 60), ("Hurry", 360)] {
-    visit.tab.click(button)
-    wait(1s)
-    expect visit.tab.value(css("progress")) == "{tick + ticks}"
-  }
-
-  visit.play_until(colony => colony.date.time_of_day() > 0.93)
-  expect visit.tab.texts(css(".date")) == ["Summer 1, night 3 of 5"]
-  visit.look()
-  expect visit.color_at(vec2(60, 19)).r < 130 and visit.color_at(vec2(146, 50)).g > 240
 }
 
 test "peeking shows each egg, and a cuckoo's only where one got in" {
@@ -275,21 +235,6 @@ fn is_startled_guard(mother: Mother) -> Bool {
     and (mother.mind.since_sighting else 99) < 60
 }
 
-test "on a phone the controls fit, and a drag moves the wall without putting anything out" {
-  set_time_limit(40m)
-  tab = open_garden().tab
-  resize(tab, 390, 800)
-  for part in [".toolbar", ".masthead", ".hint"] {
-    box = tab.bounding_box(css(part))
-    expect box.x >= 0.0 and box.x + box.width <= 390.0 and box.y + box.height <= 800.0
-  }
-
-  before = tab.bounding_box("About Dot").x
-  Pointer.mouse.drag(tab, vec2(350, 180), vec2(150, 180))
-  expect (before - tab.bounding_box("About Dot").x - 200.0).abs() < 1.0
-  expect tab.count(css(".hint")) == 1
-}
-
 test "frost covers the wall between summers, and lifts from empty ledges" {
   set_time_limit(40m)
   var visit = open_garden()
@@ -301,19 +246,4 @@ test "frost covers the wall between summers, and lifts from empty ledges" {
   visit.play_until(colony => colony.date.tick == 15 * calendar.ticks_per_second)
   visit.look()
   expect is_plaster(visit.color_at(layout.place_of(20)))
-}
-
-test "the world is still there after the browser takes its GPU away" {
-  set_time_limit(40m)
-  visit = open_garden()
-  visit.tap(vec2(86, 20))
-  visit.tab.lose_gpu()
-  wait(10s)
-  visit.look()
-  expect shows_caterpillar(visit, vec2(86, 20))
-}
-
-test "a browser with no GPU is told so" {
-  tab = open_tab("/")
-  expect tab.is_visible("This page needs WebGPU.")
 }

@@ -1,6 +1,9 @@
+// The results of hatching day.
 import shading { vec2 }
-import test_tabs { css }
+import test_tabs { BrowserTab, css }
 import ../rules/layout
+import ./helpers/framing { framing_of }
+import ./helpers/screens { phones, resize }
 import ./helpers/visit { open_garden }
 
 with test_tabs
@@ -72,4 +75,39 @@ test "a pot that's finished too late has only its mud, and isn't a jar in the re
   visit.tab.click("Last hatching")
   rows = visit.tab.texts(css("tbody td")).chunks(6).map(row => row[..3].join(" "))
   expect rows.filter(row => row.contains("Gwen")) == ["Wary Gwen 4 4"]
+}
+
+// ## On a phone
+
+// Nothing has been scrolled, and so all of this is in the dialog at once.
+fn expect_results_show(tab: BrowserTab, width: Int, height: Int) {
+  resize(tab, width, height)
+  dialog = tab.bounding_box(css(".results"))
+  expect framing_of(tab).shows(dialog) and not tab.overflows_horizontally(css(".results, th, td"))
+  parts = tab.bounding_boxes(css(".verdict, .backing, .results th, .results td"))
+  expect parts.size == 2 + 7 * 6
+  for part in parts {
+    expect dialog.x <= part.x and part.x + part.width <= dialog.x + dialog.width
+    expect dialog.y <= part.y and part.y + part.height <= dialog.y + dialog.height
+  }
+}
+
+test "on any phone, the verdict, the line on backing and all six mothers' counts show at once" {
+  set_time_limit(20m)
+  var visit = open_garden(has_touch: true)
+  visit.back("Fern")
+  visit.play_until(colony => colony.last_report is not none)
+  visit.tab.click("See who judged well")
+  for (short, long) in phones {
+    expect_results_show(visit.tab, short, long)
+    expect_results_show(visit.tab, long, short)
+  }
+
+  // At these sizes there's room for the rest of the dialog too.
+  for (width, height) in [(320, 640), (844, 390)] {
+    expect_results_show(visit.tab, width, height)
+    (dialog, button) =
+      (visit.tab.bounding_box(css(".results")), visit.tab.bounding_box("Back to the wall"))
+    expect button.y + button.height <= dialog.y + dialog.height
+  }
 }

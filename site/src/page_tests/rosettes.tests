@@ -1,3 +1,4 @@
+// Winning rosettes, keeping them and taking them down.
 import shading { vec2 }
 import test_tabs { css }
 import ../rules/layout

@@ -1,15 +1,84 @@
-// What a tap does while the wasps are moving.
+// What a tap does, and what it's aimed at. broom.tests has which supply a sweep takes.
 import random
 import shading { Vec2, vec2 }
 import test_tabs { BrowserTab, css, wait }
 import ../life/supplies { between }
 import ../rules/layout
-import ./helpers/colors { shows_lump, slate }
+import ./helpers/colors { is_plaster, shows_caterpillar, shows_lump, shows_no_lump, slate }
 import ./helpers/framing { framing_of, middle_of }
 import ./helpers/pointers { Pointer }
 import ./helpers/visit { Visit, card_title, open_garden }
 
 with test_tabs
+
+test "the viewer puts out mud and caterpillars, and sweeps them away" {
+  set_time_limit(40m)
+  visit = open_garden()
+  (sprig, mud) = (vec2(142, 22), vec2(86, 20))
+  visit.tap(sprig)
+  visit.tab.click("Slate mud")
+  visit.tap(mud)
+  visit.look()
+  expect shows_caterpillar(visit, sprig)
+  expect shows_lump(visit, mud, slate)
+
+  // A faint copy under the mouse shows where the next lump would go.
+  visit.point_at(vec2(72, 20))
+  visit.look()
+  expect not is_plaster(visit.color_at(vec2(72, 20)))
+
+  visit.tab.click("Sweep away")
+  visit.tap(mud)
+  visit.look()
+  expect shows_no_lump(visit, mud) and shows_caterpillar(visit, sprig)
+  expect is_plaster(visit.color_at(vec2(72, 20)))
+}
+
+// The hint goes at the first tap that puts something out or sweeps.
+fn has_used_a_tool(visit: Visit) -> Bool { not visit.tab.is_visible(css(".hint")) }
+
+test "a tap on a lid, or on a mother's abdomen, opens a card and sweeps nothing" {
+  set_time_limit(10m)
+  visit = open_garden()
+  fern = visit.twin.mothers[5].body
+  visit.tab.click("Sweep away")
+  for (place, title) in [
+    (layout.rim_of(6, 6) - vec2(0, 0.5), "Bea's jar"),
+    (fern.at - fern.facing * 4, "Bold Fern"),
+  ] {
+    visit.tap(place)
+    expect card_title(visit.tab) == [title] and not has_used_a_tool(visit)
+    visit.tab.click("Close")
+  }
+
+  visit.tap(vec2(86, 20))
+  expect has_used_a_tool(visit)
+}
+
+test "a tap on a wasp that has just hatched opens the card of her jar" {
+  set_time_limit(10m)
+  var visit = open_garden()
+  visit.play_until(colony => (colony.brood.of_pot(18)?.age else 0) > 3)
+  visit.tap((visit.twin.brood.of_pot(18) else panic("it hasn't hatched")).body.at)
+  expect card_title(visit.tab) == ["Dot's jar"]
+  expect visit.tab.has_text(css("aside"), "A daughter hatched.")
+}
+
+test "a right click neither puts anything out nor sweeps" {
+  set_time_limit(10m)
+  visit = open_garden()
+  for tool in ["Slate mud", "Sweep away"] {
+    visit.tab.click(tool)
+    visit.point_at(visit.twin.wall.sources[0].at)
+    visit.tab.right_click(css("canvas"))
+    expect not has_used_a_tool(visit)
+  }
+
+  visit.tap(visit.twin.wall.sources[0].at)
+  expect has_used_a_tool(visit)
+}
+
+// ## While the wasps are moving
 
 // Sets time going with a key, and at once holds the pointer down.
 fn hold(tab: BrowserTab, key: Str, pointer: Pointer, point: Vec2, time: Duration) {
