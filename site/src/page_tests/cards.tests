@@ -99,3 +99,26 @@ test "on any phone, every kind of card is whole and clear of the controls, howev
     expect_card_fits(tab)
   }
 }
+
+// Its left, right and bottom edges.
+fn edges_of_card(tab: BrowserTab) -> (F64, F64, F64) {
+  box = tab.bounding_box(css("aside"))
+  (box.x, box.x + box.width, box.y + box.height)
+}
+
+test "on a small phone held sideways, a card gets narrower for following, and keeps its foot" {
+  set_time_limit(10m)
+  tab = open_garden(width: 667, height: 375, has_touch: true).tab
+  tab.tap("About Cleo")
+  expect edges_of_card(tab) == (10.0, 525.0, 307.0)
+  tab.tap("Follow her")
+  expect edges_of_card(tab) == (10.0, 350.0, 307.0)
+}
+
+test "on the narrowest phone, a card spans the window, just above the toolbar" {
+  set_time_limit(10m)
+  tab = open_garden(width: 320, height: 640, has_touch: true).tab
+  tab.tap("About Edie")
+  expect edges_of_card(tab) == (10.0, 310.0, 532.0)
+  expect tab.bounding_box(css(".toolbar")).y == 536.0
+}

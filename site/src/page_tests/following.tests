@@ -1,13 +1,13 @@
 // Following a wasp: where the view goes, whether she can be seen, and what ends it.
 import shading { vec2 }
-import test_tabs { css, wait }
+import test_tabs { BrowserTab, css, wait }
 import ../life/subject { Subject }
 import ../rules/layout
 import ./helpers/colors { looks_like }
 import ./helpers/framing { controls, framing_of, hidden, messages }
-import ./helpers/pointers { touch }
+import ./helpers/pointers { Pointer, touch }
 import ./helpers/screens { resize, windows, zoom_out_button }
-import ./helpers/visit { Visit, learned_cuckoo, open_garden }
+import ./helpers/visit { Visit, card_title, learned_cuckoo, open_garden }
 
 with test_tabs
 
@@ -115,6 +115,56 @@ test "in any window, a cuckoo who's followed is in view, however long her card i
   wasp = subject.at(visit.twin, place) else panic("she can't be picked")
   touch(visit.tab, framing_of(visit.tab).point_over(place))
   for (width, height) in windows { follow_in_window(edit visit, wasp, width, height) }
+}
+
+// ## What ends it
+
+fn follow_dot() -> Visit {
+  visit = open_garden()
+  visit.tab.click("About Dot")
+  visit.tab.click("Follow her")
+  visit.skip(3s)
+  expect is_following(visit.tab)
+  visit
+}
+
+fn is_following(tab: BrowserTab) -> Bool { tab.attribute("Follow her", "aria-pressed") == "true" }
+
+test "a drag slides the wall and ends the following, and her card stays open" {
+  set_time_limit(10m)
+  tab = follow_dot().tab
+  before = framing_of(tab)
+  Pointer.mouse.drag(tab, vec2(200, 150), vec2(260, 150))
+  expect (framing_of(tab).origin - before.origin - vec2(60, 0)).length() < 1
+  expect not is_following(tab) and card_title(tab) == ["Watchful Dot"] and tab.is_disabled("Undo")
+}
+
+test "an arrow key ends the following, and her card stays open" {
+  set_time_limit(10m)
+  tab = follow_dot().tab
+  tab.press("left")
+  expect not is_following(tab) and card_title(tab) == ["Watchful Dot"]
+}
+
+test "the wheel zooms in, and the following goes on" {
+  set_time_limit(10m)
+  tab = follow_dot().tab
+  before = framing_of(tab)
+  tab.scroll_by(css("canvas"), 0.0, -100.0)
+  wait(50ms)
+  expect framing_of(tab).scale > before.scale * 1.1 and is_following(tab)
+}
+
+test "Escape closes her card and ends the following, and the view stays where it is" {
+  set_time_limit(10m)
+  var visit = follow_dot()
+  before = framing_of(visit.tab)
+  visit.tab.press("escape")
+  expect card_title(visit.tab) == [] and framing_of(visit.tab) == before
+
+  // She flies on, and the view doesn't go with her.
+  visit.play_for(2s)
+  expect framing_of(visit.tab) == before
 }
 
 test "once the following ends, by a new summer or her card's button, the view is the garden's" {

@@ -77,6 +77,26 @@ test "a pot that's finished too late has only its mud, and isn't a jar in the re
   expect rows.filter(row => row.contains("Gwen")) == ["Wary Gwen 4 4"]
 }
 
+test "left alone for a second summer, Kit judges best, and the results have every count" {
+  set_time_limit(20m)
+  var visit = open_garden()
+  tab = visit.tab
+  visit.play_until(colony => colony.last_report?.summer == 2)
+  tab.click("See who judged well")
+  expect tab.texts(css(".verdict")) == ["Kit judged best, with 4 daughters."]
+  expect tab.has_text(css(".outlook"), "They'll have 3 cuckoos to deal with.")
+  expect tab.texts(css("thead th"))
+    == ["Mother", "Jars", "Sealed early", "Daughters", "Cuckoos", "Lost"]
+  expect tab.texts(css("tbody td")).chunks(6).map(row => row.join(" ")) == [
+    "Wary Kit 6 6 4 1 1",
+    "Watchful Lola 3 0 3 0 0",
+    "Wary Ivy 5 5 3 0 2",
+    "Watchful June 3 0 2 1 0",
+    "Wary Gwen 4 4 2 0 2",
+    "Bold Hazel 4 1 1 3 0",
+  ]
+}
+
 // ## On a phone
 
 // Nothing has been scrolled, and so all of this is in the dialog at once.

@@ -4,10 +4,12 @@ import shading { Vec2, vec2 }
 import test_tabs { BrowserTab, css, wait }
 import ../life/supplies { between }
 import ../rules/layout
-import ./helpers/colors { is_plaster, shows_caterpillar, shows_lump, shows_no_lump, slate }
+import ./helpers/colors {
+  is_plaster, shows_caterpillar, shows_lump, shows_lump_at_pixel, shows_no_lump, slate,
+}
 import ./helpers/framing { framing_of, middle_of }
 import ./helpers/pointers { Pointer }
-import ./helpers/visit { Visit, card_title, open_garden }
+import ./helpers/visit { Visit, card_title, open_garden, usual_scale }
 
 with test_tabs
 
@@ -129,6 +131,18 @@ test "a press on bare wall puts out a sprig as it lifts, though Edie has flown t
 
   Pointer.mouse.lift(visit.tab)
   expect visit.basket() == ["42", "24"] and card_title(visit.tab) == []
+}
+
+test "if the tool is changed during a press, it's the new one that acts" {
+  set_time_limit(20m)
+  visit = open_with_basket()
+  expect visit.tab.attribute("Caterpillars", "aria-pressed") == "true"
+  point = vec2(888, 240)
+  Pointer.mouse.press(visit.tab, point)
+  visit.tab.press("4")
+  Pointer.mouse.lift(visit.tab)
+  visit.look()
+  expect shows_lump_at_pixel(visit, point, usual_scale, slate) and visit.basket() == ["28", "32"]
 }
 
 // ## Whatever is pressed, for however long

@@ -1,13 +1,14 @@
 // The Undo button and the Z key, as the viewer meets them.
 import shading { Vec2, direction, vec2 }
-import test_tabs { TestColor, css }
+import test_tabs { BrowserTab, TestColor, css }
 import ../life/colony { Colony }
 import ../life/subject
 import ../rules/wall { Source }
 import ./helpers/colors {
-  flag_red, is_plaster, looks_like, plum, shows_blossom, shows_lump, slate, terracotta,
+  flag_red, is_plaster, looks_like, plum, shows_blossom, shows_lump, shows_lump_at_pixel, slate,
+  terracotta,
 }
-import ./helpers/visit { Visit, open_garden }
+import ./helpers/visit { Visit, open_garden, usual_scale }
 
 with test_tabs
 
@@ -155,6 +156,12 @@ test "undoing doesn't turn back time, and a new summer has nothing to undo" {
   expect shows_lump(visit, there, slate)
 }
 
+// ## Refusals
+
+fn expect_refusal(tab: BrowserTab) {
+  expect tab.is_visible("That can't be undone now.") and tab.is_enabled("Undo")
+}
+
 test "with no room for the swept lump, Undo says so, and works once there is" {
   set_time_limit(20m)
   var visit = open_garden()
@@ -170,7 +177,7 @@ test "with no room for the swept lump, Undo says so, and works once there is" {
   _ = visit.twin.sweep(lump.at)
   visit.play_until(colony => colony.wall.sources.size == 30)
   tab.click("Undo")
-  expect tab.is_visible("That can't be undone now.") and tab.is_enabled("Undo")
+  expect_refusal(tab)
 
   visit.play_until(colony => colony.wall.sources.size == 29)
   tab.click("Undo")
@@ -182,4 +189,38 @@ test "with no room for the swept lump, Undo says so, and works once there is" {
     visit.look()
     expect shows_lump(visit, lump.at + vec2(1.5, 0.6), plum) == is_left
   }
+}
+
+test "with too little in the basket for the swept lump, Undo says so, and a later sweep is undone" {
+  set_time_limit(20m)
+  visit = open_garden()
+  tab = visit.tab
+  lumps = [vec2(432, 120), vec2(504, 120), vec2(888, 240), vec2(888, 384)]
+  tab.click("Slate mud")
+  for lump in lumps { visit.tap_pixel(lump) }
+  tab.click("Sweep away")
+  visit.tap_pixel(lumps[0])
+  visit.back("Ada")
+  tab.click("Undo")
+  expect_refusal(tab)
+  expect visit.basket() == ["0", "32"]
+
+  visit.tap_pixel(lumps[1])
+  expect visit.basket() == ["14", "32"]
+  tab.click("Undo")
+  expect visit.basket() == ["0", "32"] and tab.is_disabled("Undo")
+  visit.look()
+  expect lumps.map(lump => shows_lump_at_pixel(visit, lump, usual_scale, slate))
+    == [false, true, true, true]
+}
+
+test "once mothers have used up the sprig, Z says that it can't be undone" {
+  set_time_limit(20m)
+  var visit = open_garden()
+  visit.back("Ada")
+  visit.tap_pixel(vec2(480, 348))
+  visit.play_for(20s)
+  visit.tab.press("z")
+  expect_refusal(visit.tab)
+  expect visit.basket() == ["42", "24"]
 }

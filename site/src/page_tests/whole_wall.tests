@@ -68,6 +68,27 @@ test "held upright, one tap shows the whole wall, and another goes back to the c
   expect framing_of(visit.tab) == close
 }
 
+test "a phone that's turned and turned back has the close view that it opened with" {
+  set_time_limit(10m)
+  tab = open_garden(width: 390, height: 800, has_touch: true).tab
+  close = framing_of(tab)
+  tab.tap("Whole wall")
+  expect ledges_in_view(tab) == 6
+
+  resize(tab, 800, 390)
+  resize(tab, 390, 800)
+  expect framing_of(tab) == close and tab.is_visible("Whole wall")
+}
+
+test "an upright window that only shrinks keeps the whole wall in view" {
+  set_time_limit(10m)
+  visit = open_garden(width: 390, height: 800, has_touch: true)
+  visit.tab.tap("Whole wall")
+  resize(visit.tab, 390, 700)
+  expect_whole_wall(visit)
+  expect visit.tab.is_visible("Close up")
+}
+
 test "on any phone, a view that has lost a ledge is one tap from the whole wall" {
   set_time_limit(10m)
   visit = open_garden(has_touch: true)
