@@ -4,7 +4,7 @@ import ../page/game { opening_scene }
 import ../rules/calendar { Date, summer_ticks, ticks_per_second }
 import ../rules/cargo { Clay }
 import ../rules/wall { Tap }
-import ./supplies
+import ./chance
 
 const slate = Cargo.pellet(:slate)
 const plum = Cargo.pellet(:plum)
@@ -351,7 +351,7 @@ fn any_cargo(edit rng: Rng) -> Cargo {
 
 // No two of these are the same, even once they've been moved clear of the ledges.
 fn any_place(edit rng: Rng) -> Vec2 {
-  vec2(supplies.between(edit rng, 5, 155), supplies.between(edit rng, 0, 99))
+  vec2(chance.between(edit rng, 5, 155), chance.between(edit rng, 0, 99))
 }
 
 test "through two summers, taps that are undone at once change nothing that any wasp does" {

@@ -9,9 +9,9 @@ import ../rules/mind { Figure }
 import ../rules/pot { CuckooId, coil_count }
 import ../rules/wall { Wall, cuckoo_sight, reach }
 import ./body { Body }
+import ./chance
 import ./news { Event }
 import ./routine { Routine, Stopwatch, worthwhile_absence }
-import ./supplies { between }
 
 const flight_speed: F32 = 28
 const dash_speed: F32 = 32
@@ -58,7 +58,7 @@ pub type Cuckoo {
 pub fn Cuckoo.new(id: CuckooId, seed: u64) -> Cuckoo {
   var rng = random.new(seed)
   side: F32 = if id % 2 == 0 { -1 } else { 1 }
-  at = vec2(layout.width / 2 + side * between(edit rng, 200, 400), layout.ground - 5)
+  at = vec2(layout.width / 2 + side * chance.between(edit rng, 200, 400), layout.ground - 5)
   flower = layout.flower_near(at.x)
   Cuckoo { id, body: Body { at, clock: F32(id) * 3.1 }, activity: :resting(flower), rng }
 }
@@ -157,7 +157,7 @@ fn Cuckoo.begin(edit self, activity: Activity) {
 fn mouth_of(pot: PotId) -> Vec2 { layout.rim_of(pot, coil_count) }
 
 fn Cuckoo.retreat(edit self) {
-  @begin(:resting(layout.flower_near(@body.at.x + between(edit @rng, -30, 30))))
+  @begin(:resting(layout.flower_near(@body.at.x + chance.between(edit @rng, -30, 30))))
 }
 
 // ## Choosing whom to rob
@@ -169,7 +169,7 @@ fn Cuckoo.pick_ledge(edit self, wall: Wall) {
 
   // She lurks to one side of the pot and a little above it, away from the mother's usual path.
   side: F32 = if @rng.chance(0.5) { 1 } else { -1 }
-  offset = direction(between(edit @rng, -0.75, -0.15)) * between(edit @rng, 12, 18)
+  offset = direction(chance.between(edit @rng, -0.75, -0.15)) * chance.between(edit @rng, 12, 18)
   @begin(:approaching(Stakeout {
     pot,
     perch: layout.place_of(pot) + vec2(offset.x * side, offset.y),

@@ -9,6 +9,7 @@ import ../rules/mind { Choice, Eyes, Figure, Mind, Outlook, Reason, Temperament 
 import ../rules/pot { Food, Pot }
 import ../rules/wall { Source, Wall }
 import ./body { Body }
+import ./chance
 import ./motives {
   has_looked, has_noticed_within, has_true_reason, is_on_errand, is_provoked, keeps_her_hours,
   puts_jar_first, sees_cuckoo_at_door,
@@ -77,7 +78,7 @@ pub fn Mother.new(
   seed: u64,
 ) -> Mother {
   var rng = random.new(seed)
-  at = vec2(supplies.between(edit rng, 0, layout.width), supplies.between(edit rng, -40, -10))
+  at = vec2(chance.between(edit rng, 0, layout.width), chance.between(edit rng, -40, -10))
   body = Body { at, clock: F32(id) * 7.3 }
   Mother { id, name, parent, mind: Mind.new(temperament), body, pot: layout.first_pot_of(id), rng }
 }
@@ -337,6 +338,6 @@ fn Mother.move_along(edit self) {
 
 // With no more to build, she spends the rest of the summer among the flowers.
 fn Mother.retire(edit self) {
-  x = layout.ledge_of(@id).x + supplies.between(edit @rng, -40, 40)
+  x = layout.ledge_of(@id).x + chance.between(edit @rng, -40, 40)
   @begin(:roaming(layout.flower_near(x)))
 }

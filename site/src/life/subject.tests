@@ -3,7 +3,7 @@ import shading { vec2 }
 import ../picture/light { Light }
 import ../picture/pots { Jar }
 import ../picture/wasps { Wasp }
-import ./supplies { between }
+import ./chance
 
 type Drawing = jar(Jar) | wasp(Wasp)
 
@@ -50,7 +50,8 @@ test "a tap on any solid part of a pot or a wasp picks it, and one far from them
     drawn = drawings(colony)
     for k, (drawing, subject) in drawn {
       for _ in 0..200 {
-        place = drawing.middle() + vec2(between(edit rng, -7, 7), between(edit rng, -7, 7))
+        place =
+          drawing.middle() + vec2(chance.between(edit rng, -7, 7), chance.between(edit rng, -7, 7))
         is_near = drawn.map(((other, _)) => layout.are_within(other.middle(), place, 6.5))
         if not is_near.has(true) { expect at(colony, place) is none }
         if not drawing.is_solid_at(place) { continue }

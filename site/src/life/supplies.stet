@@ -4,6 +4,7 @@ import shading { Vec2, vec2 }
 import ../rules/cargo { Cargo, Clay }
 import ../rules/layout
 import ../rules/wall { Source, Wall, pellets_per_lump }
+import ./chance
 
 pub const caterpillars_per_sprig = 8
 
@@ -36,9 +37,6 @@ pub fn free_place(wanted: Vec2) -> Vec2 {
   place
 }
 
-// A random number from `low` to `high`.
-pub fn between(edit rng: Rng, low: F32, high: F32) -> F32 { low + F32(rng.float()) * (high - low) }
-
 // When supplies run short, the garden provides a few more, down at the foot of the wall.
 pub fn replenish(edit wall: Wall, edit rng: Rng) {
   claim identical(wall.pots, old wall.pots) and identical(wall.carriers, old wall.carriers)
@@ -60,7 +58,8 @@ pub fn replenish(edit wall: Wall, edit rng: Rng) {
 fn clear_place(wall: Wall, y: F32, edit rng: Rng) -> Vec2 {
   var best = vec2(layout.width / 2, y), most_room: F32 = -1
   for _ in 0..4 {
-    place = vec2(between(edit rng, 10, layout.width - 10), y + between(edit rng, -1, 1))
+    place =
+      vec2(chance.between(edit rng, 10, layout.width - 10), y + chance.between(edit rng, -1, 1))
     room = wall.sources.map(source => (source.at - place).length()).min() else layout.width
     if room > most_room { (best, most_room) = (place, room) }
   }

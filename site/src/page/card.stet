@@ -4,7 +4,7 @@ import ../life/subject { Subject }
 import ../rules/layout { MotherId, PotId }
 import ../rules/pot { capacity }
 import ./game
-import ./toolbar { IconButton, Star, Swatch }
+import ./parts { IconButton, Star, Swatch }
 import ./viewer
 import ./words
 

@@ -6,8 +6,8 @@ import ../life/contest { share }
 import ../rules/mind { Temperament }
 import ./keys
 import ./nameplates { Picture }
+import ./parts { Swatch }
 import ./rosettes
-import ./toolbar { Swatch }
 import ./words
 
 pub view Guide(on.close) {

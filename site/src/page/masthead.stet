@@ -4,7 +4,7 @@ import ../rules/calendar { Date, building_days, summer_ticks }
 import ../rules/cargo { Clay }
 import ../rules/stock { Stock }
 import ./game
-import ./toolbar { Swatch }
+import ./parts { Swatch }
 
 pub view Masthead() {
   live date_text = describe(game.colony.date)

@@ -6,8 +6,8 @@ import ../life/colony { Colony }
 import ../life/report { Score }
 import ../rules/layout { MotherId }
 import ./game
+import ./parts { Star, Swatch }
 import ./placing
-import ./toolbar { Star, Swatch }
 import ./viewer
 import ./words
 

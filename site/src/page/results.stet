@@ -2,8 +2,8 @@
 import extra/data_table
 import widgets/dialog
 import ../life/report { Report, Score }
+import ./parts { Star, Swatch }
 import ./rosettes
-import ./toolbar { Star, Swatch }
 import ./words
 
 const columns = [

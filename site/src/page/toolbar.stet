@@ -4,6 +4,7 @@ import extra/zoomable/buttons
 import ../rules/cargo { Clay }
 import ./camera { closest_zoom }
 import ./game { Speed }
+import ./parts { IconButton, Swatch }
 import ./viewer { Tool }
 
 pub view Toolbar(on.guide, ...div) {
@@ -87,24 +88,4 @@ view SpeedButton(speed: Speed, children: view()) {
   >
     children()
   </IconButton>
-}
-
-pub view IconButton(label: Str, children: view(), ...button) {
-  <button type="button" class="ghost icon" aria-label={label} data-tip={label} ...>
-    children()
-  </button>
-}
-
-pub view Swatch(hex: u32) {
-  <span
-    class="swatch"
-    style.background-color="rgb({hex >> 16} {(hex >> 8) & 255} {hex & 255})"
-  ></span>
-}
-
-// This marks the mother who's backed. It takes the place of her swatch, and has that in its middle.
-pub view Star(hex: u32) {
-  <span class="star" role="img" aria-label="Backed">
-    <Icon name={icons.star}/><Swatch hex={hex}/>
-  </span>
 }

@@ -2,7 +2,7 @@
 import random
 import shading { Vec2, direction, vec2 }
 import test_tabs { BrowserTab, css, wait }
-import ../life/supplies { between }
+import ../life/chance
 import ../rules/layout
 import ./helpers/framing { framing_of, middle_of }
 import ./helpers/pointers { Pointer, pinch }
@@ -100,7 +100,7 @@ test "whatever a drag or a pinch begins on, the garden moves with it, and nothin
   for at in points {
     tab.click(if rng.chance(0.5) { "Sweep away" } else { "Caterpillars" })
     inward = (vec2(480, 300) - at).normalize_or_zero()
-    other = at + inward.rotate(direction(between(edit rng, -1, 1))) * 100
+    other = at + inward.rotate(direction(chance.between(edit rng, -1, 1))) * 100
     (to, growth) = gesture.make(tab, at, other)
 
     after = framing_of(tab)

@@ -2,6 +2,7 @@
 import random
 import shading { direction, vec2 }
 import test_tabs { BoundingBox, BrowserTab, css }
+import ../life/chance
 import ../life/colony { Colony }
 import ../life/subject
 import ../life/supplies { Need }
@@ -196,7 +197,7 @@ test "however the ledges are heaped with supplies, no nameplate keeps one from t
 
   // A tap on a ledge puts the supply just under it.
   while visit.twin.wall.sources.size < supplies.most_sources {
-    place = layout.ledge_of(rng.below(3) * 2) + vec2(supplies.between(edit rng, -22, 22), 0)
+    place = layout.ledge_of(rng.below(3) * 2) + vec2(chance.between(edit rng, -22, 22), 0)
     if subject.at(visit.twin, place) is not none { continue }
     is_mud = rng.chance(0.7)
     tab.click(if is_mud { "Slate mud" } else { "Caterpillars" })
@@ -213,7 +214,7 @@ test "however the ledges are heaped with supplies, no nameplate keeps one from t
     places = List.filled_by(
       20,
       _ => source.at
-        + direction(supplies.between(edit rng, 0, 6.3)) * supplies.between(
+        + direction(chance.between(edit rng, 0, 6.3)) * chance.between(
           edit rng,
           0,
           source.radius() - 1,

@@ -2,7 +2,8 @@
 import random
 import shading { Vec2, vec2 }
 import test_tabs { BrowserTab, css, wait }
-import ../life/supplies { between }
+import ../life/chance
+import ../life/supplies
 import ../rules/layout
 import ./helpers/colors {
   is_plaster, shows_caterpillar, shows_lump, shows_lump_at_pixel, shows_no_lump, slate,
@@ -183,7 +184,7 @@ test "however long a press is held while time passes, it does what a tap did whi
   for round in 0..36 {
     groups = things_to_press(visit)
     thing = rng.choice(groups[round % groups.size]) else panic("there are some of each")
-    point = thing + vec2(between(edit rng, -6, 6), between(edit rng, -6, 6))
+    point = thing + vec2(chance.between(edit rng, -6, 6), chance.between(edit rng, -6, 6))
     if not (0 < point.x < 960 and 60 < point.y < 545) { continue }
     tab.press(rng.choice(["c", "4", "s"]) else panic("there are three"))
     pointer.tap(tab, point)
