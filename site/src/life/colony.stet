@@ -11,7 +11,7 @@ import ../rules/layout { PotId, mother_count, owner_of, pot_count }
 import ../rules/mind { Temperament }
 import ../rules/pot { CuckooId, Pot }
 import ../rules/stock { Stock }
-import ../rules/wall { Source, Wall, cuckoo_sight, reach }
+import ../rules/wall { Supply, Wall, cuckoo_sight, reach }
 import ./brood { Brood }
 import ./cuckoo { Cuckoo }
 import ./mother { Mother }
@@ -62,8 +62,8 @@ pub spec fn are_alike(a: Colony, b: Colony) -> Bool {
     (b.date, b.mothers, b.cuckoos, b.brood, b.last_report, b.rng),
   )
     and identical(
-      (a.wall.sources, a.wall.carriers, a.wall.pots),
-      (b.wall.sources, b.wall.carriers, b.wall.pots),
+      (a.wall.supplies, a.wall.carriers, a.wall.pots),
+      (b.wall.supplies, b.wall.carriers, b.wall.pots),
     )
     and (a.wall.used, a.wall.taken) == (b.wall.used, b.wall.taken)
 }
@@ -87,7 +87,7 @@ fn new_mothers(heirs: [Heir], summer: Int, edit wall: Wall, edit rng: Rng) -> Li
   proved require heirs.size == mother_count
   claim are_placed(result, wall)
   claim every mother in result { mother.activity == :returning and mother.sealing is none }
-  claim identical(wall.pots, old wall.pots) and identical(wall.sources, old wall.sources)
+  claim identical(wall.pots, old wall.pots) and identical(wall.supplies, old wall.supplies)
   claim every id, carrier in wall.carriers { carrier.load == (old wall).carriers[id].load }
 
   var mothers = List<Mother>()
@@ -113,23 +113,23 @@ fn new_cuckoos(count: Size, edit rng: Rng) -> List<Cuckoo> {
 }
 
 // Returns none if there's too much lying about already.
-pub fn Colony.put_out(edit self, cargo: Cargo, near: Vec2, most: Size? = none) -> Source? {
-  if @wall.sources.size >= supplies.most_sources { return none }
-  source = supplies.flagged_source(near, cargo, most)
-  @wall.put_out(source)
-  source
+pub fn Colony.put_out(edit self, cargo: Cargo, near: Vec2, most: Size? = none) -> Supply? {
+  if @wall.supplies.size >= supplies.most_supplies { return none }
+  supply = supplies.flagged_supply(near, cargo, most)
+  @wall.put_out(supply)
+  supply
 }
 
-pub fn Colony.sweep(edit self, at: Vec2) -> Source? {
+pub fn Colony.sweep(edit self, at: Vec2) -> Supply? {
   swept = try @wall.sweep(at)
   @swept_on = @date
   swept
 }
 
 // Takes back the viewer's last tap, and returns its supply. Returns none if it can't.
-pub fn Colony.undo(edit self) -> Source? {
+pub fn Colony.undo(edit self) -> Supply? {
   // The garden can overfill the wall, so until time moves on, a swept supply still has its room.
-  has_room = @wall.sources.size < supplies.most_sources or @swept_on == @date
+  has_room = @wall.supplies.size < supplies.most_supplies or @swept_on == @date
   if @wall.last_tap is some(:swept(_)) and not has_room { return none }
   @wall.undo()
 }
@@ -204,13 +204,13 @@ fn Colony.move_mothers(edit self, edit events: List<Event>) {
       before.wall.carriers[id].load,
       @wall.carriers[id].load,
       mother.body.at,
-      before.wall.sources,
+      before.wall.supplies,
     )
   }
 
   figures = @cuckoos.filter_map(cuckoo => cuckoo.figure())
   for turn in 0..mother_count {
-    invariant are_placed(@mothers, @wall) and are_left_from(@wall.sources, before.wall.sources)
+    invariant are_placed(@mothers, @wall) and are_left_from(@wall.supplies, before.wall.supplies)
 
     invariant every id in turn..mother_count {
       identical(@mothers[id], before.mothers[id])
@@ -230,7 +230,7 @@ fn Colony.move_mothers(edit self, edit events: List<Event>) {
         before.wall.carriers[id].load,
         @wall.carriers[id].load,
         before.mothers[id].body.at,
-        before.wall.sources,
+        before.wall.supplies,
       )
     }
 
@@ -308,14 +308,14 @@ fn Colony.hatch(edit self, edit events: List<Event>) {
 
 // The winter takes the old pots and the old wasps, and leaves the supplies where they were.
 fn Colony.begin_summer(edit self, edit events: List<Event>) {
-  claim identical(@wall.sources, old @wall.sources) and @wall.taken == Stock {}
+  claim identical(@wall.supplies, old @wall.supplies) and @wall.taken == Stock {}
   claim @wall.last_tap is none
   claim every pot in @wall.pots { identical(pot, Pot.new()) }
   claim every carrier in @wall.carriers { carrier.load is none }
 
   results = @report_so_far()
   old_wall = replace(edit @wall, Wall.new())
-  for source in old_wall.sources { @wall.supply(source) }
+  for supply in old_wall.supplies { @wall.add_supply(supply) }
   @brood = Brood.new()
   @mothers = new_mothers(results.heirs(edit @rng), @date.summer, edit @wall, edit @rng)
   @cuckoos = new_cuckoos(results.cuckoos_next_summer(), edit @rng)

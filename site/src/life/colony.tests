@@ -64,7 +64,7 @@ test "on hatching day every egg is accounted for, and then the daughters take ov
 
   lump = colony.put_out(:pellet(:chalk), vec2(8, 30)) else panic("there should be room")
   colony.run_for(10)
-  expect colony.wall.sources.has(lump)
+  expect colony.wall.supplies.has(lump)
   expect colony.date.summer == 2 and colony.wall.pots.all(pot => not pot.is_started())
   expect colony.last_report == report and colony.cuckoos.size == report.cuckoos_next_summer()
   parents = colony.mothers.filter_map(mother => mother.parent)
@@ -87,7 +87,7 @@ test "left to itself, the wall has both daughters and cuckoos summer after summe
 fn robberies(places: [Vec2], seed: u64) -> Int {
   var colony = Colony.new(seed, cuckoo_count: 4)
   for _ in 0..building_ticks / ticks_per_second {
-    while colony.wall.sources.first()?.at is some(at) { _ = colony.sweep(at) }
+    while colony.wall.supplies.first()?.at is some(at) { _ = colony.sweep(at) }
     for place in places {
       _ = colony.put_out(:caterpillar, place)
       _ = colony.put_out(:pellet(:plum), place)

@@ -4,7 +4,7 @@ import shading { Vec2 }
 import ../rules/cargo { Cargo }
 import ../rules/layout { MotherId }
 import ../rules/stock { Stock }
-import ../rules/wall { Source, is_undone }
+import ../rules/wall { Supply, is_undone }
 import ./colony { Colony, are_alike }
 import ./news { Event }
 import ./report { Report, Score, beats }
@@ -80,18 +80,18 @@ pub fn Contest.left_of(self, cargo: Cargo) -> Size? {
 
 pub type Refusal = none_left | crowded
 
-pub fn Contest.put_out(edit self, cargo: Cargo, near: Vec2) -> Source {
+pub fn Contest.put_out(edit self, cargo: Cargo, near: Vec2) -> Supply {
   spec before = old self
   spec whole = if cargo.is_mud() { 14 } else { 8 }
   spec portion = min(whole, before.left_of(cargo) else whole)
-  claim succeeds == (portion > 0 and before.colony.wall.sources.size < 30)
+  claim succeeds == (portion > 0 and before.colony.wall.supplies.size < 30)
   claim if fails {
     identical(self, before)
   } else {
     result.is_flagged
       and result.cargo == cargo
       and result.left == portion
-      and identical(@colony.wall.sources, before.colony.wall.sources + [result])
+      and identical(@colony.wall.supplies, before.colony.wall.supplies + [result])
   }
 
   left = @left_of(cargo)
@@ -99,7 +99,7 @@ pub fn Contest.put_out(edit self, cargo: Cargo, near: Vec2) -> Source {
   @colony.put_out(cargo, near, most: left) else fail Refusal.crowded
 }
 
-pub fn Contest.sweep(edit self, at: Vec2) -> Source? {
+pub fn Contest.sweep(edit self, at: Vec2) -> Supply? {
   spec before = (old self).basket()
   claim if before is some(was) and @basket() is some(basket) {
     if result is some(swept) and swept.is_flagged {
@@ -114,19 +114,19 @@ pub fn Contest.sweep(edit self, at: Vec2) -> Source? {
 }
 
 // Takes back the viewer's last tap, and returns its supply. Returns none if it can't.
-pub fn Contest.undo(edit self) -> Source? {
+pub fn Contest.undo(edit self) -> Supply? {
   spec before = old self
   spec was = before.colony.wall
-  spec is_allowed = if was.last_tap is some(:swept(source)) {
-    (was.sources.size < 30 or before.colony.swept_on == before.colony.date)
-      and (not source.is_flagged or source.left <= (before.left_of(source.cargo) else source.left))
+  spec is_allowed = if was.last_tap is some(:swept(supply)) {
+    (was.supplies.size < 30 or before.colony.swept_on == before.colony.date)
+      and (not supply.is_flagged or supply.left <= (before.left_of(supply.cargo) else supply.left))
   } else {
     was.has_undo()
   }
 
   claim (result is not none) == is_allowed
-  claim if result is some(source) {
-    is_undone(@colony.wall, was, source)
+  claim if result is some(supply) {
+    is_undone(@colony.wall, was, supply)
   } else {
     identical(self, before)
   }
@@ -135,8 +135,8 @@ pub fn Contest.undo(edit self) -> Source? {
   claim @colony.date == before.colony.date and @colony.wall.taken == was.taken
 
   // The viewer may have swept this to get within their share, and then backed a mother.
-  if @colony.wall.last_tap is some(:swept(source)) and source.is_flagged {
-    if @left_of(source.cargo) is some(left) and left < source.left { return none }
+  if @colony.wall.last_tap is some(:swept(supply)) and supply.is_flagged {
+    if @left_of(supply.cargo) is some(left) and left < supply.left { return none }
   }
 
   @colony.undo()

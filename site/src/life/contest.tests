@@ -25,7 +25,7 @@ fn Contest.run_until(edit self, is_reached: fn(Colony) -> Bool) {
 
 // What's left of the supply at this place.
 fn left_at(colony: Colony, at: Vec2) -> Int {
-  colony.wall.sources.first_where(source => source.at == at)?.left else 0
+  colony.wall.supplies.first_where(supply => supply.at == at)?.left else 0
 }
 
 // The pellets of this color that are in jaws or pots.
@@ -85,7 +85,7 @@ test "a sprig that's left from last summer counts against this one's share" {
 
   contest.run_until(colony => colony.date.summer == 2)
   expect contest.backed is none and contest.basket() is none
-  expect contest.colony.wall.sources.has(Source {
+  expect contest.colony.wall.supplies.has(Supply {
     at,
     cargo: :caterpillar,
     left: 3,
@@ -102,12 +102,12 @@ test "a sprig that's left from last summer counts against this one's share" {
 test "a tap on a crowded wall costs nothing" {
   // Only scraps can crowd the wall within the share.
   var colony = opening_scene()
-  while colony.wall.sources.size < 30 { _ = colony.put_out(plum, vec2(10, 20), most: 1) }
+  while colony.wall.supplies.size < 30 { _ = colony.put_out(plum, vec2(10, 20), most: 1) }
   var contest = Contest.new(colony)
   contest.back(0)
   expect contest.basket() == basket_of(19, 32)
   expect contest.put_out(slate, vec2(86, 20)) fails Refusal.crowded
-  expect contest.basket() == basket_of(19, 32) and contest.colony.wall.sources.size == 30
+  expect contest.basket() == basket_of(19, 32) and contest.colony.wall.supplies.size == 30
 }
 
 test "a mother can be backed until the fourth dusk, and only one" {
@@ -168,7 +168,7 @@ fn Accounts.tap(edit self, edit contest: Contest, edit twin: Colony, cargo: Carg
   (whole, left) = if cargo == :caterpillar { (8, @prey) } else { (14, @mud) }
   if @is_backing and left == 0 {
     expect contest.put_out(cargo, at) fails Refusal.none_left
-  } else if twin.wall.sources.size >= 30 {
+  } else if twin.wall.supplies.size >= 30 {
     expect contest.put_out(cargo, at) fails Refusal.crowded
   } else {
     size = if @is_backing { min(whole, left) } else { whole }
@@ -189,7 +189,7 @@ test "through three summers of meddling the basket adds up, and the wasps ignore
         cargo: Cargo = if rng.chance(0.5) { :caterpillar } else { :pellet(Clay.all[rng.below(5)]) }
         accounts.tap(edit contest, edit twin, cargo, vec2(F32(rng.below(160)), F32(rng.below(99))))
       }
-      2 | 3 => if rng.choice(twin.wall.sources)?.at is some(at) {
+      2 | 3 => if rng.choice(twin.wall.supplies)?.at is some(at) {
         _ = contest.sweep(at)
         if twin.sweep(at) is some(swept) and swept.is_flagged {
           accounts.credit(swept.cargo, swept.left)
@@ -204,8 +204,8 @@ test "through three summers of meddling the basket adds up, and the wasps ignore
         expect contest.step() == twin.step()
         if twin.date.tick != 0 { continue }
         accounts = Accounts {}
-        for source in twin.wall.sources {
-          if source.is_flagged { accounts.credit(source.cargo, -source.left) }
+        for supply in twin.wall.supplies {
+          if supply.is_flagged { accounts.credit(supply.cargo, -supply.left) }
         }
       }
     }
@@ -224,10 +224,10 @@ test "through three summers of meddling the basket adds up, and the wasps ignore
 // ## Undoing
 
 // The garden's sprigs, from left to right.
-fn sprigs(colony: Colony) -> List<Source> {
-  colony.wall.sources
-    .filter(source => source.cargo == :caterpillar and not source.is_flagged)
-    .sorted_by(source => source.at.x.to_int_clamped())
+fn sprigs(colony: Colony) -> List<Supply> {
+  colony.wall.supplies
+    .filter(supply => supply.cargo == :caterpillar and not supply.is_flagged)
+    .sorted_by(supply => supply.at.x.to_int_clamped())
 }
 
 test "after undoing a sweep and a lump, the summer ends as it does untouched" {
@@ -235,7 +235,7 @@ test "after undoing a sweep and a lump, the summer ends as it does untouched" {
   contest.back(3)
   sprig = sprigs(contest.colony)[1]
   expect contest.sweep(sprig.at) == sprig and contest.undo() == sprig
-  expect sprig.left == 3 and contest.colony.wall.sources == opening_scene().wall.sources
+  expect sprig.left == 3 and contest.colony.wall.supplies == opening_scene().wall.supplies
 
   lump = contest.put_out(slate, corner)
   expect contest.basket() == basket_of(28, 32)
@@ -254,8 +254,8 @@ test "a swept sprig of the viewer's comes back with its flag, out of the basket"
   _ = contest.put_out(:caterpillar, corner)
   expect contest.sweep(corner) is not none and contest.basket() == basket_of(42, 32)
   expect contest.undo() is not none and contest.basket() == basket_of(42, 24)
-  expect contest.colony.wall.sources.last()
-    == Source { at: corner, cargo: :caterpillar, left: 8, is_flagged: true }
+  expect contest.colony.wall.supplies.last()
+    == Supply { at: corner, cargo: :caterpillar, left: 8, is_flagged: true }
 }
 
 test "a swept sprig comes back under one that the garden has added since" {
@@ -263,24 +263,24 @@ test "a swept sprig comes back under one that the garden has added since" {
   sprig = sprigs(contest.colony)[0]
   _ = contest.sweep(sprig.at)
   for _ in 0..3 * ticks_per_second { contest.step() }
-  (date, added) = (contest.colony.date, contest.colony.wall.sources.last() else panic("it's bare"))
+  (date, added) = (contest.colony.date, contest.colony.wall.supplies.last() else panic("it's bare"))
   expect added.cargo == :caterpillar and not sprigs(opening_scene()).has(added)
 
-  expect contest.undo() == sprig and sprig.left == 5 and contest.colony.wall.sources.has(sprig)
-  expect contest.colony.wall.sources.last() == added and contest.colony.date == date
+  expect contest.undo() == sprig and sprig.left == 5 and contest.colony.wall.supplies.has(sprig)
+  expect contest.colony.wall.supplies.last() == added and contest.colony.date == date
 }
 
 test "a swept lump waits for room on a wall that has filled up since" {
   var contest = opening()
   for _ in 0..23 { _ = contest.put_out(:caterpillar, corner) }
-  lump = contest.colony.wall.sources.first_where(source => source.cargo == plum) else panic("none")
-  expect contest.colony.wall.sources.size == 30 and contest.sweep(lump.at) == lump
+  lump = contest.colony.wall.supplies.first_where(supply => supply.cargo == plum) else panic("none")
+  expect contest.colony.wall.supplies.size == 30 and contest.sweep(lump.at) == lump
 
-  contest.run_until(colony => colony.wall.sources.size == 30)
+  contest.run_until(colony => colony.wall.supplies.size == 30)
   before = copy contest.colony.wall
   expect contest.undo() is none and contest.colony.wall == before
 
-  contest.run_until(colony => colony.wall.sources.size == 29)
+  contest.run_until(colony => colony.wall.supplies.size == 29)
   expect contest.undo() == lump and left_at(contest.colony, lump.at) == 14
 }
 
@@ -288,14 +288,14 @@ test "on a wall that the garden has overfilled, a sweep can only be undone at on
   var contest = opening()
   _ = contest.sweep(sprigs(contest.colony)[0].at)
   for _ in 0..24 { _ = contest.put_out(plum, corner) }
-  contest.run_until(colony => colony.wall.sources.size == 31)
-  before = copy contest.colony.wall.sources
+  contest.run_until(colony => colony.wall.supplies.size == 31)
+  before = copy contest.colony.wall.supplies
   expect contest.sweep(corner) is not none
   var late = copy contest
-  expect contest.undo() is not none and contest.colony.wall.sources == before
+  expect contest.undo() is not none and contest.colony.wall.supplies == before
 
   late.step()
-  expect late.colony.wall.sources.size == 30 and late.undo() is none
+  expect late.colony.wall.supplies.size == 30 and late.undo() is none
 }
 
 test "undoing a lump puts back only what's left of it, and mothers keep the rest" {
@@ -339,10 +339,10 @@ test "of two lumps that are just alike, undo takes the newer, and puts it back o
   var contest = opening()
   (older, newer) = (contest.put_out(slate, vec2(54, 36)), contest.put_out(slate, vec2(54, 36)))
   contest.run_until(colony => left_at(colony, older.at) == 11)
-  before = copy contest.colony.wall.sources
+  before = copy contest.colony.wall.supplies
   var swept = copy contest
   expect contest.undo() == newer and left_at(contest.colony, older.at) == 11
-  expect swept.sweep(newer.at) == swept.undo() and swept.colony.wall.sources == before
+  expect swept.sweep(newer.at) == swept.undo() and swept.colony.wall.supplies == before
 }
 
 fn any_cargo(edit rng: Rng) -> Cargo {
@@ -363,40 +363,40 @@ test "through two summers, taps that are undone at once change nothing that any 
     tapped = if rng.chance(0.5) {
       contest.put_out(any_cargo(edit rng), any_place(edit rng))
     } else {
-      contest.sweep(rng.choice(twin.wall.sources)?.at else corner)
+      contest.sweep(rng.choice(twin.wall.supplies)?.at else corner)
     }
 
     expect tapped is not none and contest.undo() == tapped
     for _ in 0..rng.below(ticks_per_second) { expect contest.step() == twin.step() }
     colony = contest.colony
     expect colony.mothers.map(mother => mother.body) == twin.mothers.map(mother => mother.body)
-    expect (colony.wall.sources, colony.wall.pots, colony.wall.used, colony.last_report)
-      == (twin.wall.sources, twin.wall.pots, twin.wall.used, twin.last_report)
+    expect (colony.wall.supplies, colony.wall.pots, colony.wall.used, colony.last_report)
+      == (twin.wall.supplies, twin.wall.pots, twin.wall.used, twin.last_report)
   }
 }
 
 // This knows each supply by its place. `places` has every one that there has been, oldest first.
 data Memory { places: List<Vec2> = [], last: (Tap, Date)? = none }
 
-fn Memory.look(edit self, sources: [Source]) {
-  for source in sources {
-    if not @places.has(source.at) { @places.push(source.at) }
+fn Memory.look(edit self, supplies: [Supply]) {
+  for supply in supplies {
+    if not @places.has(supply.at) { @places.push(supply.at) }
   }
 }
 
 // What would be lying about after an undo, or none if it's refused.
-fn Memory.undone(self, contest: Contest) -> List<Source>? {
+fn Memory.undone(self, contest: Contest) -> List<Supply>? {
   (tap, date) = try @last
-  sources = contest.colony.wall.sources
+  supplies = contest.colony.wall.supplies
   match tap {
     :put_out(put) => {
       if left_at(contest.colony, put.at) == 0 { return none }
-      sources.filter(source => source.at != put.at)
+      supplies.filter(supply => supply.at != put.at)
     }
     :swept(swept) => {
-      if sources.size >= 30 and date != contest.colony.date { return none }
+      if supplies.size >= 30 and date != contest.colony.date { return none }
       if swept.is_flagged and swept.left > (contest.left_of(swept.cargo) else 99) { return none }
-      (sources + [swept]).sorted_by(source => @places.find(source.at) else panic("it's unknown"))
+      (supplies + [swept]).sorted_by(supply => @places.find(supply.at) else panic("it's unknown"))
     }
   }
 }
@@ -409,7 +409,7 @@ test "through three summers of meddling, undo only ever moves the supply of the 
   var contest = Contest.new(Colony.new(seed)), rng = random.new(seed), memory = Memory {}
   var undos = 0, refusals = 0
   while contest.colony.date.summer <= 3 {
-    (date, before) = (contest.colony.date, copy contest.colony.wall.sources)
+    (date, before) = (contest.colony.date, copy contest.colony.wall.supplies)
     memory.look(before)
     match rng.below(16) {
       0..=7 => {
@@ -418,7 +418,7 @@ test "through three summers of meddling, undo only ever moves the supply of the 
       }
       8 | 9 => {
         is_flagged = rng.chance(0.3)
-        aim = rng.choice(before.filter(source => source.is_flagged == is_flagged))?.at else corner
+        aim = rng.choice(before.filter(supply => supply.is_flagged == is_flagged))?.at else corner
         if contest.sweep(aim) is some(swept) { memory.last = (:swept(swept), date) }
       }
       // With a basket, the wall seldom gets crowded, so every other summer has none.
@@ -426,13 +426,13 @@ test "through three summers of meddling, undo only ever moves the supply of the 
       11 | 12 => {
         expected = memory.undone(contest)
         expect (contest.undo() is none) == (expected is none)
-        expect contest.colony.wall.sources == (expected else before)
+        expect contest.colony.wall.supplies == (expected else before)
         if expected is not none { (memory.last, undos) = (none, undos + 1) }
         if memory.last is not none { refusals += 1 }
       }
       else => for _ in 0..rng.below(6 * ticks_per_second) {
         if contest.step().has(:new_summer) { memory.last = none }
-        memory.look(contest.colony.wall.sources)
+        memory.look(contest.colony.wall.supplies)
       }
     }
 

@@ -7,7 +7,7 @@ import ../rules/conduct { is_fair_work, is_fed }
 import ../rules/layout { MotherId, PotId, are_within, owner_of }
 import ../rules/mind { Choice, Eyes, Figure, Mind, Outlook, Reason, Temperament }
 import ../rules/pot { Food, Pot }
-import ../rules/wall { Source, Wall }
+import ../rules/wall { Supply, Wall }
 import ./body { Body }
 import ./chance
 import ./motives {
@@ -15,7 +15,7 @@ import ./motives {
   puts_jar_first, sees_cuckoo_at_door,
 }
 import ./news { Event }
-import ./supplies { Need }
+import ./supplies { Need, choose_supply, distance_to_nearest }
 
 part unseen
 
@@ -33,8 +33,8 @@ const territory: F32 = 18
 const neck: F32 = 2
 
 pub type Activity =
-  | fetching(Source)
-  | gathering(Source)
+  | fetching(Supply)
+  | gathering(Supply)
   | returning
   | working
   | laying
@@ -120,7 +120,7 @@ pub fn Mother.step(
 
   // She only takes and leaves things where she really is, and only in her own name.
   claim is_fair_work(old @pot, old @body.at, old wall, wall)
-  claim never uses Wall.supply
+  claim never uses Wall.add_supply
 
   @look_out(wall, date, cuckoos, edit events)
   @act(edit wall, date, edit events)
@@ -157,7 +157,7 @@ fn Mother.intruder(self, wall: Wall, date: Date) -> Vec2? {
   claim if @can_defend(wall) and sees_cuckoo_at_door(self) { result is not none }
 
   if not @can_defend(wall) { return none }
-  :chase(place) = @choice(wall.pots[@pot].food, wall.sources, date) else return none
+  :chase(place) = @choice(wall.pots[@pot].food, wall.supplies, date) else return none
   is_threat =
     @activity == :guarding or are_within(place, layout.place_of(@pot), @mind.temperament.doorstep)
   if is_threat { place } else { none }
@@ -174,10 +174,10 @@ fn Mother.act(edit self, edit wall: Wall, date: Date, edit events: List<Event>) 
 
   rim = layout.rim_of(@pot, wall.pots[@pot].coils.size)
   match @activity {
-    :fetching(source) => if @body.fly_to(@stance_at(source), flight_speed) {
-      @begin(:gathering(source))
+    :fetching(supply) => if @body.fly_to(@stance_at(supply), flight_speed) {
+      @begin(:gathering(supply))
     }
-    :gathering(source) => @gather(edit wall, source, edit events)
+    :gathering(supply) => @gather(edit wall, supply, edit events)
     :returning => if @body.fly_to(rim - vec2(0, neck), flight_speed) { @land(wall, date) }
     :working => {
       // She spreads her load round the rim.
@@ -205,23 +205,23 @@ fn Mother.act(edit self, edit wall: Wall, date: Date, edit events: List<Event>) 
   }
 }
 
-// Each mother has her own side of a source, so that several can work at it together.
-fn Mother.stance_at(self, source: Source) -> Vec2 {
-  source.at + direction(F32(@id) * 0.62 - 3.1) * (neck + 1.4)
+// Each mother has her own side of a supply, so that several can work at it together.
+fn Mother.stance_at(self, supply: Supply) -> Vec2 {
+  supply.at + direction(F32(@id) * 0.62 - 3.1) * (neck + 1.4)
 }
 
-fn Mother.gather(edit self, edit wall: Wall, source: Source, edit events: List<Event>) {
-  proved require is_on_errand(self, wall) and identical(@activity, :gathering(source))
+fn Mother.gather(edit self, edit wall: Wall, supply: Supply, edit events: List<Event>) {
+  proved require is_on_errand(self, wall) and identical(@activity, :gathering(supply))
   claim is_on_errand(self, wall) and is_fair_work(@pot, old wall.carriers[@id].at, old wall, wall)
 
-  inward = (source.at - @stance_at(source)).normalize_or_zero()
-  @body.settle(@stance_at(source) + inward * (sin(@timer * 20) * 0.5), inward)
+  inward = (supply.at - @stance_at(supply)).normalize_or_zero()
+  @body.settle(@stance_at(supply) + inward * (sin(@timer * 20) * 0.5), inward)
   if @timer < gathering_seconds { return }
 
   // Someone may have taken the last of it, in which case she goes home with nothing.
-  found = wall.sources.find_where(other => other.at == source.at and other.cargo == source.cargo)
+  found = wall.supplies.find_where(other => other.at == supply.at and other.cargo == supply.cargo)
   if found is some(index) and wall.pick_up(@id, index) {
-    events.push(:gathered(source.at, source.cargo))
+    events.push(:gathered(supply.at, supply.cargo))
   }
 
   @begin(:returning)
@@ -273,10 +273,10 @@ fn Mother.decide(edit self, wall: Wall, date: Date) {
   claim is_on_errand(self, wall) and identical(@mind, old @mind)
   claim is_provoked(self, old self) and has_true_reason(self, old self, wall, date)
 
-  @plan(wall.pots[@pot].without_visitors(), wall.sources, date)
+  @plan(wall.pots[@pot].without_visitors(), wall.supplies, date)
 }
 
-fn Mother.plan(edit self, pot: Pot, sources: [Source], date: Date) {
+fn Mother.plan(edit self, pot: Pot, supplies: [Supply], date: Date) {
   if is_too_late_for(pot, date) {
     @retire()
   } else if pot.is_sealed() {
@@ -284,11 +284,11 @@ fn Mother.plan(edit self, pot: Pot, sources: [Source], date: Date) {
   } else if date.is_night() {
     @begin(:sleeping)
   } else if not pot.is_built() {
-    @fetch(sources, :mud)
+    @fetch(supplies, :mud)
   } else if not pot.has_egg {
     @begin(:laying)
   } else {
-    @follow(@choice(pot.food, sources, date), sources)
+    @follow(@choice(pot.food, supplies, date), supplies)
   }
 }
 
@@ -300,9 +300,9 @@ fn is_too_late_for(pot: Pot, date: Date) -> Bool {
   date.is_hatching_day()
 }
 
-fn Mother.choice(self, food: Food, sources: [Source], date: Date) -> Choice {
+fn Mother.choice(self, food: Food, supplies: [Supply], date: Date) -> Choice {
   jar_at = layout.place_of(@pot)
-  distance = supplies.distance_to_nearest(sources, :prey, jar_at)
+  distance = distance_to_nearest(supplies, :prey, jar_at)
   @mind.choose(Outlook {
     jar_at,
     food,
@@ -313,21 +313,21 @@ fn Mother.choice(self, food: Food, sources: [Source], date: Date) -> Choice {
   })
 }
 
-fn Mother.follow(edit self, choice: Choice, sources: [Source]) {
+fn Mother.follow(edit self, choice: Choice, supplies: [Supply]) {
   proved require choice is not :chase(_) | :guard | :seal(:afraid)
     or @mind.since_sighting is not none
 
   @sealing = if choice is :seal(reason) { reason } else { none }
   match choice {
     :chase(_) | :guard => @begin(:guarding)
-    :fetch | :wait => @fetch(sources, :prey)
-    :seal(_) => @fetch(sources, :mud)
+    :fetch | :wait => @fetch(supplies, :prey)
+    :seal(_) => @fetch(supplies, :mud)
   }
 }
 
-fn Mother.fetch(edit self, sources: [Source], need: Need) {
-  source = supplies.choose(sources, need, layout.place_of(@pot), edit @rng)
-  @begin(if source is some(found) { :fetching(found) } else { :waiting(need) })
+fn Mother.fetch(edit self, supplies: [Supply], need: Need) {
+  supply = choose_supply(supplies, need, layout.place_of(@pot), edit @rng)
+  @begin(if supply is some(found) { :fetching(found) } else { :waiting(need) })
 }
 
 fn Mother.move_along(edit self) {

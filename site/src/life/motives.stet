@@ -70,7 +70,7 @@ pub spec fn has_true_reason(after: Mother, before: Mother, wall: Wall, date: Dat
   match after.sealing {
     some(:full) => food == 6
     some(:afraid) => food >= 3
-    some(:no_prey) => food >= 3 and every source in wall.sources { source.cargo != :caterpillar }
+    some(:no_prey) => food >= 3 and every supply in wall.supplies { supply.cargo != :caterpillar }
     some(:summer_ending) => food >= 3 and date.is_closing_time()
     none => false
   }
@@ -81,7 +81,7 @@ pub spec fn has_true_reason(after: Mother, before: Mother, wall: Wall, date: Dat
 pub spec fn is_on_errand(mother: Mother, wall: Wall) -> Bool {
   (jar, load) = (wall.pots[mother.pot], wall.carriers[mother.id].load)
   is_after_mud = match mother.activity {
-    :fetching(source) | :gathering(source) => source.cargo.is_mud()
+    :fetching(supply) | :gathering(supply) => supply.cargo.is_mud()
     else => load is some(:pellet(_))
   }
 

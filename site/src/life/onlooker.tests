@@ -47,8 +47,8 @@ fn Onlooker.check_loads(edit self, before: Colony, after: Colony) {
     expect after.wall.carriers[mother.id].at == mother.body.at
     expect are_within(mother.body.at, before.mothers[mother.id].body.at, 1)
     if was is none and now is some(cargo) {
-      expect before.wall.sources.any(
-        source => source.cargo == cargo and are_within(source.at, mother.body.at, 4.5)
+      expect before.wall.supplies.any(
+        supply => supply.cargo == cargo and are_within(supply.at, mother.body.at, 4.5)
       )
     }
 
@@ -136,7 +136,7 @@ fn Onlooker.watch_tick(edit self, edit colony: Colony) {
 
   if colony.date.summer > before.date.summer {
     @check_pots(before)
-    expect colony.wall.sources[..before.wall.sources.size] == before.wall.sources
+    expect colony.wall.supplies[..before.wall.supplies.size] == before.wall.supplies
     self = Onlooker { intrusions: @intrusions, reasons: @reasons }
     return
   }
@@ -163,8 +163,8 @@ fn Onlooker.meddle(edit self, edit colony: Colony, meddling: Meddling) {
   match meddling {
     :put_out(cargo, x, y) => _ = colony.put_out(cargo, vec2(F32(x), F32(y)))
     :sweep(x, y) => _ = colony.sweep(vec2(F32(x), F32(y)))
-    :sweep_all(is_mud) => while colony.wall.sources.last_where(
-      source => source.cargo.is_mud() == is_mud
+    :sweep_all(is_mud) => while colony.wall.supplies.last_where(
+      supply => supply.cargo.is_mud() == is_mud
     )?.at is some(at) {
       expect colony.sweep(at) is not none
     }

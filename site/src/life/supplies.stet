@@ -3,25 +3,25 @@ import random { Rng }
 import shading { Vec2, vec2 }
 import ../rules/cargo { Cargo, Clay }
 import ../rules/layout
-import ../rules/wall { Source, Wall, pellets_per_lump }
+import ../rules/wall { Supply, Wall, pellets_per_lump }
 import ./chance
 
 pub const caterpillars_per_sprig = 8
 
-pub const most_sources = 30
+pub const most_supplies = 30
 
 pub type Need = mud | prey
 
-pub fn Need.is_met_by(self, source: Source) -> Bool { source.cargo.is_mud() == (self == :mud) }
+pub fn Need.is_met_by(self, supply: Supply) -> Bool { supply.cargo.is_mud() == (self == :mud) }
 
-pub fn fresh_source(at: Vec2, cargo: Cargo) -> Source {
-  Source { at, cargo, left: if cargo.is_mud() { pellets_per_lump } else { caterpillars_per_sprig } }
+pub fn fresh_supply(at: Vec2, cargo: Cargo) -> Supply {
+  Supply { at, cargo, left: if cargo.is_mud() { pellets_per_lump } else { caterpillars_per_sprig } }
 }
 
 // What the viewer's tap puts out: a whole lump or sprig, or `most` if that's less.
-pub fn flagged_source(near: Vec2, cargo: Cargo, most: Size?) -> Source {
-  whole = fresh_source(free_place(near), cargo)
-  Source { ..whole, left: min(whole.left, most else whole.left), is_flagged: true }
+pub fn flagged_supply(near: Vec2, cargo: Cargo, most: Size?) -> Supply {
+  whole = fresh_supply(free_place(near), cargo)
+  Supply { ..whole, left: min(whole.left, most else whole.left), is_flagged: true }
 }
 
 // The nearest place to `wanted` where supplies can go: in the garden, and clear of the pots.
@@ -43,14 +43,14 @@ pub fn replenish(edit wall: Wall, edit rng: Rng) {
   claim wall.used == old wall.used and wall.taken == old wall.taken
   claim identical(wall.last_tap, old wall.last_tap)
 
-  if wall.sources.count(source => Need.mud.is_met_by(source)) < 4 {
-    unused = Clay.all.filter(clay => not wall.sources.any(source => source.cargo == :pellet(clay)))
+  if wall.supplies.count(supply => Need.mud.is_met_by(supply)) < 4 {
+    unused = Clay.all.filter(clay => not wall.supplies.any(supply => supply.cargo == :pellet(clay)))
     clay = rng.choice(unused) else Clay.ochre
-    wall.supply(fresh_source(clear_place(wall, layout.ground + 4, edit rng), :pellet(clay)))
+    wall.add_supply(fresh_supply(clear_place(wall, layout.ground + 4, edit rng), :pellet(clay)))
   }
 
-  if wall.sources.count(source => Need.prey.is_met_by(source)) < 3 {
-    wall.supply(fresh_source(clear_place(wall, layout.ground - 4, edit rng), :caterpillar))
+  if wall.supplies.count(supply => Need.prey.is_met_by(supply)) < 3 {
+    wall.add_supply(fresh_supply(clear_place(wall, layout.ground - 4, edit rng), :caterpillar))
   }
 }
 
@@ -60,28 +60,28 @@ fn clear_place(wall: Wall, y: F32, edit rng: Rng) -> Vec2 {
   for _ in 0..4 {
     place =
       vec2(chance.between(edit rng, 10, layout.width - 10), y + chance.between(edit rng, -1, 1))
-    room = wall.sources.map(source => (source.at - place).length()).min() else layout.width
+    room = wall.supplies.map(supply => (supply.at - place).length()).min() else layout.width
     if room > most_room { (best, most_room) = (place, room) }
   }
 
   best
 }
 
-pub fn distance_to_nearest(sources: [Source], need: Need, from: Vec2) -> F32? {
+pub fn distance_to_nearest(supplies: [Supply], need: Need, from: Vec2) -> F32? {
   claim if result is none {
-    every source in sources { not need.is_met_by(source) }
+    every supply in supplies { not need.is_met_by(supply) }
   }
 
-  sources.filter(source => need.is_met_by(source)).map(source => (source.at - from).length()).min()
+  supplies.filter(supply => need.is_met_by(supply)).map(supply => (supply.at - from).length()).min()
 }
 
-// She goes to the nearest source, or by whim to one that's not much farther. Her whims are what
+// She goes to the nearest supply, or by whim to one that's not much farther. Her whims are what
 // give the pots their stripes.
-pub fn choose(sources: [Source], need: Need, from: Vec2, edit rng: Rng) -> Source? {
-  claim if result is some(source) { need.is_met_by(source) }
+pub fn choose_supply(supplies: [Supply], need: Need, from: Vec2, edit rng: Rng) -> Supply? {
+  claim if result is some(supply) { need.is_met_by(supply) }
 
-  farthest = (try distance_to_nearest(sources, need, from)) * 1.25 + 9
+  farthest = (try distance_to_nearest(supplies, need, from)) * 1.25 + 9
   rng.choice(
-    sources.filter(source => need.is_met_by(source) and (source.at - from).length() <= farthest)
+    supplies.filter(supply => need.is_met_by(supply) and (supply.at - from).length() <= farthest)
   )
 }

@@ -22,7 +22,7 @@ pub fn Aim.new(colony: Colony, place: Vec2, nameplate: MotherId?) -> Aim {
     place,
     nameplate,
     subject: subject.at(colony, place),
-    is_on_supply: colony.wall.sources.any(source => source.covers(place)),
+    is_on_supply: colony.wall.supplies.any(supply => supply.covers(place)),
   }
 }
 
@@ -50,7 +50,7 @@ pub proof fn goes_by_what_was_pressed(
 ) {
   spec tap = Aim.new(pressed, place, nameplate).tap(summer, has_broom)
   spec found = subject.at(pressed, place)
-  spec is_sweeping_supply = has_broom and pressed.wall.sources.any(source => source.covers(place))
+  spec is_sweeping_supply = has_broom and pressed.wall.supplies.any(supply => supply.covers(place))
 
   // A press that begins on a wasp or a pot never puts out or sweeps a supply, and one on a
   // nameplate never puts one out.

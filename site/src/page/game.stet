@@ -90,20 +90,20 @@ pub fn set_speed(chosen: Speed) { @speed = chosen }
 pub fn back(mother: MotherId) { @contest.back(mother) }
 
 pub fn put_out(cargo: Cargo, near: Vec2) {
-  source = @contest.put_out(cargo, near) catch refusal {
+  supply = @contest.put_out(cargo, near) catch refusal {
     return toasts.show(words.refusal(refusal, cargo))
   }
 
-  @bursts.push(sparks.splash(source.at, cargo))
+  @bursts.push(sparks.splash(supply.at, cargo))
 }
 
 pub fn sweep(at: Vec2) {
-  source = @contest.sweep(at) else return
-  @bursts.push(sparks.splash(source.at, source.cargo))
+  supply = @contest.sweep(at) else return
+  @bursts.push(sparks.splash(supply.at, supply.cargo))
 }
 
 pub fn undo() {
   if not @has_tap_to_undo { return }
-  source = @contest.undo() else return toasts.show("That can't be undone now.")
-  @bursts.push(sparks.splash(source.at, source.cargo))
+  supply = @contest.undo() else return toasts.show("That can't be undone now.")
+  @bursts.push(sparks.splash(supply.at, supply.cargo))
 }

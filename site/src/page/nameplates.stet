@@ -39,7 +39,7 @@ view Nameplate(id: MotherId, wording: Wording) {
   live spot = placing.spot_for(
     id,
     @pixels / viewer.camera.scale(),
-    game.colony.wall.sources,
+    game.colony.wall.supplies,
     viewer.camera.view(),
   )
   live point = viewer.camera.point_over(@spot.at)

@@ -1,7 +1,7 @@
 // Where a nameplate goes, so that it keeps off the supplies. It's all in the garden's units.
 import shading { Camera2d, Vec2, sqrt, vec2 }
 import ../rules/layout { MotherId }
-import ../rules/wall { Source }
+import ../rules/wall { Supply }
 
 // The ledges are in rows of two, and the closest pair are this far apart.
 pub const room: F32 = 60
@@ -16,9 +16,9 @@ data Span { left: F32, right: F32 }
 
 // A nameplate hangs under the middle of her ledge, unless it would cover less to one side. Then it
 // goes to the nearest place where it covers least.
-pub fn spot_for(mother: MotherId, size: Vec2, sources: [Source], view: Camera2d) -> Spot {
+pub fn spot_for(mother: MotherId, size: Vec2, supplies: [Supply], view: Camera2d) -> Spot {
   (home, half) = (layout.ledge_of(mother) + vec2(0, 2.5), size.x / 2)
-  spans = sources.filter_map(source => span_of(source, home.y, home.y + size.y))
+  spans = supplies.filter_map(supply => span_of(supply, home.y, home.y + size.y))
   lane = lane_of(mother, half, view)
   stops = spans.flat_map(span => [span.left - half - margin, span.right + half + margin])
     + [lane.left, lane.right]
@@ -34,11 +34,11 @@ pub fn spot_for(mother: MotherId, size: Vec2, sources: [Source], view: Camera2d)
 }
 
 // Where a supply lies across the strip between two heights, if it's in it at all.
-fn span_of(source: Source, top: F32, bottom: F32) -> Span? {
-  (radius, gap) = (source.radius(), max(max(top - source.at.y, source.at.y - bottom), 0))
+fn span_of(supply: Supply, top: F32, bottom: F32) -> Span? {
+  (radius, gap) = (supply.radius(), max(max(top - supply.at.y, supply.at.y - bottom), 0))
   if gap >= radius { return none }
   half = sqrt(radius * radius - gap * gap)
-  Span { left: source.at.x - half, right: source.at.x + half }
+  Span { left: supply.at.x - half, right: supply.at.x + half }
 }
 
 // How much of the spans a nameplate would cover, if its middle were at `x`.

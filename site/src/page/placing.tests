@@ -3,8 +3,8 @@ import ../rules/cargo { Cargo }
 
 const whole_wall = Camera2d { top_left: vec2(0, 0), size: vec2(160, 100) }
 
-fn lumps_under_ada(xs: [F32]) -> List<Source> {
-  xs.map(x => supplies.fresh_source(vec2(x, 36), :pellet(:slate)))
+fn lumps_under_ada(xs: [F32]) -> List<Supply> {
+  xs.map(x => supplies.fresh_supply(vec2(x, 36), :pellet(:slate)))
 }
 
 // Ada's ledge is at 54, and a lump's radius is 3.5.
@@ -36,25 +36,25 @@ test "wherever the supplies are, nameplates keep apart and in view, and know if 
   height: Height,
   heaps: List<(MotherId, i8, Cargo)>,
 ) {
-  sources = heaps.map(((mother, offset, cargo)) => {
+  supplies = heaps.map(((mother, offset, cargo)) => {
     near = layout.ledge_of(mother) + vec2(F32(offset) / 3, F32(offset % 8))
-    supplies.fresh_source(supplies.free_place(near), cargo)
+    supplies.fresh_supply(supplies.free_place(near), cargo)
   })
 
   var edges = List<(F32, F32)>()
   for mother, width in widths {
     size = vec2(F32(width), F32(height))
-    spot = spot_for(mother, size, sources, whole_wall)
+    spot = spot_for(mother, size, supplies, whole_wall)
     corner = spot.at - vec2(size.x / 2, 0)
     edges.push((corner.x, corner.x + size.x))
     expect corner.x >= 0 and corner.x + size.x <= 160
     expect (spot.at.x - layout.ledge_of(mother).x).abs() < layout.ledge_reach + size.x / 2
 
     // How far the deepest of the supplies reaches under it.
-    depth = sources
+    depth = supplies
         .map(
-          source => source.radius()
-            - (source.at.max(corner).min(corner + size) - source.at).length()
+          supply => supply.radius()
+            - (supply.at.max(corner).min(corner + size) - supply.at).length()
         )
         .max()
       else -1

@@ -7,7 +7,7 @@ import ../life/supplies
 import ../picture/scene { Shot }
 import ../rules/cargo { Cargo }
 import ../rules/layout { MotherId }
-import ../rules/wall { Source }
+import ../rules/wall { Supply }
 import ./aim { Aim }
 import ./camera { Camera }
 import ./clearing { Cover }
@@ -56,12 +56,12 @@ pub fn shot() -> Shot {
 }
 
 // What a click would put out.
-fn preview() -> Source? {
+fn preview() -> Supply? {
   :supply(cargo) = @tool else return none
   place = @camera.place_under(try @hover)
   left = game.contest.left_of(cargo)
   if left == 0 or subject.at(game.colony, place) is not none { return none }
-  supplies.flagged_source(place, cargo, left)
+  supplies.flagged_supply(place, cargo, left)
 }
 
 // ## The camera

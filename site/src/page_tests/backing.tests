@@ -74,7 +74,8 @@ test "four sprigs empty the basket, and only sweeping one of those puts any back
   expect is_plaster(visit.color_at(bare)) and is_plaster(visit.color_at(bare - vec2(0.3, 2.6)))
 
   visit.tab.click("Sweep away")
-  sprig = visit.twin.wall.sources.last_where(source => not source.cargo.is_mud()) else panic("none")
+  sprig =
+    visit.twin.wall.supplies.last_where(supply => not supply.cargo.is_mud()) else panic("none")
   expect shows_blossom(visit, sprig.at)
   visit.tap(sprig.at)
   visit.look()

@@ -37,7 +37,7 @@ test "neither a long headline nor the warnings of a crowded wall hide any of it"
   expect_room_everywhere(visit, ".headline")
 
   point = framing_of(visit.tab).point_over(spot)
-  for _ in 0..supplies.most_sources { visit.tap_pixel(point) }
+  for _ in 0..supplies.most_supplies { visit.tap_pixel(point) }
   expect visit.tab.has_text(css(".toasts"), "The wall is crowded.")
   expect_room_everywhere(visit, ".toast")
 }
@@ -83,7 +83,7 @@ test "on an upright phone, even a cuckoo's long card leaves room for a toast" {
   var visit = open_garden(has_touch: true)
   tab = visit.tab
   visit.play_until(colony => learned_cuckoo(colony) is not none)
-  for _ in 0..supplies.most_sources { visit.tap(vec2(150, 50)) }
+  for _ in 0..supplies.most_supplies { visit.tap(vec2(150, 50)) }
   visit.tap(learned_cuckoo(visit.twin) else panic("she's gone"))
   expect card_title(tab) == ["A cuckoo wasp"] and tab.has_text(css(".toasts"), "is crowded.")
   for (width, height) in phones {

@@ -8,7 +8,7 @@ import ../life/subject
 import ../life/supplies { Need }
 import ../page/words { Status }
 import ../rules/layout
-import ../rules/wall { Source }
+import ../rules/wall { Supply }
 import ./helpers/colors { color_of_lump, is_plaster, shows_lump_at_pixel, slate }
 import ./helpers/framing { Framing, expect_nameplates_apart, framing_of }
 import ./helpers/pointers { touch }
@@ -94,10 +94,10 @@ fn expect_room_for_words(tab: BrowserTab, edit widest: List<Widest>) {
 // Sweeps away all that meets this need, and plays on until a mother has to wait for it.
 fn run_short_of(edit visit: Visit, need: Need) {
   visit.tab.click("Sweep away")
-  for source in copy visit.twin.wall.sources {
-    if not need.is_met_by(source) { continue }
-    visit.tap_pixel(framing_of(visit.tab).point_over(source.at))
-    _ = visit.twin.sweep(source.at)
+  for supply in copy visit.twin.wall.supplies {
+    if not need.is_met_by(supply) { continue }
+    visit.tap_pixel(framing_of(visit.tab).point_over(supply.at))
+    _ = visit.twin.sweep(supply.at)
   }
 
   visit.play_until(colony => colony.mothers.any(mother => mother.activity == :waiting(need)))
@@ -108,8 +108,8 @@ fn run_short_of(edit visit: Visit, need: Need) {
 fn is_time_to_sweep(colony: Colony, need: Need) -> Bool {
   colony.date.tick % 240 < 30
     and colony.mothers.any(mother => mother.activity == :laying or need == :mud)
-    and colony.wall.sources.all(
-      source => not need.is_met_by(source) or subject.at(colony, source.at) is none
+    and colony.wall.supplies.all(
+      supply => not need.is_met_by(supply) or subject.at(colony, supply.at) is none
     )
 }
 
@@ -172,10 +172,10 @@ test "mud that's put by Ada's ledge shows plainly, and the broom gets at it" {
 }
 
 // Whether any of the supply's outline is behind the box.
-fn Framing.is_behind(self, source: Source, box: BoundingBox) -> Bool {
-  (middle, corner) = (@point_over(source.at), vec2(F32(box.x), F32(box.y)))
+fn Framing.is_behind(self, supply: Supply, box: BoundingBox) -> Bool {
+  (middle, corner) = (@point_over(supply.at), vec2(F32(box.x), F32(box.y)))
   nearest = middle.max(corner).min(corner + vec2(F32(box.width), F32(box.height)))
-  (nearest - middle).length() < source.radius() * @scale
+  (nearest - middle).length() < supply.radius() * @scale
 }
 
 // A nameplate that has lost its backing is only letters.
@@ -183,7 +183,7 @@ fn expect_supplies_show(visit: Visit, framing: Framing) {
   expect_nameplates_apart(visit.tab)
   expect visit.tab.bounding_boxes(css(".nameplate")).all(plate => framing.shows(plate))
   for plate in visit.tab.bounding_boxes(css(".nameplate:not(.see-through)")) {
-    expect not visit.twin.wall.sources.any(source => framing.is_behind(source, plate))
+    expect not visit.twin.wall.supplies.any(supply => framing.is_behind(supply, plate))
   }
 }
 
@@ -193,10 +193,10 @@ test "however the ledges are heaped with supplies, no nameplate keeps one from t
   var visit = open_garden(width: width, height: height), rng = random.new(u64(width))
   tab = visit.tab
   if tab.is_visible("Whole wall") { tab.click("Whole wall") }
-  (framing, from_garden) = (framing_of(tab), visit.twin.wall.sources.size)
+  (framing, from_garden) = (framing_of(tab), visit.twin.wall.supplies.size)
 
   // A tap on a ledge puts the supply just under it.
-  while visit.twin.wall.sources.size < supplies.most_sources {
+  while visit.twin.wall.supplies.size < supplies.most_supplies {
     place = layout.ledge_of(rng.below(3) * 2) + vec2(chance.between(edit rng, -22, 22), 0)
     if subject.at(visit.twin, place) is not none { continue }
     is_mud = rng.chance(0.7)
@@ -209,15 +209,15 @@ test "however the ledges are heaped with supplies, no nameplate keeps one from t
   // The newest is on top, so a tap anywhere in its outline takes it, unless a wasp or a pot is
   // there.
   tab.click("Sweep away")
-  heaped = copy visit.twin.wall.sources[from_garden..]
-  for source in reverse heaped {
+  heaped = copy visit.twin.wall.supplies[from_garden..]
+  for supply in reverse heaped {
     places = List.filled_by(
       20,
-      _ => source.at
+      _ => supply.at
         + direction(chance.between(edit rng, 0, 6.3)) * chance.between(
           edit rng,
           0,
-          source.radius() - 1,
+          supply.radius() - 1,
         ),
     )
     place = places.first_where(inside => subject.at(visit.twin, inside) is none) else continue
@@ -228,11 +228,11 @@ test "however the ledges are heaped with supplies, no nameplate keeps one from t
   }
 
   visit.look()
-  left = visit.twin.wall.sources[from_garden..]
+  left = visit.twin.wall.supplies[from_garden..]
   expect left.size <= 3
-  for source in heaped {
-    if left.any(other => layout.are_within(other.at, source.at, 8)) { continue }
-    expect not shows_lump_at_pixel(visit, framing.point_over(source.at), framing.scale, slate)
+  for supply in heaped {
+    if left.any(other => layout.are_within(other.at, supply.at, 8)) { continue }
+    expect not shows_lump_at_pixel(visit, framing.point_over(supply.at), framing.scale, slate)
   }
 }
 

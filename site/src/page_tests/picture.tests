@@ -111,7 +111,7 @@ test "a half-built pot is half as tall, and a sprig loses the caterpillars that 
   expect shows_caterpillar(visit, sprig, leaf: 7)
 
   visit.play_until(
-    colony => colony.wall.sources.any(source => source.at == sprig and source.left == 7)
+    colony => colony.wall.supplies.any(supply => supply.at == sprig and supply.left == 7)
   )
   visit.play_until(
     colony => colony.mothers.all(mother => not layout.are_within(mother.body.at, sprig, 9))
@@ -136,7 +136,7 @@ test "the viewer's supplies carry a flag, even into the next summer, and the gar
   var visit = open_garden()
   (sprig, mud) = (vec2(142, 22), vec2(86, 20))
   visit.play_until(colony => colony.last_report is not none)
-  gardens = copy visit.twin.wall.sources
+  gardens = copy visit.twin.wall.supplies
   visit.tap(sprig)
   visit.tab.click("Terracotta mud")
   visit.tap(mud)
@@ -144,7 +144,7 @@ test "the viewer's supplies carry a flag, even into the next summer, and the gar
   _ = visit.twin.put_out(:pellet(:terracotta), mud)
   visit.look()
   expect shows_flag(visit, sprig) and shows_flag(visit, mud)
-  expect not gardens.any(source => shows_flag(visit, source.at))
+  expect not gardens.any(supply => shows_flag(visit, supply.at))
 
   visit.play_until(colony => colony.date.tick == 10 * calendar.ticks_per_second)
   visit.look()

@@ -72,12 +72,12 @@ test "a right click neither puts anything out nor sweeps" {
   visit = open_garden()
   for tool in ["Slate mud", "Sweep away"] {
     visit.tab.click(tool)
-    visit.point_at(visit.twin.wall.sources[0].at)
+    visit.point_at(visit.twin.wall.supplies[0].at)
     visit.tab.right_click(css("canvas"))
     expect not has_used_a_tool(visit)
   }
 
-  visit.tap(visit.twin.wall.sources[0].at)
+  visit.tap(visit.twin.wall.supplies[0].at)
   expect has_used_a_tool(visit)
 }
 
@@ -169,7 +169,7 @@ fn things_to_press(visit: Visit) -> List<List<Vec2>> {
     colony.mothers.map(mother => mother.body.at),
     colony.cuckoos.map(thief => thief.body.at),
     colony.mothers.map(mother => layout.place_of(mother.pot)),
-    colony.wall.sources.map(source => source.at),
+    colony.wall.supplies.map(supply => supply.at),
     soon.mothers.map(mother => mother.body.at),
   ]
   places.map(group => group.map(place => framing.point_over(place)))

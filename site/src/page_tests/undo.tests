@@ -3,7 +3,7 @@ import shading { Vec2, direction, vec2 }
 import test_tabs { BrowserTab, TestColor, css }
 import ../life/colony { Colony }
 import ../life/subject
-import ../rules/wall { Source }
+import ../rules/wall { Supply }
 import ./helpers/colors {
   flag_red, is_plaster, looks_like, plum, shows_blossom, shows_lump, shows_lump_at_pixel, slate,
   terracotta,
@@ -24,16 +24,16 @@ fn picture_of_sprig(visit: Visit, place: Vec2) -> List<TestColor> {
 }
 
 // The garden's sprigs, from left to right.
-fn sprigs(colony: Colony) -> List<Source> {
-  colony.wall.sources
-    .filter(source => source.cargo == :caterpillar)
-    .sorted_by(source => source.at.x.to_int_clamped())
+fn sprigs(colony: Colony) -> List<Supply> {
+  colony.wall.supplies
+    .filter(supply => supply.cargo == :caterpillar)
+    .sorted_by(supply => supply.at.x.to_int_clamped())
 }
 
 // A place on the supply where a tap doesn't open a card.
-fn clear_part(colony: Colony, source: Source) -> Vec2 {
+fn clear_part(colony: Colony, supply: Supply) -> Vec2 {
   List
-      .filled_by(12, k => source.at + direction(F32(k)) * (source.radius() - 0.5))
+      .filled_by(12, k => supply.at + direction(F32(k)) * (supply.radius() - 0.5))
       .first_where(place => subject.at(colony, place) is none)
     else panic("wasps are all over it")
 }
@@ -136,7 +136,7 @@ test "undoing doesn't turn back time, and a new summer has nothing to undo" {
   visit.use_tool("Sweep away", clear_part(visit.twin, sprig))
   _ = visit.twin.sweep(sprig.at)
   visit.play_until(colony => colony.date.tick == start + 180)
-  added = visit.twin.wall.sources.last() else panic("it's bare")
+  added = visit.twin.wall.supplies.last() else panic("it's bare")
 
   tab.click("Play")
   tab.click("Undo")
@@ -171,15 +171,15 @@ test "with no room for the swept lump, Undo says so, and works once there is" {
     _ = visit.twin.put_out(:caterpillar, there)
   }
 
-  lump = visit.twin.wall.sources.first_where(source => source.cargo == :pellet(:plum))
+  lump = visit.twin.wall.supplies.first_where(supply => supply.cargo == :pellet(:plum))
     else panic("there's no plum")
   visit.use_tool("Sweep away", clear_part(visit.twin, lump))
   _ = visit.twin.sweep(lump.at)
-  visit.play_until(colony => colony.wall.sources.size == 30)
+  visit.play_until(colony => colony.wall.supplies.size == 30)
   tab.click("Undo")
   expect_refusal(tab)
 
-  visit.play_until(colony => colony.wall.sources.size == 29)
+  visit.play_until(colony => colony.wall.supplies.size == 29)
   tab.click("Undo")
   expect tab.is_disabled("Undo")
 

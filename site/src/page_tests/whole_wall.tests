@@ -12,14 +12,14 @@ with test_tabs
 fn supplies_drawn(visit: Visit) -> List<Text> {
   visit.look()
   framing = framing_of(visit.tab)
-  visit.twin.wall.sources.filter_map(source => {
-    (name, hex) = match source.cargo {
+  visit.twin.wall.supplies.filter_map(supply => {
+    (name, hex) = match supply.cargo {
       :pellet(clay) => (clay.name, clay.hex)
       :caterpillar => ("sprig", petals)
     }
 
     // A sprig's flower is only a few pixels across, so this looks all round the middle.
-    ring = List.filled_by(6, k => framing.point_over(source.at + direction(F32(k)) * 0.8))
+    ring = List.filled_by(6, k => framing.point_over(supply.at + direction(F32(k)) * 0.8))
     if ring.any(point => looks_like(visit.color_at_pixel(point), hex)) { Text(name) } else { none }
   })
 }
@@ -32,7 +32,7 @@ test "held sideways, it opens on every ledge and supply, and the chalk can be sw
   expect supplies_drawn(visit) == ["slate", "chalk", "sprig", "sprig", "ochre", "plum", "sprig"]
 
   visit.tab.click("Sweep away")
-  visit.tap_pixel(framing_of(visit.tab).point_over(visit.twin.wall.sources[1].at))
+  visit.tap_pixel(framing_of(visit.tab).point_over(visit.twin.wall.supplies[1].at))
   expect supplies_drawn(visit) == ["slate", "sprig", "sprig", "ochre", "plum", "sprig"]
 }
 

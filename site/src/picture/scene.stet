@@ -8,7 +8,7 @@ import ../life/colony { Colony }
 import ../life/subject { Subject }
 import ../rules/calendar
 import ../rules/layout { MotherId }
-import ../rules/wall { Source }
+import ../rules/wall { Supply }
 import ./backdrop
 import ./lantern { Lantern }
 import ./ledges { Ledge }
@@ -25,7 +25,7 @@ import ./wasps { Wasp }
 // How the viewer is looking at the colony.
 pub data Shot {
   camera: Camera2d,
-  preview: Source?,
+  preview: Supply?,
   selected: Subject?,
   is_peeking: Bool,
   bursts: List<Burst>,
@@ -108,10 +108,10 @@ fn draw_fixtures(edit pass: RenderPass, colony: Colony, shot: Shot, light: Light
     (pixel, rosette) => rosette.color_at(pixel.position_2d(), light),
   )
   pass.draw_quads(
-    gpu.Buffer.of(supplies.all(colony.wall.sources, shot.preview)),
+    gpu.Buffer.of(supplies.all(colony.wall.supplies, shot.preview)),
     :premultiplied,
-    patch => patch.quad(),
-    (pixel, patch) => patch.color_at(pixel.position_2d(), light),
+    supply => supply.quad(),
+    (pixel, supply) => supply.color_at(pixel.position_2d(), light),
   )
   pass.draw_quads(
     gpu.Buffer.of(pots.all(colony, id => shot.is_peeking or shot.selected == :pot(id))),

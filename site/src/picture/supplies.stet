@@ -5,7 +5,7 @@ import shading {
 import ../life/supplies { caterpillars_per_sprig }
 import ../rules/cargo { Cargo }
 import ../rules/layout
-import ../rules/wall { Source }
+import ../rules/wall { Supply }
 import ./light { Light }
 import ./shapes { Paint, ball, circle, ellipse, limb }
 
@@ -15,7 +15,8 @@ pub fn color_of(cargo: Cargo) -> Rgb {
   if cargo is :pellet(clay) { srgb(clay.hex) } else { caterpillar_green }
 }
 
-pub data Patch {
+// A supply, in the form that the shader takes.
+pub data DrawnSupply {
   at: Vec2,
   radius: F32,
   is_mud: Bool,
@@ -26,28 +27,28 @@ pub data Patch {
 }
 
 // `preview` is what the viewer is about to put out, which is drawn faintly.
-pub fn all(sources: [Source], preview: Source?) -> List<Patch> {
-  var patches = sources.map(patch_for)
-  if preview is some(source) { patches.push(Patch { ..patch_for(source), opacity: 0.4 }) }
-  patches
+pub fn all(supplies: [Supply], preview: Supply?) -> List<DrawnSupply> {
+  var shown = supplies.map(drawn)
+  if preview is some(supply) { shown.push(DrawnSupply { ..drawn(supply), opacity: 0.4 }) }
+  shown
 }
 
-fn patch_for(source: Source) -> Patch {
-  Patch {
-    at: source.at,
-    radius: source.radius(),
-    is_mud: source.cargo.is_mud(),
-    color: color_of(source.cargo),
-    left: F32(source.left),
-    is_flagged: source.is_flagged,
+fn drawn(supply: Supply) -> DrawnSupply {
+  DrawnSupply {
+    at: supply.at,
+    radius: supply.radius(),
+    is_mud: supply.cargo.is_mud(),
+    color: color_of(supply.cargo),
+    left: F32(supply.left),
+    is_flagged: supply.is_flagged,
   }
 }
 
-pub fn Patch.quad(self) -> Quad {
+pub fn DrawnSupply.quad(self) -> Quad {
   Quad.square(@at, if @is_mud { 6.5 } else { 8.5 })
 }
 
-pub fn Patch.color_at(self, at: Vec2, light: Light) -> Rgba {
+pub fn DrawnSupply.color_at(self, at: Vec2, light: Light) -> Rgba {
   var paint = Paint { pixel: light.pixel }
   if @is_mud {
     @paint_lump(edit paint, at - @at, light)
@@ -68,7 +69,7 @@ fn paint_flag(edit paint: Paint, offset: Vec2) {
 }
 
 // A wet heap lies in the middle of a splash. On the soil that's a puddle, and on the wall it drips.
-fn Patch.paint_lump(self, edit paint: Paint, offset: Vec2, light: Light) {
+fn DrawnSupply.paint_lump(self, edit paint: Paint, offset: Vec2, light: Light) {
   is_on_soil = @at.y > layout.ground
   radii = (if is_on_soil { vec2(1.3, 0.66) } else { vec2(1, 0.9) }) * @radius
   lobes = noise(offset.normalize_or_zero() * 2.6 + @at) - 0.5
@@ -94,7 +95,7 @@ fn Patch.paint_lump(self, edit paint: Paint, offset: Vec2, light: Light) {
 }
 
 // Each leaf has a caterpillar on it until that's taken, and is then left with a bite in it.
-fn Patch.paint_sprig(self, edit paint: Paint, offset: Vec2, light: Light) {
+fn DrawnSupply.paint_sprig(self, edit paint: Paint, offset: Vec2, light: Light) {
   paint.fill(
     ellipse(offset, vec2(0, 6.9), vec2(1.5, 0.5)) + noise(offset * 2) * 0.4 - 0.2,
     srgb(0x3a2818),

@@ -3,7 +3,7 @@ import shading { Vec2 }
 import ./cargo { Cargo }
 import ./layout { PotId, are_within, mother_count, owner_of, place_of, pot_count }
 import ./pot { Pot, has_gained }
-import ./wall { Source, Wall, has_same_contents, reach }
+import ./wall { Supply, Wall, has_same_contents, reach }
 
 // The pot holds what it did, or else its owner was there, and has put in just what was in her jaws.
 pub spec fn is_filled_by_hand(id: PotId, before: Wall, after: Wall, owner_at: Vec2) -> Bool {
@@ -14,21 +14,21 @@ pub spec fn is_filled_by_hand(id: PotId, before: Wall, after: Wall, owner_at: Ve
       and has_gained(after.pots[id], before.pots[id], cargo))
 }
 
-// Whatever is new in her jaws came from a source of it that was within her reach.
-pub spec fn is_taken_by_hand(held: Cargo?, holds: Cargo?, at: Vec2, sources: [Source]) -> Bool {
+// Whatever is new in her jaws came from a supply of it that was within her reach.
+pub spec fn is_taken_by_hand(held: Cargo?, holds: Cargo?, at: Vec2, supplies: [Supply]) -> Bool {
   cargo = holds else return true
   if held is not none { return held == cargo }
-  any source in sources { source.cargo == cargo and are_within(at, source.at, reach) }
+  any supply in supplies { supply.cargo == cargo and are_within(at, supply.at, reach) }
 }
 
 // Nothing has been put out, or moved.
-pub spec fn are_left_from(after: [Source], before: [Source]) -> Bool {
-  every source in after {
-    any was in before { identical(was.at, source.at) and was.cargo == source.cargo }
+pub spec fn are_left_from(after: [Supply], before: [Supply]) -> Bool {
+  every supply in after {
+    any was in before { identical(was.at, supply.at) and was.cargo == supply.cargo }
   }
 }
 
-// The owner of `pot` is at `at`. She has changed nothing but that pot, her own jaws and the source
+// The owner of `pot` is at `at`. She has changed nothing but that pot, her own jaws and the supply
 // that she took from.
 pub spec fn is_fair_work(pot: PotId, at: Vec2, before: Wall, after: Wall) -> Bool {
   owner = owner_of(pot)
@@ -37,9 +37,9 @@ pub spec fn is_fair_work(pot: PotId, at: Vec2, before: Wall, after: Wall) -> Boo
       before.carriers[owner].load,
       after.carriers[owner].load,
       at,
-      before.sources,
+      before.supplies,
     )
-    and are_left_from(after.sources, before.sources)
+    and are_left_from(after.supplies, before.supplies)
     and after.used == before.used
     and identical(after.last_tap, before.last_tap)
     and have_same_visitors(after, before)
@@ -69,7 +69,7 @@ pub spec fn have_same_visitors(a: Wall, b: Wall) -> Bool {
 
 // The cuckoos have left the mud, the food, the mothers and their eggs as they were.
 pub spec fn differs_only_in_visitors(a: Wall, b: Wall) -> Bool {
-  identical(a.sources, b.sources)
+  identical(a.supplies, b.supplies)
     and identical(a.carriers, b.carriers)
     and every id in 0..pot_count {
       has_same_contents(a.pots[id], b.pots[id]) and a.pots[id].has_egg == b.pots[id].has_egg

@@ -7,37 +7,37 @@ import ./layout { MotherId, PotId, are_within, mother_count, owner_of, place_of,
 import ./pot { CuckooId, Pot, has_gained }
 import ./stock { Stock }
 
-// A mother has to be this close to a source to take from it, or to a pot to fill or cover it. The
+// A mother has to be this close to a supply to take from it, or to a pot to fill or cover it. The
 // broom reaches as far.
 pub const reach: F32 = 7
 pub const cuckoo_sight: F32 = 26
 
 // A lump of wet mud, or a sprig with caterpillars on it. The viewer's are flagged, and the garden's
 // aren't.
-pub data Source { at: Vec2, cargo: Cargo, left: Size, is_flagged: Bool = false }
+pub data Supply { at: Vec2, cargo: Cargo, left: Size, is_flagged: Bool = false }
 
 pub const pellets_per_lump = 14
 
 // How far it spreads, both in the picture and for the broom. A lump shrinks as it's used up.
-pub fn Source.radius(self) -> F32 {
+pub fn Supply.radius(self) -> F32 {
   if @cargo.is_mud() { 1.2 + 2.3 * sqrt(F32(@left) / F32(pellets_per_lump)) } else { 5.7 }
 }
 
-pub fn Source.covers(self, place: Vec2) -> Bool { are_within(@at, place, @radius()) }
+pub fn Supply.covers(self, place: Vec2) -> Bool { are_within(@at, place, @radius()) }
 
-fn Source.distance_to(self, place: Vec2) -> F32 { (@at - place).length() }
+fn Supply.distance_to(self, place: Vec2) -> F32 { (@at - place).length() }
 
 pub data Carrier { at: Vec2, load: Cargo? = none }
 
 // What one of the viewer's taps did, with the supply as it was then.
-pub type Tap = put_out(Source) | swept(Source)
+pub type Tap = put_out(Supply) | swept(Supply)
 
-// `sources` go from the oldest to the newest, which is drawn on top.
+// `supplies` go from the oldest to the newest, which is drawn on top.
 // `supplied` counts what has been put out, less what has been swept away. `used` counts the same of
 // the viewer's supplies, and `taken` what the mothers have had from those.
-// `layer` is how many of the sources are older than the supply of `last_tap`.
+// `layer` is how many of the supplies are older than the supply of `last_tap`.
 pub type Wall {
-  pub readonly sources: List<Source> = [],
+  pub readonly supplies: List<Supply> = [],
   pub readonly carriers: List<Carrier>,
   pub readonly pots: List<Pot>,
   pub readonly used: Stock = Stock {},
@@ -48,22 +48,24 @@ pub type Wall {
 } where carriers.size == mother_count and pots.size == pot_count
   // No pellet of any color, and no caterpillar, is ever made or lost on its way to a pot.
   claim every cargo: Cargo {
-    lying(@sources, cargo) + carried(@carriers, cargo) + potted(@pots, cargo)
+    lying(@supplies, cargo) + carried(@carriers, cargo) + potted(@pots, cargo)
       == (@supplied.get(cargo) else 0)
   }
-  claim every method except [supply, put_out, sweep, undo, insert, remove] {
+  claim every method except [add_supply, put_out, sweep, undo, insert, remove] {
     identical(@supplied, old @supplied)
   }
   // What the viewer has used is what lies in their supplies, plus what has been taken from them.
-  claim @used.pellets == flagged(@sources, true) + @taken.pellets
-  claim @used.caterpillars == flagged(@sources, false) + @taken.caterpillars
-  claim every method except [supply, put_out, sweep, undo, insert, remove] { @used == old @used }
+  claim @used.pellets == flagged(@supplies, true) + @taken.pellets
+  claim @used.caterpillars == flagged(@supplies, false) + @taken.caterpillars
+  claim every method except [add_supply, put_out, sweep, undo, insert, remove] {
+    @used == old @used
+  }
   claim every method except [pick_up] { @taken == old @taken }
   // The viewer's only supply from `layer` up is the one that their last tap put out.
-  claim @last_tap is none or @layer <= @sources.size
+  claim @last_tap is none or @layer <= @supplies.size
   claim if @last_tap is some(:put_out(put)) {
-    every k in @layer..@sources.size {
-      not @sources[k].is_flagged or (k == @layer and is_left_of(@sources[k], put))
+    every k in @layer..@supplies.size {
+      not @supplies[k].is_flagged or (k == @layer and is_left_of(@supplies[k], put))
     }
   }
   claim every method except [put_out, sweep, undo] { identical(@last_tap, old @last_tap) }
@@ -90,13 +92,13 @@ pub type Wall {
     }
   }
 
-spec fn lying(sources: [Source], cargo: Cargo) -> Int {
-  sources.sum(source => if source.cargo == cargo { source.left } else { 0 })
+spec fn lying(supplies: [Supply], cargo: Cargo) -> Int {
+  supplies.sum(supply => if supply.cargo == cargo { supply.left } else { 0 })
 }
 
-spec fn flagged(sources: [Source], is_mud: Bool) -> Int {
-  sources.sum(source => if source.is_flagged and source.cargo.is_mud() == is_mud {
-    source.left
+spec fn flagged(supplies: [Supply], is_mud: Bool) -> Int {
+  supplies.sum(supply => if supply.is_flagged and supply.cargo.is_mud() == is_mud {
+    supply.left
   } else {
     0
   })
@@ -108,8 +110,8 @@ spec fn carried(carriers: [Carrier], cargo: Cargo) -> Int {
 
 spec fn potted(pots: [Pot], cargo: Cargo) -> Int { pots.sum(pot => pot.count(cargo)) }
 
-pub spec fn is_left_of(source: Source, whole: Source) -> Bool {
-  identical(source.at, whole.at) and source.cargo == whole.cargo and source.left <= whole.left
+pub spec fn is_left_of(supply: Supply, whole: Supply) -> Bool {
+  identical(supply.at, whole.at) and supply.cargo == whole.cargo and supply.left <= whole.left
 }
 
 pub spec fn has_same_contents(a: Pot, b: Pot) -> Bool {
@@ -128,51 +130,51 @@ pub fn Wall.new() -> Wall {
 
 // ## Supplies
 
-pub fn Wall.supply(edit self, source: Source) {
-  proved require not source.is_flagged or @last_tap is none
-  claim identical(@sources, old @sources + [source])
+pub fn Wall.add_supply(edit self, supply: Supply) {
+  proved require not supply.is_flagged or @last_tap is none
+  claim identical(@supplies, old @supplies + [supply])
 
-  @insert(@sources.size, source)
+  @insert(@supplies.size, supply)
 }
 
-fn Wall.insert(edit self, index: Size, source: Source) {
-  proved require @last_tap is none or (index == @sources.size and not source.is_flagged)
+fn Wall.insert(edit self, index: Size, supply: Supply) {
+  proved require @last_tap is none or (index == @supplies.size and not supply.is_flagged)
 
-  @sources.insert(index, source)
-  @supplied.get_or_insert(source.cargo, 0) += source.left
-  if source.is_flagged { @used.add(source.cargo, source.left) }
+  @supplies.insert(index, supply)
+  @supplied.get_or_insert(supply.cargo, 0) += supply.left
+  if supply.is_flagged { @used.add(supply.cargo, supply.left) }
 }
 
-fn Wall.remove(edit self, index: Size) -> Source {
+fn Wall.remove(edit self, index: Size) -> Supply {
   proved require @last_tap is none
 
-  source = @sources.remove(index)
-  @supplied.get_or_insert(source.cargo, 0) -= source.left
-  if source.is_flagged { @used.add(source.cargo, -source.left) }
-  source
+  supply = @supplies.remove(index)
+  @supplied.get_or_insert(supply.cargo, 0) -= supply.left
+  if supply.is_flagged { @used.add(supply.cargo, -supply.left) }
+  supply
 }
 
 // Adds one of the viewer's supplies, as a tap that can be undone.
-pub fn Wall.put_out(edit self, source: Source) {
-  proved require source.is_flagged
-  claim identical(@sources, old @sources + [source])
-  claim identical(@last_tap, some(:put_out(source))) and @layer == old @sources.size
+pub fn Wall.put_out(edit self, supply: Supply) {
+  proved require supply.is_flagged
+  claim identical(@supplies, old @supplies + [supply])
+  claim identical(@last_tap, some(:put_out(supply))) and @layer == old @supplies.size
 
   @last_tap = none
-  @supply(source)
-  (@last_tap, @layer) = (:put_out(source), @sources.size - 1)
+  @add_supply(supply)
+  (@last_tap, @layer) = (:put_out(supply), @supplies.size - 1)
 }
 
-// Removes the source that a tap at this place is aimed at, and returns it.
-pub fn Wall.sweep(edit self, at: Vec2) -> Source? {
-  spec before = old @sources
+// Removes the supply that a tap at this place is aimed at, and returns it.
+pub fn Wall.sweep(edit self, at: Vec2) -> Supply? {
+  spec before = old @supplies
   claim (result is none)
-    == not before.any(source => source.covers(at) or source.distance_to(at) <= reach)
+    == not before.any(supply => supply.covers(at) or supply.distance_to(at) <= reach)
   claim if result is some(swept) {
     any k in 0..before.size {
       is_aimed_at(before, k, at)
         and identical(swept, before[k])
-        and identical(@sources, before[..k] + before[k + 1..])
+        and identical(@supplies, before[..k] + before[k + 1..])
         and identical(@last_tap, some(:swept(swept)))
         and @layer == k
     }
@@ -182,8 +184,8 @@ pub fn Wall.sweep(edit self, at: Vec2) -> Source? {
 
   claim identical(@pots, old @pots) and identical(@carriers, old @carriers)
 
-  index =
-    try (@sources.find_last_where(source => source.covers(at)) else nearest_in_reach(@sources, at))
+  index = try (@supplies.find_last_where(supply => supply.covers(at))
+    else nearest_in_reach(@supplies, at))
   @last_tap = none
   swept = @remove(index)
   (@last_tap, @layer) = (:swept(swept), index)
@@ -192,11 +194,11 @@ pub fn Wall.sweep(edit self, at: Vec2) -> Source? {
 
 // Takes back the last tap, and returns the supply that has gone or come back. Returns none if
 // there's no such tap, or the mothers have used up what it put out.
-pub fn Wall.undo(edit self) -> Source? {
+pub fn Wall.undo(edit self) -> Supply? {
   spec before = old self
   claim (result is not none) == before.has_undo()
-  claim if result is some(source) {
-    is_undone(self, before, source)
+  claim if result is some(supply) {
+    is_undone(self, before, supply)
   } else {
     identical(self, before)
   }
@@ -206,14 +208,14 @@ pub fn Wall.undo(edit self) -> Source? {
   match try @last_tap {
     :put_out(_) => {
       // Any newer supply is the garden's, so a flag in this layer can only be the tap's.
-      if @layer == @sources.size or not @sources[@layer].is_flagged { return none }
+      if @layer == @supplies.size or not @supplies[@layer].is_flagged { return none }
       @last_tap = none
       @remove(@layer)
     }
-    :swept(source) => {
+    :swept(supply) => {
       @last_tap = none
-      @insert(@layer, source)
-      source
+      @insert(@layer, supply)
+      supply
     }
   }
 }
@@ -221,55 +223,55 @@ pub fn Wall.undo(edit self) -> Source? {
 // The last tap swept a supply away, or put out one that's still there.
 pub spec fn Wall.has_undo(self) -> Bool {
   @last_tap is some(:swept(_))
-    or (@last_tap is not none and @sources[@layer..].any(source => source.is_flagged))
+    or (@last_tap is not none and @supplies[@layer..].any(supply => supply.is_flagged))
 }
 
 // Just the last tap's supply has gone or come back, in its own layer, and there's no more to undo.
-pub spec fn is_undone(after: Wall, before: Wall, source: Source) -> Bool {
-  (older, rest) = (before.sources[..before.layer], before.sources[before.layer..])
+pub spec fn is_undone(after: Wall, before: Wall, supply: Supply) -> Bool {
+  (older, rest) = (before.supplies[..before.layer], before.supplies[before.layer..])
   after.last_tap is none and match before.last_tap {
-    some(:put_out(put)) => source.is_flagged
-      and is_left_of(source, put)
-      and identical(rest.first(), some(source))
-      and identical(after.sources, older + rest[1..])
+    some(:put_out(put)) => supply.is_flagged
+      and is_left_of(supply, put)
+      and identical(rest.first(), some(supply))
+      and identical(after.supplies, older + rest[1..])
     some(:swept(swept)) =>
-      identical(source, swept) and identical(after.sources, older + [swept] + rest)
+      identical(supply, swept) and identical(after.supplies, older + [swept] + rest)
     none => false
   }
 }
 
-fn nearest_in_reach(sources: [Source], place: Vec2) -> Int? {
+fn nearest_in_reach(supplies: [Supply], place: Vec2) -> Int? {
   var nearest: Int? = none, shortest = reach
-  for index, source in sources {
+  for index, supply in supplies {
     invariant if nearest is some(k) {
       0 <= k < index
-        and identical(shortest, sources[k].distance_to(place))
-        and is_nearest(sources[..index], k, place)
+        and identical(shortest, supplies[k].distance_to(place))
+        and is_nearest(supplies[..index], k, place)
     } else {
-      shortest == reach and not sources[..index].any(other => other.distance_to(place) <= reach)
+      shortest == reach and not supplies[..index].any(other => other.distance_to(place) <= reach)
     }
 
-    distance = source.distance_to(place)
+    distance = supply.distance_to(place)
     if distance <= shortest { (nearest, shortest) = (index, distance) }
   }
 
   nearest
 }
 
-// A tap means the top one of the sources that cover it, or the nearest if none does.
-spec fn is_aimed_at(sources: [Source], index: Int, tap: Vec2) -> Bool {
-  if not sources.any(source => source.covers(tap)) { return is_nearest(sources, index, tap) }
-  sources[index].covers(tap)
-    and every newer in index + 1..sources.size { not sources[newer].covers(tap) }
+// A tap means the top one of the supplies that cover it, or the nearest if none does.
+spec fn is_aimed_at(supplies: [Supply], index: Int, tap: Vec2) -> Bool {
+  if not supplies.any(supply => supply.covers(tap)) { return is_nearest(supplies, index, tap) }
+  supplies[index].covers(tap)
+    and every newer in index + 1..supplies.size { not supplies[newer].covers(tap) }
 }
 
 // It's within reach, none is nearer, and no newer one is as near.
-spec fn is_nearest(sources: [Source], index: Int, tap: Vec2) -> Bool {
-  distance = sources[index].distance_to(tap)
+spec fn is_nearest(supplies: [Supply], index: Int, tap: Vec2) -> Bool {
+  distance = supplies[index].distance_to(tap)
   distance <= reach
-    and (every older in 0..index { not (sources[older].distance_to(tap) < distance) })
-    and (every newer in index + 1..sources.size {
-      not (sources[newer].distance_to(tap) <= distance)
+    and (every older in 0..index { not (supplies[older].distance_to(tap) < distance) })
+    and (every newer in index + 1..supplies.size {
+      not (supplies[newer].distance_to(tap) <= distance)
     })
 }
 
@@ -277,37 +279,37 @@ spec fn is_nearest(sources: [Source], index: Int, tap: Vec2) -> Bool {
 
 pub fn Wall.move(edit self, mother: MotherId, to: Vec2) { @carriers[mother].at = to }
 
-// Takes one pellet or caterpillar from the source at `index`. Returns false if it's out of her
+// Takes one pellet or caterpillar from the supply at `index`. Returns false if it's out of her
 // reach, or her jaws are full.
 pub fn Wall.pick_up(edit self, mother: MotherId, index: Size) -> Bool {
-  require index < @sources.size
-  spec source = (old @sources)[index]
+  require index < @supplies.size
+  spec supply = (old @supplies)[index]
   spec before = (old @carriers)[mother]
   claim result
-    == (before.load is none and source.left > 0 and are_within(before.at, source.at, reach))
-  claim if result { @carriers[mother].load == source.cargo } else { identical(self, old self) }
+    == (before.load is none and supply.left > 0 and are_within(before.at, supply.at, reach))
+  claim if result { @carriers[mother].load == supply.cargo } else { identical(self, old self) }
   claim every id in 0..mother_count {
     id == mother or @carriers[id].load == (old @carriers)[id].load
   }
 
-  claim are_left_from(@sources, old @sources)
+  claim are_left_from(@supplies, old @supplies)
 
   // No supply ever crosses the layer of the last tap.
   claim @last_tap is none
     or if index < old @layer {
-      identical(@sources[@layer..], old @sources[@layer..])
+      identical(@supplies[@layer..], old @supplies[@layer..])
     } else {
-      identical(@sources[..@layer], old @sources[..@layer])
+      identical(@supplies[..@layer], old @supplies[..@layer])
     }
 
-  claim @taken.of(source.cargo)
-    == (old @taken).of(source.cargo) + (if result and source.is_flagged { 1 } else { 0 })
+  claim @taken.of(supply.cargo)
+    == (old @taken).of(supply.cargo) + (if result and supply.is_flagged { 1 } else { 0 })
 
-  Source { at, cargo, left, is_flagged } = @sources[index]
+  Supply { at, cargo, left, is_flagged } = @supplies[index]
   if @carriers[mother].load is not none or left == 0 { return false }
   if not are_within(@carriers[mother].at, at, reach) { return false }
   @carriers[mother].load = cargo
-  if left == 1 { _ = @sources.remove(index) } else { @sources[index].left = left - 1 }
+  if left == 1 { _ = @supplies.remove(index) } else { @supplies[index].left = left - 1 }
   if left == 1 and index < @layer { @layer -= 1 }
   if is_flagged { @taken.add(cargo, 1) }
   true

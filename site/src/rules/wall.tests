@@ -3,11 +3,11 @@ import ./pot { coil_count }
 
 const heap = vec2(10, 90)
 
-// The pot's owner flies to a new source, and brings one thing back from it.
+// The pot's owner flies to a new supply, and brings one thing back from it.
 pub fn bring(edit wall: Wall, pot: PotId, cargo: Cargo) {
-  wall.supply(Source { at: heap, cargo, left: 1 })
+  wall.add_supply(Supply { at: heap, cargo, left: 1 })
   wall.move(owner_of(pot), heap)
-  is_held = wall.pick_up(owner_of(pot), wall.sources.size - 1)
+  is_held = wall.pick_up(owner_of(pot), wall.supplies.size - 1)
   wall.move(owner_of(pot), place_of(pot))
   if not (is_held and wall.unload(pot)) { panic("the trip failed") }
 }
@@ -19,11 +19,11 @@ pub fn build(edit wall: Wall, pot: PotId, food: Int = 0) {
   for _ in 0..food { bring(edit wall, pot, :caterpillar) }
 }
 
-test "a pellet goes from a source to a mother's jaws to her pot" {
+test "a pellet goes from a supply to a mother's jaws to her pot" {
   var wall = Wall.new()
-  wall.supply(Source { at: heap, cargo: :pellet(:slate), left: 2 })
+  wall.add_supply(Supply { at: heap, cargo: :pellet(:slate), left: 2 })
   wall.move(1, heap)
-  expect wall.pick_up(1, 0) and wall.sources[0].left == 1
+  expect wall.pick_up(1, 0) and wall.supplies[0].left == 1
   expect not wall.pick_up(1, 0)
   expect not wall.unload(7)
 
@@ -32,22 +32,22 @@ test "a pellet goes from a source to a mother's jaws to her pot" {
   expect not wall.unload(7)
 }
 
-test "a source is gone once it's empty or swept away" {
+test "a supply is gone once it's empty or swept away" {
   var wall = Wall.new()
   bring(edit wall, 0, :pellet(:plum))
-  expect wall.sources.is_empty()
+  expect wall.supplies.is_empty()
 
-  wall.supply(Source { at: heap, cargo: :caterpillar, left: 5 })
+  wall.add_supply(Supply { at: heap, cargo: :caterpillar, left: 5 })
   expect wall.sweep(heap + vec2(8, 0)) is none
-  expect wall.sweep(heap + vec2(6, 0))?.left == 5 and wall.sources.is_empty()
+  expect wall.sweep(heap + vec2(6, 0))?.left == 5 and wall.supplies.is_empty()
 }
 
 test "the viewer has used what's in their supplies, and what has been taken from them" {
   var wall = Wall.new()
   wall.move(1, heap)
-  wall.supply(Source { at: heap, cargo: :pellet(:slate), left: 9 })
-  wall.supply(Source { at: heap, cargo: :pellet(:plum), left: 3, is_flagged: true })
-  wall.supply(Source { at: heap, cargo: :caterpillar, left: 5, is_flagged: true })
+  wall.add_supply(Supply { at: heap, cargo: :pellet(:slate), left: 9 })
+  wall.add_supply(Supply { at: heap, cargo: :pellet(:plum), left: 3, is_flagged: true })
+  wall.add_supply(Supply { at: heap, cargo: :caterpillar, left: 5, is_flagged: true })
   expect wall.pick_up(1, 1) and wall.used == Stock { pellets: 3, caterpillars: 5 }
 
   for _ in 0..3 { expect wall.sweep(heap) is not none }
@@ -75,34 +75,34 @@ test "a mother at her pot keeps out a cuckoo who saw it left open" {
   expect not wall.intrude(0, 9, place_of(0))
 }
 
-// These come from a small grid, so that sources often overlap or are equally far from a tap.
+// These come from a small grid, so that supplies often overlap or are equally far from a tap.
 type Step = Int where 0 <= it <= 12
 type Left = Int where 1 <= it <= 8
 data Heap { x: Step, y: Step, cargo: Cargo, left: Left }
 
-test "a tap on the middle of a source never takes one that isn't lying on top of it" (
+test "a tap on the middle of a supply never takes one that isn't lying on top of it" (
   heaps: List<Heap>,
 ) {
   var laid = Wall.new()
   for Heap { x, y, cargo, left } in heaps {
-    laid.supply(Source { at: vec2(F32(x), F32(y)), cargo, left })
+    laid.add_supply(Supply { at: vec2(F32(x), F32(y)), cargo, left })
   }
 
-  for index, tapped in laid.sources {
+  for index, tapped in laid.supplies {
     var wall = copy laid
     swept = wall.sweep(tapped.at) else panic("nothing was swept")
-    expect laid.sources[index..].has(swept) and are_within(swept.at, tapped.at, swept.radius())
+    expect laid.supplies[index..].has(swept) and are_within(swept.at, tapped.at, swept.radius())
   }
 }
 
-fn lump_at(x: F32, left: Size = 14) -> Source {
-  Source { at: vec2(x, 20), cargo: :pellet(:plum), left }
+fn lump_at(x: F32, left: Size = 14) -> Supply {
+  Supply { at: vec2(x, 20), cargo: :pellet(:plum), left }
 }
 
-// Lays the sources in order, and returns the one that a tap in line with them takes.
-fn swept_from(sources: [Source], x: F32) -> Source? {
+// Lays the supplies in order, and returns the one that a tap in line with them takes.
+fn swept_from(supplies: [Supply], x: F32) -> Supply? {
   var wall = Wall.new()
-  for source in sources { wall.supply(source) }
+  for supply in supplies { wall.add_supply(supply) }
   wall.sweep(vec2(x, 20))
 }
 

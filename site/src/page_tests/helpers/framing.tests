@@ -3,7 +3,7 @@ import shading { Vec2, vec2 }
 import test_tabs { BoundingBox, BrowserTab, css }
 import ../../life/supplies
 import ../../rules/layout
-import ../../rules/wall { Source }
+import ../../rules/wall { Supply }
 import ./visit { Visit }
 
 // This is worked out from the nameplates, and not from the camera.
@@ -54,8 +54,8 @@ pub fn Framing.ledges(self) -> List<BoundingBox> {
   )
 }
 
-fn Framing.supplies(self, sources: [Source]) -> List<BoundingBox> {
-  sources.map(source => @box_round(source.at, vec2(source.radius(), source.radius())))
+fn Framing.supplies(self, supplies: [Supply]) -> List<BoundingBox> {
+  supplies.map(supply => @box_round(supply.at, vec2(supply.radius(), supply.radius())))
 }
 
 // All of the places where the viewer can put a supply's middle, and a little more.
@@ -75,7 +75,7 @@ pub fn expect_whole_wall(visit: Visit) {
   expect_nameplates_apart(tab)
   things = framing.ledges()
     + tab.bounding_boxes(css(".nameplate"))
-    + framing.supplies(visit.twin.wall.sources)
+    + framing.supplies(visit.twin.wall.supplies)
   expect hidden(tab, things, "{controls}, {messages}") == []
 
   // The hint has gone by the time that the viewer has put anything out.
