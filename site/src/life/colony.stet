@@ -11,7 +11,8 @@ import ../rules/layout { PotId, mother_count, owner_of, pot_count }
 import ../rules/mind { Temperament }
 import ../rules/pot { CuckooId, Pot }
 import ../rules/stock { Stock }
-import ../rules/wall { Supply, Wall, cuckoo_sight, reach }
+import ../rules/supply { Supply, most_supplies }
+import ../rules/wall { Wall, cuckoo_sight, reach }
 import ./brood { Brood }
 import ./cuckoo { Cuckoo }
 import ./mother { Mother }
@@ -114,7 +115,7 @@ fn new_cuckoos(count: Size, edit rng: Rng) -> List<Cuckoo> {
 
 // Returns none if there's too much lying about already.
 pub fn Colony.put_out(edit self, cargo: Cargo, near: Vec2, most: Size? = none) -> Supply? {
-  if @wall.supplies.size >= supplies.most_supplies { return none }
+  if @wall.supplies.size >= most_supplies { return none }
   supply = supplies.flagged_supply(near, cargo, most)
   @wall.put_out(supply)
   supply
@@ -129,7 +130,7 @@ pub fn Colony.sweep(edit self, at: Vec2) -> Supply? {
 // Takes back the viewer's last tap, and returns its supply. Returns none if it can't.
 pub fn Colony.undo(edit self) -> Supply? {
   // The garden can overfill the wall, so until time moves on, a swept supply still has its room.
-  has_room = @wall.supplies.size < supplies.most_supplies or @swept_on == @date
+  has_room = @wall.supplies.size < most_supplies or @swept_on == @date
   if @wall.last_tap is some(:swept(_)) and not has_room { return none }
   @wall.undo()
 }

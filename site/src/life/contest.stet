@@ -4,7 +4,8 @@ import shading { Vec2 }
 import ../rules/cargo { Cargo }
 import ../rules/layout { MotherId }
 import ../rules/stock { Stock }
-import ../rules/wall { Supply, is_undone }
+import ../rules/supply { Supply }
+import ../rules/wall { is_undone }
 import ./colony { Colony, are_alike }
 import ./news { Event }
 import ./report { Report, Score, beats }

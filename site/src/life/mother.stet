@@ -7,7 +7,8 @@ import ../rules/conduct { is_fair_work, is_fed }
 import ../rules/layout { MotherId, PotId, are_within, owner_of }
 import ../rules/mind { Choice, Eyes, Figure, Mind, Outlook, Reason, Temperament }
 import ../rules/pot { Food, Pot }
-import ../rules/wall { Supply, Wall }
+import ../rules/supply { Supply }
+import ../rules/wall { Wall }
 import ./body { Body }
 import ./chance
 import ./motives {

@@ -59,7 +59,7 @@ test "with no mud she waits, and sets off when some comes" {
   it.run_until(now => now.date.tick == 10 * ticks_per_second)
   expect it.mother.activity == :waiting(:mud)
 
-  it.wall.add_supply(supplies.fresh_supply(vec2(60, 20), :pellet(:chalk)))
+  it.wall.add_supply(Supply.fresh(vec2(60, 20), :pellet(:chalk)))
   it.run_until(now => now.wall.pots[0].is_started())
   expect it.wall.pots[0].coils == [Clay.chalk]
 }
@@ -134,9 +134,7 @@ test "a cuckoo behind her back changes nothing that she does" {
 test "wherever the mud is, she's home for over 0.8 s before the lid goes on" (x: u8, y: u8) {
   var it = ledge(:bold, [(:pellet(:plum), 6), (:caterpillar, 6)])
   it.run_until(now => now.wall.pots[0].food == 6)
-  it.wall.add_supply(
-    supplies.fresh_supply(supplies.free_place(vec2(F32(x), F32(y))), :pellet(:chalk))
-  )
+  it.wall.add_supply(Supply.fresh(supplies.free_place(vec2(F32(x), F32(y))), :pellet(:chalk)))
 
   var ticks_at_home = 0
   while not it.wall.pots[0].is_sealed() {
@@ -190,7 +188,7 @@ test "a pot that's finished any later gets nothing more, and she's done for the 
 fn late_with(food: Int, seconds: Int) -> Ledge {
   var it = ledge(:bold, [])
   for (cargo, x) in [(Cargo.pellet(:plum), F32(36)), (Cargo.caterpillar, F32(46))] {
-    it.wall.add_supply(supplies.fresh_supply(supplies.free_place(vec2(x, 30)), cargo))
+    it.wall.add_supply(Supply.fresh(supplies.free_place(vec2(x, 30)), cargo))
   }
 
   it.run_until(now => now.wall.pots[0].has_egg and now.wall.pots[0].food == food)
@@ -251,7 +249,7 @@ fn Ledge.headline(self) -> Text? { words.headline(colony.with_wall(@wall), try @
 test "she doesn't turn back for food that comes after she leaves for a lid, and the news is true" {
   var it = ledge(:bold, [(:pellet(:ochre), 9), (:caterpillar, 4)])
   it.run_until(now => now.mother.sealing is not none)
-  it.wall.add_supply(supplies.fresh_supply(supplies.free_place(layout.ledge_of(0)), :caterpillar))
+  it.wall.add_supply(Supply.fresh(supplies.free_place(layout.ledge_of(0)), :caterpillar))
   it.run_until(now => now.wall.pots[0].is_sealed())
   expect it.wall.pots[0].food == 4
   expect it.headline() == "Ada seals a jar with 4 caterpillars, as food had run out."
@@ -291,7 +289,7 @@ test "the news of a lid is true when it shows, whatever was put out while she fe
   then = off_for_lid(reason)
   var it = copy then
   for (cargo, x, y) in gifts {
-    it.wall.add_supply(supplies.fresh_supply(supplies.free_place(vec2(F32(x), F32(y))), cargo))
+    it.wall.add_supply(Supply.fresh(supplies.free_place(vec2(F32(x), F32(y))), cargo))
   }
 
   it.run_until(now => now.wall.pots[0].is_sealed())

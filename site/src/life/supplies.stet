@@ -3,24 +3,17 @@ import random { Rng }
 import shading { Vec2, vec2 }
 import ../rules/cargo { Cargo, Clay }
 import ../rules/layout
-import ../rules/wall { Supply, Wall, pellets_per_lump }
+import ../rules/supply { Supply }
+import ../rules/wall { Wall }
 import ./chance
-
-pub const caterpillars_per_sprig = 8
-
-pub const most_supplies = 30
 
 pub type Need = mud | prey
 
 pub fn Need.is_met_by(self, supply: Supply) -> Bool { supply.cargo.is_mud() == (self == :mud) }
 
-pub fn fresh_supply(at: Vec2, cargo: Cargo) -> Supply {
-  Supply { at, cargo, left: if cargo.is_mud() { pellets_per_lump } else { caterpillars_per_sprig } }
-}
-
 // What the viewer's tap puts out: a whole lump or sprig, or `most` if that's less.
 pub fn flagged_supply(near: Vec2, cargo: Cargo, most: Size?) -> Supply {
-  whole = fresh_supply(free_place(near), cargo)
+  whole = Supply.fresh(free_place(near), cargo)
   Supply { ..whole, left: min(whole.left, most else whole.left), is_flagged: true }
 }
 
@@ -46,11 +39,11 @@ pub fn replenish(edit wall: Wall, edit rng: Rng) {
   if wall.supplies.count(supply => Need.mud.is_met_by(supply)) < 4 {
     unused = Clay.all.filter(clay => not wall.supplies.any(supply => supply.cargo == :pellet(clay)))
     clay = rng.choice(unused) else Clay.ochre
-    wall.add_supply(fresh_supply(clear_place(wall, layout.ground + 4, edit rng), :pellet(clay)))
+    wall.add_supply(Supply.fresh(clear_place(wall, layout.ground + 4, edit rng), :pellet(clay)))
   }
 
   if wall.supplies.count(supply => Need.prey.is_met_by(supply)) < 3 {
-    wall.add_supply(fresh_supply(clear_place(wall, layout.ground - 4, edit rng), :caterpillar))
+    wall.add_supply(Supply.fresh(clear_place(wall, layout.ground - 4, edit rng), :caterpillar))
   }
 }
 

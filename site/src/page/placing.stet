@@ -1,7 +1,7 @@
 // Where a nameplate goes, so that it keeps off the supplies. It's all in the garden's units.
 import shading { Camera2d, Vec2, sqrt, vec2 }
 import ../rules/layout { MotherId }
-import ../rules/wall { Supply }
+import ../rules/supply { Supply }
 
 // The ledges are in rows of two, and the closest pair are this far apart.
 pub const room: F32 = 60

@@ -4,7 +4,7 @@ import ../rules/cargo { Cargo }
 const whole_wall = Camera2d { top_left: vec2(0, 0), size: vec2(160, 100) }
 
 fn lumps_under_ada(xs: [F32]) -> List<Supply> {
-  xs.map(x => supplies.fresh_supply(vec2(x, 36), :pellet(:slate)))
+  xs.map(x => Supply.fresh(vec2(x, 36), :pellet(:slate)))
 }
 
 // Ada's ledge is at 54, and a lump's radius is 3.5.
@@ -38,7 +38,7 @@ test "wherever the supplies are, nameplates keep apart and in view, and know if 
 ) {
   supplies = heaps.map(((mother, offset, cargo)) => {
     near = layout.ledge_of(mother) + vec2(F32(offset) / 3, F32(offset % 8))
-    supplies.fresh_supply(supplies.free_place(near), cargo)
+    Supply.fresh(supplies.free_place(near), cargo)
   })
 
   var edges = List<(F32, F32)>()

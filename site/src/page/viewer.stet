@@ -7,7 +7,7 @@ import ../life/supplies
 import ../picture/scene { Shot }
 import ../rules/cargo { Cargo }
 import ../rules/layout { MotherId }
-import ../rules/wall { Supply }
+import ../rules/supply { Supply }
 import ./aim { Aim }
 import ./camera { Camera }
 import ./clearing { Cover }

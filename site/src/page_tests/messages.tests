@@ -1,7 +1,7 @@
 // Where the hint, the headline and the toasts go, and what they keep clear of.
 import shading { vec2 }
 import test_tabs { css }
-import ../life/supplies
+import ../rules/supply { most_supplies }
 import ./helpers/framing { controls, expect_whole_wall, framing_of, hidden, messages }
 import ./helpers/screens {
   expect_room_everywhere, phones, phones_both_ways, resize, resize_to_whole_wall,
@@ -37,7 +37,7 @@ test "neither a long headline nor the warnings of a crowded wall hide any of it"
   expect_room_everywhere(visit, ".headline")
 
   point = framing_of(visit.tab).point_over(spot)
-  for _ in 0..supplies.most_supplies { visit.tap_pixel(point) }
+  for _ in 0..most_supplies { visit.tap_pixel(point) }
   expect visit.tab.has_text(css(".toasts"), "The wall is crowded.")
   expect_room_everywhere(visit, ".toast")
 }
@@ -83,7 +83,7 @@ test "on an upright phone, even a cuckoo's long card leaves room for a toast" {
   var visit = open_garden(has_touch: true)
   tab = visit.tab
   visit.play_until(colony => learned_cuckoo(colony) is not none)
-  for _ in 0..supplies.most_supplies { visit.tap(vec2(150, 50)) }
+  for _ in 0..most_supplies { visit.tap(vec2(150, 50)) }
   visit.tap(learned_cuckoo(visit.twin) else panic("she's gone"))
   expect card_title(tab) == ["A cuckoo wasp"] and tab.has_text(css(".toasts"), "is crowded.")
   for (width, height) in phones {

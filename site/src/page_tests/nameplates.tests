@@ -8,7 +8,7 @@ import ../life/subject
 import ../life/supplies { Need }
 import ../page/words { Status }
 import ../rules/layout
-import ../rules/wall { Supply }
+import ../rules/supply { Supply, most_supplies }
 import ./helpers/colors { color_of_lump, is_plaster, shows_lump_at_pixel, slate }
 import ./helpers/framing { Framing, expect_nameplates_apart, framing_of }
 import ./helpers/pointers { touch }
@@ -196,7 +196,7 @@ test "however the ledges are heaped with supplies, no nameplate keeps one from t
   (framing, from_garden) = (framing_of(tab), visit.twin.wall.supplies.size)
 
   // A tap on a ledge puts the supply just under it.
-  while visit.twin.wall.supplies.size < supplies.most_supplies {
+  while visit.twin.wall.supplies.size < most_supplies {
     place = layout.ledge_of(rng.below(3) * 2) + vec2(chance.between(edit rng, -22, 22), 0)
     if subject.at(visit.twin, place) is not none { continue }
     is_mud = rng.chance(0.7)

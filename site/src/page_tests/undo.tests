@@ -3,7 +3,7 @@ import shading { Vec2, direction, vec2 }
 import test_tabs { BrowserTab, TestColor, css }
 import ../life/colony { Colony }
 import ../life/subject
-import ../rules/wall { Supply }
+import ../rules/supply { Supply }
 import ./helpers/colors {
   flag_red, is_plaster, looks_like, plum, shows_blossom, shows_lump, shows_lump_at_pixel, slate,
   terracotta,

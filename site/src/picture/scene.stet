@@ -8,7 +8,7 @@ import ../life/colony { Colony }
 import ../life/subject { Subject }
 import ../rules/calendar
 import ../rules/layout { MotherId }
-import ../rules/wall { Supply }
+import ../rules/supply { Supply }
 import ./backdrop
 import ./lantern { Lantern }
 import ./ledges { Ledge }

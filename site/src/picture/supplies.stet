@@ -2,10 +2,9 @@
 import shading {
   Quad, Rgb, Rgba, Vec2, abs, direction, noise, saturate, sin, smoothstep, srgb, vec2, white,
 }
-import ../life/supplies { caterpillars_per_sprig }
 import ../rules/cargo { Cargo }
 import ../rules/layout
-import ../rules/wall { Supply }
+import ../rules/supply { Supply, caterpillars_per_sprig }
 import ./light { Light }
 import ./shapes { Paint, ball, circle, ellipse, limb }
 

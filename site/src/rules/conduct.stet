@@ -3,7 +3,8 @@ import shading { Vec2 }
 import ./cargo { Cargo }
 import ./layout { PotId, are_within, mother_count, owner_of, place_of, pot_count }
 import ./pot { Pot, has_gained }
-import ./wall { Supply, Wall, has_same_contents, reach }
+import ./supply { Supply }
+import ./wall { Wall, has_same_contents, reach }
 
 // The pot holds what it did, or else its owner was there, and has put in just what was in her jaws.
 pub spec fn is_filled_by_hand(id: PotId, before: Wall, after: Wall, owner_at: Vec2) -> Bool {

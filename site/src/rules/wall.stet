@@ -1,31 +1,17 @@
 // Every pellet of mud and every caterpillar, wherever it is: lying about, in a mother's jaws, or in
 // a pot. Other modules decide where the wasps go, but only these methods can move anything.
-import shading { Vec2, sqrt }
+import shading { Vec2 }
 import ./cargo { Cargo }
 import ./conduct { are_left_from }
 import ./layout { MotherId, PotId, are_within, mother_count, owner_of, place_of, pot_count }
 import ./pot { CuckooId, Pot, has_gained }
 import ./stock { Stock }
+import ./supply { Supply }
 
 // A mother has to be this close to a supply to take from it, or to a pot to fill or cover it. The
 // broom reaches as far.
 pub const reach: F32 = 7
 pub const cuckoo_sight: F32 = 26
-
-// A lump of wet mud, or a sprig with caterpillars on it. The viewer's are flagged, and the garden's
-// aren't.
-pub data Supply { at: Vec2, cargo: Cargo, left: Size, is_flagged: Bool = false }
-
-pub const pellets_per_lump = 14
-
-// How far it spreads, both in the picture and for the broom. A lump shrinks as it's used up.
-pub fn Supply.radius(self) -> F32 {
-  if @cargo.is_mud() { 1.2 + 2.3 * sqrt(F32(@left) / F32(pellets_per_lump)) } else { 5.7 }
-}
-
-pub fn Supply.covers(self, place: Vec2) -> Bool { are_within(@at, place, @radius()) }
-
-fn Supply.distance_to(self, place: Vec2) -> F32 { (@at - place).length() }
 
 pub data Carrier { at: Vec2, load: Cargo? = none }
 

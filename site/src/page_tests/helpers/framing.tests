@@ -3,7 +3,7 @@ import shading { Vec2, vec2 }
 import test_tabs { BoundingBox, BrowserTab, css }
 import ../../life/supplies
 import ../../rules/layout
-import ../../rules/wall { Supply }
+import ../../rules/supply { Supply }
 import ./visit { Visit }
 
 // This is worked out from the nameplates, and not from the camera.
