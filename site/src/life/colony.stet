@@ -12,7 +12,7 @@ import ../rules/mind { Temperament }
 import ../rules/pot { CuckooId, Pot }
 import ../rules/stock { Stock }
 import ../rules/supply { Supply, most_supplies }
-import ../rules/wall { Wall, cuckoo_sight, reach }
+import ../rules/wall { Wall, cuckoo_sight, has_same_last_change, reach }
 import ./brood { Brood }
 import ./cuckoo { Cuckoo }
 import ./mother { Mother }
@@ -29,8 +29,7 @@ const names: List<Text> = [
   "Mabel", "Nell", "Olive", "Pia", "Quinn", "Rosa", "Sage", "Tess", "Una", "Vera", "Wren", "Zita",
 ]
 
-// `last_report` is from the latest hatching day that has finished. `swept_on` is when the viewer
-// last swept a supply away.
+// `last_report` is from the latest hatching day that has finished.
 pub type Colony {
   pub readonly date: Date = Date {},
   pub readonly wall: Wall,
@@ -38,7 +37,6 @@ pub type Colony {
   pub readonly cuckoos: List<Cuckoo>,
   pub readonly brood: Brood = Brood.new(),
   pub readonly last_report: Report? = none,
-  pub readonly swept_on: Date? = none,
   rng: Rng,
 }
   // The rules know each mother by her own name, and have her where she really is.
@@ -121,17 +119,11 @@ pub fn Colony.put_out(edit self, cargo: Cargo, near: Vec2, most: Size? = none) -
   supply
 }
 
-pub fn Colony.sweep(edit self, at: Vec2) -> Supply? {
-  swept = try @wall.sweep(at)
-  @swept_on = @date
-  swept
-}
+pub fn Colony.sweep(edit self, at: Vec2) -> Supply? { @wall.sweep(at, @date) }
 
-// Takes back the viewer's last tap, and returns its supply. Returns none if it can't.
-pub fn Colony.undo(edit self) -> Supply? {
-  // The garden can overfill the wall, so until time moves on, a swept supply still has its room.
-  has_room = @wall.supplies.size < most_supplies or @swept_on == @date
-  if @wall.last_tap is some(:swept(_)) and not has_room { return none }
+pub fn Colony.undo(edit self) -> Supply {
+  proved require @wall.has_undo()
+
   @wall.undo()
 }
 
@@ -154,7 +146,11 @@ pub fn Colony.step(edit self) -> ignorable List<Event> {
   claim if @date.tick != 0 { @wall.used == before.wall.used }
 
   // The viewer's last tap is remembered, until the new summer.
-  claim identical(@wall.last_tap, if @date.tick == 0 { none } else { before.wall.last_tap })
+  claim if @date.tick == 0 {
+    @wall.last_tap is none
+  } else {
+    has_same_last_change(@wall, before.wall)
+  }
 
   // Nothing enters a sealed pot, until winter clears the wall.
   claim if @date.tick != 0 { are_seals_kept(@wall, before.wall) }
@@ -188,7 +184,7 @@ pub fn Colony.step(edit self) -> ignorable List<Event> {
 fn Colony.move_mothers(edit self, edit events: List<Event>) {
   spec before = old self
   claim identical(@cuckoos, before.cuckoos) and have_same_visitors(@wall, before.wall)
-  claim @wall.used == before.wall.used and identical(@wall.last_tap, before.wall.last_tap)
+  claim @wall.used == before.wall.used and has_same_last_change(@wall, before.wall)
   claim every id, mother in @mothers { responds_fairly(mother, before.mothers[id], before.cuckoos) }
   claim every id, mother in @mothers { keeps_her_hours(mother, before.mothers[id], @date) }
   claim every id in 0..pot_count {

@@ -5,6 +5,7 @@ import ../rules/cargo { Cargo }
 import ../rules/layout { MotherId }
 import ../rules/stock { Stock }
 import ../rules/supply { Supply }
+import ../rules/undo
 import ../rules/wall { is_undone }
 import ./colony { Colony, are_alike }
 import ./news { Event }
@@ -114,32 +115,27 @@ pub fn Contest.sweep(edit self, at: Vec2) -> Supply? {
   @colony.sweep(at)
 }
 
-// Takes back the viewer's last tap, and returns its supply. Returns none if it can't.
-pub fn Contest.undo(edit self) -> Supply? {
+// ## Undo
+
+// Takes back the viewer's last tap, and returns its supply. It fails with an `UndoRefusal`.
+pub fn Contest.undo(edit self) -> Supply {
   spec before = old self
   spec was = before.colony.wall
-  spec is_allowed = if was.last_tap is some(:swept(supply)) {
-    (was.supplies.size < 30 or before.colony.swept_on == before.colony.date)
+  spec is_allowed = if was.last_tap?.change is some(:swept(supply, date)) {
+    (was.supplies.size < 30 or date == before.colony.date)
       and (not supply.is_flagged or supply.left <= (before.left_of(supply.cargo) else supply.left))
   } else {
     was.has_undo()
   }
 
-  claim (result is not none) == is_allowed
-  claim if result is some(supply) {
-    is_undone(@colony.wall, was, supply)
-  } else {
-    identical(self, before)
-  }
+  claim succeeds == is_allowed
+  claim if fails { identical(self, before) } else { is_undone(@colony.wall, was, result) }
 
   // Time isn't turned back, and what mothers have taken still counts against the share.
   claim @colony.date == before.colony.date and @colony.wall.taken == was.taken
 
-  // The viewer may have swept this to get within their share, and then backed a mother.
-  if @colony.wall.last_tap is some(:swept(supply)) and supply.is_flagged {
-    if @left_of(supply.cargo) is some(left) and left < supply.left { return none }
-  }
-
+  refusal = undo.refusal(@colony.wall.last_tap, @colony.wall.supplies, @colony.date, @basket())
+  if refusal is some(reason) { fail reason }
   @colony.undo()
 }
 
@@ -153,8 +149,8 @@ pub fn undoing_restores_put_out(
   claim result
 
   _ = contest.put_out(cargo, near) catch _ { return proof_only(identical(contest, before)) }
-  undone = contest.undo()
-  proof_only(undone is not none and are_alike(contest.colony, before.colony))
+  _ = contest.undo() catch _ { return proof_only(false) }
+  proof_only(are_alike(contest.colony, before.colony))
 }
 
 pub fn undoing_restores_sweep(take contest: Contest, at: Vec2) -> ProofOnly<Bool> {
@@ -162,8 +158,8 @@ pub fn undoing_restores_sweep(take contest: Contest, at: Vec2) -> ProofOnly<Bool
   claim result
 
   if contest.sweep(at) is none { return proof_only(identical(contest, before)) }
-  undone = contest.undo()
-  proof_only(undone is not none and are_alike(contest.colony, before.colony))
+  _ = contest.undo() catch _ { return proof_only(false) }
+  proof_only(are_alike(contest.colony, before.colony))
 }
 
 // ## Time

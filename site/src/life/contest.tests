@@ -3,7 +3,7 @@ import shading { vec2 }
 import ../page/game { opening_scene }
 import ../rules/calendar { Date, summer_ticks, ticks_per_second }
 import ../rules/cargo { Clay }
-import ../rules/wall { Tap }
+import ../rules/undo { Change, UndoRefusal }
 import ./chance
 
 const slate = Cargo.pellet(:slate)
@@ -240,7 +240,7 @@ test "after undoing a sweep and a lump, the summer ends as it does untouched" {
   lump = contest.put_out(slate, corner)
   expect contest.basket() == basket_of(28, 32)
   expect contest.undo() == lump and contest.basket() == basket_of(42, 32)
-  expect contest.undo() is none
+  expect contest.undo() fails UndoRefusal.no_tap
 
   contest.run_until(colony => colony.last_report is not none)
   scores = contest.last_ending()?.report.scores else panic("there's no report")
@@ -253,7 +253,8 @@ test "a swept sprig of the viewer's comes back with its flag, out of the basket"
   contest.back(0)
   _ = contest.put_out(:caterpillar, corner)
   expect contest.sweep(corner) is not none and contest.basket() == basket_of(42, 32)
-  expect contest.undo() is not none and contest.basket() == basket_of(42, 24)
+  expect contest.undo() succeeds
+  expect contest.basket() == basket_of(42, 24)
   expect contest.colony.wall.supplies.last()
     == Supply { at: corner, cargo: :caterpillar, left: 8, is_flagged: true }
 }
@@ -278,7 +279,8 @@ test "a swept lump waits for room on a wall that has filled up since" {
 
   contest.run_until(colony => colony.wall.supplies.size == 30)
   before = copy contest.colony.wall
-  expect contest.undo() is none and contest.colony.wall == before
+  expect contest.undo() fails UndoRefusal.no_room
+  expect contest.colony.wall == before
 
   contest.run_until(colony => colony.wall.supplies.size == 29)
   expect contest.undo() == lump and left_at(contest.colony, lump.at) == 14
@@ -292,10 +294,12 @@ test "on a wall that the garden has overfilled, a sweep can only be undone at on
   before = copy contest.colony.wall.supplies
   expect contest.sweep(corner) is not none
   var late = copy contest
-  expect contest.undo() is not none and contest.colony.wall.supplies == before
+  expect contest.undo() succeeds
+  expect contest.colony.wall.supplies == before
 
   late.step()
-  expect late.colony.wall.supplies.size == 30 and late.undo() is none
+  expect late.colony.wall.supplies.size == 30
+  expect late.undo() fails UndoRefusal.no_room
 }
 
 test "undoing a lump puts back only what's left of it, and mothers keep the rest" {
@@ -304,7 +308,7 @@ test "undoing a lump puts back only what's left of it, and mothers keep the rest
   lump = contest.put_out(slate, vec2(54, 36))
   contest.run_until(colony => left_at(colony, lump.at) == 9)
   taken = held(contest.colony, slate)
-  expect contest.undo()?.left == 9 and left_at(contest.colony, lump.at) == 0
+  expect contest.undo().left == 9 and left_at(contest.colony, lump.at) == 0
   expect contest.basket() == basket_of(37, 32) and held(contest.colony, slate) == taken
 }
 
@@ -314,7 +318,8 @@ test "once a sprig is used up, undo takes no other in its place" {
   sprig = contest.put_out(:caterpillar, vec2(54, 36))
   contest.run_until(colony => left_at(colony, sprig.at) == 0)
   before = copy contest.colony.wall
-  expect contest.undo() is none and contest.colony.wall == before and before.last_tap is not none
+  expect contest.undo() fails UndoRefusal.used_up
+  expect contest.colony.wall == before and before.last_tap is not none
 }
 
 test "a lump that was swept before backing only comes back if the basket has all of it" {
@@ -323,7 +328,12 @@ test "a lump that was swept before backing only comes back if the basket has all
   for _ in 0..lumps { _ = contest.put_out(plum, corner) }
   _ = contest.sweep(corner)
   contest.back(0)
-  expect (contest.undo() is not none) == is_undone
+  if is_undone {
+    expect contest.undo() succeeds
+  } else {
+    expect contest.undo() fails UndoRefusal.short_basket
+  }
+
   expect contest.backed == 0 and contest.basket() == basket_of(0, 32)
 }
 
@@ -332,7 +342,7 @@ test "a tap that's refused leaves the one before it to undo" {
   contest.back(0)
   for _ in 0..3 { _ = contest.put_out(plum, corner) }
   expect contest.put_out(slate, corner) fails Refusal.none_left
-  expect contest.undo()?.cargo == plum and contest.basket() == basket_of(14, 32)
+  expect contest.undo().cargo == plum and contest.basket() == basket_of(14, 32)
 }
 
 test "of two lumps that are just alike, undo takes the newer, and puts it back on top" {
@@ -376,7 +386,7 @@ test "through two summers, taps that are undone at once change nothing that any 
 }
 
 // This knows each supply by its place. `places` has every one that there has been, oldest first.
-data Memory { places: List<Vec2> = [], last: (Tap, Date)? = none }
+data Memory { places: List<Vec2> = [], last: Change? = none }
 
 fn Memory.look(edit self, supplies: [Supply]) {
   for supply in supplies {
@@ -384,21 +394,32 @@ fn Memory.look(edit self, supplies: [Supply]) {
   }
 }
 
-// What would be lying about after an undo, or none if it's refused.
-fn Memory.undone(self, contest: Contest) -> List<Supply>? {
-  (tap, date) = try @last
-  supplies = contest.colony.wall.supplies
-  match tap {
-    :put_out(put) => {
-      if left_at(contest.colony, put.at) == 0 { return none }
-      supplies.filter(supply => supply.at != put.at)
-    }
-    :swept(swept) => {
-      if supplies.size >= 30 and date != contest.colony.date { return none }
-      if swept.is_flagged and swept.left > (contest.left_of(swept.cargo) else 99) { return none }
-      (supplies + [swept]).sorted_by(supply => @places.find(supply.at) else panic("it's unknown"))
+// Why an undo would be refused, or none if it wouldn't.
+fn Memory.refusal(self, contest: Contest) -> UndoRefusal? {
+  change = @last else return :no_tap
+  match change {
+    :put_out(put) => if left_at(contest.colony, put.at) == 0 { :used_up } else { none }
+    :swept(swept, date) => {
+      if contest.colony.wall.supplies.size >= 30 and date != contest.colony.date { return :no_room }
+      is_short = swept.is_flagged and swept.left > (contest.left_of(swept.cargo) else 99)
+      if is_short { :short_basket } else { none }
     }
   }
+}
+
+// What would be lying about after an undo that isn't refused.
+fn Memory.undone(self, supplies: List<Supply>) -> List<Supply> {
+  match @last else panic("there's no tap") {
+    :put_out(put) => supplies.filter(supply => supply.at != put.at)
+    :swept(swept, _) =>
+      (supplies + [swept]).sorted_by(supply => @places.find(supply.at) else panic("it's unknown"))
+  }
+}
+
+// Undoes the last tap, or returns why that was refused.
+fn refusal_to_undo(edit contest: Contest) -> UndoRefusal? {
+  _ = contest.undo() catch refusal { return refusal }
+  none
 }
 
 test "through three summers of meddling, undo only ever moves the supply of the last tap" {
@@ -414,20 +435,21 @@ test "through three summers of meddling, undo only ever moves the supply of the 
     match rng.below(16) {
       0..=7 => {
         put = contest.put_out(cargo, any_place(edit rng)) catch _ { continue }
-        memory.last = (:put_out(put), date)
+        memory.last = :put_out(put)
       }
       8 | 9 => {
         is_flagged = rng.chance(0.3)
         aim = rng.choice(before.filter(supply => supply.is_flagged == is_flagged))?.at else corner
-        if contest.sweep(aim) is some(swept) { memory.last = (:swept(swept), date) }
+        if contest.sweep(aim) is some(swept) { memory.last = :swept(swept, date) }
       }
       // With a basket, the wall seldom gets crowded, so every other summer has none.
       10 => if date.summer % 2 == 0 { contest.back(rng.below(6)) }
       11 | 12 => {
-        expected = memory.undone(contest)
-        expect (contest.undo() is none) == (expected is none)
-        expect contest.colony.wall.supplies == (expected else before)
-        if expected is not none { (memory.last, undos) = (none, undos + 1) }
+        refusal = memory.refusal(contest)
+        expect refusal_to_undo(edit contest) == refusal
+        expect contest.colony.wall.supplies
+          == (if refusal is none { memory.undone(before) } else { before })
+        if refusal is none { (memory.last, undos) = (none, undos + 1) }
         if memory.last is not none { refusals += 1 }
       }
       else => for _ in 0..rng.below(6 * ticks_per_second) {
@@ -436,7 +458,7 @@ test "through three summers of meddling, undo only ever moves the supply of the 
       }
     }
 
-    expect contest.colony.wall.last_tap == memory.last.map(last => last.0)
+    expect contest.colony.wall.last_tap?.change == memory.last
   }
 
   expect undos > 20 and refusals > 0

@@ -234,7 +234,7 @@ test "with one caterpillar 1 s before the last dusk, she fetches a second, and t
 
 test "with too few caterpillars and none to fetch, she waits until dusk and brings no lid" {
   var it = late_with(each(0, 1, 2), 9)
-  expect it.wall.sweep(vec2(46, 36))?.cargo == :caterpillar
+  expect it.wall.sweep(vec2(46, 36), it.date)?.cargo == :caterpillar
   it.run_until(now => now.date == before_last_dusk(1))
   expect it.mother.activity == :waiting(:prey)
   it.finish_summer()
@@ -261,7 +261,7 @@ fn off_for_lid(reason: Reason) -> Ledge {
   match reason {
     :full => {}
     :afraid => it.show_cuckoo(8)
-    :no_prey => _ = it.wall.sweep(vec2(40, 80))
+    :no_prey => _ = it.wall.sweep(vec2(40, 80), it.date)
     :summer_ending => it.date = before_last_dusk(10)
   }
 

@@ -103,7 +103,11 @@ pub fn sweep(at: Vec2) {
 }
 
 pub fn undo() {
-  if not @has_tap_to_undo { return }
-  supply = @contest.undo() else return toasts.show("That can't be undone now.")
+  supply = @contest.undo() catch refusal {
+    // The button is disabled while there's no tap, and Z says nothing.
+    if refusal != :no_tap { toasts.show("That can't be undone now.") }
+    return
+  }
+
   @bursts.push(sparks.splash(supply.at, supply.cargo))
 }

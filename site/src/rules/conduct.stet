@@ -4,7 +4,7 @@ import ./cargo { Cargo }
 import ./layout { PotId, are_within, mother_count, owner_of, place_of, pot_count }
 import ./pot { Pot, has_gained }
 import ./supply { Supply }
-import ./wall { Wall, has_same_contents, reach }
+import ./wall { Wall, has_same_contents, has_same_last_change, reach }
 
 // The pot holds what it did, or else its owner was there, and has put in just what was in her jaws.
 pub spec fn is_filled_by_hand(id: PotId, before: Wall, after: Wall, owner_at: Vec2) -> Bool {
@@ -42,7 +42,7 @@ pub spec fn is_fair_work(pot: PotId, at: Vec2, before: Wall, after: Wall) -> Boo
     )
     and are_left_from(after.supplies, before.supplies)
     and after.used == before.used
-    and identical(after.last_tap, before.last_tap)
+    and has_same_last_change(after, before)
     and have_same_visitors(after, before)
     and (every id in 0..pot_count { id == pot or identical(after.pots[id], before.pots[id]) })
     and (every id in 0..mother_count {

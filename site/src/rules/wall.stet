@@ -1,12 +1,14 @@
 // Every pellet of mud and every caterpillar, wherever it is: lying about, in a mother's jaws, or in
 // a pot. Other modules decide where the wasps go, but only these methods can move anything.
 import shading { Vec2 }
+import ./calendar { Date }
 import ./cargo { Cargo }
 import ./conduct { are_left_from }
 import ./layout { MotherId, PotId, are_within, mother_count, owner_of, place_of, pot_count }
 import ./pot { CuckooId, Pot, has_gained }
 import ./stock { Stock }
 import ./supply { Supply }
+import ./undo { LastTap }
 
 // A mother has to be this close to a supply to take from it, or to a pot to fill or cover it. The
 // broom reaches as far.
@@ -15,21 +17,16 @@ pub const cuckoo_sight: F32 = 26
 
 pub data Carrier { at: Vec2, load: Cargo? = none }
 
-// What one of the viewer's taps did, with the supply as it was then.
-pub type Tap = put_out(Supply) | swept(Supply)
-
 // `supplies` go from the oldest to the newest, which is drawn on top.
 // `supplied` counts what has been put out, less what has been swept away. `used` counts the same of
 // the viewer's supplies, and `taken` what the mothers have had from those.
-// `layer` is how many of the supplies are older than the supply of `last_tap`.
 pub type Wall {
   pub readonly supplies: List<Supply> = [],
   pub readonly carriers: List<Carrier>,
   pub readonly pots: List<Pot>,
   pub readonly used: Stock = Stock {},
   pub readonly taken: Stock = Stock {},
-  pub readonly last_tap: Tap? = none,
-  pub readonly layer: Size = 0,
+  pub readonly last_tap: LastTap? = none,
   supplied: Map<Cargo, Int> = Map(),
 } where carriers.size == mother_count and pots.size == pot_count
   // No pellet of any color, and no caterpillar, is ever made or lost on its way to a pot.
@@ -37,25 +34,23 @@ pub type Wall {
     lying(@supplies, cargo) + carried(@carriers, cargo) + potted(@pots, cargo)
       == (@supplied.get(cargo) else 0)
   }
-  claim every method except [add_supply, put_out, sweep, undo, insert, remove] {
+  claim every method except [add_supply, put_out, sweep, undo] {
     identical(@supplied, old @supplied)
   }
   // What the viewer has used is what lies in their supplies, plus what has been taken from them.
   claim @used.pellets == flagged(@supplies, true) + @taken.pellets
   claim @used.caterpillars == flagged(@supplies, false) + @taken.caterpillars
-  claim every method except [add_supply, put_out, sweep, undo, insert, remove] {
-    @used == old @used
-  }
+  claim every method except [add_supply, put_out, sweep, undo] { @used == old @used }
   claim every method except [pick_up] { @taken == old @taken }
-  // The viewer's only supply from `layer` up is the one that their last tap put out.
-  claim @last_tap is none or @layer <= @supplies.size
-  claim if @last_tap is some(:put_out(put)) {
-    every k in @layer..@supplies.size {
-      not @supplies[k].is_flagged or (k == @layer and is_left_of(@supplies[k], put))
+  // The viewer's only supply from their last tap's layer up is the one that it put out.
+  claim if @last_tap is some(tap) { tap.layer <= @supplies.size }
+  claim if @last_tap is some(tap) and tap.change is :put_out(put) {
+    every k in tap.layer..@supplies.size {
+      not @supplies[k].is_flagged or (k == tap.layer and is_left_of(@supplies[k], put))
     }
   }
-  claim every method except [put_out, sweep, undo] { identical(@last_tap, old @last_tap) }
-  claim every method except [put_out, sweep, pick_up] { @layer == old @layer }
+  claim every method except [put_out, sweep, undo] { has_same_last_change(self, old self) }
+  claim every method except [put_out, sweep, undo, pick_up] { identical(@last_tap, old @last_tap) }
   // The only way that mud or food gets into a pot, or out of one, is for a mother to unload it.
   claim every method except [unload] {
     every id in 0..pot_count { has_same_contents(@pots[id], (old @pots)[id]) }
@@ -104,6 +99,11 @@ pub spec fn has_same_contents(a: Pot, b: Pot) -> Bool {
   a.coils == b.coils and a.food == b.food and a.lid == b.lid
 }
 
+// They remember the same tap, though its layer may differ.
+pub spec fn has_same_last_change(a: Wall, b: Wall) -> Bool {
+  identical(a.last_tap?.change, b.last_tap?.change)
+}
+
 pub fn Wall.new() -> Wall {
   claim result.supplied.size == 0 and result.last_tap is none
   claim every pot in result.pots { pot.witnesses.is_empty() and pot.intruders.is_empty() }
@@ -120,39 +120,29 @@ pub fn Wall.add_supply(edit self, supply: Supply) {
   proved require not supply.is_flagged or @last_tap is none
   claim identical(@supplies, old @supplies + [supply])
 
-  @insert(@supplies.size, supply)
+  @supplies.push(supply)
+  count_supplied(edit @supplied, edit @used, supply, supply.left)
 }
 
-fn Wall.insert(edit self, index: Size, supply: Supply) {
-  proved require @last_tap is none or (index == @supplies.size and not supply.is_flagged)
-
-  @supplies.insert(index, supply)
-  @supplied.get_or_insert(supply.cargo, 0) += supply.left
-  if supply.is_flagged { @used.add(supply.cargo, supply.left) }
-}
-
-fn Wall.remove(edit self, index: Size) -> Supply {
-  proved require @last_tap is none
-
-  supply = @supplies.remove(index)
-  @supplied.get_or_insert(supply.cargo, 0) -= supply.left
-  if supply.is_flagged { @used.add(supply.cargo, -supply.left) }
-  supply
+// Keeps the wall's accounts as a supply comes or goes. `count` is below zero if it goes.
+fn count_supplied(edit supplied: Map<Cargo, Int>, edit used: Stock, supply: Supply, count: Int) {
+  supplied.get_or_insert(supply.cargo, 0) += count
+  if supply.is_flagged { used.add(supply.cargo, count) }
 }
 
 // Adds one of the viewer's supplies, as a tap that can be undone.
 pub fn Wall.put_out(edit self, supply: Supply) {
   proved require supply.is_flagged
   claim identical(@supplies, old @supplies + [supply])
-  claim identical(@last_tap, some(:put_out(supply))) and @layer == old @supplies.size
+  claim identical(@last_tap, some(LastTap { change: :put_out(supply), layer: old @supplies.size }))
 
-  @last_tap = none
-  @add_supply(supply)
-  (@last_tap, @layer) = (:put_out(supply), @supplies.size - 1)
+  @last_tap = LastTap { change: :put_out(supply), layer: @supplies.size }
+  @supplies.push(supply)
+  count_supplied(edit @supplied, edit @used, supply, supply.left)
 }
 
 // Removes the supply that a tap at this place is aimed at, and returns it.
-pub fn Wall.sweep(edit self, at: Vec2) -> Supply? {
+pub fn Wall.sweep(edit self, at: Vec2, now: Date) -> Supply? {
   spec before = old @supplies
   claim (result is none)
     == not before.any(supply => supply.covers(at) or supply.distance_to(at) <= reach)
@@ -161,8 +151,7 @@ pub fn Wall.sweep(edit self, at: Vec2) -> Supply? {
       is_aimed_at(before, k, at)
         and identical(swept, before[k])
         and identical(@supplies, before[..k] + before[k + 1..])
-        and identical(@last_tap, some(:swept(swept)))
-        and @layer == k
+        and identical(@last_tap, some(LastTap { change: :swept(swept, now), layer: k }))
     }
   } else {
     identical(self, old self)
@@ -172,57 +161,51 @@ pub fn Wall.sweep(edit self, at: Vec2) -> Supply? {
 
   index = try (@supplies.find_last_where(supply => supply.covers(at))
     else nearest_in_reach(@supplies, at))
-  @last_tap = none
-  swept = @remove(index)
-  (@last_tap, @layer) = (:swept(swept), index)
+  swept = @supplies.remove(index)
+  count_supplied(edit @supplied, edit @used, swept, -swept.left)
+  @last_tap = LastTap { change: :swept(swept, now), layer: index }
   swept
 }
 
-// Takes back the last tap, and returns the supply that has gone or come back. Returns none if
-// there's no such tap, or the mothers have used up what it put out.
-pub fn Wall.undo(edit self) -> Supply? {
-  spec before = old self
-  claim (result is not none) == before.has_undo()
-  claim if result is some(supply) {
-    is_undone(self, before, supply)
-  } else {
-    identical(self, before)
-  }
+// Takes back the last tap, and returns the supply that has gone or come back. It's for
+// `undo.refusal` to say whether the viewer may.
+pub fn Wall.undo(edit self) -> Supply {
+  proved require @has_undo()
+  claim is_undone(self, old self, result)
+  claim identical(@pots, old @pots) and identical(@carriers, old @carriers)
 
-  claim identical(@pots, before.pots) and identical(@carriers, before.carriers)
-
-  match try @last_tap {
+  LastTap { change, layer } = @last_tap.take() else panic("there's no tap to undo")
+  match change {
     :put_out(_) => {
-      // Any newer supply is the garden's, so a flag in this layer can only be the tap's.
-      if @layer == @supplies.size or not @supplies[@layer].is_flagged { return none }
-      @last_tap = none
-      @remove(@layer)
+      removed = @supplies.remove(layer)
+      count_supplied(edit @supplied, edit @used, removed, -removed.left)
+      removed
     }
-    :swept(supply) => {
-      @last_tap = none
-      @insert(@layer, supply)
-      supply
+    :swept(swept, _) => {
+      @supplies.insert(layer, swept)
+      count_supplied(edit @supplied, edit @used, swept, swept.left)
+      swept
     }
   }
 }
 
 // The last tap swept a supply away, or put out one that's still there.
 pub spec fn Wall.has_undo(self) -> Bool {
-  @last_tap is some(:swept(_))
-    or (@last_tap is not none and @supplies[@layer..].any(supply => supply.is_flagged))
+  tap = @last_tap else return false
+  tap.change is :swept(_, _) or @supplies[tap.layer..].any(supply => supply.is_flagged)
 }
 
 // Just the last tap's supply has gone or come back, in its own layer, and there's no more to undo.
 pub spec fn is_undone(after: Wall, before: Wall, supply: Supply) -> Bool {
-  (older, rest) = (before.supplies[..before.layer], before.supplies[before.layer..])
-  after.last_tap is none and match before.last_tap {
-    some(:put_out(put)) => supply.is_flagged
+  tap = before.last_tap else return false
+  (older, rest) = (before.supplies[..tap.layer], before.supplies[tap.layer..])
+  after.last_tap is none and match tap.change {
+    :put_out(put) => supply.is_flagged
       and is_left_of(supply, put)
       and identical(rest.first(), some(supply))
       and identical(after.supplies, older + rest[1..])
-    some(:swept(swept)) =>
+    :swept(swept, _) =>
       identical(supply, swept) and identical(after.supplies, older + [swept] + rest)
-    none => false
   }
 }
 
@@ -281,12 +264,13 @@ pub fn Wall.pick_up(edit self, mother: MotherId, index: Size) -> Bool {
   claim are_left_from(@supplies, old @supplies)
 
   // No supply ever crosses the layer of the last tap.
-  claim @last_tap is none
-    or if index < old @layer {
-      identical(@supplies[@layer..], old @supplies[@layer..])
+  claim if old @last_tap is some(was) and @last_tap is some(tap) {
+    if index < was.layer {
+      identical(@supplies[tap.layer..], (old @supplies)[was.layer..])
     } else {
-      identical(@supplies[..@layer], old @supplies[..@layer])
+      identical(@supplies[..tap.layer], (old @supplies)[..was.layer])
     }
+  }
 
   claim @taken.of(supply.cargo)
     == (old @taken).of(supply.cargo) + (if result and supply.is_flagged { 1 } else { 0 })
@@ -296,7 +280,7 @@ pub fn Wall.pick_up(edit self, mother: MotherId, index: Size) -> Bool {
   if not are_within(@carriers[mother].at, at, reach) { return false }
   @carriers[mother].load = cargo
   if left == 1 { _ = @supplies.remove(index) } else { @supplies[index].left = left - 1 }
-  if left == 1 and index < @layer { @layer -= 1 }
+  if left == 1 and edit @last_tap is some(tap) and index < tap.layer { tap.layer -= 1 }
   if is_flagged { @taken.add(cargo, 1) }
   true
 }

@@ -38,8 +38,8 @@ test "a supply is gone once it's empty or swept away" {
   expect wall.supplies.is_empty()
 
   wall.add_supply(Supply { at: heap, cargo: :caterpillar, left: 5 })
-  expect wall.sweep(heap + vec2(8, 0)) is none
-  expect wall.sweep(heap + vec2(6, 0))?.left == 5 and wall.supplies.is_empty()
+  expect wall.sweep(heap + vec2(8, 0), Date {}) is none
+  expect wall.sweep(heap + vec2(6, 0), Date {})?.left == 5 and wall.supplies.is_empty()
 }
 
 test "the viewer has used what's in their supplies, and what has been taken from them" {
@@ -50,7 +50,7 @@ test "the viewer has used what's in their supplies, and what has been taken from
   wall.add_supply(Supply { at: heap, cargo: :caterpillar, left: 5, is_flagged: true })
   expect wall.pick_up(1, 1) and wall.used == Stock { pellets: 3, caterpillars: 5 }
 
-  for _ in 0..3 { expect wall.sweep(heap) is not none }
+  for _ in 0..3 { expect wall.sweep(heap, Date {}) is not none }
   expect wall.used == Stock { pellets: 1 }
 }
 
@@ -90,7 +90,7 @@ test "a tap on the middle of a supply never takes one that isn't lying on top of
 
   for index, tapped in laid.supplies {
     var wall = copy laid
-    swept = wall.sweep(tapped.at) else panic("nothing was swept")
+    swept = wall.sweep(tapped.at, Date {}) else panic("nothing was swept")
     expect laid.supplies[index..].has(swept) and are_within(swept.at, tapped.at, swept.radius())
   }
 }
@@ -103,7 +103,7 @@ fn lump_at(x: F32, left: Size = 14) -> Supply {
 fn swept_from(supplies: [Supply], x: F32) -> Supply? {
   var wall = Wall.new()
   for supply in supplies { wall.add_supply(supply) }
-  wall.sweep(vec2(x, 20))
+  wall.sweep(vec2(x, 20), Date {})
 }
 
 test "from bare wall the broom takes the nearest within reach, or the newer of two as near" {
