@@ -18,6 +18,7 @@ import ./page/results { Results }
 import ./page/rosettes
 import ./page/toolbar { Toolbar, WholeWallButton, ZoomButtons }
 import ./page/viewer
+import ./page/viewpoint
 import ./picture/scene
 
 // A rosette only goes up as an award, and only comes down after a yes. Nothing else is saved.
@@ -60,7 +61,7 @@ task play {
 
     graphics.resize_to_display(canvas, most_pixels: 3_000_000)
     window_size = vec2(F32(max(canvas.client_width, 1)), F32(max(canvas.client_height, 1)))
-    viewer.aim(window_size, window_size.y - F32(bar.offset_top), F32(seconds))
+    viewpoint.update(window_size, window_size.y - F32(bar.offset_top), F32(seconds))
     scene.draw(canvas, scenery, game.colony, viewer.shot())
   }
 }
@@ -98,7 +99,7 @@ view Page() {
       <p class="no-gpu panel">"This page needs WebGPU."</p>
     } else {
       if viewer.cross is some(place) {
-        point = viewer.camera.point_over(place)
+        point = viewpoint.camera.point_over(place)
         <Icon
           name={icons.crosshair}
           class="cross"

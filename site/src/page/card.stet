@@ -6,10 +6,15 @@ import ../rules/pot { capacity }
 import ./game
 import ./parts { IconButton, Star, Swatch }
 import ./viewer
+import ./viewpoint
 import ./words
 
 pub view Card(subject: Subject) {
-  <aside class="card-of-facts panel" class.following={viewer.is_following} aria-label="Field notes">
+  <aside
+    class="card-of-facts panel"
+    class.following={viewpoint.is_following}
+    aria-label="Field notes"
+  >
     <IconButton label="Close" on.click={viewer.select(none)}><Icon name={icons.x}/></IconButton>
     match subject {
       :mother(id) => <MotherFacts id={id}/>
@@ -21,8 +26,8 @@ pub view Card(subject: Subject) {
         <button
           type="button"
           class="small"
-          aria-pressed={viewer.is_following}
-          on.click={viewer.toggle_following()}
+          aria-pressed={viewpoint.is_following}
+          on.click={viewpoint.toggle_following()}
         >
           "Follow her"
         </button>

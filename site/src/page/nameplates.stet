@@ -9,6 +9,7 @@ import ./game
 import ./parts { Star, Swatch }
 import ./placing
 import ./viewer
+import ./viewpoint
 import ./words
 
 // A nameplate is never clipped, so it says less where there's less room. `plain` leaves her
@@ -21,8 +22,8 @@ table Wording | ems: F32 {
 }
 
 pub view Nameplates() {
-  live font_size = shading.clamp(viewer.camera.scale() * 1.55, 10, 17)
-  live wording = wording_for(placing.room * viewer.camera.scale() / @font_size)
+  live font_size = shading.clamp(viewpoint.camera.scale() * 1.55, 10, 17)
+  live wording = wording_for(placing.room * viewpoint.camera.scale() / @font_size)
 
   <div class="nameplates" class.brief={@wording == :brief} style.font-size="{@font_size}px">
     for id in 0..layout.mother_count { <Nameplate id={id} wording={@wording}/> }
@@ -38,11 +39,11 @@ view Nameplate(id: MotherId, wording: Wording) {
   var pixels = Vec2.zero()
   live spot = placing.spot_for(
     id,
-    @pixels / viewer.camera.scale(),
+    @pixels / viewpoint.camera.scale(),
     game.colony.wall.supplies,
-    viewer.camera.view(),
+    viewpoint.camera.view(),
   )
-  live point = viewer.camera.point_over(@spot.at)
+  live point = viewpoint.camera.point_over(@spot.at)
   live name = game.colony.mothers[id].name
   live temperament = game.colony.mothers[id].mind.temperament
   live status = words.status(game.colony, game.colony.mothers[id])

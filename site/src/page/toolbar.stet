@@ -6,6 +6,7 @@ import ./camera { closest_zoom }
 import ./game { Speed }
 import ./parts { IconButton, Swatch }
 import ./viewer { Tool }
+import ./viewpoint
 
 pub view Toolbar(on.guide, ...div) {
   <div class="toolbar panel" ...>
@@ -55,19 +56,19 @@ pub view Toolbar(on.guide, ...div) {
 pub view ZoomButtons() {
   <div class="zoom">
     <buttons.Buttons
-      can_zoom_in={viewer.camera.zoom < closest_zoom}
-      can_zoom_out={viewer.camera.zoom > 1}
-      on.zoom={viewer.zoom_by(F32(value))}
+      can_zoom_in={viewpoint.camera.zoom < closest_zoom}
+      can_zoom_out={viewpoint.camera.zoom > 1}
+      on.zoom={viewpoint.zoom_by(F32(value))}
     />
   </div>
 }
 
 // A narrow window has this in place of the zoom buttons.
 pub view WholeWallButton() {
-  live is_close = viewer.camera.zoom > 1
+  live is_close = viewpoint.camera.zoom > 1
 
-  if @is_close or viewer.camera.is_upright() {
-    <button type="button" class="whole-wall panel" on.click={viewer.toggle_whole_wall()}>
+  if @is_close or viewpoint.camera.is_upright() {
+    <button type="button" class="whole-wall panel" on.click={viewpoint.toggle_whole_wall()}>
       <Icon name={if @is_close { icons.zoom_out } else { icons.zoom_in }}/>
       if @is_close { "Whole wall" } else { "Close up" }
     </button>

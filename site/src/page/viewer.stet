@@ -6,15 +6,13 @@ import ../life/subject { Subject }
 import ../life/supplies
 import ../picture/scene { Shot }
 import ../rules/cargo { Cargo }
-import ../rules/layout { MotherId }
+import ../rules/layout
 import ../rules/supply { Supply }
 import ./aim { Aim }
-import ./camera { Camera }
-import ./clearing { Cover }
+import ./elements
 import ./game
 import ./rosettes
-
-const following_zoom: F32 = 2.5
+import ./viewpoint
 
 // The cross goes this far at each press of a key, and keeps between these corners.
 const cross_step: F32 = 2
@@ -26,8 +24,6 @@ pub type Tool = supply(Cargo) | broom
 pub var tool = Tool.supply(:caterpillar)
 pub var has_used_tool = false
 pub var is_peeking = false
-pub var is_following = false
-pub var camera = Camera {}
 
 // The place in the garden that the arrow keys have come to. It's none until they're used.
 pub var cross: Vec2? = none
@@ -46,7 +42,7 @@ pub fn toggle_peeking() { @is_peeking = not @is_peeking }
 
 pub fn shot() -> Shot {
   Shot {
-    camera: @camera.view(),
+    camera: viewpoint.camera.view(),
     preview: preview(),
     selected: game.selected,
     is_peeking: @is_peeking,
@@ -58,73 +54,15 @@ pub fn shot() -> Shot {
 // What a click would put out.
 fn preview() -> Supply? {
   :supply(cargo) = @tool else return none
-  place = @camera.place_under(try @hover)
+  place = viewpoint.camera.place_under(try @hover)
   left = game.contest.left_of(cargo)
   if left == 0 or subject.at(game.colony, place) is not none { return none }
   supplies.flagged_supply(place, cargo, left)
 }
 
-// ## The camera
-
-// Call this before each frame.
-pub fn aim(window: Vec2, foot: F32, seconds: F32) {
-  if window != @camera.window or foot != @camera.foot {
-    is_turned = (window.x < window.y) != @camera.is_upright()
-    @camera = if is_turned {
-      Camera.new(window, foot: foot)
-    } else {
-      Camera { ..@camera, window, foot }.kept_in_garden()
-    }
-  }
-
-  if not @is_following { return }
-  wasp = game.selected else return stop_following()
-  @camera = @camera.following(wasp.place(game.colony), covers(), min(seconds * 3, 1))
-}
-
-// The card, the controls and the messages, as they're drawn now.
-fn covers() -> List<Cover> {
-  document.query_selector_all(".panel, .zoom button, .toast")
-    .map(element => element.get_bounding_client_rect())
-    .filter(box => box.width > 0.0)
-    .map(box => Cover {
-      from: vec2(F32(box.left), F32(box.top)),
-      to: vec2(F32(box.right), F32(box.bottom)),
-    })
-}
-
-pub fn zoom_by(factor: F32) {
-  middle = @camera.window / 2
-  @camera = @camera.dragged(middle, middle, factor)
-}
-
-// Goes out to the whole wall, or from there back to the view that the page opens with.
-pub fn toggle_whole_wall() {
-  if @camera.zoom > 1 {
-    zoom_by(0)
-  } else {
-    @camera = Camera.new(@camera.window, foot: @camera.foot)
-  }
-}
-
-pub fn toggle_following() {
-  if @is_following { return stop_following() }
-  @is_following = true
-  zoom_by(max(following_zoom / @camera.zoom, 1))
-}
-
-// Following may have taken the view past the edge of the garden.
-fn stop_following() { (@is_following, @camera) = (false, @camera.kept_in_garden()) }
-
 pub fn select(chosen: Subject?) {
-  stop_following()
+  viewpoint.stop_following()
   game.select(chosen)
-}
-
-fn drag(motion: gestures.Motion) {
-  (to, shift) = (vec2(F32(motion.x), F32(motion.y)), vec2(F32(motion.dx), F32(motion.dy)))
-  @camera = @camera.dragged(to - shift, to, F32(motion.scale))
-  if motion.scale == 1.0 { @is_following = false }
 }
 
 // ## The pointer
@@ -140,12 +78,12 @@ pub fn press(event: PointerEvent) {
 }
 
 pub fn move(event: PointerEvent) {
-  if @pointers.move(event) is some(motion) { drag(motion) }
+  if @pointers.move(event) is some(motion) { viewpoint.move_by(motion) }
 }
 
 pub fn turn_wheel(event: PointerEvent) {
   event.prevent_default()
-  drag(gestures.wheel(event, always_zooms: true))
+  viewpoint.move_by(gestures.wheel(event, always_zooms: true))
 }
 
 pub fn lift(event: PointerEvent) {
@@ -167,9 +105,11 @@ pub fn leave() { @hover = none }
 // ## The keyboard
 
 pub fn move_cross(heading: Vec2) {
-  wanted = (@cross else @camera.center) + heading * cross_step
+  wanted = (@cross else viewpoint.camera.center) + heading * cross_step
   place = wanted.max(cross_top_left).min(cross_bottom_right)
-  (@cross, @camera, @is_following) = (place, @camera.showing(place), false)
+  @cross = place
+  viewpoint.bring_into_view(place)
+  viewpoint.stop_following()
 }
 
 // Does what a click at the cross would, even on a card or a control.
@@ -179,13 +119,13 @@ pub action tap_at_cross() {
   place = @cross else return
 
   // The wheel may have taken it out of the window.
-  if element_at(@camera.point_over(place)) is none {
-    @camera = @camera.showing(place)
+  if elements.at(viewpoint.camera.point_over(place)) is none {
+    viewpoint.bring_into_view(place)
     await next_draw()
   }
 
-  point = @camera.point_over(place)
-  element = element_at(point) else return
+  point = viewpoint.camera.point_over(place)
+  element = elements.at(point) else return
   if element.closest(".garden") is not none {
     tap(aim_at(point))
   } else if element.closest("button") is some(button) {
@@ -195,16 +135,8 @@ pub action tap_at_cross() {
 
 // ## A tap of either kind
 
-// The element that a click at this point of the window would land on.
-fn element_at(point: Vec2) -> Element? { document.element_from_point(F64(point.x), F64(point.y)) }
-
 fn aim_at(point: Vec2) -> Aim {
-  Aim.new(game.colony, @camera.place_under(point), nameplate_at(point))
-}
-
-fn nameplate_at(point: Vec2) -> MotherId? {
-  plate = try element_at(point)?.closest(".nameplate")
-  MotherId.of(try plate.get_attribute("data-mother")?.to_int())
+  Aim.new(game.colony, viewpoint.camera.place_under(point), elements.nameplate_at(point))
 }
 
 fn tap(aimed: Aim) {
