@@ -9,14 +9,18 @@ import widgets/toasts
 import widgets/tooltips
 import ./life/contest { Contest }
 import ./page/card { Card }
+import ./page/cross
 import ./page/game
 import ./page/guide { Guide }
 import ./page/keys
 import ./page/masthead { Masthead }
 import ./page/nameplates { Nameplates }
+import ./page/pointer
+import ./page/preview
 import ./page/results { Results }
 import ./page/rosettes
 import ./page/toolbar { Toolbar, WholeWallButton, ZoomButtons }
+import ./page/tools
 import ./page/viewer
 import ./page/viewpoint
 import ./picture/scene
@@ -26,8 +30,8 @@ claim before rosettes.take_down() { dialog.confirm returned true }
 claim never uses Storage.set except [rosettes.award, rosettes.take_down]
 
 // Only a lifted pointer or Enter puts out or sweeps a supply, and never a move or the wheel.
-claim never uses Contest.put_out except [viewer.lift, viewer.tap_at_cross]
-claim never uses Contest.sweep except [viewer.lift, viewer.tap_at_cross]
+claim never uses Contest.put_out except [pointer.lift, cross.click]
+claim never uses Contest.sweep except [pointer.lift, cross.click]
 
 var screen: HTMLCanvasElement? = none
 var bar: HTMLElement? = none
@@ -69,19 +73,19 @@ task play {
 view Page() {
   var is_reading_guide = false
   live needs_hint =
-    not viewer.has_used_tool and game.colony.date.summer == 1 and game.colony.date.day() <= 4
+    not tools.has_used_one and game.colony.date.summer == 1 and game.colony.date.day() <= 4
 
   <main class="light" on.keydown={keys.press(event)}>
     // The nameplates are part of the garden, so a gesture can begin on one.
     <div
       class="garden"
-      on.pointerdown={viewer.press(event)}
-      on.pointermove={viewer.move(event)}
-      on.pointerup={viewer.lift(event)}
-      on.pointercancel={viewer.cancel(event)}
+      on.pointerdown={pointer.press(event)}
+      on.pointermove={pointer.move(event)}
+      on.pointerup={pointer.lift(event)}
+      on.pointercancel={pointer.cancel(event)}
       // Or the browser would add a click, for a card that has just opened under the finger.
       on.touchend={event.prevent_default()}
-      on.wheel={viewer.turn_wheel(event)}
+      on.wheel={pointer.turn_wheel(event)}
     >
       <canvas
         id="wall"
@@ -89,16 +93,16 @@ view Page() {
         role="img"
         aria-label="Potter wasps build clay pots on a warm wall while cuckoo wasps lurk. Tap to put out mud or caterpillars."
         on.mount={@screen = element}
-        on.pointermove={viewer.hover_at(event)}
-        on.pointerleave={viewer.leave()}
-        on.keydown.enter={if not event.repeat { viewer.tap_at_cross() }}
+        on.pointermove={pointer.hover(event)}
+        on.pointerleave={preview.hide()}
+        on.keydown.enter={if not event.repeat { cross.click() }}
       ></canvas>
       if @has_gpu != false { <Nameplates/> }
     </div>
     if @has_gpu == false {
       <p class="no-gpu panel">"This page needs WebGPU."</p>
     } else {
-      if viewer.cross is some(place) {
+      if cross.at is some(place) {
         point = viewpoint.camera.point_over(place)
         <Icon
           name={icons.crosshair}

@@ -14,7 +14,7 @@ pub type Aim {
   is_on_supply: Bool,
 }
 
-pub type Tap = open(Subject) | use_tool(Vec2) | nothing
+pub type Effect = open(Subject) | use_tool(Vec2) | nothing
 
 pub fn Aim.new(colony: Colony, place: Vec2, nameplate: MotherId?) -> Aim {
   Aim {
@@ -27,7 +27,7 @@ pub fn Aim.new(colony: Colony, place: Vec2, nameplate: MotherId?) -> Aim {
 }
 
 // The summer and the tool are those at the end of the press.
-pub fn Aim.tap(self, summer: Int, has_broom: Bool) -> Tap {
+pub fn Aim.effect(self, summer: Int, has_broom: Bool) -> Effect {
   found = @card(has_broom) else return :use_tool(@place)
 
   // Last summer's wasps and pots have gone.
@@ -48,24 +48,27 @@ pub proof fn goes_by_what_was_pressed(
   summer: Int,
   has_broom: Bool,
 ) {
-  spec tap = Aim.new(pressed, place, nameplate).tap(summer, has_broom)
+  spec effect = Aim.new(pressed, place, nameplate).effect(summer, has_broom)
   spec found = subject.at(pressed, place)
   spec is_sweeping_supply = has_broom and pressed.wall.supplies.any(supply => supply.covers(place))
 
   // A press that begins on a wasp or a pot never puts out or sweeps a supply, and one on a
   // nameplate never puts one out.
   claim if found is not none or (nameplate is not none and not has_broom) {
-    tap is not :use_tool(_)
+    effect is not :use_tool(_)
   }
 
   // No card opens for something that has gone.
-  claim if summer != pressed.date.summer { tap is not :open(_) }
+  claim if summer != pressed.date.summer { effect is not :open(_) }
 
   claim if nameplate is some(mother) and not is_sweeping_supply {
-    identical(tap, if summer == pressed.date.summer { Tap.open(:mother(mother)) } else { :nothing })
+    identical(
+      effect,
+      if summer == pressed.date.summer { Effect.open(:mother(mother)) } else { :nothing },
+    )
   } else if found is some(picked) {
-    identical(tap, if summer == pressed.date.summer { Tap.open(picked) } else { :nothing })
+    identical(effect, if summer == pressed.date.summer { Effect.open(picked) } else { :nothing })
   } else {
-    identical(tap, Tap.use_tool(place))
+    identical(effect, Effect.use_tool(place))
   }
 }

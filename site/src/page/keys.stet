@@ -2,8 +2,10 @@
 import shading { Vec2, vec2 }
 import widgets/shortcuts { Command }
 import ../rules/cargo { Clay }
+import ./cross
 import ./game { Speed }
-import ./viewer { Tool }
+import ./tools { Tool }
+import ./viewer
 
 pub type Order = hold(Tool) | undo | toggle(Speed) | steer(Vec2) | peek | deselect
 
@@ -36,11 +38,11 @@ pub fn commands() -> List<Command<Order>> {
 pub fn press(event: KeyEvent) {
   order = @listener.press(event, commands()) else return
   match order {
-    :hold(tool) => viewer.choose_tool(tool)
+    :hold(tool) => tools.choose(tool)
     :undo => game.undo()
     :toggle(speed) => game.set_speed(if game.speed == speed { :normal } else { speed })
     :steer(heading) => {
-      viewer.move_cross(heading)
+      cross.move(heading)
 
       // Enter then goes to the wall, and not to the button that was pressed last.
       Window.focus("wall")

@@ -5,7 +5,8 @@ import ../rules/cargo { Clay }
 import ./camera { closest_zoom }
 import ./game { Speed }
 import ./parts { IconButton, Swatch }
-import ./viewer { Tool }
+import ./tools { Tool }
+import ./viewer
 import ./viewpoint
 
 pub view Toolbar(on.guide, ...div) {
@@ -76,7 +77,7 @@ pub view WholeWallButton() {
 }
 
 view ToolButton(tool: Tool, label: Str, children: view()) {
-  <IconButton label={label} aria-pressed={viewer.tool == tool} on.click={viewer.choose_tool(tool)}>
+  <IconButton label={label} aria-pressed={tools.held == tool} on.click={tools.choose(tool)}>
     children()
   </IconButton>
 }
