@@ -34,6 +34,24 @@ fn offers(visit: Visit) -> List<Text> {
 
 fn all_six(text: Str) -> List<Text> { List.filled(6, Text(text)) }
 
+test "as in README.md's example, a viewer who backs Dot and hurries sees her win" {
+  set_time_limit(20m)
+  visit = open_garden()
+  tab = visit.tab
+  tab.click("Play")
+  visit.back("Dot")
+  expect visit.basket() == ["42", "32"]
+
+  tab.click("Hurry")
+  visit.skip(45s)
+  tab.click("See who judged well")
+  expect tab.texts(css(".verdict, .backing, .rosettes")) == [
+    "Dot judged best, with 4 daughters.",
+    "You backed Dot, and she judged best.",
+    "Rosettes: 1 of 6",
+  ]
+}
+
 test "one mother can be backed, and has a star and a basket until the new summer" {
   set_time_limit(20m)
   var visit = open_garden()
